@@ -1,0 +1,32 @@
+# Notes
+
+## Open questions
+The brief leaves these open. Each has the answer that the app gives today.
+
+- **When may the boat switch banks?** At any point of the smugglers' turn at which two banks share a side: before, between or after the drifts, and as often as they like. So a bank that was just searched is marked again at once if it touches a marked one.
+- **What counts as ashore?** The boat has to lie in a cove through one patrol turn, and the smugglers then choose to land. If landing were automatic, not landing would be a clue, and the marks would depend on more than moves and searches.
+- **How does the patrol win?** By finding the boat, or because dawn comes after eight turns with the boat outside a cove. The brief has no limit, but without one a game need never end.
+- **What if a bank can't move?** A bank with no free square beside it stays where it is. Every other bank has to move.
+- **Who resets a forgotten password?** Nobody. Accounts have a name and a password and no email address, so that friends can play on a server that has no settings.
+
+## Rules that must always hold
+The game:
+- The patrol is never shown where the boat is before the end. Nor is anyone who only watches, even the host.
+- Nobody but the smugglers can tell whether the boat has slipped.
+- A bank is marked exactly when the public moves and failed searches allow the boat to be in it, whatever the smugglers really did.
+- The boat only passes between banks that touch, and only in the smugglers' turn.
+- Each bank moves one square a turn. The cutter moves one square at most.
+- The patrol has three searches, each of a bank beside the cutter, and a search tells the truth.
+- The smugglers win only by bringing the boat ashore, or if the patrol gives up.
+- Only the side whose turn it is can move.
+- Nobody is on both sides of a game, or changes sides during it.
+- A game that has ended never changes.
+- An order that was given on an out-of-date screen does nothing.
+
+The people:
+- A visitor can read how to play, and can create an account. Nobody is in charge of the site.
+- Anyone who is signed in can open a room, and is its host. Others join with the room's code.
+- Only a room's players can see the room, its games and its chat.
+- Only the host divides the sides, picks the chart, starts or calls off a game, and removes a player.
+- Only a side's own players can read or write its chat, even after the game.
+- Nobody can write in someone else's name.
