@@ -1,0 +1,24 @@
+import test_tabs { css, open_tab }
+import server/scenarios
+import ./account { join_by_form, joined }
+import ./main { play }
+
+test "a newcomer opens a room, and only they see it listed" with scenarios, test_tabs {
+  play(() => {
+    tab = open_tab("/")
+    join_by_form(tab, "Ann")
+    tab.type("Room name", "Friday")
+    tab.click("Open a room")
+    expect tab.texts(css(".rooms li")) == ["Friday Ann"]
+    expect joined("Bo").send(Server.rooms.mine()).is_empty()
+  })
+}
+
+test "nobody is in more than thirty rooms" with scenarios {
+  play(() => {
+    ann = joined("Ann")
+    for number in 1..=30 { _ = ann.send(Server.rooms.open("Room {number}")) }
+    expect ann.send(Server.rooms.open("One more")) fails e
+      and e.message == "You're in 30 rooms already. Leave one first."
+  })
+}
