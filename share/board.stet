@@ -41,6 +41,11 @@ pub fn Board.is_in_cove(self, bank: Bank) -> Bool { @chart.is_cove(@fog.of(bank)
 
 pub fn Board.are_touching(self, a: Bank, b: Bank) -> Bool { @fog.of(a).touches(@fog.of(b)) }
 
+// Whether the boat, if it were in `from`, could slip into `to` now.
+pub fn Board.allows_slip(self, from: Bank, to: Bank) -> Bool {
+  @is_turn_of(:smugglers) and @are_touching(from, to)
+}
+
 fn Board.is_free(self, square: Square) -> Bool {
   not @chart.is_rock(square) and square != @cutter and Bank.all.all(bank => @fog.of(bank) != square)
 }
