@@ -1,0 +1,154 @@
+// Carries out players' orders. This is the only code that decides anything by where the boat is.
+import ../share/banks { Bank }
+import ../share/board { Move, Side }
+import ../share/marks
+import ../share/play { Order, Play }
+
+pub table Refusal | message: Str {
+  game_is_over    | "This game is over."
+  not_your_turn   | "It isn't your side's turn."
+  not_your_job    | "That order is the other side's to give."
+  not_hidden      | "Hide the boat first."
+  is_hidden       | "The boat is already hidden. It can only slip between banks that touch."
+  bad_slip        | "The boat can only slip into a bank that touches its own."
+  bad_drift       | "Each bank drifts once a turn, to a free square beside it."
+  bad_landing     | "To land, the boat has to lie in a cove through the patrol's turn, and go ashore before any bank drifts."
+  bad_sail        | "The cutter sails once a turn, to a free square beside it."
+  bad_search      | "The cutter can only search a bank beside it, and only three times."
+  must_drift      | "Every bank that can move has to drift before your turn ends."
+  nothing_moved   | "There's no move in this turn to take back."
+}
+
+// A game with its secret. The track is empty until the boat is hidden.
+pub data Truth { play: Play, track: List<Bank> = [] }
+
+// Returns the game as the order leaves it.
+pub fn decide(truth: Truth, side: Side, order: Order) -> Truth fails Refusal {
+  // Only the side whose turn it is gets anywhere, and only until the end.
+  claim if succeeds { not truth.play.is_over() and truth.play.board().turn == side }
+
+  // A slip leaves no public trace, and only goes between banks that touch.
+  claim if succeeds and order is :slip(to) {
+    result.play == truth.play and truth.play.board().are_touching(truth.boat(), to)
+  }
+
+  // A search tells the truth.
+  claim if succeeds and order is :search(bank) {
+    (result.play.stage == :over(:found(bank))) == (truth.boat() == bank)
+  }
+
+  // No order makes the smugglers win unless the boat is in a cove.
+  claim if succeeds and result.play.winner() == :smugglers {
+    result.play.board().is_in_cove(result.boat())
+  }
+
+  play = truth.play
+  if play.is_over() { fail Refusal.game_is_over }
+  if play.turn() != side { fail Refusal.not_your_turn }
+  if not may_give(side, order) { fail Refusal.not_your_job }
+  if play.stage is :hiding and order is not :hide(_) { fail Refusal.not_hidden }
+
+  match order {
+    :hide(bank) => hide(truth, bank)
+    :slip(bank) => slip(truth, bank)
+    :drift(bank, to) => make_move(truth, :drift(bank, to), :bad_drift)
+    :land => land(truth)
+    :sail(to) => make_move(truth, :sail(to), :bad_sail)
+    :search(bank) => search(truth, bank)
+    :end_turn => make_move(truth, :end_turn, :must_drift)
+    :take_back => take_back(truth)
+  }
+}
+
+table may_give(side: Side, order: Order) -> Bool {
+  _          | :end_turn or :take_back => true
+  :smugglers | :hide(_) or :slip(_) or :drift(_, _) or :land => true
+  :patrol    | :sail(_) or :search(_)  => true
+  _          | _                       => false
+}
+
+fn Truth.boat(self) -> Bank {
+  @track.last() else panic("a game that's under way has a boat")
+}
+
+fn hide(truth: Truth, bank: Bank) -> Truth fails Refusal {
+  if truth.play.stage is not :hiding { fail Refusal.is_hidden }
+  Truth { play: Play { ..truth.play, stage: :under_way }, track: [bank] }
+}
+
+fn slip(truth: Truth, to: Bank) -> Truth fails Refusal {
+  if not truth.play.board().allows_slip(truth.boat(), to) { fail Refusal.bad_slip }
+  var next = copy truth
+  next.track[next.track.size - 1] = to
+  next
+}
+
+fn land(truth: Truth) -> Truth fails Refusal {
+  if not truth.play.can_land(truth.track) { fail Refusal.bad_landing }
+  Truth { ..truth, play: Play { ..truth.play, stage: :over(:landed) } }
+}
+
+fn search(truth: Truth, bank: Bank) -> Truth fails Refusal {
+  // This comes before any look at the boat, so that a search that's refused tells them nothing.
+  if not truth.play.board().allows(:miss(bank)) { fail Refusal.bad_search }
+  if truth.boat() != bank { return make_move(truth, :miss(bank), :bad_search) }
+  Truth { ..truth, play: Play { ..truth.play, stage: :over(:found(bank)) } }
+}
+
+fn make_move(truth: Truth, move: Move, refusal: Refusal) -> Truth fails Refusal {
+  if not truth.play.board().allows(move) { fail refusal }
+  var next = copy truth
+  next.play.moves.push(move)
+  next.track.push(truth.boat())
+
+  // A boat that's in a cove at dawn has lain there through the patrol's turn, so it lands.
+  board = next.play.board()
+  if board.is_dawn() {
+    next.play.stage = :over(if board.is_in_cove(truth.boat()) { :landed } else { :dawn })
+  }
+
+  next
+}
+
+// This also undoes any slip since that move, which may have depended on it.
+fn take_back(truth: Truth) -> Truth fails Refusal {
+  if not truth.play.can_take_back() { fail Refusal.nothing_moved }
+  var next = copy truth
+  _ = next.play.moves.pop()
+  _ = next.track.pop()
+  next
+}
+
+// Whether the game so far is one that the rules allow, both in public and in secret.
+pub fn Truth.is_lawful(self) -> Bool {
+  Play { chart, moves, stage } = @play
+  if @track.is_empty() {
+    return moves.is_empty() and stage is :hiding | :over(:gave_up(_) | :called_off)
+  }
+
+  stage is not :hiding
+    and (every i in 0..moves.size { marks.board_after(chart, moves[..i]).allows(moves[i]) })
+    and marks.fits(marks.replay(chart, moves), @track)
+}
+
+// ## The secret is kept
+
+type Answer = accepted(Play) | refused(Refusal)
+
+fn answer_to_patrol(truth: Truth, order: Order) -> Answer {
+  next = decide(truth, :patrol, order) catch refusal { return :refused(refusal) }
+  :accepted(next.play)
+}
+
+// Take two games that look the same, with the boat in different places. Whatever the patrol orders,
+// they get the same answer in both, unless it ends one of the games. Only the prover calls this.
+pub fn the_patrol_learns_nothing(play: Play, one: [Bank], other: [Bank], order: Order) -> Bool {
+  claim result
+
+  if one.is_empty() or other.is_empty() { return true }
+  first = answer_to_patrol(Truth { play, track: one }, order)
+  second = answer_to_patrol(Truth { play, track: other }, order)
+  first == second or first.ends_game() or second.ends_game()
+}
+
+fn Answer.ends_game(self) -> Bool { self is :accepted(play) and play.is_over() }

@@ -1,0 +1,129 @@
+import random
+import ../share/sea { Chart, all_squares, at }
+
+pub fn drift(bank: Bank, label: Str) -> Order { :drift(bank, at(label)) }
+
+// A whole turn of the smugglers'.
+pub fn drifts(haar: Str, murk: Str, wisp: Str) -> List<Order> {
+  [drift(:haar, haar), drift(:murk, murk), drift(:wisp, wisp), :end_turn]
+}
+
+// On Open Water, the banks come down to B3, D3 and F3, and the cutter is beside Murk, at D4.
+pub const approach: List<Order> = drifts("B2", "D2", "F2")
+  + [:sail(at("D5")), :end_turn]
+  + drifts("B3", "D3", "F3")
+  + [:sail(at("D4"))]
+
+// From there, Haar runs for the cove at B7 while the cutter sits still. It's then the patrol's
+// turn.
+pub const haars_run: List<Order> = [Order.end_turn]
+  + drifts("B4", "D2", "F2")
+  + [:end_turn]
+  + drifts("B5", "D1", "F1")
+  + [:end_turn]
+  + drifts("B6", "D2", "F2")
+  + [:end_turn]
+  + drifts("B7", "D1", "F1")
+
+// Has the side whose turn it is give each order.
+fn after(truth: Truth, orders: [Order]) -> Truth {
+  var current = copy truth
+  for order in orders { current = decide(current, current.play.board().turn, order) }
+  current
+}
+
+fn hidden_in(bank: Bank, orders: [Order]) -> Truth {
+  after(after(Truth { play: Play { chart: :open_water } }, [:hide(bank)]), orders)
+}
+
+test "the smugglers hide the boat first, and only once" {
+  fresh = Truth { play: Play { chart: :open_water } }
+  expect decide(fresh, :smugglers, drift(:haar, "B2")) fails :not_hidden
+  expect decide(fresh, :patrol, :hide(:haar)) fails :not_your_turn
+  expect hidden_in(:haar, [:hide(:wisp)]) fails :is_hidden
+}
+
+test "a search finds the boat if it's there, and otherwise uses up a search" {
+  expect hidden_in(:murk, approach + [:search(:murk)]).play.stage == :over(:found(:murk))
+  missed = hidden_in(:haar, approach + [:search(:murk)]).play
+  expect missed.turn() == :smugglers and missed.board().searches_left == 2
+  expect hidden_in(:haar, approach + [:search(:haar)]) fails :bad_search
+}
+
+test "neither side can give the other's orders" {
+  expect hidden_in(:haar, approach + [each(:land, :slip(:murk), :hide(:murk))]) fails :not_your_job
+  expect hidden_in(:haar, [each(:search(:haar), :sail(at("D5")))]) fails :not_your_job
+}
+
+test "the boat slips between banks while they touch, and not once they've parted" {
+  touching = hidden_in(:haar, [drift(:haar, "C1")])
+  expect after(touching, [:slip(:murk)]).boat() is :murk
+  expect after(touching, [:slip(each(:haar, :wisp))]) fails :bad_slip
+  expect after(touching, [drift(:murk, "D2"), :slip(:murk)]) fails :bad_slip
+  expect after(touching, [drift(:wisp, "E1"), :slip(:murk), :slip(:wisp)]).boat() is :wisp
+}
+
+test "taking a drift back also takes back the slip that it allowed" {
+  expect hidden_in(:haar, [drift(:haar, "C1"), :slip(:murk), :take_back]) == hidden_in(:haar, [])
+}
+
+test "neither a search nor the other side's move can be taken back" {
+  expect hidden_in(:haar, approach + [:search(:murk), :take_back]) fails :nothing_moved
+  expect hidden_in(:haar, approach + [:take_back, :take_back]) fails :nothing_moved
+}
+
+test "the boat lands from a cove, once the patrol has had its turn" {
+  waiting = hidden_in(:haar, approach + haars_run + [:end_turn])
+  expect after(waiting, [:land]).play.stage == :over(:landed)
+  expect after(waiting, [drift(:murk, "D2"), :land]) fails :bad_landing
+  expect hidden_in(:haar, approach + haars_run[..haars_run.size - 1] + [:land]) fails :bad_landing
+  expect hidden_in(:murk, approach + haars_run + [:end_turn, :land]) fails :bad_landing
+}
+
+test "the boat can't slip into a cove and land at once" {
+  // In the Narrows, the cutter gets out of the way, and the banks come down side by side.
+  var truth = after(Truth { play: Play { chart: :narrows } }, [:hide(:haar)])
+  for row, cutter in ["C6", "B6", "A6", "A5", "A6", "A5"] {
+    next = row + 2
+    truth = after(truth, drifts("C{next}", "D{next}", "E{next}") + [:sail(at(cutter)), :end_turn])
+  }
+
+  expect truth.play.board().is_in_cove(:murk)
+  expect after(truth, [:slip(:murk), :land]) fails :bad_landing
+}
+
+test "at dawn a boat in a cove lands, and any other is caught in the open" {
+  last_hours = [Order.end_turn] + drifts("A7", "D2", "F2") + [:end_turn] + drifts("B7", "D1", "F1")
+  night = approach + haars_run + last_hours
+  expect not hidden_in(:haar, night).play.is_over()
+  expect hidden_in(:haar, night + [:end_turn]).play.stage == :over(:landed)
+  expect hidden_in(:wisp, night + [:end_turn]).play.stage == :over(:dawn)
+  expect hidden_in(:wisp, night + [:end_turn, each(:end_turn, :take_back)]) fails :game_is_over
+}
+
+fn allowed_orders(truth: Truth) -> List<Order> {
+  board = truth.play.board()
+  var orders: List<Order> = [:land, :end_turn, :take_back]
+  for bank in Bank.all {
+    orders.extend([:hide(bank), :slip(bank), :search(bank)])
+    for to in board.drifts(bank) { orders.push(:drift(bank, to)) }
+  }
+
+  for to in all_squares.filter(square => square.touches(board.cutter)) { orders.push(:sail(to)) }
+  orders.filter(order => not (decide(truth, board.turn, order) fails _))
+}
+
+test "in any game, someone can always move, and the boat's bank is always marked" (
+  chart: Chart,
+  seed: u32,
+) {
+  var truth = Truth { play: Play { chart } }, rng = random.new(seed)
+  while not truth.play.is_over() {
+    orders = allowed_orders(truth)
+    expect orders.any(order => order is not :take_back | :slip(_))
+    truth = after(truth, [orders[rng.below(orders.size)]])
+    expect marks.after(marks.replay(chart, truth.play.moves)).of(truth.boat())
+  }
+
+  expect truth.is_lawful()
+}
