@@ -7,10 +7,10 @@ import ./sea { Chart, Square }
 pub type Ending = landed | found(Bank) | dawn | gave_up(Side) | called_off
 
 pub table Ending.winner(self) -> Side? {
-  :landed           => Side.smugglers
+  :landed            => Side.smugglers
   :found(_) or :dawn => Side.patrol
-  :gave_up(side)    => side.other()
-  :called_off       => none
+  :gave_up(side)     => side.other()
+  :called_off        => none
 }
 
 pub type Stage = hiding | under_way | over(Ending)
@@ -31,10 +31,14 @@ pub fn Play.board(self) -> Board { marks.board_after(@chart, @moves) }
 
 pub fn Play.is_over(self) -> Bool { @stage is :over(_) }
 
-pub fn Play.winner(self) -> Side? { if @stage is :over(ending) { ending.winner() } else { none } }
+pub fn Play.winner(self) -> Side? {
+  if @stage is :over(ending) { ending.winner() } else { none }
+}
 
 // Whose turn it is, or none once the game is over.
-pub fn Play.turn(self) -> Side? { if @is_over() { none } else { @board().turn } }
+pub fn Play.turn(self) -> Side? {
+  if @is_over() { none } else { @board().turn }
+}
 
 // Only this turn's drifts or sailing can be taken back. They've told nobody anything.
 pub fn Play.can_take_back(self) -> Bool { @moves.last() is some(:drift(_, _) | :sail(_)) }

@@ -1,9 +1,10 @@
-// Opening a room, and listing the ones that someone is in.
+// Opening a room, and showing it to its players.
 import calls
 import codec
 import server/backend { User }
 import ./access
 import ./account
+import ./invitations
 import ./state { Room, Seat, State }
 
 pub type RoomName = state.RoomName
@@ -22,17 +23,34 @@ export query mine(user: User, db: State) -> List<ListedRoom> {
   listed.sorted_by(room => room.name.lower_ascii())
 }
 
+pub data Player { key id: Text, name: Text, is_host: Bool }
+
+// `is_mine` says that the user is its host.
+pub data RoomView { id: Text, name: Text, code: Text, is_mine: Bool, players: List<Player> }
+
+export query show(user: User, db: State, id: Text) -> RoomView {
+  room = access.room(db, user, id)
+  players = room.seats.map(seat => Player {
+    id: seat.player_id,
+    name: account.name_of(db, seat.player_id),
+    is_host: seat.player_id == room.host_id,
+  })
+
+  RoomView { id, name: room.name, code: room.code, is_mine: access.is_host(user, room), players }
+}
+
 // Returns the room's id.
 export mutation open(user: User, edit db: State, name: RoomName) -> Text {
   check_has_space(db, user)
 
   // An id from `tx.new_id()` counts the server's changes, which would give away a secret slip.
   id = codec.hex(Random.bytes(12))
-  db.rooms.insert(id, Room { name, host_id: user.id, seats: [Seat { player_id: user.id }] })
+  code = invitations.new_code(db)
+  db.rooms.insert(id, Room { name, code, host_id: user.id, seats: [Seat { player_id: user.id }] })
   id
 }
 
-fn check_has_space(db: State, user: User) {
+pub fn check_has_space(db: State, user: User) {
   if access.rooms(db, user).size >= max_rooms {
     fail calls.invalid("You're in {max_rooms} rooms already. Leave one first.")
   }

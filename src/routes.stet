@@ -2,6 +2,7 @@
 import server/backend
 import server/http
 import ./account
+import ./invitations
 import ./rooms
 import ./state { database }
 
@@ -15,6 +16,7 @@ pub fn config() -> http.Config {
 // A file's add_routes serves its queries and mutations.
 pub fn add(edit router: backend.Router) {
   account.add_routes(edit router)
+  invitations.add_routes(edit router)
   rooms.add_routes(edit router)
   backend.add_sign_out(edit router, database)
 }

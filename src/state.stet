@@ -11,17 +11,20 @@ pub type UserName = Text
 pub type RoomName = Text
   where not it.is_blank() and it.char_count() <= 40, "Name the room, in up to 40 characters."
 
+pub const max_players = 12
+
 pub data Seat { player_id: Text }
 
 // A group of friends, who play one game after another. The seats are in the order of joining.
-pub data Room { name: RoomName, host_id: Text, seats: List<Seat> }
+pub data Room { name: RoomName, code: Text, host_id: Text, seats: List<Seat> }
 
 pub fn Room.has_player(self, id: Str) -> Bool { @seats.any(seat => seat.player_id == id) }
 
-pub data RoomIndexes { player: store.Index<Text> }
+pub data RoomIndexes { code: store.Index<Text>, player: store.Index<Text> }
 
 pub RoomIndexes is store.Indexes<Text, Room> {
   fn add_keys(edit self, _id: Text, room: Room) {
+    @code.add_unique(room.code)
     for seat in room.seats { @player.add(seat.player_id) }
   }
 }
@@ -52,8 +55,16 @@ pub State is saved_state.Stored {
 
     only_host = rooms.all_changes(before.rooms, (_, old_room, new_room) => {
       (old_room else new_room)?.host_id == tx.user_id
+        or (old_room is some(was)
+          and new_room is some(now)
+          and only_comes_or_goes(tx.user_id, was, now))
     })
 
-    tx.guard_rule("only its host can change a room", only_host)
+    tx.guard_rule("others can come and go, but only its host can change a room", only_host)
   }
+}
+
+fn only_comes_or_goes(user_id: Str, was: Room, now: Room) -> Bool {
+  now == Room { ..was, seats: was.seats + [Seat { player_id: user_id }] }
+    or now == Room { ..was, seats: was.seats.filter(seat => seat.player_id != user_id) }
 }

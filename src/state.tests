@@ -2,7 +2,7 @@
 // one were weakened.
 
 fn anns_room() -> Room {
-  Room { name: "Friday", host_id: "ann", seats: [Seat { player_id: "ann" }] }
+  Room { name: "Friday", code: "CODE", host_id: "ann", seats: [Seat { player_id: "ann" }] }
 }
 
 // Returns whether the rules let `user_id` make this edit.
@@ -20,8 +20,15 @@ test "nobody can set someone else's name" {
   expect not is_allowed("bo", db => db.names.put("ann", "Ann"))
 }
 
-test "only its host can change a room" {
+test "others can come and go, but only its host can change a room" {
   renamed = Room { ..anns_room(), name: "Saturday" }
   expect is_allowed("ann", db => db.rooms.put("room", renamed))
-  expect not is_allowed("bo", db => db.rooms.put(each("room", "another"), renamed))
+  expect not is_allowed("bo", db => db.rooms.put("room", renamed))
+  expect not is_allowed("bo", db => db.rooms.put("another", Room { ..renamed, code: "OTHER" }))
+  expect not is_allowed("bo", db => db.rooms.remove("room"))
+
+  with_bo = Room { ..anns_room(), seats: anns_room().seats + [Seat { player_id: "bo" }] }
+  expect is_allowed("bo", db => db.rooms.put("room", with_bo))
+  expect not is_allowed("cy", db => db.rooms.put("room", with_bo))
+  expect not is_allowed("bo", db => db.rooms.put("room", Room { ..with_bo, host_id: "bo" }))
 }

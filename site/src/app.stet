@@ -2,7 +2,9 @@
 import calls { CallError }
 import ./account_screen
 import ./home_screen
+import ./join_screen
 import ./layout { Shell }
+import ./room_screen
 import ./sign_in { SignInForm }
 
 // This takes a screen's place if there's no such address, or if a query that the screen awaits is

@@ -1,4 +1,6 @@
-// The first screen lists someone's rooms, and lets them open another.
+// The first screen lists someone's rooms, and lets them open or join another.
+import router
+import ../../src/invitations
 import ../../src/rooms { ListedRoom }
 import ./layout { Field, Shell }
 
@@ -13,22 +15,39 @@ view Home() at "/" in Shell {
       for room in @my_rooms { <RoomCard room={room}/> }
     </ul>
   }
-  <form
-    class="card"
-    on.submit={
-      _ = await Server.rooms.open(form)
-      form.reset()
-    }
-  >
-    <h2>"Host a game"</h2>
-    <Field label="Room name" name="name" placeholder="Friday night run" required/>
-    <button class="primary">"Open a room"</button>
-  </form>
+  <div class="columns">
+    <form
+      class="card"
+      on.submit={
+        id = await Server.rooms.open(form)
+        form.reset()
+        router.push("/rooms/{id}")
+      }
+    >
+      <h2>"Host a game"</h2>
+      <Field label="Room name" name="name" placeholder="Friday night run" required/>
+      <button class="primary">"Open a room"</button>
+    </form>
+    <form
+      class="card"
+      on.submit={
+        id = await Server.invitations.accept(form)
+        form.reset()
+        router.push("/rooms/{id}")
+      }
+    >
+      <h2>"Join your friends"</h2>
+      <Field label="Room code" name="code" placeholder="ABCD-2345" autocomplete="off" required/>
+      <button>"Join the room"</button>
+    </form>
+  </div>
 }
 
 view RoomCard(room: ListedRoom) {
-  <li class="card">
-    <h2>{room.name}</h2>
-    <p class="muted">{room.players.join(", ")}</p>
+  <li>
+    <a class="card room-card" href="/rooms/{room.id}">
+      <h2>{room.name}</h2>
+      <p class="muted">{room.players.join(", ")}</p>
+    </a>
   </li>
 }

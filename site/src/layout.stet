@@ -1,6 +1,8 @@
 // What the screens share.
 import avatar { Avatar }
 import icons { Icon }
+import widgets/dialog
+import widgets/toasts
 import ../../src/account
 import ./sign_in { SignInAgain }
 
@@ -13,6 +15,8 @@ view Layout(children: view()) {
 
     // An invisible screen keeps its typing and its scroll position.
     <div class.signed-out={Server.session_ended}>children()</div>
+    <dialog.ConfirmDialog/>
+    <toasts.ToastList/>
   </div>
 
   // The last title wins, and the screen's may be private.

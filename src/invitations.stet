@@ -1,0 +1,71 @@
+// The codes that let people into a room, and how players come and go.
+import calls
+import server/backend { User }
+import ./access
+import ./account
+import ./rooms
+import ./state { Seat, State }
+
+// These leave out the letters and digits that are easily confused.
+const code_letters = "ABCDEFGHJKMNPQRSTUVWXYZ23456789"
+const code_size = 8
+
+pub fn new_code(db: State) -> Text {
+  loop {
+    var code = ""
+    for _ in 0..code_size { code.push(code_letters[Random.below(code_letters.size)]) }
+    if db.rooms.find(it => it.code, code) is none { return code }
+  }
+}
+
+// A code is shown as ABCD-EFGH, and may be typed in either case.
+fn as_saved(typed: Str) -> Text { typed.upper_ascii().replace("-", "").replace(" ", "") }
+
+pub data Invitation { room_name: Text, host: Text, player_count: Int }
+
+export query show(_user: User, db: State, code: Text) -> Invitation {
+  (_, room) = access.room_with_code(db, as_saved(code))
+  host = account.name_of(db, room.host_id)
+  Invitation { room_name: room.name, host, player_count: room.seats.size }
+}
+
+// Returns the room's id. A newcomer watches until the host gives them a side.
+export mutation accept(user: User, edit db: State, code: Text) -> Text {
+  (id, found) = access.room_with_code(db, as_saved(code))
+  if found.has_player(user.id) { return id }
+  rooms.check_has_space(db, user)
+  if found.seats.size >= state.max_players {
+    fail calls.invalid("That room is full. It seats {state.max_players}.")
+  }
+
+  var room = copy found
+  room.seats.push(Seat { player_id: user.id })
+  db.rooms.put(id, room)
+  id
+}
+
+// If the host leaves, whoever has been there longest takes over. The last to leave closes the room.
+export mutation leave(user: User, edit db: State, room_id: Text) {
+  var room = access.room(db, user, room_id)
+  room.seats.retain(seat => seat.player_id != user.id)
+  longest = room.seats.first() else {
+    db.rooms.remove(room_id)
+    return
+  }
+
+  if not room.has_player(room.host_id) { room.host_id = longest.player_id }
+  db.rooms.put(room_id, room)
+}
+
+// The code changes too, or they could walk straight back in.
+export mutation remove(user: User, edit db: State, room_id: Text, player_id: Text) {
+  var room = access.hosted_room(db, user, room_id)
+  if player_id == room.host_id {
+    fail calls.invalid("To give up your own seat, leave the room.")
+  }
+
+  if not room.has_player(player_id) { fail calls.not_found("They've left the room.") }
+  room.seats.retain(seat => seat.player_id != player_id)
+  room.code = new_code(db)
+  db.rooms.put(room_id, room)
+}

@@ -1,0 +1,84 @@
+import tasks
+import test_tabs { css, open_tab }
+import server/scenarios { becomes_true }
+import ./account { join_by_form, joined }
+import ./main { play }
+import ./rooms { friends }
+
+with scenarios
+
+test "a link takes a newcomer through making an account and into the room" with test_tabs {
+  play(() => {
+    group = friends()
+    host = group.ann.open_tab("/rooms/{group.room_id}")
+    host.click("Copy link")
+    path = "/join/{group.room().code}"
+    expect host.copied() is some(link) and link.starts_with("http") and link.ends_with(path)
+
+    tab = open_tab(path, browser: "phone")
+    join_by_form(tab, "Di")
+    expect tab.is_visible("Hosted by Ann, with 3 players")
+    tab.click("Take a seat")
+    expect tab.address() == "/rooms/{group.room_id}"
+    expect becomes_true(2s, () => host.texts(css(".name")) == ["Ann", "Bo", "Cy", "Di"])
+  })
+}
+
+test "a code works as it's shown or in lower case, and a wrong one is explained" with test_tabs {
+  play(() => {
+    group = friends()
+    shown = group.ann.open_tab("/rooms/{group.room_id}").texts(css(".room-code"))[0].lower_ascii()
+    tab = joined("Di").open_tab("/")
+    tab.type("Room code", "AAAA-AAAA")
+    tab.click("Join the room")
+    expect tab.is_visible("No room has that code. Ask your host for a new one.")
+    tab.type("Room code", shown)
+    tab.click("Join the room")
+    expect tab.texts(css("h1")) == ["Friday"]
+  })
+}
+
+test "joining twice takes one seat, and a rush for the last seats doesn't overfill the room" {
+  play(() => {
+    group = friends()
+    accepting = Server.invitations.accept(group.room().code)
+    _ = group.bo.send(accepting)
+    guests = List.filled_by(11, i => joined("Guest {i}"))
+    replies = tasks.map_index(guests.size, i => guests[i].post_call(accepting))
+    expect replies.count(reply => reply.contains("That room is full. It seats 12.")) == 2
+    expect group.room().players.size == 12
+  })
+}
+
+test "only the host can remove someone, who then can't see the room or come back" with test_tabs {
+  play(() => {
+    group = friends()
+    (id, old_code) = (group.room_id, group.room().code)
+    expect not group.bo.open_tab("/rooms/{id}").is_visible("Remove Cy")
+    expect group.bo.send(Server.invitations.remove(id, group.id_of("Cy"))) fails e
+      and e.message == "Only the host can do that."
+
+    (host, cy) = (group.ann.open_tab("/rooms/{id}"), group.cy.open_tab("/rooms/{id}"))
+    host.click("Remove Cy")
+    host.click("Remove")
+    expect becomes_true(2s, () => cy.is_visible("You aren't in that room."))
+    expect group.cy.send(Server.invitations.accept(old_code)) fails e and e.kind is :not_found
+  })
+}
+
+test "when the host leaves the next player takes over, and the last one closes the room"
+    with test_tabs {
+  play(() => {
+    group = friends()
+    (id, code) = (group.room_id, group.room().code)
+    tab = group.ann.open_tab("/rooms/{id}")
+    tab.click("Leave room")
+    tab.click("Leave")
+    expect tab.address() == "/" and not tab.has_text(css("main"), "Bo")
+    expect group.bo.send(Server.rooms.show(id)).is_mine
+
+    group.cy.send(Server.invitations.leave(id))
+    group.bo.send(Server.invitations.leave(id))
+    expect group.ann.send(Server.invitations.accept(code)) fails e and e.kind is :not_found
+  })
+}
