@@ -5,7 +5,10 @@ import ./sea { Chart, Square, all_squares }
 pub const hours_until_dawn = 8
 pub const search_limit = 3
 
-pub type Side = smugglers | patrol
+pub table Side | title: Str {
+  smugglers    | "Smugglers"
+  patrol       | "Patrol"
+}
 
 pub table Side.other(self) -> Side {
   :smugglers => :patrol

@@ -6,7 +6,16 @@
 :root {
   --font-heading: "Iowan Old Style", "Palatino Linotype", Palatino, Georgia, serif;
   --radius: 10px;
+  --smugglers: #ff9a76;
+  --patrol: #6db8ff;
 }
+
+.side-smugglers { --side: var(--smugglers) }
+.side-patrol { --side: var(--patrol) }
+.side-watching { --side: var(--muted-foreground) }
+.bank-haar { --bank: #d9d2f5 }
+.bank-murk { --bank: #c5e8d8 }
+.bank-wisp { --bank: #f6e6c4 }
 
 .me { display: flex; align-items: center; gap: .5rem; color: inherit; text-decoration: none }
 

@@ -2,6 +2,8 @@
 import calls
 import codec
 import server/backend { User }
+import ../share/board { Side }
+import ../share/sea { Chart }
 import ./access
 import ./account
 import ./invitations
@@ -23,10 +25,17 @@ export query mine(user: User, db: State) -> List<ListedRoom> {
   listed.sorted_by(room => room.name.lower_ascii())
 }
 
-pub data Player { key id: Text, name: Text, is_host: Bool }
+pub data Player { key id: Text, name: Text, is_host: Bool, side: Side? }
 
 // `is_mine` says that the user is its host.
-pub data RoomView { id: Text, name: Text, code: Text, is_mine: Bool, players: List<Player> }
+pub data RoomView {
+  id: Text,
+  name: Text,
+  code: Text,
+  is_mine: Bool,
+  players: List<Player>,
+  chart: Chart,
+}
 
 export query show(user: User, db: State, id: Text) -> RoomView {
   room = access.room(db, user, id)
@@ -34,9 +43,17 @@ export query show(user: User, db: State, id: Text) -> RoomView {
     id: seat.player_id,
     name: account.name_of(db, seat.player_id),
     is_host: seat.player_id == room.host_id,
+    side: seat.side,
   })
 
-  RoomView { id, name: room.name, code: room.code, is_mine: access.is_host(user, room), players }
+  RoomView {
+    id,
+    name: room.name,
+    code: room.code,
+    is_mine: access.is_host(user, room),
+    players,
+    chart: room.chart,
+  }
 }
 
 // Returns the room's id.

@@ -4,6 +4,7 @@ import server/http
 import ./account
 import ./invitations
 import ./rooms
+import ./setup
 import ./state { database }
 
 // To keep one user from filling the server, add `calls_per_tenant` (`stet doc OVERLOAD`).
@@ -18,6 +19,7 @@ pub fn add(edit router: backend.Router) {
   account.add_routes(edit router)
   invitations.add_routes(edit router)
   rooms.add_routes(edit router)
+  setup.add_routes(edit router)
   backend.add_sign_out(edit router, database)
 }
 

@@ -3,6 +3,8 @@
 import server/members
 import server/saved_state
 import server/store
+import ../share/board { Side }
+import ../share/sea { Chart }
 
 // A form shows the message that follows each `where`.
 pub type UserName = Text
@@ -13,10 +15,17 @@ pub type RoomName = Text
 
 pub const max_players = 12
 
-pub data Seat { player_id: Text }
+// `side` is for the next game, and is none for someone who will only watch.
+pub data Seat { player_id: Text, side: Side? = none }
 
 // A group of friends, who play one game after another. The seats are in the order of joining.
-pub data Room { name: RoomName, code: Text, host_id: Text, seats: List<Seat> }
+pub data Room {
+  name: RoomName,
+  code: Text,
+  host_id: Text,
+  seats: List<Seat>,
+  chart: Chart = :open_water,
+}
 
 pub fn Room.has_player(self, id: Str) -> Bool { @seats.any(seat => seat.player_id == id) }
 

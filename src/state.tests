@@ -29,6 +29,12 @@ test "others can come and go, but only its host can change a room" {
 
   with_bo = Room { ..anns_room(), seats: anns_room().seats + [Seat { player_id: "bo" }] }
   expect is_allowed("bo", db => db.rooms.put("room", with_bo))
+  own_side = Room {
+    ..anns_room(),
+    seats: anns_room().seats + [Seat { player_id: "bo", side: :patrol }],
+  }
+
+  expect not is_allowed("bo", db => db.rooms.put("room", own_side))
   expect not is_allowed("cy", db => db.rooms.put("room", with_bo))
   expect not is_allowed("bo", db => db.rooms.put("room", Room { ..with_bo, host_id: "bo" }))
 }

@@ -1,13 +1,15 @@
 // A room, where friends gather between games.
-import avatar { Avatar }
 import browser
 import icons { Icon }
 import router
 import widgets/dialog
 import widgets/toasts
 import ../../src/invitations
-import ../../src/rooms { Player, RoomView }
+import ../../src/rooms { RoomView }
+import ../../src/setup
+import ./chart_picker { ChartPicker }
 import ./layout { Shell }
+import ./sides { Sides }
 
 view RoomScreen(id: Text) at "/rooms/{id}" in Shell {
   live room = await Server.rooms.show(id)
@@ -17,41 +19,23 @@ view RoomScreen(id: Text) at "/rooms/{id}" in Shell {
     <h1>{@room.name}</h1>
     <LeaveButton room={@room}/>
   </header>
-  <ul class="list players">
-    for player in @room.players { <PlayerRow room={@room} player={player}/> }
-  </ul>
   <InviteCard code={@room.code}/>
-}
-
-view PlayerRow(room: RoomView, player: Player) {
-  <li>
-    <Avatar name={player.name} aria-hidden="true"/>
-    <div>
-      <span class="name">{player.name}</span>
-      if player.is_host { <small>"Host"</small> }
-    </div>
-    if room.is_mine and not player.is_host { <RemoveButton room_id={room.id} player={player}/> }
-  </li>
-}
-
-view RemoveButton(room_id: Str, player: Player) {
-  <button
-    class="ghost icon small"
-    aria-label="Remove {player.name}"
-    on.click={
-      detail = "The room gets a new code, so they'd need a new invitation to come back."
-      if await dialog.confirm(
-        "Remove {player.name}?",
-        detail,
-        accept: "Remove",
-        is_destructive: true,
-      ) {
-        await Server.invitations.remove(room_id, player.id)
+  <section>
+    <header>
+      <h2>"Sides"</h2>
+      if @room.is_mine {
+        <button on.click={await Server.setup.shuffle_sides(id)}>
+          <Icon name={icons.shuffle}/>
+          "Shuffle"
+        </button>
       }
-    }
-  >
-    <Icon name={icons.x}/>
-  </button>
+    </header>
+    <Sides room={@room}/>
+  </section>
+  <section>
+    <h2>"Chart"</h2>
+    <ChartPicker room={@room}/>
+  </section>
 }
 
 view LeaveButton(room: RoomView) {

@@ -1,0 +1,55 @@
+import test_tabs { BrowserTab, css }
+import server/scenarios { becomes_true }
+import ./main { play }
+import ./rooms { friends }
+
+with scenarios
+
+fn teams(tab: BrowserTab) -> List<Text> {
+  ["smugglers", "patrol", "watching"].map(side => tab.texts(css(".side-{side} .name")).join(" "))
+}
+
+test "the host divides the sides and picks the chart, and everyone sees it" with test_tabs {
+  play(() => {
+    group = friends()
+    address = "/rooms/{group.room_id}"
+    (host, guest) = (group.ann.open_tab(address), group.bo.open_tab(address))
+    host.click("Move Cy to the smugglers")
+    host.click("Move Bo to the smugglers")
+    host.click("Move Bo to the patrol")
+    host.click("The Skerries")
+    expect becomes_true(2s, () => guest.attribute("The Skerries", "aria-pressed") == "true")
+    expect teams(guest) == ["Cy", "Bo", "Ann"]
+
+    host.click("Have Cy watch")
+    expect teams(host) == ["", "Bo", "Ann Cy"]
+  })
+}
+
+test "a shuffle gives everyone a side, and the odd player to the smugglers" {
+  play(() => {
+    group = friends()
+    group.ann.send(Server.setup.shuffle_sides(group.room_id))
+    players = group.room().players
+    expect players.count(it => it.side == :smugglers) == 2
+    expect players.count(it => it.side == :patrol) == 1
+  })
+}
+
+test "a guest isn't offered the host's choices, and is refused them" with test_tabs {
+  play(() => {
+    group = friends()
+    id = group.room_id
+    tab = group.bo.open_tab("/rooms/{id}")
+    expect not tab.is_visible("Shuffle") and not tab.is_visible("Move Bo to the patrol")
+    expect tab.is_disabled("The Narrows")
+
+    for call in [
+      Server.setup.set_side(id, group.id_of("Bo"), :smugglers),
+      Server.setup.shuffle_sides(id),
+      Server.setup.set_chart(id, :narrows),
+    ] {
+      expect group.bo.send(call) fails e and e.message == "Only the host can do that."
+    }
+  })
+}
