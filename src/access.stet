@@ -2,7 +2,10 @@
 // test the user themselves.
 import calls
 import server/backend { User }
-import ./state { Room, State }
+import server/private_rows
+import ../share/banks { Bank }
+import ../share/board { Side }
+import ./state { Game, Room, State }
 
 // The rooms that the user has a seat in, with their ids.
 pub fn rooms(db: State, user: User) -> List<(Text, Room)> {
@@ -31,4 +34,28 @@ pub fn hosted_room(db: State, user: User, id: Str) -> Room {
 pub fn room_with_code(db: State, code: Str) -> (Text, Room) {
   db.rooms.find(it => it.code, code)
     else fail calls.not_found("No room has that code. Ask your host for a new one.")
+}
+
+pub fn game(db: State, user: User, room_id: Str, number: Int) -> Game {
+  _ = room(db, user, room_id)
+  db.games.get((room_id, number)) else fail calls.not_found("There's no such game.")
+}
+
+// The side that the user may give orders for.
+pub fn side(user: User, of_game: Game) -> Side {
+  of_game.side_of(user.id) else fail calls.forbidden("You're only watching this game.")
+}
+
+// Where the boat has been. Until the game ends, this is none for all but its smugglers.
+pub fn track(db: State, user: User, room_id: Str, number: Int) -> List<Bank>? {
+  claim if succeeds and result is not none {
+    db.games.row((room_id, number)) is some(saved)
+      and (saved.play.stage is :over(_)
+        or (saved.smugglers.has(user.id) and not saved.patrol.has(user.id)))
+  }
+
+  found = game(db, user, room_id, number)
+  if not found.play.is_over() and found.side_of(user.id) != :smugglers { return none }
+  stored = try db.tracks.get((room_id, number))
+  stored.read(private_rows.read_as(room_id))?.banks
 }

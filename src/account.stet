@@ -8,6 +8,8 @@ pub type UserName = state.UserName
 
 pub fn name_of(db: State, user_id: Str) -> Text { db.names.get(user_id) else "" }
 
+pub fn names_of(db: State, user_ids: [Text]) -> List<Text> { user_ids.map(id => name_of(db, id)) }
+
 // This is none for a visitor.
 export query my_name(user: User?, db: State) -> Text? by anyone {
   user.map(me => name_of(db, me.id))

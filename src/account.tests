@@ -1,6 +1,6 @@
 import test_tabs { BrowserTab, css, open_tab }
 import server/scenarios { TestClient, anonymous, as_user }
-import ./main { play }
+import ./main { with_server }
 
 pub fn joined(name: Str) -> TestClient {
   as_user(name).with_login(anonymous().post_call(Server.account.join(name, "a-password")))
@@ -20,7 +20,7 @@ fn sign_in_by_form(tab: BrowserTab, name: Str, password: Str) {
 }
 
 test "signing in takes the right password, which its owner can change" with scenarios, test_tabs {
-  play(() => {
+  with_server(() => {
     (_, tab) = (joined("Ann"), open_tab("/"))
     sign_in_by_form(tab, "Ann", "a-wrong-one")
     expect tab.is_visible("Those details don't match an account.")
@@ -38,7 +38,7 @@ test "signing in takes the right password, which its owner can change" with scen
 }
 
 test "two people can't play under one name" with scenarios, test_tabs {
-  play(() => {
+  with_server(() => {
     (_, tab) = (joined("Ann Lee"), open_tab("/"))
     join_by_form(tab, each("Ann Lee", "ann lee", " Ann Lee "))
     expect tab.has_text(css("form"), "taken")

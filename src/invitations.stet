@@ -47,12 +47,12 @@ export mutation accept(user: User, edit db: State, code: Text) -> Text {
 // If the host leaves, whoever has been there longest takes over. The last to leave closes the room.
 export mutation leave(user: User, edit db: State, room_id: Text) {
   var room = access.room(db, user, room_id)
-  room.seats.retain(seat => seat.player_id != user.id)
-  longest = room.seats.first() else {
-    db.rooms.remove(room_id)
-    return
+  if is_playing(db, room_id, user.id) {
+    fail calls.invalid("You're in a game that's under way. You can leave once it has ended.")
   }
 
+  room.seats.retain(seat => seat.player_id != user.id)
+  longest = room.seats.first() else return db.close_room(room_id)
   if not room.has_player(room.host_id) { room.host_id = longest.player_id }
   db.rooms.put(room_id, room)
 }
@@ -65,7 +65,15 @@ export mutation remove(user: User, edit db: State, room_id: Text, player_id: Tex
   }
 
   if not room.has_player(player_id) { fail calls.not_found("They've left the room.") }
+  if is_playing(db, room_id, player_id) {
+    fail calls.invalid("They're in a game that's under way. Finish it or call it off first.")
+  }
+
   room.seats.retain(seat => seat.player_id != player_id)
   room.code = new_code(db)
   db.rooms.put(room_id, room)
+}
+
+fn is_playing(db: State, room_id: Str, player_id: Str) -> Bool {
+  db.game_under_way(room_id)?.side_of(player_id) is not none
 }

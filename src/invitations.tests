@@ -2,13 +2,13 @@ import tasks
 import test_tabs { css, open_tab }
 import server/scenarios { becomes_true }
 import ./account { join_by_form, joined }
-import ./main { play }
-import ./rooms { friends }
+import ./main { with_server }
+import ./friends { friends }
 
 with scenarios
 
 test "a link takes a newcomer through making an account and into the room" with test_tabs {
-  play(() => {
+  with_server(() => {
     group = friends()
     host = group.ann.open_tab("/rooms/{group.room_id}")
     host.click("Copy link")
@@ -25,7 +25,7 @@ test "a link takes a newcomer through making an account and into the room" with 
 }
 
 test "a code works as it's shown or in lower case, and a wrong one is explained" with test_tabs {
-  play(() => {
+  with_server(() => {
     group = friends()
     shown = group.ann.open_tab("/rooms/{group.room_id}").texts(css(".room-code"))[0].lower_ascii()
     tab = joined("Di").open_tab("/")
@@ -39,7 +39,7 @@ test "a code works as it's shown or in lower case, and a wrong one is explained"
 }
 
 test "joining twice takes one seat, and a rush for the last seats doesn't overfill the room" {
-  play(() => {
+  with_server(() => {
     group = friends()
     accepting = Server.invitations.accept(group.room().code)
     _ = group.bo.send(accepting)
@@ -51,7 +51,7 @@ test "joining twice takes one seat, and a rush for the last seats doesn't overfi
 }
 
 test "only the host can remove someone, who then can't see the room or come back" with test_tabs {
-  play(() => {
+  with_server(() => {
     group = friends()
     (id, old_code) = (group.room_id, group.room().code)
     expect not group.bo.open_tab("/rooms/{id}").is_visible("Remove Cy")
@@ -62,13 +62,14 @@ test "only the host can remove someone, who then can't see the room or come back
     host.click("Remove Cy")
     host.click("Remove")
     expect becomes_true(2s, () => cy.is_visible("You aren't in that room."))
+    expect group.cy.send(Server.invitations.show(old_code)) fails e and e.kind is :not_found
     expect group.cy.send(Server.invitations.accept(old_code)) fails e and e.kind is :not_found
   })
 }
 
 test "when the host leaves the next player takes over, and the last one closes the room"
     with test_tabs {
-  play(() => {
+  with_server(() => {
     group = friends()
     (id, code) = (group.room_id, group.room().code)
     tab = group.ann.open_tab("/rooms/{id}")

@@ -10,9 +10,19 @@ import server/compression
 import server/config
 import server/earlier_pages
 import server/http
+import server/private_rows
 import server/saved_state
+import ./access
+import ./orders
 import ./routes
 import ./state { database }
+
+// Only these can look inside a private row, and only the first returns what it finds.
+claim never uses private_rows.read_as except [
+  access.track,
+  orders.carry_out,
+  state.State.invariants,
+]
 
 fn main() {
   system.private_file_modes()  // so that this machine's other users can't read what it saves

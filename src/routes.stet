@@ -2,7 +2,9 @@
 import server/backend
 import server/http
 import ./account
+import ./games
 import ./invitations
+import ./orders
 import ./rooms
 import ./setup
 import ./state { database }
@@ -17,7 +19,9 @@ pub fn config() -> http.Config {
 // A file's add_routes serves its queries and mutations.
 pub fn add(edit router: backend.Router) {
   account.add_routes(edit router)
+  games.add_routes(edit router)
   invitations.add_routes(edit router)
+  orders.add_routes(edit router)
   rooms.add_routes(edit router)
   setup.add_routes(edit router)
   backend.add_sign_out(edit router, database)

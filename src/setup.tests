@@ -1,7 +1,7 @@
 import test_tabs { BrowserTab, css }
 import server/scenarios { becomes_true }
-import ./main { play }
-import ./rooms { friends }
+import ./main { with_server }
+import ./friends { friends }
 
 with scenarios
 
@@ -10,7 +10,7 @@ fn teams(tab: BrowserTab) -> List<Text> {
 }
 
 test "the host divides the sides and picks the chart, and everyone sees it" with test_tabs {
-  play(() => {
+  with_server(() => {
     group = friends()
     address = "/rooms/{group.room_id}"
     (host, guest) = (group.ann.open_tab(address), group.bo.open_tab(address))
@@ -27,7 +27,7 @@ test "the host divides the sides and picks the chart, and everyone sees it" with
 }
 
 test "a shuffle gives everyone a side, and the odd player to the smugglers" {
-  play(() => {
+  with_server(() => {
     group = friends()
     group.ann.send(Server.setup.shuffle_sides(group.room_id))
     players = group.room().players
@@ -37,7 +37,7 @@ test "a shuffle gives everyone a side, and the odd player to the smugglers" {
 }
 
 test "a guest isn't offered the host's choices, and is refused them" with test_tabs {
-  play(() => {
+  with_server(() => {
     group = friends()
     id = group.room_id
     tab = group.bo.open_tab("/rooms/{id}")

@@ -1,10 +1,14 @@
 // What the server saves, and the rules that every change has to follow. access.stet says who may
 // see and do what.
 import server/members
+import server/private_rows { Private }
 import server/saved_state
 import server/store
+import ../share/banks { Bank }
 import ../share/board { Side }
+import ../share/play { Play }
 import ../share/sea { Chart }
+import ./referee { Truth }
 
 // A form shows the message that follows each `where`.
 pub type UserName = Text
@@ -29,6 +33,10 @@ pub data Room {
 
 pub fn Room.has_player(self, id: Str) -> Bool { @seats.any(seat => seat.player_id == id) }
 
+pub fn Room.players_on(self, side: Side) -> List<Text> {
+  @seats.filter(seat => seat.side == side).map(seat => seat.player_id)
+}
+
 pub data RoomIndexes { code: store.Index<Text>, player: store.Index<Text> }
 
 pub RoomIndexes is store.Indexes<Text, Room> {
@@ -38,12 +46,59 @@ pub RoomIndexes is store.Indexes<Text, Room> {
   }
 }
 
+// All of a game that's public. `revision` goes up whenever `play` changes.
+pub data Game {
+  smugglers: List<Text>,
+  patrol: List<Text>,
+  started: Moment,
+  play: Play,
+  revision: Int = 0,
+} where smugglers.all(id => not patrol.has(id))
+
+pub fn Game.side_of(self, player_id: Str) -> Side? {
+  claim (result == :smugglers) == @smugglers.has(player_id)
+
+  if @smugglers.has(player_id) {
+    :smugglers
+  } else if @patrol.has(player_id) {
+    :patrol
+  } else {
+    none
+  }
+}
+
+pub fn Game.is_turn_of(self, player_id: Str) -> Bool {
+  not @play.is_over() and @side_of(player_id) == @play.board().turn
+}
+
+// The room's id, and the game's number in that room.
+pub type GameKey = (Text, Int)
+
+// A game's secret, which share/marks.stet describes.
+pub data Track { banks: List<Bank> = [] }
+
 pub type State {
   pub names: store.Table<Text, UserName> = store.Table(),                           // by user id
   pub rooms: store.Table<Text, Room, store.InMemory, RoomIndexes> = store.Table(),  // by id
+  pub games: store.Table<GameKey, Game> = store.Table(),
+  pub tracks: store.Table<GameKey, Private<Track>> = store.Table(),
 }
 
 pub State is store.Tables
+
+pub fn State.game_under_way(self, room_id: Str) -> Game? {
+  latest = try @games.get((room_id, @games.count_under(room_id)))
+  if latest.play.is_over() { none } else { latest }
+}
+
+pub fn State.close_room(edit self, room_id: Str) {
+  for key in @games.all().under(room_id).keys() {
+    @games.remove(key)
+    @tracks.remove(key)
+  }
+
+  @rooms.remove(room_id)
+}
 
 pub const database = saved_state.Database<State>.new()
 
@@ -57,7 +112,7 @@ pub State is saved_state.Stored {
 
   // This runs after every change. If a rule is broken, nothing is saved.
   fn rules(before: State, after: State, edit tx: saved_state.Tx) {
-    State { names, rooms } = after
+    State { names, rooms, games, tracks } = after
 
     only_own_name = names.all_changes(before.names, (id, _, _) => id == tx.user_id)
     tx.guard_rule("nobody can set someone else's name", only_own_name)
@@ -70,10 +125,63 @@ pub State is saved_state.Stored {
     })
 
     tx.guard_rule("others can come and go, but only its host can change a room", only_host)
+
+    sides_stay = games.all_changes(before.games, (_, old_game, new_game) => {
+      (some(was), some(now)) = (old_game, new_game) else return true
+      now.smugglers == was.smugglers and now.patrol == was.patrol
+    })
+
+    kept_sides_stay = tx.keeps_rule("nobody changes sides during a game", sides_stay)
+    proved require kept_sides_stay
+
+    endings_stay = games.all_changes(before.games, (_, old_game, new_game) => {
+      (some(was), some(now)) = (old_game, new_game) else return true
+      not was.play.is_over() or now == was
+    })
+
+    kept_endings_stay = tx.keeps_rule("a game that has ended never changes", endings_stay)
+    proved require kept_endings_stay
+
+    in_turn = games.all_changes(before.games, (_, old_game, new_game) => {
+      (some(was), some(now)) = (old_game, new_game) else return true
+      now.play.moves == was.play.moves or was.is_turn_of(tx.user_id)
+    })
+      and tracks.all_changes(before.tracks, (key, old_track, new_track) => {
+        old_track is none
+          or new_track is none
+          or before.games.get(key)?.is_turn_of(tx.user_id) == true
+      })
+
+    kept_in_turn = tx.keeps_rule("only the side whose turn it is can move", in_turn)
+    proved require kept_in_turn
+  }
+
+  // This also runs on all the saved rows, when a new release starts.
+  fn invariants(before: State, after: State, edit checks: saved_state.Checks) {
+    State { games, tracks, .. } = after
+    games_are_lawful = games.all_changes(before.games, (key, _, game) => {
+      is_lawful(game, tracks.get(key), private_rows.read_as(key.0))
+    })
+
+    tracks_are_lawful = tracks.all_changes(before.tracks, (key, _, track) => {
+      is_lawful(games.get(key), track, private_rows.read_as(key.0))
+    })
+
+    checks.guard_rule(
+      "every move and slip is one that the rules allow",
+      games_are_lawful and tracks_are_lawful,
+    )
   }
 }
 
 fn only_comes_or_goes(user_id: Str, was: Room, now: Room) -> Bool {
   now == Room { ..was, seats: was.seats + [Seat { player_id: user_id }] }
     or now == Room { ..was, seats: was.seats.filter(seat => seat.player_id != user_id) }
+}
+
+// A game and its track come and go together.
+fn is_lawful(game: Game?, stored: Private<Track>?, reader: private_rows.Reader) -> Bool {
+  (some(Game { play, .. }), some(secret)) =
+    (game, stored) else return game is none and stored is none
+  secret.read(reader) is some(track) and Truth { play, track: track.banks }.is_lawful()
 }

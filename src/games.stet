@@ -1,0 +1,65 @@
+// Starting a game, and showing it to the room.
+import calls
+import server/backend { Now, User }
+import server/private_rows { Private }
+import ../share/banks { Bank }
+import ../share/board { Side }
+import ../share/play { Play }
+import ./access
+import ./account
+import ./state { Game, Room, State, Track }
+
+// `track` is none unless the user may know where the boat is.
+pub data GameView {
+  room_id: Text,
+  room_name: Text,
+  number: Int,
+  revision: Int,
+  play: Play,
+  smugglers: List<Text>,
+  patrol: List<Text>,
+  my_side: Side?,
+  is_host: Bool,
+  track: List<Bank>?,
+}
+
+export query show(user: User, db: State, room_id: Text, number: Int) -> GameView {
+  room = access.room(db, user, room_id)
+  game = access.game(db, user, room_id, number)
+  GameView {
+    room_id,
+    room_name: room.name,
+    number,
+    revision: game.revision,
+    play: game.play,
+    smugglers: account.names_of(db, game.smugglers),
+    patrol: account.names_of(db, game.patrol),
+    my_side: game.side_of(user.id),
+    is_host: access.is_host(user, room),
+    track: access.track(db, user, room_id, number),
+  }
+}
+
+// Returns the game's number, which counts from 1 in each room.
+export mutation start(user: User, edit db: State, now: Now, room_id: Text) -> Int {
+  begin(edit db, room_id, access.hosted_room(db, user, room_id), now)
+}
+
+fn begin(edit db: State, room_id: Str, room: Room, now: Moment) -> Int {
+  if db.game_under_way(room_id) is not none { fail calls.invalid("A game is already under way.") }
+  (smugglers, patrol) = (room.players_on(:smugglers), room.players_on(:patrol))
+  if smugglers.is_empty() or patrol.is_empty() {
+    fail calls.invalid("Each side needs at least one player.")
+  }
+
+  number = db.games.count_under(room_id) + 1
+  db.games.insert((room_id, number), Game {
+    smugglers,
+    patrol,
+    started: now,
+    play: Play { chart: room.chart },
+  })
+
+  db.tracks.insert((room_id, number), Private(room_id, Track {}))
+  number
+}

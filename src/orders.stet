@@ -1,0 +1,72 @@
+// How players change a game that's under way.
+import calls { Seen }
+import server/backend { User }
+import server/private_rows { Private }
+import ../share/banks { Bank }
+import ../share/board { Side }
+import ../share/play { Ending, Order, Play }
+import ./access
+import ./referee { Truth }
+import ./state { Game, GameKey, State, Track }
+
+// What a player's screen showed when they gave an order. A slip doesn't change the revision, which
+// the patrol sees, so `boat` is how a smuggler's order is stopped by a teammate's slip.
+pub data Glimpse { revision: Int, boat: Bank? }
+
+export mutation give(
+  user: User,
+  edit db: State,
+  room_id: Text,
+  number: Int,
+  seen: Seen<Glimpse>,
+  order: Order,
+) {
+  game = unfinished_game(db, user, room_id, number)
+  side = access.side(user, game)
+
+  // This is only what the user may see, or the patrol could test a guess at the boat.
+  boat = access.track(db, user, room_id, number)?.last()
+  seen.check_unchanged(
+    Glimpse { revision: game.revision, boat },
+    message: "Someone else has just moved, so that wasn't done. Have another look.",
+  )
+
+  carry_out(edit db, (room_id, number), game, side, order)
+}
+
+// This opens the track for either side, so it returns nothing.
+pub fn carry_out(edit db: State, key: GameKey, game: Game, side: Side, order: Order) {
+  stored = db.tracks.get(key) else panic("every game has a track")
+  track = stored.read(private_rows.read_as(stored.owner)) else panic("that's its owner")
+  next = referee.decide(Truth { play: game.play, track: track.banks }, side, order) catch refusal {
+    fail calls.invalid(refusal.message)
+  }
+
+  db.tracks.put(key, Private(stored.owner, Track { banks: next.track }))
+  if next.play != game.play { save(edit db, key, game, next.play) }
+}
+
+// Any player can do this for their side, whoever's turn it is.
+export mutation give_up(user: User, edit db: State, room_id: Text, number: Int) {
+  game = unfinished_game(db, user, room_id, number)
+  end(edit db, (room_id, number), game, :gave_up(access.side(user, game)))
+}
+
+export mutation call_off(user: User, edit db: State, room_id: Text, number: Int) {
+  _ = access.hosted_room(db, user, room_id)
+  end(edit db, (room_id, number), unfinished_game(db, user, room_id, number), :called_off)
+}
+
+fn unfinished_game(db: State, user: User, room_id: Str, number: Int) -> Game {
+  game = access.game(db, user, room_id, number)
+  if game.play.is_over() { fail calls.invalid(referee.Refusal.game_is_over.message) }
+  game
+}
+
+fn end(edit db: State, key: GameKey, game: Game, ending: Ending) {
+  save(edit db, key, game, Play { ..game.play, stage: :over(ending) })
+}
+
+fn save(edit db: State, key: GameKey, game: Game, play: Play) {
+  db.games.put(key, Game { ..game, play, revision: game.revision + 1 })
+}
