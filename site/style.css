@@ -10,6 +10,19 @@
   --patrol: #6db8ff;
 }
 
+/* The grays are a night sky's. */
+:root, .dark {
+  --background: #0a1220;
+  --card: #111d30;
+  --popover: #16243a;
+  --muted: #17263c;
+  --secondary: #2b4162;
+  --accent: #2b4162;
+  --border: #243752;
+}
+
+main > section { border-color: var(--border) }
+
 .side-smugglers { --side: var(--smugglers) }
 .side-patrol { --side: var(--patrol) }
 .side-watching { --side: var(--muted-foreground) }

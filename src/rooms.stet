@@ -35,6 +35,7 @@ pub data RoomView {
   is_mine: Bool,
   players: List<Player>,
   chart: Chart,
+  game_under_way: Int?,
 }
 
 export query show(user: User, db: State, id: Text) -> RoomView {
@@ -53,6 +54,7 @@ export query show(user: User, db: State, id: Text) -> RoomView {
     is_mine: access.is_host(user, room),
     players,
     chart: room.chart,
+    game_under_way: db.game_under_way(id).map(_ => db.games.count_under(id)),
   }
 }
 

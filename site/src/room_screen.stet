@@ -9,6 +9,7 @@ import ../../src/rooms { RoomView }
 import ../../src/setup
 import ./chart_picker { ChartPicker }
 import ./layout { Shell }
+import ./next_game { NextGame }
 import ./sides { Sides }
 
 view RoomScreen(id: Text) at "/rooms/{id}" in Shell {
@@ -19,10 +20,15 @@ view RoomScreen(id: Text) at "/rooms/{id}" in Shell {
     <h1>{@room.name}</h1>
     <LeaveButton room={@room}/>
   </header>
-  <InviteCard code={@room.code}/>
+  <div class="columns">
+    <NextGame room={@room}/>
+    <InviteCard code={@room.code}/>
+  </div>
   <section>
     <header>
-      <h2>"Sides"</h2>
+      <h2>
+        if @room.game_under_way is none { "Sides" } else { "Sides for the next game" }
+      </h2>
       if @room.is_mine {
         <button on.click={await Server.setup.shuffle_sides(id)}>
           <Icon name={icons.shuffle}/>

@@ -1,0 +1,58 @@
+// Draws a game as it stood after some moves: the fog and its marks, the cutter, and the boat if
+// it's known.
+import ../../share/banks { Bank }
+import ../../share/board { Board, Move }
+import ../../share/marks
+import ../../share/sea { Chart }
+import ./sea_chart { Cutter, Fog, OnSquare, SeaChart }
+
+// Its children are laid over the pieces.
+pub view GameBoard(chart: Chart, moves: List<Move>, boat: Bank?, children: view()) {
+  live board = marks.board_after(chart, moves)
+  live marked = marks.after(marks.replay(chart, moves))
+
+  <SeaChart chart={chart} class="game-board" role="group" aria-label="The sea">
+    for bank in Bank.all {
+      <BankPiece board={@board} bank={bank} is_marked={@marked.of(bank)}/>
+    }
+    <OnSquare square={@board.cutter} role="img" aria-label="The cutter, at {@board.cutter.label()}">
+      <Cutter/>
+    </OnSquare>
+    if boat is some(bank) {
+      <OnSquare
+        square={@board.fog.of(bank)}
+        class="boat"
+        role="img"
+        aria-label="The boat, in {bank.title}"
+      >
+        <Boat/>
+      </OnSquare>
+    }
+    children()
+  </SeaChart>
+}
+
+view BankPiece(board: Board, bank: Bank, is_marked: Bool) {
+  live square = board.fog.of(bank)
+  live verdict = if is_marked { "could hold the boat" } else { "can't hold the boat" }
+
+  <OnSquare
+    square={@square}
+    class="bank bank-{bank.name}"
+    class.cleared={not is_marked}
+    role="img"
+    aria-label="{bank.title}, at {@square.label()}, {@verdict}"
+  >
+    <Fog bank={bank} is_thin={not is_marked}/>
+    <span class="bank-name">{bank.title}</span>
+    if is_marked { <span class="mark">"?"</span> }
+  </OnSquare>
+}
+
+view Boat() {
+  <svg viewBox="0 0 100 100" aria-hidden="true">
+    <path class="boat-sail" d="M36 12l36 8 6 40H30z"/>
+    <path class="boat-mast" d="M48 6v60"/>
+    <path class="boat-hull" d="M12 64h76L74 84H26z"/>
+  </svg>
+}

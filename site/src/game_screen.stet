@@ -1,0 +1,104 @@
+// One game, as a player or a watcher sees it.
+import icons { Icon }
+import widgets/dialog
+import ../../share/board { Side }
+import ../../src/games { GameView }
+import ../../src/orders
+import ./game_board { GameBoard }
+import ./gauges { Gauges }
+import ./helm { Helm }
+import ./layout { Shell }
+import ./sides { SideIcon }
+import ./turn_card { TurnCard }
+import ./words
+
+view GameScreen(room_id: Text, number: Int) at "/rooms/{room_id}/games/{number}" in Shell {
+  live game = await Server.games.show(room_id, number)
+  live play = @game.play
+  live is_my_turn = @game.my_side is not none and @play.turn() == @game.my_side
+
+  <title>"{if @is_my_turn { "Your turn · " } else { "" }}{@game.room_name}"</title>
+  <div class="game">
+    <Heading game={@game}/>
+    <div class="water">
+      <GameBoard chart={@play.chart} moves={@play.moves} boat={@game.track?.last()}>
+        if @is_my_turn { <Helm game={@game}/> }
+      </GameBoard>
+    </div>
+    <div class="panel">
+      <Gauges board={@play.board()}/>
+      if @play.stage is :over(ending) {
+        <div class="card result" role="status">
+          <h2>{words.result_title(@play)}</h2>
+          <p>{words.ending(ending)}</p>
+        </div>
+      } else {
+        <TurnCard game={@game} turn={@play.board().turn}/>
+      }
+      <Crew side={:smugglers} names={@game.smugglers} is_mine={@game.my_side == :smugglers}/>
+      <Crew side={:patrol} names={@game.patrol} is_mine={@game.my_side == :patrol}/>
+    </div>
+  </div>
+}
+
+view Heading(game: GameView) {
+  <header class="heading">
+    <a class="button ghost icon" href="/rooms/{game.room_id}" aria-label="Back to the room">
+      <Icon name={icons.arrow_left}/>
+    </a>
+    <hgroup>
+      <h1>{game.room_name}</h1>
+      <p>"Game {game.number} · {game.play.chart.title}"</p>
+    </hgroup>
+    if not game.play.is_over() {
+      if game.my_side is not none { <GiveUpButton game={game}/> }
+      if game.is_host { <CallOffButton game={game}/> }
+    }
+  </header>
+}
+
+view GiveUpButton(game: GameView) {
+  <button
+    class="ghost small"
+    on.click={
+      detail = "Your whole side loses this game."
+      if await dialog.confirm(
+        "Give up?",
+        detail,
+        accept: "Concede the game",
+        is_destructive: true,
+      ) {
+        await Server.orders.give_up(game.room_id, game.number)
+      }
+    }
+  >
+    "Give up"
+  </button>
+}
+
+view CallOffButton(game: GameView) {
+  <button
+    class="ghost small"
+    on.click={
+      detail = "It ends with no winner, and everyone sees where the boat was."
+      if await dialog.confirm(
+        "Call off this game?",
+        detail,
+        accept: "End the game",
+        is_destructive: true,
+      ) {
+        await Server.orders.call_off(game.room_id, game.number)
+      }
+    }
+  >
+    "Call off"
+  </button>
+}
+
+view Crew(side: Side, names: List<Text>, is_mine: Bool) {
+  <p class="crew side-{side.name}">
+    <strong><SideIcon side={side}/>{side.title}</strong>
+    <span>{words.listed(names)}</span>
+    if is_mine { <span class="badge">"Your side"</span> }
+  </p>
+}

@@ -1,0 +1,4 @@
+.turn { display: grid; gap: .75rem; border-top: 3px solid var(--side) }
+.turn h2 { margin-bottom: .25rem; color: var(--side); font: 700 1.35rem var(--font-heading) }
+.mine { background: color-mix(in srgb, var(--side) 6%, var(--card)) }
+.turn-end { width: 100% }

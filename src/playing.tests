@@ -1,0 +1,185 @@
+// Whole games, played through the page.
+import test_tabs { BrowserTab, css }
+import server/scenarios { TestClient, becomes_true, wait }
+import ../share/play { Order }
+import ./friends { Friends, friends, started }
+import ./main { with_server }
+import ./referee { approach, drift, haars_run }
+import ./setup
+import ./games
+
+with scenarios, test_tabs
+
+pub fn game_tab(group: Friends, player: TestClient) -> BrowserTab {
+  player.open_tab("/rooms/{group.room_id}/games/1")
+}
+
+// What the drawing says of each bank, and then the cutter.
+pub fn pieces(tab: BrowserTab) -> List<Text> {
+  [".bank.bank-haar", ".bank.bank-murk", ".bank.bank-wisp", ".square:has(.cutter)"].map(piece => {
+    tab.name_of(css(piece))
+  })
+}
+
+// The page ignores a click on what another player's move has only just drawn.
+fn take_turn(tab: BrowserTab, clicks: [Str]) {
+  expect becomes_true(2s, () => tab.title().starts_with("Your turn"))
+  wait(1s)
+  for target in clicks { tab.click(target) }
+}
+
+test "the host starts the game, which takes everyone in the room to it" {
+  with_server(() => {
+    group = friends()
+    address = "/rooms/{group.room_id}"
+    (host, guest) = (group.ann.open_tab(address), group.bo.open_tab(address))
+    expect host.is_disabled("Start the game") and not guest.is_visible("Start the game")
+    host.click("Move Bo to the smugglers")
+    host.click("Move Ann to the patrol")
+    host.click("Start the game")
+    expect becomes_true(2s, () => guest.is_visible("Hide your boat"))
+    expect host.is_visible("The smugglers are hiding the boat")
+    expect host.texts(css(".crew")) == ["Smugglers Bo", "Patrol Ann Your side"]
+
+    guest.click("Back to the room")
+    wait(2s)
+    expect guest.address() == address and guest.is_visible("Game 1 is under way")
+  })
+}
+
+test "the patrol clears a bank, the boat slips into it, and a second search finds it" {
+  with_server(() => {
+    group = started()
+    (smuggler, patrol) = (game_tab(group, group.bo), game_tab(group, group.ann))
+    take_turn(smuggler, [
+      "Hide in Haar", "Drift Haar to B2", "Drift Murk to D2", "Drift Wisp to F2", "End turn",
+    ])
+    take_turn(patrol, ["Sail to D5", "End turn"])
+    take_turn(smuggler, [
+      "Steer Wisp", "Drift Wisp to F3", "Drift Haar to B3", "Drift Murk to D3", "End turn",
+    ])
+    take_turn(patrol, ["Sail to D4", "Search Murk", "Search"])
+    expect pieces(patrol) == [
+      "Haar, at B3, could hold the boat",
+      "Murk, at D3, can't hold the boat",
+      "Wisp, at F3, could hold the boat",
+      "The cutter, at D4",
+    ]
+    expect patrol.count(css(".mark")) == 2 and patrol.count(css(".bank-murk .mark")) == 0
+    expect patrol.texts(css(".gauges p")) == ["12 am · 6 turns until dawn", "2 searches left"]
+    expect patrol.count(css(".search.ready")) == 2 and patrol.count(css(".hour.past")) == 2
+
+    take_turn(smuggler, [
+      "Drift Haar to C3", "Slip into Murk", "Drift Murk to E3", "Drift Wisp to F2", "End turn",
+    ])
+    expect smuggler.name_of(css(".boat")) == "The boat, in Murk"
+    take_turn(patrol, ["Sail to E4"])
+    expect patrol.count(css(".mark")) == 3 and patrol.count(css(".boat")) == 0
+    expect not patrol.received_text().contains(`"track":[`)
+
+    take_turn(patrol, ["Search the fog at E3", "Search"])
+    expect patrol.is_visible("The patrol wins")
+      and patrol.name_of(css(".boat")) == "The boat, in Murk"
+    expect patrol.received_text().contains(`"track":[`)
+    expect becomes_true(2s, () => smuggler.is_visible("The cutter found the boat in Murk."))
+  })
+}
+
+test "the patrol is warned of a bank in a cove, and the smugglers then land from it" {
+  with_server(() => {
+    group = started()
+    group.play_out([Order.hide(:haar)] + approach + haars_run)
+    (smuggler, patrol) = (game_tab(group, group.bo), game_tab(group, group.ann))
+    expect patrol.has_text(css(".turn"), "The boat could land next from Haar!")
+    expect not smuggler.is_visible("Land the boat")
+    take_turn(patrol, ["End turn"])
+    take_turn(smuggler, ["Land the boat"])
+    expect smuggler.is_visible("The smugglers win") and smuggler.is_visible("The boat came ashore.")
+  })
+}
+
+test "each piece, rock and cove is drawn on its own square" {
+  with_server(() => {
+    group = friends()
+    group.ann.send(Server.setup.shuffle_sides(group.room_id))
+    group.ann.send(Server.setup.set_chart(group.room_id, :skerries))
+    _ = group.ann.send(Server.games.start(group.room_id))
+    tab = game_tab(group, group.ann)
+    sea = tab.bounding_box(css(".pieces"))
+    squares = [".bank", ".square:has(.cutter)", ".stone", ".cove-water"].map(kind => {
+      tab.bounding_boxes(css(kind))
+        .map(box => {
+          column = ((box.x + box.width / 2.0 - sea.x) * 7.0 / sea.width).floor().to_int() else never
+          row = ((box.y + box.height / 2.0 - sea.y) * 7.0 / sea.height).floor().to_int() else never
+          "{Char("ABCDEFG"[column])}{row + 1}"
+        })
+        .join(" ")
+    })
+
+    expect squares == ["A1 D1 G1", "D5", "C3 E3 B6 F6", "A7 D7 G7"]
+  })
+}
+
+test "a smuggler can take a drift back, and can't end the turn until all three have moved" {
+  with_server(() => {
+    group = started()
+    tab = game_tab(group, group.bo)
+    take_turn(tab, ["Hide the boat in Wisp", "Drift Haar to A1", "Drift Murk to D2"])
+    expect tab.is_disabled("End turn") and tab.has_text(css(".turn"), "Drift Wisp one square.")
+    expect not tab.has_text(css(".turn"), "Slip into")
+    tab.click("Take back")
+    expect tab.has_text(css(".turn"), "Drift Murk and Wisp one square each.")
+    expect pieces(tab)[1] == "Murk, at D1, could hold the boat"
+  })
+}
+
+test "a watcher has no controls and no boat" {
+  with_server(() => {
+    group = started()
+    group.play_out([:hide(:haar)])
+    tab = game_tab(group, group.cy)
+    expect tab.is_visible("The smugglers' turn") and tab.count(css(".target, .boat, .orders")) == 0
+    expect not tab.is_visible("Give up") and not tab.is_visible("Call off")
+  })
+}
+
+test "a drift is made once, whatever the network does" {
+  with_server(() => {
+    group = started()
+    group.play_out([:hide(:haar)])
+    tab = game_tab(group, group.bo)
+    tab.set_network(each(:lost_request(1), :lost_reply(1), :repeat(5s)))
+    tab.click("Drift Haar to B2")
+    wait(45s)
+    expect group.game_for(group.bo).play.moves.size == 1
+    expect tab.is_visible("Drift Murk to D2") and not tab.has_text(css("body"), "Someone else")
+  })
+}
+
+test "a search isn't made if a teammate moves the cutter while it's being confirmed" {
+  with_server(() => {
+    group = started(cys_side: :patrol)
+    group.play_out([Order.hide(:haar)] + approach)
+    tab = game_tab(group, group.cy)
+    tab.click("Search Murk")
+    group.play_out([:take_back, approach[approach.size - 1]])
+    wait(2s)
+    tab.click("Search")
+    expect tab.has_text(css("body"), "Someone else has just moved")
+    expect group.game_for(group.cy).play.board().searches_left == 3
+  })
+}
+
+test "giving up and calling off each end the game, once they're confirmed" {
+  with_server(() => {
+    group = started()
+    tab = game_tab(group, group.ann)
+    (button, confirmation, result) = each(
+      ("Give up", "Concede the game", "The smugglers win The patrol gave up."),
+      ("Call off", "End the game", "Nobody wins The host called the game off."),
+    )
+    tab.click(button)
+    tab.click(confirmation)
+    expect tab.texts(css(".result")) == [result]
+  })
+}
