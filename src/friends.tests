@@ -3,6 +3,7 @@ import calls { ExportCall, Seen }
 import server/scenarios { TestClient }
 import ../share/board { Side }
 import ../share/play { Order }
+import ../share/sea { Chart }
 import ./account { joined }
 import ./games { GameView }
 import ./invitations
@@ -31,12 +32,13 @@ pub fn Friends.id_of(self, name: Str) -> Text {
 }
 
 // Bo smuggles, and Ann, who is the host, patrols. Cy watches unless they're given a side.
-pub fn started(cys_side: Side? = none) -> Friends {
+pub fn started(cys_side: Side? = none, chart: Chart = :open_water) -> Friends {
   group = friends()
   for (name, side) in [("Ann", some(Side.patrol)), ("Bo", some(Side.smugglers)), ("Cy", cys_side)] {
     group.ann.send(Server.setup.set_side(group.room_id, group.id_of(name), side))
   }
 
+  group.ann.send(Server.setup.set_chart(group.room_id, chart))
   _ = group.ann.send(Server.games.start(group.room_id))
   group
 }

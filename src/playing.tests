@@ -5,8 +5,6 @@ import ../share/play { Order }
 import ./friends { Friends, friends, started }
 import ./main { with_server }
 import ./referee { approach, drift, haars_run }
-import ./setup
-import ./games
 
 with scenarios, test_tabs
 
@@ -100,10 +98,7 @@ test "the patrol is warned of a bank in a cove, and the smugglers then land from
 
 test "each piece, rock and cove is drawn on its own square" {
   with_server(() => {
-    group = friends()
-    group.ann.send(Server.setup.shuffle_sides(group.room_id))
-    group.ann.send(Server.setup.set_chart(group.room_id, :skerries))
-    _ = group.ann.send(Server.games.start(group.room_id))
+    group = started(chart: :skerries)
     tab = game_tab(group, group.ann)
     sea = tab.bounding_box(css(".pieces"))
     squares = [".bank", ".square:has(.cutter)", ".stone", ".cove-water"].map(kind => {
@@ -180,6 +175,6 @@ test "giving up and calling off each end the game, once they're confirmed" {
     )
     tab.click(button)
     tab.click(confirmation)
-    expect tab.texts(css(".result")) == [result]
+    expect tab.texts(css(".result [role=status]")) == [result]
   })
 }

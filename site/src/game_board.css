@@ -29,3 +29,6 @@
 .boat-sail { fill: #c2401d; stroke: #fff4; stroke-width: 2 }
 .boat-mast { stroke: #2a1a12; stroke-width: 4 }
 .boat-hull { fill: #2a1a12 }
+
+.wake { position: absolute; inset: 0; width: 100%; height: 100% }
+.wake polyline { fill: none; stroke: var(--smugglers); stroke-width: .05; stroke-dasharray: .01 .13; stroke-linecap: round }

@@ -3,22 +3,24 @@
 import ../../share/banks { Bank }
 import ../../share/board { Board, Move }
 import ../../share/marks
-import ../../share/sea { Chart }
+import ../../share/sea { Chart, Square }
 import ./sea_chart { Cutter, Fog, OnSquare, SeaChart }
 
-// Its children are laid over the pieces.
-pub view GameBoard(chart: Chart, moves: List<Move>, boat: Bank?, children: view()) {
+// The track is empty if the boat isn't known, and may go on past these moves. The children are laid
+// over the pieces.
+pub view GameBoard(chart: Chart, moves: List<Move>, track: List<Bank>, children: view()) {
   live board = marks.board_after(chart, moves)
   live marked = marks.after(marks.replay(chart, moves))
 
   <SeaChart chart={chart} class="game-board" role="group" aria-label="The sea">
+    if not track.is_empty() { <Wake squares={wake(chart, moves, track)}/> }
     for bank in Bank.all {
       <BankPiece board={@board} bank={bank} is_marked={@marked.of(bank)}/>
     }
     <OnSquare square={@board.cutter} role="img" aria-label="The cutter, at {@board.cutter.label()}">
       <Cutter/>
     </OnSquare>
-    if boat is some(bank) {
+    if track.get(moves.size) is some(bank) {
       <OnSquare
         square={@board.fog.of(bank)}
         class="boat"
@@ -47,6 +49,24 @@ view BankPiece(board: Board, bank: Bank, is_marked: Bool) {
     <span class="bank-name">{bank.title}</span>
     if is_marked { <span class="mark">"?"</span> }
   </OnSquare>
+}
+
+// The squares that the boat has been on, in order.
+fn wake(chart: Chart, moves: [Move], track: [Bank]) -> List<Square> {
+  var squares: List<Square> = [Board(chart).fog.of(track[0])]
+  for i, step in marks.replay(chart, moves) {
+    for bank in track[i..i + 2] {
+      if squares.last() != step.board.fog.of(bank) { squares.push(step.board.fog.of(bank)) }
+    }
+  }
+
+  squares
+}
+
+view Wake(squares: List<Square>) {
+  <svg class="wake" viewBox="-0.5 -0.5 7 7" aria-hidden="true">
+    <polyline points={squares.map(square => "{square.column},{square.row}").join(" ")}/>
+  </svg>
 }
 
 view Boat() {

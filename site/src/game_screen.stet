@@ -1,13 +1,17 @@
 // One game, as a player or a watcher sees it.
 import icons { Icon }
 import widgets/dialog
-import ../../share/board { Side }
+import ../../share/board { Move, Side }
+import ../../share/marks
 import ../../src/games { GameView }
 import ../../src/orders
 import ./game_board { GameBoard }
 import ./gauges { Gauges }
 import ./helm { Helm }
 import ./layout { Shell }
+import ./replay { ReplayControls }
+import ./result_card { ResultCard }
+import ./ships_log { ShipsLog }
 import ./sides { SideIcon }
 import ./turn_card { TurnCard }
 import ./words
@@ -15,28 +19,36 @@ import ./words
 view GameScreen(room_id: Text, number: Int) at "/rooms/{room_id}/games/{number}" in Shell {
   live game = await Server.games.show(room_id, number)
   live play = @game.play
+  live track = @game.track else []
   live is_my_turn = @game.my_side is not none and @play.turn() == @game.my_side
+
+  // A replay shows only the first few moves.
+  var replayed: Int? = none
+  live done = @replayed else @play.moves.size
+  live moves: List<Move> = @play.moves[..@done]
 
   <title>"{if @is_my_turn { "Your turn · " } else { "" }}{@game.room_name}"</title>
   <div class="game">
     <Heading game={@game}/>
     <div class="water">
-      <GameBoard chart={@play.chart} moves={@play.moves} boat={@game.track?.last()}>
+      <GameBoard chart={@play.chart} moves={@moves} track={@track}>
         if @is_my_turn { <Helm game={@game}/> }
       </GameBoard>
     </div>
     <div class="panel">
-      <Gauges board={@play.board()}/>
+      <Gauges board={marks.board_after(@play.chart, @moves)}/>
       if @play.stage is :over(ending) {
-        <div class="card result" role="status">
-          <h2>{words.result_title(@play)}</h2>
-          <p>{words.ending(ending)}</p>
-        </div>
+        <ResultCard game={@game} ending={ending}>
+          if not @play.moves.is_empty() {
+            <ReplayControls play={@play} track={@track} shown={edit @replayed}/>
+          }
+        </ResultCard>
       } else {
         <TurnCard game={@game} turn={@play.board().turn}/>
       }
       <Crew side={:smugglers} names={@game.smugglers} is_mine={@game.my_side == :smugglers}/>
       <Crew side={:patrol} names={@game.patrol} is_mine={@game.my_side == :patrol}/>
+      <ShipsLog play={@play} track={@track}/>
     </div>
   </div>
 }

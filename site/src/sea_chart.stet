@@ -14,9 +14,9 @@ pub view SeaChart(chart: Chart, children: view(), ...div) {
       for square in all_squares key square.label() {
         <g transform="translate({square.column * 100} {square.row * 100})">
           if chart.is_rock(square) {
-            <Rock name={square.label()}/>
+            <Rock/>
           } else if chart.is_cove(square) {
-            <Cove name={square.label()}/>
+            <Cove/>
           } else if (square.column * 3 + square.row * 5) % 7 == 1 {
             <path class="wave" d="M30 62q7-8 14 0q7-8 14 0q7-8 14 0"/>
           }
@@ -36,16 +36,16 @@ view Coast() {
   <path class="land" d="M0 722q70 14 140 2t130 4 150-4 130 4 150-8V770H0z"/>
 }
 
-view Rock(name: Str) {
-  <g class="rock" data-square={name}>
+view Rock() {
+  <g>
     <ellipse class="surf" cx="50" cy="70" rx="42" ry="14"/>
     <path class="stone" d="M16 72l10-28 14-6 8-20 18 14 6 16 12 24z"/>
     <path class="stone-shade" d="M48 18l18 14 6 16 12 24H52l4-26z"/>
   </g>
 }
 
-view Cove(name: Str) {
-  <g class="cove" data-square={name}>
+view Cove() {
+  <g>
     <rect class="cove-water" x="5" y="5" width="90" height="90" rx="12"/>
     <text class="cove-label" x="50" y="56">"COVE"</text>
     <path class="jetty" d="M42 90h16v44H42z"/>

@@ -1,0 +1,6 @@
+.replay { display: grid; gap: .5rem }
+.controls { display: flex; align-items: center; gap: .25rem }
+.controls input { flex: 1; min-width: 0 }
+
+/* Two lines are kept clear, so that what's below doesn't jump during a replay. */
+.caption { min-height: 2lh }

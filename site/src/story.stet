@@ -1,0 +1,81 @@
+// Tells a game move by move, for the log and the replay.
+import ../../share/banks { Bank }
+import ../../share/board { Board, Move, Side }
+import ../../share/marks
+import ../../share/play { Play }
+import ./words
+
+// A `clue` bears on the marks, and a `secret` comes from the track.
+pub type Kind = move | clue | secret
+
+// `turn` counts both sides' turns from 0.
+pub data Line { turn: Int, kind: Kind, text: Text }
+
+// What happened between the move before and the moment when `done` moves had been made.
+pub fn lines_at(play: Play, track: [Bank], done: Int) -> List<Line> {
+  if done == 0 {
+    return track.first().map(
+      bank => [Line { turn: 0, kind: :secret, text: "The boat hides in {bank.title}." }].list()
+    ) else []
+  }
+
+  before = marks.board_after(play.chart, play.moves[..done - 1])
+  move = play.moves[done - 1]
+  var lines = List<Line>()
+  if describe(move, before) is some(text) {
+    lines.push(Line {
+      turn: turn_number(before),
+      kind: if move is :miss(_) { :clue } else { :move },
+      text,
+    })
+  }
+
+  if new_marks(play, done) is some(text) {
+    lines.push(Line { turn: turn_number(before), kind: :clue, text })
+  }
+
+  if track.get(done) is some(bank) and bank != track[done - 1] {
+    text = "The boat slips from {track[done - 1].title} into {bank.title}."
+    lines.push(Line { turn: turn_number(before.after(move)), kind: :secret, text })
+  }
+
+  lines
+}
+
+fn turn_number(board: Board) -> Int { board.hour * 2 + Int(board.turn) }
+
+fn describe(move: Move, before: Board) -> Text? {
+  match move {
+    :drift(bank, to) => "{bank.title} to {to.label()}."
+    :sail(to) => "Cutter to {to.label()}."
+    :miss(bank) => "A search of {bank.title} finds nothing."
+    :end_turn if before.turn is :patrol and not before.has_sailed => "The cutter waits."
+    :end_turn => none
+  }
+}
+
+// Explains a mark that has come back, or that a search failed to clear.
+fn new_marks(play: Play, done: Int) -> Text? {
+  steps = marks.replay(play.chart, play.moves[..done])
+  (before, after) = (marks.after(steps[..done - 1]), marks.after(steps))
+  if steps[done - 1].move is :miss(bank) and after.of(bank) {
+    return "But it touches suspect fog, so the boat could slip straight in."
+  }
+
+  again = Bank.all.filter(bank => after.of(bank) and not before.of(bank))
+  if again.is_empty() { none } else { "{words.bank_names(again)} could hold the boat again." }
+}
+
+pub data TurnReport { key turn: Int, hour: Int, side: Side, lines: List<Line> }
+
+// The newest turn comes first. Pass an empty track if the boat isn't known.
+pub fn turns(play: Play, track: [Bank]) -> List<TurnReport> {
+  var by_turn = Map<Int, List<Line>>()
+  for done in 0..=play.moves.size {
+    for line in lines_at(play, track, done) { by_turn.get_or_insert(line.turn, []).push(line) }
+  }
+
+  by_turn
+    .map((turn, lines) => TurnReport { turn, hour: turn / 2, side: Side.all[turn % 2], lines })
+    .reversed()
+}

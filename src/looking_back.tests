@@ -1,0 +1,74 @@
+// The log and the replay, read back through the page.
+import test_tabs { css }
+import server/scenarios { wait }
+import ../share/play { Order }
+import ../share/sea { at }
+import ./friends { started }
+import ./main { with_server }
+import ./playing { game_tab, pieces }
+import ./referee { approach, drift, drifts }
+
+with scenarios, test_tabs
+
+// Murk is searched. Haar then drifts beside it, and the boat slips across.
+const slip_after_a_search: List<Order> = [Order.hide(:haar)] + approach + [
+  :search(:murk), drift(:haar, "C3"), :slip(:murk), drift(:murk, "E3"), drift(:wisp, "F2"),
+  :end_turn,
+]
+
+test "the log explains the marks to everyone, and tells of the boat only to the smugglers" {
+  with_server(() => {
+    group = started()
+    group.play_out(slip_after_a_search + [:end_turn])
+    expect game_tab(group, group.ann).texts(css(".log li")) == [
+      "12 am The cutter waits.",
+      "12 am Haar to C3. Murk could hold the boat again. Murk to E3. Wisp to F2.",
+      "11 pm Cutter to D4. A search of Murk finds nothing.",
+      "11 pm Haar to B3. Murk to D3. Wisp to F3.",
+      "10 pm Cutter to D5.",
+      "10 pm Haar to B2. Murk to D2. Wisp to F2.",
+    ]
+
+    expect game_tab(group, group.ann).count(css(".wake")) == 0
+    smuggler = game_tab(group, group.bo)
+    expect smuggler.texts(css(".line-secret"))
+      == ["The boat slips from Haar into Murk.", "The boat hides in Haar."]
+    expect smuggler.attribute(css(".wake polyline"), "points") == "1,0 1,1 1,2 2,2 3,2 4,2"
+  })
+}
+
+test "the log says why a search hasn't cleared a bank that touches a marked one" {
+  with_server(() => {
+    group = started(chart: :narrows)
+    group.play_out([Order.hide(:wisp)] + drifts("C2", "D2", "E2") + [:sail(at("D5")), :end_turn])
+    group.play_out(drifts("C3", "D3", "E3") + [:sail(at("D4")), :search(:murk)])
+    tab = game_tab(group, group.ann)
+    expect tab.count(css(".mark")) == 3
+    expect tab.texts(css(".line-clue")) == [
+      "A search of Murk finds nothing.",
+      "But it touches suspect fog, so the boat could slip straight in.",
+    ]
+  })
+}
+
+test "a replay shows the patrol where the boat was at each move, with the marks of that time" {
+  with_server(() => {
+    group = started()
+    group.play_out(slip_after_a_search + [:sail(at("E4")), :search(:murk)])
+    tab = game_tab(group, group.ann)
+    tab.type("Moves shown", "12")
+    expect tab.name_of(css(".boat")) == "The boat, in Haar"
+    expect pieces(tab)[1] == "Murk, at D3, can't hold the boat"
+    expect tab.texts(css(".caption")) == ["A search of Murk finds nothing."]
+
+    tab.click("Next move")
+    expect tab.name_of(css(".boat")) == "The boat, in Murk"
+    expect pieces(tab)[1] == "Murk, at D3, could hold the boat"
+
+    tab.type("Moves shown", "17")
+    tab.click("Replay")
+    expect pieces(tab)[3] == "The cutter, at D6" and tab.is_visible("3 searches left")
+    wait(30s)
+    expect pieces(tab)[3] == "The cutter, at E4" and tab.is_visible("Replay")
+  })
+}
