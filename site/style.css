@@ -21,8 +21,6 @@
   --border: #243752;
 }
 
-main > section { border-color: var(--border) }
-
 .side-smugglers { --side: var(--smugglers) }
 .side-patrol { --side: var(--patrol) }
 .side-watching { --side: var(--muted-foreground) }

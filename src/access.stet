@@ -5,7 +5,7 @@ import server/backend { User }
 import server/private_rows
 import ../share/banks { Bank }
 import ../share/board { Side }
-import ./state { Game, Room, State }
+import ./state { Game, Message, Room, State }
 
 // The rooms that the user has a seat in, with their ids.
 pub fn rooms(db: State, user: User) -> List<(Text, Room)> {
@@ -58,4 +58,23 @@ pub fn track(db: State, user: User, room_id: Str, number: Int) -> List<Bank>? {
   if not found.play.is_over() and found.side_of(user.id) != :smugglers { return none }
   stored = try db.tracks.get((room_id, number))
   stored.read(private_rows.read_as(room_id))?.banks
+}
+
+// The name of the room's chat or, given a game's number, that of the user's own side in it. There's
+// no way to ask for the other side's.
+pub fn channel(db: State, user: User, room_id: Str, number: Int?) -> Text {
+  _ = room(db, user, room_id)
+  game_number = number else return "room"
+  "{game_number}/{side(user, game(db, user, room_id, game_number)).name}"
+}
+
+// The messages in that channel, with their numbers. A watcher has no side, and so gets none.
+pub fn messages(db: State, user: User, room_id: Str, number: Int?) -> List<(Int, Message)> {
+  if number is some(n) and game(db, user, room_id, n).side_of(user.id) is none { return [] }
+  name = channel(db, user, room_id, number)
+  reader = private_rows.read_as("{room_id}/{name}")
+  db.messages.all()
+    .under((room_id, name))
+    .to_list()
+    .filter_map(((key, stored)) => { some((key.2, copy try stored.read(reader))) })
 }

@@ -14,6 +14,7 @@ import ./rooms
 import ./invitations
 import ./setup
 import ./games
+import ./chat
 
 // This fails if a user can see or change what's another's. It finds each export by itself.
 test "each route keeps users apart" with scenarios {
@@ -49,6 +50,8 @@ fn set_up_users(name: Str) -> Customer {
   _ = host.send(Server.games.start(room_id))
   seen = Seen.of(Glimpse { revision: 0, boat: none })
   host.send(Server.orders.give(room_id, 1, seen, :hide(:haar)))
+  host.send(Server.chat.send(room_id, 1, "{name} says hide"))
+  _ = host.send(Server.chat.list(room_id, 1))
   Customer {
     people: [copy host, friend],
     refused: [(signed_out, "/_calls/rooms/*")],
@@ -85,5 +88,19 @@ test "nobody but the smugglers can tell whether the boat has slipped" with scena
       () => group.bo.post_call(group.order_from(group.bo, :slip(:murk))),
     )
     group.play_out([drift(:murk, "D2"), drift(:wisp, "F2"), :end_turn, :sail(at("D5"))])
+  })
+}
+
+test "nobody else can tell that a side has said anything, even after the game" with scenarios {
+  set_time_limit(5m)
+  two_worlds.run(with_server, worlds => {
+    group = started()
+    _ = worlds.secretly(
+      owner: group.bo,
+      outsiders: [group.ann, group.cy, anonymous()],
+      () => group.bo.post_call(Server.chat.send(group.room_id, 1, "Make for the west cove")),
+    )
+    group.ann.send(Server.chat.send(group.room_id, 1, "Watch the west cove"))
+    group.ann.send(Server.orders.call_off(group.room_id, 1))
   })
 }

@@ -17,10 +17,12 @@ import ./orders
 import ./routes
 import ./state { database }
 
-// Only these can look inside a private row, and only the first returns what it finds.
+// Only these can look inside a private row, and only the first two return what they find.
 claim never uses private_rows.read_as except [
   access.track,
+  access.messages,
   orders.carry_out,
+  state.State.rules,
   state.State.invariants,
 ]
 

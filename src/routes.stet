@@ -2,6 +2,7 @@
 import server/backend
 import server/http
 import ./account
+import ./chat
 import ./games
 import ./invitations
 import ./orders
@@ -19,6 +20,7 @@ pub fn config() -> http.Config {
 // A file's add_routes serves its queries and mutations.
 pub fn add(edit router: backend.Router) {
   account.add_routes(edit router)
+  chat.add_routes(edit router)
   games.add_routes(edit router)
   invitations.add_routes(edit router)
   orders.add_routes(edit router)

@@ -17,6 +17,9 @@ pub type UserName = Text
 pub type RoomName = Text
   where not it.is_blank() and it.char_count() <= 40, "Name the room, in up to 40 characters."
 
+pub type MessageText = Text
+  where not it.is_blank() and it.char_count() <= 300, "Write a message of up to 300 characters."
+
 pub const max_players = 12
 
 // `side` is for the next game, and is none for someone who will only watch.
@@ -77,11 +80,16 @@ pub type GameKey = (Text, Int)
 // A game's secret, which share/marks.stet describes.
 pub data Track { banks: List<Bank> = [] }
 
+pub data Message { author_id: Text, text: MessageText }
+
 pub type State {
   pub names: store.Table<Text, UserName> = store.Table(),                           // by user id
   pub rooms: store.Table<Text, Room, store.InMemory, RoomIndexes> = store.Table(),  // by id
   pub games: store.Table<GameKey, Game> = store.Table(),
   pub tracks: store.Table<GameKey, Private<Track>> = store.Table(),
+
+  // By room, channel and number. Each channel is the owner of its own messages.
+  pub messages: store.Table<(Text, Text, Int), Private<Message>> = store.Table(),
 }
 
 pub State is store.Tables
@@ -97,6 +105,7 @@ pub fn State.close_room(edit self, room_id: Str) {
     @tracks.remove(key)
   }
 
+  for key in @messages.all().under(room_id).keys() { @messages.remove(key) }
   @rooms.remove(room_id)
 }
 
@@ -112,7 +121,7 @@ pub State is saved_state.Stored {
 
   // This runs after every change. If a rule is broken, nothing is saved.
   fn rules(before: State, after: State, edit tx: saved_state.Tx) {
-    State { names, rooms, games, tracks } = after
+    State { names, rooms, games, tracks, messages } = after
 
     only_own_name = names.all_changes(before.names, (id, _, _) => id == tx.user_id)
     tx.guard_rule("nobody can set someone else's name", only_own_name)
@@ -125,6 +134,13 @@ pub State is saved_state.Stored {
     })
 
     tx.guard_rule("others can come and go, but only its host can change a room", only_host)
+
+    is_signed = messages.all_changes(before.messages, (_, _, message) => {
+      stored = message else return true
+      stored.read(private_rows.read_as(stored.owner))?.author_id == tx.user_id
+    })
+
+    tx.guard_rule("nobody can write in someone else's name", is_signed)
 
     sides_stay = games.all_changes(before.games, (_, old_game, new_game) => {
       (some(was), some(now)) = (old_game, new_game) else return true

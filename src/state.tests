@@ -92,3 +92,9 @@ test "every move and slip is one that the rules allow" {
   expect not is_allowed("ann", db => db.games.put(("room", 2), apart))
   expect not is_allowed("ann", db => db.tracks.remove(("room", 2)))
 }
+
+test "nobody can write in someone else's name" {
+  from_ann = Private("room/room", Message { author_id: "ann", text: "Ahoy" })
+  expect is_allowed("ann", db => db.messages.put(("room", "room", 1), from_ann))
+  expect not is_allowed("bo", db => db.messages.put(("room", "room", 1), from_ann))
+}

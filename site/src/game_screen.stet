@@ -3,21 +3,24 @@ import icons { Icon }
 import widgets/dialog
 import ../../share/board { Move, Side }
 import ../../share/marks
+import ../../src/chat
 import ../../src/games { GameView }
 import ../../src/orders
 import ./game_board { GameBoard }
+import ./game_tabs { GameTabs }
 import ./gauges { Gauges }
 import ./helm { Helm }
 import ./layout { Shell }
 import ./replay { ReplayControls }
 import ./result_card { ResultCard }
-import ./ships_log { ShipsLog }
 import ./sides { SideIcon }
 import ./turn_card { TurnCard }
 import ./words
 
 view GameScreen(room_id: Text, number: Int) at "/rooms/{room_id}/games/{number}" in Shell {
   live game = await Server.games.show(room_id, number)
+  live side_talk = await Server.chat.list(room_id, number)
+  live room_talk = await Server.chat.list(room_id, none)
   live play = @game.play
   live track = @game.track else []
   live is_my_turn = @game.my_side is not none and @play.turn() == @game.my_side
@@ -48,7 +51,7 @@ view GameScreen(room_id: Text, number: Int) at "/rooms/{room_id}/games/{number}"
       }
       <Crew side={:smugglers} names={@game.smugglers} is_mine={@game.my_side == :smugglers}/>
       <Crew side={:patrol} names={@game.patrol} is_mine={@game.my_side == :patrol}/>
-      <ShipsLog play={@play} track={@track}/>
+      <GameTabs game={@game} side_talk={@side_talk} room_talk={@room_talk}/>
     </div>
   </div>
 }

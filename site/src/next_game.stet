@@ -17,7 +17,7 @@ pub view NextGame(room: RoomView) {
     if number != @known_game { router.push("/rooms/{room.id}/games/{number}") }
   }
 
-  <div class="card stack next-game">
+  <div class="card next-game">
     if room.game_under_way is some(number) {
       <h2>"Game {number} is under way"</h2>
       <a class="button primary" href="/rooms/{room.id}/games/{number}">"Go to the game"</a>

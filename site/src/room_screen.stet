@@ -4,43 +4,58 @@ import icons { Icon }
 import router
 import widgets/dialog
 import widgets/toasts
+import ../../src/chat
 import ../../src/invitations
 import ../../src/rooms { RoomView }
 import ../../src/setup
 import ./chart_picker { ChartPicker }
+import ./chat_box { ChatBox }
 import ./layout { Shell }
 import ./next_game { NextGame }
 import ./sides { Sides }
 
 view RoomScreen(id: Text) at "/rooms/{id}" in Shell {
   live room = await Server.rooms.show(id)
+  live talk = await Server.chat.list(id, none)
 
   <title>{@room.name}</title>
   <header>
     <h1>{@room.name}</h1>
     <LeaveButton room={@room}/>
   </header>
-  <div class="columns">
+  <div class="room">
     <NextGame room={@room}/>
-    <InviteCard code={@room.code}/>
+    <div class="setup">
+      <SidesSection room={@room}/>
+      <section class="stack">
+        <h2>"Chart"</h2>
+        <ChartPicker room={@room}/>
+      </section>
+    </div>
+    <div class="company">
+      <InviteCard code={@room.code}/>
+      <div class="card talk">
+        <h2>"Room chat"</h2>
+        <ChatBox room_id={id} game={none} messages={@talk}/>
+      </div>
+    </div>
   </div>
-  <section>
-    <header>
+}
+
+view SidesSection(room: RoomView) {
+  <section class="stack">
+    <div class="row">
       <h2>
-        if @room.game_under_way is none { "Sides" } else { "Sides for the next game" }
+        if room.game_under_way is none { "Sides" } else { "Sides for the next game" }
       </h2>
-      if @room.is_mine {
-        <button on.click={await Server.setup.shuffle_sides(id)}>
+      if room.is_mine {
+        <button class="ghost small end" on.click={await Server.setup.shuffle_sides(room.id)}>
           <Icon name={icons.shuffle}/>
           "Shuffle"
         </button>
       }
-    </header>
-    <Sides room={@room}/>
-  </section>
-  <section>
-    <h2>"Chart"</h2>
-    <ChartPicker room={@room}/>
+    </div>
+    <Sides room={room}/>
   </section>
 }
 

@@ -1,0 +1,7 @@
+.chat { display: grid; grid-template: minmax(0, 1fr) auto / minmax(0, 1fr); gap: .5rem; height: 100% }
+.messages { overflow-y: auto; padding-inline: .25rem }
+.message { margin: 0 0 .3rem; overflow-wrap: anywhere }
+.message strong { color: var(--muted-foreground) }
+.mine strong { color: var(--primary-text) }
+form { flex-wrap: nowrap }
+form > div { flex: 1 }
