@@ -41,6 +41,12 @@ pub fn game(db: State, user: User, room_id: Str, number: Int) -> Game {
   db.games.get((room_id, number)) else fail calls.not_found("There's no such game.")
 }
 
+// All of a room's games, from the first.
+pub fn games(db: State, user: User, room_id: Str) -> List<Game> {
+  _ = room(db, user, room_id)
+  db.games.all().under(room_id).values()
+}
+
 // The side that the user may give orders for.
 pub fn side(user: User, of_game: Game) -> Side {
   of_game.side_of(user.id) else fail calls.forbidden("You're only watching this game.")

@@ -21,6 +21,8 @@ pub data GameView {
   my_side: Side?,
   is_host: Bool,
   track: List<Bank>?,
+  is_latest: Bool,
+  game_under_way: Int?,
 }
 
 export query show(user: User, db: State, room_id: Text, number: Int) -> GameView {
@@ -37,12 +39,29 @@ export query show(user: User, db: State, room_id: Text, number: Int) -> GameView
     my_side: game.side_of(user.id),
     is_host: access.is_host(user, room),
     track: access.track(db, user, room_id, number),
+    is_latest: number == db.latest_number(room_id),
+    game_under_way: db.number_under_way(room_id),
   }
 }
 
 // Returns the game's number, which counts from 1 in each room.
 export mutation start(user: User, edit db: State, now: Now, room_id: Text) -> Int {
   begin(edit db, room_id, access.hosted_room(db, user, room_id), now)
+}
+
+// Starts the game after this one, on the same chart, with its players on the opposite sides.
+export mutation rematch(user: User, edit db: State, now: Now, room_id: Text, number: Int) -> Int {
+  var room = access.hosted_room(db, user, room_id)
+  game = access.game(db, user, room_id, number)
+  if number != db.latest_number(room_id) { fail calls.invalid("There's been another game since.") }
+
+  room.chart = game.play.chart
+  for edit seat in room.seats {
+    if game.side_of(seat.player_id) is some(side) { seat.side = side.other() }
+  }
+
+  db.rooms.put(room_id, room)
+  begin(edit db, room_id, room, now)
 }
 
 fn begin(edit db: State, room_id: Str, room: Room, now: Moment) -> Int {
@@ -52,7 +71,7 @@ fn begin(edit db: State, room_id: Str, room: Room, now: Moment) -> Int {
     fail calls.invalid("Each side needs at least one player.")
   }
 
-  number = db.games.count_under(room_id) + 1
+  number = db.latest_number(room_id) + 1
   db.games.insert((room_id, number), Game {
     smugglers,
     patrol,

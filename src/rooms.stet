@@ -13,16 +13,25 @@ pub type RoomName = state.RoomName
 
 const max_rooms = 30
 
-pub data ListedRoom { key id: Text, name: Text, players: List<Text> }
+pub data ListedRoom {
+  key id: Text,
+  name: Text,
+  players: List<Text>,
+  game_under_way: Int?,
+  is_my_turn: Bool,
+}
 
+// The rooms that are waiting for the user's move come first.
 export query mine(user: User, db: State) -> List<ListedRoom> {
   listed = access.rooms(db, user).map(((id, room)) => ListedRoom {
     id,
     name: room.name,
     players: room.seats.map(seat => account.name_of(db, seat.player_id)),
+    game_under_way: db.number_under_way(id),
+    is_my_turn: db.game_under_way(id)?.is_turn_of(user.id) == true,
   })
 
-  listed.sorted_by(room => room.name.lower_ascii())
+  listed.sorted_by(room => (not room.is_my_turn, room.name.lower_ascii()))
 }
 
 pub data Player { key id: Text, name: Text, is_host: Bool, side: Side? }
@@ -54,7 +63,7 @@ export query show(user: User, db: State, id: Text) -> RoomView {
     is_mine: access.is_host(user, room),
     players,
     chart: room.chart,
-    game_under_way: db.game_under_way(id).map(_ => db.games.count_under(id)),
+    game_under_way: db.number_under_way(id),
   }
 }
 

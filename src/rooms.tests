@@ -1,6 +1,7 @@
 import test_tabs { css, open_tab }
 import server/scenarios
 import ./account { join_by_form, joined }
+import ./friends { started }
 import ./main { with_server }
 
 test "a newcomer opens a room, and only they see it listed" with scenarios, test_tabs {
@@ -22,5 +23,18 @@ test "nobody is in more than thirty rooms" with scenarios {
     for number in 1..=30 { _ = ann.send(Server.rooms.open("Room {number}")) }
     expect ann.send(Server.rooms.open("One more")) fails e
       and e.message == "You're in 30 rooms already. Leave one first."
+  })
+}
+
+test "the list of rooms says where it's someone's turn, and leads to that game"
+    with scenarios, test_tabs {
+  with_server(() => {
+    group = started()
+    _ = group.bo.send(Server.rooms.open("Another"))
+    expect group.ann.open_tab("/").texts(css(".rooms li")) == ["Friday Under way Ann, Bo, Cy"]
+    tab = group.bo.open_tab("/")
+    expect tab.texts(css(".rooms li")) == ["Friday Your turn Ann, Bo, Cy", "Another Bo"]
+    tab.click(css(".room-card", showing: "Friday"))
+    expect tab.is_visible("Hide your boat")
   })
 }

@@ -6,6 +6,7 @@ import ./chat
 import ./games
 import ./invitations
 import ./orders
+import ./results
 import ./rooms
 import ./setup
 import ./state { database }
@@ -24,6 +25,7 @@ pub fn add(edit router: backend.Router) {
   games.add_routes(edit router)
   invitations.add_routes(edit router)
   orders.add_routes(edit router)
+  results.add_routes(edit router)
   rooms.add_routes(edit router)
   setup.add_routes(edit router)
   backend.add_sign_out(edit router, database)

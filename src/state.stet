@@ -94,9 +94,16 @@ pub type State {
 
 pub State is store.Tables
 
+// The number of a room's latest game, or 0 if it has had none.
+pub fn State.latest_number(self, room_id: Str) -> Int { @games.count_under(room_id) }
+
 pub fn State.game_under_way(self, room_id: Str) -> Game? {
-  latest = try @games.get((room_id, @games.count_under(room_id)))
+  latest = try @games.get((room_id, @latest_number(room_id)))
   if latest.play.is_over() { none } else { latest }
+}
+
+pub fn State.number_under_way(self, room_id: Str) -> Int? {
+  @game_under_way(room_id).map(_ => @latest_number(room_id))
 }
 
 pub fn State.close_room(edit self, room_id: Str) {

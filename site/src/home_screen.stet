@@ -45,9 +45,24 @@ view Home() at "/" in Shell {
 
 view RoomCard(room: ListedRoom) {
   <li>
-    <a class="card room-card" href="/rooms/{room.id}">
-      <h2>{room.name}</h2>
+    <a class="card room-card" href={address_of(room)}>
+      <div class="row">
+        <h2>{room.name}</h2>
+        if room.is_my_turn {
+          <span class="badge primary end">"Your turn"</span>
+        } else if room.game_under_way is not none {
+          <span class="badge end">"Under way"</span>
+        }
+      </div>
       <p class="muted">{room.players.join(", ")}</p>
     </a>
   </li>
+}
+
+fn address_of(room: ListedRoom) -> Href {
+  if room.game_under_way is some(number) {
+    "/rooms/{room.id}/games/{number}"
+  } else {
+    "/rooms/{room.id}"
+  }
 }

@@ -6,16 +6,19 @@ import widgets/dialog
 import widgets/toasts
 import ../../src/chat
 import ../../src/invitations
+import ../../src/results
 import ../../src/rooms { RoomView }
 import ../../src/setup
 import ./chart_picker { ChartPicker }
 import ./chat_box { ChatBox }
 import ./layout { Shell }
 import ./next_game { NextGame }
+import ./scores { Scores }
 import ./sides { Sides }
 
 view RoomScreen(id: Text) at "/rooms/{id}" in Shell {
   live room = await Server.rooms.show(id)
+  live scores = await Server.results.of_room(id)
   live talk = await Server.chat.list(id, none)
 
   <title>{@room.name}</title>
@@ -31,6 +34,7 @@ view RoomScreen(id: Text) at "/rooms/{id}" in Shell {
         <h2>"Chart"</h2>
         <ChartPicker room={@room}/>
       </section>
+      <Scores room_id={id} results={@scores}/>
     </div>
     <div class="company">
       <InviteCard code={@room.code}/>

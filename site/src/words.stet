@@ -76,8 +76,8 @@ fn cove_warning(play: Play) -> Text {
   if threats.is_empty() { "" } else { " The boat could land next from {bank_names(threats)}!" }
 }
 
-pub fn result_title(play: Play) -> Str {
-  match play.winner() {
+pub fn result_title(how: Ending) -> Str {
+  match how.winner() {
     some(:smugglers) => "The smugglers win"
     some(:patrol) => "The patrol wins"
     none => "Nobody wins"

@@ -1,0 +1,1 @@
+.verdict { color: var(--side) }
