@@ -1,5 +1,5 @@
 // The log and the replay, read back through the page.
-import test_tabs { css }
+import test_tabs { css, open_tab }
 import server/scenarios { wait }
 import ../share/play { Order }
 import ../share/sea { at }
@@ -70,5 +70,17 @@ test "a replay shows the patrol where the boat was at each move, with the marks 
     expect pieces(tab)[3] == "The cutter, at D6" and tab.is_visible("3 searches left")
     wait(30s)
     expect pieces(tab)[3] == "The cutter, at E4" and tab.is_visible("Replay")
+  })
+}
+
+test "a visitor can read the rules, and watch the sample game to its end" {
+  with_server(() => {
+    tab = open_tab("/")
+    tab.click("How to play")
+    expect tab.texts(css(".caption")) == ["The boat hides in Haar."]
+    tab.click("Replay")
+    wait(1m)
+    expect tab.texts(css(".caption")) == ["The boat came ashore."]
+    expect pieces(tab)[2] == "Wisp, at F7, could hold the boat"
   })
 }

@@ -6,14 +6,15 @@ import ./home_screen
 import ./join_screen
 import ./layout { Shell }
 import ./room_screen
-import ./sign_in { SignInForm }
+import ./rules_screen
+import ./welcome { Welcome }
 
 // This takes a screen's place if there's no such address, or if a query that the screen awaits is
 // refused.
 view ErrorPage(error: CallError) at else in Shell {
   // If a session has just ended, the layout is already offering a sign-in.
   if error.kind is :signed_out and not Server.session_ended {
-    <SignInForm/>
+    <Welcome/>
   } else {
     <div class="empty">
       <h1>{error.message}</h1>

@@ -8,7 +8,12 @@ import ./sea_chart { Cutter, Fog, OnSquare, SeaChart }
 
 // The track is empty if the boat isn't known, and may go on past these moves. The children are laid
 // over the pieces.
-pub view GameBoard(chart: Chart, moves: List<Move>, track: List<Bank>, children: view()) {
+pub view GameBoard(
+  chart: Chart,
+  moves: List<Move>,
+  track: List<Bank>,
+  children: view() = view() {},
+) {
   live board = marks.board_after(chart, moves)
   live marked = marks.after(marks.replay(chart, moves))
 

@@ -33,6 +33,10 @@ pub view Shell(children: view()) in Layout {
     <header>
       <a class="brand" href="/"><Icon name={icons.cloud_fog}/>"Which Bank of Fog"</a>
       <div class="row end">
+        <a class="button ghost" href="/rules" aria-label="How to play">
+          <Icon name={icons.book_open}/>
+          <span class="wide-only">"How to play"</span>
+        </a>
         if @my_name is some(name) {
           <a class="me" href="/account" aria-label="Your account">
             <Avatar name={name}/>
