@@ -65,6 +65,7 @@ test "the patrol clears a bank, the boat slips into it, and a second search find
     ]
     expect patrol.count(css(".mark")) == 2 and patrol.count(css(".bank-murk .mark")) == 0
     expect patrol.texts(css(".gauges p")) == ["12 am · 6 turns until dawn", "2 searches left"]
+    expect patrol.is_visible("Haar and Wisp could hold the boat")
     expect patrol.count(css(".search.ready")) == 2 and patrol.count(css(".hour.past")) == 2
 
     take_turn(smuggler, [
@@ -78,6 +79,7 @@ test "the patrol clears a bank, the boat slips into it, and a second search find
     take_turn(patrol, ["Search the fog at E3", "Search"])
     expect patrol.is_visible("The patrol wins")
       and patrol.name_of(css(".boat")) == "The boat, in Murk"
+    expect patrol.is_visible("1 search left")
     expect patrol.received_text().contains(`"track":[`)
     expect becomes_true(2s, () => smuggler.is_visible("The cutter found the boat in Murk."))
   })
@@ -176,5 +178,16 @@ test "giving up and calling off each end the game, once they're confirmed" {
     tab.click(button)
     tab.click(confirmation)
     expect tab.texts(css(".result [role=status]")) == [result]
+  })
+}
+
+test "a hidden tab's title says when it's that player's turn" {
+  with_server(() => {
+    group = started()
+    tab = game_tab(group, group.ann)
+    tab.hide()
+    expect tab.title() == "Friday"
+    group.play_out([Order.hide(:haar)] + approach)
+    expect becomes_true(15s, () => tab.title() == "Your turn · Friday")
   })
 }

@@ -17,6 +17,7 @@ pub data ListedRoom {
   key id: Text,
   name: Text,
   players: List<Text>,
+  chart: Chart,
   game_under_way: Int?,
   is_my_turn: Bool,
 }
@@ -27,6 +28,7 @@ export query mine(user: User, db: State) -> List<ListedRoom> {
     id,
     name: room.name,
     players: room.seats.map(seat => account.name_of(db, seat.player_id)),
+    chart: room.chart,
     game_under_way: db.number_under_way(id),
     is_my_turn: db.game_under_way(id)?.is_turn_of(user.id) == true,
   })

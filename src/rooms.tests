@@ -12,7 +12,7 @@ test "a newcomer opens a room, and only they see it listed" with scenarios, test
     tab.click("Open a room")
     expect tab.texts(css("h1")) == ["Friday"]
     tab.visit("/")
-    expect tab.texts(css(".rooms li")) == ["Friday Ann"]
+    expect tab.texts(css(".rooms .about")) == ["Friday Ann"]
     expect joined("Bo").send(Server.rooms.mine()).is_empty()
   })
 }
@@ -31,9 +31,9 @@ test "the list of rooms says where it's someone's turn, and leads to that game"
   with_server(() => {
     group = started()
     _ = group.bo.send(Server.rooms.open("Another"))
-    expect group.ann.open_tab("/").texts(css(".rooms li")) == ["Friday Under way Ann, Bo, Cy"]
+    expect group.ann.open_tab("/").texts(css(".rooms .about")) == ["Friday Under way Ann, Bo, Cy"]
     tab = group.bo.open_tab("/")
-    expect tab.texts(css(".rooms li")) == ["Friday Your turn Ann, Bo, Cy", "Another Bo"]
+    expect tab.texts(css(".rooms .about")) == ["Friday Your turn Ann, Bo, Cy", "Another Bo"]
     tab.click(css(".room-card", showing: "Friday"))
     expect tab.is_visible("Hide your boat")
   })

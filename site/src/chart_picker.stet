@@ -24,7 +24,7 @@ pub view ChartPicker(room: RoomView) {
   </div>
 }
 
-view Thumbnail(chart: Chart) {
+pub view Thumbnail(chart: Chart) {
   live board = Board(chart)
 
   <SeaChart chart={chart}>

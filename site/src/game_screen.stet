@@ -1,8 +1,8 @@
 // One game, as a player or a watcher sees it.
 import icons { Icon }
+import tab
 import widgets/dialog
 import ../../share/board { Move, Side }
-import ../../share/marks
 import ../../src/chat
 import ../../src/games { GameView }
 import ../../src/orders
@@ -30,6 +30,16 @@ view GameScreen(room_id: Text, number: Int) at "/rooms/{room_id}/games/{number}"
   live done = @replayed else @play.moves.size
   live moves: List<Move> = @play.moves[..@done]
 
+  // A hidden tab doesn't follow changes, but its title should still say whose turn it is.
+  task watch_while_hidden {
+    run while not tab.visible and not @play.is_over()
+
+    loop {
+      await sleep(10s)
+      Server.refresh()
+    }
+  }
+
   <title>"{if @is_my_turn { "Your turn · " } else { "" }}{@game.room_name}"</title>
   <div class="game">
     <Heading game={@game}/>
@@ -39,7 +49,7 @@ view GameScreen(room_id: Text, number: Int) at "/rooms/{room_id}/games/{number}"
       </GameBoard>
     </div>
     <div class="panel">
-      <Gauges board={marks.board_after(@play.chart, @moves)}/>
+      <Gauges play={@play} done={@done}/>
       if @play.stage is :over(ending) {
         <ResultCard game={@game} ending={ending}>
           if not @play.moves.is_empty() {

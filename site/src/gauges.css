@@ -9,3 +9,6 @@
 
 .search { display: grid; color: #ffffff30 }
 .search.ready { color: var(--patrol) }
+
+.suspects { display: flex; align-items: center; gap: .5rem; margin: 0; padding-inline: .25rem }
+.key { display: grid; place-items: center; width: 1.25rem; height: 1.25rem; border-radius: 50%; background: var(--primary); color: #1c1503; font-weight: 800; line-height: 1 }

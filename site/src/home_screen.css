@@ -1,10 +1,13 @@
 .rooms {
   display: grid;
-  grid-template-columns: repeat(auto-fill, minmax(17rem, 1fr));
+  grid-template-columns: repeat(auto-fill, minmax(19rem, 1fr));
   gap: 1rem;
+  margin-bottom: 1rem;
   padding: 0;
   list-style: none;
 }
 
-.room-card { display: grid; gap: .4rem; height: 100%; color: inherit; text-decoration: none; overflow-wrap: anywhere }
+.rooms li { margin: 0 }
+.room-card { display: grid; grid-template-columns: 6rem 1fr; gap: 1rem; height: 100%; color: inherit; text-decoration: none }
+.about { display: grid; place-content: start; justify-items: start; gap: .4rem; overflow-wrap: anywhere }
 .room-card:hover { border-color: var(--primary) }

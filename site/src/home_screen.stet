@@ -2,6 +2,7 @@
 import router
 import ../../src/invitations
 import ../../src/rooms { ListedRoom }
+import ./chart_picker { Thumbnail }
 import ./layout { Field, Shell }
 
 view Home() at "/" in Shell {
@@ -46,15 +47,16 @@ view Home() at "/" in Shell {
 view RoomCard(room: ListedRoom) {
   <li>
     <a class="card room-card" href={address_of(room)}>
-      <div class="row">
+      <div aria-hidden="true"><Thumbnail chart={room.chart}/></div>
+      <div class="about">
         <h2>{room.name}</h2>
         if room.is_my_turn {
-          <span class="badge primary end">"Your turn"</span>
+          <span class="badge primary">"Your turn"</span>
         } else if room.game_under_way is not none {
-          <span class="badge end">"Under way"</span>
+          <span class="badge">"Under way"</span>
         }
+        <p class="muted">{room.players.join(", ")}</p>
       </div>
-      <p class="muted">{room.players.join(", ")}</p>
     </a>
   </li>
 }

@@ -69,7 +69,9 @@ pub view ReplayControls(play: Play, track: List<Bank>, edit shown: Int?) {
     </div>
     <div class="caption" aria-live="polite">
       lines = story.lines_at(play, track, @done)
-      if @done == @last and play.stage is :over(ending) {
+      if @shown is none {
+        <p class="muted">"Step back through the night to see where the boat was."</p>
+      } else if @done == @last and play.stage is :over(ending) {
         <p>{words.ending(ending)}</p>
       } else if lines.is_empty() {
         <p class="muted">"The turn ends."</p>

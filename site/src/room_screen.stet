@@ -28,6 +28,7 @@ view RoomScreen(id: Text) at "/rooms/{id}" in Shell {
   </header>
   <div class="room">
     <NextGame room={@room}/>
+    <InviteCard code={@room.code}/>
     <div class="setup">
       <SidesSection room={@room}/>
       <section class="stack">
@@ -36,12 +37,9 @@ view RoomScreen(id: Text) at "/rooms/{id}" in Shell {
       </section>
       <Scores room_id={id} results={@scores}/>
     </div>
-    <div class="company">
-      <InviteCard code={@room.code}/>
-      <div class="card talk">
-        <h2>"Room chat"</h2>
-        <ChatBox room_id={id} game={none} messages={@talk}/>
-      </div>
+    <div class="card talk">
+      <h2>"Room chat"</h2>
+      <ChatBox room_id={id} game={none} messages={@talk}/>
     </div>
   </div>
 }
@@ -79,7 +77,7 @@ view LeaveButton(room: RoomView) {
 }
 
 view InviteCard(code: Str) {
-  <div class="card stack">
+  <div class="card invite">
     <h2>"Invite friends"</h2>
     <div class="row">
       <code class="room-code">"{code[..4]}-{code[4..]}"</code>

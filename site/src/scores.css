@@ -1,1 +1,2 @@
 .verdict { color: var(--side) }
+.past-games small { white-space: normal }

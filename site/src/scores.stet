@@ -27,9 +27,9 @@ view Standings(standings: List<Standing>) {
     data_table.column("patrol_wins", "On patrol"),
     data_table.column("played", "Played"),
   ]
-  live table = data_table.table(standings, row => row.id, @columns, default_sort: "-wins,played")
+  live table = data_table.table(standings, row => row.id, @columns, default_sort: "-wins")
 
-  <data_table.Table table={@table} label="Standings"/>
+  <data_table.Table table={@table} label="Standings" cards={false}/>
 }
 
 view PastGameRow(room_id: Str, game: PastGame) {

@@ -23,7 +23,7 @@ pub view SeaChart(chart: Chart, children: view(), ...div) {
         </g>
       }
       for i in 0..grid_size {
-        <text class="coordinate" x={i * 100 + 50} y="17">{column_letters[i]}</text>
+        <text class="coordinate" x={i * 100 + 50} y="758">{column_letters[i]}</text>
         <text class="coordinate" x="11" y={i * 100 + 56}>"{i + 1}"</text>
       }
     </svg>

@@ -2,6 +2,7 @@
 .team { display: grid; align-content: start; gap: .25rem; min-width: 0; border-top: 3px solid var(--side) }
 .team h3 { display: flex; align-items: center; gap: .5rem; color: var(--side) }
 .side-watching { grid-column: 1 / -1 }
+.team li { align-items: center }
 .name { overflow-wrap: anywhere }
 .moves { display: flex; gap: .25rem }
 

@@ -7,7 +7,7 @@ import ./sign_in { SignInForm }
 pub view Welcome() {
   <div class="welcome">
     <div class="stack">
-      <h1>"Three banks of fog. One boat."</h1>
+      <h1>"Three banks of fog." <br/> "One boat."</h1>
       <p class="pitch">
         if router.segments().first() == "join" {
           "You've been invited to a game. Sign in or pick a name, and you can take your seat."
