@@ -88,6 +88,12 @@ fn spread(marked: Marks, board: Board) -> Marks {
   })
 }
 
+// Whatever the smugglers really did, the patrol is never told to rule out the bank they're in.
+pub proof fn the_boat_is_never_ruled_out(steps: [Step], track: [Bank]) {
+  require steps.size < Size.max_items() and fits(steps, track)
+  claim after(steps).of(track[steps.size])
+}
+
 // ## The proof
 
 spec fn could_hold_boat(steps: [Step], bank: Bank) -> Bool {

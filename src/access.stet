@@ -69,6 +69,14 @@ pub fn track(db: State, user: User, room_id: Str, number: Int) -> List<Bank>? {
 // The name of the room's chat or, given a game's number, that of the user's own side in it. There's
 // no way to ask for the other side's.
 pub fn channel(db: State, user: User, room_id: Str, number: Int?) -> Text {
+  claim if succeeds {
+    db.rooms.row(room_id) is some(saved) and saved.has_player(user.id)
+  }
+
+  claim if succeeds and number is some(n) {
+    db.games.row((room_id, n))?.side_of(user.id) is some(own) and result == "{n}/{own.name}"
+  }
+
   _ = room(db, user, room_id)
   game_number = number else return "room"
   "{game_number}/{side(user, game(db, user, room_id, game_number)).name}"
@@ -76,6 +84,10 @@ pub fn channel(db: State, user: User, room_id: Str, number: Int?) -> Text {
 
 // The messages in that channel, with their numbers. A watcher has no side, and so gets none.
 pub fn messages(db: State, user: User, room_id: Str, number: Int?) -> List<(Int, Message)> {
+  claim before private_rows.read_as(owner) {
+    last channel(_, _, _, _) returned own_channel and owner == "{room_id}/{own_channel}"
+  }
+
   if number is some(n) and game(db, user, room_id, n).side_of(user.id) is none { return [] }
   name = channel(db, user, room_id, number)
   reader = private_rows.read_as("{room_id}/{name}")

@@ -15,6 +15,7 @@ import server/saved_state
 import ./access
 import ./orders
 import ./routes
+import ./secrecy  // so that a release proves it
 import ./state { database }
 
 // Only these can look inside a private row, and only the first two return what they find.
