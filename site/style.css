@@ -10,15 +10,15 @@
   --patrol: #6db8ff;
 }
 
-/* The grays are a night sky's. */
+/* The grays are a night sky's. The light ones are for paper. */
 :root, .dark {
-  --background: #0a1220;
-  --card: #111d30;
-  --popover: #16243a;
-  --muted: #17263c;
-  --secondary: #2b4162;
-  --accent: #2b4162;
-  --border: #243752;
+  --background: light-dark(#fff, #0a1220);
+  --card: light-dark(#fff, #111d30);
+  --popover: light-dark(#fff, #16243a);
+  --muted: light-dark(#f1f4f9, #17263c);
+  --secondary: light-dark(#e6ecf5, #263a58);
+  --accent: light-dark(#e6ecf5, #263a58);
+  --border: light-dark(#d9e1ed, #243752);
 }
 
 .side-smugglers { --side: var(--smugglers) }

@@ -10,6 +10,7 @@ import ./sea_chart { OnSquare }
 
 // The server refuses the order if the game has changed since `game` was drawn.
 pub fn give(game: GameView, order: Order) {
+  // allow(unchecked-edit): a game is meant to keep changing as its players watch.
   seen = Seen.of(Glimpse { revision: game.revision, boat: game.track?.last() })
   await Server.orders.give(game.room_id, game.number, seen, order)
 }
