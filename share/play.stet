@@ -40,6 +40,8 @@ pub fn Play.turn(self) -> Side? {
   if @is_over() { none } else { @board().turn }
 }
 
+pub fn Play.is_turn_of(self, side: Side?) -> Bool { side is not none and @turn() == side }
+
 // Only this turn's drifts or sailing can be taken back. They've told nobody anything.
 pub fn Play.can_take_back(self) -> Bool { @moves.last() is some(:drift(_, _) | :sail(_)) }
 

@@ -7,7 +7,7 @@ import ../share/board { Side }
 import ../share/sea { at }
 import ./friends { started }
 import ./orders { Glimpse }
-import ./referee { drift }
+import ../share/referee { drift }
 import ./account { joined }
 import ./main { with_server }
 import ./rooms

@@ -6,7 +6,7 @@ import ../share/sea { at }
 import ./friends { started }
 import ./main { with_server }
 import ./playing { game_tab, pieces }
-import ./referee { approach, drift, drifts }
+import ../share/referee { approach, drift, drifts }
 
 with scenarios, test_tabs
 

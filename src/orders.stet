@@ -6,7 +6,7 @@ import ../share/banks { Bank }
 import ../share/board { Side }
 import ../share/play { Ending, Order, Play }
 import ./access
-import ./referee { Truth }
+import ../share/referee { Truth }
 import ./state { Game, GameKey, State, Track }
 
 // What a player's screen showed when they gave an order. A slip doesn't change the revision, which

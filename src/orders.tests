@@ -3,7 +3,7 @@ import server/scenarios { kill, start }
 import ./account { joined }
 import ./friends { started }
 import ./main { with_server }
-import ./referee { approach, drift }
+import ../share/referee { approach, drift }
 
 with scenarios
 

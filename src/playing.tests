@@ -4,7 +4,7 @@ import server/scenarios { TestClient, becomes_true, wait }
 import ../share/play { Order }
 import ./friends { Friends, friends, started }
 import ./main { with_server }
-import ./referee { approach, drift, haars_run }
+import ../share/referee { approach, drift, drifts, haars_run }
 
 with scenarios, test_tabs
 
@@ -189,5 +189,18 @@ test "a hidden tab's title says when it's that player's turn" {
     expect tab.title() == "Friday"
     group.play_out([Order.hide(:haar)] + approach)
     expect becomes_true(15s, () => tab.title() == "Your turn · Friday")
+  })
+}
+
+test "the patrol is warned before it searches a bank that's been ruled out" {
+  with_server(() => {
+    group = started()
+    group.play_out([Order.hide(:haar)] + approach + [:search(:murk)] + drifts("B4", "C3", "F2"))
+    tab = game_tab(group, group.ann)
+    tab.click("Sail to D3")
+    tab.click("Search Murk")
+    expect tab.is_visible(
+      "The boat can't be in there. This ends your turn, and uses one of your 2 searches."
+    )
   })
 }

@@ -8,7 +8,7 @@ import ../share/banks { Bank }
 import ../share/board { Side }
 import ../share/play { Play }
 import ../share/sea { Chart }
-import ./referee { Truth }
+import ../share/referee { Truth }
 
 // A form shows the message that follows each `where`.
 pub type UserName = Text

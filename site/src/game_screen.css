@@ -1,21 +1,3 @@
-/* The sea is as large as the window's height allows, and the rest goes beside it. */
-.game {
-  display: grid;
-  grid-template: "water heading" auto "water panel" 1fr / min(58%, max(26rem, (100dvh - 7.5rem) / 1.1)) minmax(0, 1fr);
-  gap: 1rem 1.75rem;
-}
-
-.water { grid-area: water }
-.panel { grid-area: panel; display: flex; flex-direction: column; gap: .75rem }
-.heading { grid-area: heading; display: flex; align-items: center; gap: .25rem }
-.heading > a { align-self: center }
-.heading hgroup { flex: 1; min-width: 0; gap: 0 }
-.heading h1 { overflow: hidden; font-size: 1.3rem; line-height: 1.4; text-overflow: ellipsis; white-space: nowrap }
-
 .crew { margin: 0; display: flex; align-items: center; gap: .5rem; padding-inline: .25rem; overflow-wrap: anywhere }
 .crew strong { display: flex; flex: 0 0 6.5rem; align-items: center; gap: .4rem; color: var(--side) }
 .crew .badge { flex: none }
-
-@media (width < 50rem) {
-  .game { grid-template: "heading" "water" "panel" / minmax(0, 1fr); gap: .75rem }
-}

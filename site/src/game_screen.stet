@@ -1,38 +1,39 @@
-// One game, as a player or a watcher sees it.
+// One of a room's games, as a player or a watcher sees it.
+import calls { Seen }
 import icons { Icon }
+import router
 import tab
 import widgets/dialog
-import ../../share/board { Move, Side }
+import ../../share/board { Side }
+import ../../share/play { Order }
 import ../../src/chat
 import ../../src/games { GameView }
-import ../../src/orders
-import ./game_board { GameBoard }
+import ../../src/orders { Glimpse }
+import ./game_table { GameTable }
 import ./game_tabs { GameTabs }
-import ./gauges { Gauges }
-import ./helm { Helm }
+import ./helm
 import ./layout { Shell }
-import ./replay { ReplayControls }
-import ./result_card { ResultCard }
 import ./sides { SideIcon }
-import ./turn_card { TurnCard }
 import ./words
 
 view GameScreen(room_id: Text, number: Int) at "/rooms/{room_id}/games/{number}" in Shell {
   live game = await Server.games.show(room_id, number)
   live side_talk = await Server.chat.list(room_id, number)
   live room_talk = await Server.chat.list(room_id, none)
-  live play = @game.play
-  live track = @game.track else []
-  live is_my_turn = @game.my_side is not none and @play.turn() == @game.my_side
+  live is_my_turn = @game.play.is_turn_of(@game.my_side)
 
-  // A replay shows only the first few moves.
-  var replayed: Int? = none
-  live done = @replayed else @play.moves.size
-  live moves: List<Move> = @play.moves[..@done]
+  // The server refuses the order if the game has changed since it was given.
+  fn give(order: Order) {
+    // allow(unchecked-edit): a game is meant to keep changing as its players watch.
+    seen = Seen.of(Glimpse { revision: @game.revision, boat: @game.track?.last() })
+    if await helm.is_confirmed(copy @game.play, order) {
+      await Server.orders.give(room_id, number, seen, order)
+    }
+  }
 
   // A hidden tab doesn't follow changes, but its title should still say whose turn it is.
   task watch_while_hidden {
-    run while not tab.visible and not @play.is_over()
+    run while not tab.visible and not @game.play.is_over()
 
     loop {
       await sleep(10s)
@@ -41,45 +42,34 @@ view GameScreen(room_id: Text, number: Int) at "/rooms/{room_id}/games/{number}"
   }
 
   <title>"{if @is_my_turn { "Your turn · " } else { "" }}{@game.room_name}"</title>
-  <div class="game">
-    <Heading game={@game}/>
-    <div class="water">
-      <GameBoard chart={@play.chart} moves={@moves} track={@track}>
-        if @is_my_turn { <Helm game={@game}/> }
-      </GameBoard>
-    </div>
-    <div class="panel">
-      <Gauges play={@play} done={@done}/>
-      if @play.stage is :over(ending) {
-        <ResultCard game={@game} ending={ending}>
-          if not @play.moves.is_empty() {
-            <ReplayControls play={@play} track={@track} shown={edit @replayed}/>
-          }
-        </ResultCard>
-      } else {
-        <TurnCard game={@game} turn={@play.board().turn}/>
-      }
+  <GameTable
+    play={@game.play}
+    my_side={@game.my_side}
+    track={@game.track else []}
+    on.order={await give(value)}
+  >
+    view heading() { <Heading game={@game}/> }
+    view what_next() { <WhatNext game={@game}/> }
+    view beside() {
       <Crew side={:smugglers} names={@game.smugglers} is_mine={@game.my_side == :smugglers}/>
       <Crew side={:patrol} names={@game.patrol} is_mine={@game.my_side == :patrol}/>
       <GameTabs game={@game} side_talk={@side_talk} room_talk={@room_talk}/>
-    </div>
-  </div>
+    }
+  </GameTable>
 }
 
 view Heading(game: GameView) {
-  <header class="heading">
-    <a class="button ghost icon" href="/rooms/{game.room_id}" aria-label="Back to the room">
-      <Icon name={icons.arrow_left}/>
-    </a>
-    <hgroup>
-      <h1>{game.room_name}</h1>
-      <p>"Game {game.number} · {game.play.chart.title}"</p>
-    </hgroup>
-    if not game.play.is_over() {
-      if game.my_side is not none { <GiveUpButton game={game}/> }
-      if game.is_host { <CallOffButton game={game}/> }
-    }
-  </header>
+  <a class="button ghost icon" href="/rooms/{game.room_id}" aria-label="Back to the room">
+    <Icon name={icons.arrow_left}/>
+  </a>
+  <hgroup>
+    <h1>{game.room_name}</h1>
+    <p>"Game {game.number} · {game.play.chart.title}"</p>
+  </hgroup>
+  if not game.play.is_over() {
+    if game.my_side is not none { <GiveUpButton game={game}/> }
+    if game.is_host { <CallOffButton game={game}/> }
+  }
 }
 
 view GiveUpButton(game: GameView) {
@@ -126,4 +116,23 @@ view Crew(side: Side, names: List<Text>, is_mine: Bool) {
     <span>{words.listed(names)}</span>
     if is_mine { <span class="badge">"Your side"</span> }
   </p>
+}
+
+view WhatNext(game: GameView) {
+  if game.game_under_way is some(number) {
+    <a class="button primary" href="/rooms/{game.room_id}/games/{number}">
+      "Game {number} has begun. Go to it"
+    </a>
+  } else if game.is_host and game.is_latest {
+    <button
+      class="primary"
+      on.click={
+        number = await Server.games.rematch(game.room_id, game.number)
+        router.push("/rooms/{game.room_id}/games/{number}")
+      }
+    >
+      "Swap sides and play again"
+    </button>
+  }
+  <a class="button ghost" href="/rooms/{game.room_id}">"See the standings"</a>
 }

@@ -1,52 +1,40 @@
 // The controls on the sea itself, for the side whose turn it is.
-import calls { Seen }
 import widgets/dialog
 import ../../share/banks { Bank }
-import ../../share/play { Order }
+import ../../share/play { Order, Play }
 import ../../share/sea { Square, all_squares }
-import ../../src/games { GameView }
-import ../../src/orders { Glimpse }
 import ./sea_chart { OnSquare }
+import ./words
 
-// The server refuses the order if the game has changed since `game` was drawn.
-pub fn give(game: GameView, order: Order) {
-  // allow(unchecked-edit): a game is meant to keep changing as its players watch.
-  seen = Seen.of(Glimpse { revision: game.revision, boat: game.track?.last() })
-  await Server.orders.give(game.room_id, game.number, seen, order)
+// A search can't be taken back, so it's only sent once it has been confirmed.
+pub fn is_confirmed(play: Play, order: Order) -> Bool {
+  :search(bank) = order else return true
+  await dialog.confirm("Search {bank.title}?", words.search_warning(play, bank), accept: "Search")
 }
 
-pub fn ask_to_search(game: GameView, bank: Bank) {
-  shown = copy game
-  left = shown.play.board().searches_left
-  detail = "This ends your turn, and uses {if left == 1 { "your last search" } else { "one of your {left} searches" }}."
-  if await dialog.confirm("Search {bank.title}?", detail, accept: "Search") {
-    await give(shown, :search(bank))
-  }
-}
+pub view Helm(play: Play, on.order: Order) {
+  live board = play.board()
 
-pub view Helm(game: GameView) {
-  live board = game.play.board()
-
-  if game.play.stage is :hiding {
+  if play.stage is :hiding {
     for bank in Bank.all {
       <Target
         square={@board.fog.of(bank)}
         class="ring bank-{bank.name}"
         aria-label="Hide the boat in {bank.title}"
-        on.click={await give(game, :hide(bank))}
+        on.click={await on.order(:hide(bank))}
       />
     }
   } else if @board.turn is :smugglers {
-    <FogHelm game={game}/>
+    <FogHelm play={play} on.order={await on.order(value)}/>
   } else {
-    <CutterHelm game={game}/>
+    <CutterHelm play={play} on.order={await on.order(value)}/>
   }
 }
 
 // One bank is steered at a time, since two may be beside the same square.
-view FogHelm(game: GameView) {
+view FogHelm(play: Play, on.order: Order) {
   var chosen: Bank? = none
-  live board = game.play.board()
+  live board = play.board()
   live waiting = @board.banks_to_drift()
   live steered = @waiting.first_where(bank => bank == @chosen) else @waiting.first()
 
@@ -66,7 +54,7 @@ view FogHelm(game: GameView) {
         class="step bank-{bank.name} {heading(@board.fog.of(bank), to)}"
         aria-label="Drift {bank.title} to {to.label()}"
         on.click={
-          await give(game, :drift(bank, to))
+          await on.order(:drift(bank, to))
           @chosen = none
         }
       />
@@ -74,15 +62,15 @@ view FogHelm(game: GameView) {
   }
 }
 
-view CutterHelm(game: GameView) {
-  live board = game.play.board()
+view CutterHelm(play: Play, on.order: Order) {
+  live board = play.board()
 
   for to in all_squares if @board.allows(:sail(to)) key to.label() {
     <Target
       square={to}
       class="step {heading(@board.cutter, to)}"
       aria-label="Sail to {to.label()}"
-      on.click={await give(game, :sail(to))}
+      on.click={await on.order(:sail(to))}
     />
   }
   for bank in Bank.all if @board.allows(:miss(bank)) {
@@ -90,7 +78,7 @@ view CutterHelm(game: GameView) {
       square={@board.fog.of(bank)}
       class="ring"
       aria-label="Search the fog at {@board.fog.of(bank).label()}"
-      on.click={await ask_to_search(game, bank)}
+      on.click={await on.order(:search(bank))}
     />
   }
 }

@@ -2,69 +2,68 @@
 import icons { Icon }
 import ../../share/banks { Bank }
 import ../../share/board { Side }
-import ../../src/games { GameView }
-import ./helm { ask_to_search, give }
+import ../../share/play { Order, Play }
 import ./words
 
-pub view TurnCard(game: GameView, turn: Side) {
-  live is_mine = game.my_side == turn
+pub view TurnCard(play: Play, my_side: Side?, track: List<Bank>, on.order: Order) {
+  live turn = play.board().turn
+  live is_mine = my_side == @turn
 
-  <div class="card turn side-{turn.name}" class.mine={@is_mine} tabindex="-1">
+  <div class="card turn side-{@turn.name}" class.mine={@is_mine} tabindex="-1">
     <div role="status">
-      <h2>{words.turn_title(game.play, game.my_side)}</h2>
-      <p>{words.advice(game.play, game.my_side)}</p>
+      <h2>{words.turn_title(play, my_side)}</h2>
+      <p>{words.advice(play, my_side)}</p>
     </div>
     if @is_mine {
       <div class="row orders">
-        if game.play.stage is :hiding {
+        if play.stage is :hiding {
           for bank in Bank.all {
-            <button on.click={await give(game, :hide(bank))}>"Hide in {bank.title}"</button>
+            <button on.click={await on.order(:hide(bank))}>"Hide in {bank.title}"</button>
           }
         } else {
-          if turn is :smugglers { <BoatButtons game={game}/> } else { <SearchButtons game={game}/> }
-          <TurnButtons game={game}/>
+          if @turn is :smugglers {
+            <BoatButtons track={track} play={play} on.order={await on.order(value)}/>
+          } else {
+            <SearchButtons play={play} on.order={await on.order(value)}/>
+          }
+          <TurnButtons play={play} on.order={await on.order(value)}/>
         }
       </div>
     }
   </div>
 }
 
-view BoatButtons(game: GameView) {
-  track = game.track else return
+view BoatButtons(play: Play, track: List<Bank>, on.order: Order) {
   boat = track.last() else return
 
-  if game.play.can_land(track) {
-    <button class="primary" on.click={await give(game, :land)}>
+  if play.can_land(track) {
+    <button class="primary" on.click={await on.order(:land)}>
       <Icon name={icons.anchor}/>
       "Land the boat"
     </button>
   }
-  for bank in Bank.all if game.play.board().allows_slip(boat, bank) {
-    <button on.click={await give(game, :slip(bank))}>
+  for bank in Bank.all if play.board().allows_slip(boat, bank) {
+    <button on.click={await on.order(:slip(bank))}>
       <Icon name={icons.eye_off}/>
       "Slip into {bank.title}"
     </button>
   }
 }
 
-view SearchButtons(game: GameView) {
-  for bank in Bank.all if game.play.board().allows(:miss(bank)) {
-    <button on.click={await ask_to_search(game, bank)}>
+view SearchButtons(play: Play, on.order: Order) {
+  for bank in Bank.all if play.board().allows(:miss(bank)) {
+    <button on.click={await on.order(:search(bank))}>
       <Icon name={icons.flashlight}/>
       "Search {bank.title}"
     </button>
   }
 }
 
-view TurnButtons(game: GameView) {
-  live may_end = game.play.board().allows(:end_turn)
+view TurnButtons(play: Play, on.order: Order) {
+  live may_end = play.board().allows(:end_turn)
 
   <div class="row turn-end">
-    <button
-      class="ghost"
-      disabled={not game.play.can_take_back()}
-      on.click={await give(game, :take_back)}
-    >
+    <button class="ghost" disabled={not play.can_take_back()} on.click={await on.order(:take_back)}>
       <Icon name={icons.undo_2}/>
       "Take back"
     </button>
@@ -72,7 +71,7 @@ view TurnButtons(game: GameView) {
       class="end"
       class.primary={@may_end}
       disabled={not @may_end}
-      on.click={await give(game, :end_turn)}
+      on.click={await on.order(:end_turn)}
     >
       "End turn"
     </button>

@@ -76,6 +76,18 @@ fn cove_warning(play: Play) -> Text {
   if threats.is_empty() { "" } else { " The boat could land next from {bank_names(threats)}!" }
 }
 
+pub fn search_warning(play: Play, bank: Bank) -> Text {
+  left = play.board().searches_left
+  cost: Text = if left == 1 { "your last search" } else { "one of your {left} searches" }
+  doubt = if marks.after(marks.replay(play.chart, play.moves)).of(bank) {
+    ""
+  } else {
+    "The boat can't be in there. "
+  }
+
+  "{doubt}This ends your turn, and uses {cost}."
+}
+
 pub fn result_title(how: Ending) -> Str {
   match how.winner() {
     some(:smugglers) => "The smugglers win"

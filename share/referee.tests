@@ -1,5 +1,5 @@
 import random
-import ../share/sea { Chart, all_squares, at }
+import ./sea { Chart, all_squares, at }
 
 pub fn drift(bank: Bank, label: Str) -> Order { :drift(bank, at(label)) }
 

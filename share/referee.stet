@@ -1,8 +1,8 @@
 // Carries out players' orders. This is the only code that decides anything by where the boat is.
-import ../share/banks { Bank }
-import ../share/board { Move, Side }
-import ../share/marks
-import ../share/play { Order, Play }
+import ./banks { Bank }
+import ./board { Move, Side }
+import ./marks
+import ./play { Order, Play }
 
 pub table Refusal | message: Str {
   game_is_over    | "This game is over."
