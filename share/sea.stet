@@ -28,7 +28,7 @@ pub table Chart | title: Str     | summary: Str {
   open_water    | "Open Water"   | "Nowhere to hide but the fog. A good first game."
   skerries      | "The Skerries" | "The banks start far apart, and rocks split the sea into lanes."
   gull_rock     | "Gull Rock"    | "Four coves to guard, but the cutter starts further out."
-  narrows       | "The Narrows"  | "The banks start together, which favors the smugglers."
+  narrows       | "The Narrows"  | "The banks start together, with one channel to get through."
 }
 
 // F is a fog bank, P the patrol's cutter, C a cove and # a rock.

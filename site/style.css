@@ -19,6 +19,7 @@
   --secondary: light-dark(#e6ecf5, #263a58);
   --accent: light-dark(#e6ecf5, #263a58);
   --border: light-dark(#d9e1ed, #243752);
+  --input: light-dark(#6f7d92, #7f91ab);
 }
 
 .side-smugglers { --side: var(--smugglers) }

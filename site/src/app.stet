@@ -5,6 +5,7 @@ import ./game_screen
 import ./home_screen
 import ./join_screen
 import ./layout { Shell }
+import ./practice_screen
 import ./room_screen
 import ./rules_screen
 import ./welcome { Welcome }

@@ -4,6 +4,7 @@ import ../../src/invitations
 import ../../src/rooms { ListedRoom }
 import ./chart_picker { Thumbnail }
 import ./layout { Field, Shell }
+import ./practice_screen { PracticeLinks }
 
 view Home() at "/" in Shell {
   live my_rooms = await Server.rooms.mine()
@@ -41,6 +42,11 @@ view Home() at "/" in Shell {
       <Field label="Room code" name="code" placeholder="ABCD-2345" autocomplete="off" required/>
       <button>"Join the room"</button>
     </form>
+    <div class="card stack">
+      <h2>"Learn the ropes"</h2>
+      <p class="muted">"Play either side against the computer. Nothing is saved or scored."</p>
+      <PracticeLinks/>
+    </div>
   </div>
 }
 

@@ -2,6 +2,7 @@
 import ../../share/board { Side }
 import ./game_board { GameBoard }
 import ./layout { Shell }
+import ./practice_screen { PracticeLinks }
 import ./replay { ReplayControls }
 import ./sample_game
 import ./sides { SideIcon }
@@ -14,6 +15,7 @@ view RulesScreen() at "/rules" in Shell {
         <h1>"How to play"</h1>
         <p>"Three banks of fog drift toward the coast. One of them hides a boat."</p>
       </hgroup>
+      <PracticeLinks/>
       <SideRules side={:smugglers} goal="Land the boat in a cove by dawn.">
         <li><b>"Hide "</b>"the boat in one bank before the first turn. Only your side sees it."</li>
         <li>

@@ -16,6 +16,9 @@ pub view Welcome() {
         }
       </p>
       <SignInForm/>
+      <p class="muted">
+        "Or " <a href="/practice/patrol">"try a game against the computer"</a> ", with no account."
+      </p>
     </div>
     <div class="scene">
       <GameBoard chart={sample_game.game.chart} moves={sample_game.game.moves[..18]} track={[]}/>
