@@ -31,7 +31,8 @@ pub table Chart | title: Str     | summary: Str {
   narrows       | "The Narrows"  | "The banks start together, with one channel to get through."
 }
 
-// F is a fog bank, P the patrol's cutter, C a cove and # a rock.
+// F is a fog bank, P the patrol's cutter, C a cove and # a rock. Saved games are replayed on these,
+// so add a new chart rather than redrawing one.
 fn Chart.drawing(self) -> Str {
   match self {
     :open_water => """

@@ -16,8 +16,8 @@
   --card: light-dark(#fff, #111d30);
   --popover: light-dark(#fff, #16243a);
   --muted: light-dark(#f1f4f9, #17263c);
-  --secondary: light-dark(#e6ecf5, #263a58);
-  --accent: light-dark(#e6ecf5, #263a58);
+  --secondary: light-dark(#e6ecf5, #1f314b);
+  --accent: light-dark(#e6ecf5, #1f314b);
   --border: light-dark(#d9e1ed, #243752);
   --input: light-dark(#6f7d92, #7f91ab);
 }

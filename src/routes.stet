@@ -11,10 +11,9 @@ import ./rooms
 import ./setup
 import ./state { database }
 
-// To keep one user from filling the server, add `calls_per_tenant` (`stet doc OVERLOAD`).
 pub fn config() -> http.Config {
   http.Config {
-    logged_params: ["id"],  // The log shows each mutation's id, so it mustn't be a secret.
+    logged_params: ["room_id"],  // An order is never logged, since it may say where the boat is.
   }
 }
 

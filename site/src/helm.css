@@ -16,8 +16,8 @@
 .ring { border: 2px dashed color-mix(in srgb, var(--tint) 70%, transparent) }
 .ring:hover, .ring[aria-pressed=true] { border: 3px solid var(--tint) }
 
-.step { width: 76%; height: 76%; background: color-mix(in srgb, var(--tint) 20%, transparent) }
-.step:hover { background: color-mix(in srgb, var(--tint) 42%, transparent) }
+.step { width: 72%; height: 72%; background: color-mix(in srgb, var(--tint) 24%, #0f2d47) }
+.step:hover { background: color-mix(in srgb, var(--tint) 42%, #0f2d47) }
 
 /* The arrow points north until it's turned. */
 .step::after {

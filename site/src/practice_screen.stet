@@ -33,7 +33,7 @@ view Practice(side: Side, edit chart: Chart, on.restart) {
     var rng = random.new(Random.bytes(8).load_le64(0))
     loop {
       await sleep(700ms)
-      @truth = computer.move(@truth, edit rng)
+      @truth = computer.move(@truth, edit rng) catch _ { panic("the computer plays by the rules") }
     }
   }
 
@@ -41,7 +41,7 @@ view Practice(side: Side, edit chart: Chart, on.restart) {
     view heading() {
       <hgroup>
         <h1>"Practice"</h1>
-        <p>"You're the {side.name}, against the computer"</p>
+        <p>"You're the {side.name}"</p>
       </hgroup>
       <select aria-label="Chart" value={edit @chart}>
         for choice in Chart.all { <option value={choice.name}>{choice.title}</option> }
