@@ -44,3 +44,11 @@ test "two people can't play under one name" with scenarios, test_tabs {
     expect tab.has_text(css("form"), "taken")
   })
 }
+
+test "a name that can't be an account's is explained" with scenarios, test_tabs {
+  with_server(() => {
+    tab = open_tab("/")
+    join_by_form(tab, "Ann/Bo")
+    expect tab.is_visible("Choose a plainer name, with no slashes.")
+  })
+}

@@ -43,6 +43,10 @@ view JoinForm() {
         fail calls.invalid("That name is taken. If it's yours, sign in.", field: "name")
       }
 
+      if error.code == "bad-name" {
+        fail calls.invalid("Choose a plainer name, with no slashes.", field: "name")
+      }
+
       fail error
     }
   }
