@@ -1,5 +1,6 @@
 import calls { Seen }
 import server/access_test { Customer }
+import server/request_search
 import server/scenarios
 import server/scenarios { anonymous }
 import server/two_worlds
@@ -30,6 +31,12 @@ test "each route keeps users apart" with scenarios {
     // shows that the code of the room that they were removed from stops working.
     :outlives_removal("/_calls/invitations/show /_calls/invitations/accept"),
   ])
+}
+
+// This sends generated requests, moves the clock and restarts the server.
+test "no request breaks a rule or gets a 500" (seed: request_search.Seed) with scenarios {
+  set_time_limit(5m)
+  request_search.run(with_server, seed, set_up_users)
 }
 
 // This is called for each of two users, on one server. Each hosts a game with a friend, and has a

@@ -44,15 +44,13 @@ test "an order is refused if a teammate has moved or slipped since it was given"
 
 test "two on the patrol who search at once use one search" {
   with_server(() => {
-    simulate(only: [], () => {
-      group = started(cys_side: :patrol)
-      group.play_out([Order.hide(:haar)] + approach)
-      (searching, patrol) =
-        (group.order_from(group.ann, :search(:murk)), [copy group.ann, copy group.cy])
-      replies = tasks.map_index(2, i => patrol[i].post_call(searching))
-      expect replies.count(reply => reply.status() == 200) == 1
-      expect group.game_for(group.ann).play.board().searches_left == 2
-    })
+    group = started(cys_side: :patrol)
+    group.play_out([Order.hide(:haar)] + approach)
+    searching = group.order_from(group.ann, :search(:murk))
+    patrol = [copy group.ann, copy group.cy]
+    replies = simulate(only: [], () => tasks.map_index(2, i => patrol[i].post_call(searching)))
+    expect replies.count(reply => reply.status() == 200) == 1
+    expect group.game_for(group.ann).play.board().searches_left == 2
   })
 }
 

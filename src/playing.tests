@@ -1,6 +1,6 @@
 // Whole games, played through the page.
 import test_tabs { BrowserTab, css }
-import server/scenarios { TestClient, becomes_true, wait }
+import server/scenarios { TestClient, becomes_true, kill, start, wait }
 import ../share/play { Order }
 import ./friends { Friends, friends, started }
 import ./main { with_server }
@@ -202,5 +202,19 @@ test "the patrol is warned before it searches a bank that's been ruled out" {
     expect tab.is_visible(
       "The boat can't be in there. This ends your turn, and uses one of your 2 searches."
     )
+  })
+}
+
+test "a game waits through a week and a restart, and an open screen carries on with it" {
+  with_server(() => {
+    group = started()
+    group.play_out([Order.hide(:murk)] + approach)
+    wait(168h)
+    tab = game_tab(group, group.ann)
+    kill()
+    start([])
+    wait(10s)
+    take_turn(tab, ["Search Murk", "Search"])
+    expect tab.is_visible("The patrol wins")
   })
 }

@@ -1,0 +1,79 @@
+#!/usr/bin/env python3
+"""Has a full room play the longest possible game on the built server, which is killed halfway."""
+import http.cookiejar
+import json
+import os
+import subprocess
+import urllib.request
+
+
+def start_server():
+    server = subprocess.Popen([os.environ["PROGRAM"]], stdout=subprocess.PIPE, text=True)
+    assert server.stdout.readline().startswith("ready")
+    return server
+
+
+class Player:
+    def __init__(self, name):
+        cookies = urllib.request.HTTPCookieProcessor(http.cookiejar.CookieJar())
+        self.browser = urllib.request.build_opener(cookies, urllib.request.ProxyHandler({}))
+        self.call("account/join", name=name, password="a-password")
+
+    def call(self, route, **arguments):
+        address = f"{os.environ['URL']}/_calls/{route}"
+        body, headers = json.dumps(arguments).encode(), {"content-type": "application/json"}
+        with self.browser.open(urllib.request.Request(address, body, headers), timeout=30) as reply:
+            return json.load(reply)
+
+    def game(self):
+        return self.call("games/show", room_id=self.room_id, number=1)
+
+    def give(self, order):
+        game = self.game()
+        seen = {"revision": game["revision"], "boat": (game.get("track") or [None])[-1]}
+        self.call("orders/give", room_id=self.room_id, number=1, seen=seen, order=order)
+
+
+def start_game():
+    """Returns six smugglers, and six players on patrol."""
+    players = [Player(f"Player {number}") for number in range(12)]
+    host = players[0]
+    room_id = host.call("rooms/open", name="Full house")
+    code = host.call("rooms/show", id=room_id)["code"]
+    for player in players:
+        player.room_id = player.call("invitations/accept", code=code)
+
+    host.call("setup/shuffle_sides", room_id=room_id)
+    host.call("games/start", room_id=room_id)
+    return [[it for it in players if it.game()["my_side"] == side] for side in ("smugglers", "patrol")]
+
+
+def play_hour(hour, smugglers, patrol):
+    """Every piece goes one square forward, and comes back in the next hour."""
+    step = (hour + 1) % 2
+    for smuggler, bank, column in zip(smugglers, ("haar", "murk", "wisp"), (1, 3, 5)):
+        smuggler.give({"drift": [bank, {"column": column, "row": step}]})
+
+    smugglers[-1].give("end_turn")
+    assert all(player.game().get("track") is None for player in patrol)
+    patrol[0].give({"sail": {"column": 3, "row": 5 - step}})
+    patrol[-1].give("end_turn")
+
+
+server = start_server()
+try:
+    smugglers, patrol = start_game()
+    assert len(smugglers) == len(patrol) == 6
+    smugglers[0].give({"hide": "wisp"})
+    for hour in range(8):
+        if hour == 4:
+            server.kill()
+            server.wait()
+            server = start_server()
+        play_hour(hour, smugglers, patrol)
+
+    game = patrol[0].game()
+    assert game["play"]["stage"] == {"over": "dawn"}, game
+    assert game["track"] == ["wisp"] * 49
+finally:
+    server.kill()
