@@ -27,8 +27,23 @@ test "a searched bank is marked again once it has touched a marked one, however 
     .has(:murk)
 }
 
+test "a mark passes along a line of three banks in one step" {
+  apart = Board {
+    ..Board(:open_water),
+    fog: PerBank { haar: at("A3"), murk: at("B2"), wisp: at("C3") },
+  }
+
+  steps = [
+    Step { move: :miss(:murk), board: apart },
+    Step { move: :miss(:wisp), board: apart },
+    Step { move: drift(:murk, "B3"), board: apart.after(drift(:murk, "B3")) },
+  ]
+
+  expect not after(steps[..2]).wisp and after(steps).wisp
+}
+
 // Picks one of the moves that are allowed, and favors a search, since those are rare.
-pub fn pick_move(board: Board, choice: u8) -> Move? {
+fn pick_move(board: Board, choice: u8) -> Move? {
   var moves: List<Move> = [:end_turn]
   for square in all_squares {
     moves.push(:sail(square))

@@ -98,22 +98,47 @@ test "the patrol is warned of a bank in a cove, and the smugglers then land from
   })
 }
 
-test "each piece, rock and cove is drawn on its own square" {
+// The squares that a selector's elements are drawn on, going by their pixels.
+fn drawn_on(tab: BrowserTab, selector: Str) -> List<Text> {
+  sea = tab.bounding_box(css(".pieces"))
+  tab.bounding_boxes(css(selector)).map(box => {
+    column = ((box.x + box.width / 2.0 - sea.x) * 7.0 / sea.width).floor().to_int() else never
+    row = ((box.y + box.height / 2.0 - sea.y) * 7.0 / sea.height).floor().to_int() else never
+    "{Char("ABCDEFG"[column])}{row + 1}"
+  })
+}
+
+test "each piece, rock, cove and arrow is drawn on its own square" {
   with_server(() => {
     group = started(chart: :skerries)
-    tab = game_tab(group, group.ann)
-    sea = tab.bounding_box(css(".pieces"))
-    squares = [".bank", ".square:has(.cutter)", ".stone", ".cove-water"].map(kind => {
-      tab.bounding_boxes(css(kind))
-        .map(box => {
-          column = ((box.x + box.width / 2.0 - sea.x) * 7.0 / sea.width).floor().to_int() else never
-          row = ((box.y + box.height / 2.0 - sea.y) * 7.0 / sea.height).floor().to_int() else never
-          "{Char("ABCDEFG"[column])}{row + 1}"
-        })
-        .join(" ")
-    })
+    group.play_out([:hide(:wisp)])
+    smuggler = game_tab(group, group.bo)
+    expect drawn_on(smuggler, ".bank") == ["A1", "D1", "G1"]
+    expect drawn_on(smuggler, ".boat") == ["G1"] and drawn_on(smuggler, ".cutter") == ["D5"]
+    expect drawn_on(smuggler, ".stone") == ["C3", "E3", "B6", "F6"]
+    expect drawn_on(smuggler, ".cove-water") == ["A7", "D7", "G7"]
+    expect drawn_on(smuggler, ".step") == ["B1", "A2"]
 
-    expect squares == ["A1 D1 G1", "D5", "C3 E3 B6 F6", "A7 D7 G7"]
+    group.play_out(drifts("A2", "D2", "G2"))
+    patrol = game_tab(group, group.ann)
+    expect [".north", ".east", ".south", ".west"].flat_map(arrow => drawn_on(patrol, arrow))
+      == ["D4", "E5", "D6", "C5"]
+  })
+}
+
+test "the patrol isn't warned of a bank in a cove that's been ruled out" {
+  with_server(() => {
+    group = started()
+    group.play_out([Order.hide(:haar)] + approach + [:search(:murk)])
+    for hour, square in ["C3", "C4", "C5", "C6", "C7", "B7"] {
+      if hour > 0 { group.play_out([:end_turn]) }
+      row = 2 - hour % 2
+      group.play_out(drifts("B{row}", square, "F{row}"))
+    }
+
+    tab = game_tab(group, group.ann)
+    expect pieces(tab)[1] == "Murk, at B7, can't hold the boat"
+    expect not tab.has_text(css(".turn"), "could land")
   })
 }
 

@@ -98,3 +98,15 @@ test "nobody can write in someone else's name" {
   expect is_allowed("ann", db => db.messages.put(("room", "room", 1), from_ann))
   expect not is_allowed("bo", db => db.messages.put(("room", "room", 1), from_ann))
 }
+
+test "closing a room removes all that belongs to it, and nothing of another's" {
+  var db = State {}
+  db.rooms.insert("room", anns_room())
+  put_game(edit db, 1, new_game(), [:haar])
+  for room_id in ["room", "room2"] {
+    db.messages.put((room_id, "room", 1), Private("", Message { author_id: "ann", text: "Ahoy" }))
+  }
+
+  db.close_room("room")
+  expect (db.rooms.size(), db.games.size(), db.tracks.size(), db.messages.size()) == (0, 0, 0, 1)
+}
