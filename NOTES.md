@@ -24,9 +24,25 @@ The game:
 - An order that was given on an out-of-date screen does nothing.
 
 The people:
-- A visitor can read how to play, and can create an account. Nobody is in charge of the site.
+- A visitor can read how to play, practice against the computer, and create an account. Nobody is in charge of the site.
 - Anyone who is signed in can open a room, and is its host. Others join with the room's code.
 - Only a room's players can see the room, its games and its chat.
 - Only the host divides the sides, picks the chart, starts or calls off a game, and removes a player.
 - Only a side's own players can read or write its chat, even after the game.
 - Nobody can write in someone else's name.
+
+## Other rules that a player would notice
+- The sea is 7 squares by 7. Pieces move and touch along a square's sides, and never by a corner.
+- Anyone on a side can give its orders.
+- A drift or a sail can be taken back until the turn ends. Taking back a drift also undoes any slip made since.
+- The cutter may stay where it is. A search ends the patrol's turn, and may be spent on a bank that's been ruled out.
+- A boat that's in a cove at dawn lands.
+- Any player can give up for their whole side. A game that the host calls off has no winner, and isn't counted in the standings.
+- Turns have no time limit.
+- A room has one game at a time. Changes to the sides or the chart apply to the next one.
+- A newcomer watches until the host gives them a side. A shuffle deals everyone in, and gives the smugglers any odd player.
+- Nobody can leave or be removed while they're playing in a game. Removing someone changes the room's code.
+- If the host leaves, whoever joined earliest takes over. When the last player leaves, the room, its games and its chats are deleted.
+- The standings list a room's current players and count all its games. The latest 20 games are listed for replay.
+- A person can be in 30 rooms. A chat keeps its last 200 messages, of up to 300 characters each.
+- A practice game is played in the browser alone, and a reload starts it again.
