@@ -126,9 +126,32 @@ pub fn Truth.is_lawful(self) -> Bool {
     return moves.is_empty() and stage is :hiding | :over(:gave_up(_) | :called_off)
   }
 
-  stage is not :hiding
-    and (every i in 0..moves.size { marks.board_after(chart, moves[..i]).allows(moves[i]) })
+  (every i in 0..moves.size { marks.board_after(chart, moves[..i]).allows(moves[i]) })
     and marks.fits(marks.replay(chart, moves), @track)
+    and @bears_out_its_stage()
+}
+
+// Whether the board and the boat agree with how the game has ended, or with its going on.
+fn Truth.bears_out_its_stage(self) -> Bool {
+  (board, boat) = (@play.board(), @boat())
+  match @play.stage {
+    :hiding => false
+    :under_way | :over(:gave_up(_) | :called_off) => not board.is_dawn()
+    :over(:found(bank)) => bank == boat and board.allows(:miss(bank))
+    :over(:dawn) => board.is_dawn() and not board.is_in_cove(boat)
+    :over(:landed) => @has_waited_in_cove()
+  }
+}
+
+// Whether the patrol's turn has just ended, and the boat is still in the cove where it spent it.
+// This doesn't ask `can_land`, so that it would catch a mistake there.
+fn Truth.has_waited_in_cove(self) -> Bool {
+  board = @play.board()
+  board.turn is :smugglers
+    and @play.moves.last() is some(:end_turn | :miss(_))
+    and @track.size >= 2
+    and @track[@track.size - 2] == @boat()
+    and board.is_in_cove(@boat())
 }
 
 // ## The secret is kept

@@ -1,4 +1,5 @@
 import random
+import ./play { Ending, Stage }
 import ./sea { Chart, all_squares, at }
 
 pub fn drift(bank: Bank, label: Str) -> Order { :drift(bank, at(label)) }
@@ -24,6 +25,10 @@ pub const haars_run: List<Order> = [Order.end_turn]
   + drifts("B6", "D2", "F2")
   + [:end_turn]
   + drifts("B7", "D1", "F1")
+
+// From there, Haar leaves its cove and comes back. It's then the patrol's last turn before dawn.
+pub const last_hours: List<Order> =
+  [Order.end_turn] + drifts("A7", "D2", "F2") + [:end_turn] + drifts("B7", "D1", "F1")
 
 // Has the side whose turn it is give each order.
 fn after(truth: Truth, orders: [Order]) -> Truth {
@@ -80,25 +85,72 @@ test "the boat lands from a cove, once the patrol has had its turn" {
   expect hidden_in(:murk, approach + haars_run + [:end_turn, :land]) fails :bad_landing
 }
 
-test "the boat can't slip into a cove and land at once" {
-  // In the Narrows, the cutter gets out of the way, and the banks come down side by side.
+// In the Narrows, the cutter gets out of the way, and the banks come down side by side. The boat is
+// in Haar, and Murk is beside it in a cove.
+fn abreast_at_the_shore() -> Truth {
   var truth = after(Truth { play: Play { chart: :narrows } }, [:hide(:haar)])
   for row, cutter in ["C6", "B6", "A6", "A5", "A6", "A5"] {
     next = row + 2
     truth = after(truth, drifts("C{next}", "D{next}", "E{next}") + [:sail(at(cutter)), :end_turn])
   }
 
+  truth
+}
+
+test "the boat can't slip into a cove and land at once" {
+  truth = abreast_at_the_shore()
   expect truth.play.board().is_in_cove(:murk)
   expect after(truth, [:slip(:murk), :land]) fails :bad_landing
 }
 
 test "at dawn a boat in a cove lands, and any other is caught in the open" {
-  last_hours = [Order.end_turn] + drifts("A7", "D2", "F2") + [:end_turn] + drifts("B7", "D1", "F1")
   night = approach + haars_run + last_hours
   expect not hidden_in(:haar, night).play.is_over()
   expect hidden_in(:haar, night + [:end_turn]).play.stage == :over(:landed)
   expect hidden_in(:wisp, night + [:end_turn]).play.stage == :over(:dawn)
   expect hidden_in(:wisp, night + [:end_turn, each(:end_turn, :take_back)]) fails :game_is_over
+}
+
+// Any game can be left in these ways, until dawn.
+const walkouts: List<Stage> = [
+  :over(:gave_up(:smugglers)), :over(:gave_up(:patrol)), :over(:called_off),
+]
+
+// The stages that a saved game could have, with these moves and this track.
+fn lawful_stages(truth: Truth) -> List<Stage> {
+  results: List<Ending> = [:landed, :found(:haar), :found(:murk), :found(:wisp), :dawn]
+  stages = [Stage.hiding, :under_way] + results.map(ending => Stage.over(ending)) + walkouts
+  stages.filter(stage => Truth { ..truth, play: Play { ..truth.play, stage } }.is_lawful())
+}
+
+const undecided: List<Stage> = [Stage.under_way] + walkouts
+
+test "a game that has hardly begun can't have been won" {
+  expect lawful_stages(Truth { play: Play { chart: :open_water } }) == [Stage.hiding] + walkouts
+  expect lawful_stages(hidden_in(:haar, [])) == undecided
+}
+
+test "a boat can only have been found in its own bank, by a search that the patrol could make" {
+  expect lawful_stages(hidden_in(:murk, approach))
+    == [Stage.under_way, :over(:found(:murk))] + walkouts
+  expect lawful_stages(hidden_in(:haar, approach)) == undecided
+  expect lawful_stages(hidden_in(:murk, approach + [:end_turn])) == undecided
+}
+
+test "a boat can only have landed after a patrol's turn in a cove" {
+  run = approach + haars_run
+  expect lawful_stages(hidden_in(:haar, run + [:end_turn]))
+    == [Stage.under_way, :over(:landed)] + walkouts
+  expect lawful_stages(hidden_in(:murk, run + [:end_turn])) == undecided
+  expect lawful_stages(hidden_in(:haar, run)) == undecided
+  expect lawful_stages(hidden_in(:haar, run[..run.size - 1])) == undecided
+  expect lawful_stages(after(abreast_at_the_shore(), [:slip(:murk)])) == undecided
+}
+
+test "a game that has reached dawn has just one ending" {
+  night = approach + haars_run + last_hours + [:end_turn]
+  expect lawful_stages(hidden_in(:haar, night)) == [:over(:landed)]
+  expect lawful_stages(hidden_in(:wisp, night)) == [:over(:dawn)]
 }
 
 fn allowed_orders(truth: Truth) -> List<Order> {
