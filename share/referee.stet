@@ -1,8 +1,8 @@
 // Carries out players' orders. This is the only code that decides anything by where the boat is.
 import ./banks { Bank }
-import ./board { Move, Side }
+import ./board { Board, Move, Side }
 import ./marks
-import ./play { Order, Play }
+import ./play { Order, Play, Stage }
 
 pub table Refusal | message: Str {
   game_is_over    | "This game is over."
@@ -27,14 +27,39 @@ pub fn decide(truth: Truth, side: Side, order: Order) -> Truth fails Refusal {
   // Only the side whose turn it is gets anywhere, and only until the end.
   claim if succeeds { not truth.play.is_over() and truth.play.board().turn == side }
 
+  // It takes every fair order, and no other.
+  claim succeeds == is_fair(truth, side, order)
+
   // A slip leaves no public trace, and only goes between banks that touch.
   claim if succeeds and order is :slip(to) {
     result.play == truth.play and truth.play.board().are_touching(truth.boat(), to)
   }
 
+  // The boat goes to the bank that the smugglers name, and only a take-back moves it otherwise.
+  claim if succeeds {
+    match order {
+      :hide(bank) | :slip(bank) => side == :smugglers and result.boat() == bank
+      :take_back => true
+      else => result.boat() == truth.boat()
+    }
+  }
+
+  // The record gains the move that was ordered, and the bank that the boat was in as it was made.
+  // A take-back removes the last of each, which returns the boat to that bank. The rest stays.
+  claim if succeeds {
+    result.play.chart == truth.play.chart
+      and result.play.moves == moves_after(truth, order)
+      and result.track == track_after(truth, order)
+  }
+
   // A search tells the truth.
   claim if succeeds and order is :search(bank) {
     (result.play.stage == :over(:found(bank))) == (truth.boat() == bank)
+  }
+
+  // Only a landing, a search that finds the boat, or dawn ends the game.
+  claim if succeeds {
+    result.play.stage == stage_after(truth, order, result.play.board())
   }
 
   // No order makes the smugglers win unless the boat is in a cove.
@@ -152,6 +177,62 @@ fn Truth.has_waited_in_cove(self) -> Bool {
     and @track.size >= 2
     and @track[@track.size - 2] == @boat()
     and board.is_in_cove(@boat())
+}
+
+// ## What each order should do
+
+spec fn is_fair(truth: Truth, side: Side, order: Order) -> Bool {
+  (play, board) = (truth.play, truth.play.board())
+  if board.turn != side { return false }
+  if play.stage is not :under_way {
+    return play.stage is :hiding and side is :smugglers and order is :hide(_)
+  }
+
+  match order {
+    :hide(_) => false
+    :slip(to) => side is :smugglers and not board.is_dawn() and board.are_touching(truth.boat(), to)
+    :drift(bank, to) => board.allows(:drift(bank, to))
+    :land => play.can_land(truth.track)
+    :sail(to) => board.allows(:sail(to))
+    :search(bank) => board.allows(:miss(bank))
+    :end_turn => board.allows(:end_turn)
+    :take_back => play.moves.last() is some(:drift(_, _) | :sail(_))
+  }
+}
+
+spec fn moves_after(truth: Truth, order: Order) -> [Move] {
+  moves = truth.play.moves
+  match order {
+    :hide(_) | :slip(_) | :land => moves
+    :drift(bank, to) => moves + [:drift(bank, to)]
+    :sail(to) => moves + [:sail(to)]
+    :search(bank) => if truth.boat() == bank { moves } else { moves + [:miss(bank)] }
+    :end_turn => moves + [:end_turn]
+    :take_back => moves[..moves.size - 1]
+  }
+}
+
+spec fn track_after(truth: Truth, order: Order) -> [Bank] {
+  earlier = truth.track[..max(truth.track.size - 1, 0)]
+  match order {
+    :hide(bank) => [bank]
+    :slip(to) => earlier + [to]
+    :land => truth.track
+    :search(bank) if truth.boat() == bank => truth.track
+    :drift(_, _) | :sail(_) | :search(_) | :end_turn => truth.track + [truth.boat()]
+    :take_back => earlier
+  }
+}
+
+// `board` is the one that the order leaves.
+spec fn stage_after(truth: Truth, order: Order, board: Board) -> Stage {
+  match order {
+    :hide(_) | :slip(_) | :take_back => :under_way
+    :land => :over(:landed)
+    :search(bank) if truth.boat() == bank => :over(:found(bank))
+    _ if not board.is_dawn() => :under_way
+    else => :over(if board.is_in_cove(truth.boat()) { :landed } else { :dawn })
+  }
 }
 
 // ## The secret is kept
