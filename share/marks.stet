@@ -28,6 +28,13 @@ pub fn board_after(chart: Chart, moves: [Move]) -> Board {
   replay(chart, moves).last()?.board else Board(chart)
 }
 
+// Whether each move was allowed on the board that it was made on.
+pub fn are_allowed(chart: Chart, steps: [Step]) -> Bool {
+  every i in 0..steps.size {
+    (if i == 0 { Board(chart) } else { steps[i - 1].board }).allows(steps[i].move)
+  }
+}
+
 // ## Where the boat may have been
 // A *track* has the bank that the boat was in as each move was made, and then the one it's in now.
 
@@ -95,6 +102,15 @@ pub proof fn the_boat_is_never_ruled_out(steps: [Step], track: [Bank]) {
 }
 
 // ## The proof
+
+// Later moves make no difference to the boards before them.
+pub proof fn replays_agree(chart: Chart, fewer: [Move], more: [Move]) {
+  require fewer.size <= more.size and fewer == more[..fewer.size]
+  claim replay(chart, fewer) == replay(chart, more)[..fewer.size]
+
+  spec (short, long) = (replay(chart, fewer), replay(chart, more))
+  prove every i in 0..fewer.size { short[i] == long[i] }
+}
 
 spec fn could_hold_boat(steps: [Step], bank: Bank) -> Bool {
   any track: [Bank] { fits(steps, track) and track[steps.size] == bank }

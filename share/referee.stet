@@ -1,8 +1,11 @@
 // Carries out players' orders. This is the only code that decides anything by where the boat is.
+part proofs/referee
+
 import ./banks { Bank }
 import ./board { Board, Move, Side }
 import ./marks
 import ./play { Order, Play, Stage }
+import ./sea { Chart }
 
 pub table Refusal | message: Str {
   game_is_over    | "This game is over."
@@ -65,6 +68,11 @@ pub fn decide(truth: Truth, side: Side, order: Order) -> Truth fails Refusal {
   // No order makes the smugglers win unless the boat is in a cove.
   claim if succeeds and result.play.winner() == :smugglers {
     result.play.board().is_in_cove(result.boat())
+  }
+
+  // A lawful game stays lawful.
+  claim if succeeds and truth.is_lawful() { result.is_lawful() } by {
+    order_keeps_it_lawful(truth, side, order, result)
   }
 
   play = truth.play
@@ -151,9 +159,8 @@ pub fn Truth.is_lawful(self) -> Bool {
     return moves.is_empty() and stage is :hiding | :over(:gave_up(_) | :called_off)
   }
 
-  (every i in 0..moves.size { marks.board_after(chart, moves[..i]).allows(moves[i]) })
-    and marks.fits(marks.replay(chart, moves), @track)
-    and @bears_out_its_stage()
+  steps = marks.replay(chart, moves)
+  marks.are_allowed(chart, steps) and marks.fits(steps, @track) and @bears_out_its_stage()
 }
 
 // Whether the board and the boat agree with how the game has ended, or with its going on.
@@ -177,6 +184,15 @@ fn Truth.has_waited_in_cove(self) -> Bool {
     and @track.size >= 2
     and @track[@track.size - 2] == @boat()
     and board.is_in_cove(@boat())
+}
+
+// With `decide`'s last claim, this shows that every game that the referee runs is lawful.
+pub proof fn a_new_game_is_lawful(chart: Chart) { claim Truth { play: Play { chart } }.is_lawful() }
+
+// So the patrol is never told to rule out the bank that the boat is really in.
+pub proof fn the_boat_is_always_marked(truth: Truth) {
+  require truth.is_lawful() and not truth.track.is_empty()
+  claim marks.after(marks.replay(truth.play.chart, truth.play.moves)).of(truth.boat())
 }
 
 // ## What each order should do
