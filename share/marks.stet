@@ -112,6 +112,14 @@ pub proof fn replays_agree(chart: Chart, fewer: [Move], more: [Move]) {
   prove every i in 0..fewer.size { short[i] == long[i] }
 }
 
+pub proof fn last_move_makes_the_board(chart: Chart, fewer: [Move], more: [Move]) {
+  claim if more.last() is some(move) and more == fewer + [move] {
+    board_after(chart, more) == board_after(chart, fewer).after(move)
+  }
+
+  if more.last() is some(move) and more == fewer + [move] { replays_agree(chart, fewer, more) }
+}
+
 spec fn could_hold_boat(steps: [Step], bank: Bank) -> Bool {
   any track: [Bank] { fits(steps, track) and track[steps.size] == bank }
 }

@@ -65,6 +65,13 @@ pub fn decide(truth: Truth, side: Side, order: Order) -> Truth fails Refusal {
     result.play.stage == stage_after(truth, order, result.play.board())
   }
 
+  // Dawn only comes as the patrol's turn ends, so no drift or sail ends the game.
+  claim if succeeds and result.play.is_over() {
+    order is :land or (side is :patrol and order is :search(_) | :end_turn)
+  } by {
+    marks.last_move_makes_the_board(truth.play.chart, truth.play.moves, result.play.moves)
+  }
+
   // No order makes the smugglers win unless the boat is in a cove.
   claim if succeeds and result.play.winner() == :smugglers {
     result.play.board().is_in_cove(result.boat())
@@ -252,23 +259,48 @@ spec fn stage_after(truth: Truth, order: Order, board: Board) -> Stage {
 }
 
 // ## The secret is kept
+// Each of these takes two games that look the same, with the boat in different places, and gives
+// the same order in both. Only the prover calls them.
 
 type Answer = accepted(Play) | refused(Refusal)
 
-fn answer_to_patrol(truth: Truth, order: Order) -> Answer {
-  next = decide(truth, :patrol, order) catch refusal { return :refused(refusal) }
+fn answer(play: Play, track: [Bank], side: Side, order: Order) -> Answer {
+  next = decide(Truth { play, track }, side, order) catch refusal { return :refused(refusal) }
   :accepted(next.play)
 }
 
-// Take two games that look the same, with the boat in different places. Whatever the patrol orders,
-// they get the same answer in both, unless it ends one of the games. Only the prover calls this.
+// The patrol gets the same answer in both, with two exceptions. A search that's allowed in both may
+// find the boat, and the move that brings dawn in both may end them differently.
 pub fn the_patrol_learns_nothing(play: Play, one: [Bank], other: [Bank], order: Order) -> Bool {
   claim result
 
   if one.is_empty() or other.is_empty() { return true }
-  first = answer_to_patrol(Truth { play, track: one }, order)
-  second = answer_to_patrol(Truth { play, track: other }, order)
-  first == second or first.ends_game() or second.ends_game()
+  answers = (answer(play, one, :patrol, order), answer(play, other, :patrol, order))
+  (:accepted(first), :accepted(second)) = answers else return answers.0 == answers.1
+  first == second
+    or finds_boat(order, one, first)
+    or finds_boat(order, other, second)
+    or (first.moves == second.moves and ends_at_dawn(first) and ends_at_dawn(second))
 }
 
-fn Answer.ends_game(self) -> Bool { self is :accepted(play) and play.is_over() }
+fn finds_boat(order: Order, track: [Bank], next: Play) -> Bool {
+  order is :search(bank) and track.last() == bank and next.stage == :over(:found(bank))
+}
+
+fn ends_at_dawn(next: Play) -> Bool {
+  next.board().hour >= 8 and next.stage is :over(:landed | :dawn)
+}
+
+// An order that the smugglers could give in both looks the same to everyone else.
+pub fn the_smugglers_give_nothing_away(
+  play: Play,
+  one: [Bank],
+  other: [Bank],
+  order: Order,
+) -> Bool {
+  claim result
+
+  answers = (answer(play, one, :smugglers, order), answer(play, other, :smugglers, order))
+  (:accepted(first), :accepted(second)) = answers else return true
+  first == second
+}
