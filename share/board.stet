@@ -109,16 +109,21 @@ fn Board.pass_turn(edit self) {
 
 // ## What a move can and can't do
 
-spec fn is_sound(board: Board) -> Bool {
+fn is_sound(board: Board) -> Bool {
   0 <= board.searches_left <= 3
     and 0 <= board.hour <= 8
     and not board.chart.is_rock(board.cutter)
-    and every bank: Bank {
+    and Bank.all.all(bank => {
       not board.chart.is_rock(board.fog.of(bank))
         and board.fog.of(bank) != board.cutter
-        and every other: Bank { other == bank or board.fog.of(other) != board.fog.of(bank) }
-    }
+        and Bank.all.all(other => other == bank or board.fog.of(other) != board.fog.of(bank))
+    })
 }
+
+// The build works this out, since a proof can't read the charts' drawings.
+const charts_start_sound: Bool = Chart.all.all(chart => is_sound(Board(chart)))
+
+pub proof fn every_chart_starts_sound() { claim charts_start_sound }
 
 // No move puts two pieces on one square or a piece on a rock, makes a fourth search or passes dawn.
 pub proof fn moves_keep_the_board_sound(board: Board, move: Move) {
@@ -144,4 +149,42 @@ pub proof fn pieces_go_one_square(board: Board, move: Move, bank: Bank) {
       and not board.has_sailed
       and next.has_sailed
   }
+}
+
+// A piece counts as having moved from its own move until the turn passes, and at no other time.
+pub proof fn each_turn_starts_afresh(board: Board, move: Move, bank: Bank) {
+  require board.allows(move)
+
+  spec next = board.after(move)
+  spec passes = move is :end_turn | :miss(_)
+  claim (next.turn != board.turn) == passes
+  claim next.hour == board.hour + if passes and board.turn == :patrol { 1 } else { 0 }
+  claim next.has_drifted.of(bank)
+    == (not passes and (board.has_drifted.of(bank) or next.fog.of(bank) != board.fog.of(bank)))
+  claim next.has_sailed == (not passes and (board.has_sailed or next.cutter != board.cutter))
+}
+
+// The smugglers can't end their turn while a bank that hasn't moved has a free square beside it.
+pub proof fn every_bank_has_to_move(board: Board, bank: Bank, beside: Square) {
+  require board.turn == :smugglers and board.allows(:end_turn)
+  require not board.has_drifted.of(bank) and board.fog.of(bank).touches(beside)
+  claim board.chart.is_rock(beside)
+    or board.cutter == beside
+    or any other: Bank { board.fog.of(other) == beside }
+
+  prove all_squares.has(beside) by {
+    cases beside.row
+    cases beside.column
+  }
+}
+
+// A search is the patrol's, is of a bank beside the cutter, and is spent for good.
+pub proof fn searches_are_spent(board: Board, move: Move) {
+  require board.allows(move)
+  claim if move is :miss(bank) {
+    board.turn == :patrol and board.cutter.touches(board.fog.of(bank))
+  }
+
+  claim board.after(move).searches_left
+    == board.searches_left - if move is :miss(_) { 1 } else { 0 }
 }

@@ -35,6 +35,17 @@ pub fn are_allowed(chart: Chart, steps: [Step]) -> Bool {
   }
 }
 
+// The board counts each search that has missed, so there are never more than three.
+pub proof fn three_searches_at_most(chart: Chart, moves: [Move]) {
+  require are_allowed(chart, replay(chart, moves))
+  claim 0 <= board_after(chart, moves).searches_left == 3 - moves.count(move => move is :miss(_))
+
+  spec steps = replay(chart, moves)
+  prove every i in 0..moves.size {
+    0 <= steps[i].board.searches_left == 3 - moves[..i + 1].count(move => move is :miss(_))
+  }
+}
+
 // ## Where the boat may have been
 // A *track* has the bank that the boat was in as each move was made, and then the one it's in now.
 
