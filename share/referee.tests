@@ -37,7 +37,7 @@ fn after(truth: Truth, orders: [Order]) -> Truth {
   current
 }
 
-fn hidden_in(bank: Bank, orders: [Order]) -> Truth {
+pub fn hidden_in(bank: Bank, orders: [Order]) -> Truth {
   after(after(Truth { play: Play { chart: :open_water } }, [:hide(bank)]), orders)
 }
 

@@ -6,7 +6,7 @@ import server/saved_state
 import server/store
 import ../share/banks { Bank }
 import ../share/board { Side }
-import ../share/play { Play }
+import ../share/play { Ending, Play }
 import ../share/sea { Chart }
 import ../share/referee { Truth }
 
@@ -60,6 +60,7 @@ pub data Game {
 
 pub fn Game.side_of(self, player_id: Str) -> Side? {
   claim (result == :smugglers) == @smugglers.has(player_id)
+  claim (result == :patrol) == @patrol.has(player_id)
 
   if @smugglers.has(player_id) {
     :smugglers
@@ -177,6 +178,35 @@ pub State is saved_state.Stored {
 
     kept_in_turn = tx.keeps_rule("only the side whose turn it is can move", in_turn)
     proved require kept_in_turn
+
+    fairly_begun = games.all_changes(before.games, (key, old_game, new_game) => {
+      (none, some(game)) = (old_game, new_game) else return true
+      before.rooms.get(key.0)?.host_id == tx.user_id
+        and before.game_under_way(key.0) is none
+        and rooms.get(key.0) is some(room)
+        and is_new_game_in(room, game)
+    })
+
+    kept_fairly_begun =
+      tx.keeps_rule("only the host starts a game, as the room is set up", fairly_begun)
+    proved require kept_fairly_begun
+
+    fairly_ended = games.all_changes(before.games, (key, old_game, new_game) => {
+      (some(was), some(now)) = (old_game, new_game) else return true
+      :over(ending) = now.play.stage else return true
+      was.play.is_over() or may_end(tx.user_id, ending, was, now, before.rooms.get(key.0))
+    })
+
+    kept_fairly_ended =
+      tx.keeps_rule("each ending is brought about by the right player", fairly_ended)
+    proved require kept_fairly_ended
+
+    games_stay = games.all_changes(before.games, (key, _, game) => {
+      game is not none or not rooms.has(key.0)
+    })
+
+    kept_games_stay = tx.keeps_rule("a game is only deleted with its room", games_stay)
+    proved require kept_games_stay
   }
 
   // This also runs on all the saved rows, when a new release starts.
@@ -191,7 +221,7 @@ pub State is saved_state.Stored {
     })
 
     checks.guard_rule(
-      "every move and slip is one that the rules allow",
+      "every move, slip and ending is one that the rules allow",
       games_are_lawful and tracks_are_lawful,
     )
   }
@@ -200,6 +230,26 @@ pub State is saved_state.Stored {
 fn only_comes_or_goes(user_id: Str, was: Room, now: Room) -> Bool {
   now == Room { ..was, seats: was.seats + [Seat { player_id: user_id }] }
     or now == Room { ..was, seats: was.seats.filter(seat => seat.player_id != user_id) }
+}
+
+fn is_new_game_in(room: Room, game: Game) -> Bool {
+  game.play == Play { chart: room.chart, moves: [], stage: :hiding }
+    and game.smugglers == room.players_on(:smugglers)
+    and game.patrol == room.players_on(:patrol)
+}
+
+// This says who may bring an ending about. `is_lawful` says whether the game bears it out.
+fn may_end(user_id: Str, ending: Ending, was: Game, now: Game, room: Room?) -> Bool {
+  (is_smuggler, is_on_patrol) = (was.smugglers.has(user_id), was.patrol.has(user_id))
+  match ending {
+    :called_off => room?.host_id == user_id
+    :gave_up(:smugglers) => is_smuggler
+    :gave_up(:patrol) => is_on_patrol
+    :found(_) | :dawn => is_on_patrol and was.is_turn_of(user_id)
+
+    // The patrol's last move brings dawn, at which a boat in a cove lands.
+    :landed => was.is_turn_of(user_id) and (is_smuggler or now.play.board().is_dawn())
+  }
 }
 
 // A game and its track come and go together.
