@@ -37,8 +37,8 @@ fn after(truth: Truth, orders: [Order]) -> Truth {
   current
 }
 
-pub fn hidden_in(bank: Bank, orders: [Order]) -> Truth {
-  after(after(Truth { play: Play { chart: :open_water } }, [:hide(bank)]), orders)
+pub fn hidden_in(bank: Bank, orders: [Order], chart: Chart = :open_water) -> Truth {
+  after(after(Truth { play: Play { chart } }, [:hide(bank)]), orders)
 }
 
 test "the smugglers hide the boat first, and only once" {
@@ -88,7 +88,7 @@ test "the boat lands from a cove, once the patrol has had its turn" {
 // In the Narrows, the cutter gets out of the way, and the banks come down side by side. The boat is
 // in Haar, and Murk is beside it in a cove.
 fn abreast_at_the_shore() -> Truth {
-  var truth = after(Truth { play: Play { chart: :narrows } }, [:hide(:haar)])
+  var truth = hidden_in(:haar, [], chart: :narrows)
   for row, cutter in ["C6", "B6", "A6", "A5", "A6", "A5"] {
     next = row + 2
     truth = after(truth, drifts("C{next}", "D{next}", "E{next}") + [:sail(at(cutter)), :end_turn])

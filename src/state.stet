@@ -168,7 +168,10 @@ pub State is saved_state.Stored {
 
     in_turn = games.all_changes(before.games, (_, old_game, new_game) => {
       (some(was), some(now)) = (old_game, new_game) else return true
-      now.play.moves == was.play.moves or was.is_turn_of(tx.user_id)
+
+      // After a move it may be the other side's turn, so a change only adds one.
+      now.play.moves == was.play.moves
+        or (was.is_turn_of(tx.user_id) and now.play.moves.size <= was.play.moves.size + 1)
     })
       and tracks.all_changes(before.tracks, (key, old_track, new_track) => {
         old_track is none
@@ -178,6 +181,35 @@ pub State is saved_state.Stored {
 
     kept_in_turn = tx.keeps_rule("only the side whose turn it is can move", in_turn)
     proved require kept_in_turn
+
+    past_stays = games.all_changes(before.games, (_, old_game, new_game) => {
+      (some(was), some(now)) = (old_game, new_game) else return true
+      keeps_the_past(was.play, now.play)
+    })
+
+    kept_past_stays = tx.keeps_rule("a game's chart, finished turns and searches stay", past_stays)
+    proved require kept_past_stays
+
+    on_course = tracks.all_changes(before.tracks, (key, old_track, new_track) => {
+      (some(was), some(now)) = (old_track, new_track) else return true
+      reader = private_rows.read_as(was.owner)
+      (some(earlier), some(later)) = (was.read(reader), now.read(reader)) else return false
+      before.games.get(key) is some(game) and stays_on_course(game.play, earlier.banks, later.banks)
+    })
+
+    kept_on_course =
+      tx.keeps_rule("a hidden boat only moves by a slip, or by undoing one", on_course)
+    proved require kept_on_course
+
+    // The first half keeps a slip from showing, and the second lets a stale order be noticed.
+    revised = games.all_changes(before.games, (_, old_game, new_game) => {
+      (some(was), some(now)) = (old_game, new_game) else return true
+      now.play != was.play and now.revision > was.revision
+    })
+
+    kept_revised =
+      tx.keeps_rule("a game's row only changes with its play, and its revision", revised)
+    proved require kept_revised
 
     fairly_begun = games.all_changes(before.games, (key, old_game, new_game) => {
       (none, some(game)) = (old_game, new_game) else return true
@@ -230,6 +262,25 @@ pub State is saved_state.Stored {
 fn only_comes_or_goes(user_id: Str, was: Room, now: Room) -> Bool {
   now == Room { ..was, seats: was.seats + [Seat { player_id: user_id }] }
     or now == Room { ..was, seats: was.seats.filter(seat => seat.player_id != user_id) }
+}
+
+// A turn ends with `end_turn` or a search, so a drift or a sail that comes last is this turn's.
+fn keeps_the_past(was: Play, now: Play) -> Bool {
+  kept = was.moves.size - if was.moves.last() is some(:drift(_, _) | :sail(_)) { 1 } else { 0 }
+  now.chart == was.chart
+    and (now.stage is not :hiding or was.stage is :hiding)
+    and now.moves.size >= kept
+    and now.moves[..kept] == was.moves[..kept]
+}
+
+// The track gains the boat's own bank with a move, loses its last with a take-back, or has a slip.
+fn stays_on_course(play: Play, was: [Bank], now: [Bank]) -> Bool {
+  if play.stage is :hiding { return true }
+  boat = was.last() else return true
+  past = was[..was.size - 1]
+  now == was + [boat]
+    or now == past
+    or (now.last() is some(to) and now == past + [to] and play.board().allows_slip(boat, to))
 }
 
 fn is_new_game_in(room: Room, game: Game) -> Bool {

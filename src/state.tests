@@ -1,9 +1,10 @@
 // These tests break each rule on purpose. The mutations never do, so nothing else would notice if
 // one were weakened.
 
-import ../share/board { Move, drift }
-import ../share/referee { approach, haars_run, hidden_in, last_hours }
+import ../share/board { Move }
+import ../share/referee { approach, drift, drifts, haars_run, hidden_in, last_hours }
 
+const out_of_turn = "only the side whose turn it is can move"
 const unlawful = "every move, slip and ending is one that the rules allow"
 
 fn anns_room() -> Room {
@@ -11,8 +12,8 @@ fn anns_room() -> Room {
 }
 
 // Ann smuggles and Bo patrols. The boat has just been hidden.
-fn new_game(moves: List<Move> = []) -> Game {
-  play = Play { chart: :open_water, moves, stage: :under_way }
+fn new_game() -> Game {
+  play = Play { chart: :open_water, stage: :under_way }
   Game { smugglers: ["ann"], patrol: ["bo"], started: Moment.epoch(), play }
 }
 
@@ -58,6 +59,25 @@ fn ended(truth: Truth, ending: Ending) -> Truth {
   Truth { ..truth, play: Play { ..truth.play, stage: :over(ending) } }
 }
 
+fn with_boat_in(truth: Truth, bank: Bank) -> Truth {
+  Truth { ..truth, track: truth.track[..truth.track.size - 1].list() + [bank] }
+}
+
+// This makes a move behind the referee's back.
+fn with_move(truth: Truth, move: Move) -> Truth {
+  var next = copy truth
+  next.play.moves.push(move)
+  next.track.push(truth.track[truth.track.size - 1])
+  next
+}
+
+fn cut_to(truth: Truth, moves: Int) -> Truth {
+  var next = copy truth
+  next.play.moves.truncate(moves)
+  next.track.truncate(moves + 1)
+  next
+}
+
 test "nobody can set someone else's name" {
   expect is_allowed("ann", db => db.names.put("ann", "Ann"))
   expect not is_allowed("bo", db => db.names.put("ann", "Ann"))
@@ -83,37 +103,95 @@ test "others can come and go, but only its host can change a room" {
 }
 
 test "nobody changes sides during a game" {
-  recruited = Game { ..new_game(), smugglers: ["ann", "cy"] }
-  expect not is_allowed("ann", db => db.games.put(("room", 2), recruited))
-  expect not is_allowed("ann", db => db.games.put(("room", 2), Game {
-    ..new_game(),
-    patrol: ["cy"],
-  }))
+  recruited =
+    each(Game { ..new_game(), smugglers: ["ann", "cy"] }, Game { ..new_game(), patrol: ["cy"] })
+  expect broken_rule(saved_with(), "ann", db => db.games.put(("room", 2), recruited))
+    == "nobody changes sides during a game"
 }
 
 test "a game that has ended never changes" {
-  expect not is_allowed("ann", db => db.games.put(("room", 1), Game {
-    ..new_game(),
+  expect broken_rule(saved_with(), "ann", db => put_truth(edit db, 1, Truth {
     play: Play { chart: :open_water },
-  }))
+  })) == "a game that has ended never changes"
+
+  // Nor does its track, which the replay shows.
+  over = ended(hidden_in(:haar, [drift(:haar, "C1")]), :called_off)
+  expect objection("ann", over, with_boat_in(over, :murk)) == out_of_turn
 }
 
 test "only the side whose turn it is can move" {
-  moved = new_game(moves: [drift(:haar, "C1")])
-  expect is_allowed("ann", db => put_game(edit db, 2, moved, [:haar, :haar]))
-  expect not is_allowed(each("bo", "cy"), db => put_game(edit db, 2, moved, [:haar, :haar]))
-  expect not is_allowed("bo", db => put_game(edit db, 2, new_game(), [:murk]))
+  (begun, moved) = (hidden_in(:haar, []), hidden_in(:haar, [drift(:haar, "C1")]))
+  expect objection("ann", begun, moved) is none
+  expect objection(each("bo", "cy"), begun, moved) == out_of_turn
+  expect objection("bo", begun, with_boat_in(begun, :murk)) == out_of_turn
+
+  // Ann ends her own turn, and then Bo's.
+  turn = drifts("B2", "D2", "F2")
+  expect objection("ann", hidden_in(:haar, turn[..3]), hidden_in(:haar, turn + [:end_turn]))
+    == out_of_turn
+}
+
+test "a game's chart, finished turns and searches stay" {
+  rule = "a game's chart, finished turns and searches stay"
+  sailed = hidden_in(:haar, approach)
+  count = sailed.play.moves.size
+  expect objection("bo", sailed, cut_to(sailed, count - 1)) is none
+  expect objection("bo", sailed, cut_to(sailed, count - 2)) == rule
+  expect objection("bo", cut_to(sailed, count - 1), cut_to(sailed, count - 2)) == rule
+  expect objection("ann", hidden_in(:haar, approach + [:search(:murk)]), sailed) == rule
+
+  // The first turn's drifts come in another order, to the same squares.
+  reordered = hidden_in(:haar, [approach[1], approach[0]].list() + approach[2..])
+  expect objection("bo", sailed, reordered) == rule
+
+  begun = hidden_in(:haar, [])
+  expect objection("ann", begun, Truth { ..begun, play: Play { ..begun.play, chart: :narrows } })
+    == rule
+  expect objection("ann", begun, Truth { play: Play { chart: :open_water } }) == rule
+}
+
+test "a hidden boat only moves by a slip, or by undoing one" {
+  rule = "a hidden boat only moves by a slip, or by undoing one"
+  (begun, touching) = (hidden_in(:haar, []), hidden_in(:haar, [drift(:haar, "C1")]))
+  expect objection("ann", touching, with_boat_in(touching, :murk)) is none
+  expect objection("ann", with_boat_in(touching, :murk), begun) is none
+
+  apart = hidden_in(:haar, [drift(:haar, "B2")])
+  expect objection("ann", apart, with_boat_in(apart, :murk)) == rule
+
+  // Each of these is a lawful game, but one in which the boat was hidden somewhere else.
+  expect objection("ann", begun, hidden_in(:wisp, [])) == rule
+  expect objection("ann", apart, hidden_in(:wisp, [drift(:haar, "B2")])) == rule
+
+  // The banks touch as the patrol's turn ends, but the slip isn't the patrol's to make.
+  waiting = hidden_in(:haar, drifts("C2", "D2", "E2"), chart: :narrows)
+  next = with_move(waiting, :end_turn)
+  expect objection("bo", waiting, next) is none
+  expect objection("bo", waiting, with_boat_in(next, :murk)) == rule
+}
+
+test "a game's row only changes with its play, and its revision" {
+  rule = "a game's row only changes with its play, and its revision"
+  touched =
+    each(Game { ..new_game(), revision: 1 }, Game { ..new_game(), started: Moment.epoch() + 1s })
+  expect broken_rule(saved_with(), "ann", db => db.games.put(("room", 2), touched)) == rule
+
+  moved = hidden_in(:haar, [drift(:haar, "C1")])
+  unrevised = Game { ..new_game(), play: moved.play }
+  expect broken_rule(saved_with(), "ann", db => put_game(edit db, 2, unrevised, moved.track))
+    == rule
 }
 
 test "every move, slip and ending is one that the rules allow" {
-  (touching, apart) = (new_game(moves: [drift(:haar, "C1")]), new_game(moves: [drift(:haar, "B2")]))
-  expect is_allowed("ann", db => put_game(edit db, 2, touching, [:haar, :murk]))
-  expect not is_allowed("ann", db => put_game(edit db, 2, apart, [:haar, :murk]))
-  expect not is_allowed("ann", db => put_game(edit db, 2, new_game(moves: [drift(:haar, "B3")]), [
-    :haar, :haar,
-  ]))
-  expect not is_allowed("ann", db => db.games.put(("room", 2), apart))
-  expect not is_allowed("ann", db => db.tracks.remove(("room", 2)))
+  begun = hidden_in(:haar, [])
+  expect objection("ann", begun, with_move(begun, board.drift(:haar, "B3"))) == unlawful
+  expect objection("ann", begun, Truth { ..hidden_in(:haar, [drift(:haar, "B2")]), track: [:haar] })
+    == unlawful
+  expect broken_rule(saved_with(), "ann", db => db.tracks.remove(("room", 2))) == unlawful
+
+  // A search misses the boat in its own bank.
+  cornered = hidden_in(:murk, approach)
+  expect objection("bo", cornered, with_move(cornered, :miss(:murk))) == unlawful
 }
 
 test "only the host starts a game, as the room is set up" {
@@ -158,7 +236,7 @@ test "each ending is brought about by the right player" {
   for bank in [Bank.haar, :wisp] {
     (late, dawn) = (hidden_in(bank, night), hidden_in(bank, night + [:end_turn]))
     expect objection("bo", late, dawn) is none
-    expect objection("ann", late, dawn) == "only the side whose turn it is can move"
+    expect objection("ann", late, dawn) == out_of_turn
   }
 }
 
