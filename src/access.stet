@@ -77,6 +77,8 @@ pub fn channel(db: State, user: User, room_id: Str, number: Int?) -> Text {
     db.games.row((room_id, n))?.side_of(user.id) is some(own) and result == "{n}/{own.name}"
   }
 
+  claim if succeeds and number is none { result == "room" }
+
   _ = room(db, user, room_id)
   game_number = number else return "room"
   "{game_number}/{side(user, game(db, user, room_id, game_number)).name}"

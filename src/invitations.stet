@@ -52,8 +52,11 @@ export mutation leave(user: User, edit db: State, room_id: Text) {
   }
 
   room.seats.retain(seat => seat.player_id != user.id)
-  longest = room.seats.first() else return db.close_room(room_id)
-  if not room.has_player(room.host_id) { room.host_id = longest.player_id }
+  if access.is_host(user, room) {
+    longest = room.seats.first() else return db.close_room(room_id)
+    room.host_id = longest.player_id
+  }
+
   db.rooms.put(room_id, room)
 }
 

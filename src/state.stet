@@ -132,7 +132,8 @@ pub State is saved_state.Stored {
     State { names, rooms, games, tracks, messages } = after
 
     only_own_name = names.all_changes(before.names, (id, _, _) => id == tx.user_id)
-    tx.guard_rule("nobody can set someone else's name", only_own_name)
+    kept_only_own_name = tx.keeps_rule("nobody can set someone else's name", only_own_name)
+    proved require kept_only_own_name
 
     only_host = rooms.all_changes(before.rooms, (_, old_room, new_room) => {
       (old_room else new_room)?.host_id == tx.user_id
@@ -141,14 +142,26 @@ pub State is saved_state.Stored {
           and only_comes_or_goes(tx.user_id, was, now))
     })
 
-    tx.guard_rule("others can come and go, but only its host can change a room", only_host)
+    kept_only_host =
+      tx.keeps_rule("others can come and go, but only its host can change a room", only_host)
+    proved require kept_only_host
 
     is_signed = messages.all_changes(before.messages, (_, _, message) => {
       stored = message else return true
       stored.read(private_rows.read_as(stored.owner))?.author_id == tx.user_id
     })
 
-    tx.guard_rule("nobody can write in someone else's name", is_signed)
+    kept_is_signed = tx.keeps_rule("nobody can write in someone else's name", is_signed)
+    proved require kept_is_signed
+
+    in_own_chat = messages.all_changes(before.messages, (key, _, message) => {
+      is_theirs = before.is_in_chat(tx.user_id, key.0, key.1)
+      stored = message else return is_theirs or not rooms.has(key.0)
+      is_theirs and stored.owner == "{key.0}/{key.1}"
+    })
+
+    kept_in_own_chat = tx.keeps_rule("only a chat's own players can write in it", in_own_chat)
+    proved require kept_in_own_chat
 
     sides_stay = games.all_changes(before.games, (_, old_game, new_game) => {
       (some(was), some(now)) = (old_game, new_game) else return true
@@ -262,6 +275,16 @@ pub State is saved_state.Stored {
 fn only_comes_or_goes(user_id: Str, was: Room, now: Room) -> Bool {
   now == Room { ..was, seats: was.seats + [Seat { player_id: user_id }] }
     or now == Room { ..was, seats: was.seats.filter(seat => seat.player_id != user_id) }
+}
+
+// A channel is "room", or a game's number and a side, such as "2/patrol".
+fn State.is_in_chat(self, user_id: Str, room_id: Str, channel: Str) -> Bool {
+  if @rooms.get(room_id)?.has_player(user_id) != true { return false }
+  (digits, some(side)) = channel.cut('/') else return channel == "room"
+  number = digits.to_int() else return false
+  game = @games.get((room_id, number)) else return false
+  (side == "smugglers" and game.smugglers.has(user_id))
+    or (side == "patrol" and game.patrol.has(user_id))
 }
 
 // A turn ends with `end_turn` or a search, so a drift or a sail that comes last is this turn's.
