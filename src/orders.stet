@@ -21,6 +21,22 @@ export mutation give(
   seen: Seen<Glimpse>,
   order: Order,
 ) {
+  // An order that was given on an out-of-date screen is refused.
+  claim if succeeds {
+    (old db).games.row((room_id, number))?.revision == seen.value.revision
+      and access.track(old db, user, room_id, number)?.last() == seen.value.boat
+  }
+
+  // What's saved is the referee's decision, on that order from the user's own side.
+  claim if succeeds {
+    saved_truth(old db, (room_id, number)) is some(truth)
+      and (old db).games.row((room_id, number))?.side_of(user.id) is some(own)
+      and saved_truth(db, (room_id, number)) == referee.decide(truth, own, order)
+  }
+
+  // A slip changes nothing but the track.
+  claim if order is :slip(_) { identical(db, State { ..old db, tracks: db.tracks }) }
+
   game = unfinished_game(db, user, room_id, number)
   side = access.side(user, game)
 
@@ -69,4 +85,9 @@ fn end(edit db: State, key: GameKey, game: Game, ending: Ending) {
 
 fn save(edit db: State, key: GameKey, game: Game, play: Play) {
   db.games.put(key, Game { ..game, play, revision: game.revision + 1 })
+}
+
+spec fn saved_truth(db: State, key: GameKey) -> Truth? {
+  (game, stored) = (try db.games.row(key), try db.tracks.row(key))
+  Truth { play: game.play, track: (try stored.read(private_rows.read_as(stored.owner))).banks }
 }
