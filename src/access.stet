@@ -12,9 +12,14 @@ pub fn rooms(db: State, user: User) -> List<(Text, Room)> {
   db.rooms.all_with_key(it => it.player, user.id).to_list()
 }
 
+pub spec fn is_seated(db: State, user: User, room_id: Str) -> Bool {
+  db.rooms.row(room_id) is some(saved) and any seat in saved.seats { seat.player_id == user.id }
+}
+
 // A stranger can't tell a room that exists from one that doesn't.
 pub fn room(db: State, user: User, id: Str) -> Room {
-  claim if succeeds { result.has_player(user.id) }
+  claim succeeds == is_seated(db, user, id)
+  claim if succeeds { result.has_player(user.id) and db.rooms.row(id) == result }
 
   if db.rooms.get(id) is some(found) and found.has_player(user.id) { return found }
   fail calls.not_found("You aren't in that room.")

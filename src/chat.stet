@@ -15,6 +15,8 @@ pub data ShownMessage { key number: Int, author: Text, text: Text, is_mine: Bool
 
 // With a `game`, this is the talk of the user's own side in it. The oldest message comes first.
 export query list(user: User, db: State, room_id: Text, game: Int?) -> List<ShownMessage> {
+  claim if succeeds { access.is_seated(db, user, room_id) }
+
   access.messages(db, user, room_id, game).map(((number, message)) => ShownMessage {
     number,
     author: account.name_of(db, message.author_id),

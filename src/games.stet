@@ -26,6 +26,11 @@ pub data GameView {
 }
 
 export query show(user: User, db: State, room_id: Text, number: Int) -> GameView {
+  claim if succeeds { access.is_seated(db, user, room_id) }
+
+  // The marks are worked out from this, so it's the game's whole public record.
+  claim if succeeds { db.games.row((room_id, number))?.play == result.play }
+
   room = access.room(db, user, room_id)
   game = access.game(db, user, room_id, number)
   GameView {

@@ -35,6 +35,8 @@ pub data PastGame {
 pub data Results { standings: List<Standing>, latest: List<PastGame> }
 
 export query of_room(user: User, db: State, room_id: Text) -> Results {
+  claim if succeeds { access.is_seated(db, user, room_id) }
+
   room = access.room(db, user, room_id)
   games = access.games(db, user, room_id)
   standings = room.seats.map(seat => standing(db, seat.player_id, games))

@@ -50,6 +50,8 @@ pub data RoomView {
 }
 
 export query show(user: User, db: State, id: Text) -> RoomView {
+  claim succeeds == access.is_seated(db, user, id)
+
   room = access.room(db, user, id)
   players = room.seats.map(seat => Player {
     id: seat.player_id,
