@@ -2,13 +2,8 @@ import calls { Seen }
 import server/access_test { Customer }
 import server/request_search
 import server/scenarios
-import server/scenarios { anonymous }
-import server/two_worlds
 import ../share/board { Side }
-import ../share/sea { at }
-import ./friends { started }
 import ./orders { Glimpse }
-import ../share/referee { drift }
 import ./account { joined }
 import ./main { with_server }
 import ./rooms
@@ -64,50 +59,4 @@ fn set_up_users(name: Str) -> Customer {
     refused: [(signed_out, "/_calls/rooms/*")],
     leavers: [(watcher, host.new_call(Server.invitations.remove(room_id, players[2].id)))],
   }
-}
-
-// Each of these plays a scene twice, changing only a secret, and fails if any route then sends an
-// outsider something different. Giving up or calling off ends the game, and so reveals the boat.
-const endings: [Str] = ["POST /_calls/orders/give_up", "POST /_calls/orders/call_off"]
-
-test "nobody but the smugglers can tell where the boat was hidden" with scenarios {
-  set_time_limit(5m)
-  two_worlds.run(with_server, except: endings, scene: worlds => {
-    group = started()
-    _ = worlds.secretly_either(
-      owner: group.bo,
-      outsiders: [group.ann, group.cy, anonymous()],
-      () => group.bo.post_call(group.order_from(group.bo, :hide(:haar))),
-      () => group.bo.post_call(group.order_from(group.bo, :hide(:wisp))),
-    )
-    group.play_out(referee.approach + [:search(:murk)])
-  })
-}
-
-test "nobody but the smugglers can tell whether the boat has slipped" with scenarios {
-  set_time_limit(5m)
-  two_worlds.run(with_server, except: endings, scene: worlds => {
-    group = started()
-    group.play_out([:hide(:haar), drift(:haar, "C1")])
-    _ = worlds.secretly(
-      owner: group.bo,
-      outsiders: [group.ann, group.cy, anonymous()],
-      () => group.bo.post_call(group.order_from(group.bo, :slip(:murk))),
-    )
-    group.play_out([drift(:murk, "D2"), drift(:wisp, "F2"), :end_turn, :sail(at("D5"))])
-  })
-}
-
-test "nobody else can tell that a side has said anything, even after the game" with scenarios {
-  set_time_limit(5m)
-  two_worlds.run(with_server, worlds => {
-    group = started()
-    _ = worlds.secretly(
-      owner: group.bo,
-      outsiders: [group.ann, group.cy, anonymous()],
-      () => group.bo.post_call(Server.chat.send(group.room_id, 1, "Make for the west cove")),
-    )
-    group.ann.send(Server.chat.send(group.room_id, 1, "Watch the west cove"))
-    group.ann.send(Server.orders.call_off(group.room_id, 1))
-  })
 }

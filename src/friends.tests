@@ -11,8 +11,14 @@ import ./orders { Glimpse }
 import ./rooms { RoomView }
 import ./setup
 
-// Ann hosts a room, which Bo and Cy have joined.
-pub type Friends { pub ann: TestClient, pub bo: TestClient, pub cy: TestClient, pub room_id: Text }
+// Ann hosts a room, which Bo and Cy have joined. `number` is that of the game that they're on.
+pub type Friends {
+  pub ann: TestClient,
+  pub bo: TestClient,
+  pub cy: TestClient,
+  pub room_id: Text,
+  pub number: Int = 1,
+}
 
 pub fn friends() -> Friends {
   ann = joined("Ann")
@@ -43,21 +49,24 @@ pub fn started(cys_side: Side? = none, chart: Chart = :open_water) -> Friends {
   group
 }
 
+pub fn Friends.rematch(edit self) { @number = @ann.send(Server.games.rematch(@room_id, @number)) }
+
 pub fn Friends.game_for(self, player: TestClient) -> GameView {
-  player.send(Server.games.show(@room_id, 1))
+  player.send(Server.games.show(@room_id, @number))
 }
 
 // The call that an up-to-date page would make.
 pub fn Friends.order_from(self, player: TestClient, order: Order) -> ExportCall<()> {
   game = @game_for(player)
   seen = Seen.of(Glimpse { revision: game.revision, boat: game.track?.last() })
-  Server.orders.give(@room_id, 1, seen, order)
+  Server.orders.give(@room_id, @number, seen, order)
 }
 
 // Has Bo or Ann give each order, by whose turn it is.
 pub fn Friends.play_out(self, orders: [Order]) {
   for order in orders {
-    player = if @game_for(@ann).play.turn() == :smugglers { copy @bo } else { copy @ann }
+    game = @game_for(@ann)
+    player = if game.play.is_turn_of(game.my_side) { copy @ann } else { copy @bo }
     player.send(@order_from(player, order))
   }
 }
