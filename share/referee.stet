@@ -215,7 +215,11 @@ spec fn is_fair(truth: Truth, side: Side, order: Order) -> Bool {
     :hide(_) => false
     :slip(to) => side is :smugglers and not board.is_dawn() and board.are_touching(truth.boat(), to)
     :drift(bank, to) => board.allows(:drift(bank, to))
-    :land => play.can_land(truth.track)
+    :land => side is :smugglers
+      and play.moves.last() is not some(:drift(_, _) | :sail(_))
+      and truth.track.size >= 2
+      and truth.track[truth.track.size - 2] == truth.boat()
+      and board.is_in_cove(truth.boat())
     :sail(to) => board.allows(:sail(to))
     :search(bank) => board.allows(:miss(bank))
     :end_turn => board.allows(:end_turn)

@@ -179,3 +179,44 @@ test "in any game, someone can always move, and the boat's bank is always marked
 
   expect truth.is_lawful()
 }
+
+// Every game that the smugglers could turn these into, by slips alone.
+fn with_any_slips(take games: List<Truth>) -> List<Truth> {
+  var next = 0
+  while next < games.size {
+    for bank in Bank.all {
+      slipped = decide(games[next], :smugglers, :slip(bank)) catch _ { continue }
+      if not games.any(game => game.boat() == bank) { games.push(slipped) }
+    }
+
+    next += 1
+  }
+
+  games
+}
+
+// The marks are proved against `fits`, and this checks them against the referee itself. It keeps a
+// real game for each bank that the boat could be in, and gives them all the same public orders.
+test "a bank is marked just when the referee would have let the boat be there" (seed: u32) {
+  var rng = random.new(seed)
+  crowded = drifts("B2", "C1", "E1")
+    + [:sail(at("D5")), :end_turn]
+    + drifts("C2", "B1", "E2")
+    + [:sail(at("D4")), :end_turn]
+    + drifts("C3", "B2", "E3")
+    + [:sail(at("D3"))]
+  var games = Bank.all.map(bank => hidden_in(bank, crowded))
+  loop {
+    games = with_any_slips(games)
+    marked = marks.after(marks.replay(:open_water, games[0].play.moves))
+    for bank in Bank.all {
+      expect marked.of(bank) == games.any(game => game.boat() == bank)
+    }
+
+    public = allowed_orders(games[0]).filter(order => order is not :slip(_) | :land | :take_back)
+    searches = public.filter(order => order is :search(_))
+    order = rng.choice(if searches.is_empty() { public } else { searches }) else never
+    games = games.map(game => after(game, [order])).filter(game => not game.play.is_over())
+    if games.is_empty() { break }
+  }
+}
