@@ -34,8 +34,11 @@ export mutation give(
       and saved_truth(db, (room_id, number)) == referee.decide(truth, own, order)
   }
 
-  // A slip changes nothing but the track.
-  claim if order is :slip(_) { identical(db, State { ..old db, tracks: db.tracks }) }
+  // An order changes nothing but its own game and track, and a slip nothing but the track.
+  claim identical(db, State { ..old db, games: db.games, tracks: db.tracks })
+  claim db.games.differs_only_at((old db).games, (room_id, number))
+  claim db.tracks.differs_only_at((old db).tracks, (room_id, number))
+  claim if order is :slip(_) { identical(db.games, (old db).games) }
 
   game = unfinished_game(db, user, room_id, number)
   side = access.side(user, game)

@@ -214,10 +214,10 @@ pub State is saved_state.Stored {
       tx.keeps_rule("a hidden boat only moves by a slip, or by undoing one", on_course)
     proved require kept_on_course
 
-    // The first half keeps a slip from showing, and the second lets a stale order be noticed.
+    // So nothing but the play can give the boat away, and an out-of-date order is always noticed.
     revised = games.all_changes(before.games, (_, old_game, new_game) => {
       (some(was), some(now)) = (old_game, new_game) else return true
-      now.play != was.play and now.revision > was.revision
+      now.play != was.play and now == Game { ..was, play: now.play, revision: was.revision + 1 }
     })
 
     kept_revised =

@@ -177,8 +177,8 @@ test "a game's row only changes with its play, and its revision" {
   expect broken_rule(saved_with(), "ann", db => db.games.put(("room", 2), touched)) == rule
 
   moved = hidden_in(:haar, [drift(:haar, "C1")])
-  unrevised = Game { ..new_game(), play: moved.play }
-  expect broken_rule(saved_with(), "ann", db => put_game(edit db, 2, unrevised, moved.track))
+  miscounted = Game { ..new_game(), play: moved.play, revision: each(0, 2) }
+  expect broken_rule(saved_with(), "ann", db => put_game(edit db, 2, miscounted, moved.track))
     == rule
 }
 
