@@ -20,7 +20,9 @@ The game:
 - The smugglers win only by bringing the boat ashore, or if the patrol gives up.
 - Only the side whose turn it is can move.
 - Nobody is on both sides of a game, or changes sides during it.
-- A game that has ended never changes.
+- A game's chart, its finished turns and its spent searches stay as they were.
+- A game's ending agrees with its board and its boat. A player only gives up for their own side.
+- A game that has ended never changes, and is only deleted with its room.
 - An order that was given on an out-of-date screen does nothing.
 
 The people:

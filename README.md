@@ -9,22 +9,42 @@ A hidden-movement game for 2 to 12 friends. Smugglers steer three banks of fog i
 Create an account, open a room, and send your friends its link. The host divides the sides and picks one of four charts. Each side has a private chat, a finished game can be replayed with the boat in view, and the room keeps standings. /rules explains the game, and anyone can practice either side against the computer. NOTES.md has the rules that must hold, and what was decided where the brief is silent.
 
 ## What's proved, and what's only tested
+The game itself, in share/:
+
 | Rule | How sure it is |
 |-|-|
-| A bank is marked exactly when the public moves and failed searches allow the boat to be in it | Proved for any series of moves, in share/marks.stet. So is that the boat's real bank is always marked, given that it kept to the rules. Drawing the marks is only tested |
-| The patrol and watchers aren't shown the boat before the end | Proved for the query that sends a game: its reply is the same wherever the boat is (src/secrecy.stet). That no other reply gives it away is tested, by playing each scene in two worlds |
-| The patrol learns nothing from its own orders, except that a search missed | Proved for the referee: an order gets the same answer wherever the boat is, unless it would end the game in one of those places |
-| Nobody else can tell that the boat has slipped | Proved that the referee leaves the public game as it was. The server's replies are tested. How long a turn or a reply takes isn't hidden |
-| The boat only slips between banks that touch, a search tells the truth, and no order wins for the smugglers unless the boat is in a cove | Proved for the referee. That it accepts fair orders, and that the boat has to wait a turn to land, are tested |
-| A piece moves one square at a time, in its side's turn, onto a free square, and there's no fourth search | Proved for each move that the board allows. That every bank has to move, and only once in a turn, is tested. Each save also checks the game's whole history against the rules |
-| Only the side whose turn it is can move, nobody changes sides during a game, and a game that has ended isn't edited | Proved for every mutation, in `State.rules` |
-| Only the host sets up a room, and nobody writes in another's name | Checked on every save |
-| A side's chat is its own | Proved that messages are only opened for the channel of the reader's own side or room. The replies are tested in two worlds |
+| A bank is marked exactly when the public moves and failed searches allow the boat to be in it | Proved for any series of moves, against marks.stet's definition of where a boat can go. That the referee would really let the boat reach each marked bank is tested, and so is drawing the marks |
+| The bank that the boat is really in is always marked | Proved for every game that the referee runs, whatever the players order |
+| The boat goes to the bank that the smugglers name, and only slips between banks that touch. A take-back returns it to where it was as that move was made, and no other order moves it | Proved for the referee |
+| A search tells the truth. No order wins for the smugglers unless the boat has lain in a cove through the patrol's turn. Only a landing, a find or dawn makes an order end the game | Proved for the referee. Which side an ending counts for is only tested |
+| A piece moves one square, once in its side's turn, onto a free square. Every bank that can move has to. There are at most three searches, each of a bank beside the cutter | Proved for the moves that the board allows, and that the referee makes no others |
+| A fair order is accepted | Proved for the referee, which takes every slip and landing that's fair, and every move that the board allows. That the board allows every fair move is tested |
 
-The rest is only tested: the screens, the log, the standings, the computer player, out-of-date screens, lost replies, races and restarts. Whoever can read the server's data folder can see where a boat is.
+The secret:
+
+| Rule | How sure it is |
+|-|-|
+| The patrol and watchers aren't shown the boat before the end | Proved for all seven queries, and for whether an order is refused and why: each reply is the same wherever the boat is (src/secrecy.stet). A new query has to be added there by hand. The other mutations' replies, and all that goes over the network, are tested by playing scenes in two worlds |
+| The patrol learns nothing from its own orders, except that a search missed | Proved for the referee: an order has the same outcome wherever the boat is, unless it's a search that finds the boat or the move that brings dawn |
+| Nobody else can tell that the boat has slipped | Proved that a slip changes nothing in the app's tables but the track, and that the smugglers' other orders look the same from any bank that they could be given from. That an open page is sent nothing is tested. How long a turn or a reply takes isn't hidden |
+| A side's chat is its own | Proved that messages are only opened for the reader's own side or room, and that no mutation writes in another's. That no reply hints at them is tested in two worlds |
+| Only a room's players can see it | Proved for the queries that send a room, a game, the results or a chat. The list of someone's rooms is tested. Whoever has a room's code can see its name, its host and how many are in it |
+
+The saved data, in `State.rules` and `State.invariants`:
+
+| Rule | How sure it is |
+|-|-|
+| Only the side whose turn it is can move, one move at a time. Nobody changes sides during a game, and a game that has ended isn't edited | Proved for every mutation |
+| A game's chart, finished turns and spent searches stay as they were. A hidden boat only moves by a slip or a take-back, and a game is only deleted with its room | Proved for every mutation |
+| Only the host changes a room's setup, removes a player, or starts or calls off a game. A player only gives up for their own side, and any other ending comes from the side whose turn it is | Proved for every mutation. That joining takes the room's code is tested |
+| Nobody writes in another's name | Proved for every mutation |
+| An order from an out-of-date screen is refused, and any other saves just what the referee decided | Proved for the mutation that takes orders. That the page says what it showed is tested |
+| A saved game's moves, slips and ending are ones that the rules allow | Proved for the referee's games. Checked for every game as it's saved, and for all of them when a release changes that check |
+
+The proofs are about calls that return, so they don't rule out a panic, and they trust Stet's store and sign-in. The rest is only tested: the screens, the log, the standings, the computer player and what a practice game shows, lost replies, races and restarts. Whoever can read the server's data folder can see where a boat is.
 
 ## Finding your way
-- share/ is the game itself, as plain functions. Start with board.stet, marks.stet and referee.stet.
+- share/ is the game itself, as plain functions. Start with board.stet, marks.stet and referee.stet. The referee's longer proof is in share/proofs/.
 - src/ is the server. state.stet has the saved data and its rules, and access.stet says who may see and do what.
 - site/src/ is the page, which starts in app.stet.
 
