@@ -55,6 +55,9 @@ pub fn decide(truth: Truth, side: Side, order: Order) -> Truth fails Refusal {
       and result.track == track_after(truth, order)
   }
 
+  // So a boat that's been hidden never jumps, and where it has been isn't rewritten.
+  claim if succeeds { stays_on_course(truth.play, truth.track, result.track) }
+
   // A search tells the truth.
   claim if succeeds and order is :search(bank) {
     (result.play.stage == :over(:found(bank))) == (truth.boat() == bank)
@@ -191,6 +194,18 @@ fn Truth.has_waited_in_cove(self) -> Bool {
     and @track.size >= 2
     and @track[@track.size - 2] == @boat()
     and board.is_in_cove(@boat())
+}
+
+// Whether one order could leave a track like this. It gains the boat's own bank with a move,
+// loses its last with a take-back, has a slip, or stays as it was.
+pub fn stays_on_course(play: Play, was: [Bank], now: [Bank]) -> Bool {
+  if play.stage is :hiding { return true }
+  boat = was.last() else return true
+  past = was[..was.size - 1]
+  now == was
+    or now == was + [boat]
+    or now == past
+    or (now.last() is some(to) and now == past + [to] and play.board().allows_slip(boat, to))
 }
 
 // With `decide`'s last claim, this shows that every game that the referee runs is lawful.

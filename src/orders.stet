@@ -38,6 +38,7 @@ export mutation give(
   claim identical(db, State { ..old db, games: db.games, tracks: db.tracks })
   claim db.games.differs_only_at((old db).games, (room_id, number))
   claim db.tracks.differs_only_at((old db).tracks, (room_id, number))
+  claim db.tracks.row((room_id, number))?.owner == (old db).tracks.row((room_id, number))?.owner
   claim if order is :slip(_) { identical(db.games, (old db).games) }
 
   game = unfinished_game(db, user, room_id, number)

@@ -207,7 +207,8 @@ pub State is saved_state.Stored {
       (some(was), some(now)) = (old_track, new_track) else return true
       reader = private_rows.read_as(was.owner)
       (some(earlier), some(later)) = (was.read(reader), now.read(reader)) else return false
-      before.games.get(key) is some(game) and stays_on_course(game.play, earlier.banks, later.banks)
+      before.games.get(key) is some(game)
+        and referee.stays_on_course(game.play, earlier.banks, later.banks)
     })
 
     kept_on_course =
@@ -294,16 +295,6 @@ fn keeps_the_past(was: Play, now: Play) -> Bool {
     and (now.stage is not :hiding or was.stage is :hiding)
     and now.moves.size >= kept
     and now.moves[..kept] == was.moves[..kept]
-}
-
-// The track gains the boat's own bank with a move, loses its last with a take-back, or has a slip.
-fn stays_on_course(play: Play, was: [Bank], now: [Bank]) -> Bool {
-  if play.stage is :hiding { return true }
-  boat = was.last() else return true
-  past = was[..was.size - 1]
-  now == was + [boat]
-    or now == past
-    or (now.last() is some(to) and now == past + [to] and play.board().allows_slip(boat, to))
 }
 
 fn is_new_game_in(room: Room, game: Game) -> Bool {
