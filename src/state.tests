@@ -131,6 +131,12 @@ test "only the side whose turn it is can move" {
     == out_of_turn
 }
 
+test "the patrol can't trade its sail for the end of its turn and a drift" {
+  sailed = hidden_in(:haar, approach)
+  drifted = hidden_in(:haar, approach + [:take_back, :end_turn, drift(:haar, "B2")])
+  expect objection("bo", sailed, drifted) == out_of_turn
+}
+
 test "a game's chart, finished turns and searches stay" {
   rule = "a game's chart, finished turns and searches stay"
   sailed = hidden_in(:haar, approach)
