@@ -31,7 +31,7 @@ pub const last_hours: List<Order> =
   [Order.end_turn] + drifts("A7", "D2", "F2") + [:end_turn] + drifts("B7", "D1", "F1")
 
 // Has the side whose turn it is give each order.
-fn after(truth: Truth, orders: [Order]) -> Truth {
+pub fn after(truth: Truth, orders: [Order]) -> Truth {
   var current = copy truth
   for order in orders { current = decide(current, current.play.board().turn, order) }
   current
@@ -153,7 +153,7 @@ test "a game that has reached dawn has just one ending" {
   expect lawful_stages(hidden_in(:wisp, night)) == [:over(:dawn)]
 }
 
-fn allowed_orders(truth: Truth) -> List<Order> {
+pub fn allowed_orders(truth: Truth) -> List<Order> {
   board = truth.play.board()
   var orders: List<Order> = [:land, :end_turn, :take_back]
   for bank in Bank.all {

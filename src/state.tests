@@ -1,8 +1,11 @@
 // These tests break each rule on purpose. The mutations never do, so nothing else would notice if
 // one were weakened.
 
+import random { Rng }
 import ../share/board { Move }
-import ../share/referee { approach, drift, drifts, haars_run, hidden_in, last_hours }
+import ../share/referee {
+  allowed_orders, approach, drift, drifts, haars_run, hidden_in, last_hours,
+}
 
 const out_of_turn = "only the side whose turn it is can move"
 const unlawful = "every move, slip and ending is one that the rules allow"
@@ -135,6 +138,25 @@ test "the patrol can't trade its sail for the end of its turn and a drift" {
   sailed = hidden_in(:haar, approach)
   drifted = hidden_in(:haar, approach + [:take_back, :end_turn, drift(:haar, "B2")])
   expect objection("bo", sailed, drifted) == out_of_turn
+}
+
+fn after_any_order(truth: Truth, edit rng: Rng) -> Truth {
+  referee.after(truth, [rng.choice(allowed_orders(truth)) else panic("someone can always move")])
+}
+
+// From each point of a game, this plays on until the other side has done something.
+test "nobody can save a change that holds an order of the other side's" (chart: Chart, seed: u32) {
+  var truth = hidden_in(:haar, [], chart: chart), rng = random.new(seed)
+  while truth.play.turn() is some(side) {
+    var handed_over = copy truth
+    while handed_over.play.turn() == side { handed_over = after_any_order(handed_over, edit rng) }
+    if not handed_over.play.is_over() {
+      answered = after_any_order(handed_over, edit rng)
+      for user_id in ["ann", "bo"] { expect objection(user_id, truth, answered) is not none }
+    }
+
+    truth = after_any_order(truth, edit rng)
+  }
 }
 
 test "a game's chart, finished turns and searches stay" {
