@@ -181,10 +181,8 @@ pub State is saved_state.Stored {
 
     in_turn = games.all_changes(before.games, (_, old_game, new_game) => {
       (some(was), some(now)) = (old_game, new_game) else return true
-
-      // After a move it may be the other side's turn, so a change only adds one.
       now.play.moves == was.play.moves
-        or (was.is_turn_of(tx.user_id) and now.play.moves.size <= was.play.moves.size + 1)
+        or (was.is_turn_of(tx.user_id) and makes_one_move_at_most(was.play, now.play))
     })
       and tracks.all_changes(before.tracks, (key, old_track, new_track) => {
         old_track is none
@@ -286,6 +284,11 @@ fn State.is_in_chat(self, user_id: Str, room_id: Str, channel: Str) -> Bool {
   game = @games.get((room_id, number)) else return false
   (side == "smugglers" and game.smugglers.has(user_id))
     or (side == "patrol" and game.patrol.has(user_id))
+}
+
+// After a move it may be the other side's turn, so only the last move can be a new one.
+fn makes_one_move_at_most(was: Play, now: Play) -> Bool {
+  now.moves.size <= was.moves.size or now.moves[..now.moves.size - 1] == was.moves
 }
 
 // A turn ends with `end_turn` or a search, so a drift or a sail that comes last is this turn's.
