@@ -52,3 +52,11 @@ test "a name that can't be an account's is explained" with scenarios, test_tabs 
     expect tab.is_visible("Choose a plainer name, with no slashes.")
   })
 }
+
+test "a second space doesn't make another Ann Lee" with scenarios, test_tabs {
+  with_server(() => {
+    (_, tab) = (joined("Ann Lee"), open_tab("/"))
+    join_by_form(tab, "Ann  Lee")
+    expect tab.is_visible("Put just one space between words.")
+  })
+}
