@@ -60,3 +60,20 @@ test "a second space doesn't make another Ann Lee" with scenarios, test_tabs {
     expect tab.is_visible("Put just one space between words.")
   })
 }
+
+// Characters that a browser draws as a gap, or not at all.
+const blanks: [Str] = [
+  "", " ", "\t", "\n", "\u{a0}", "\u{ad}", "\u{2003}", "\u{200b}", "\u{200c}", "\u{200d}",
+  "\u{2060}", "\u{2800}", "\u{3000}", "\u{fe0f}",
+]
+
+test "no blank that's added to a name makes a second account that looks the same" with scenarios {
+  with_server(() => {
+    _ = joined("Ann Lee")
+    for blank in blanks {
+      for name in ["{blank}Ann Lee", "Ann{blank} Lee", "Ann {blank}Lee", "Ann Lee{blank}"] {
+        expect anonymous().post_call(Server.account.join(name, "a-password")).status() == 400
+      }
+    }
+  })
+}
