@@ -18,6 +18,12 @@ export query my_name(user: User?, db: State) -> Text? by anyone {
 // The function that's passed last runs in the transaction that adds the user.
 export mutation join(edit session: Session, name: UserName, password: Password) by anyone {
   trimmed = UserName.of(unicode.trim(name)) else fail calls.invalid("Enter a name.", field: "name")
+
+  // A browser draws several spaces as one, so the name could pass for someone else's.
+  if trimmed.contains("  ") {
+    fail calls.invalid("Put just one space between words.", field: "name")
+  }
+
   backend.sign_up(edit session, trimmed, password, database, (draft, user) => {
     draft.state.names.insert(user.id, trimmed)
   })
