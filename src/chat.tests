@@ -1,8 +1,10 @@
 import test_tabs { css }
-import server/scenarios { becomes_true }
+import server/scenarios { becomes_true, wait }
 import ./friends { friends, started }
 import ./main { with_server }
 import ./playing { game_tab }
+import ./orders
+import ./games
 
 with scenarios
 
@@ -39,6 +41,32 @@ test "words that were typed for a side don't move to the room's field" with test
     tab.type("Message to your side", "We're in Wisp")
     tab.click("Room chat")
     expect tab.value("Message to the room") == ""
+  })
+}
+
+test "a half-written message is still there after a look at the log" with test_tabs {
+  with_server(() => {
+    group = started()
+    tab = game_tab(group, group.bo)
+    tab.click("Side chat")
+    tab.type("Message to your side", "Make for the")
+    tab.click("Log")
+    tab.click("Side chat")
+    expect tab.value("Message to your side") == "Make for the"
+  })
+}
+
+test "a half-written message follows a player into the game that the host starts" with test_tabs {
+  with_server(() => {
+    group = started()
+    group.bo.send(Server.orders.give_up(group.room_id, 1))
+    tab = group.cy.open_tab("/rooms/{group.room_id}")
+    tab.type("Message to the room", "Wait for")
+    _ = group.ann.send(Server.games.start(group.room_id))
+    expect becomes_true(2s, () => tab.is_visible("Game 2 · Open Water"))
+    wait(1s)
+    tab.click("Room chat")
+    expect tab.value("Message to the room") == "Wait for"
   })
 }
 
