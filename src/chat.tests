@@ -70,6 +70,39 @@ test "a half-written message follows a player into the game that the host starts
   })
 }
 
+test "each chat keeps its own unsent words wherever the player goes, until they're sent"
+    with test_tabs {
+  set_time_limit(2m)
+  chats = [("Side chat", "Message to your side"), ("Room chat", "Message to the room")]
+  detour: List<Str> = each(
+    ["Log"],
+    ["Back to the room", "Go to the game"],
+    ["How to play", "Which Bank of Fog", css(".room-card")],
+  )
+
+  with_server(() => {
+    group = started()
+    tab = game_tab(group, group.bo)
+    for (chat, field) in chats {
+      tab.click(chat)
+      tab.type(field, "Words for the {chat}")
+    }
+
+    for target in detour { tab.click(target) }
+    for (chat, field) in chats {
+      tab.click(chat)
+      expect tab.value(field) == "Words for the {chat}"
+      tab.click("Send")
+      expect tab.texts(css(".message")) == ["Bo Words for the {chat}"]
+    }
+
+    for (chat, field) in chats {
+      tab.click(chat)
+      expect tab.value(field) == ""
+    }
+  })
+}
+
 test "a watcher has no side to talk to" with test_tabs {
   with_server(() => {
     group = started()
