@@ -103,6 +103,25 @@ test "each chat keeps its own unsent words wherever the player goes, until they'
   })
 }
 
+test "a message that's slow to arrive clears its own field, and not the one that's showing"
+    with test_tabs {
+  with_server(() => {
+    group = started()
+    tab = game_tab(group, group.bo)
+    tab.click("Side chat")
+    tab.type("Message to your side", "We're in Wisp")
+    tab.set_network(:late_request(3s))
+    tab.click("Send")
+    tab.click("Room chat")
+    tab.type("Message to the room", "Good luck")
+    wait(10s)
+    expect tab.value("Message to the room") == "Good luck"
+    tab.click("Side chat")
+    expect tab.texts(css(".message")) == ["Bo We're in Wisp"]
+    expect tab.value("Message to your side") == ""
+  })
+}
+
 test "a watcher has no side to talk to" with test_tabs {
   with_server(() => {
     group = started()

@@ -2,9 +2,14 @@
 import icons { Icon }
 import ../../src/chat { ShownMessage }
 
+// What's been typed and not sent, by room and game. A field goes whenever its tab or its screen is
+// left, which the host can cause by starting a game.
+var unsent = Map<(Text, Int?), Text>()
+
 // With a `game`, this writes to the user's own side in it.
 pub view ChatBox(room_id: Str, game: Int?, messages: List<ShownMessage>) {
   var sent_count = 0
+  live channel = (Text(room_id), game)
   live audience = if game is none { "the room" } else { "your side" }
 
   <div class="chat">
@@ -30,6 +35,7 @@ pub view ChatBox(room_id: Str, game: Int?, messages: List<ShownMessage>) {
       key={game else 0}
       on.submit={
         await Server.chat.send(room_id, game, form)
+        _ = @unsent.swap_remove(@channel)
         form.reset()
         @sent_count += 1
       }
@@ -37,6 +43,8 @@ pub view ChatBox(room_id: Str, game: Int?, messages: List<ShownMessage>) {
       <div>
         <input
           name="text"
+          value={@unsent.get(@channel) else ""}
+          on.input={@unsent[@channel] = value}
           aria-label="Message to {@audience}"
           placeholder="Message {@audience}"
           autocomplete="off"
