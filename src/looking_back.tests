@@ -37,6 +37,19 @@ test "the log explains the marks to everyone, and tells of the boat only to the 
   })
 }
 
+test "a boat that crosses a bank between two moves is shown going through it" {
+  with_server(() => {
+    // Haar at D2 touches Murk at D1, which touches Wisp at E1. Haar and Wisp only share a corner.
+    group = started(chart: :narrows)
+    group.play_out([Order.hide(:haar)] + drifts("C2", "D2", "E2") + [:end_turn])
+    group.play_out([drift(:murk, "D1"), drift(:wisp, "E1"), drift(:haar, "D2")])
+    group.play_out([:slip(:murk), :slip(:wisp)])
+    tab = game_tab(group, group.bo)
+    expect tab.texts(css(".line-secret"))[0] == "The boat slips from Haar through Murk into Wisp."
+    expect tab.attribute(css(".wake polyline"), "points") == "2,0 2,1 3,1 3,0 4,0"
+  })
+}
+
 test "the log says why a search hasn't cleared a bank that touches a marked one" {
   with_server(() => {
     group = started(chart: :narrows)
