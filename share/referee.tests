@@ -1,4 +1,4 @@
-import random
+import random { Rng }
 import ./play { Ending, Stage }
 import ./sea { Chart, all_squares, at }
 
@@ -31,7 +31,7 @@ pub const last_hours: List<Order> =
   [Order.end_turn] + drifts("A7", "D2", "F2") + [:end_turn] + drifts("B7", "D1", "F1")
 
 // Has the side whose turn it is give each order.
-pub fn after(truth: Truth, orders: [Order]) -> Truth {
+fn after(truth: Truth, orders: [Order]) -> Truth {
   var current = copy truth
   for order in orders { current = decide(current, current.play.board().turn, order) }
   current
@@ -153,7 +153,7 @@ test "a game that has reached dawn has just one ending" {
   expect lawful_stages(hidden_in(:wisp, night)) == [:over(:dawn)]
 }
 
-pub fn allowed_orders(truth: Truth) -> List<Order> {
+fn allowed_orders(truth: Truth) -> List<Order> {
   board = truth.play.board()
   var orders: List<Order> = [:land, :end_turn, :take_back]
   for bank in Bank.all {
@@ -163,6 +163,10 @@ pub fn allowed_orders(truth: Truth) -> List<Order> {
 
   for to in all_squares.filter(square => square.touches(board.cutter)) { orders.push(:sail(to)) }
   orders.filter(order => not (decide(truth, board.turn, order) fails _))
+}
+
+pub fn after_any_order(truth: Truth, edit rng: Rng) -> Truth {
+  after(truth, [rng.choice(allowed_orders(truth)) else panic("someone can always move")])
 }
 
 test "in any game, someone can always move, and the boat's bank is always marked" (

@@ -1,10 +1,10 @@
 // These tests break each rule on purpose. The mutations never do, so nothing else would notice if
 // one were weakened.
 
-import random { Rng }
+import random
 import ../share/board { Move }
 import ../share/referee {
-  allowed_orders, approach, drift, drifts, haars_run, hidden_in, last_hours,
+  after_any_order, approach, drift, drifts, haars_run, hidden_in, last_hours,
 }
 
 const out_of_turn = "only the side whose turn it is can move"
@@ -138,10 +138,6 @@ test "the patrol can't trade its sail for the end of its turn and a drift" {
   sailed = hidden_in(:haar, approach)
   drifted = hidden_in(:haar, approach + [:take_back, :end_turn, drift(:haar, "B2")])
   expect objection("bo", sailed, drifted) == out_of_turn
-}
-
-fn after_any_order(truth: Truth, edit rng: Rng) -> Truth {
-  referee.after(truth, [rng.choice(allowed_orders(truth)) else panic("someone can always move")])
 }
 
 // From each point of a game, this plays on until the other side has done something.
