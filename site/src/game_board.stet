@@ -5,6 +5,7 @@ import ../../share/board { Board, Move }
 import ../../share/marks
 import ../../share/sea { Chart, Square }
 import ./sea_chart { Cutter, Fog, OnSquare, SeaChart }
+import ./story
 
 // The track is empty if the boat isn't known, and may go on past these moves. The children are laid
 // over the pieces.
@@ -60,7 +61,8 @@ view BankPiece(board: Board, bank: Bank, is_marked: Bool) {
 fn wake(chart: Chart, moves: [Move], track: [Bank]) -> List<Square> {
   var squares: List<Square> = [Board(chart).fog.of(track[0])]
   for i, step in marks.replay(chart, moves) {
-    for bank in track[i..i + 2] {
+    via = story.bank_between(step.board, track[i], track[i + 1])
+    for bank in [track[i], via else track[i], track[i + 1]] {
       if squares.last() != step.board.fog.of(bank) { squares.push(step.board.fog.of(bank)) }
     }
   }

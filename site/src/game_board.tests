@@ -1,6 +1,5 @@
 import random
 import ../../share/referee { after_any_order, hidden_in }
-import ./story
 
 // The banks that a line of the log names, in the order that it names them.
 fn banks_in(text: Str) -> List<Bank> {

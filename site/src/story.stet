@@ -35,11 +35,20 @@ pub fn lines_at(play: Play, track: [Bank], done: Int) -> List<Line> {
   }
 
   if track.get(done) is some(bank) and bank != track[done - 1] {
-    text = "The boat slips from {track[done - 1].title} into {bank.title}."
-    lines.push(Line { turn: turn_number(before.after(move)), kind: :secret, text })
+    (board, from) = (before.after(move), track[done - 1])
+    through = bank_between(board, from, bank).map(via => " through {via.title}") else ""
+    text = "The boat slips from {from.title}{through} into {bank.title}."
+    lines.push(Line { turn: turn_number(board), kind: :secret, text })
   }
 
   lines
+}
+
+// A track only has where the boat's slips ended. If that's not beside where they began, the boat
+// has gone through the third bank.
+pub fn bank_between(board: Board, from: Bank, to: Bank) -> Bank? {
+  if from == to or board.are_touching(from, to) { return none }
+  Bank.all.first_where(bank => bank != from and bank != to)
 }
 
 fn turn_number(board: Board) -> Int { board.hour * 2 + Int(board.turn) }
