@@ -192,6 +192,21 @@ test "a search isn't made if a teammate moves the cutter while it's being confir
   })
 }
 
+test "an order that outruns the player's own last one is refused, without blaming anyone else" {
+  with_server(() => {
+    group = started(chart: :narrows)
+    group.play_out([Order.hide(:haar)] + drifts("C2", "D2", "E2")[..3])
+    tab = game_tab(group, group.bo)
+    tab.set_network(:late_request(1s))
+    tab.click("Slip into Murk")
+    tab.set_network(:ok)
+    tab.click("End turn")
+    wait(10s)
+    expect tab.name_of(css(".boat")) == "The boat, in Murk" and tab.is_visible("Your turn")
+    expect tab.has_text(css("#notices"), "The game had just changed, so that wasn't done.")
+  })
+}
+
 test "giving up and calling off each end the game, once they're confirmed" {
   with_server(() => {
     group = started()
