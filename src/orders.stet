@@ -48,7 +48,7 @@ export mutation give(
   boat = access.track(db, user, room_id, number)?.last()
   seen.check_unchanged(
     Glimpse { revision: game.revision, boat },
-    message: "Someone else has just moved, so that wasn't done. Have another look.",
+    message: "The game had just changed, so that wasn't done. Have another look.",
   )
 
   carry_out(edit db, (room_id, number), game, side, order)

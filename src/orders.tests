@@ -38,7 +38,7 @@ test "an order is refused if a teammate has moved or slipped since it was given"
     group.play_out([:hide(:haar), drift(:haar, "C1")])
     late = group.order_from(group.cy, :take_back)
     group.play_out([each(:slip(:murk), drift(:wisp, "F2"))])
-    expect group.cy.send(late) fails e and e.message.starts_with("Someone else has just moved")
+    expect group.cy.send(late) fails e and e.message.starts_with("The game had just changed")
   })
 }
 

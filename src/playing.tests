@@ -174,7 +174,7 @@ test "a drift is made once, whatever the network does" {
     tab.click("Drift Haar to B2")
     wait(45s)
     expect group.game_for(group.bo).play.moves.size == 1
-    expect tab.is_visible("Drift Murk to D2") and not tab.has_text(css("body"), "Someone else")
+    expect tab.is_visible("Drift Murk to D2") and not tab.has_text(css("body"), "wasn't done")
   })
 }
 
@@ -187,7 +187,7 @@ test "a search isn't made if a teammate moves the cutter while it's being confir
     group.play_out([:take_back, approach[approach.size - 1]])
     wait(2s)
     tab.click("Search")
-    expect tab.has_text(css("body"), "Someone else has just moved")
+    expect tab.has_text(css("body"), "The game had just changed")
     expect group.game_for(group.cy).play.board().searches_left == 3
   })
 }
