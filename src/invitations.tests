@@ -83,3 +83,13 @@ test "when the host leaves the next player takes over, and the last one closes t
     expect group.ann.send(Server.invitations.accept(code)) fails e and e.kind is :not_found
   })
 }
+
+test "an invitation to a room with a long name fits on a phone" with test_tabs {
+  with_server(() => {
+    host = joined("Ann")
+    id = host.send(Server.rooms.open("Donaudampfschifffahrtsgesellschaft"))
+    tab = joined("Bo").open_tab("/join/{host.send(Server.rooms.show(id)).code}")
+    tab.resize(360, 740)
+    expect not tab.overflows_horizontally(css("html"))
+  })
+}
