@@ -29,6 +29,9 @@
 .bank-murk { --bank: #c5e8d8 }
 .bank-wisp { --bank: #f6e6c4 }
 
+/* A heading may have a room's or a player's name, which can be one long word. */
+h1, h2, hgroup { overflow-wrap: anywhere }
+
 .me { display: flex; align-items: center; gap: .5rem; color: inherit; text-decoration: none }
 
 .sign-in { width: 100%; max-width: 24rem; margin-inline: auto }

@@ -1,5 +1,3 @@
-h1 { overflow-wrap: anywhere }
-
 .room { display: grid; grid-template: "next invite" auto "setup talk" 1fr / minmax(0, 1fr) 20rem; gap: 1.5rem }
 .setup { grid-area: setup; display: grid; grid-template-columns: minmax(0, 1fr); align-content: start; gap: 1.5rem }
 .talk { grid-area: talk; display: grid; grid-template: auto minmax(0, 1fr) / minmax(0, 1fr); gap: .5rem; height: 26rem }
