@@ -34,6 +34,7 @@ pub view ChatBox(room_id: Str, game: Int?, messages: List<ShownMessage>) {
       class="row"
       key={game else 0}
       on.submit={
+        // allow(unchecked-edit): the field only starts with the player's own unsent words.
         await Server.chat.send(room_id, game, form)
         _ = @unsent.swap_remove(@channel)
         form.reset()
