@@ -219,7 +219,7 @@ pub proof fn the_boat_is_always_marked(truth: Truth) {
 
 // ## What each order should do
 
-spec fn is_fair(truth: Truth, side: Side, order: Order) -> Bool {
+pub spec fn is_fair(truth: Truth, side: Side, order: Order) -> Bool {
   (play, board) = (truth.play, truth.play.board())
   if board.turn != side { return false }
   if play.stage is not :under_way {

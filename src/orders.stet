@@ -27,6 +27,9 @@ export mutation give(
       and access.track(old db, user, room_id, number)?.last() == seen.value.boat
   }
 
+  // A player's order from an up-to-date screen is only refused if the referee refuses it.
+  claim if is_due(old db, user, (room_id, number), seen.value, order) { succeeds }
+
   // What's saved is the referee's decision, on that order from the user's own side.
   claim if succeeds {
     saved_truth(old db, (room_id, number)) is some(truth)
@@ -94,4 +97,15 @@ fn save(edit db: State, key: GameKey, game: Game, play: Play) {
 spec fn saved_truth(db: State, key: GameKey) -> Truth? {
   (game, stored) = (try db.games.row(key), try db.tracks.row(key))
   Truth { play: game.play, track: (try stored.read(private_rows.read_as(stored.owner))).banks }
+}
+
+// A smuggler's screen shows the boat, and the patrol's doesn't.
+spec fn is_due(db: State, user: User, key: GameKey, seen: Glimpse, order: Order) -> Bool {
+  (some(game), some(truth)) = (db.games.row(key), saved_truth(db, key)) else return false
+  side = game.side_of(user.id) else return false
+  access.is_seated(db, user, key.0)
+    and db.tracks.row(key)?.owner == key.0
+    and seen.revision == game.revision
+    and seen.boat == (if side is :smugglers { truth.track.last() } else { none })
+    and referee.is_fair(truth, side, order)
 }
