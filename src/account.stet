@@ -6,7 +6,9 @@ import ./state { database, State }
 
 pub type UserName = state.UserName
 
-pub fn name_of(db: State, user_id: Str) -> Text { db.names.get(user_id) else "" }
+pub fn name_of(db: State, user_id: Str) -> Text {
+  db.names.get(user_id) else panic("an account gets its name as it's created")
+}
 
 pub fn names_of(db: State, user_ids: [Text]) -> List<Text> { user_ids.map(id => name_of(db, id)) }
 
