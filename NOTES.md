@@ -8,6 +8,11 @@ The brief leaves these open. Each has the answer that the app gives today.
 - **How does the patrol win?** By finding the boat, or because dawn comes after eight turns with the boat outside a cove. The brief has no limit, but without one a game need never end.
 - **What if a bank can't move?** A bank with no free square beside it stays where it is. Every other bank has to move.
 - **Who resets a forgotten password?** Nobody. Accounts have a name and a password and no email address, so that friends can play on a server that has no settings.
+- **May a host who is playing call a game off?** Yes, at any time, so a host who is about to lose can keep the loss out of the standings. It could count as giving up instead.
+- **How does a host shut someone out?** Only by removing them while they have a seat. Someone who leaves first keeps a code that works, and can come and go at will. A button for a new code would stop that.
+- **Does a rematch use the host's changes to the setup?** No. It puts back the last game's chart, and deals in all its players who are still in the room, even one who has since been set to watch. It could keep those changes instead.
+- **May two names look alike?** They can't differ only in case or in blanks, but "Ann" with a Cyrillic A is a second name, and so is "BiII" beside "Bill". Someone with a room's code could pose as a friend that way. The host could be asked to admit each newcomer.
+- **How much may one account do?** There's no limit on games, calls or guesses at a room's code. A room's standings take time in proportion to its games, and so does deleting it, which holds up everyone's moves. A server that's open to strangers may need limits.
 
 ## Rules that must always hold
 The game:
@@ -41,10 +46,13 @@ The people:
 - A boat that's in a cove at dawn lands.
 - Any player can give up for their whole side. A game that the host calls off has no winner, and isn't counted in the standings.
 - Turns have no time limit.
-- A room has one game at a time. Changes to the sides or the chart apply to the next one.
+- A room has one game at a time. Changes to the sides or the chart apply to the next one that the host starts from the room.
 - A newcomer watches until the host gives them a side. A shuffle deals everyone in, and gives the smugglers any odd player.
 - Nobody can leave or be removed while they're playing in a game. Removing someone changes the room's code.
 - If the host leaves, whoever joined earliest takes over. When the last player leaves, the room, its games and its chats are deleted.
 - The standings list a room's current players and count all its games. The latest 20 games are listed for replay.
 - A person can be in 30 rooms. A chat keeps its last 200 messages, of up to 300 characters each.
+- A new name can't have two spaces in a row.
+- Unsent words stay in their chat's field as a player moves around the app. After a reload they're quoted in a notice.
+- An order that's given before the player's own last one has been answered may be refused as out of date.
 - A practice game is played in the browser alone, and a reload starts it again.

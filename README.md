@@ -24,7 +24,7 @@ The secret:
 
 | Rule | How sure it is |
 |-|-|
-| The patrol and watchers aren't shown the boat before the end | Proved for all seven queries, and for whether an order is refused and why: each reply is the same wherever the boat is (src/secrecy.stet). A new query has to be added there by hand. The other mutations' replies, and all that goes over the network, are tested by playing scenes in two worlds |
+| The patrol and watchers aren't shown the boat before the end | Proved for all seven queries, and for whether an order is refused and why: each reply is the same wherever the boat is (src/secrecy.stet). A script fails the tests if a new query isn't added there. The other mutations' replies, and all that goes over the network, are tested by playing scenes in two worlds |
 | The patrol learns nothing from its own orders, except that a search missed | Proved for the referee: an order has the same outcome wherever the boat is, unless it's a search that finds the boat or the move that brings dawn |
 | Nobody else can tell that the boat has slipped | Proved that a slip changes nothing in the app's tables but the track, and that the smugglers' other orders look the same from any bank that they could be given from. That an open page is sent nothing is tested. How long a turn or a reply takes isn't hidden |
 | A side's chat is its own | Proved that messages are only opened for the reader's own side or room, and that no mutation writes in another's. That no reply hints at them is tested in two worlds |
@@ -36,9 +36,9 @@ The saved data, in `State.rules` and `State.invariants`:
 |-|-|
 | Only the side whose turn it is can move, one move at a time. Nobody changes sides during a game, and a game that has ended isn't edited | Proved for every mutation |
 | A game's chart, finished turns and spent searches stay as they were. A hidden boat only moves by a slip or a take-back, and a game is only deleted with its room | Proved for every mutation |
-| Only the host changes a room's setup, removes a player, or starts or calls off a game. A player only gives up for their own side, and any other ending comes from the side whose turn it is | Proved for every mutation. That joining takes the room's code is tested |
-| Nobody writes in another's name | Proved for every mutation |
-| An order from an out-of-date screen is refused, and any other saves just what the referee decided | Proved for the mutation that takes orders. That the page says what it showed is tested |
+| Only the host changes a room's setup, removes a player, or starts or calls off a game. A player only gives up for their own side, and any other ending comes from the side whose turn it is | Proved for every mutation. It's only tested that joining takes the room's code, that nobody loses their seat while they're playing, and that a room is only deleted when its last player leaves |
+| Nobody writes in another's name | Proved, for every mutation, that a message is saved under the account that sent it. That case or blanks don't make a second name is tested. Letters that look alike, such as a Latin and a Cyrillic A, do make one |
+| An order from an out-of-date screen is refused. A player's fair order from an up-to-date one is taken, and saves just what the referee decided | Proved for the mutation that takes orders. Giving up and calling off don't go through it, and work from any screen of that game. That the page says what it showed is tested |
 | A saved game's moves, slips and ending are ones that the rules allow | Proved for the referee's games. Checked for every game as it's saved, and for all of them when a release changes that check |
 
 The proofs are about calls that return, so they don't rule out a panic, and they trust Stet's store and sign-in. The rest is only tested: the screens, the log, the standings, the computer player and what a practice game shows, lost replies, races and restarts. Whoever can read the server's data folder can see where a boat is.
