@@ -5,7 +5,7 @@ import ./friends { friends }
 
 with scenarios
 
-fn teams(tab: BrowserTab) -> List<Text> {
+pub fn teams(tab: BrowserTab) -> List<Text> {
   ["smugglers", "patrol", "watching"].map(side => tab.texts(css(".side-{side} .name")).join(" "))
 }
 

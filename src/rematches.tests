@@ -1,0 +1,75 @@
+// Who plays in a rematch, and on which chart.
+import test_tabs { css }
+import server/scenarios
+import ../share/board { Side }
+import ./account { joined }
+import ./friends { Friends, started }
+import ./main { with_server }
+import ./playing { game_tab }
+import ./setup { teams }
+import ./invitations
+import ./orders
+
+with scenarios
+
+// Game 1 was on Open Water. Ann patrolled, Bo and Cy smuggled, and Di watched.
+fn after_a_game() -> Friends {
+  group = started(cys_side: :smugglers)
+  _ = joined("Di").send(Server.invitations.accept(group.room().code))
+  group.bo.send(Server.orders.give_up(group.room_id, 1))
+  group
+}
+
+fn set_sides(group: Friends, sides: [(Str, Side?)]) {
+  for (name, side) in sides {
+    group.ann.send(Server.setup.set_side(group.room_id, group.id_of(name), side))
+  }
+}
+
+// Ann asks for a rematch. The new game and the room both have to show this chart and these players.
+fn expect_rematch(group: Friends, chart: Str, smugglers: [Str], patrol: [Str], watching: [Str]) {
+  tab = game_tab(group, group.ann)
+  tab.click("Swap sides and play again")
+  expect tab.is_visible("Game 2 · {chart}")
+  expect tab.texts(css(".crew > span:not(.badge)"))
+    == [smugglers.join(" and "), patrol.join(" and ")]
+
+  tab.click("Back to the room")
+  expect tab.attribute(chart, "aria-pressed") == "true"
+  expect teams(tab) == [smugglers.join(" "), patrol.join(" "), watching.join(" ")]
+}
+
+test "if the host has changed nothing, a rematch swaps the sides" with test_tabs {
+  with_server(() => expect_rematch(after_a_game(), "Open Water", ["Ann"], ["Bo", "Cy"], ["Di"]))
+}
+
+test "a rematch keeps the host's new chart, new watcher and new player" with test_tabs {
+  with_server(() => {
+    group = after_a_game()
+    group.ann.send(Server.setup.set_chart(group.room_id, :narrows))
+    set_sides(group, [("Cy", none), ("Di", :patrol)])
+    expect_rematch(group, "The Narrows", ["Ann"], ["Bo", "Di"], ["Cy"])
+  })
+}
+
+test "a rematch doesn't swap back a player whom the host has moved" with test_tabs {
+  with_server(() => {
+    group = after_a_game()
+    set_sides(group, [("Cy", :patrol), ("Bo", none)])
+    expect_rematch(group, "Open Water", ["Ann"], ["Cy"], ["Bo", "Di"])
+  })
+}
+
+test "a rematch that would leave a side empty is refused, and changes nothing" with test_tabs {
+  with_server(() => {
+    group = after_a_game()
+    set_sides(group, [("Bo", none), ("Cy", none)])
+    tab = game_tab(group, group.ann)
+    tab.click("Swap sides and play again")
+    expect tab.has_text(css("body"), "Each side needs at least one player.")
+    expect group.game_for(group.ann).is_latest
+
+    tab.click("Back to the room")
+    expect teams(tab) == ["", "Ann", "Bo Cy Di"]
+  })
+}
