@@ -73,3 +73,38 @@ test "a rematch that would leave a side empty is refused, and changes nothing" w
     expect teams(tab) == ["", "Ann", "Bo Cy Di"]
   })
 }
+
+test "wherever a player was and now is, a rematch only moves one who hasn't changed sides" {
+  (played, now, next): (Side?, Side?, Side?) = each(
+    (:smugglers, :smugglers, :patrol),
+    (:smugglers, :patrol, :patrol),
+    (:smugglers, none, none),
+    (:patrol, :smugglers, :smugglers),
+    (:patrol, :patrol, :smugglers),
+    (:patrol, none, none),
+    (none, :smugglers, :smugglers),
+    (none, :patrol, :patrol),
+    (none, none, none),
+  )
+
+  with_server(() => {
+    var group = started(cys_side: played)
+
+    // The host can set up the next game while this one is under way.
+    set_sides(group, [("Cy", now)])
+    group.bo.send(Server.orders.give_up(group.room_id, 1))
+    group.rematch()
+    expect group.game_for(group.cy).my_side == next
+    expect group.room().players.map(player => player.side) == [:smugglers, :patrol, next]
+  })
+}
+
+test "a player who has left and come back watches the rematch" {
+  with_server(() => {
+    var group = after_a_game()
+    group.cy.send(Server.invitations.leave(group.room_id))
+    _ = group.cy.send(Server.invitations.accept(group.room().code))
+    group.rematch()
+    expect group.game_for(group.cy).my_side is none
+  })
+}

@@ -235,6 +235,19 @@ pub State is saved_state.Stored {
       tx.keeps_rule("only the host starts a game, as the room is set up", fairly_begun)
     proved require kept_fairly_begun
 
+    // The last rule goes by the room as it's left, which the same change could have set to suit.
+    setup_stays = games.all_changes(before.games, (key, old_game, new_game) => {
+      (none, some(game)) = (old_game, new_game) else return true
+      before.rooms.get(key.0) is some(room)
+        and game.play.chart == room.chart
+        and game.smugglers.all(id => room.gives_a_side_to(id))
+        and game.patrol.all(id => room.gives_a_side_to(id))
+    })
+
+    kept_setup_stays =
+      tx.keeps_rule("starting a game never changes the chart or deals in a watcher", setup_stays)
+    proved require kept_setup_stays
+
     fairly_ended = games.all_changes(before.games, (key, old_game, new_game) => {
       (some(was), some(now)) = (old_game, new_game) else return true
       :over(ending) = now.play.stage else return true
@@ -304,6 +317,10 @@ fn is_new_game_in(room: Room, game: Game) -> Bool {
   game.play == Play { chart: room.chart, moves: [], stage: :hiding }
     and game.smugglers == room.players_on(:smugglers)
     and game.patrol == room.players_on(:patrol)
+}
+
+fn Room.gives_a_side_to(self, id: Str) -> Bool {
+  @seats.any(seat => seat.player_id == id and seat.side is not none)
 }
 
 // This says who may bring an ending about. `is_lawful` says whether the game bears it out.

@@ -240,6 +240,37 @@ test "only the host starts a game, as the room is set up" {
   expect broken_rule(idle, "ann", db => put_game(edit db, 3, rigged, [])) == rule
 }
 
+// The host changes the room's setup and starts a game to match, all in one change.
+fn objection_to_start(was: Room, now: Room) -> Text? {
+  var idle = State {}
+  idle.rooms.insert("room", was)
+  (smugglers, patrol) = (now.players_on(:smugglers), now.players_on(:patrol))
+  game = Game { ..new_game(), smugglers, patrol, play: Play { chart: now.chart } }
+  broken_rule(idle, "ann", db => {
+    db.rooms.put("room", now)
+    put_game(edit db, 1, game, [])
+  })
+}
+
+fn room_with_sides(ann: Side?, bo: Side?, cy: Side?) -> Room {
+  sides = [("ann", ann), ("bo", bo), ("cy", cy)]
+  Room { ..anns_room(), seats: sides.map(((player_id, side)) => Seat { player_id, side }) }
+}
+
+test "starting a game never changes the chart or deals in a watcher" {
+  was = room_with_sides(:smugglers, :patrol, none)
+  expect objection_to_start(was, room_with_sides(:patrol, :smugglers, none)) is none
+
+  now = each(
+    Room { ..was, chart: :narrows },
+    room_with_sides(:smugglers, :patrol, :smugglers),
+    room_with_sides(:smugglers, :patrol, :patrol),
+  )
+
+  expect objection_to_start(was, now)
+    == "starting a game never changes the chart or deals in a watcher"
+}
+
 test "each ending is brought about by the right player" {
   (begun, cornered) = (hidden_in(:haar, []), hidden_in(:murk, approach))
   (run, night) = (approach + haars_run + [:end_turn], approach + haars_run + last_hours)
