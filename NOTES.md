@@ -10,7 +10,6 @@ The brief leaves these open. Each has the answer that the app gives today.
 - **Who resets a forgotten password?** Nobody. Accounts have a name and a password and no email address, so that friends can play on a server that has no settings.
 - **May a host who is playing call a game off?** Yes, at any time, so a host who is about to lose can keep the loss out of the standings. It could count as giving up instead.
 - **How does a host shut someone out?** Only by removing them while they have a seat. Someone who leaves first keeps a code that works, and can come and go at will. A button for a new code would stop that.
-- **Does a rematch use the host's changes to the setup?** No. It puts back the last game's chart, and deals in all its players who are still in the room, even one who has since been set to watch. It could keep those changes instead.
 - **May two names look alike?** They can't differ only in case or in blanks, but "Ann" with a Cyrillic A is a second name, and so is "BiII" beside "Bill". Someone with a room's code could pose as a friend that way. The host could be asked to admit each newcomer.
 - **How much may one account do?** There's no limit on games, calls or guesses at a room's code. A room's standings take time in proportion to its games, and so does deleting it, which holds up everyone's moves. A server that's open to strangers may need limits.
 
@@ -35,6 +34,7 @@ The people:
 - Anyone who is signed in can open a room, and is its host. Others join with the room's code.
 - Only a room's players can see the room, its games and its chat.
 - Only the host divides the sides, picks the chart, starts or calls off a game, and removes a player.
+- A rematch never deals in a player who is set to watch, and never changes the room's chart.
 - Only a side's own players can read or write its chat, even after the game.
 - Nobody can write in someone else's name.
 
@@ -46,7 +46,8 @@ The people:
 - A boat that's in a cove at dawn lands.
 - Any player can give up for their whole side. A game that the host calls off has no winner, and isn't counted in the standings.
 - Turns have no time limit.
-- A room has one game at a time. Changes to the sides or the chart apply to the next one that the host starts from the room.
+- A room has one game at a time. Changes to the sides or the chart apply to the next one, even if it's a rematch.
+- In a rematch, a player who is still on the side that they played on swaps. Everyone else stays where they now are, on a side or watching. If that leaves a side empty, it's refused as a start is, and the room doesn't change.
 - A newcomer watches until the host gives them a side. A shuffle deals everyone in, and gives the smugglers any odd player.
 - Nobody can leave or be removed while they're playing in a game. Removing someone changes the room's code.
 - If the host leaves, whoever joined earliest takes over. When the last player leaves, the room, its games and its chats are deleted.

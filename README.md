@@ -37,6 +37,7 @@ The saved data, in `State.rules` and `State.invariants`:
 | Only the side whose turn it is can move, one move at a time. Nobody changes sides during a game, and a game that has ended isn't edited | Proved for every mutation |
 | A game's chart, finished turns and spent searches stay as they were. A hidden boat only moves by a slip or a take-back, and a game is only deleted with its room | Proved for every mutation |
 | Only the host changes a room's setup, removes a player, or starts or calls off a game. A player only gives up for their own side, and any other ending comes from the side whose turn it is | Proved for every mutation. It's only tested that joining takes the room's code, that nobody loses their seat while they're playing, and that a room is only deleted when its last player leaves |
+| A rematch never deals in a player who is set to watch, and never changes the room's chart | Proved for every mutation that starts a game. Who swaps sides is only tested |
 | Nobody writes in another's name | Proved, for every mutation, that a message is saved under the account that sent it. That case or blanks don't make a second name is tested. Letters that look alike, such as a Latin and a Cyrillic A, do make one |
 | An order from an out-of-date screen is refused. A player's fair order from an up-to-date one is taken, and saves just what the referee decided | Proved for the mutation that takes orders. Giving up and calling off don't go through it, and work from any screen of that game. That the page says what it showed is tested |
 | A saved game's moves, slips and ending are ones that the rules allow | Proved for the referee's games. Checked for every game as it's saved, and for all of them when a release changes that check |

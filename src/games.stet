@@ -7,7 +7,7 @@ import ../share/board { Side }
 import ../share/play { Play }
 import ./access
 import ./account
-import ./state { Game, Room, State, Track }
+import ./state { Game, Room, Seat, State, Track }
 
 // `track` is none unless the user may know where the boat is.
 pub data GameView {
@@ -54,16 +54,17 @@ export mutation start(user: User, edit db: State, now: Now, room_id: Text) -> In
   begin(edit db, room_id, access.hosted_room(db, user, room_id), now)
 }
 
-// Starts the game after this one, on the same chart, with its players on the opposite sides.
+// Starts the game after this one. Whoever is still on the side that they played on swaps, and the
+// rest of the room's setup stays as it is.
 export mutation rematch(user: User, edit db: State, now: Now, room_id: Text, number: Int) -> Int {
   var room = access.hosted_room(db, user, room_id)
   game = access.game(db, user, room_id, number)
   if number != db.latest_number(room_id) { fail calls.invalid("There's been another game since.") }
 
-  room.chart = game.play.chart
-  for edit seat in room.seats {
-    if game.side_of(seat.player_id) is some(side) { seat.side = side.other() }
-  }
+  room.seats = room.seats.map(seat => {
+    has_stayed = seat.side == game.side_of(seat.player_id)
+    Seat { ..seat, side: if has_stayed { seat.side?.other() } else { seat.side } }
+  })
 
   db.rooms.put(room_id, room)
   begin(edit db, room_id, room, now)
