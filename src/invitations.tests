@@ -2,8 +2,9 @@ import tasks
 import test_tabs { css, open_tab }
 import server/scenarios { becomes_true }
 import ./account { join_by_form, joined }
+import ./rooms { RoomView }
 import ./main { with_server }
-import ./friends { friends }
+import ./friends { friends, started }
 
 with scenarios
 
@@ -64,6 +65,39 @@ test "only the host can remove someone, who then can't see the room or come back
     expect becomes_true(2s, () => cy.is_visible("You aren't in that room."))
     expect group.cy.send(Server.invitations.show(old_code)) fails e and e.kind is :not_found
     expect group.cy.send(Server.invitations.accept(old_code)) fails e and e.kind is :not_found
+  })
+}
+
+test "the host shuts out someone who has left, without disturbing the game" with test_tabs {
+  with_server(() => {
+    (group, di) = (started(cys_side: :smugglers), joined("Di"))
+    (id, before) = (group.room_id, group.room())
+    group.play_out([:hide(:murk)])
+    game = group.game_for(group.bo)
+    _ = di.send(Server.invitations.accept(before.code))
+    di.send(Server.invitations.leave(id))
+
+    (host, guest) = (group.ann.open_tab("/rooms/{id}"), group.bo.open_tab("/rooms/{id}"))
+    expect not guest.is_visible("New code")
+    host.click("New code")
+    host.click("Cancel")
+    expect group.room() == before
+    host.click("New code")
+    host.click("Change the code")
+
+    code = group.room().code
+    expect code != before.code and group.room() == RoomView { ..before, code }
+    expect becomes_true(2s, () => guest.is_visible("{code[..4]}-{code[4..]}"))
+    expect group.game_for(group.bo) == game
+    guest.click("Copy link")
+    expect guest.copied() is some(link) and link.ends_with("/join/{code}")
+
+    tab = di.open_tab("/join/{before.code}")
+    expect tab.texts(css("h1")) == ["No room has that code. Ask your host for a new one."]
+    expect di.send(Server.invitations.accept(before.code)) fails e and e.kind is :not_found
+    tab.visit("/join/{code}")
+    tab.click("Take a seat")
+    expect tab.texts(css(".side-watching .name")) == ["Di"]
   })
 }
 
