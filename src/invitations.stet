@@ -24,6 +24,14 @@ fn as_saved(typed: Str) -> Text { typed.upper_ascii().replace("-", "").replace("
 pub data Invitation { room_name: Text, host: Text, player_count: Int }
 
 export query show(_user: User, db: State, code: Text) -> Invitation {
+  claim if succeeds {
+    any id: Text {
+      db.rooms.row(id) is some(saved)
+        and saved.code == as_saved(code)
+        and saved.name == result.room_name
+    }
+  }
+
   (_, room) = access.room_with_code(db, as_saved(code))
   host = account.name_of(db, room.host_id)
   Invitation { room_name: room.name, host, player_count: room.seats.size }
@@ -31,6 +39,12 @@ export query show(_user: User, db: State, code: Text) -> Invitation {
 
 // Returns the room's id. A newcomer watches until the host gives them a side.
 export mutation accept(user: User, edit db: State, code: Text) -> Text {
+  // Only a room's present code lets anyone in, and it opens no other room.
+  claim if succeeds {
+    (old db).rooms.row(result)?.code == as_saved(code)
+      and db.rooms.differs_only_at((old db).rooms, result)
+  }
+
   (id, found) = access.room_with_code(db, as_saved(code))
   if found.has_player(user.id) { return id }
   rooms.check_has_space(db, user)

@@ -44,6 +44,10 @@ pub data RoomIndexes { code: store.Index<Text>, player: store.Index<Text> }
 
 pub RoomIndexes is store.Indexes<Text, Room> {
   fn add_keys(edit self, _id: Text, room: Room) {
+    claim every code: Text {
+      @code.has(code) == ((old @code).has(code) or code == room.code)
+    }
+
     @code.add_unique(room.code)
     for seat in room.seats { @player.add(seat.player_id) }
   }

@@ -105,6 +105,17 @@ test "others can come and go, but only its host can change a room" {
   expect not is_allowed("bo", db => db.rooms.put("room", Room { ..with_bo, host_id: "bo" }))
 }
 
+test "only the host changes a room's code, even as someone comes or goes" {
+  var saved = State {}
+  with_bo = Room { ..anns_room(), seats: anns_room().seats + [Seat { player_id: "bo" }] }
+  (was, now) = each((with_bo, with_bo), (anns_room(), with_bo), (with_bo, anns_room()))
+  saved.rooms.insert("room", was)
+  recoded = Room { ..now, code: "OTHER" }
+  expect broken_rule(saved, "ann", db => db.rooms.put("room", recoded)) is none
+  expect broken_rule(saved, "bo", db => db.rooms.put("room", recoded))
+    == "others can come and go, but only its host can change a room"
+}
+
 test "nobody changes sides during a game" {
   recruited =
     each(Game { ..new_game(), smugglers: ["ann", "cy"] }, Game { ..new_game(), patrol: ["cy"] })
