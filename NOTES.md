@@ -9,7 +9,6 @@ The brief leaves these open. Each has the answer that the app gives today.
 - **What if a bank can't move?** A bank with no free square beside it stays where it is. Every other bank has to move.
 - **Who resets a forgotten password?** Nobody. Accounts have a name and a password and no email address, so that friends can play on a server that has no settings.
 - **May a host who is playing call a game off?** Yes, at any time, so a host who is about to lose can keep the loss out of the standings. It could count as giving up instead.
-- **How does a host shut someone out?** Only by removing them while they have a seat. Someone who leaves first keeps a code that works, and can come and go at will. A button for a new code would stop that.
 - **May two names look alike?** They can't differ only in case or in blanks, but "Ann" with a Cyrillic A is a second name, and so is "BiII" beside "Bill". Someone with a room's code could pose as a friend that way. The host could be asked to admit each newcomer.
 - **How much may one account do?** There's no limit on games, calls or guesses at a room's code. A room's standings take time in proportion to its games, and so does deleting it, which holds up everyone's moves. A server that's open to strangers may need limits.
 
@@ -32,6 +31,7 @@ The game:
 The people:
 - A visitor can read how to play, practice against the computer, and create an account. Nobody is in charge of the site.
 - Anyone who is signed in can open a room, and is its host. Others join with the room's code.
+- Only the host changes a room's code, and only the room's present code lets anyone in.
 - Only a room's players can see the room, its games and its chat.
 - Only the host divides the sides, picks the chart, starts or calls off a game, and removes a player.
 - A rematch never deals in a player who is set to watch, and never changes the room's chart.
@@ -50,6 +50,7 @@ The people:
 - In a rematch, a player who is still on the side that they played on swaps. Everyone else stays where they now are, on a side or watching. If that leaves a side empty, it's refused as a start is, and the room doesn't change.
 - A newcomer watches until the host gives them a side. A shuffle deals everyone in, and gives the smugglers any odd player.
 - Nobody can leave or be removed while they're playing in a game. Removing someone changes the room's code.
+- The host can ask for a new code at any time, even during a game, and has to confirm it. The old code and its link are then refused like any unknown code. Everyone keeps their seat and side, and sees the new code without reloading.
 - If the host leaves, whoever joined earliest takes over. When the last player leaves, the room, its games and its chats are deleted.
 - The standings list a room's current players and count all its games. The latest 20 games are listed for replay.
 - A person can be in 30 rooms. A chat keeps its last 200 messages, of up to 300 characters each.

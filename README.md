@@ -6,7 +6,7 @@ A hidden-movement game for 2 to 12 friends. Smugglers steer three banks of fog i
     stet test           # runs the tests, which need Node 22.15 or later
     stet prove          # proves the claims
 
-Create an account, open a room, and send your friends its link. The host divides the sides and picks one of four charts. Each side has a private chat, a finished game can be replayed with the boat in view, and the room keeps standings. /rules explains the game, and anyone can practice either side against the computer. NOTES.md has the rules that must hold, and what was decided where the brief is silent.
+Create an account, open a room, and send your friends its link. The host divides the sides, picks one of four charts, and can change the room's code to shut out an old link. Each side has a private chat, a finished game can be replayed with the boat in view, and the room keeps standings. /rules explains the game, and anyone can practice either side against the computer. NOTES.md has the rules that must hold, and what was decided where the brief is silent.
 
 ## What's proved, and what's only tested
 The game itself, in share/:
@@ -36,7 +36,8 @@ The saved data, in `State.rules` and `State.invariants`:
 |-|-|
 | Only the side whose turn it is can move, one move at a time. Nobody changes sides during a game, and a game that has ended isn't edited | Proved for every mutation |
 | A game's chart, finished turns and spent searches stay as they were. A hidden boat only moves by a slip or a take-back, and a game is only deleted with its room | Proved for every mutation |
-| Only the host changes a room's setup, removes a player, or starts or calls off a game. A player only gives up for their own side, and any other ending comes from the side whose turn it is | Proved for every mutation. It's only tested that joining takes the room's code, that nobody loses their seat while they're playing, and that a room is only deleted when its last player leaves |
+| Only the host changes a room's setup or its code, removes a player, or starts or calls off a game. A player only gives up for their own side, and any other ending comes from the side whose turn it is | Proved for every mutation. It's only tested that nobody loses their seat while they're playing, and that a room is only deleted when its last player leaves |
+| Only a room's present code lets anyone in. "New code" gives the room a different one, and changes nothing else | Proved for the calls that show an invitation, accept one and change the code. It's only tested that no other call seats a stranger, that the right code is accepted however it's typed, and that open pages show the new one |
 | A rematch never deals in a player who is set to watch, and never changes the room's chart | Proved for every mutation that starts a game. Who swaps sides is only tested |
 | Nobody writes in another's name | Proved, for every mutation, that a message is saved under the account that sent it. That case or blanks don't make a second name is tested. Letters that look alike, such as a Latin and a Cyrillic A, do make one |
 | An order from an out-of-date screen is refused. A player's fair order from an up-to-date one is taken, and saves just what the referee decided | Proved for the mutation that takes orders. Giving up and calling off don't go through it, and work from any screen of that game. That the page says what it showed is tested |

@@ -4,7 +4,7 @@ import server/backend { User }
 import ./access
 import ./account
 import ./rooms
-import ./state { Seat, State }
+import ./state { Room, Seat, State }
 
 // These leave out the letters and digits that are easily confused.
 const code_letters = "ABCDEFGHJKMNPQRSTUVWXYZ23456789"
@@ -87,6 +87,24 @@ export mutation remove(user: User, edit db: State, room_id: Text, player_id: Tex
   }
 
   room.seats.retain(seat => seat.player_id != player_id)
+  room.code = new_code(db)
+  db.rooms.put(room_id, room)
+}
+
+// This shuts out anyone who has the old code and no seat.
+export mutation change_code(user: User, edit db: State, room_id: Text) {
+  // The room gets a different code, and nothing else changes.
+  claim if succeeds {
+    (old db).rooms.row(room_id) is some(was)
+      and db.rooms.row(room_id) is some(now)
+      and now.code != was.code
+      and now == Room { ..was, code: now.code }
+  }
+
+  claim identical(db, State { ..old db, rooms: db.rooms })
+  claim db.rooms.differs_only_at((old db).rooms, room_id)
+
+  var room = access.hosted_room(db, user, room_id)
   room.code = new_code(db)
   db.rooms.put(room_id, room)
 }

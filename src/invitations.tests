@@ -79,6 +79,10 @@ test "the host shuts out someone who has left, without disturbing the game" with
 
     (host, guest) = (group.ann.open_tab("/rooms/{id}"), group.bo.open_tab("/rooms/{id}"))
     expect not guest.is_visible("New code")
+    expect group.bo.send(Server.invitations.change_code(id)) fails e
+      and e.message == "Only the host can do that."
+    expect di.send(Server.invitations.change_code(id)) fails e and e.kind is :not_found
+
     host.click("New code")
     host.click("Cancel")
     expect group.room() == before
@@ -98,6 +102,28 @@ test "the host shuts out someone who has left, without disturbing the game" with
     tab.visit("/join/{code}")
     tab.click("Take a seat")
     expect tab.texts(css(".side-watching .name")) == ["Di"]
+  })
+}
+
+test "those who join as the code changes are seated or refused, and don't bring the old one back" {
+  with_server(() => {
+    group = friends()
+    old_code = group.room().code
+    guests = List.filled_by(5, i => joined("Guest {i}"))
+    hosts_place = each(0, 2, 4)
+    statuses = tasks.map_index(guests.size, i => {
+      if i == hosts_place {
+        group.ann.send(Server.invitations.change_code(group.room_id))
+      }
+
+      guests[i].post_call(Server.invitations.accept(old_code)).status()
+    })
+
+    room = group.room()
+    expect room.code != old_code and statuses[hosts_place] == 404
+    for i, status in statuses {
+      expect status == if room.players.any(it => it.name == "Guest {i}") { 200 } else { 404 }
+    }
   })
 }
 

@@ -28,7 +28,7 @@ view RoomScreen(id: Text) at "/rooms/{id}" in Shell {
   </header>
   <div class="room">
     <NextGame room={@room}/>
-    <InviteCard code={@room.code}/>
+    <InviteCard room={@room}/>
     <div class="setup">
       <SidesSection room={@room}/>
       <section class="stack">
@@ -76,15 +76,16 @@ view LeaveButton(room: RoomView) {
   </button>
 }
 
-view InviteCard(code: Str) {
+view InviteCard(room: RoomView) {
   <div class="card invite">
     <h2>"Invite friends"</h2>
     <div class="row">
-      <code class="room-code">"{code[..4]}-{code[4..]}"</code>
+      <code class="room-code">"{room.code[..4]}-{room.code[4..]}"</code>
+      if room.is_mine { <NewCodeButton room_id={room.id}/> }
       <button
         class="end"
         on.click={
-          if await Clipboard.write("{window.origin}/join/{code}") {
+          if await Clipboard.write("{window.origin}/join/{room.code}") {
             toasts.show("The link is copied.", kind: :success)
           } else {
             toasts.show(
@@ -99,4 +100,23 @@ view InviteCard(code: Str) {
       </button>
     </div>
   </div>
+}
+
+view NewCodeButton(room_id: Str) {
+  <button
+    class="ghost small end"
+    on.click={
+      detail = "The old code and its link will stop working. Everyone who is in the room stays."
+      if await dialog.confirm(
+        "Give the room a new code?",
+        detail,
+        accept: "Change the code",
+        is_destructive: true,
+      ) {
+        await Server.invitations.change_code(room_id)
+      }
+    }
+  >
+    "New code"
+  </button>
 }
