@@ -1,4 +1,6 @@
 import test_tabs { BrowserTab, css, open_tab }
+import server/members
+import server/saved_state
 import server/scenarios { TestClient, anonymous, as_user }
 import ./main { with_server }
 
@@ -75,5 +77,45 @@ test "no blank that's added to a name makes a second account that looks the same
         expect anonymous().post_call(Server.account.join(name, "a-password")).status() == 400
       }
     }
+  })
+}
+
+test "a name that mixes alphabets is refused, by its field" with scenarios, test_tabs {
+  with_server(() => {
+    (_, tab) = (joined("Ann"), open_tab("/"))
+    join_by_form(tab, each("\u{410}nn", "B\u{3bf}", "Анна Lee"))
+    expect tab.texts(css("div:has(> label [name=name]) > .field-error"))
+      == ["Use one alphabet in your name."]
+  })
+}
+
+test "a name that isn't English can still sign up" with scenarios {
+  with_server(() => {
+    for name in ["Анна", "Νίκος", "Zoë", "Анна 2", "李 Ann"] {
+      expect joined(name).send(Server.account.my_name()) == name
+    }
+  })
+}
+
+// This saves an account without going through `join`, as an earlier release could have. The app
+// gives an admin's role no meaning.
+fn add_old_account() {
+  with saved_state.Store = database.open(state.store_options) {
+    members.add_admin_from_env_with("NAME", "PASSWORD", database, (draft, user) => {
+      draft.state.names.insert(user.id, "\u{410}nn")
+    })
+  }
+}
+
+fn main_with_old_account() -> u8 {
+  add_old_account() catch e { panic("{e}") }
+  main.main()
+}
+
+test "an account that already mixes alphabets still signs in" with scenarios, test_tabs {
+  scenarios.run(main_with_old_account, settings: ["NAME=\u{410}nn", "PASSWORD=a-password"], () => {
+    tab = open_tab("/")
+    sign_in_by_form(tab, "\u{410}nn", "a-password")
+    expect tab.is_visible("Your rooms") and tab.has_text(css(".me"), "\u{410}nn")
   })
 }
