@@ -89,6 +89,53 @@ test "a name that mixes alphabets is refused, by its field" with scenarios, test
   })
 }
 
+fn is_refused_as_mixed(name: Str) -> Bool {
+  reply = anonymous().post_call(Server.account.join(name, "a-password"))
+  is_refused = reply.contains("Use one alphabet in your name.")
+  expect reply.status() == if is_refused { 400 } else { 200 }
+  is_refused
+}
+
+test "no Cyrillic or Greek letter can go with a letter from A to Z" with scenarios {
+  set_time_limit(2m)
+  latin = "ABCDEFGHIJKLMNOPQRSTUVWXYZabcdefghijklmnopqrstuvwxyz"
+  ranges = unicode.property_ranges(each("Cyrillic", "Greek")) else never
+  with_server(() => {
+    for range in ranges.chunks(2) {
+      for code in range[0]..=range[1] {
+        letter = Char.of(code) else never
+        if unicode.is_letter(letter) {
+          expect is_refused_as_mixed("{letter}{Char(latin[code % latin.size])}")
+        }
+      }
+    }
+  })
+}
+
+// The last three are Latin but not from A to Z, and Greek or Cyrillic but not letters.
+table NamePart  | text: Str | is_a_to_z: Bool | is_cyrillic_or_greek: Bool {
+  capital       | "Z"       | true            | false
+  small         | "a"       | true            | false
+  cyrillic      | "ж"       | false           | true
+  greek         | "Ω"       | false           | true
+  chinese       | "李"      | false           | false
+  digit         | " 2"      | false           | false
+  underscore    | "_"       | false           | false
+  accented      | "ë"       | false           | false
+  greek_sign    | "\u{3f6}" | false           | false
+  cyrillic_sign | "\u{482}" | false           | false
+}
+
+type NameParts = List<NamePart> where 1 <= it.size <= 6
+
+test "a name is refused just when it has both kinds of letter, wherever they are" (parts: NameParts)
+    with scenarios {
+  with_server(() => {
+    expect is_refused_as_mixed(parts.map(part => part.text).join(""))
+      == (parts.any(part => part.is_a_to_z) and parts.any(part => part.is_cyrillic_or_greek))
+  })
+}
+
 test "a name that isn't English can still sign up" with scenarios {
   with_server(() => {
     for name in ["Анна", "Νίκος", "Zoë", "Анна 2", "李 Ann"] {
