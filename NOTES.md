@@ -9,7 +9,6 @@ The brief leaves these open. Each has the answer that the app gives today.
 - **What if a bank can't move?** A bank with no free square beside it stays where it is. Every other bank has to move.
 - **Who resets a forgotten password?** Nobody. Accounts have a name and a password and no email address, so that friends can play on a server that has no settings.
 - **May a host who is playing call a game off?** Yes, at any time, so a host who is about to lose can keep the loss out of the standings. It could count as giving up instead.
-- **May two names look alike?** They can't differ only in case or in blanks, but "Ann" with a Cyrillic A is a second name, and so is "BiII" beside "Bill". Someone with a room's code could pose as a friend that way. The host could be asked to admit each newcomer.
 - **How much may one account do?** There's no limit on games, calls or guesses at a room's code. A room's standings take time in proportion to its games, and so does deleting it, which holds up everyone's moves. A server that's open to strangers may need limits.
 
 ## Rules that must always hold
@@ -54,7 +53,7 @@ The people:
 - If the host leaves, whoever joined earliest takes over. When the last player leaves, the room, its games and its chats are deleted.
 - The standings list a room's current players and count all its games. The latest 20 games are listed for replay.
 - A person can be in 30 rooms. A chat keeps its last 200 messages, of up to 300 characters each.
-- A new name can't have two spaces in a row.
+- A new name can't have two spaces in a row, or any of the letters A to Z, in either case, together with a Cyrillic or Greek letter. An account that already has such a name still signs in.
 - Unsent words stay in their chat's field as a player moves around the app. After a reload they're quoted in a notice.
 - An order that's given before the player's own last one has been answered may be refused as out of date.
 - A practice game is played in the browser alone, and a reload starts it again.

@@ -39,7 +39,7 @@ The saved data, in `State.rules` and `State.invariants`:
 | Only the host changes a room's setup or its code, removes a player, or starts or calls off a game. A player only gives up for their own side, and any other ending comes from the side whose turn it is | Proved for every mutation. It's only tested that nobody loses their seat while they're playing, and that a room is only deleted when its last player leaves |
 | Only a room's present code lets anyone in. "New code" gives the room a different one, and changes nothing else | Proved for the calls that show an invitation, accept one and change the code. It's only tested that no other call seats a stranger, that the right code is accepted however it's typed, and that open pages show the new one |
 | A rematch never deals in a player who is set to watch, and never changes the room's chart | Proved for every mutation that starts a game. Who swaps sides is only tested |
-| Nobody writes in another's name | Proved, for every mutation, that a message is saved under the account that sent it. That case or blanks don't make a second name is tested. Letters that look alike, such as a Latin and a Cyrillic A, do make one |
+| Nobody writes in another's name | Proved, for every mutation, that a message is saved under the account that sent it. It's tested that case or blanks don't make a second name, and that a new name can't mix A to Z with Cyrillic or Greek letters. Other look-alikes remain possible, such as "BiII" beside "Bill", or a name that's all in Cyrillic |
 | An order from an out-of-date screen is refused. A player's fair order from an up-to-date one is taken, and saves just what the referee decided | Proved for the mutation that takes orders. Giving up and calling off don't go through it, and work from any screen of that game. That the page says what it showed is tested |
 | A saved game's moves, slips and ending are ones that the rules allow | Proved for the referee's games. Checked for every game as it's saved, and for all of them when a release changes that check |
 

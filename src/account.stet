@@ -26,9 +26,19 @@ export mutation join(edit session: Session, name: UserName, password: Password) 
     fail calls.invalid("Put just one space between words.", field: "name")
   }
 
+  if mixes_alphabets(trimmed) {
+    fail calls.invalid("Use one alphabet in your name.", field: "name")
+  }
+
   backend.sign_up(edit session, trimmed, password, database, (draft, user) => {
     draft.state.names.insert(user.id, trimmed)
   })
+}
+
+// Many Cyrillic and Greek letters look like Latin ones, so such a name could pass for a friend's.
+fn mixes_alphabets(name: Str) -> Bool {
+  name.chars.any(c => c is 'A'..='Z' | 'a'..='z')
+    and name.chars.any(c => unicode.is_letter(c) and unicode.script(c) is :cyrillic | :greek)
 }
 
 export mutation sign_in(edit session: Session, name: Text, password: Password) by anyone {
