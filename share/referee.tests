@@ -153,7 +153,7 @@ test "a game that has reached dawn has just one ending" {
   expect lawful_stages(hidden_in(:wisp, night)) == [:over(:dawn)]
 }
 
-fn allowed_orders(truth: Truth) -> List<Order> {
+pub fn allowed_orders(truth: Truth) -> List<Order> {
   board = truth.play.board()
   var orders: List<Order> = [:land, :end_turn, :take_back]
   for bank in Bank.all {

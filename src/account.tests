@@ -15,7 +15,7 @@ pub fn join_by_form(tab: BrowserTab, name: Str) {
   tab.click("Join")
 }
 
-fn sign_in_by_form(tab: BrowserTab, name: Str, password: Str) {
+pub fn sign_in_by_form(tab: BrowserTab, name: Str, password: Str) {
   tab.type("Name", name)
   tab.type("Password", password)
   tab.click("Sign in")

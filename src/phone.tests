@@ -1,17 +1,22 @@
 // A turn can be played on a phone without scrolling.
-import test_tabs { BrowserTab, css }
-import server/scenarios
-import ../share/play { Order }
-import ../share/referee { drifts }
+import test_tabs { BrowserTab, css, open_blank_tab }
+import server/scenarios { wait }
+import ../share/board { Side }
+import ../share/play { Order, Play }
+import ../share/referee { Truth, allowed_orders, drifts }
+import ../share/sea { Chart, at }
+import ./account { sign_in_by_form }
 import ./friends { started }
 import ./main { with_server }
 import ./playing { game_tab }
+import ./orders
 
 with scenarios, test_tabs
 
 fn is_on_screen(tab: BrowserTab, target: Str) -> Bool {
-  box = tab.bounding_box(target)
-  box.x >= 0.0 and box.y >= 0.0 and box.x + box.width <= 390.0 and box.y + box.height <= 800.0
+  tab.bounding_boxes(target).all(box => {
+    box.x >= 0.0 and box.y >= 0.0 and box.x + box.width <= 390.0 and box.y + box.height <= 800.0
+  })
 }
 
 test "the sea and the turn's buttons are on the screen when two slips are on offer" {
@@ -23,5 +28,92 @@ test "the sea and the turn's buttons are on the screen when two slips are on off
     for target in [css(".sea"), "Slip into Haar", "Slip into Wisp", "Take back", "End turn"] {
       expect is_on_screen(tab, target)
     }
+  })
+}
+
+// A touch screen gets larger words and buttons than a narrow window does.
+fn open_phone(address: Str) -> BrowserTab {
+  tab = open_blank_tab()
+  tab.add_touch_screen()
+  tab.resize(390, 800)
+  tab.visit(address)
+  tab
+}
+
+fn is_playable(tab: BrowserTab) -> Bool { is_on_screen(tab, css(".sea, .turn p, .turn button")) }
+
+// Gives the orders, and looks at the host's phone after each one. The host's heading is the
+// fullest.
+fn play_on_phone(chart: Chart, side: Side, orders: [Order]) -> BrowserTab {
+  var group = started(chart: chart)
+  if side is :smugglers {
+    group.ann.send(Server.orders.call_off(group.room_id, group.number))
+    group.rematch()
+  }
+
+  tab = open_phone("/rooms/{group.room_id}/games/{group.number}")
+  sign_in_by_form(tab, "Ann", "a-password")
+  expect is_playable(tab)
+  for order in orders {
+    group.play_out([order])
+    wait(1s)
+    expect is_playable(tab)
+  }
+
+  tab
+}
+
+test "the smugglers' turns fit on a phone, up to a landing and two slips at once" {
+  set_time_limit(2m)
+  var orders = [Order.hide(:murk)] + drifts("C2", "D2", "E2") + [:sail(at("E6")), :end_turn]
+  orders += drifts("C3", "D3", "E3") + [:sail(at("F6")), :end_turn]
+  for row in 4..=7 { orders += drifts("C{row}", "D{row}", "E{row}") + [:end_turn] }
+
+  with_server(() => {
+    expect play_on_phone(:narrows, :smugglers, orders).texts(css(".turn button"))
+      == ["Land the boat", "Slip into Haar", "Slip into Wisp", "Take back", "End turn"]
+  })
+}
+
+test "the patrol's turns fit on a phone, up to three searches and a warning at once" {
+  set_time_limit(2m)
+  var orders = [Order.hide(:murk)] + drifts("B2", "D2", "F2") + [:sail(at("E6")), :end_turn]
+  orders += drifts("B3", "D3", "F3") + [:sail(at("E7")), :end_turn]
+  for row in 4..=7 {
+    orders += drifts("C{row - 1}", "D{row}", "F{row}") + [:end_turn]
+  }
+
+  orders += drifts("D6", "C7", "G7") + [:end_turn]
+  orders += drifts("E6", "D7", "F7")
+
+  with_server(() => {
+    tab = play_on_phone(:open_water, :patrol, orders)
+    expect tab.has_text(css(".turn"), "The boat could land next from Murk and Wisp!")
+    expect tab.texts(css(".turn button"))
+      == ["Search Haar", "Search Murk", "Search Wisp", "Take back", "End turn"]
+  })
+}
+
+type Choices = List<u8> where it.size <= 40
+
+test "any turn fits on a phone" (chart: Chart, side: Side, choices: Choices) {
+  set_time_limit(2m)
+  var truth = Truth { play: Play { chart } }, orders = List<Order>()
+  for choice in choices {
+    allowed = allowed_orders(truth)
+    order = allowed[Int(choice) % allowed.size]
+    truth = referee.decide(truth, truth.play.board().turn, order)
+    if truth.play.is_over() { break }
+    orders.push(order)
+  }
+
+  with_server(() => { _ = play_on_phone(chart, side, orders) })
+}
+
+test "a practice game's turn fits on a phone" {
+  with_server(() => {
+    tab = open_phone("/practice/smugglers?chart=narrows")
+    tab.click("Hide in Murk")
+    expect tab.is_visible("Slip into Wisp") and is_playable(tab)
   })
 }
