@@ -45,6 +45,7 @@ The people:
 - A boat that's in a cove at dawn lands.
 - Any player can give up for their whole side. A game that the host calls off has no winner, and isn't counted in the standings.
 - Turns have no time limit.
+- On a phone of 390 by 800, the whole sea and every button of the turn show without scrolling, for either side. The hour, the searches left and the list of marked banks come below them.
 - A room has one game at a time. Changes to the sides or the chart apply to the next one, even if it's a rematch.
 - In a rematch, a player who is still on the side that they played on swaps. Everyone else stays where they now are, on a side or watching. If that leaves a side empty, it's refused as a start is, and the room doesn't change.
 - A newcomer watches until the host gives them a side. A shuffle deals everyone in, and gives the smugglers any odd player.

@@ -1,4 +1,5 @@
 // A turn can be played on a phone without scrolling.
+import random
 import test_tabs { BrowserTab, css, open_blank_tab }
 import server/scenarios { wait }
 import ../share/board { Side }
@@ -94,14 +95,14 @@ test "the patrol's turns fit on a phone, up to three searches and a warning at o
   })
 }
 
-type Choices = List<u8> where it.size <= 40
+// Opening a browser costs more than playing in one, so this draws a few whole games.
+type Seed = u8 where it < 3
 
-test "any turn fits on a phone" (chart: Chart, side: Side, choices: Choices) {
+test "any turn fits on a phone" (chart: Chart, side: Side, seed: Seed) {
   set_time_limit(2m)
-  var truth = Truth { play: Play { chart } }, orders = List<Order>()
-  for choice in choices {
-    allowed = allowed_orders(truth)
-    order = allowed[Int(choice) % allowed.size]
+  var truth = Truth { play: Play { chart } }, orders = List<Order>(), rng = random.new(seed)
+  loop {
+    order = rng.choice(allowed_orders(truth)) else panic("someone can always move")
     truth = referee.decide(truth, truth.play.board().turn, order)
     if truth.play.is_over() { break }
     orders.push(order)
