@@ -1,5 +1,6 @@
 import test_tabs { css }
 import server/scenarios { becomes_true, wait }
+import ./account { sign_in_by_form }
 import ./friends { friends, started }
 import ./main { with_server }
 import ./playing { game_tab }
@@ -119,6 +120,23 @@ test "a message that's slow to arrive clears its own field, and not the one that
     tab.click("Side chat")
     expect tab.texts(css(".message")) == ["Bo We're in Wisp"]
     expect tab.value("Message to your side") == ""
+  })
+}
+
+test "a reload leaves unsent words in the room's field, and the next to sign in never sees them"
+    with test_tabs {
+  with_server(() => {
+    group = friends()
+    tab = group.bo.open_tab("/rooms/{group.room_id}")
+    tab.type("Message to the room", "Wait for")
+    tab.reload()
+    expect tab.value("Message to the room") == "Wait for"
+    expect tab.count(css("#notices *")) == 0
+
+    tab.click("Sign out")
+    sign_in_by_form(tab, "Ann", "a-password")
+    tab.click(css(".room-card"))
+    expect tab.value("Message to the room") == "" and not tab.screen().contains("Wait for")
   })
 }
 
