@@ -1,4 +1,4 @@
-import test_tabs { css }
+import test_tabs { TabStorageArea, css }
 import server/scenarios { becomes_true, wait }
 import ./account { sign_in_by_form }
 import ./friends { friends, started }
@@ -6,6 +6,8 @@ import ./main { with_server }
 import ./playing { game_tab }
 import ./orders
 import ./games
+import ./invitations
+import ./rooms
 
 with scenarios
 
@@ -137,6 +139,103 @@ test "a reload leaves unsent words in the room's field, and the next to sign in 
     sign_in_by_form(tab, "Ann", "a-password")
     tab.click(css(".room-card"))
     expect tab.value("Message to the room") == "" and not tab.screen().contains("Wait for")
+  })
+}
+
+type Interruption = nothing | toast | dialog | news | detour | reload
+
+test "whatever comes between the typing and a reload, the words are back until they're sent"
+    with test_tabs {
+  interruption = Interruption.all[each(0..Interruption.all.size)]
+  with_server(() => {
+    group = friends()
+    tab = group.bo.open_tab("/rooms/{group.room_id}")
+    tab.type("Message to the room", "Wait for")
+    match interruption {
+      :nothing => {}
+      :toast => tab.click("Copy link")
+      :dialog => for target in ["Leave room", "Cancel"] { tab.click(target) }
+      :news => {
+        group.ann.send(Server.chat.send(group.room_id, none, "Ready?"))
+        group.ann.send(Server.invitations.change_code(group.room_id))
+      }
+      :detour => for target in ["Which Bank of Fog", css(".room-card")] { tab.click(target) }
+      :reload => tab.reload()
+    }
+
+    wait(2s)
+    tab.reload()
+    expect tab.value("Message to the room") == "Wait for" and tab.count(css("#notices *")) == 0
+    tab.click("Send")
+    expect tab.texts(css(".message")).last() == "Bo Wait for"
+    tab.reload()
+    expect tab.value("Message to the room") == "" and tab.count(css("#notices *")) == 0
+  })
+}
+
+test "after a reload in a game, each chat has its own unsent words and no other's" with test_tabs {
+  set_time_limit(2m)
+  chats = [("Side chat", "Message to your side"), ("Room chat", "Message to the room")]
+  with_server(() => {
+    var group = started()
+    tab = game_tab(group, group.bo)
+    for (chat, field) in chats {
+      tab.click(chat)
+      tab.type(field, "Words for the {chat}")
+    }
+
+    tab.reload()
+    expect tab.count(css("#notices *")) == 0
+    for (chat, field) in chats {
+      tab.click(chat)
+      expect tab.value(field) == "Words for the {chat}"
+    }
+
+    // Bo is on the other side in the next game.
+    group.ann.send(Server.orders.call_off(group.room_id, 1))
+    group.rematch()
+    tab.visit("/rooms/{group.room_id}/games/2")
+    tab.click("Side chat")
+    expect tab.value("Message to your side") == ""
+
+    tab.visit("/rooms/{group.bo.send(Server.rooms.open("Another"))}")
+    expect tab.value("Message to the room") == ""
+  })
+}
+
+type Parting = signs_out | signs_out_in_another_tab | session_ends | session_ends_and_reloads
+
+test "however a player leaves a browser, the next one isn't shown their unsent words"
+    with test_tabs {
+  set_time_limit(2m)
+  parting = Parting.all[each(0..Parting.all.size)]
+  with_server(() => {
+    group = friends()
+    address = "/rooms/{group.room_id}"
+    tab = group.bo.open_tab(address)
+    tab.type("Message to the room", "Wait for")
+    if each(false, true) { tab.reload() }
+    match parting {
+      :signs_out => tab.click("Sign out")
+      :signs_out_in_another_tab => group.bo.open_tab("/").click("Sign out")
+      :session_ends | :session_ends_and_reloads => _ = group.bo.post("/_calls/sign_out", "")
+    }
+
+    if parting is :session_ends_and_reloads { tab.reload() }
+    expect becomes_true(1m, () => tab.is_visible("Come aboard"))
+    expect not tab.screen().contains("Wait for")
+
+    sign_in_by_form(tab, "Ann", "a-password")
+    expect not tab.screen().contains("Wait for")
+    tab.visit(address)
+    expect tab.value("Message to the room") == "" and not tab.screen().contains("Wait for")
+
+    // Nor are they in any storage that her page can read.
+    for area in TabStorageArea.all {
+      for key in tab.stored_keys(area) {
+        expect tab.stored(area, key)?.contains("Wait for") == false
+      }
+    }
   })
 }
 
