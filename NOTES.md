@@ -36,6 +36,7 @@ The people:
 - A rematch never deals in a player who is set to watch, and never changes the room's chart.
 - Only a side's own players can read or write its chat, even after the game.
 - Nobody can write in someone else's name.
+- Words that a player hasn't sent are never shown to anyone else, even whoever signs in next in that browser.
 
 ## Other rules that a player would notice
 - The sea is 7 squares by 7. Pieces move and touch along a square's sides, and never by a corner.
@@ -55,6 +56,7 @@ The people:
 - The standings list a room's current players and count all its games. The latest 20 games are listed for replay.
 - A person can be in 30 rooms. A chat keeps its last 200 messages, of up to 300 characters each.
 - A new name can't have two spaces in a row, or any of the letters A to Z, in either case, together with a Cyrillic or Greek letter. An account that already has such a name still signs in.
-- Unsent words stay in their chat's field as a player moves around the app. After a reload they're quoted in a notice.
+- Unsent words stay in their chat's field as a player moves around the app, and after a reload, with no notice. Signing out or closing the browser's tab discards them.
+- If a reload comes before a message has been answered, its words are back in the field, and a notice says that it may not have been saved.
 - An order that's given before the player's own last one has been answered may be refused as out of date.
 - A practice game is played in the browser alone, and a reload starts it again.

@@ -28,6 +28,7 @@ The secret:
 | The patrol learns nothing from its own orders, except that a search missed | Proved for the referee: an order has the same outcome wherever the boat is, unless it's a search that finds the boat or the move that brings dawn |
 | Nobody else can tell that the boat has slipped | Proved that a slip changes nothing in the app's tables but the track, and that the smugglers' other orders look the same from any bank that they could be given from. That an open page is sent nothing is tested. How long a turn or a reply takes isn't hidden |
 | A side's chat is its own | Proved that messages are only opened for the reader's own side or room, and that no mutation writes in another's. That no reply hints at them is tested in two worlds |
+| Unsent words are shown to nobody else | Only tested, for whoever signs in next in the same browser. They're kept under the account in the tab's session storage, and never go to the server |
 | Only a room's players can see it | Proved for the queries that send a room, a game, the results or a chat. The list of someone's rooms is tested. Whoever has a room's code can see its name, its host and how many are in it |
 
 The saved data, in `State.rules` and `State.invariants`:
@@ -50,7 +51,7 @@ The proofs are about calls that return, so they don't rule out a panic, and they
 - src/ is the server. state.stet has the saved data and its rules, and access.stet says who may see and do what.
 - site/src/ is the page, which starts in app.stet.
 
-The page uses Stet's look, data_table, dialog, tabs, toasts, avatar, relative_time and icons. It leaves out extra/sortable for dividing the sides, since a side has no order and a button takes one tap. It leaves out extra/zoomable and extra/panes, since the whole sea fits on a phone, and widgets/shortcuts, since every move is a button that Tab reaches and the arrow keys are needed for the tabs and the replay.
+The page uses Stet's look, data_table, dialog, tabs, toasts, avatar, relative_time and icons. It leaves out extra/sortable for dividing the sides, since a side has no order and a button takes one tap. It leaves out extra/zoomable and extra/panes, since the whole sea fits on a phone, and widgets/shortcuts, since every move is a button that Tab reaches and the arrow keys are needed for the tabs and the replay. Unsent chat is kept by storage.slot and not by drafts.Autosave, which would leave it on the device after a sign-out.
 
 ## Putting it online
 For a hosting service, run `stet release --verify --target x86_64-linux-gnu` and then `stet deploy docker`, which adds a Dockerfile and out/backup. Ship everything in out/, and give it these settings. `stet doc DEPLOY BACKUPS` has the rest.

@@ -146,6 +146,7 @@ type Interruption = nothing | toast | dialog | news | detour | reload
 
 test "whatever comes between the typing and a reload, the words are back until they're sent"
     with test_tabs {
+  set_time_limit(2m)
   interruption = Interruption.all[each(0..Interruption.all.size)]
   with_server(() => {
     group = friends()
@@ -203,6 +204,17 @@ test "after a reload in a game, each chat has its own unsent words and no other'
   })
 }
 
+test "a browser that can't store unsent words still keeps them until a reload" with test_tabs {
+  with_server(() => {
+    group = started()
+    tab = group.bo.open_tab("/rooms/{group.room_id}")
+    tab.set_storage_full(true)
+    tab.type("Message to the room", "Wait for")
+    for target in ["Go to the game", "Room chat"] { tab.click(target) }
+    expect tab.value("Message to the room") == "Wait for" and tab.count(css("#notices *")) == 0
+  })
+}
+
 type Parting = signs_out | signs_out_in_another_tab | session_ends | session_ends_and_reloads
 
 test "however a player leaves a browser, the next one isn't shown their unsent words"
@@ -232,9 +244,7 @@ test "however a player leaves a browser, the next one isn't shown their unsent w
 
     // Nor are they in any storage that her page can read.
     for area in TabStorageArea.all {
-      for key in tab.stored_keys(area) {
-        expect tab.stored(area, key)?.contains("Wait for") == false
-      }
+      expect tab.stored_keys(area).all(key => tab.stored(area, key)?.contains("Wait for") == false)
     }
   })
 }

@@ -1,15 +1,23 @@
 // One channel's messages, and the field for adding to them.
 import icons { Icon }
+import storage
 import ../../src/chat { ShownMessage }
 
 // What's been typed and not sent, by room and game. A field goes whenever its tab or its screen is
-// left, which the host can cause by starting a game.
-var unsent = Map<(Text, Int?), Text>()
+// left, which the host can cause by starting a game. `:session` outlasts a reload too, but it's
+// only this account's in this browser tab, and signing out erases it.
+live unsent = storage.slot("unsent", Map<Text, Text>(), area: :session, shows_notice: false)
+
+fn set_unsent(channel: Str, text: Str) {
+  @unsent.change(words => {
+    if text.is_empty() { _ = words.swap_remove(channel) } else { words[channel] = text }
+  })
+}
 
 // With a `game`, this writes to the user's own side in it.
 pub view ChatBox(room_id: Str, game: Int?, messages: List<ShownMessage>) {
   var sent_count = 0
-  live channel = (Text(room_id), game)
+  live channel = "{room_id}/{game else 0}"
   live audience = if game is none { "the room" } else { "your side" }
 
   <div class="chat">
@@ -36,16 +44,18 @@ pub view ChatBox(room_id: Str, game: Int?, messages: List<ShownMessage>) {
       on.submit={
         // allow(unchecked-edit): the field only starts with the player's own unsent words.
         await Server.chat.send(room_id, game, form)
-        _ = @unsent.swap_remove(@channel)
+        set_unsent(@channel, "")
         form.reset()
         @sent_count += 1
       }
     >
       <div>
+        // If the page stored its own copy too, it would quote that in a notice after a reload.
         <input
           name="text"
-          value={@unsent.get(@channel) else ""}
-          on.input={@unsent[@channel] = value}
+          value={@unsent.value.get(@channel) else ""}
+          on.input={set_unsent(@channel, value)}
+          data-never-store=""
           aria-label="Message to {@audience}"
           placeholder="Message {@audience}"
           autocomplete="off"
