@@ -1,15 +1,7 @@
 # Notes
 
 ## Open questions
-The brief leaves these open. Each has the answer that the app gives today.
-
-- **When may the boat switch banks?** At any point of the smugglers' turn at which two banks share a side: before, between or after the drifts, and as often as they like. So a bank that was just searched is marked again at once if it touches a marked one.
-- **What counts as ashore?** The boat has to lie in a cove through one patrol turn, and the smugglers then choose to land. If landing were automatic, not landing would be a clue, and the marks would depend on more than moves and searches.
-- **How does the patrol win?** By finding the boat, or because dawn comes after eight turns with the boat outside a cove. The brief has no limit, but without one a game need never end.
-- **What if a bank can't move?** A bank with no free square beside it stays where it is. Every other bank has to move.
-- **Who resets a forgotten password?** Nobody. Accounts have a name and a password and no email address, so that friends can play on a server that has no settings.
-- **May a host who is playing call a game off?** Yes, at any time, so a host who is about to lose can keep the loss out of the standings. It could count as giving up instead.
-- **How much may one account do?** There's no limit on games, calls or guesses at a room's code. A room's standings take time in proportion to its games, and so does deleting it, which holds up everyone's moves. A server that's open to strangers may need limits.
+There are none.
 
 ## Rules that must always hold
 The game:
@@ -17,7 +9,7 @@ The game:
 - Nobody but the smugglers can tell whether the boat has slipped.
 - A bank is marked exactly when the public moves and failed searches allow the boat to be in it, whatever the smugglers really did.
 - The boat only passes between banks that touch, and only in the smugglers' turn.
-- Each bank moves one square a turn. The cutter moves one square at most.
+- Each bank that can move goes one square a turn. The cutter moves one square at most.
 - The patrol has three searches, each of a bank beside the cutter, and a search tells the truth.
 - The smugglers win only by bringing the boat ashore, or if the patrol gives up.
 - Only the side whose turn it is can move.
@@ -41,10 +33,14 @@ The people:
 ## Other rules that a player would notice
 - The sea is 7 squares by 7. Pieces move and touch along a square's sides, and never by a corner.
 - Anyone on a side can give its orders.
+- The boat may slip at any point of the smugglers' turn at which two banks touch: before, between or after the drifts, and as often as they like. So a bank that was just searched is marked again at once if it touches a marked one.
+- A bank with no free square beside it stays where it is. Every other bank has to move.
 - A drift or a sail can be taken back until the turn ends. Taking back a drift also undoes any slip made since.
 - The cutter may stay where it is. A search ends the patrol's turn, and may be spent on a bank that's been ruled out.
-- A boat that's in a cove at dawn lands.
-- Any player can give up for their whole side. A game that the host calls off has no winner, and isn't counted in the standings.
+- To come ashore, the boat has to lie in a cove through one patrol turn, and the smugglers then choose to land. If landing were automatic, not landing would be a clue.
+- The patrol wins by finding the boat, or when dawn comes after eight turns with the boat outside a cove. A boat that's in a cove at dawn lands.
+- Any player can give up for their whole side.
+- The host may call a game off at any time, even while playing in it, since nothing else ends a game fairly when the other side has gone home. It has no winner and isn't counted in the standings, and the room's list of games shows that it was called off.
 - Turns have no time limit.
 - On a phone of 390 by 800, the whole sea and every button of the turn show without scrolling, for either side. The hour, the searches left and the list of marked banks come below them.
 - A room has one game at a time. Changes to the sides or the chart apply to the next one, even if it's a rematch.
@@ -55,6 +51,8 @@ The people:
 - If the host leaves, whoever joined earliest takes over. When the last player leaves, the room, its games and its chats are deleted.
 - The standings list a room's current players and count all its games. The latest 20 games are listed for replay.
 - A person can be in 30 rooms. A chat keeps its last 200 messages, of up to 300 characters each.
+- There's no limit on games, calls or guesses at a room's code.
+- Nobody can reset a forgotten password. An account has a name and a password, and no email address.
 - A new name can't have two spaces in a row, or any of the letters A to Z, in either case, together with a Cyrillic or Greek letter. An account that already has such a name still signs in.
 - Unsent words stay in their chat's field as a player moves around the app, and after a reload, with no notice. Signing out or closing the browser's tab discards them.
 - If a reload comes before a message has been answered, its words are back in the field, and a notice says that it may not have been saved.

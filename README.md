@@ -54,6 +54,8 @@ The proofs are about calls that return, so they don't rule out a panic, and they
 The page uses Stet's look, data_table, dialog, tabs, toasts, avatar, relative_time and icons. It leaves out extra/sortable for dividing the sides, since a side has no order and a button takes one tap. It leaves out extra/zoomable and extra/panes, since the whole sea fits on a phone, and widgets/shortcuts, since every move is a button that Tab reaches and the arrow keys are needed for the tabs and the replay. Unsent chat is kept by storage.slot and not by drafts.Autosave, which would leave it on the device after a sign-out.
 
 ## Putting it online
+The app is meant for friends. It doesn't limit games, calls or guesses at a room's code, so a server that's open to strangers needs such limits in front of it.
+
 For a hosting service, run `stet release --verify --target x86_64-linux-gnu` and then `stet deploy docker`, which adds a Dockerfile and out/backup. Ship everything in out/, and give it these settings. `stet doc DEPLOY BACKUPS` has the rest.
 - HOST=0.0.0.0 serves other machines, and PORT is 8080 by default. HOSTS lists the names that people call it by, separated by commas, such as fog.example.com or a router's nas.lan or nas.fritz.box. The server refuses any other, apart from an address or a local name such as localhost.
 - STET_BEHIND_PROXY=https says that a proxy in front of it handles TLS. With no proxy, as on a local network, set it to `none`. Passwords and cookies then travel unencrypted.

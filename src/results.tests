@@ -58,6 +58,7 @@ test "the standings count each player's wins by side, and skip games with no win
     expect tab.texts(css("tbody tr")) == ["Bo 2 1 1 3", "Ann 1 0 1 3", "Cy 0 0 0 1"]
     expect tab.texts(css(".verdict"))
       == ["Nobody wins.", "The patrol wins.", "The patrol wins.", "The smugglers win."]
+    expect tab.texts(css(".past-games li"))[0].contains("The host called the game off.")
     expect tab.texts(css(".past-games small"))[1].starts_with("Bo and Cy smuggling, Ann on patrol")
     tab.click("Replay game 2")
     expect tab.texts(css(".crew")) == ["Smugglers Ann", "Patrol Bo"]
