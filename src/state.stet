@@ -239,7 +239,7 @@ pub State is saved_state.Stored {
       tx.keeps_rule("only the host starts a game, as the room is set up", fairly_begun)
     proved require kept_fairly_begun
 
-    // The last rule goes by the room as it's left, which the same change could have set to suit.
+    // The rule above goes by the room as it's left, which the same change could have set to suit.
     setup_stays = games.all_changes(before.games, (key, old_game, new_game) => {
       (none, some(game)) = (old_game, new_game) else return true
       before.rooms.get(key.0) is some(room)

@@ -50,7 +50,7 @@ pub view ChatBox(room_id: Str, game: Int?, messages: List<ShownMessage>) {
       }
     >
       <div>
-        // If the page stored its own copy too, it would quote that in a notice after a reload.
+        // If the page stored its own copy too, it could quote that in a notice after a reload.
         <input
           name="text"
           value={@unsent.value.get(@channel) else ""}
