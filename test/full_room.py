@@ -1,5 +1,8 @@
 #!/usr/bin/env python3
-"""Has a full room play the longest possible game on the built server, which is killed halfway."""
+"""Has a full room play the longest possible game on the built server, which is killed halfway.
+
+Its host then changes the code and asks for a rematch.
+"""
 import http.cookiejar
 import json
 import os
@@ -34,10 +37,9 @@ class Player:
         self.call("orders/give", room_id=self.room_id, number=1, seen=seen, order=order)
 
 
-def start_game():
+def start_game(host):
     """Returns six smugglers, and six players on patrol."""
-    players = [Player(f"Player {number}") for number in range(12)]
-    host = players[0]
+    players = [host] + [Player(f"Player {number}") for number in range(1, 12)]
     room_id = host.call("rooms/open", name="Full house")
     code = host.call("rooms/show", id=room_id)["code"]
     for player in players:
@@ -62,7 +64,8 @@ def play_hour(hour, smugglers, patrol):
 
 server = start_server()
 try:
-    smugglers, patrol = start_game()
+    host = Player("Player 0")
+    smugglers, patrol = start_game(host)
     assert len(smugglers) == len(patrol) == 6
     smugglers[0].give({"hide": "wisp"})
     for hour in range(8):
@@ -75,5 +78,14 @@ try:
     game = patrol[0].game()
     assert game["play"]["stage"] == {"over": "dawn"}, game
     assert game["track"] == ["wisp"] * 49
+
+    room = host.call("rooms/show", id=host.room_id)
+    host.call("invitations/change_code", room_id=host.room_id)
+    recoded = host.call("rooms/show", id=host.room_id)
+    assert recoded["code"] != room["code"] and recoded["players"] == room["players"]
+
+    number = host.call("games/rematch", room_id=host.room_id, number=1)
+    rematch = host.call("games/show", room_id=host.room_id, number=number)
+    assert (rematch["smugglers"], rematch["patrol"]) == (game["patrol"], game["smugglers"])
 finally:
     server.kill()
