@@ -1,16 +1,20 @@
 // One channel's messages, and the field for adding to them.
 import icons { Icon }
+import json { Json }
 import storage
 import ../../src/chat { ShownMessage }
 
-// What's been typed and not sent, by room and game. A field goes whenever its tab or its screen is
-// left, which the host can cause by starting a game. `:session` outlasts a reload too, but it's
-// only this account's in this browser tab, and signing out erases it.
-live unsent = storage.slot("unsent", Map<Text, Text>(), area: :session, shows_notice: false)
+// What's been typed and not sent, by room and game.
+data Unsent { words: Map<Text, Text> = Map() }
+Unsent is Json
+
+// A field goes whenever its tab or its screen is left, which the host can cause by starting a game.
+// `:session` outlasts that and a reload. It's this account's alone, and signing out erases it.
+live unsent = storage.slot("unsent", Unsent {}, area: :session, shows_notice: false)
 
 fn set_unsent(channel: Str, text: Str) {
-  @unsent.change(words => {
-    if text.is_empty() { _ = words.swap_remove(channel) } else { words[channel] = text }
+  @unsent.change(it => {
+    if text.is_empty() { _ = it.words.swap_remove(channel) } else { it.words[channel] = text }
   })
 }
 
@@ -53,7 +57,7 @@ pub view ChatBox(room_id: Str, game: Int?, messages: List<ShownMessage>) {
         // If the page stored its own copy too, it could quote that in a notice after a reload.
         <input
           name="text"
-          value={@unsent.value.get(@channel) else ""}
+          value={@unsent.value.words.get(@channel) else ""}
           on.input={set_unsent(@channel, value)}
           data-never-store=""
           aria-label="Message to {@audience}"
