@@ -17,14 +17,20 @@ The game:
 - A game's chart, its finished turns and its spent searches stay as they were.
 - A game's ending agrees with its board and its boat. A player only gives up for their own side.
 - A game that has ended never changes, and is only deleted with its room.
-- An order that was given on an out-of-date screen does nothing.
+- An order that was given on an out-of-date screen does nothing. Nor does a proposal or a vote that was meant for an earlier decision.
+
+Voting:
+- A voting side's turn is only ever one plan, played whole and once, that had a majority or led when its countdown ran out.
+- Nobody outside a side is ever sent anything of its plans, votes, countdown or offers, beyond the public result.
+- Drafting, proposing or looking at a plan tells the patrol nothing about the boat.
+- Nobody casts or withdraws another's vote or offer, and a voting side only gives up once more than half of it have offered.
 
 The people:
 - A visitor can read how to play, practice against the computer, and create an account. Nobody is in charge of the site.
 - Anyone who is signed in can open a room, and is its host. Others join with the room's code.
 - Only the host changes a room's code, and only the room's present code lets anyone in.
 - Only a room's players can see the room, its games and its chat.
-- Only the host divides the sides, picks the chart, starts or calls off a game, and removes a player.
+- Only the host divides the sides, picks the chart and whether sides vote, starts or calls off a game, and removes a player.
 - A rematch never deals in a player who is set to watch, and never changes the room's chart.
 - Only a side's own players can read or write its chat, even after the game.
 - Nobody can write in someone else's name.
@@ -32,18 +38,17 @@ The people:
 
 ## Other rules that a player would notice
 - The sea is 7 squares by 7. Pieces move and touch along a square's sides, and never by a corner.
-- Anyone on a side can give its orders.
+- Anyone on a side that doesn't vote can give its orders, or give up for it.
 - The boat may slip at any point of the smugglers' turn at which two banks touch: before, between or after the drifts, and as often as they like. So a bank that was just searched is marked again at once if it touches a marked one.
 - A bank with no free square beside it stays where it is. Every other bank has to move.
 - A drift or a sail can be taken back until the turn ends. Taking back a drift also undoes any slip made since.
 - The cutter may stay where it is. A search ends the patrol's turn, and may be spent on a bank that's been ruled out.
 - To come ashore, the boat has to lie in a cove through one patrol turn, and the smugglers then choose to land. If landing were automatic, not landing would be a clue.
 - The patrol wins by finding the boat, or when dawn comes after eight turns with the boat outside a cove. A boat that's in a cove at dawn lands.
-- Any player can give up for their whole side.
 - The host may call a game off at any time, even while playing in it, since nothing else ends a game fairly when the other side has gone home. It has no winner and isn't counted in the standings, and the room's list of games shows that it was called off.
-- Turns have no time limit.
-- On a phone of 390 by 800, the whole sea and every button of the turn show without scrolling, for either side. The hour, the searches left and the list of marked banks come below them.
-- A room has one game at a time. Changes to the sides or the chart apply to the next one, even if it's a rematch.
+- Turns have no time limit, apart from a voting side's countdown.
+- On a phone of 390 by 800, the whole sea, every button of the turn and any countdown show without scrolling, for either side. The plans, the offers, the hour, the searches left and the list of marked banks come below them.
+- A room has one game at a time. Changes to the sides, the chart or whether sides vote apply to the next one, even if it's a rematch.
 - In a rematch, a player who is still on the side that they played on swaps. Everyone else stays where they now are, on a side or watching. If that leaves a side empty, it's refused as a start is, and the room doesn't change.
 - A newcomer watches until the host gives them a side. A shuffle deals everyone in, and gives the smugglers any odd player.
 - Nobody can leave or be removed while they're playing in a game. Removing someone changes the room's code.
@@ -58,3 +63,17 @@ The people:
 - If a reload comes before a message has been answered, its words are back in the field, and a notice says that it may not have been saved.
 - An order that's given before the player's own last one has been answered may be refused as out of date.
 - A practice game is played in the browser alone, and a reload starts it again.
+
+When sides vote:
+- The host picks "Anyone moves" or "Sides vote". A new room has "Anyone moves", and so has any room or game that was saved before there was a choice. A side of one never votes, and nor does a practice game.
+- Each player drafts the turn in their own page, and a direct order is refused. A draft stays after it's proposed, so that it can be changed and proposed again. It goes when a plan is played, at a reload, or on leaving the game's screen.
+- A plan is one whole turn, ending in "End turn", a search or a landing. Hiding the boat is a plan by itself. Any other is refused whole, with the reason.
+- What's taken back in a draft is left out of its plan. Two plans are the same only if they have the same orders in the same order.
+- Proposing a search asks first, with the usual warning. Backing one doesn't.
+- A player backs one plan at most, and may switch or withdraw. Proposing a plan backs it. A plan with no backers is dropped, a vote for it is then refused, and it's the newest if it's proposed again.
+- Looking at a plan doesn't back it or touch the draft. A planned search shows only which bank would be searched.
+- A plan is played as soon as more than half of the side back it.
+- The first plan starts a countdown of 90 seconds, by the server's clock. Only playing a plan, or everyone's withdrawing, cancels it. When it runs out, the plan with most backers is played, or the oldest of those that tie, even if no page is open or the server only comes back later.
+- From the 90th second on, a proposal, a vote or a withdrawal is refused as too late.
+- "Give up" is an offer, in either side's turn. It stands from turn to turn until it's withdrawn.
+- However a game ends, its waiting plans and its offers are discarded.
