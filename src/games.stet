@@ -83,6 +83,7 @@ fn begin(edit db: State, room_id: Str, room: Room, now: Moment) -> Int {
     patrol,
     started: now,
     play: Play { chart: room.chart },
+    mode: room.mode,
   })
 
   db.tracks.insert((room_id, number), Private(room_id, Track {}))

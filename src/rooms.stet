@@ -3,6 +3,7 @@ import calls
 import codec
 import server/backend { User }
 import ../share/board { Side }
+import ../share/mode { Mode }
 import ../share/sea { Chart }
 import ./access
 import ./account
@@ -46,6 +47,7 @@ pub data RoomView {
   is_mine: Bool,
   players: List<Player>,
   chart: Chart,
+  mode: Mode,
   game_under_way: Int?,
 }
 
@@ -67,6 +69,7 @@ export query show(user: User, db: State, id: Text) -> RoomView {
     is_mine: access.is_host(user, room),
     players,
     chart: room.chart,
+    mode: room.mode,
     game_under_way: db.number_under_way(id),
   }
 }

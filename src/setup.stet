@@ -1,8 +1,9 @@
-// What the host decides before a game: who is on which side, and the chart.
+// What the host decides before a game: who is on which side, the chart, and whether sides vote.
 import calls
 import random
 import server/backend { User }
 import ../share/board { Side }
+import ../share/mode { Mode }
 import ../share/sea { Chart }
 import ./access
 import ./state { State }
@@ -29,5 +30,11 @@ export mutation shuffle_sides(user: User, edit db: State, room_id: Text) {
 export mutation set_chart(user: User, edit db: State, room_id: Text, chart: Chart) {
   var room = access.hosted_room(db, user, room_id)
   room.chart = chart
+  db.rooms.put(room_id, room)
+}
+
+export mutation set_mode(user: User, edit db: State, room_id: Text, mode: Mode) {
+  var room = access.hosted_room(db, user, room_id)
+  room.mode = mode
   db.rooms.put(room_id, room)
 }

@@ -26,6 +26,18 @@ test "the host divides the sides and picks the chart, and everyone sees it" with
   })
 }
 
+test "anyone moves in a new room, until the host has the sides vote" with test_tabs {
+  with_server(() => {
+    group = friends()
+    address = "/rooms/{group.room_id}"
+    (host, guest) = (group.ann.open_tab(address), group.bo.open_tab(address))
+    chosen = css(".mode[aria-pressed=true] strong")
+    expect guest.texts(chosen) == ["Anyone moves"]
+    host.click("Sides vote")
+    expect becomes_true(2s, () => guest.texts(chosen) == ["Sides vote"])
+  })
+}
+
 test "a shuffle gives everyone a side, and the odd player to the smugglers" {
   with_server(() => {
     group = friends()
@@ -42,12 +54,13 @@ test "a guest isn't offered the host's choices, and is refused them" with test_t
     id = group.room_id
     tab = group.bo.open_tab("/rooms/{id}")
     expect not tab.is_visible("Shuffle") and not tab.is_visible("Move Bo to the patrol")
-    expect tab.is_disabled("The Narrows")
+    expect tab.is_disabled("The Narrows") and tab.is_disabled("Sides vote")
 
     for call in [
       Server.setup.set_side(id, group.id_of("Bo"), :smugglers),
       Server.setup.shuffle_sides(id),
       Server.setup.set_chart(id, :narrows),
+      Server.setup.set_mode(id, :sides_vote),
     ] {
       expect group.bo.send(call) fails e and e.message == "Only the host can do that."
     }

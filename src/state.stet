@@ -6,6 +6,7 @@ import server/saved_state
 import server/store
 import ../share/banks { Bank }
 import ../share/board { Side }
+import ../share/mode { Mode }
 import ../share/play { Ending, Play }
 import ../share/sea { Chart }
 import ../share/referee { Truth }
@@ -32,6 +33,7 @@ pub data Room {
   host_id: Text,
   seats: List<Seat>,
   chart: Chart = :open_water,
+  mode: Mode = :anyone_moves,
 }
 
 pub fn Room.has_player(self, id: Str) -> Bool { @seats.any(seat => seat.player_id == id) }
@@ -60,6 +62,7 @@ pub data Game {
   started: Moment,
   play: Play,
   revision: Int = 0,
+  mode: Mode = :anyone_moves,
 } where smugglers.all(id => not patrol.has(id))
 
 pub fn Game.side_of(self, player_id: Str) -> Side? {
@@ -244,12 +247,15 @@ pub State is saved_state.Stored {
       (none, some(game)) = (old_game, new_game) else return true
       before.rooms.get(key.0) is some(room)
         and game.play.chart == room.chart
+        and game.mode == room.mode
         and game.smugglers.all(id => room.gives_a_side_to(id))
         and game.patrol.all(id => room.gives_a_side_to(id))
     })
 
-    kept_setup_stays =
-      tx.keeps_rule("starting a game never changes the chart or deals in a watcher", setup_stays)
+    kept_setup_stays = tx.keeps_rule(
+      "starting a game keeps the chart and mode, and deals in no watcher",
+      setup_stays,
+    )
     proved require kept_setup_stays
 
     fairly_ended = games.all_changes(before.games, (key, old_game, new_game) => {
@@ -319,6 +325,7 @@ fn keeps_the_past(was: Play, now: Play) -> Bool {
 
 fn is_new_game_in(room: Room, game: Game) -> Bool {
   game.play == Play { chart: room.chart, moves: [], stage: :hiding }
+    and game.mode == room.mode
     and game.smugglers == room.players_on(:smugglers)
     and game.patrol == room.players_on(:patrol)
 }

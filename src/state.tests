@@ -207,8 +207,11 @@ test "a hidden boat only moves by a slip, or by undoing one" {
 
 test "a game's row only changes with its play, and its revision" {
   rule = "a game's row only changes with its play, and its revision"
-  touched =
-    each(Game { ..new_game(), revision: 1 }, Game { ..new_game(), started: Moment.epoch() + 1s })
+  touched = each(
+    Game { ..new_game(), revision: 1 },
+    Game { ..new_game(), started: Moment.epoch() + 1s },
+    Game { ..new_game(), mode: :sides_vote },
+  )
   expect broken_rule(saved_with(), "ann", db => db.games.put(("room", 2), touched)) == rule
 
   moved = hidden_in(:haar, [drift(:haar, "C1")])
@@ -244,6 +247,7 @@ test "only the host starts a game, as the room is set up" {
   rigged = each(
     Game { ..fresh, smugglers: ["ann", "cy"] },
     Game { ..fresh, patrol: ["cy"] },
+    Game { ..fresh, mode: :sides_vote },
     Game { ..fresh, play: Play { chart: :narrows } },
     Game { ..fresh, play: Play { chart: :open_water, stage: :over(:gave_up(:patrol)) } },
   )
@@ -256,7 +260,7 @@ fn objection_to_start(was: Room, now: Room) -> Text? {
   var idle = State {}
   idle.rooms.insert("room", was)
   (smugglers, patrol) = (now.players_on(:smugglers), now.players_on(:patrol))
-  game = Game { ..new_game(), smugglers, patrol, play: Play { chart: now.chart } }
+  game = Game { ..new_game(), smugglers, patrol, play: Play { chart: now.chart }, mode: now.mode }
   broken_rule(idle, "ann", db => {
     db.rooms.put("room", now)
     put_game(edit db, 1, game, [])
@@ -268,18 +272,19 @@ fn room_with_sides(ann: Side?, bo: Side?, cy: Side?) -> Room {
   Room { ..anns_room(), seats: sides.map(((player_id, side)) => Seat { player_id, side }) }
 }
 
-test "starting a game never changes the chart or deals in a watcher" {
+test "starting a game keeps the chart and mode, and deals in no watcher" {
   was = room_with_sides(:smugglers, :patrol, none)
   expect objection_to_start(was, room_with_sides(:patrol, :smugglers, none)) is none
 
   now = each(
     Room { ..was, chart: :narrows },
+    Room { ..was, mode: :sides_vote },
     room_with_sides(:smugglers, :patrol, :smugglers),
     room_with_sides(:smugglers, :patrol, :patrol),
   )
 
   expect objection_to_start(was, now)
-    == "starting a game never changes the chart or deals in a watcher"
+    == "starting a game keeps the chart and mode, and deals in no watcher"
 }
 
 test "each ending is brought about by the right player" {

@@ -12,6 +12,7 @@ import ../../src/setup
 import ./chart_picker { ChartPicker }
 import ./chat_box { ChatBox }
 import ./layout { Shell }
+import ./mode_picker { ModePicker }
 import ./next_game { NextGame }
 import ./scores { Scores }
 import ./sides { Sides }
@@ -34,6 +35,12 @@ view RoomScreen(id: Text) at "/rooms/{id}" in Shell {
       <section class="stack">
         <h2>"Chart"</h2>
         <ChartPicker room={@room}/>
+      </section>
+      <section class="stack">
+        <h2>
+          if @room.game_under_way is none { "Who moves" } else { "Who moves in the next game" }
+        </h2>
+        <ModePicker room={@room}/>
       </section>
       <Scores room_id={id} results={@scores}/>
     </div>
