@@ -20,6 +20,8 @@ pub table Refusal | message: Str {
   bad_search      | "The cutter can only search a bank beside it, and only three times."
   must_drift      | "Every bank that can move has to drift before your turn ends."
   nothing_moved   | "There's no move in this turn to take back."
+  unfinished      | "A plan has to finish the turn, by ending it, searching or landing."
+  runs_on         | "A plan has to stop once the boat is hidden or the turn has ended."
 }
 
 // A game with its secret. The track is empty until the boat is hidden.
