@@ -118,7 +118,7 @@ fn Truth.boat(self) -> Bank {
 
 fn hide(truth: Truth, bank: Bank) -> Truth fails Refusal {
   if truth.play.stage is not :hiding { fail Refusal.is_hidden }
-  Truth { play: Play { ..truth.play, stage: :under_way }, track: [bank] }
+  Truth { play: Play { ..copy truth.play, stage: :under_way }, track: [bank] }
 }
 
 fn slip(truth: Truth, to: Bank) -> Truth fails Refusal {
@@ -130,14 +130,14 @@ fn slip(truth: Truth, to: Bank) -> Truth fails Refusal {
 
 fn land(truth: Truth) -> Truth fails Refusal {
   if not truth.play.can_land(truth.track) { fail Refusal.bad_landing }
-  Truth { ..truth, play: Play { ..truth.play, stage: :over(:landed) } }
+  Truth { ..copy truth, play: Play { ..copy truth.play, stage: :over(:landed) } }
 }
 
 fn search(truth: Truth, bank: Bank) -> Truth fails Refusal {
   // This comes before any look at the boat, so that a search that's refused tells them nothing.
   if not truth.play.board().allows(:miss(bank)) { fail Refusal.bad_search }
   if truth.boat() != bank { return make_move(truth, :miss(bank), :bad_search) }
-  Truth { ..truth, play: Play { ..truth.play, stage: :over(:found(bank)) } }
+  Truth { ..copy truth, play: Play { ..copy truth.play, stage: :over(:found(bank)) } }
 }
 
 fn make_move(truth: Truth, move: Move, refusal: Refusal) -> Truth fails Refusal {

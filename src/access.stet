@@ -5,6 +5,7 @@ import server/backend { User }
 import server/private_rows
 import ../share/banks { Bank }
 import ../share/board { Side }
+import ./huddle { Huddle }
 import ./state { Game, Message, Room, State }
 
 // The rooms that the user has a seat in, with their ids.
@@ -69,6 +70,15 @@ pub fn track(db: State, user: User, room_id: Str, number: Int) -> List<Bank>? {
   if not found.play.is_over() and found.side_of(user.id) != :smugglers { return none }
   stored = try db.tracks.get((room_id, number))
   stored.read(private_rows.read_as(room_id))?.banks
+}
+
+// The huddle of the user's own side, or none unless that side is voting in this game. There's no
+// way to ask for the other side's.
+pub fn huddle(db: State, user: User, room_id: Str, number: Int) -> Huddle? {
+  found = game(db, user, room_id, number)
+  own = try found.side_of(user.id)
+  if found.play.is_over() or not found.votes(own) { return none }
+  db.huddle((room_id, number), own, private_rows.read_as(room_id))
 }
 
 // The name of the room's chat or, given a game's number, that of the user's own side in it. There's

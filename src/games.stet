@@ -4,12 +4,19 @@ import server/backend { Now, User }
 import server/private_rows { Private }
 import ../share/banks { Bank }
 import ../share/board { Side }
-import ../share/play { Play }
+import ../share/play { Order, Play }
 import ./access
 import ./account
+import ./huddle { Huddle }
 import ./state { Game, Room, Seat, State, Track }
 
-// `track` is none unless the user may know where the boat is.
+// `is_mine` says that the user backs it.
+pub data ShownPlan { orders: List<Order>, backers: List<Text>, is_mine: Bool }
+
+pub data HuddleView { plans: List<ShownPlan>, deadline: Moment? }
+
+// `track` is none unless the user may know where the boat is, and `huddle` unless their side is
+// voting.
 pub data GameView {
   room_id: Text,
   room_name: Text,
@@ -21,6 +28,7 @@ pub data GameView {
   my_side: Side?,
   is_host: Bool,
   track: List<Bank>?,
+  huddle: HuddleView?,
   is_latest: Bool,
   game_under_way: Int?,
 }
@@ -44,9 +52,20 @@ export query show(user: User, db: State, room_id: Text, number: Int) -> GameView
     my_side: game.side_of(user.id),
     is_host: access.is_host(user, room),
     track: access.track(db, user, room_id, number),
+    huddle: access.huddle(db, user, room_id, number).map(own => shown(db, user, own)),
     is_latest: number == db.latest_number(room_id),
     game_under_way: db.number_under_way(room_id),
   }
+}
+
+fn shown(db: State, user: User, huddle: Huddle) -> HuddleView {
+  plans = huddle.plans.map(plan => ShownPlan {
+    orders: plan.orders,
+    backers: account.names_of(db, plan.backers),
+    is_mine: plan.backers.has(user.id),
+  })
+
+  HuddleView { plans, deadline: huddle.deadline }
 }
 
 // Returns the game's number, which counts from 1 in each room.

@@ -17,12 +17,15 @@ import ./orders
 import ./routes
 import ./secrecy  // so that a release proves it
 import ./state { database }
+import ./votes
 
-// Only these can look inside a private row, and only the first two return what they find.
+// Only these can look inside a private row, and only the first three return what they find.
 claim never uses private_rows.read_as except [
   access.track,
   access.messages,
+  access.huddle,
   orders.carry_out,
+  votes.carry_out,
   state.State.rules,
   state.State.invariants,
 ]

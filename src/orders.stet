@@ -27,7 +27,8 @@ export mutation give(
       and access.track(old db, user, room_id, number)?.last() == seen.value.boat
   }
 
-  // A player's order from an up-to-date screen is only refused if the referee refuses it.
+  // Unless their side votes, a player's order from an up-to-date screen is only refused if the
+  // referee refuses it.
   claim if is_due(old db, user, (room_id, number), seen.value, order) { succeeds }
 
   // What's saved is the referee's decision, on that order from the user's own side.
@@ -37,8 +38,11 @@ export mutation give(
       and saved_truth(db, (room_id, number)) == referee.decide(truth, own, order)
   }
 
-  // An order changes nothing but its own game and track, and a slip nothing but the track.
-  claim identical(db, State { ..old db, games: db.games, tracks: db.tracks })
+  // An order changes nothing but its own game and track, and a slip nothing but the track. Only
+  // one that ends the game clears any huddle.
+  claim identical(db, State { ..old db, games: db.games, tracks: db.tracks, huddles: db.huddles })
+  claim identical(db.huddles, (old db).huddles)
+    or (succeeds and db.games.row((room_id, number))?.play.is_over() == true)
   claim db.games.differs_only_at((old db).games, (room_id, number))
   claim db.tracks.differs_only_at((old db).tracks, (room_id, number))
   claim db.tracks.row((room_id, number))?.owner == (old db).tracks.row((room_id, number))?.owner
@@ -46,6 +50,9 @@ export mutation give(
 
   game = unfinished_game(db, user, room_id, number)
   side = access.side(user, game)
+  if game.votes(side) {
+    fail calls.invalid("Your side votes on its turns, so propose a plan.")
+  }
 
   // This is only what the user may see, or the patrol could test a guess at the boat.
   boat = access.track(db, user, room_id, number)?.last()
@@ -80,7 +87,7 @@ export mutation call_off(user: User, edit db: State, room_id: Text, number: Int)
   end(edit db, (room_id, number), unfinished_game(db, user, room_id, number), :called_off)
 }
 
-fn unfinished_game(db: State, user: User, room_id: Str, number: Int) -> Game {
+pub fn unfinished_game(db: State, user: User, room_id: Str, number: Int) -> Game {
   game = access.game(db, user, room_id, number)
   if game.play.is_over() { fail calls.invalid(referee.Refusal.game_is_over.message) }
   game
@@ -90,8 +97,13 @@ fn end(edit db: State, key: GameKey, game: Game, ending: Ending) {
   save(edit db, key, game, Play { ..game.play, stage: :over(ending) })
 }
 
-fn save(edit db: State, key: GameKey, game: Game, play: Play) {
+// A game that ends takes its waiting plans and its offers with it.
+pub fn save(edit db: State, key: GameKey, game: Game, play: Play) {
   db.games.put(key, Game { ..game, play, revision: game.revision + 1 })
+  if play.is_over() {
+    db.huddles.remove(state.huddle_key(key, :smugglers))
+    db.huddles.remove(state.huddle_key(key, :patrol))
+  }
 }
 
 spec fn saved_truth(db: State, key: GameKey) -> Truth? {
@@ -104,6 +116,7 @@ spec fn is_due(db: State, user: User, key: GameKey, seen: Glimpse, order: Order)
   (some(game), some(truth)) = (db.games.row(key), saved_truth(db, key)) else return false
   side = game.side_of(user.id) else return false
   access.is_seated(db, user, key.0)
+    and (game.mode is :anyone_moves or game.players_on(side).size == 1)
     and db.tracks.row(key)?.owner == key.0
     and seen.revision == game.revision
     and seen.boat == (if side is :smugglers { truth.track.last() } else { none })

@@ -10,6 +10,7 @@ import ./results
 import ./rooms
 import ./setup
 import ./state { database }
+import ./votes
 
 pub fn config() -> http.Config {
   http.Config {
@@ -27,6 +28,7 @@ pub fn add(edit router: backend.Router) {
   results.add_routes(edit router)
   rooms.add_routes(edit router)
   setup.add_routes(edit router)
+  votes.add_routes(edit router)
   backend.add_sign_out(edit router, database)
 }
 

@@ -7,9 +7,11 @@ import server/store
 import ../share/banks { Bank }
 import ../share/board { Side }
 import ../share/mode { Mode }
-import ../share/play { Ending, Play }
+import ../share/plans
+import ../share/play { Ending, Order, Play }
 import ../share/sea { Chart }
 import ../share/referee { Truth }
+import ./huddle { Huddle }
 
 // A form shows the message that follows each `where`.
 pub type UserName = Text
@@ -82,11 +84,24 @@ pub fn Game.is_turn_of(self, player_id: Str) -> Bool {
   not @play.is_over() and @side_of(player_id) == @play.board().turn
 }
 
+pub fn Game.players_on(self, side: Side) -> [Text] {
+  if side is :smugglers { @smugglers } else { @patrol }
+}
+
+pub fn Game.votes(self, side: Side) -> Bool { @mode is :sides_vote and @players_on(side).size >= 2 }
+
+pub fn Game.is_turn_voted_on(self) -> Bool { not @play.is_over() and @votes(@play.board().turn) }
+
 // The room's id, and the game's number in that room.
 pub type GameKey = (Text, Int)
 
 // A game's secret, which share/marks.stet describes.
 pub data Track { banks: List<Bank> = [] }
+
+// A game's key, and the name of one of its sides.
+pub type HuddleKey = (Text, Int, Text)
+
+pub fn huddle_key(key: GameKey, side: Side) -> HuddleKey { (key.0, key.1, side.name) }
 
 pub data Message { author_id: Text, text: MessageText }
 
@@ -95,6 +110,7 @@ pub type State {
   pub rooms: store.Table<Text, Room, store.InMemory, RoomIndexes> = store.Table(),  // by id
   pub games: store.Table<GameKey, Game> = store.Table(),
   pub tracks: store.Table<GameKey, Private<Track>> = store.Table(),
+  pub huddles: store.Table<HuddleKey, Private<Huddle>> = store.Table(),
 
   // By room, channel and number. Each channel is the owner of its own messages.
   pub messages: store.Table<(Text, Text, Int), Private<Message>> = store.Table(),
@@ -112,6 +128,21 @@ pub fn State.game_under_way(self, room_id: Str) -> Game? {
 
 pub fn State.number_under_way(self, room_id: Str) -> Int? {
   @game_under_way(room_id).map(_ => @latest_number(room_id))
+}
+
+// Tracks and huddles are owned by their room, so that's whose reader these two take.
+pub fn State.truth(self, key: GameKey, reader: private_rows.Reader) -> Truth? {
+  (game, stored) = (try @games.get(key), try @tracks.get(key))
+  Truth { play: game.play, track: (try stored.read(reader)).banks }
+}
+
+pub fn State.huddle(self, key: GameKey, side: Side, reader: private_rows.Reader) -> Huddle {
+  stored = @huddles.get(huddle_key(key, side)) else return Huddle {}
+  stored.read(reader) else panic("a huddle is read as its room")
+}
+
+pub fn State.put_huddle(edit self, key: GameKey, side: Side, huddle: Huddle) {
+  @huddles.put(huddle_key(key, side), Private(key.0, huddle))
 }
 
 pub fn State.close_room(edit self, room_id: Str) {
@@ -136,7 +167,7 @@ pub State is saved_state.Stored {
 
   // This runs after every change. If a rule is broken, nothing is saved.
   fn rules(before: State, after: State, edit tx: saved_state.Tx) {
-    State { names, rooms, games, tracks, messages } = after
+    State { names, rooms, games, tracks, huddles: _, messages } = after
 
     only_own_name = names.all_changes(before.names, (id, _, _) => id == tx.user_id)
     kept_only_own_name = tx.keeps_rule("nobody can set someone else's name", only_own_name)
@@ -186,14 +217,28 @@ pub State is saved_state.Stored {
     kept_endings_stay = tx.keeps_rule("a game that has ended never changes", endings_stay)
     proved require kept_endings_stay
 
+    by_vote = games.all_changes(before.games, (key, _, _) => {
+      follows_the_vote(before, after, key, tx.user_id, private_rows.read_as(key.0))
+    })
+      and tracks.all_changes(before.tracks, (key, _, _) => {
+        follows_the_vote(before, after, key, tx.user_id, private_rows.read_as(key.0))
+      })
+
+    kept_by_vote = tx.keeps_rule("a voting side's turn is one whole plan that has won", by_vote)
+    proved require kept_by_vote
+
+    // This rule, and those on the boat's course and on endings, go by one order at a time. So they
+    // leave a turn that's voted on to the rule above, which has the referee take each order.
     in_turn = games.all_changes(before.games, (_, old_game, new_game) => {
       (some(was), some(now)) = (old_game, new_game) else return true
       now.play.moves == was.play.moves
+        or was.is_turn_voted_on()
         or (was.is_turn_of(tx.user_id) and makes_one_move_at_most(was.play, now.play))
     })
       and tracks.all_changes(before.tracks, (key, old_track, new_track) => {
         old_track is none
           or new_track is none
+          or before.games.get(key)?.is_turn_voted_on() == true
           or before.games.get(key)?.is_turn_of(tx.user_id) == true
       })
 
@@ -213,7 +258,8 @@ pub State is saved_state.Stored {
       reader = private_rows.read_as(was.owner)
       (some(earlier), some(later)) = (was.read(reader), now.read(reader)) else return false
       before.games.get(key) is some(game)
-        and referee.stays_on_course(game.play, earlier.banks, later.banks)
+        and (game.is_turn_voted_on()
+          or referee.stays_on_course(game.play, earlier.banks, later.banks))
     })
 
     kept_on_course =
@@ -278,7 +324,7 @@ pub State is saved_state.Stored {
 
   // This also runs on all the saved rows, when a new release starts.
   fn invariants(before: State, after: State, edit checks: saved_state.Checks) {
-    State { games, tracks, .. } = after
+    State { games, tracks, huddles, .. } = after
     games_are_lawful = games.all_changes(before.games, (key, _, game) => {
       is_lawful(game, tracks.get(key), private_rows.read_as(key.0))
     })
@@ -291,6 +337,16 @@ pub State is saved_state.Stored {
       "every move, slip and ending is one that the rules allow",
       games_are_lawful and tracks_are_lawful,
     )
+
+    huddles_belong = huddles.all_changes(
+      before.huddles,
+      (key, _, _) => not after.has_stray_huddle(key),
+    )
+      and games.all_changes(before.games, (key, _, _) => {
+        Side.all.all(side => not after.has_stray_huddle(huddle_key(key, side)))
+      })
+
+    checks.guard_rule("only a voting side of a game that's under way has a huddle", huddles_belong)
   }
 }
 
@@ -307,6 +363,38 @@ fn State.is_in_chat(self, user_id: Str, room_id: Str, channel: Str) -> Bool {
   game = @games.get((room_id, number)) else return false
   (side == "smugglers" and game.smugglers.has(user_id))
     or (side == "patrol" and game.patrol.has(user_id))
+}
+
+fn follows_the_vote(
+  before: State,
+  after: State,
+  key: GameKey,
+  user_id: Str,
+  reader: private_rows.Reader,
+) -> Bool {
+  game = before.games.get(key) else return true
+  if not game.is_turn_voted_on() { return true }
+  (some(was), some(now)) = (before.truth(key, reader), after.truth(key, reader)) else return true
+  if now.play.stage is :over(:gave_up(_) | :called_off) {
+    return now.play.moves == was.play.moves and now.track == was.track
+  }
+
+  side = game.play.board().turn
+  huddle = before.huddle(key, side, reader)
+  after.huddle(key, side, reader).plans.is_empty() and any place in 0..huddle.plans.size {
+    has_won(huddle, place, game.players_on(side), user_id)
+      and outcome(was, side, huddle.plans[place].orders) == now
+  }
+}
+
+// The vote that makes a majority is cast in the change that plays the plan, so it's the user's.
+fn has_won(huddle: Huddle, place: Int, players: [Text], user_id: Str) -> Bool {
+  backers = huddle.plans[place].backers
+  players.has(user_id) and players.count(id => id == user_id or backers.has(id)) * 2 > players.size
+}
+
+fn outcome(truth: Truth, side: Side, orders: [Order]) -> Truth? {
+  plans.decide(truth, side, orders) catch _ { return none }
 }
 
 // After a move it may be the other side's turn, so only the last move can be a new one.
@@ -341,6 +429,7 @@ fn may_end(user_id: Str, ending: Ending, was: Game, now: Game, room: Room?) -> B
     :called_off => room?.host_id == user_id
     :gave_up(:smugglers) => is_smuggler
     :gave_up(:patrol) => is_on_patrol
+    _ if was.is_turn_voted_on() => true
     :found(_) | :dawn => is_on_patrol and was.is_turn_of(user_id)
 
     // The patrol's last move brings dawn, at which a boat in a cove lands.
@@ -353,4 +442,10 @@ fn is_lawful(game: Game?, stored: Private<Track>?, reader: private_rows.Reader) 
   (some(Game { play, .. }), some(secret)) =
     (game, stored) else return game is none and stored is none
   secret.read(reader) is some(track) and Truth { play, track: track.banks }.is_lawful()
+}
+
+fn State.has_stray_huddle(self, key: HuddleKey) -> Bool {
+  if not @huddles.has(key) { return false }
+  game = @games.get((key.0, key.1)) else return true
+  game.play.is_over() or not Side.all.any(side => side.name == key.2 and game.votes(side))
 }

@@ -1,0 +1,97 @@
+// How a side that votes decides on its turn.
+import calls { Seen }
+import server/backend { Now, User }
+import server/private_rows { Private }
+import ../share/plans
+import ../share/play { Order }
+import ../share/referee { Refusal }
+import ./access
+import ./huddle { Huddle, is_majority }
+import ./orders { save, unfinished_game }
+import ./state { Game, GameKey, State, Track }
+
+// What a vote was meant for. A game's revision goes up with each plan that's played.
+pub data Decision { revision: Int }
+
+// Proposing a plan backs it, whether or not it's already listed.
+export mutation propose(
+  user: User,
+  edit db: State,
+  now: Now,
+  room_id: Text,
+  number: Int,
+  seen: Seen<Decision>,
+  plan: List<Order>,
+) {
+  (game, huddle) = open_vote(db, user, (room_id, number), seen)
+
+  // This goes by what the user may see, so it can't tell the patrol anything of the boat.
+  known = plans.as_known(game.play, access.track(db, user, room_id, number) else [])
+  _ = plans.decide(known, game.play.board().turn, plan) catch refusal {
+    fail calls.invalid(refusal.message)
+  }
+
+  count(edit db, (room_id, number), game, huddle.with_vote(user.id, plan, now), plan)
+}
+
+export mutation back(
+  user: User,
+  edit db: State,
+  now: Now,
+  room_id: Text,
+  number: Int,
+  seen: Seen<Decision>,
+  plan: List<Order>,
+) {
+  (game, huddle) = open_vote(db, user, (room_id, number), seen)
+  if huddle.plan_with(plan) is none { fail calls.invalid("That plan has been dropped.") }
+  count(edit db, (room_id, number), game, huddle.with_vote(user.id, plan, now), plan)
+}
+
+export mutation withdraw(
+  user: User,
+  edit db: State,
+  now: Now,
+  room_id: Text,
+  number: Int,
+  seen: Seen<Decision>,
+) {
+  (game, huddle) = open_vote(db, user, (room_id, number), seen)
+  db.put_huddle((room_id, number), game.play.board().turn, huddle.with_vote(user.id, none, now))
+}
+
+// Fails unless the user's side is voting on that decision now.
+fn open_vote(db: State, user: User, key: GameKey, seen: Seen<Decision>) -> (Game, Huddle) {
+  game = unfinished_game(db, user, key.0, key.1)
+  side = access.side(user, game)
+  seen.check_unchanged(
+    Decision { revision: game.revision },
+    message: "That had already been decided. Have another look.",
+  )
+
+  if game.play.board().turn != side { fail calls.invalid(Refusal.not_your_turn.message) }
+  huddle = access.huddle(db, user, key.0, key.1)
+    else fail calls.invalid("Your side doesn't vote in this game.")
+  (game, huddle)
+}
+
+// Saves a vote for this plan, and plays the plan if that gives it a majority.
+fn count(edit db: State, key: GameKey, game: Game, huddle: Huddle, plan: [Order]) {
+  side = game.play.board().turn
+  backed = huddle.plan_with(plan) else panic("it has just been backed")
+  if is_majority(backed.backers, game.players_on(side)) {
+    carry_out(edit db, key, game, plan)
+  } else {
+    db.put_huddle(key, side, huddle)
+  }
+}
+
+// This opens the track for either side, so it returns nothing.
+pub fn carry_out(edit db: State, key: GameKey, game: Game, plan: [Order]) {
+  (side, reader) = (game.play.board().turn, private_rows.read_as(key.0))
+  truth = db.truth(key, reader) else panic("every game has a track")
+  next = plans.decide(truth, side, plan) catch _ { panic("only a fair plan is listed") }
+  db.put_huddle(key, side, Huddle { offers: db.huddle(key, side, reader).offers })
+  db.tracks.put(key, Private(key.0, Track { banks: next.track }))
+  save(edit db, key, game, next.play)
+}
