@@ -26,6 +26,7 @@ claim never uses private_rows.read_as except [
   access.huddle,
   orders.carry_out,
   votes.carry_out,
+  votes.play_leader,
   state.State.rules,
   state.State.invariants,
 ]

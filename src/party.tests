@@ -9,6 +9,7 @@ import ./account { joined }
 import ./friends { Friends, friends }
 import ./games { GameView, HuddleView }
 import ./invitations
+import ./orders
 import ./setup
 import ./votes { Decision }
 
@@ -40,6 +41,13 @@ pub fn voting(chart: Chart = :narrows) -> Party {
   ann.send(Server.setup.set_mode(room_id, :sides_vote))
   _ = ann.send(Server.games.start(room_id))
   Party { group, ann, bo, cy, di, ed, flo, room_id }
+}
+
+// Calls the game off, and starts another with this player on that side.
+pub fn Party.start_again_with(edit self, name: Str, side: Side?) {
+  @ann.send(Server.orders.call_off(@room_id, @group.number))
+  @ann.send(Server.setup.set_side(@room_id, @group.id_of(name), side))
+  @group.number = @ann.send(Server.games.start(@room_id))
 }
 
 pub fn hidden_in_murk() -> Party {

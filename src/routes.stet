@@ -1,6 +1,7 @@
 // The server's routes.
 import server/backend
 import server/http
+import server/jobs
 import ./account
 import ./chat
 import ./games
@@ -30,6 +31,9 @@ pub fn add(edit router: backend.Router) {
   setup.add_routes(edit router)
   votes.add_routes(edit router)
   backend.add_sign_out(edit router, database)
+  router.background(() => {
+    jobs.when_due(database, db => db.huddles.times(it => it.deadline), votes.play_leader)
+  })
 }
 
 // Says who sent each request.

@@ -103,6 +103,14 @@ pub type HuddleKey = (Text, Int, Text)
 
 pub fn huddle_key(key: GameKey, side: Side) -> HuddleKey { (key.0, key.1, side.name) }
 
+pub data HuddleIndexes { deadline: store.Due }
+
+pub HuddleIndexes is store.Indexes<HuddleKey, Private<Huddle>> {
+  fn add_keys(edit self, _key: HuddleKey, stored: Private<Huddle>) {
+    @deadline.add(stored.read_for_index(@deadline).deadline)
+  }
+}
+
 pub data Message { author_id: Text, text: MessageText }
 
 pub type State {
@@ -110,7 +118,8 @@ pub type State {
   pub rooms: store.Table<Text, Room, store.InMemory, RoomIndexes> = store.Table(),  // by id
   pub games: store.Table<GameKey, Game> = store.Table(),
   pub tracks: store.Table<GameKey, Private<Track>> = store.Table(),
-  pub huddles: store.Table<HuddleKey, Private<Huddle>> = store.Table(),
+  pub huddles: store.Table<HuddleKey, Private<Huddle>, store.InMemory, HuddleIndexes> =
+    store.Table(),
 
   // By room, channel and number. Each channel is the owner of its own messages.
   pub messages: store.Table<(Text, Text, Int), Private<Message>> = store.Table(),
@@ -218,10 +227,10 @@ pub State is saved_state.Stored {
     proved require kept_endings_stay
 
     by_vote = games.all_changes(before.games, (key, _, _) => {
-      follows_the_vote(before, after, key, tx.user_id, private_rows.read_as(key.0))
+      follows_the_vote(before, after, key, tx.user_id, tx.now, private_rows.read_as(key.0))
     })
       and tracks.all_changes(before.tracks, (key, _, _) => {
-        follows_the_vote(before, after, key, tx.user_id, private_rows.read_as(key.0))
+        follows_the_vote(before, after, key, tx.user_id, tx.now, private_rows.read_as(key.0))
       })
 
     kept_by_vote = tx.keeps_rule("a voting side's turn is one whole plan that has won", by_vote)
@@ -370,6 +379,7 @@ fn follows_the_vote(
   after: State,
   key: GameKey,
   user_id: Str,
+  time: Moment,
   reader: private_rows.Reader,
 ) -> Bool {
   game = before.games.get(key) else return true
@@ -382,14 +392,22 @@ fn follows_the_vote(
   side = game.play.board().turn
   huddle = before.huddle(key, side, reader)
   after.huddle(key, side, reader).plans.is_empty() and any place in 0..huddle.plans.size {
-    has_won(huddle, place, game.players_on(side), user_id)
+    has_won(huddle, place, game.players_on(side), user_id, time)
       and outcome(was, side, huddle.plans[place].orders) == now
   }
 }
 
-// The vote that makes a majority is cast in the change that plays the plan, so it's the user's.
-fn has_won(huddle: Huddle, place: Int, players: [Text], user_id: Str) -> Bool {
+// This doesn't use huddle.stet's tally, so that it would catch a mistake there.
+fn has_won(huddle: Huddle, place: Int, players: [Text], user_id: Str, time: Moment) -> Bool {
   backers = huddle.plans[place].backers
+  if huddle.deadline is some(deadline) and deadline <= time {
+    return every other in 0..huddle.plans.size {
+      lead = backers.size - huddle.plans[other].backers.size
+      lead > 0 or (lead == 0 and place <= other)
+    }
+  }
+
+  // The vote that makes a majority is cast in the change that plays the plan, so it's the user's.
   players.has(user_id) and players.count(id => id == user_id or backers.has(id)) * 2 > players.size
 }
 

@@ -1,6 +1,6 @@
 // How a side that votes decides on its turn.
 import calls { Seen }
-import server/backend { Now, User }
+import server/backend { Now, Tx, User }
 import server/private_rows { Private }
 import ../share/plans
 import ../share/play { Order }
@@ -8,7 +8,7 @@ import ../share/referee { Refusal }
 import ./access
 import ./huddle { Huddle, is_majority }
 import ./orders { save, unfinished_game }
-import ./state { Game, GameKey, State, Track }
+import ./state { Game, GameKey, HuddleKey, State, Track }
 
 // What a vote was meant for. A game's revision goes up with each plan that's played.
 pub data Decision { revision: Int }
@@ -23,7 +23,7 @@ export mutation propose(
   seen: Seen<Decision>,
   plan: List<Order>,
 ) {
-  (game, huddle) = open_vote(db, user, (room_id, number), seen)
+  (game, huddle) = open_vote(db, user, (room_id, number), seen, now)
 
   // This goes by what the user may see, so it can't tell the patrol anything of the boat.
   known = plans.as_known(game.play, access.track(db, user, room_id, number) else [])
@@ -43,7 +43,7 @@ export mutation back(
   seen: Seen<Decision>,
   plan: List<Order>,
 ) {
-  (game, huddle) = open_vote(db, user, (room_id, number), seen)
+  (game, huddle) = open_vote(db, user, (room_id, number), seen, now)
   if huddle.plan_with(plan) is none { fail calls.invalid("That plan has been dropped.") }
   count(edit db, (room_id, number), game, huddle.with_vote(user.id, plan, now), plan)
 }
@@ -56,12 +56,18 @@ export mutation withdraw(
   number: Int,
   seen: Seen<Decision>,
 ) {
-  (game, huddle) = open_vote(db, user, (room_id, number), seen)
+  (game, huddle) = open_vote(db, user, (room_id, number), seen, now)
   db.put_huddle((room_id, number), game.play.board().turn, huddle.with_vote(user.id, none, now))
 }
 
 // Fails unless the user's side is voting on that decision now.
-fn open_vote(db: State, user: User, key: GameKey, seen: Seen<Decision>) -> (Game, Huddle) {
+fn open_vote(
+  db: State,
+  user: User,
+  key: GameKey,
+  seen: Seen<Decision>,
+  now: Moment,
+) -> (Game, Huddle) {
   game = unfinished_game(db, user, key.0, key.1)
   side = access.side(user, game)
   seen.check_unchanged(
@@ -72,6 +78,10 @@ fn open_vote(db: State, user: User, key: GameKey, seen: Seen<Decision>) -> (Game
   if game.play.board().turn != side { fail calls.invalid(Refusal.not_your_turn.message) }
   huddle = access.huddle(db, user, key.0, key.1)
     else fail calls.invalid("Your side doesn't vote in this game.")
+  if huddle.has_run_out(now) {
+    fail calls.invalid("That's too late. The countdown has run out.")
+  }
+
   (game, huddle)
 }
 
@@ -84,6 +94,16 @@ fn count(edit db: State, key: GameKey, game: Game, huddle: Huddle, plan: [Order]
   } else {
     db.put_huddle(key, side, huddle)
   }
+}
+
+// The server does this when a countdown has run out, or as soon after that as it's running.
+pub fn play_leader(edit db: State, edit tx: Tx, due: HuddleKey) {
+  key: GameKey = (due.0, due.1)
+  game = db.games.get(key) else panic("a huddle goes with its game")
+  huddle = db.huddle(key, game.play.board().turn, private_rows.read_as(key.0))
+  if not huddle.has_run_out(tx.now) { panic("only a huddle whose countdown has run out is due") }
+  leader = huddle.leader() else panic("a countdown only runs while there's a plan")
+  carry_out(edit db, key, game, leader.orders)
 }
 
 // This opens the track for either side, so it returns nothing.

@@ -5,7 +5,6 @@ import ./account { joined }
 import ./main { with_server }
 import ./party { at_patrols_turn, hidden_in_murk, sail_to, slip_into_wisp, voting }
 import ./setup
-import ./games
 
 with scenarios
 
@@ -163,10 +162,7 @@ test "a change of mode applies to the rematch, and not to the game that's under 
 test "a side of one moves and gives up at once, while the other votes" {
   with_server(() => {
     var party = voting()
-    party.ann.send(Server.orders.call_off(party.room_id, 1))
-    party.ann.send(Server.setup.set_side(party.room_id, party.group.id_of("Ed"), none))
-    party.group.number = party.ann.send(Server.games.start(party.room_id))
-
+    party.start_again_with("Ed", none)
     party.agree_on([:hide(:murk)])
     party.agree_on(slip_into_wisp)
     party.group.play_out(sail_to("D5"))
