@@ -13,7 +13,13 @@ import ./state { Game, Room, Seat, State, Track }
 // `is_mine` says that the user backs it.
 pub data ShownPlan { orders: List<Order>, backers: List<Text>, is_mine: Bool }
 
-pub data HuddleView { plans: List<ShownPlan>, deadline: Moment? }
+// `offers` names those who have offered to give up, and `has_offered` says that the user has.
+pub data HuddleView {
+  plans: List<ShownPlan>,
+  deadline: Moment?,
+  offers: List<Text>,
+  has_offered: Bool,
+}
 
 // `track` is none unless the user may know where the boat is, and `huddle` unless their side is
 // voting.
@@ -65,7 +71,12 @@ fn shown(db: State, user: User, huddle: Huddle) -> HuddleView {
     is_mine: plan.backers.has(user.id),
   })
 
-  HuddleView { plans, deadline: huddle.deadline }
+  HuddleView {
+    plans,
+    deadline: huddle.deadline,
+    offers: account.names_of(db, huddle.offers),
+    has_offered: huddle.offers.has(user.id),
+  }
 }
 
 // Returns the game's number, which counts from 1 in each room.

@@ -7,6 +7,7 @@ import ../share/board { Side }
 import ../share/play { Ending, Order, Play }
 import ./access
 import ../share/referee { Truth }
+import ./huddle { is_majority }
 import ./state { Game, GameKey, State, Track }
 
 // What a player's screen showed when they gave an order. A slip doesn't change the revision, which
@@ -76,10 +77,22 @@ pub fn carry_out(edit db: State, key: GameKey, game: Game, side: Side, order: Or
   if next.play != game.play { save(edit db, key, game, next.play) }
 }
 
-// Any player can do this for their side, whoever's turn it is.
+// A player can do this whoever's turn it is. If their side votes, it's an offer.
 export mutation give_up(user: User, edit db: State, room_id: Text, number: Int) {
   game = unfinished_game(db, user, room_id, number)
-  end(edit db, (room_id, number), game, :gave_up(access.side(user, game)))
+  side = access.side(user, game)
+  if access.huddle(db, user, room_id, number)?.with_offer(user.id, true) is some(huddle)
+      and not is_majority(huddle.offers, game.players_on(side)) {
+    db.put_huddle((room_id, number), side, huddle)
+  } else {
+    end(edit db, (room_id, number), game, :gave_up(side))
+  }
+}
+
+export mutation withdraw_offer(user: User, edit db: State, room_id: Text, number: Int) {
+  side = access.side(user, unfinished_game(db, user, room_id, number))
+  huddle = access.huddle(db, user, room_id, number) else return
+  db.put_huddle((room_id, number), side, huddle.with_offer(user.id, false))
 }
 
 export mutation call_off(user: User, edit db: State, room_id: Text, number: Int) {

@@ -323,6 +323,17 @@ pub State is saved_state.Stored {
       tx.keeps_rule("each ending is brought about by the right player", fairly_ended)
     proved require kept_fairly_ended
 
+    by_offers = games.all_changes(before.games, (key, old_game, new_game) => {
+      (some(was), some(now)) = (old_game, new_game) else return true
+      :over(:gave_up(side)) = now.play.stage else return true
+      if not was.votes(side) { return true }
+      offers = before.huddle(key, side, private_rows.read_as(key.0)).offers
+      completes_majority(tx.user_id, offers, was.players_on(side))
+    })
+
+    kept_by_offers = tx.keeps_rule("a voting side gives up only if most of it offer to", by_offers)
+    proved require kept_by_offers
+
     games_stay = games.all_changes(before.games, (key, _, game) => {
       game is not none or not rooms.has(key.0)
     })
@@ -407,8 +418,12 @@ fn has_won(huddle: Huddle, place: Int, players: [Text], user_id: Str, time: Mome
     }
   }
 
-  // The vote that makes a majority is cast in the change that plays the plan, so it's the user's.
-  players.has(user_id) and players.count(id => id == user_id or backers.has(id)) * 2 > players.size
+  completes_majority(user_id, backers, players)
+}
+
+// The vote or the offer that makes a majority is never saved, since that change acts on it.
+fn completes_majority(user_id: Str, earlier: [Text], players: [Text]) -> Bool {
+  players.has(user_id) and players.count(id => id == user_id or earlier.has(id)) * 2 > players.size
 }
 
 fn outcome(truth: Truth, side: Side, orders: [Order]) -> Truth? {
