@@ -18,6 +18,10 @@ pub fn Huddle.plan_with(self, orders: [Order]) -> Plan? {
   @plans.first_where(plan => plan.orders == orders)
 }
 
+pub fn Huddle.has_vote(self, player_id: Str, orders: [Order]) -> Bool {
+  @plans.any(plan => plan.orders == orders and plan.backers.has(player_id))
+}
+
 pub fn Huddle.has_run_out(self, now: Moment) -> Bool { @deadline is some(end) and now >= end }
 
 // The plan with most backers, or the oldest of those that tie.

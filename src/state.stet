@@ -176,7 +176,7 @@ pub State is saved_state.Stored {
 
   // This runs after every change. If a rule is broken, nothing is saved.
   fn rules(before: State, after: State, edit tx: saved_state.Tx) {
-    State { names, rooms, games, tracks, huddles: _, messages } = after
+    State { names, rooms, games, tracks, huddles, messages } = after
 
     only_own_name = names.all_changes(before.names, (id, _, _) => id == tx.user_id)
     kept_only_own_name = tx.keeps_rule("nobody can set someone else's name", only_own_name)
@@ -334,6 +334,28 @@ pub State is saved_state.Stored {
     kept_by_offers = tx.keeps_rule("a voting side gives up only if most of it offer to", by_offers)
     proved require kept_by_offers
 
+    own_votes = huddles.all_changes(before.huddles, (key, _, _) => {
+      (was, now) = change_by_votes(before, after, key, private_rows.read_as(key.0)) else return true
+      before.games.get((key.0, key.1))?.side_of(tx.user_id)?.name == key.2
+        and keeps_others_votes(tx.user_id, was, now)
+        and keeps_others_votes(tx.user_id, now, was)
+    })
+
+    kept_own_votes = tx.keeps_rule("a player only changes their own vote or offer", own_votes)
+    proved require kept_own_votes
+
+    on_time = huddles.all_changes(before.huddles, (key, _, _) => {
+      (was, now) = change_by_votes(before, after, key, private_rows.read_as(key.0)) else return true
+      match was.deadline {
+        none => now.plans.is_empty() or now.deadline == tx.now + 90s
+        some(deadline) if tx.now < deadline => now.plans.is_empty() or now.deadline == deadline
+        some(deadline) => now.plans == was.plans and now.deadline == deadline
+      }
+    })
+
+    kept_on_time = tx.keeps_rule("voting closes 90 seconds after the first plan", on_time)
+    proved require kept_on_time
+
     games_stay = games.all_changes(before.games, (key, _, game) => {
       game is not none or not rooms.has(key.0)
     })
@@ -428,6 +450,34 @@ fn completes_majority(user_id: Str, earlier: [Text], players: [Text]) -> Bool {
 
 fn outcome(truth: Truth, side: Side, orders: [Order]) -> Truth? {
   plans.decide(truth, side, orders) catch _ { return none }
+}
+
+// A huddle before and after a change. This is none if the change left it alone, apart from ending
+// the game, or clearing the plans as one was played.
+fn change_by_votes(
+  before: State,
+  after: State,
+  key: HuddleKey,
+  reader: private_rows.Reader,
+) -> (Huddle, Huddle)? {
+  game_key: GameKey = (key.0, key.1)
+  (earlier, later) = (try before.games.get(game_key), try after.games.get(game_key))
+  if later.play.is_over() { return none }
+
+  side = try Side.from_name(key.2)
+  var was = before.huddle(game_key, side, reader)
+  if later.revision != earlier.revision and earlier.play.board().turn == side {
+    was = Huddle { offers: was.offers }
+  }
+
+  now = after.huddle(game_key, side, reader)
+  if now == was { none } else { (was, now) }
+}
+
+fn keeps_others_votes(user_id: Str, from: Huddle, to: Huddle) -> Bool {
+  from.offers.all(id => id == user_id or to.offers.has(id)) and from.plans.all(plan => {
+    plan.backers.all(id => id == user_id or to.has_vote(id, plan.orders))
+  })
 }
 
 // After a move it may be the other side's turn, so only the last move can be a new one.
