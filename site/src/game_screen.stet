@@ -5,15 +5,19 @@ import router
 import tab
 import widgets/dialog
 import ../../share/board { Side }
+import ../../share/plans
 import ../../share/play { Order }
 import ../../src/chat
 import ../../src/games { GameView }
 import ../../src/orders { Glimpse }
+import ../../src/votes { Decision }
+import ./drafting
 import ./game_table { GameTable }
 import ./game_tabs { GameTabs }
-import ./helm
+import ./helm { Helm }
 import ./layout { Shell }
 import ./sides { SideIcon }
+import ./turn_card { TurnCard }
 import ./words
 
 view GameScreen(room_id: Text, number: Int) at "/rooms/{room_id}/games/{number}" in Shell {
@@ -21,6 +25,36 @@ view GameScreen(room_id: Text, number: Int) at "/rooms/{room_id}/games/{number}"
   live side_talk = await Server.chat.list(room_id, number)
   live room_talk = await Server.chat.list(room_id, none)
   live is_my_turn = @game.play.is_turn_of(@game.my_side)
+  live is_drafting = @is_my_turn and @game.huddle is not none
+  live decision = Decision { revision: @game.revision }
+
+  // A draft only lasts as long as the decision that it was made for.
+  var drafted: (Decision, List<Order>)? = none
+  live draft: List<Order> = if @drafted is some((made_for, steps)) and made_for == @decision {
+    steps
+  } else {
+    []
+  }
+
+  live shown = drafting.sketch(@game.play, @game.track else [], @draft)
+
+  fn press(order: Order) {
+    if not @is_drafting {
+      await give(order)
+    } else if plans.finishes(order) {
+      await propose(order)
+    } else {
+      @drafted = (@decision, drafting.with_order(@draft, order))
+    }
+  }
+
+  fn propose(last: Order) {
+    // allow(unchecked-edit): a draft is discarded as soon as its decision changes.
+    (seen, plan) = (Seen.of(@decision), @draft + [last])
+    if await helm.is_confirmed(copy @shown.play, last, is_draft: true) {
+      await Server.votes.propose(room_id, number, seen, plan)
+    }
+  }
 
   // The server refuses the order if the game has changed since it was given.
   fn give(order: Order) {
@@ -42,13 +76,22 @@ view GameScreen(room_id: Text, number: Int) at "/rooms/{room_id}/games/{number}"
   }
 
   <title>"{if @is_my_turn { "Your turn · " } else { "" }}{@game.room_name}"</title>
-  <GameTable
-    play={@game.play}
-    my_side={@game.my_side}
-    track={@game.track else []}
-    on.order={await give(value)}
-  >
+  <GameTable play={@shown.play} track={@shown.track}>
     view heading() { <Heading game={@game}/> }
+    view on_sea() {
+      if @is_my_turn {
+        <Helm play={@shown.play} is_draft={@is_drafting} on.order={await press(value)}/>
+      }
+    }
+    view turn() {
+      <TurnCard
+        play={@shown.play}
+        my_side={@game.my_side}
+        track={@shown.track}
+        is_draft={@is_drafting}
+        on.order={await press(value)}
+      />
+    }
     view what_next() { <WhatNext game={@game}/> }
     view beside() {
       <Crew side={:smugglers} names={@game.smugglers} is_mine={@game.my_side == :smugglers}/>

@@ -1,22 +1,19 @@
 // Lays out a game, whether it's with friends or against the computer.
 import ../../share/banks { Bank }
-import ../../share/board { Side }
-import ../../share/play { Order, Play }
+import ../../share/play { Play }
 import ./game_board { GameBoard }
 import ./gauges { Gauges }
-import ./helm { Helm }
 import ./replay { ReplayControls }
 import ./result_card { ResultCard }
-import ./turn_card { TurnCard }
 
-// The track is empty if the boat isn't known. `what_next` is drawn under the result, and `beside`
-// at the foot of the panel.
+// The track is empty if the boat isn't known. `on_sea` is laid over the pieces. `turn` is drawn
+// until there's a result, `what_next` under that, and `beside` at the foot of the panel.
 pub view GameTable(
   play: Play,
-  my_side: Side?,
   track: List<Bank>,
-  on.order: Order,
   heading: view(),
+  on_sea: view(),
+  turn: view(),
   what_next: view(),
   beside: view(),
 ) {
@@ -27,9 +24,7 @@ pub view GameTable(
   <div class="game">
     <header class="heading">heading()</header>
     <div class="water">
-      <GameBoard chart={play.chart} moves={play.moves[..@done]} track={track}>
-        if play.is_turn_of(my_side) { <Helm play={play} on.order={await on.order(value)}/> }
-      </GameBoard>
+      <GameBoard chart={play.chart} moves={play.moves[..@done]} track={track}>on_sea()</GameBoard>
     </div>
     <div class="panel">
       <Gauges play={play} done={@done}/>
@@ -41,7 +36,7 @@ pub view GameTable(
           <div class="row">what_next()</div>
         </ResultCard>
       } else {
-        <TurnCard play={play} my_side={my_side} track={track} on.order={await on.order(value)}/>
+        turn()
       }
       beside()
     </div>

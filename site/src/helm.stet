@@ -7,12 +7,17 @@ import ./sea_chart { OnSquare }
 import ./words
 
 // A search can't be taken back, so it's only sent once it has been confirmed.
-pub fn is_confirmed(play: Play, order: Order) -> Bool {
+pub fn is_confirmed(play: Play, order: Order, is_draft: Bool = false) -> Bool {
   :search(bank) = order else return true
-  await dialog.confirm("Search {bank.title}?", words.search_warning(play, bank), accept: "Search")
+  warning = words.search_warning(play, bank, is_draft)
+  if is_draft {
+    await dialog.confirm("Propose searching {bank.title}?", warning, accept: "Propose")
+  } else {
+    await dialog.confirm("Search {bank.title}?", warning, accept: "Search")
+  }
 }
 
-pub view Helm(play: Play, on.order: Order) {
+pub view Helm(play: Play, is_draft: Bool = false, on.order: Order) {
   live board = play.board()
 
   if play.stage is :hiding {
@@ -20,14 +25,14 @@ pub view Helm(play: Play, on.order: Order) {
       <Target
         square={@board.fog.of(bank)}
         class="ring bank-{bank.name}"
-        aria-label="Hide the boat in {bank.title}"
+        aria-label="{if is_draft { "Propose hiding" } else { "Hide" }} the boat in {bank.title}"
         on.click={await on.order(:hide(bank))}
       />
     }
   } else if @board.turn is :smugglers {
     <FogHelm play={play} on.order={await on.order(value)}/>
   } else {
-    <CutterHelm play={play} on.order={await on.order(value)}/>
+    <CutterHelm play={play} is_draft={is_draft} on.order={await on.order(value)}/>
   }
 }
 
@@ -62,8 +67,9 @@ view FogHelm(play: Play, on.order: Order) {
   }
 }
 
-view CutterHelm(play: Play, on.order: Order) {
+view CutterHelm(play: Play, is_draft: Bool, on.order: Order) {
   live board = play.board()
+  live search = if is_draft { "Propose searching" } else { "Search" }
 
   for to in all_squares if @board.allows(:sail(to)) key to.label() {
     <Target
@@ -77,7 +83,7 @@ view CutterHelm(play: Play, on.order: Order) {
     <Target
       square={@board.fog.of(bank)}
       class="ring"
-      aria-label="Search the fog at {@board.fog.of(bank).label()}"
+      aria-label="{@search} the fog at {@board.fog.of(bank).label()}"
       on.click={await on.order(:search(bank))}
     />
   }

@@ -7,9 +7,10 @@ import ../../share/referee { Truth }
 import ../../share/sea { Chart }
 import ./computer
 import ./game_table { GameTable }
-import ./helm
+import ./helm { Helm }
 import ./layout { Shell }
 import ./ships_log { ShipsLog }
+import ./turn_card { TurnCard }
 
 view PracticeScreen(side: Side, edit chart: Chart = :open_water) at "/practice/{side}" in Shell {
   var round = 0
@@ -37,7 +38,7 @@ view Practice(side: Side, edit chart: Chart, on.restart) {
     }
   }
 
-  <GameTable play={@play} my_side={side} track={@track} on.order={await give(value)}>
+  <GameTable play={@play} track={@track}>
     view heading() {
       <hgroup>
         <h1>"Practice"</h1>
@@ -46,6 +47,12 @@ view Practice(side: Side, edit chart: Chart, on.restart) {
       <select aria-label="Chart" value={edit @chart}>
         for choice in Chart.all { <option value={choice.name}>{choice.title}</option> }
       </select>
+    }
+    view on_sea() {
+      if @play.is_turn_of(side) { <Helm play={@play} on.order={await give(value)}/> }
+    }
+    view turn() {
+      <TurnCard play={@play} my_side={side} track={@track} on.order={await give(value)}/>
     }
     view what_next() {
       <button class="primary" on.click={on.restart()}>"Play again"</button>

@@ -5,41 +5,58 @@ import ../../share/board { Side }
 import ../../share/play { Order, Play }
 import ./words
 
-pub view TurnCard(play: Play, my_side: Side?, track: List<Bank>, on.order: Order) {
+// In a draft, a button that would finish the turn proposes it instead.
+pub view TurnCard(
+  play: Play,
+  my_side: Side?,
+  track: List<Bank>,
+  is_draft: Bool = false,
+  on.order: Order,
+) {
   live turn = play.board().turn
   live is_mine = my_side == @turn
 
   <div class="card turn side-{@turn.name}" class.mine={@is_mine} tabindex="-1">
     <div role="status">
-      <h2>{words.turn_title(play, my_side)}</h2>
+      <div class="title">
+        <h2>{words.turn_title(play, my_side)}</h2>
+        if is_draft { <span class="badge">"Private draft"</span> }
+      </div>
       <p>{words.advice(play, my_side)}</p>
     </div>
     if @is_mine {
       <div class="row orders">
         if play.stage is :hiding {
           for bank in Bank.all {
-            <button on.click={await on.order(:hide(bank))}>"Hide in {bank.title}"</button>
+            <button on.click={await on.order(:hide(bank))}>
+              if is_draft { "Propose hiding in {bank.title}" } else { "Hide in {bank.title}" }
+            </button>
           }
         } else {
           if @turn is :smugglers {
-            <BoatButtons track={track} play={play} on.order={await on.order(value)}/>
+            <BoatButtons
+              track={track}
+              play={play}
+              is_draft={is_draft}
+              on.order={await on.order(value)}
+            />
           } else {
-            <SearchButtons play={play} on.order={await on.order(value)}/>
+            <SearchButtons play={play} is_draft={is_draft} on.order={await on.order(value)}/>
           }
-          <TurnButtons play={play} on.order={await on.order(value)}/>
+          <TurnButtons play={play} is_draft={is_draft} on.order={await on.order(value)}/>
         }
       </div>
     }
   </div>
 }
 
-view BoatButtons(play: Play, track: List<Bank>, on.order: Order) {
+view BoatButtons(play: Play, track: List<Bank>, is_draft: Bool, on.order: Order) {
   boat = track.last() else return
 
   if play.can_land(track) {
     <button class="primary" on.click={await on.order(:land)}>
       <Icon name={icons.anchor}/>
-      "Land the boat"
+      if is_draft { "Propose landing" } else { "Land the boat" }
     </button>
   }
   for bank in Bank.all if play.board().allows_slip(boat, bank) {
@@ -50,16 +67,20 @@ view BoatButtons(play: Play, track: List<Bank>, on.order: Order) {
   }
 }
 
-view SearchButtons(play: Play, on.order: Order) {
+view SearchButtons(play: Play, is_draft: Bool, on.order: Order) {
   for bank in Bank.all if play.board().allows(:miss(bank)) {
     <button on.click={await on.order(:search(bank))}>
-      <Icon name={icons.flashlight}/>
-      "Search {bank.title}"
+      // A phone has no room for both the icon and the longer words.
+      if is_draft {
+        "Propose searching {bank.title}"
+      } else {
+        <Icon name={icons.flashlight}/> "Search {bank.title}"
+      }
     </button>
   }
 }
 
-view TurnButtons(play: Play, on.order: Order) {
+view TurnButtons(play: Play, is_draft: Bool, on.order: Order) {
   live may_end = play.board().allows(:end_turn)
 
   <div class="row turn-end">
@@ -73,7 +94,7 @@ view TurnButtons(play: Play, on.order: Order) {
       disabled={not @may_end}
       on.click={await on.order(:end_turn)}
     >
-      "End turn"
+      if is_draft { "Propose this turn" } else { "End turn" }
     </button>
   </div>
 }

@@ -76,7 +76,7 @@ fn cove_warning(play: Play) -> Text {
   if threats.is_empty() { "" } else { " The boat could land next from {bank_names(threats)}!" }
 }
 
-pub fn search_warning(play: Play, bank: Bank) -> Text {
+pub fn search_warning(play: Play, bank: Bank, is_draft: Bool) -> Text {
   left = play.board().searches_left
   cost: Text = if left == 1 { "your last search" } else { "one of your {left} searches" }
   doubt = if marks.after(marks.replay(play.chart, play.moves)).of(bank) {
@@ -85,7 +85,7 @@ pub fn search_warning(play: Play, bank: Bank) -> Text {
     "The boat can't be in there. "
   }
 
-  "{doubt}This ends your turn, and uses {cost}."
+  "{doubt}{if is_draft { "If it's played, this" } else { "This" }} ends your turn, and uses {cost}."
 }
 
 pub fn result_title(how: Ending) -> Str {

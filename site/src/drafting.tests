@@ -1,0 +1,28 @@
+import random
+import ../../share/marks
+import ../../share/plans { any_plan }
+import ../../share/sea { Chart }
+
+fn marks_of(play: Play) -> marks.Marks { marks.after(marks.replay(play.chart, play.moves)) }
+
+test "a draft makes the turn that its presses would have, and is drawn as that leaves the sea" (
+  chart: Chart,
+  seed: u32,
+) {
+  var truth = Truth { play: Play { chart } }, rng = random.new(seed)
+  while truth.play.turn() is some(side) {
+    (presses, next) = any_plan(truth, edit rng)
+    var plan = List<Order>()
+    for press in presses { plan = with_order(plan, press) }
+    expect not plan.has(:take_back) and plans.decide(truth, side, plan) == next
+
+    drawn = sketch(truth.play, if side is :smugglers { truth.track } else { [] }, plan)
+    (board, real) = (drawn.play.board(), next.play.board())
+    expect board.fog == real.fog and board.cutter == real.cutter
+    expect drawn.track.last() == if side is :smugglers { next.track.last() } else { none }
+    expect not drawn.play.is_over() and board.searches_left == truth.play.board().searches_left
+    expect marks_of(drawn.play)
+      == marks_of(if plan.last() is some(:search(_)) { truth.play } else { next.play })
+    truth = next
+  }
+}
