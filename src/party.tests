@@ -65,6 +65,20 @@ pub fn at_patrols_turn() -> Party {
   party
 }
 
+// The cutter can sail to D4 and search Murk. The boat is in Wisp, unless it has slipped into Murk.
+pub fn before_a_search(is_in_murk: Bool = false) -> Party {
+  party = at_patrols_turn()
+  party.agree_on(sail_to("D5"))
+  party.agree_on(second_drifts(is_in_murk))
+  party
+}
+
+pub fn second_drifts(slips_into_murk: Bool) -> List<Order> {
+  var plan = drifts("C3", "D3", "E3")
+  if slips_into_murk { plan.insert(3, :slip(:murk)) }
+  plan
+}
+
 pub fn sail_to(label: Str) -> List<Order> { [:sail(at(label)), :end_turn] }
 
 pub fn Party.game_for(self, player: TestClient) -> GameView { @group.game_for(player) }

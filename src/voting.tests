@@ -3,7 +3,7 @@ import test_tabs { BrowserTab, css }
 import server/scenarios { wait }
 import ../share/referee { drifts }
 import ./main { with_server }
-import ./party { at_patrols_turn, hidden_in_murk, sail_to, slip_into_wisp, voting }
+import ./party { at_patrols_turn, before_a_search, hidden_in_murk, sail_to, slip_into_wisp, voting }
 import ./playing { game_tab, pieces }
 
 with scenarios, test_tabs
@@ -45,8 +45,7 @@ test "a smuggler proposes where to hide, by a button or on the sea" {
 
 test "a search isn't proposed if the turn is decided while it's being confirmed" {
   with_server(() => {
-    party = at_patrols_turn()
-    for plan in [sail_to("D5"), drifts("C3", "D3", "E3")] { party.agree_on(plan) }
+    party = before_a_search()
     tab = game_tab(party.group, party.ann)
     press(tab, ["Sail to D4", "Propose searching the fog at D3"])
     expect tab.is_visible("If it's played, this ends your turn, and uses one of your 3 searches.")
@@ -55,5 +54,75 @@ test "a search isn't proposed if the turn is decided while it's being confirmed"
     wait(1s)
     expect tab.has_text(css("#notices"), "This page changed before you could answer")
     expect party.backers_for(party.ed).is_empty() and pieces(tab)[3] == "The cutter, at D5"
+  })
+}
+
+test "a look at a teammate's plan neither backs it nor disturbs the draft" {
+  with_server(() => {
+    party = hidden_in_murk()
+    [bo, cy, di] = [party.bo, party.cy, party.di].map(it => game_tab(party.group, it)) else never
+    press(cy, ["Drift Haar to B1"])
+    press(bo, [
+      "Drift Haar to C2", "Drift Murk to D2", "Drift Wisp to E2", "Slip into Wisp",
+      "Propose this turn",
+    ])
+    expect cy.texts(css(".steps"))
+      == ["Haar to C2. Murk to D2. Wisp to E2. Slip into Wisp. End turn."]
+    expect cy.is_visible("A majority is 2 of 3")
+
+    press(cy, ["Look at plan 1"])
+    expect cy.name_of(css(".boat")) == "The boat, in Wisp" and cy.count(css(".mark")) == 3
+    expect pieces(cy)[2] == "Wisp, at E2, could hold the boat" and cy.count(css(".target")) == 0
+    expect di.texts(css(".backers")) == ["Backed by Bo"]
+    press(cy, ["My draft"])
+    expect pieces(cy)[0] == "Haar, at B1, could hold the boat"
+
+    press(di, ["Back plan 1"])
+    expect cy.name_of(css(".boat")) == "The boat, in Wisp" and cy.is_visible("The patrol's turn")
+    expect cy.count(css(".plans")) == 0 and not cy.is_visible("Private draft")
+    party.agree_on([:end_turn])
+    wait(1s)
+    expect pieces(cy)[0] == "Haar, at C2, could hold the boat" and cy.is_disabled("Take back")
+  })
+}
+
+test "plans are listed oldest first, and one that's dropped leaves the sea for good" {
+  with_server(() => {
+    party = at_patrols_turn()
+    tab = game_tab(party.group, party.ed)
+    party.ann.send(party.proposing(sail_to("D5")))
+    press(tab, ["Sail to C6", "Propose this turn"])
+    expect tab.texts(css(".steps, .backers"))
+      == ["Sail to D5. End turn.", "Backed by Ann", "Sail to C6. End turn.", "Backed by Ed"]
+
+    press(tab, ["Look at plan 1"])
+    expect pieces(tab)[3] == "The cutter, at D5"
+    party.ann.send(party.withdrawing())
+    wait(1s)
+    party.ann.send(party.proposing(sail_to("D5")))
+    press(tab, ["Withdraw from plan 1"])
+    expect pieces(tab)[3] == "The cutter, at C6" and tab.texts(css(".backers")) == ["Backed by Ann"]
+  })
+}
+
+test "a planned search only shows its bank, wherever the boat is, until it's played" {
+  with_server(() => {
+    is_in_murk = each(false, true)
+    party = before_a_search(is_in_murk: is_in_murk)
+    (ann, ed) = (game_tab(party.group, party.ann), game_tab(party.group, party.ed))
+    press(ann, ["Sail to D4", "Propose searching Murk", "Propose"])
+    press(ed, ["Look at plan 1"])
+    expect ed.name_of(css(".planned-search")) == "Murk would be searched"
+    expect ed.is_visible("It would search Murk.") and pieces(ed)[3] == "The cutter, at D4"
+    for tab in [ann, ed] {
+      expect tab.is_visible("3 searches left") and tab.count(css(".mark")) == 3
+      expect tab.count(css(".boat, .wake, .result")) == 0
+    }
+
+    press(ed, ["Back this plan"])
+    expect ann.is_visible("2 searches left") and ann.is_visible("The patrol wins") == is_in_murk
+    if not is_in_murk {
+      expect ann.count(css(".mark")) == 3 and ann.is_visible("The smugglers' turn")
+    }
   })
 }

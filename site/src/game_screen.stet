@@ -8,7 +8,7 @@ import ../../share/board { Side }
 import ../../share/plans
 import ../../share/play { Order }
 import ../../src/chat
-import ../../src/games { GameView }
+import ../../src/games { GameView, ShownPlan }
 import ../../src/orders { Glimpse }
 import ../../src/votes { Decision }
 import ./drafting
@@ -16,8 +16,9 @@ import ./game_table { GameTable }
 import ./game_tabs { GameTabs }
 import ./helm { Helm }
 import ./layout { Shell }
+import ./plan_list { PlanList, PlannedSearch }
 import ./sides { SideIcon }
-import ./turn_card { TurnCard }
+import ./turn_card { PlanCard, TurnCard }
 import ./words
 
 view GameScreen(room_id: Text, number: Int) at "/rooms/{room_id}/games/{number}" in Shell {
@@ -36,7 +37,33 @@ view GameScreen(room_id: Text, number: Int) at "/rooms/{room_id}/games/{number}"
     []
   }
 
-  live shown = drafting.sketch(@game.play, @game.track else [], @draft)
+  // The plan that's on the sea in place of the draft, for as long as it's listed.
+  var chosen: (Decision, List<Order>)? = none
+  live listed: List<ShownPlan> = @game.huddle?.plans else []
+  live viewed = @listed.first_where(plan => @chosen == (@decision, plan.orders))
+  live shown = drafting.sketch(@game.play, @game.track else [], @viewed?.orders else @draft)
+
+  // Otherwise a dropped plan would take over the sea if it were proposed again.
+  task forget_dropped_plan {
+    run while @chosen is not none and @viewed is none
+
+    @chosen = none
+  }
+
+  fn look_at(plan: List<Order>?) {
+    @chosen = plan.map(steps => (@decision, steps))
+    Window.scroll_into_view("water")
+  }
+
+  fn vote(plan: ShownPlan) {
+    // allow(unchecked-edit): a plan is only shown until its decision changes.
+    seen = Seen.of(@decision)
+    if plan.is_mine {
+      await Server.votes.withdraw(room_id, number, seen)
+    } else {
+      await Server.votes.back(room_id, number, seen, plan.orders)
+    }
+  }
 
   fn press(order: Order) {
     if not @is_drafting {
@@ -79,18 +106,38 @@ view GameScreen(room_id: Text, number: Int) at "/rooms/{room_id}/games/{number}"
   <GameTable play={@shown.play} track={@shown.track}>
     view heading() { <Heading game={@game}/> }
     view on_sea() {
-      if @is_my_turn {
+      if @viewed is some(plan) {
+        <PlannedSearch play={@shown.play} orders={plan.orders}/>
+      } else if @is_my_turn {
         <Helm play={@shown.play} is_draft={@is_drafting} on.order={await press(value)}/>
       }
     }
     view turn() {
-      <TurnCard
-        play={@shown.play}
-        my_side={@game.my_side}
-        track={@shown.track}
-        is_draft={@is_drafting}
-        on.order={await press(value)}
-      />
+      if @viewed is some(plan) {
+        <PlanCard
+          side={@game.play.board().turn}
+          plan={plan}
+          on.vote={await vote(plan)}
+          on.close={look_at(none)}
+        />
+      } else {
+        <TurnCard
+          play={@shown.play}
+          my_side={@game.my_side}
+          track={@shown.track}
+          is_draft={@is_drafting}
+          on.order={await press(value)}
+        />
+      }
+      if not @listed.is_empty() {
+        <PlanList
+          plans={@listed}
+          viewed={@viewed}
+          side_size={side_size(@game)}
+          on.look={look_at(value)}
+          on.vote={await vote(value)}
+        />
+      }
     }
     view what_next() { <WhatNext game={@game}/> }
     view beside() {
@@ -99,6 +146,11 @@ view GameScreen(room_id: Text, number: Int) at "/rooms/{room_id}/games/{number}"
       <GameTabs game={@game} side_talk={@side_talk} room_talk={@room_talk}/>
     }
   </GameTable>
+}
+
+// How many are on a player's own side.
+fn side_size(game: GameView) -> Int {
+  if game.my_side == :smugglers { game.smugglers.size } else { game.patrol.size }
 }
 
 view Heading(game: GameView) {

@@ -5,7 +5,7 @@
   gap: 1rem 1.75rem;
 }
 
-.water { grid-area: water }
+.water { grid-area: water; align-self: start }
 .panel { grid-area: panel; display: flex; flex-direction: column; gap: .75rem }
 .heading { grid-area: heading; display: flex; align-items: center; gap: .25rem }
 .heading :global(a) { align-self: center }

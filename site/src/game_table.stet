@@ -23,7 +23,7 @@ pub view GameTable(
 
   <div class="game">
     <header class="heading">heading()</header>
-    <div class="water">
+    <div id="water" class="water">
       <GameBoard chart={play.chart} moves={play.moves[..@done]} track={track}>on_sea()</GameBoard>
     </div>
     <div class="panel">

@@ -3,6 +3,7 @@ import icons { Icon }
 import ../../share/banks { Bank }
 import ../../share/board { Side }
 import ../../share/play { Order, Play }
+import ../../src/games { ShownPlan }
 import ./words
 
 // In a draft, a button that would finish the turn proposes it instead.
@@ -47,6 +48,31 @@ pub view TurnCard(
         }
       </div>
     }
+  </div>
+}
+
+// This takes the turn card's place while a plan is on the sea.
+pub view PlanCard(side: Side, plan: ShownPlan, on.vote, on.close) {
+  <div class="card turn side-{side.name}" tabindex="-1">
+    <div role="status">
+      <div class="title"><h2>"Looking at a plan"</h2></div>
+      <p>
+        match plan.orders.last() {
+          some(:search(bank)) => "It would search {bank.title}."
+          some(:land) => "It would land the boat."
+          else => "This is how it would leave the sea."
+        }
+      </p>
+    </div>
+    <div class="row">
+      <button class="ghost" on.click={on.close()}>
+        <Icon name={icons.arrow_left}/>
+        "My draft"
+      </button>
+      <button class="end" class.primary={not plan.is_mine} on.click={await on.vote()}>
+        if plan.is_mine { "Withdraw my vote" } else { "Back this plan" }
+      </button>
+    </div>
   </div>
 }
 

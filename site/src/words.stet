@@ -2,7 +2,7 @@
 import ../../share/banks { Bank }
 import ../../share/board { Board, Side }
 import ../../share/marks
-import ../../share/play { Ending, Play }
+import ../../share/play { Ending, Order, Play }
 
 // The night begins at ten.
 pub fn clock_time(hour: Int) -> Text {
@@ -87,6 +87,23 @@ pub fn search_warning(play: Play, bank: Bank, is_draft: Bool) -> Text {
 
   "{doubt}{if is_draft { "If it's played, this" } else { "This" }} ends your turn, and uses {cost}."
 }
+
+pub fn plan(orders: [Order]) -> Text { orders.map(order => "{order_name(order)}.").join(" ") }
+
+fn order_name(order: Order) -> Text {
+  match order {
+    :hide(bank) => "Hide in {bank.title}"
+    :slip(bank) => "Slip into {bank.title}"
+    :drift(bank, to) => "{bank.title} to {to.label()}"
+    :land => "Land the boat"
+    :sail(to) => "Sail to {to.label()}"
+    :search(bank) => "Search {bank.title}"
+    :end_turn => "End turn"
+    :take_back => "Take back"
+  }
+}
+
+pub fn majority(side_size: Int) -> Text { "{side_size / 2 + 1} of {side_size}" }
 
 pub fn result_title(how: Ending) -> Str {
   match how.winner() {
