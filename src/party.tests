@@ -112,12 +112,8 @@ pub fn Party.withdrawing(self) -> ExportCall<()> {
 
 // Has two of the side whose turn it is carry a plan.
 pub fn Party.agree_on(self, plan: List<Order>) {
-  (first, second) = if @play().turn() == :patrol {
-    (copy @ann, copy @ed)
-  } else {
-    (copy @bo, copy @di)
-  }
-
-  first.send(@proposing(plan))
-  second.send(@backing(plan))
+  turn = @play().turn()
+  voters = [@bo, @di, @ann, @ed, @flo].filter(player => @game_for(player).my_side == turn)
+  voters[0].send(@proposing(plan))
+  voters[1].send(@backing(plan))
 }

@@ -3,12 +3,14 @@ import random
 import test_tabs { BrowserTab, css, open_blank_tab }
 import server/scenarios { wait }
 import ../share/board { Side }
+import ../share/plans
 import ../share/play { Order, Play }
 import ../share/referee { Truth, allowed_orders, drifts }
 import ../share/sea { Chart, at }
 import ./account { sign_in_by_form }
 import ./friends { started }
 import ./main { with_server }
+import ./party { voting }
 import ./playing { game_tab }
 import ./orders
 
@@ -41,7 +43,9 @@ fn open_phone(address: Str) -> BrowserTab {
   tab
 }
 
-fn is_playable(tab: BrowserTab) -> Bool { is_on_screen(tab, css(".sea, .turn p, .turn button")) }
+fn is_playable(tab: BrowserTab) -> Bool {
+  is_on_screen(tab, css(".sea, .turn p, .turn button, .countdown"))
+}
 
 // Gives the orders, and looks at the host's phone after each one. The host's heading is the
 // fullest.
@@ -64,20 +68,23 @@ fn play_on_phone(chart: Chart, side: Side, orders: [Order]) -> BrowserTab {
   tab
 }
 
-test "the smugglers' turns fit on a phone, up to a landing and two slips at once" {
-  set_time_limit(2m)
+fn to_a_landing() -> List<Order> {
   var orders = [Order.hide(:murk)] + drifts("C2", "D2", "E2") + [:sail(at("E6")), :end_turn]
   orders += drifts("C3", "D3", "E3") + [:sail(at("F6")), :end_turn]
   for row in 4..=7 { orders += drifts("C{row}", "D{row}", "E{row}") + [:end_turn] }
 
+  orders
+}
+
+test "the smugglers' turns fit on a phone, up to a landing and two slips at once" {
+  set_time_limit(2m)
   with_server(() => {
-    expect play_on_phone(:narrows, :smugglers, orders).texts(css(".turn button"))
+    expect play_on_phone(:narrows, :smugglers, to_a_landing()).texts(css(".turn button"))
       == ["Land the boat", "Slip into Haar", "Slip into Wisp", "Take back", "End turn"]
   })
 }
 
-test "the patrol's turns fit on a phone, up to three searches and a warning at once" {
-  set_time_limit(2m)
+fn to_three_searches() -> List<Order> {
   var orders = [Order.hide(:murk)] + drifts("B2", "D2", "F2") + [:sail(at("E6")), :end_turn]
   orders += drifts("B3", "D3", "F3") + [:sail(at("E7")), :end_turn]
   for row in 4..=7 {
@@ -87,8 +94,13 @@ test "the patrol's turns fit on a phone, up to three searches and a warning at o
   orders += drifts("D6", "C7", "G7") + [:end_turn]
   orders += drifts("E6", "D7", "F7")
 
+  orders
+}
+
+test "the patrol's turns fit on a phone, up to three searches and a warning at once" {
+  set_time_limit(2m)
   with_server(() => {
-    tab = play_on_phone(:open_water, :patrol, orders)
+    tab = play_on_phone(:open_water, :patrol, to_three_searches())
     expect tab.has_text(css(".turn"), "The boat could land next from Murk and Wisp!")
     expect tab.texts(css(".turn button"))
       == ["Search Haar", "Search Murk", "Search Wisp", "Take back", "End turn"]
@@ -116,5 +128,33 @@ test "a practice game's turn fits on a phone" {
     tab = open_phone("/practice/smugglers?chart=narrows")
     tab.click("Hide in Murk")
     expect tab.is_visible("Slip into Wisp") and is_playable(tab)
+  })
+}
+
+test "a voting side's fullest turns fit on a phone with the countdown, and so does a look at a plan" {
+  set_time_limit(2m)
+  (chart, side, earlier, plan, button): (Chart, Side, List<Order>, List<Order>, Str) = each(
+    (:narrows, :smugglers, [], [:hide(:murk)], "Propose: hide in Wisp"),
+    (:narrows, :smugglers, to_a_landing(), [:land], "Propose: land"),
+    (:open_water, :patrol, to_three_searches(), [:search(:haar)], "Propose: search Wisp"),
+  )
+
+  with_server(() => {
+    var party = voting(chart: chart), turn = List<Order>()
+    party.start_again_with("Ann", side)
+    party.start_again_with("Flo", :patrol)
+    party.start_again_with("Cy", none)
+    for order in earlier {
+      turn.push(order)
+      if plans.finishes(order) { party.agree_on(replace(edit turn, [])) }
+    }
+
+    (if side is :patrol { copy party.ed } else { copy party.bo }).send(party.proposing(plan))
+    tab = open_phone("/rooms/{party.room_id}/games/{party.group.number}")
+    sign_in_by_form(tab, "Ann", "a-password")
+    expect tab.is_visible(button) and tab.count(css(".countdown")) == 1 and is_playable(tab)
+    tab.click("Look at plan 1")
+    wait(1s)
+    expect tab.is_visible("Back this plan") and is_playable(tab)
   })
 }

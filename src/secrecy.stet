@@ -1,6 +1,6 @@
 // Proofs that what the server sends doesn't depend on the boat. Only the prover calls them.
 import calls { Seen }
-import server/backend { User }
+import server/backend { Now, User }
 import server/private_rows { Private }
 import ../share/banks { Bank }
 import ../share/play { Order }
@@ -12,6 +12,7 @@ import ./orders { Glimpse }
 import ./results
 import ./rooms
 import ./state { GameKey, State, Track }
+import ./votes
 
 type Reply<T, E> = sent(T) | refused(E)
 
@@ -46,6 +47,7 @@ pub type Query =
   | results_of(room_id: Text)
   | my_rooms
   | room(id: Text)
+  | time(now: Now)
 
 // None of those depends on any boat, whoever asks.
 pub fn other_queries_ignore_the_boat(
@@ -66,6 +68,7 @@ pub fn other_queries_ignore_the_boat(
     :results_of(id) => is_same(before, db, saved => results.of_room(user, saved, id))
     :my_rooms => is_same(before, db, saved => rooms.mine(user, saved))
     :room(id) => is_same(before, db, saved => rooms.show(user, saved, id))
+    :time(now) => is_same(before, db, _ => votes.time(user, now))
   }
 }
 

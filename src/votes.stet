@@ -60,6 +60,10 @@ export mutation withdraw(
   db.put_huddle((room_id, number), game.play.board().turn, huddle.with_vote(user.id, none, now))
 }
 
+// A page asks this once for each countdown. It's not part of the game, since a query that's
+// followed and has the time in it would tell its reader whenever the other side saves anything.
+export query time(_user: User, now: Now) -> Moment { now }
+
 // Fails unless the user's side is voting on that decision now.
 fn open_vote(
   db: State,

@@ -1,6 +1,6 @@
 // Sides that vote, through the page.
 import test_tabs { BrowserTab, css }
-import server/scenarios { wait }
+import server/scenarios { move_clock, wait }
 import ../share/referee { drifts }
 import ./main { with_server }
 import ./party { at_patrols_turn, before_a_search, hidden_in_murk, sail_to, slip_into_wisp, voting }
@@ -20,14 +20,14 @@ test "a draft stays in its own page, and what's taken back is left out of the pl
     party = hidden_in_murk()
     (tab, before) = (game_tab(party.group, party.bo), party.game_for(party.cy))
     press(tab, ["Drift Haar to B1", "Slip into Wisp"])
-    expect tab.is_visible("Private draft") and tab.is_disabled("Propose this turn")
+    expect tab.is_visible("Private draft") and tab.is_disabled("Propose: end turn")
     expect pieces(tab)[0] == "Haar, at B1, could hold the boat"
     expect tab.name_of(css(".boat")) == "The boat, in Wisp"
     expect tab.texts(css(".log li")) == ["10 pm The boat hides in Murk."]
 
     press(tab, ["Take back", "Drift Haar to C2", "Drift Murk to D2", "Drift Wisp to E2"])
     expect tab.name_of(css(".boat")) == "The boat, in Murk" and party.game_for(party.cy) == before
-    press(tab, ["Slip into Wisp", "Propose this turn"])
+    press(tab, ["Slip into Wisp", "Propose: end turn"])
     expect party.huddle_for(party.cy).plans.map(plan => plan.orders) == [slip_into_wisp]
   })
 }
@@ -36,7 +36,7 @@ test "a smuggler proposes where to hide, by a button or on the sea" {
   with_server(() => {
     party = voting()
     (bo, cy) = (game_tab(party.group, party.bo), game_tab(party.group, party.cy))
-    press(bo, ["Propose hiding in Murk"])
+    press(bo, ["Propose: hide in Murk"])
     expect bo.count(css(".boat")) == 0
     press(cy, ["Propose hiding the boat in Murk"])
     expect bo.name_of(css(".boat")) == "The boat, in Murk" and bo.is_visible("Your turn")
@@ -64,7 +64,7 @@ test "a look at a teammate's plan neither backs it nor disturbs the draft" {
     press(cy, ["Drift Haar to B1"])
     press(bo, [
       "Drift Haar to C2", "Drift Murk to D2", "Drift Wisp to E2", "Slip into Wisp",
-      "Propose this turn",
+      "Propose: end turn",
     ])
     expect cy.texts(css(".steps"))
       == ["Haar to C2. Murk to D2. Wisp to E2. Slip into Wisp. End turn."]
@@ -91,7 +91,7 @@ test "plans are listed oldest first, and one that's dropped leaves the sea for g
     party = at_patrols_turn()
     tab = game_tab(party.group, party.ed)
     party.ann.send(party.proposing(sail_to("D5")))
-    press(tab, ["Sail to C6", "Propose this turn"])
+    press(tab, ["Sail to C6", "Propose: end turn"])
     expect tab.texts(css(".steps, .backers"))
       == ["Sail to D5. End turn.", "Backed by Ann", "Sail to C6. End turn.", "Backed by Ed"]
 
@@ -110,7 +110,7 @@ test "a planned search only shows its bank, wherever the boat is, until it's pla
     is_in_murk = each(false, true)
     party = before_a_search(is_in_murk: is_in_murk)
     (ann, ed) = (game_tab(party.group, party.ann), game_tab(party.group, party.ed))
-    press(ann, ["Sail to D4", "Propose searching Murk", "Propose"])
+    press(ann, ["Sail to D4", "Propose: search Murk", "Propose"])
     press(ed, ["Look at plan 1"])
     expect ed.name_of(css(".planned-search")) == "Murk would be searched"
     expect ed.is_visible("It would search Murk.") and pieces(ed)[3] == "The cutter, at D4"
@@ -124,5 +124,27 @@ test "a planned search only shows its bank, wherever the boat is, until it's pla
     if not is_in_murk {
       expect ann.count(css(".mark")) == 3 and ann.is_visible("The smugglers' turn")
     }
+  })
+}
+
+test "only the side sees its countdown, which goes by the server's clock" {
+  with_server(() => {
+    party = voting()
+    (cy, ann) = (game_tab(party.group, party.cy), game_tab(party.group, party.ann))
+    move_clock(each(0s, 5m))
+    expect cy.count(css(".countdown")) == 0
+    party.bo.send(party.proposing([:hide(:murk)]))
+    wait(500ms)
+    expect cy.texts(css(".countdown, .steps, .backers"))
+      == ["90 s", "Hide in Murk.", "Backed by Bo"]
+    expect ann.count(css(".countdown, .plans")) == 0
+
+    wait(30s)
+    expect cy.texts(css(".countdown")) == ["60 s"]
+    cy.click("Look at plan 1")
+    expect cy.texts(css(".countdown")) == ["60 s"]
+      and cy.name_of(css(".boat")) == "The boat, in Murk"
+    wait(60s)
+    expect cy.count(css(".countdown, .plans")) == 0 and cy.is_visible("Your turn")
   })
 }

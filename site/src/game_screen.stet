@@ -117,6 +117,7 @@ view GameScreen(room_id: Text, number: Int) at "/rooms/{room_id}/games/{number}"
         <PlanCard
           side={@game.play.board().turn}
           plan={plan}
+          deadline={@game.huddle?.deadline}
           on.vote={await vote(plan)}
           on.close={look_at(none)}
         />
@@ -126,6 +127,7 @@ view GameScreen(room_id: Text, number: Int) at "/rooms/{room_id}/games/{number}"
           my_side={@game.my_side}
           track={@shown.track}
           is_draft={@is_drafting}
+          deadline={@game.huddle?.deadline}
           on.order={await press(value)}
         />
       }

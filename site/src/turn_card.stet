@@ -4,6 +4,7 @@ import ../../share/banks { Bank }
 import ../../share/board { Side }
 import ../../share/play { Order, Play }
 import ../../src/games { ShownPlan }
+import ./countdown { Countdown }
 import ./words
 
 // In a draft, a button that would finish the turn proposes it instead.
@@ -12,6 +13,7 @@ pub view TurnCard(
   my_side: Side?,
   track: List<Bank>,
   is_draft: Bool = false,
+  deadline: Moment? = none,
   on.order: Order,
 ) {
   live turn = play.board().turn
@@ -22,6 +24,7 @@ pub view TurnCard(
       <div class="title">
         <h2>{words.turn_title(play, my_side)}</h2>
         if is_draft { <span class="badge">"Private draft"</span> }
+        if deadline is some(end) { <Countdown deadline={end}/> }
       </div>
       <p>{words.advice(play, my_side)}</p>
     </div>
@@ -30,7 +33,7 @@ pub view TurnCard(
         if play.stage is :hiding {
           for bank in Bank.all {
             <button on.click={await on.order(:hide(bank))}>
-              if is_draft { "Propose hiding in {bank.title}" } else { "Hide in {bank.title}" }
+              if is_draft { "Propose: hide in {bank.title}" } else { "Hide in {bank.title}" }
             </button>
           }
         } else {
@@ -52,10 +55,13 @@ pub view TurnCard(
 }
 
 // This takes the turn card's place while a plan is on the sea.
-pub view PlanCard(side: Side, plan: ShownPlan, on.vote, on.close) {
+pub view PlanCard(side: Side, plan: ShownPlan, deadline: Moment?, on.vote, on.close) {
   <div class="card turn side-{side.name}" tabindex="-1">
     <div role="status">
-      <div class="title"><h2>"Looking at a plan"</h2></div>
+      <div class="title">
+        <h2>"Looking at a plan"</h2>
+        if deadline is some(end) { <Countdown deadline={end}/> }
+      </div>
       <p>
         match plan.orders.last() {
           some(:search(bank)) => "It would search {bank.title}."
@@ -82,7 +88,7 @@ view BoatButtons(play: Play, track: List<Bank>, is_draft: Bool, on.order: Order)
   if play.can_land(track) {
     <button class="primary" on.click={await on.order(:land)}>
       <Icon name={icons.anchor}/>
-      if is_draft { "Propose landing" } else { "Land the boat" }
+      if is_draft { "Propose: land" } else { "Land the boat" }
     </button>
   }
   for bank in Bank.all if play.board().allows_slip(boat, bank) {
@@ -98,7 +104,7 @@ view SearchButtons(play: Play, is_draft: Bool, on.order: Order) {
     <button on.click={await on.order(:search(bank))}>
       // A phone has no room for both the icon and the longer words.
       if is_draft {
-        "Propose searching {bank.title}"
+        "Propose: search {bank.title}"
       } else {
         <Icon name={icons.flashlight}/> "Search {bank.title}"
       }
@@ -120,7 +126,7 @@ view TurnButtons(play: Play, is_draft: Bool, on.order: Order) {
       disabled={not @may_end}
       on.click={await on.order(:end_turn)}
     >
-      if is_draft { "Propose this turn" } else { "End turn" }
+      if is_draft { "Propose: end turn" } else { "End turn" }
     </button>
   </div>
 }
