@@ -148,3 +148,23 @@ test "only the side sees its countdown, which goes by the server's clock" {
     expect cy.count(css(".countdown, .plans")) == 0 and cy.is_visible("Your turn")
   })
 }
+
+test "teammates see an offer to give up, until it's withdrawn or a second one ends the game" {
+  with_server(() => {
+    party = at_patrols_turn()
+    [bo, cy, di] = [party.bo, party.cy, party.di].map(it => game_tab(party.group, it)) else never
+    press(bo, ["Give up", "Make the offer"])
+    for tab in [cy, di] {
+      expect tab.texts(css(".offers")) == ["Bo offered to give up. It takes 2 of 3."]
+    }
+
+    expect bo.is_disabled("Give up")
+
+    press(bo, ["Withdraw my offer"])
+    expect di.count(css(".offers")) == 0
+    press(cy, ["Give up", "Make the offer"])
+    expect bo.is_visible("The patrol's turn")
+    press(di, ["Give up", "Make the offer"])
+    expect bo.is_visible("The smugglers gave up.") and bo.count(css(".offers")) == 0
+  })
+}

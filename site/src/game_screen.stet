@@ -14,6 +14,7 @@ import ../../src/votes { Decision }
 import ./drafting
 import ./game_table { GameTable }
 import ./game_tabs { GameTabs }
+import ./giving_up { GiveUpButton, Offers }
 import ./helm { Helm }
 import ./layout { Shell }
 import ./plan_list { PlanList, PlannedSearch }
@@ -140,6 +141,7 @@ view GameScreen(room_id: Text, number: Int) at "/rooms/{room_id}/games/{number}"
           on.vote={await vote(value)}
         />
       }
+      <Offers game={@game} side_size={side_size(@game)}/>
     }
     view what_next() { <WhatNext game={@game}/> }
     view beside() {
@@ -167,25 +169,6 @@ view Heading(game: GameView) {
     if game.my_side is not none { <GiveUpButton game={game}/> }
     if game.is_host { <CallOffButton game={game}/> }
   }
-}
-
-view GiveUpButton(game: GameView) {
-  <button
-    class="ghost small"
-    on.click={
-      detail = "Your whole side loses this game."
-      if await dialog.confirm(
-        "Give up?",
-        detail,
-        accept: "Concede the game",
-        is_destructive: true,
-      ) {
-        await Server.orders.give_up(game.room_id, game.number)
-      }
-    }
-  >
-    "Give up"
-  </button>
 }
 
 view CallOffButton(game: GameView) {
