@@ -1,5 +1,5 @@
 // Sides that vote, through the page.
-import test_tabs { BrowserTab, css }
+import test_tabs { BrowserTab, css, open_tab }
 import server/scenarios { move_clock, wait }
 import ../share/referee { drifts }
 import ./main { with_server }
@@ -166,5 +166,17 @@ test "teammates see an offer to give up, until it's withdrawn or a second one en
     expect bo.is_visible("The patrol's turn")
     press(di, ["Give up", "Make the offer"])
     expect bo.is_visible("The smugglers gave up.") and bo.count(css(".offers")) == 0
+  })
+}
+
+test "a visitor can read how voting works" {
+  with_server(() => {
+    expect open_tab("/rules").texts(css(".voting b")) == [
+      "Draft",
+      "Propose",
+      "Back",
+      "The first plan starts a countdown of 90 seconds.",
+      "Giving up is an offer,",
+    ]
   })
 }

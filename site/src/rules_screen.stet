@@ -52,10 +52,12 @@ view RulesScreen() at "/rules" in Shell {
             "A boat that's in a cove then lands, and any other is caught."
           </li>
           <li>
-            <b>"Anyone on a side can give its orders, "</b>"so agree on a plan in your side's chat."
+            <b>"Anyone on a side can give its orders, "</b>
+            "unless the host picks “Sides vote”. Agree on a plan in your side's chat."
           </li>
         </ul>
       </div>
+      <Voting/>
     </div>
     <Sample/>
   </div>
@@ -65,6 +67,34 @@ view SideRules(side: Side, goal: Str, children: view()) {
   <div class="card stack side side-{side.name}">
     <h2><SideIcon side={side}/>"{side.title}: {goal}"</h2>
     <ul>children()</ul>
+  </div>
+}
+
+view Voting() {
+  <div class="card stack voting">
+    <h2>"When sides vote"</h2>
+    <ul>
+      <li>
+        <b>"Draft "</b>
+        "your side's turn on the sea, where nobody else sees it. A side of one just moves."
+      </li>
+      <li>
+        <b>"Propose "</b>
+        "it by ending the turn, searching or landing. Hiding the boat is a plan by itself. Only your side sees its plans."
+      </li>
+      <li>
+        <b>"Back "</b>
+        "one plan, after a look at it on the sea. Proposing a plan backs it, and you can switch or withdraw. A plan is played as soon as more than half of the side back it."
+      </li>
+      <li>
+        <b>"The first plan starts a countdown of 90 seconds. "</b>
+        "When it runs out, the plan with most backers is played, and a tie goes to the oldest."
+      </li>
+      <li>
+        <b>"Giving up is an offer, "</b>
+        "which stands until you withdraw it. Your side gives up once more than half have offered."
+      </li>
+    </ul>
   </div>
 }
 
