@@ -1,7 +1,7 @@
 import calls { Seen }
 import server/access_test { Customer }
 import server/request_search
-import server/scenarios
+import server/scenarios { TestClient }
 import ../share/board { Side }
 import ./orders { Glimpse }
 import ./account { joined }
@@ -11,6 +11,7 @@ import ./invitations
 import ./setup
 import ./games
 import ./chat
+import ./votes { Decision }
 
 // This fails if a user can see or change what's another's. It finds each export by itself.
 test "each route keeps users apart" with scenarios {
@@ -54,9 +55,28 @@ fn set_up_users(name: Str) -> Customer {
   host.send(Server.orders.give(room_id, 1, seen, :hide(:haar)))
   host.send(Server.chat.send(room_id, 1, "{name} says hide"))
   _ = host.send(Server.chat.list(room_id, 1))
+  set_up_a_vote(name, host, friend)
   Customer {
     people: [copy host, friend],
     refused: [(signed_out, "/_calls/rooms/*")],
     leavers: [(watcher, host.new_call(Server.invitations.remove(room_id, players[2].id)))],
   }
+}
+
+// In a second room, the host and the friend smuggle together, and have a plan to vote on.
+fn set_up_a_vote(name: Str, host: TestClient, friend: TestClient) {
+  room_id = host.send(Server.rooms.open("{name}'s vote"))
+  accepting = Server.invitations.accept(host.send(Server.rooms.show(room_id)).code)
+  _ = (friend.send(accepting), joined("foe-{name}").send(accepting))
+  players = host.send(Server.rooms.show(room_id)).players
+  for place, side in [Side.smugglers, :smugglers, :patrol] {
+    host.send(Server.setup.set_side(room_id, players[place].id, side))
+  }
+
+  host.send(Server.setup.set_mode(room_id, :sides_vote))
+  _ = host.send(Server.games.start(room_id))
+  seen = Seen.of(Decision { revision: 0 })
+  host.send(Server.votes.withdraw(room_id, 1, seen))
+  host.send(Server.votes.propose(room_id, 1, seen, [:hide(:murk)]))
+  host.send(Server.votes.back(room_id, 1, seen, [:hide(:murk)]))
 }
