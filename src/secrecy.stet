@@ -1,18 +1,21 @@
-// Proofs that what the server sends doesn't depend on the boat. Only the prover calls them.
+// Proofs that what the server sends doesn't depend on the boat, or on the other side's votes. Only
+// the prover calls them.
 import calls { Seen }
 import server/backend { Now, User }
 import server/private_rows { Private }
 import ../share/banks { Bank }
+import ../share/board { Side }
 import ../share/play { Order }
 import ./account
 import ./chat
 import ./games
+import ./huddle { Huddle }
 import ./invitations
 import ./orders { Glimpse }
 import ./results
 import ./rooms
 import ./state { GameKey, State, Track }
-import ./votes
+import ./votes { Decision }
 
 type Reply<T, E> = sent(T) | refused(E)
 
@@ -61,6 +64,10 @@ pub fn other_queries_ignore_the_boat(
 
   before = copy db
   db.tracks.put(key, other_track)
+  is_answered_alike(user, before, db, query)
+}
+
+fn is_answered_alike(user: User, before: State, db: State, query: Query) -> ProofOnly<Bool> {
   match query {
     :my_name => is_same(before, db, saved => account.my_name(user, saved))
     :chat_list(id, game) => is_same(before, db, saved => chat.list(user, saved, id, game))
@@ -109,4 +116,98 @@ fn try_order(
   // allow(lost-edit): only the reply matters here.
   world.tracks.put(key, Private(key.0, Track { banks }))
   orders.give(user, edit world, key.0, key.1, seen, order)
+}
+
+// ## Sides that vote
+
+// None stands for a side that has never had a plan or an offer.
+fn set_huddle(edit db: State, key: GameKey, side: Side, other: Huddle?) {
+  if other is some(huddle) {
+    db.put_huddle(key, side, huddle)
+  } else {
+    db.huddles.remove(state.huddle_key(key, side))
+  }
+}
+
+// Take anyone who isn't on a side. Giving it other plans, votes and offers, and another countdown,
+// makes no difference to what they're sent for that game, or for any other.
+pub fn a_huddle_is_never_shown(
+  user: User,
+  edit db: State,
+  key: GameKey,
+  side: Side,
+  other: Huddle?,
+  asked: GameKey,
+) -> ProofOnly<Bool> fails nothing {
+  claim result
+
+  if db.games.get(key)?.side_of(user.id) == side { return proof_only(true) }
+  before = reply(() => games.show(user, db, asked.0, asked.1))
+  set_huddle(edit db, key, side, other)
+  after = reply(() => games.show(user, db, asked.0, asked.1))
+  proof_only(identical(before, after))
+}
+
+pub fn other_queries_ignore_huddles(
+  user: User,
+  edit db: State,
+  key: GameKey,
+  side: Side,
+  other: Huddle?,
+  query: Query,
+) -> ProofOnly<Bool> fails nothing {
+  claim result
+
+  before = copy db
+  set_huddle(edit db, key, side, other)
+  is_answered_alike(user, before, db, query)
+}
+
+pub type Choice = propose(List<Order>) | back(List<Order>) | withdraw
+pub data Vote { key: GameKey, now: Now, seen: Seen<Decision>, choice: Choice }
+
+fn try_vote(user: User, db: State, vote: Vote) {
+  Vote { key, now, seen, choice } = vote
+  var world = copy db
+  match choice {
+    // allow(lost-edit): only the reply matters here.
+    :propose(plan) => votes.propose(user, edit world, now, key.0, key.1, seen, plan)
+    :back(plan) => votes.back(user, edit world, now, key.0, key.1, seen, plan)
+    :withdraw => votes.withdraw(user, edit world, now, key.0, key.1, seen)
+  }
+}
+
+// Nor can they find out by voting, which is taken or refused alike, and in the same words.
+pub fn no_refusal_gives_a_huddle_away(
+  user: User,
+  edit db: State,
+  key: GameKey,
+  side: Side,
+  other: Huddle?,
+  vote: Vote,
+) -> ProofOnly<Bool> fails nothing {
+  claim result
+
+  if db.games.get(key)?.side_of(user.id) == side { return proof_only(true) }
+  before = reply(() => try_vote(user, db, vote))
+  set_huddle(edit db, key, side, other)
+  after = reply(() => try_vote(user, db, vote))
+  proof_only(identical(before, after))
+}
+
+// The same goes for the patrol's proposals and votes, wherever the boat is.
+pub fn no_vote_gives_the_boat_away(
+  user: User,
+  edit db: State,
+  other_track: Private<Track>,
+  vote: Vote,
+) -> ProofOnly<Bool> fails nothing {
+  claim result
+
+  game = db.games.get(vote.key) else return proof_only(true)
+  if game.smugglers.has(user.id) { return proof_only(true) }
+  before = reply(() => try_vote(user, db, vote))
+  db.tracks.put(vote.key, other_track)
+  after = reply(() => try_vote(user, db, vote))
+  proof_only(identical(before, after))
 }

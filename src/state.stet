@@ -11,7 +11,7 @@ import ../share/plans
 import ../share/play { Ending, Order, Play }
 import ../share/sea { Chart }
 import ../share/referee { Truth }
-import ./huddle { Huddle }
+import ./huddle { Huddle, Plan, keeps_others_votes }
 
 // A form shows the message that follows each `where`.
 pub type UserName = Text
@@ -156,6 +156,11 @@ pub fn State.put_huddle(edit self, key: GameKey, side: Side, huddle: Huddle) {
 
 pub fn State.close_room(edit self, room_id: Str) {
   for key in @games.all().under(room_id).keys() {
+    invariant every other: GameKey {
+      identical(@games.row(other), (old @games).row(other))
+        or (other.0 == room_id and @games.row(other) is none)
+    }
+
     @games.remove(key)
     @tracks.remove(key)
   }
@@ -424,31 +429,24 @@ fn follows_the_vote(
 
   side = game.play.board().turn
   huddle = before.huddle(key, side, reader)
-  after.huddle(key, side, reader).plans.is_empty() and any place in 0..huddle.plans.size {
-    has_won(huddle, place, game.players_on(side), user_id, time)
-      and outcome(was, side, huddle.plans[place].orders) == now
-  }
+  after.huddle(key, side, reader).plans.is_empty() and huddle.plans.any(plan => {
+    has_won(huddle, plan, game.players_on(side), user_id, time)
+      and outcome(was, side, plan.orders) == now
+  })
 }
 
-// This doesn't use huddle.stet's tally, so that it would catch a mistake there.
-fn has_won(huddle: Huddle, place: Int, players: [Text], user_id: Str, time: Moment) -> Bool {
-  backers = huddle.plans[place].backers
-  if huddle.deadline is some(deadline) and deadline <= time {
-    return every other in 0..huddle.plans.size {
-      lead = backers.size - huddle.plans[other].backers.size
-      lead > 0 or (lead == 0 and place <= other)
-    }
-  }
-
-  completes_majority(user_id, backers, players)
+// This doesn't use the tally that the votes go by, so that it would catch a mistake there.
+fn has_won(huddle: Huddle, plan: Plan, players: [Text], user_id: Str, time: Moment) -> Bool {
+  if huddle.deadline is some(deadline) and deadline <= time { return huddle.is_led_by(plan) }
+  completes_majority(user_id, plan.backers, players)
 }
 
 // The vote or the offer that makes a majority is never saved, since that change acts on it.
-fn completes_majority(user_id: Str, earlier: [Text], players: [Text]) -> Bool {
+pub fn completes_majority(user_id: Str, earlier: [Text], players: [Text]) -> Bool {
   players.has(user_id) and players.count(id => id == user_id or earlier.has(id)) * 2 > players.size
 }
 
-fn outcome(truth: Truth, side: Side, orders: [Order]) -> Truth? {
+pub fn outcome(truth: Truth, side: Side, orders: [Order]) -> Truth? {
   plans.decide(truth, side, orders) catch _ { return none }
 }
 
@@ -472,12 +470,6 @@ fn change_by_votes(
 
   now = after.huddle(game_key, side, reader)
   if now == was { none } else { (was, now) }
-}
-
-fn keeps_others_votes(user_id: Str, from: Huddle, to: Huddle) -> Bool {
-  from.offers.all(id => id == user_id or to.offers.has(id)) and from.plans.all(plan => {
-    plan.backers.all(id => id == user_id or to.has_vote(id, plan.orders))
-  })
 }
 
 // After a move it may be the other side's turn, so only the last move can be a new one.

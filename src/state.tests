@@ -6,7 +6,6 @@ import ../share/board { Move }
 import ../share/referee {
   after_any_order, approach, drift, drifts, haars_run, hidden_in, last_hours,
 }
-import ./huddle { Plan }
 
 const out_of_turn = "only the side whose turn it is can move"
 const unlawful = "every move, slip and ending is one that the rules allow"

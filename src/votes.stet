@@ -31,7 +31,7 @@ export mutation propose(
     fail calls.invalid(refusal.message)
   }
 
-  count(edit db, (room_id, number), game, huddle.with_vote(user.id, plan, now), plan)
+  cast(edit db, (room_id, number), game, huddle, user.id, plan, now)
 }
 
 export mutation back(
@@ -45,7 +45,7 @@ export mutation back(
 ) {
   (game, huddle) = open_vote(db, user, (room_id, number), seen, now)
   if huddle.plan_with(plan) is none { fail calls.invalid("That plan has been dropped.") }
-  count(edit db, (room_id, number), game, huddle.with_vote(user.id, plan, now), plan)
+  cast(edit db, (room_id, number), game, huddle, user.id, plan, now)
 }
 
 export mutation withdraw(
@@ -89,14 +89,25 @@ fn open_vote(
   (game, huddle)
 }
 
-// Saves a vote for this plan, and plays the plan if that gives it a majority.
-fn count(edit db: State, key: GameKey, game: Game, huddle: Huddle, plan: [Order]) {
+// Plays the plan if this vote gives it a majority, which a new plan's one backer never is.
+fn cast(
+  edit db: State,
+  key: GameKey,
+  game: Game,
+  huddle: Huddle,
+  player_id: Text,
+  plan: List<Order>,
+  now: Moment,
+) {
+  proved require game.is_turn_of(player_id)
+
   side = game.play.board().turn
-  backed = huddle.plan_with(plan) else panic("it has just been backed")
-  if is_majority(backed.backers, game.players_on(side)) {
-    carry_out(edit db, key, game, plan)
+  if huddle.plan_with(plan) is some(listed)
+      and is_majority((copy listed.backers) + [player_id], game.players_on(side)) {
+    prove state.completes_majority(player_id, listed.backers, game.players_on(side))
+    carry_out(edit db, key, game, listed.orders)
   } else {
-    db.put_huddle(key, side, huddle)
+    db.put_huddle(key, side, huddle.with_vote(player_id, plan, now))
   }
 }
 
@@ -104,6 +115,7 @@ fn count(edit db: State, key: GameKey, game: Game, huddle: Huddle, plan: [Order]
 pub fn play_leader(edit db: State, edit tx: Tx, due: HuddleKey) {
   key: GameKey = (due.0, due.1)
   game = db.games.get(key) else panic("a huddle goes with its game")
+  if not game.is_turn_voted_on() { panic("only a side that votes has a countdown") }
   huddle = db.huddle(key, game.play.board().turn, private_rows.read_as(key.0))
   if not huddle.has_run_out(tx.now) { panic("only a huddle whose countdown has run out is due") }
   leader = huddle.leader() else panic("a countdown only runs while there's a plan")
@@ -115,6 +127,9 @@ pub fn carry_out(edit db: State, key: GameKey, game: Game, plan: [Order]) {
   (side, reader) = (game.play.board().turn, private_rows.read_as(key.0))
   truth = db.truth(key, reader) else panic("every game has a track")
   next = plans.decide(truth, side, plan) catch _ { panic("only a fair plan is listed") }
+  prove state.outcome(truth, side, plan) == next
+  prove next.play.stage == truth.play.stage
+    or next.play.stage is not :over(:gave_up(_) | :called_off)
   db.put_huddle(key, side, Huddle { offers: db.huddle(key, side, reader).offers })
   db.tracks.put(key, Private(key.0, Track { banks: next.track }))
   save(edit db, key, game, next.play)
