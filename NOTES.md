@@ -56,7 +56,7 @@ The people:
 - If the host leaves, whoever joined earliest takes over. When the last player leaves, the room, its games and its chats are deleted.
 - The standings list a room's current players and count all its games. The latest 20 games are listed for replay.
 - A person can be in 30 rooms. A chat keeps its last 200 messages, of up to 300 characters each.
-- There's no limit on games, calls or guesses at a room's code.
+- There's no limit on games, calls or guesses at a room's code, or on the slips in a plan.
 - Nobody can reset a forgotten password. An account has a name and a password, and no email address.
 - A new name can't have two spaces in a row, or any of the letters A to Z, in either case, together with a Cyrillic or Greek letter. An account that already has such a name still signs in.
 - Unsent words stay in their chat's field as a player moves around the app, and after a reload, with no notice. Signing out or closing the browser's tab discards them.

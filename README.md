@@ -6,7 +6,7 @@ A hidden-movement game for 2 to 12 friends. Smugglers steer three banks of fog i
     stet test           # runs the tests, which need Node 22.15 or later
     stet prove          # proves the claims
 
-Create an account, open a room, and send your friends its link. The host divides the sides, picks one of four charts, and can change the room's code to shut out an old link. Each side has a private chat, a finished game can be replayed with the boat in view, and the room keeps standings. /rules explains the game, and anyone can practice either side against the computer. NOTES.md has the rules that must hold, and what was decided where the brief is silent.
+Create an account, open a room, and send your friends its link. The host divides the sides, picks one of four charts, and can change the room's code to shut out an old link. The host also picks "Anyone moves" or "Sides vote". On a side that votes, each player drafts the turn in private and proposes it, and a plan is played once it has a majority or leads after 90 seconds. Each side has a private chat, a finished game can be replayed with the boat in view, and the room keeps standings. /rules explains the game, and anyone can practice either side against the computer. NOTES.md has the rules that must hold, and what was decided where the brief is silent.
 
 ## What's proved, and what's only tested
 The game itself, in share/:
@@ -24,37 +24,48 @@ The secret:
 
 | Rule | How sure it is |
 |-|-|
-| The patrol and watchers aren't shown the boat before the end | Proved for all seven queries, and for whether an order is refused and why: each reply is the same wherever the boat is (src/secrecy.stet). A script fails the tests if a new query isn't added there. The other mutations' replies, and all that goes over the network, are tested by playing scenes in two worlds |
+| The patrol and watchers aren't shown the boat before the end | Proved for all eight queries, and for whether an order is refused and why: each reply is the same wherever the boat is (src/secrecy.stet). A script fails the tests if a new query isn't added there. The other mutations' replies, and all that goes over the network, are tested by playing scenes in two worlds |
 | The patrol learns nothing from its own orders, except that a search missed | Proved for the referee: an order has the same outcome wherever the boat is, unless it's a search that finds the boat or the move that brings dawn |
 | Nobody else can tell that the boat has slipped | Proved that a slip changes nothing in the app's tables but the track, and that the smugglers' other orders look the same from any bank that they could be given from. That an open page is sent nothing is tested. How long a turn or a reply takes isn't hidden |
 | A side's chat is its own | Proved that messages are only opened for the reader's own side or room, and that no mutation writes in another's. That no reply hints at them is tested in two worlds |
 | Unsent words are shown to nobody else | Only tested, for whoever signs in next in the same browser. They're kept under the account in the tab's session storage, and never go to the server |
 | Only a room's players can see it | Proved for the queries that send a room, a game, the results or a chat. The list of someone's rooms is tested. Whoever has a room's code can see its name, its host and how many are in it |
 
+Sides that vote:
+
+| Rule | How sure it is |
+|-|-|
+| A voting side's turn is only ever one plan, played whole and once, that had a majority or led when its countdown ran out | Proved for every mutation, and for the countdown's job. It's only tested that playing a plan comes to the same as giving its orders one by one, that every fair plan is taken, and that a plan that has won does get played, even after a restart |
+| A player only changes their own vote or offer. Voting closes 90 seconds after the first plan. A voting side only gives up once more than half have offered | Proved for every mutation, and for the countdown's job |
+| A player backs one plan at most, and a plan with no backers is dropped | Proved for the function that records a vote. It's only tested that plans stay oldest first, and that a vote for an earlier decision is refused |
+| No waiting plan is played once a game has ended | Proved, since a game that has ended isn't edited. That its plans and offers are discarded is checked at every change |
+| Nobody outside a side is sent its plans, votes, countdown or offers | Proved for all eight queries, and for whether a proposal, a vote or its withdrawal is refused and why: each reply is the same whatever that side has in hand. The other mutations' replies, and that open pages are sent nothing, are tested |
+| Drafting, proposing or looking at a plan tells the patrol nothing about the boat | Proved that its proposals and votes are taken or refused alike wherever the boat is, and, as above, that no query shows it. That a proposal saves the same either way, and what the page draws, are only tested |
+
 The saved data, in `State.rules` and `State.invariants`:
 
 | Rule | How sure it is |
 |-|-|
-| Only the side whose turn it is can move, one move at a time. Nobody changes sides during a game, and a game that has ended isn't edited | Proved for every mutation |
-| A game's chart, finished turns and spent searches stay as they were. A hidden boat only moves by a slip or a take-back, and a game is only deleted with its room | Proved for every mutation |
-| Only the host changes a room's setup or its code, removes a player, or starts or calls off a game. A player only gives up for their own side, and any other ending comes from the side whose turn it is | Proved for every mutation. It's only tested that nobody loses their seat while they're playing, and that a room is only deleted when its last player leaves |
+| Only the side whose turn it is can move, one move at a time unless it votes. Nobody changes sides during a game, and a game that has ended isn't edited | Proved for every mutation |
+| A game's chart, finished turns and spent searches stay as they were. A hidden boat only moves by a slip or a take-back, and a game is only deleted with its room | Proved for every mutation. In a turn that's voted on, what's proved of the boat is that it goes where playing the plan puts it |
+| Only the host changes a room's setup or its code, removes a player, or starts or calls off a game. A player only gives up for their own side, and any other ending comes from the side whose turn it is, or its plan | Proved for every mutation. It's only tested that nobody loses their seat while they're playing, and that a room is only deleted when its last player leaves |
 | Only a room's present code lets anyone in. "New code" gives the room a different one, and changes nothing else | Proved for the calls that show an invitation, accept one and change the code. It's only tested that no other call seats a stranger, that the right code is accepted however it's typed, and that open pages show the new one |
 | A rematch never deals in a player who is set to watch, and never changes the room's chart | Proved for every mutation that starts a game. Who swaps sides is only tested |
 | Nobody writes in another's name | Proved, for every mutation, that a message is saved under the account that sent it. It's tested that case or blanks don't make a second name, and that a new name can't mix A to Z with Cyrillic or Greek letters. Other look-alikes remain possible, such as "BiII" beside "Bill", or a name that's all in Cyrillic |
-| An order from an out-of-date screen is refused. A player's fair order from an up-to-date one is taken, and saves just what the referee decided | Proved for the mutation that takes orders. Giving up and calling off don't go through it, and work from any screen of that game. That the page says what it showed is tested |
+| An order from an out-of-date screen is refused. Unless their side votes, a player's fair order from an up-to-date one is taken, and saves just what the referee decided | Proved for the mutation that takes orders. Giving up and calling off don't go through it, and work from any screen of that game. That the page says what it showed is tested |
 | A saved game's moves, slips and ending are ones that the rules allow | Proved for the referee's games. Checked for every game as it's saved, and for all of them when a release changes that check |
 
-The proofs are about calls that return, so they don't rule out a panic, and they trust Stet's store and sign-in. The rest is only tested: the screens, the log, the standings, the computer player and what a practice game shows, lost replies, races and restarts. Whoever can read the server's data folder can see where a boat is.
+The proofs are about calls that return, so they don't rule out a panic, and they trust Stet's store and sign-in. The rest is only tested: the screens, the log, the standings, the computer player and what a practice game shows, lost replies, races and restarts. Whoever can read the server's data folder can see where a boat is, and each side's plans.
 
 ## Finding your way
-- share/ is the game itself, as plain functions. Start with board.stet, marks.stet and referee.stet. The referee's longer proof is in share/proofs/.
-- src/ is the server. state.stet has the saved data and its rules, and access.stet says who may see and do what.
+- share/ is the game itself, as plain functions. Start with board.stet, marks.stet and referee.stet. plans.stet says what makes a whole turn. The referee's longer proof is in share/proofs/.
+- src/ is the server. state.stet has the saved data and its rules, and access.stet says who may see and do what. A voting side's plans, countdown and offers are its *huddle*, which huddle.stet tallies and votes.stet acts on.
 - site/src/ is the page, which starts in app.stet.
 
 The page uses Stet's look, data_table, dialog, tabs, toasts, avatar, relative_time and icons. It leaves out extra/sortable for dividing the sides, since a side has no order and a button takes one tap. It leaves out extra/zoomable and extra/panes, since the whole sea fits on a phone, and widgets/shortcuts, since every move is a button that Tab reaches and the arrow keys are needed for the tabs and the replay. Unsent chat is kept by storage.slot and not by drafts.Autosave, which would leave it on the device after a sign-out.
 
 ## Putting it online
-The app is meant for friends. It doesn't limit games, calls or guesses at a room's code, so a server that's open to strangers needs such limits in front of it.
+The app is meant for friends. It doesn't limit games, calls or guesses at a room's code, and a plan can be as long as a request's 2 MB, so a server that's open to strangers needs such limits in front of it.
 
 For a hosting service, run `stet release --verify --target x86_64-linux-gnu` and then `stet deploy docker`, which adds a Dockerfile and out/backup. Ship everything in out/, and give it these settings. `stet doc DEPLOY BACKUPS` has the rest.
 - HOST=0.0.0.0 serves other machines, and PORT is 8080 by default. HOSTS lists the names that people call it by, separated by commas, such as fog.example.com or a router's nas.lan or nas.fritz.box. The server refuses any other, apart from an address or a local name such as localhost.
