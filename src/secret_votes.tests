@@ -33,6 +33,7 @@ test "nobody outside a side can tell that it has a plan, or an offer to give up"
     )
     for outsider in [copy other_side, copy party.flo] {
       _ = outsider.post_call(party.backing(sail_to("D5")))
+      _ = outsider.post_call(party.withdrawing())
     }
 
     // The outsiders take minutes to try every call, in which the countdown would play the plan.

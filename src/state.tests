@@ -495,3 +495,9 @@ test "only a voting side of a game that's under way has a huddle" {
   called_off = ended(hidden_in(:haar, []), :called_off)
   expect broken_rule(saved, "ann", db => put_truth(edit db, 2, called_off)) == rule
 }
+
+// The store reads an older row with these defaults.
+test "a room or a game that was saved without a mode doesn't vote" {
+  game = Game { ..new_game(), smugglers: ["ann", "cy"], patrol: ["bo", "di"] }
+  expect anns_room().mode is :anyone_moves and not Side.all.any(side => game.votes(side))
+}

@@ -1,7 +1,7 @@
 #!/usr/bin/env python3
 """Has a full room play the longest possible game on the built server, which is killed halfway.
 
-Its host then changes the code and asks for a rematch.
+Its host then changes the code and asks for a rematch, in which the sides vote on every turn.
 """
 import http.cookiejar
 import json
@@ -20,6 +20,7 @@ class Player:
     def __init__(self, name):
         cookies = urllib.request.HTTPCookieProcessor(http.cookiejar.CookieJar())
         self.browser = urllib.request.build_opener(cookies, urllib.request.ProxyHandler({}))
+        self.number = 1
         self.call("account/join", name=name, password="a-password")
 
     def call(self, route, **arguments):
@@ -29,12 +30,16 @@ class Player:
             return json.load(reply)
 
     def game(self):
-        return self.call("games/show", room_id=self.room_id, number=1)
+        return self.call("games/show", room_id=self.room_id, number=self.number)
 
     def give(self, order):
         game = self.game()
         seen = {"revision": game["revision"], "boat": (game.get("track") or [None])[-1]}
         self.call("orders/give", room_id=self.room_id, number=1, seen=seen, order=order)
+
+    def vote(self, route, plan):
+        seen = {"revision": self.game()["revision"]}
+        self.call(f"votes/{route}", room_id=self.room_id, number=self.number, seen=seen, plan=plan)
 
 
 def start_game(host):
@@ -62,6 +67,31 @@ def play_hour(hour, smugglers, patrol):
     patrol[-1].give("end_turn")
 
 
+def agree_on(side, plan, detour):
+    """All six propose the plan, each after more detours than the last. The first then gets four votes."""
+    for count, player in enumerate(side):
+        player.vote("propose", detour * count + plan)
+
+    for player, listed in zip(side[1:], (6, 5, 4)):
+        assert len(player.game()["huddle"]["plans"]) == listed
+        player.vote("back", plan)
+
+    game = side[0].game()
+    if game["play"]["stage"] == {"over": "dawn"}:
+        assert "huddle" not in game
+    else:
+        assert game["huddle"]["plans"] == []
+
+
+def vote_through_hour(hour, smugglers, patrol):
+    step = (hour + 1) % 2
+    banks = zip(("haar", "murk", "wisp"), (1, 3, 5))
+    drifts = [{"drift": [bank, {"column": column, "row": step}]} for bank, column in banks]
+    sail = {"sail": {"column": 3, "row": 5 - step}}
+    agree_on(smugglers, drifts + ["end_turn"], [drifts[0], "take_back"])
+    agree_on(patrol, [sail, "end_turn"], [sail, "take_back"])
+
+
 server = start_server()
 try:
     host = Player("Player 0")
@@ -84,8 +114,19 @@ try:
     recoded = host.call("rooms/show", id=host.room_id)
     assert recoded["code"] != room["code"] and recoded["players"] == room["players"]
 
+    host.call("setup/set_mode", room_id=host.room_id, mode="sides_vote")
     number = host.call("games/rematch", room_id=host.room_id, number=1)
     rematch = host.call("games/show", room_id=host.room_id, number=number)
     assert (rematch["smugglers"], rematch["patrol"]) == (game["patrol"], game["smugglers"])
+
+    smugglers, patrol = patrol, smugglers
+    for player in smugglers + patrol:
+        player.number = number
+    for smuggler in smugglers[:4]:
+        smuggler.vote("propose", [{"hide": "wisp"}])
+    for hour in range(8):
+        vote_through_hour(hour, smugglers, patrol)
+
+    assert (host.game()["play"], host.game()["track"]) == (game["play"], game["track"])
 finally:
     server.kill()
