@@ -1,7 +1,8 @@
 # Notes
 
 ## Open questions
-There are none.
+- Is it right that the "Last action" line differs by side? The ticket counts everything that a player does, but naming a slip, a proposal, a vote or an offer to everyone would break the rules below that keep them secret. So those count only for the player's own side. A side that's busy voting can therefore look quiet to a host who isn't on it, until its plan is played.
+- Is "Last action: the smugglers, 2 minutes ago" the right wording for those outside a side, once its plan is played? Naming the last voter would give a vote away, and leaving the line alone would make a lively game look abandoned.
 
 ## Rules that must always hold
 The game:
@@ -25,6 +26,10 @@ Voting:
 - Drafting, proposing or looking at a plan tells the patrol nothing about the boat.
 - Nobody casts or withdraws another's vote or offer, and a voting side only gives up once more than half of it have offered.
 
+The "Last action" line:
+- It never names a player who didn't act, or gives a time at which nothing happened in that game.
+- Anything that's refused leaves it as it was.
+
 The people:
 - A visitor can read how to play, practice against the computer, and create an account. Nobody is in charge of the site.
 - Anyone who is signed in can open a room, and is its host. Others join with the room's code.
@@ -47,7 +52,7 @@ The people:
 - The patrol wins by finding the boat, or when dawn comes after eight turns with the boat outside a cove. A boat that's in a cove at dawn lands.
 - The host may call a game off at any time, even while playing in it, since nothing else ends a game fairly when the other side has gone home. It has no winner and isn't counted in the standings, and the room's list of games shows that it was called off.
 - Turns have no time limit, apart from a voting side's countdown.
-- On a phone of 390 by 800, the whole sea, every button of the turn and any countdown show without scrolling, for either side. The plans, the offers, the hour, the searches left and the list of marked banks come below them.
+- On a phone of 390 by 800, the whole sea, every button of the turn and any countdown show without scrolling, for either side. The plans, the offers, the hour, the searches left, the list of marked banks and the last action come below them.
 - A room has one game at a time. Changes to the sides, the chart or whether sides vote apply to the next one, even if it's a rematch.
 - In a rematch, a player who is still on the side that they played on swaps. Everyone else stays where they now are, on a side or watching. If that leaves a side empty, it's refused as a start is, and the room doesn't change.
 - A newcomer watches until the host gives them a side. A shuffle deals everyone in, and gives the smugglers any odd player.
@@ -77,3 +82,11 @@ When sides vote:
 - From the 90th second on, a proposal, a vote or a withdrawal is refused as too late.
 - "Give up" is an offer, in either side's turn. It stands from turn to turn until it's withdrawn.
 - However a game ends, its waiting plans and its offers are discarded.
+
+The last action:
+- A game that's under way has a line such as "Last action: Bo, 4 minutes ago", under the players' names and on its room's card in "Your rooms". It goes by the server's clock, and is only for information. A finished game and a practice game have none.
+- Starting a game or a rematch is the host's action. After that, an action is whatever a player does in that game and the server accepts, including a take-back and what it takes back. Of two in the same instant, the one that was accepted later counts.
+- Chat, drafting, opening a page, changing the room's setup or code, and joining or leaving aren't actions. Nor is withdrawing an offer on a side that doesn't vote, which has no offers.
+- A slip, a proposal, a vote, an offer to give up, and withdrawing a vote or an offer only change the line for the player's own side.
+- When a plan is played, everyone outside its side sees "the smugglers" or "the patrol", and the time at which it was played, whether it had a majority or its countdown ran out. The side itself still sees which of them acted last, since a countdown is nobody's action.
+- A game that was saved under way before there was such a line has none, until something changes it for that reader.
