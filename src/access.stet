@@ -6,7 +6,7 @@ import server/private_rows
 import ../share/banks { Bank }
 import ../share/board { Side }
 import ./huddle { Huddle }
-import ./state { Game, Message, Room, State }
+import ./state { Action, Game, Message, Room, State }
 
 // The rooms that the user has a seat in, with their ids.
 pub fn rooms(db: State, user: User) -> List<(Text, Room)> {
@@ -79,6 +79,13 @@ pub fn huddle(db: State, user: User, room_id: Str, number: Int) -> Huddle? {
   own = try found.side_of(user.id)
   if found.play.is_over() or not found.votes(own) { return none }
   db.huddle((room_id, number), own, private_rows.read_as(room_id))
+}
+
+// The last action that the user's own side knows of, or the watchers if they have no side. There's
+// no way to ask for another audience's.
+pub fn last_action(db: State, user: User, room_id: Str, number: Int) -> Action? {
+  own = game(db, user, room_id, number).side_of(user.id)
+  db.last_action((room_id, number), own, private_rows.read_as(room_id))
 }
 
 // The name of the room's chat or, given a game's number, that of the user's own side in it. There's

@@ -7,6 +7,7 @@ import ../share/board { Side }
 import ../share/play { Order, Play }
 import ./access
 import ./account
+import ./actions { ShownAction }
 import ./huddle { Huddle }
 import ./state { Game, Room, Seat, State, Track }
 
@@ -35,6 +36,7 @@ pub data GameView {
   is_host: Bool,
   track: List<Bank>?,
   huddle: HuddleView?,
+  last_action: ShownAction?,
   is_latest: Bool,
   game_under_way: Int?,
 }
@@ -59,6 +61,7 @@ export query show(user: User, db: State, room_id: Text, number: Int) -> GameView
     is_host: access.is_host(user, room),
     track: access.track(db, user, room_id, number),
     huddle: access.huddle(db, user, room_id, number).map(own => shown(db, user, own)),
+    last_action: actions.last_shown_to(db, user, room_id, number),
     is_latest: number == db.latest_number(room_id),
     game_under_way: db.number_under_way(room_id),
   }
@@ -117,5 +120,6 @@ fn begin(edit db: State, room_id: Str, room: Room, now: Moment) -> Int {
   })
 
   db.tracks.insert((room_id, number), Private(room_id, Track {}))
+  actions.note_public(edit db, (room_id, number), room.host_id, now)
   number
 }

@@ -19,11 +19,12 @@ import ./secrecy  // so that a release proves it
 import ./state { database }
 import ./votes
 
-// Only these can look inside a private row, and only the first three return what they find.
+// Only these can look inside a private row, and only the first four return what they find.
 claim never uses private_rows.read_as except [
   access.track,
   access.messages,
   access.huddle,
+  access.last_action,
   orders.carry_out,
   votes.carry_out,
   votes.play_leader,

@@ -1,14 +1,15 @@
 // How players change a game that's under way.
 import calls { Seen }
-import server/backend { User }
+import server/backend { Now, User }
 import server/private_rows { Private }
 import ../share/banks { Bank }
 import ../share/board { Side }
 import ../share/play { Ending, Order, Play }
 import ./access
+import ./actions
 import ../share/referee { Truth }
 import ./huddle { is_majority }
-import ./state { Game, GameKey, State, Track }
+import ./state { ActionKey, Game, GameKey, State, Track }
 
 // What a player's screen showed when they gave an order. A slip doesn't change the revision, which
 // the patrol sees, so `boat` is how a smuggler's order is stopped by a teammate's slip.
@@ -17,6 +18,7 @@ pub data Glimpse { revision: Int, boat: Bank? }
 export mutation give(
   user: User,
   edit db: State,
+  now: Now,
   room_id: Text,
   number: Int,
   seen: Seen<Glimpse>,
@@ -39,15 +41,30 @@ export mutation give(
       and saved_truth(db, (room_id, number)) == referee.decide(truth, own, order)
   }
 
-  // An order changes nothing but its own game and track, and a slip nothing but the track. Only
-  // one that ends the game clears any huddle.
-  claim identical(db, State { ..old db, games: db.games, tracks: db.tracks, huddles: db.huddles })
+  // An order changes nothing but its own game, track and last actions, and a slip nothing but the
+  // track and the smugglers' last action. Only one that ends the game clears any huddle.
+  claim identical(db, State {
+    ..old db,
+    games: db.games,
+    tracks: db.tracks,
+    huddles: db.huddles,
+    last_actions: db.last_actions,
+  })
+
   claim identical(db.huddles, (old db).huddles)
     or (succeeds and db.games.row((room_id, number))?.play.is_over() == true)
   claim db.games.differs_only_at((old db).games, (room_id, number))
   claim db.tracks.differs_only_at((old db).tracks, (room_id, number))
   claim db.tracks.row((room_id, number))?.owner == (old db).tracks.row((room_id, number))?.owner
-  claim if order is :slip(_) { identical(db.games, (old db).games) }
+  claim every row: ActionKey {
+    (row.0 == room_id and row.1 == number)
+      or identical(db.last_actions.row(row), (old db).last_actions.row(row))
+  }
+
+  claim if order is :slip(_) {
+    identical(db.games, (old db).games)
+      and db.last_actions.differs_only_at((old db).last_actions, (room_id, number, "smugglers"))
+  }
 
   game = unfinished_game(db, user, room_id, number)
   side = access.side(user, game)
@@ -62,11 +79,19 @@ export mutation give(
     message: "The game had just changed, so that wasn't done. Have another look.",
   )
 
-  carry_out(edit db, (room_id, number), game, side, order)
+  carry_out(edit db, (room_id, number), game, side, order, user.id, now)
 }
 
 // This opens the track for either side, so it returns nothing.
-pub fn carry_out(edit db: State, key: GameKey, game: Game, side: Side, order: Order) {
+pub fn carry_out(
+  edit db: State,
+  key: GameKey,
+  game: Game,
+  side: Side,
+  order: Order,
+  player_id: Str,
+  now: Moment,
+) {
   stored = db.tracks.get(key) else panic("every game has a track")
   track = stored.read(private_rows.read_as(stored.owner)) else panic("that's its owner")
   next = referee.decide(Truth { play: game.play, track: track.banks }, side, order) catch refusal {
@@ -74,7 +99,13 @@ pub fn carry_out(edit db: State, key: GameKey, game: Game, side: Side, order: Or
   }
 
   db.tracks.put(key, Private(stored.owner, Track { banks: next.track }))
-  if next.play != game.play { save(edit db, key, game, next.play) }
+  if next.play == game.play {
+    // Nobody else can tell that the boat has slipped.
+    actions.note_secret(edit db, key, side, player_id, now)
+  } else {
+    actions.note_public(edit db, key, player_id, now)
+    save(edit db, key, game, next.play)
+  }
 }
 
 // A player can do this whoever's turn it is. If their side votes, it's an offer.
@@ -110,12 +141,13 @@ fn end(edit db: State, key: GameKey, game: Game, ending: Ending) {
   save(edit db, key, game, Play { ..game.play, stage: :over(ending) })
 }
 
-// A game that ends takes its waiting plans and its offers with it.
+// A game that ends takes its waiting plans, its offers and its last actions with it.
 pub fn save(edit db: State, key: GameKey, game: Game, play: Play) {
   db.games.put(key, Game { ..game, play, revision: game.revision + 1 })
   if play.is_over() {
     db.huddles.remove(state.huddle_key(key, :smugglers))
     db.huddles.remove(state.huddle_key(key, :patrol))
+    actions.forget(edit db, key)
   }
 }
 

@@ -7,6 +7,7 @@ import ../share/mode { Mode }
 import ../share/sea { Chart }
 import ./access
 import ./account
+import ./actions { ShownAction }
 import ./invitations
 import ./state { Room, Seat, State }
 
@@ -21,6 +22,7 @@ pub data ListedRoom {
   chart: Chart,
   game_under_way: Int?,
   is_my_turn: Bool,
+  last_action: ShownAction?,
 }
 
 // The rooms that are waiting for the user's move come first.
@@ -32,6 +34,11 @@ export query mine(user: User, db: State) -> List<ListedRoom> {
     chart: room.chart,
     game_under_way: db.number_under_way(id),
     is_my_turn: db.game_under_way(id)?.is_turn_of(user.id) == true,
+    last_action: if db.number_under_way(id) is some(number) {
+      actions.last_shown_to(db, user, id, number)
+    } else {
+      none
+    },
   })
 
   listed.sorted_by(room => (not room.is_my_turn, room.name.lower_ascii()))

@@ -91,6 +91,7 @@ pub fn no_refusal_gives_the_boat_away(
   db: State,
   key: GameKey,
   tracks: (List<Bank>, List<Bank>),
+  now: Now,
   seen: Seen<Glimpse>,
   order: Order,
 ) -> ProofOnly<Bool> fails nothing {
@@ -98,8 +99,8 @@ pub fn no_refusal_gives_the_boat_away(
 
   game = db.games.get(key) else return proof_only(true)
   if game.play.stage is :over(_) or game.smugglers.has(user.id) { return proof_only(true) }
-  first = reply(() => try_order(user, db, key, tracks.0, seen, order))
-  second = reply(() => try_order(user, db, key, tracks.1, seen, order))
+  first = reply(() => try_order(user, db, key, tracks.0, now, seen, order))
+  second = reply(() => try_order(user, db, key, tracks.1, now, seen, order))
   proof_only(identical(first, second))
 }
 
@@ -108,6 +109,7 @@ fn try_order(
   db: State,
   key: GameKey,
   banks: [Bank],
+  now: Now,
   seen: Seen<Glimpse>,
   order: Order,
 ) {
@@ -115,7 +117,7 @@ fn try_order(
 
   // allow(lost-edit): only the reply matters here.
   world.tracks.put(key, Private(key.0, Track { banks }))
-  orders.give(user, edit world, key.0, key.1, seen, order)
+  orders.give(user, edit world, now, key.0, key.1, seen, order)
 }
 
 // ## Sides that vote

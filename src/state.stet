@@ -111,6 +111,19 @@ pub HuddleIndexes is store.Indexes<HuddleKey, Private<Huddle>> {
   }
 }
 
+pub type Actor = player(id: Text)
+
+pub data Action { actor: Actor, at: Moment }
+
+// A game's key, and the name of an audience: one of its sides, or its watchers. Some actions are a
+// side's secret, so each audience has a last action of its own.
+pub type ActionKey = (Text, Int, Text)
+
+// An audience of none is the watchers.
+pub fn action_key(key: GameKey, audience: Side?) -> ActionKey {
+  (key.0, key.1, audience?.name else "watchers")
+}
+
 pub data Message { author_id: Text, text: MessageText }
 
 pub type State {
@@ -120,6 +133,7 @@ pub type State {
   pub tracks: store.Table<GameKey, Private<Track>> = store.Table(),
   pub huddles: store.Table<HuddleKey, Private<Huddle>, store.InMemory, HuddleIndexes> =
     store.Table(),
+  pub last_actions: store.Table<ActionKey, Private<Action>> = store.Table(),
 
   // By room, channel and number. Each channel is the owner of its own messages.
   pub messages: store.Table<(Text, Text, Int), Private<Message>> = store.Table(),
@@ -139,7 +153,7 @@ pub fn State.number_under_way(self, room_id: Str) -> Int? {
   @game_under_way(room_id).map(_ => @latest_number(room_id))
 }
 
-// Tracks and huddles are owned by their room, so that's whose reader these two take.
+// Tracks, huddles and actions are owned by their room, so that's whose reader these take.
 pub fn State.truth(self, key: GameKey, reader: private_rows.Reader) -> Truth? {
   (game, stored) = (try @games.get(key), try @tracks.get(key))
   Truth { play: game.play, track: (try stored.read(reader)).banks }
@@ -152,6 +166,16 @@ pub fn State.huddle(self, key: GameKey, side: Side, reader: private_rows.Reader)
 
 pub fn State.put_huddle(edit self, key: GameKey, side: Side, huddle: Huddle) {
   @huddles.put(huddle_key(key, side), Private(key.0, huddle))
+}
+
+pub fn State.last_action(
+  self,
+  key: GameKey,
+  audience: Side?,
+  reader: private_rows.Reader,
+) -> Action? {
+  stored = try @last_actions.get(action_key(key, audience))
+  stored.read(reader) else panic("an action is read as its room")
 }
 
 pub fn State.close_room(edit self, room_id: Str) {
@@ -181,7 +205,7 @@ pub State is saved_state.Stored {
 
   // This runs after every change. If a rule is broken, nothing is saved.
   fn rules(before: State, after: State, edit tx: saved_state.Tx) {
-    State { names, rooms, games, tracks, huddles, messages } = after
+    State { names, rooms, games, tracks, huddles, last_actions: _, messages } = after
 
     only_own_name = names.all_changes(before.names, (id, _, _) => id == tx.user_id)
     kept_only_own_name = tx.keeps_rule("nobody can set someone else's name", only_own_name)

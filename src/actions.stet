@@ -1,0 +1,40 @@
+// Who last acted in a game, and when, as far as each side and the watchers may know.
+import server/backend { User }
+import server/private_rows { Private }
+import ../share/board { Side }
+import ./access
+import ./account
+import ./state { Action, GameKey, State, action_key }
+
+pub data ShownAction { who: Text, at: Moment }
+
+pub fn last_shown_to(db: State, user: User, room_id: Str, number: Int) -> ShownAction? {
+  action = try access.last_action(db, user, room_id, number)
+  who = match action.actor {
+    :player(id) => account.name_of(db, id)
+  }
+
+  ShownAction { who, at: action.at }
+}
+
+pub fn note_public(edit db: State, key: GameKey, player_id: Str, now: Moment) {
+  action = Action { actor: :player(player_id), at: now }
+  put(edit db, key, :smugglers, action)
+  put(edit db, key, :patrol, action)
+  put(edit db, key, none, action)
+}
+
+// This is for what only the player's own side may know of.
+pub fn note_secret(edit db: State, key: GameKey, side: Side, player_id: Str, now: Moment) {
+  put(edit db, key, side, Action { actor: :player(player_id), at: now })
+}
+
+pub fn forget(edit db: State, key: GameKey) {
+  db.last_actions.remove(action_key(key, :smugglers))
+  db.last_actions.remove(action_key(key, :patrol))
+  db.last_actions.remove(action_key(key, none))
+}
+
+fn put(edit db: State, key: GameKey, audience: Side?, action: Action) {
+  db.last_actions.put(action_key(key, audience), Private(key.0, action))
+}
