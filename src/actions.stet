@@ -12,6 +12,7 @@ pub fn last_shown_to(db: State, user: User, room_id: Str, number: Int) -> ShownA
   action = try access.last_action(db, user, room_id, number)
   who = match action.actor {
     :player(id) => account.name_of(db, id)
+    :side(side) => "the {side.name}"
   }
 
   ShownAction { who, at: action.at }
@@ -27,6 +28,14 @@ pub fn note_public(edit db: State, key: GameKey, player_id: Str, now: Moment) {
 // This is for what only the player's own side may know of.
 pub fn note_secret(edit db: State, key: GameKey, side: Side, player_id: Str, now: Moment) {
   put(edit db, key, side, Action { actor: :player(player_id), at: now })
+}
+
+// Nobody else may learn who voted, or whether the countdown ran out. The side itself keeps its last
+// player's action.
+pub fn note_played_plan(edit db: State, key: GameKey, side: Side, now: Moment) {
+  action = Action { actor: :side(side), at: now }
+  put(edit db, key, side.other(), action)
+  put(edit db, key, none, action)
 }
 
 pub fn forget(edit db: State, key: GameKey) {

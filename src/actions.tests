@@ -1,5 +1,6 @@
 // What each player is sent as a game's last action.
-import server/scenarios { TestClient, move_clock, wait }
+import tasks
+import server/scenarios { TestClient, kill, move_clock, start, wait }
 import ../share/play { Order }
 import ../share/referee { approach, drift }
 import ./friends { Friends, started }
@@ -7,6 +8,7 @@ import ./games
 import ./invitations
 import ./main { with_server }
 import ./orders
+import ./party { Party, at_patrols_turn, before_a_search, hidden_in_murk, sail_to, slip_into_wisp }
 import ./rooms
 import ./setup
 import ./votes
@@ -115,5 +117,101 @@ test "a game that has ended has no last action, however it ended" {
       )
     )
     expect is_everyones(group, "nothing")
+  })
+}
+
+// ## Sides that vote
+
+// What the smugglers, the patrol and the watcher are sent. Teammates have to agree.
+fn by_audience(party: Party) -> List<Text> {
+  expect sent_to(party.group, [party.cy, party.di, party.ed])
+    == sent_to(party.group, [party.bo, party.bo, party.ann])
+  sent_to(party.group, [party.bo, party.ann, party.flo])
+}
+
+test "a proposal, a vote, an offer and their withdrawals are only actions to their own side" {
+  with_server(() => {
+    party = hidden_in_murk()
+    wait(5m)
+    expect by_audience(party) == ["Di 5", "the smugglers 5", "the smugglers 5"]
+    for (who, player, call) in [
+      ("Bo", party.bo, party.proposing(slip_into_wisp)),
+      ("Cy", party.cy, Server.orders.give_up(party.room_id, 1)),
+      ("Bo", party.bo, party.backing(slip_into_wisp)),
+      ("Cy", party.cy, Server.orders.withdraw_offer(party.room_id, 1)),
+      ("Bo", party.bo, party.withdrawing()),
+    ] {
+      player.send(call)
+      expect by_audience(party) == ["{who} 0", "the smugglers 5", "the smugglers 5"]
+    }
+
+    wait(1m)
+    party.ed.send(Server.orders.give_up(party.room_id, 1))
+    expect by_audience(party) == ["Bo 1", "Ed 0", "the smugglers 6"]
+  })
+}
+
+test "from outside, a plan that's played is its side's action, by a majority or the countdown" {
+  has_majority = each(true, false)
+  with_server(() => {
+    party = at_patrols_turn()
+    party.ann.send(party.proposing(sail_to("D5")))
+    wait(80s)
+    party.bo.send(Server.orders.give_up(party.room_id, 1))
+    if has_majority { party.ed.send(party.backing(sail_to("D5"))) }
+    wait(80s)
+    expect by_audience(party)
+      == ["the patrol 1", if has_majority { "Ed 1" } else { "Ann 2" }, "the patrol 1"]
+  })
+}
+
+test "a plan that's played after a restart doesn't show when its countdown ran out" {
+  with_server(() => {
+    party = at_patrols_turn()
+    party.ann.send(party.proposing(sail_to("D5")))
+    kill()
+    wait(10m)
+    start([])
+    wait(1s)
+    expect by_audience(party) == ["the patrol 0", "Ann 10", "the patrol 0"]
+  })
+}
+
+test "a proposal, a vote or an order that's refused isn't an action, even to its own side" {
+  with_server(() => {
+    party = at_patrols_turn()
+    wait(5m)
+    for (player, call) in [
+      (party.ann, party.proposing(sail_to("A1"))),
+      (party.ann, party.backing(sail_to("D5"))),
+      (party.ann, party.group.order_from(party.ann, :end_turn)),
+      (party.cy, party.withdrawing()),
+    ] {
+      expect player.post_call(call).status() == 400
+    }
+
+    expect by_audience(party) == ["Di 5", "the smugglers 5", "the smugglers 5"]
+  })
+}
+
+test "a game that a plan ends has no last action" {
+  with_server(() => {
+    party = before_a_search(is_in_murk: true)
+    party.ann.send(party.proposing([sail_to("D4")[0], :search(:murk)]))
+    wait(91s)
+    expect by_audience(party) == ["nothing", "nothing", "nothing"]
+  })
+}
+
+test "of two deciding votes that come at once, only the one that's taken is an action" {
+  with_server(() => {
+    party = hidden_in_murk()
+    party.bo.send(party.proposing(slip_into_wisp))
+    wait(1m)
+    (voters, backing) = ([copy party.cy, copy party.di], party.backing(slip_into_wisp))
+    replies = simulate(only: [], () => tasks.map_index(2, i => voters[i].post_call(backing)))
+    expect replies.count(reply => reply.status() == 200) == 1
+    taken = if replies[0].status() == 200 { "Cy 0" } else { "Di 0" }
+    expect by_audience(party) == [taken, "the smugglers 0", "the smugglers 0"]
   })
 }

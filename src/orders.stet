@@ -109,21 +109,23 @@ pub fn carry_out(
 }
 
 // A player can do this whoever's turn it is. If their side votes, it's an offer.
-export mutation give_up(user: User, edit db: State, room_id: Text, number: Int) {
+export mutation give_up(user: User, edit db: State, now: Now, room_id: Text, number: Int) {
   game = unfinished_game(db, user, room_id, number)
   side = access.side(user, game)
   if access.huddle(db, user, room_id, number)?.with_offer(user.id, true) is some(huddle)
       and not is_majority(huddle.offers, game.players_on(side)) {
     db.put_huddle((room_id, number), side, huddle)
+    actions.note_secret(edit db, (room_id, number), side, user.id, now)
   } else {
     end(edit db, (room_id, number), game, :gave_up(side))
   }
 }
 
-export mutation withdraw_offer(user: User, edit db: State, room_id: Text, number: Int) {
+export mutation withdraw_offer(user: User, edit db: State, now: Now, room_id: Text, number: Int) {
   side = access.side(user, unfinished_game(db, user, room_id, number))
   huddle = access.huddle(db, user, room_id, number) else return
   db.put_huddle((room_id, number), side, huddle.with_offer(user.id, false))
+  actions.note_secret(edit db, (room_id, number), side, user.id, now)
 }
 
 export mutation call_off(user: User, edit db: State, room_id: Text, number: Int) {

@@ -56,6 +56,22 @@ test "a plan that's played looks the same from outside, with a slip or without" 
   })
 }
 
+test "nobody outside a side can tell whose vote carried its plan" {
+  set_time_limit(5m)
+  two_worlds.run(with_server, worlds => {
+    party = hidden_in_murk()
+    party.bo.send(party.proposing(slip_into_wisp))
+    _ = worlds.secretly_either(
+      owner: party.bo,
+      outsiders: [party.ann, party.flo, anonymous()],
+      () => party.cy.post_call(party.backing(slip_into_wisp)),
+      () => party.di.post_call(party.backing(slip_into_wisp)),
+    )
+    expect party.game_for(party.flo).last_action?.who == "the smugglers"
+    for outsider in [copy party.ann, copy party.flo] { _ = outsider.post_call(party.withdrawing()) }
+  })
+}
+
 test "proposing a search tells the patrol nothing of whether it would find the boat" {
   set_time_limit(5m)
   two_worlds.run(with_server, except: calling_off, scene: worlds => {

@@ -111,7 +111,8 @@ pub HuddleIndexes is store.Indexes<HuddleKey, Private<Huddle>> {
   }
 }
 
-pub type Actor = player(id: Text)
+// To those outside a side, a plan that's played is the action of that side as a whole.
+pub type Actor = player(id: Text) | side(Side)
 
 pub data Action { actor: Actor, at: Moment }
 

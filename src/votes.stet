@@ -6,6 +6,7 @@ import ../share/plans
 import ../share/play { Order }
 import ../share/referee { Refusal }
 import ./access
+import ./actions
 import ./huddle { Huddle, is_majority }
 import ./orders { save, unfinished_game }
 import ./state { Game, GameKey, HuddleKey, State, Track }
@@ -57,7 +58,9 @@ export mutation withdraw(
   seen: Seen<Decision>,
 ) {
   (game, huddle) = open_vote(db, user, (room_id, number), seen, now)
-  db.put_huddle((room_id, number), game.play.board().turn, huddle.with_vote(user.id, none, now))
+  side = game.play.board().turn
+  db.put_huddle((room_id, number), side, huddle.with_vote(user.id, none, now))
+  actions.note_secret(edit db, (room_id, number), side, user.id, now)
 }
 
 // A page asks this once for each countdown. It's not part of the game, since a query that's
@@ -102,10 +105,11 @@ fn cast(
   proved require game.is_turn_of(player_id)
 
   side = game.play.board().turn
+  actions.note_secret(edit db, key, side, player_id, now)
   if huddle.plan_with(plan) is some(listed)
       and is_majority((copy listed.backers) + [player_id], game.players_on(side)) {
     prove state.completes_majority(player_id, listed.backers, game.players_on(side))
-    carry_out(edit db, key, game, listed.orders)
+    carry_out(edit db, key, game, listed.orders, now)
   } else {
     db.put_huddle(key, side, huddle.with_vote(player_id, plan, now))
   }
@@ -119,11 +123,11 @@ pub fn play_leader(edit db: State, edit tx: Tx, due: HuddleKey) {
   huddle = db.huddle(key, game.play.board().turn, private_rows.read_as(key.0))
   if not huddle.has_run_out(tx.now) { panic("only a huddle whose countdown has run out is due") }
   leader = huddle.leader() else panic("a countdown only runs while there's a plan")
-  carry_out(edit db, key, game, leader.orders)
+  carry_out(edit db, key, game, leader.orders, tx.now)
 }
 
 // This opens the track for either side, so it returns nothing.
-pub fn carry_out(edit db: State, key: GameKey, game: Game, plan: [Order]) {
+pub fn carry_out(edit db: State, key: GameKey, game: Game, plan: [Order], now: Moment) {
   (side, reader) = (game.play.board().turn, private_rows.read_as(key.0))
   truth = db.truth(key, reader) else panic("every game has a track")
   next = plans.decide(truth, side, plan) catch _ { panic("only a fair plan is listed") }
@@ -132,5 +136,6 @@ pub fn carry_out(edit db: State, key: GameKey, game: Game, plan: [Order]) {
     or next.play.stage is not :over(:gave_up(_) | :called_off)
   db.put_huddle(key, side, Huddle { offers: db.huddle(key, side, reader).offers })
   db.tracks.put(key, Private(key.0, Track { banks: next.track }))
+  actions.note_played_plan(edit db, key, side, now)
   save(edit db, key, game, next.play)
 }
