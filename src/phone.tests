@@ -153,6 +153,7 @@ test "a voting side's fullest turns fit on a phone with the countdown, and so do
     tab = open_phone("/rooms/{party.room_id}/games/{party.group.number}")
     sign_in_by_form(tab, "Ann", "a-password")
     expect tab.is_visible(button) and tab.count(css(".countdown")) == 1 and is_playable(tab)
+    expect tab.count(css(".last-action")) == 1
     tab.click("Look at plan 1")
     wait(1s)
     expect tab.is_visible("Back this plan") and is_playable(tab)

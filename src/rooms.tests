@@ -35,9 +35,11 @@ test "the list of rooms says where it's someone's turn, and leads to that game"
   with_server(() => {
     group = started()
     _ = group.bo.send(Server.rooms.open("Another"))
-    expect group.ann.open_tab("/").texts(css(".rooms .about")) == ["Friday Under way Ann, Bo, Cy"]
+    expect group.ann.open_tab("/").texts(css(".rooms .about"))
+      == ["Friday Under way Ann, Bo, Cy Last action: Ann, now"]
     tab = group.bo.open_tab("/")
-    expect tab.texts(css(".rooms .about")) == ["Friday Your turn Ann, Bo, Cy", "Another Bo"]
+    expect tab.texts(css(".rooms .about"))
+      == ["Friday Your turn Ann, Bo, Cy Last action: Ann, now", "Another Bo"]
     tab.click(css(".room-card", showing: "Friday"))
     expect tab.is_visible("Hide your boat")
   })

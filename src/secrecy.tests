@@ -147,11 +147,13 @@ test "the last game's smuggler can't tell where a rematch's boat is" with scenar
 }
 
 // An open page is sent changes as they're saved, which the two worlds' clients don't ask for.
-test "a slip sends nothing to the patrol's open screen" with scenarios, test_tabs {
+test "a slip sends nothing to the patrol's open screen, or to its list of rooms"
+    with scenarios, test_tabs {
   with_server(() => {
     group = started()
     group.play_out([:hide(:haar), drift(:haar, "C1")])
-    tab = game_tab(group, each(group.ann, group.cy))
+    outsider = each(group.ann, group.cy)
+    tab = if each(true, false) { game_tab(group, outsider) } else { outsider.open_tab("/") }
     wait(2s)
     before = tab.received_text()
     group.play_out([:slip(:murk)])

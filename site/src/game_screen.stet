@@ -16,6 +16,7 @@ import ./game_table { GameTable }
 import ./game_tabs { GameTabs }
 import ./giving_up { GiveUpButton, Offers }
 import ./helm { Helm }
+import ./last_action { LastAction }
 import ./layout { Shell }
 import ./plan_list { PlanList, PlannedSearch }
 import ./sides { SideIcon }
@@ -147,6 +148,7 @@ view GameScreen(room_id: Text, number: Int) at "/rooms/{room_id}/games/{number}"
     view beside() {
       <Crew side={:smugglers} names={@game.smugglers} is_mine={@game.my_side == :smugglers}/>
       <Crew side={:patrol} names={@game.patrol} is_mine={@game.my_side == :patrol}/>
+      if @game.last_action is some(action) { <LastAction action={action}/> }
       <GameTabs game={@game} side_talk={@side_talk} room_talk={@room_talk}/>
     }
   </GameTable>

@@ -3,6 +3,7 @@ import router
 import ../../src/invitations
 import ../../src/rooms { ListedRoom }
 import ./chart_picker { Thumbnail }
+import ./last_action { LastAction }
 import ./layout { Field, Shell }
 import ./practice_screen { PracticeLinks }
 
@@ -62,6 +63,7 @@ view RoomCard(room: ListedRoom) {
           <span class="badge">"Under way"</span>
         }
         <p class="muted">{room.players.join(", ")}</p>
+        if room.last_action is some(action) { <LastAction action={action}/> }
       </div>
     </a>
   </li>

@@ -1,0 +1,169 @@
+// The "Last action" line, on pages that stay open.
+import calls { Seen }
+import test_tabs { BrowserTab, css }
+import server/scenarios { TestClient, kill, start, wait }
+import ../share/board { Side }
+import ../share/play { Order }
+import ../share/referee { drift, drifts }
+import ../share/sea { at }
+import ./account { joined }
+import ./chat
+import ./friends { Friends, friends }
+import ./games
+import ./invitations
+import ./main { with_server }
+import ./orders
+import ./party { hidden_in_murk, slip_into_wisp }
+import ./rooms
+import ./setup
+import ./votes { Decision }
+
+with scenarios, test_tabs
+
+// Each player's page of the game, and then their page of "Your rooms".
+fn open_pages(group: Friends, players: [TestClient]) -> List<BrowserTab> {
+  players.flat_map(player => {
+    [player.open_tab("/rooms/{group.room_id}/games/{group.number}"), player.open_tab("/")]
+  })
+}
+
+fn expect_line(pages: [BrowserTab], line: Str) {
+  for page in pages {
+    expect page.texts(css(".last-action")) == ["Last action: {line}"]
+  }
+}
+
+fn expect_no_line(pages: [BrowserTab]) {
+  for page in pages { expect not page.screen().contains("Last action") }
+}
+
+fn Friends.give(self, player: TestClient, orders: [Order]) {
+  for order in orders { player.send(@order_from(player, order)) }
+}
+
+// Bo and Cy are to smuggle on The Narrows, and Ann to patrol. This also returns Flo, who watches.
+fn ready_to_start() -> (Friends, TestClient) {
+  (group, flo) = (friends(), joined("Flo"))
+  _ = flo.send(Server.invitations.accept(group.room().code))
+  for (name, side) in [("Ann", Side.patrol), ("Bo", :smugglers), ("Cy", :smugglers)] {
+    group.ann.send(Server.setup.set_side(group.room_id, group.id_of(name), side))
+  }
+
+  group.ann.send(Server.setup.set_chart(group.room_id, :narrows))
+  (group, flo)
+}
+
+// This leaves a moment for the pages to catch up.
+fn wait_minutes(count: Int) { wait(1m * count + 2s) }
+
+test "the line follows a game through moves, refusals, a restart and a rematch" {
+  set_time_limit(5m)
+  with_server(() => {
+    (ready, flo) = ready_to_start()
+    var group = copy ready
+    Friends { ann, bo, cy, room_id, .. } = ready
+    _ = ann.send(Server.games.start(room_id))
+    pages = open_pages(group, [ann, bo, cy, flo])
+    wait_minutes(2)
+    expect_line(pages, "Ann, 2 minutes ago")
+    wait(1m)
+    group.give(bo, [:hide(:murk)])
+    wait_minutes(4)
+    expect_line(pages, "Bo, 4 minutes ago")
+
+    wait(1m)
+    group.give(cy, [drift(:haar, "C2")])
+    wait_minutes(2)
+    expect_line(pages, "Cy, 2 minutes ago")
+    wait(2m)
+    group.give(bo, [:take_back])
+    wait_minutes(3)
+    expect_line(pages, "Bo, 3 minutes ago")
+
+    wait(1m)
+    expect group.give(ann, [:sail(at("D5"))]) fails e and e.message == "It isn't your side's turn."
+    expect group.give(cy, [:end_turn]) fails e and e.message.starts_with("Every bank that can")
+    cy.send(Server.chat.send(room_id, none, "Anyone there?"))
+    ann.send(Server.invitations.change_code(room_id))
+    for flos_page in pages[6..] { flos_page.reload() }
+    wait(4m)
+    expect_line(pages, "Bo, 8 minutes ago")
+
+    wait(1m)
+    group.give(cy, drifts("C2", "D2", "E2"))
+    wait(1m)
+    group.give(ann, [:sail(at("D5"))])
+    wait(1m)
+    kill()
+    wait(7m)
+    start([])
+    wait_minutes(2)
+    expect_line(pages + open_pages(group, [flo]), "Ann, 10 minutes ago")
+
+    wait(3m)
+    ann.send(Server.orders.call_off(room_id, 1))
+    wait(2s)
+    expect_no_line(pages)
+    wait(5m)
+    group.rematch()
+    wait_minutes(2)
+    expect_line(open_pages(group, [ann, bo, cy, flo]), "Ann, 2 minutes ago")
+    for place in 0..pages.size by 2 {
+      expect_no_line([pages[place]])
+      expect_line([pages[place + 1]], "Ann, 2 minutes ago")
+    }
+  })
+}
+
+test "a side of one acts in public though sides vote, and another room's game doesn't count" {
+  with_server(() => {
+    (group, flo) = ready_to_start()
+    Friends { ann, bo, cy, room_id, .. } = group
+    ann.send(Server.setup.set_mode(room_id, :sides_vote))
+    _ = ann.send(Server.games.start(room_id))
+    for plan in [[Order.hide(:murk)].list(), drifts("C2", "D2", "E2")] {
+      seen = Seen.of(Decision { revision: group.game_for(bo).revision })
+      for smuggler in [copy bo, copy cy] {
+        smuggler.send(Server.votes.propose(room_id, 1, seen, plan))
+      }
+    }
+
+    di = joined("Di")
+    elsewhere = Friends { ..group, ann: di, room_id: di.send(Server.rooms.open("Saturday")) }
+    _ = bo.send(Server.invitations.accept(elsewhere.room().code))
+    for (name, side) in [("Di", Side.patrol), ("Bo", :smugglers)] {
+      di.send(Server.setup.set_side(elsewhere.room_id, elsewhere.id_of(name), side))
+    }
+
+    _ = di.send(Server.games.start(elsewhere.room_id))
+    (pages, bos_pages) = (open_pages(group, [ann, cy, flo]), open_pages(group, [bo]))
+    group.give(ann, [:sail(at("D5"))])
+    wait(2m)
+    elsewhere.give(bo, [:hide(:haar)])
+    wait_minutes(3)
+    expect_line(pages + [bos_pages[0]], "Ann, 5 minutes ago")
+    expect bos_pages[1].texts(css(".room-card h2, .last-action"))
+      == ["Saturday", "Last action: Bo, 3 minutes ago", "Friday", "Last action: Ann, 5 minutes ago"]
+  })
+}
+
+test "a side sees its own proposal, while the others see the last plan that was played" {
+  with_server(() => {
+    party = hidden_in_murk()
+    pages = open_pages(party.group, [party.cy, party.ann, party.flo])
+    wait(5m)
+    party.bo.send(party.proposing(slip_into_wisp))
+    wait(2s)
+    expect_line(pages[..2], "Bo, now")
+    expect_line(pages[2..], "the smugglers, 5 minutes ago")
+  })
+}
+
+test "a practice game has no line" {
+  with_server(() => {
+    tab = joined("Ann").open_tab("/practice/smugglers")
+    tab.click("Hide in Wisp")
+    wait(3m)
+    expect_no_line([tab])
+  })
+}
