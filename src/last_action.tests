@@ -1,14 +1,14 @@
 // The "Last action" line, on pages that stay open.
 import calls { Seen }
 import test_tabs { BrowserTab, css }
-import server/scenarios { TestClient, kill, start, wait }
+import server/scenarios { TestClient, kill, move_clock, start, wait }
 import ../share/board { Side }
 import ../share/play { Order }
 import ../share/referee { drift, drifts }
 import ../share/sea { at }
 import ./account { joined }
 import ./chat
-import ./friends { Friends, friends }
+import ./friends { Friends, friends, started }
 import ./games
 import ./invitations
 import ./main { with_server }
@@ -156,6 +156,17 @@ test "a side sees its own proposal, while the others see the last plan that was 
     wait(2s)
     expect_line(pages[..2], "Bo, now")
     expect_line(pages[2..], "the smugglers, 5 minutes ago")
+  })
+}
+
+test "the line goes by the server's clock, whichever way the device's is out" {
+  with_server(() => {
+    group = started()
+    move_clock(each(10m, -10m))
+    group.play_out([:hide(:murk)])
+    pages = open_pages(group, [group.cy])
+    wait_minutes(3)
+    expect_line(pages, "Bo, 3 minutes ago")
   })
 }
 

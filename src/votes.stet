@@ -63,8 +63,8 @@ export mutation withdraw(
   actions.note_secret(edit db, (room_id, number), side, user.id, now)
 }
 
-// A page asks this once for each countdown. It's not part of the game, since a query that's
-// followed and has the time in it would tell its reader whenever the other side saves anything.
+// A page asks this as a countdown or a last action appears. It's not part of the game, since a
+// followed query with the time in it would tell its reader whenever the other side saves anything.
 export query time(_user: User, now: Now) -> Moment { now }
 
 // Fails unless the user's side is voting on that decision now.
