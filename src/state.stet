@@ -121,6 +121,8 @@ pub data Action { actor: Actor, at: Moment }
 pub type ActionKey = (Text, Int, Text)
 
 // An audience of none is the watchers.
+const audiences: List<Side?> = [:smugglers, :patrol, none]
+
 pub fn action_key(key: GameKey, audience: Side?) -> ActionKey {
   (key.0, key.1, audience?.name else "watchers")
 }
@@ -206,7 +208,7 @@ pub State is saved_state.Stored {
 
   // This runs after every change. If a rule is broken, nothing is saved.
   fn rules(before: State, after: State, edit tx: saved_state.Tx) {
-    State { names, rooms, games, tracks, huddles, last_actions: _, messages } = after
+    State { names, rooms, games, tracks, huddles, last_actions, messages } = after
 
     only_own_name = names.all_changes(before.names, (id, _, _) => id == tx.user_id)
     kept_only_own_name = tx.keeps_rule("nobody can set someone else's name", only_own_name)
@@ -386,6 +388,25 @@ pub State is saved_state.Stored {
     kept_on_time = tx.keeps_rule("voting closes 90 seconds after the first plan", on_time)
     proved require kept_on_time
 
+    truly_done = last_actions.all_changes(before.last_actions, (key, _, stored) => {
+      secret = stored else return true
+      action = secret.read(private_rows.read_as(key.0)) else return false
+      action.at == tx.now and has_acted(before, after, (key.0, key.1), action.actor, tx.user_id)
+    })
+
+    kept_truly_done =
+      tx.keeps_rule("an action is noted as it's done, under whoever did it", truly_done)
+    proved require kept_truly_done
+
+    discreet = last_actions.all_changes(before.last_actions, (key, _, stored) => {
+      actor = stored?.read(private_rows.read_as(key.0))?.actor
+      before.games.get((key.0, key.1))?.side_of(tx.user_id)?.name == key.2
+        or is_public(before, after, (key.0, key.1), actor)
+    })
+
+    kept_discreet = tx.keeps_rule("outside a side, its slips and its voters aren't noted", discreet)
+    proved require kept_discreet
+
     games_stay = games.all_changes(before.games, (key, _, game) => {
       game is not none or not rooms.has(key.0)
     })
@@ -396,7 +417,7 @@ pub State is saved_state.Stored {
 
   // This also runs on all the saved rows, when a new release starts.
   fn invariants(before: State, after: State, edit checks: saved_state.Checks) {
-    State { games, tracks, huddles, .. } = after
+    State { games, tracks, huddles, last_actions, .. } = after
     games_are_lawful = games.all_changes(before.games, (key, _, game) => {
       is_lawful(game, tracks.get(key), private_rows.read_as(key.0))
     })
@@ -419,6 +440,16 @@ pub State is saved_state.Stored {
       })
 
     checks.guard_rule("only a voting side of a game that's under way has a huddle", huddles_belong)
+
+    actions_belong = last_actions.all_changes(
+      before.last_actions,
+      (key, _, _) => not after.has_stray_action(key),
+    )
+      and games.all_changes(before.games, (key, _, _) => {
+        audiences.all(audience => not after.has_stray_action(action_key(key, audience)))
+      })
+
+    checks.guard_rule("only a game that's under way has a last action", actions_belong)
   }
 }
 
@@ -497,6 +528,23 @@ fn change_by_votes(
   if now == was { none } else { (was, now) }
 }
 
+// A change is the action of the player who makes it, or who starts the game. It's only a whole
+// side's if it plays that side's plan.
+fn has_acted(before: State, after: State, key: GameKey, actor: Actor, user_id: Str) -> Bool {
+  now = after.games.get(key) else return false
+  was = before.games.get(key) else return actor == :player(user_id)
+  match actor {
+    :player(id) => id == user_id and was.side_of(id) is not none
+    :side(side) => was.is_turn_voted_on() and was.play.board().turn == side and now.play != was.play
+  }
+}
+
+// Whether everyone may see this change, and be told that it's this actor's.
+fn is_public(before: State, after: State, key: GameKey, actor: Actor?) -> Bool {
+  (some(was), some(now)) = (before.games.get(key), after.games.get(key)) else return true
+  now.play != was.play and not (was.is_turn_voted_on() and actor is some(:player(_)))
+}
+
 // After a move it may be the other side's turn, so only the last move can be a new one.
 fn makes_one_move_at_most(was: Play, now: Play) -> Bool {
   now.moves.size <= was.moves.size or now.moves[..now.moves.size - 1] == was.moves
@@ -548,4 +596,8 @@ fn State.has_stray_huddle(self, key: HuddleKey) -> Bool {
   if not @huddles.has(key) { return false }
   game = @games.get((key.0, key.1)) else return true
   game.play.is_over() or not Side.all.any(side => side.name == key.2 and game.votes(side))
+}
+
+fn State.has_stray_action(self, key: ActionKey) -> Bool {
+  @last_actions.has(key) and @games.get((key.0, key.1))?.play.is_over() != false
 }
