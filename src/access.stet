@@ -82,9 +82,10 @@ pub fn huddle(db: State, user: User, room_id: Str, number: Int) -> Huddle? {
 }
 
 // The last action that the user's own side knows of, or the watchers if they have no side. There's
-// no way to ask for another audience's.
+// no way to ask for another audience's, and a stranger gets none.
 pub fn last_action(db: State, user: User, room_id: Str, number: Int) -> Action? {
-  own = game(db, user, room_id, number).side_of(user.id)
+  found = game(db, user, room_id, number) catch _ { return none }
+  own = found.side_of(user.id)
   db.last_action((room_id, number), own, private_rows.read_as(room_id))
 }
 

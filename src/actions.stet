@@ -4,11 +4,22 @@ import server/private_rows { Private }
 import ../share/board { Side }
 import ./access
 import ./account
-import ./state { Action, GameKey, State, action_key }
+import ./state { Action, Actor, GameKey, State, action_key }
 
 pub data ShownAction { who: Text, at: Moment }
 
 pub fn last_shown_to(db: State, user: User, room_id: Str, number: Int) -> ShownAction? {
+  // It's what was noted for the user's own side of that game, or for its watchers.
+  claim if access.is_seated(db, user, room_id) and db.games.row((room_id, number)) is some(game) {
+    noted = db.last_action((room_id, number), game.side_of(user.id), private_rows.read_as(room_id))
+    match (noted, result) {
+      (some(saved), some(shown)) => shown.at == saved.at and is_name_of(db, saved.actor, shown.who)
+      else => noted is none and result is none
+    }
+  } else {
+    result is none
+  }
+
   action = try access.last_action(db, user, room_id, number)
   who = match action.actor {
     :player(id) => account.name_of(db, id)
@@ -46,4 +57,12 @@ pub fn forget(edit db: State, key: GameKey) {
 
 fn put(edit db: State, key: GameKey, audience: Side?, action: Action) {
   db.last_actions.put(action_key(key, audience), Private(key.0, action))
+}
+
+spec fn is_name_of(db: State, actor: Actor, name: Str) -> Bool {
+  match actor {
+    :player(id) => db.names.row(id) == name
+    :side(:smugglers) => name == "the smugglers"
+    :side(:patrol) => name == "the patrol"
+  }
 }

@@ -9,7 +9,7 @@ import ./access
 import ./actions
 import ../share/referee { Truth }
 import ./huddle { is_majority }
-import ./state { ActionKey, Game, GameKey, State, Track }
+import ./state { Action, ActionKey, Game, GameKey, State, Track }
 
 // What a player's screen showed when they gave an order. A slip doesn't change the revision, which
 // the patrol sees, so `boat` is how a smuggler's order is stopped by a teammate's slip.
@@ -65,6 +65,18 @@ export mutation give(
     identical(db.games, (old db).games)
       and db.last_actions.differs_only_at((old db).last_actions, (room_id, number, "smugglers"))
   }
+
+  // Unless it ends the game, an order that's taken becomes everyone's last action, or if it's a
+  // slip, the smugglers'. One that's refused becomes nobody's.
+  claim if succeeds and db.games.row((room_id, number))?.play.is_over() == false {
+    every audience: Side? {
+      (order is :slip(_) and audience != :smugglers)
+        or db.last_action((room_id, number), audience, private_rows.read_as(room_id))
+          == Action { actor: :player(user.id), at: now }
+    }
+  }
+
+  claim if fails { identical(db.last_actions, (old db).last_actions) }
 
   game = unfinished_game(db, user, room_id, number)
   side = access.side(user, game)

@@ -1,5 +1,5 @@
-// Proofs that what the server sends doesn't depend on the boat, or on the other side's votes. Only
-// the prover calls them.
+// Proofs that what the server sends doesn't depend on the boat, or on the other side's votes or
+// last action. Only the prover calls them.
 import calls { Seen }
 import server/backend { Now, User }
 import server/private_rows { Private }
@@ -7,6 +7,7 @@ import ../share/banks { Bank }
 import ../share/board { Side }
 import ../share/play { Order }
 import ./account
+import ./actions
 import ./chat
 import ./games
 import ./huddle { Huddle }
@@ -14,7 +15,7 @@ import ./invitations
 import ./orders { Glimpse }
 import ./results
 import ./rooms
-import ./state { GameKey, State, Track }
+import ./state { Action, GameKey, State, Track }
 import ./votes { Decision }
 
 type Reply<T, E> = sent(T) | refused(E)
@@ -212,4 +213,62 @@ pub fn no_vote_gives_the_boat_away(
   db.tracks.put(vote.key, other_track)
   after = reply(() => try_vote(user, db, vote))
   proof_only(identical(before, after))
+}
+
+// ## The last action
+// `State.rules` has a slip or a vote noted for its own side alone. These show that it stays there.
+
+fn set_last_action(edit db: State, key: GameKey, side: Side, other: Action?) {
+  if other is some(action) {
+    db.last_actions.put(state.action_key(key, side), Private(key.0, action))
+  } else {
+    db.last_actions.remove(state.action_key(key, side))
+  }
+}
+
+// Take anyone who isn't on a side. Giving it another last action, or none, makes no difference to
+// what they're sent for that game, or for any other.
+pub fn a_sides_last_action_is_never_shown(
+  user: User,
+  edit db: State,
+  key: GameKey,
+  side: Side,
+  other: Action?,
+  asked: GameKey,
+) -> ProofOnly<Bool> fails nothing {
+  claim result
+
+  if db.games.get(key)?.side_of(user.id) == side { return proof_only(true) }
+  before = reply(() => games.show(user, db, asked.0, asked.1))
+  set_last_action(edit db, key, side, other)
+  after = reply(() => games.show(user, db, asked.0, asked.1))
+  proof_only(identical(before, after))
+}
+
+// Nor to their list of rooms, or any other query.
+pub fn other_queries_ignore_a_sides_last_action(
+  user: User,
+  edit db: State,
+  key: GameKey,
+  side: Side,
+  other: Action?,
+  query: Query,
+) -> ProofOnly<Bool> fails nothing {
+  claim result
+
+  if db.games.get(key)?.side_of(user.id) == side { return proof_only(true) }
+  before = copy db
+  set_last_action(edit db, key, side, other)
+
+  // The list of rooms has a line for each.
+  prove every room_id: Text {
+    every number: Int {
+      identical(
+        actions.last_shown_to(before, user, room_id, number),
+        actions.last_shown_to(db, user, room_id, number),
+      )
+    }
+  }
+
+  is_answered_alike(user, before, db, query)
 }

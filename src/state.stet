@@ -120,8 +120,7 @@ pub data Action { actor: Actor, at: Moment }
 // side's secret, so each audience has a last action of its own.
 pub type ActionKey = (Text, Int, Text)
 
-// An audience of none is the watchers.
-const audiences: List<Side?> = [:smugglers, :patrol, none]
+const audiences: List<Side?> = [:smugglers, :patrol, none]  // None is the watchers.
 
 pub fn action_key(key: GameKey, audience: Side?) -> ActionKey {
   (key.0, key.1, audience?.name else "watchers")

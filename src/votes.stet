@@ -138,4 +138,11 @@ pub fn carry_out(edit db: State, key: GameKey, game: Game, plan: [Order], now: M
   db.tracks.put(key, Private(key.0, Track { banks: next.track }))
   actions.note_played_plan(edit db, key, side, now)
   save(edit db, key, game, next.play)
+
+  // The proofs of `State.rules` need to be told what that leaves of the game and the huddles.
+  prove db.truth(key, reader) == state.outcome(truth, side, plan)
+    and db.huddle(key, side, reader).plans.is_empty()
+  prove db.games.row(key)?.play.is_over() == true
+    or (db.huddle(key, side, reader) == Huddle { offers: (old db).huddle(key, side, reader).offers }
+      and db.huddles.differs_only_at((old db).huddles, state.huddle_key(key, side)))
 }
