@@ -1,16 +1,19 @@
 // What each player is sent as a game's last action.
+import calls { Seen }
 import tasks
+import server/backend { Now, fake_user }
 import server/scenarios { TestClient, kill, move_clock, start, wait }
 import ../share/play { Order }
-import ../share/referee { approach, drift }
+import ../share/referee { approach, drift, drifts, hidden_in }
 import ./friends { Friends, started }
 import ./games
 import ./invitations
 import ./main { with_server }
-import ./orders
+import ./orders { Glimpse }
 import ./party { Party, at_patrols_turn, before_a_search, hidden_in_murk, sail_to, slip_into_wisp }
 import ./rooms
 import ./setup
+import ./state { Game, Room, Seat, Track }
 import ./votes
 
 with scenarios
@@ -118,6 +121,62 @@ test "a game that has ended has no last action, however it ended" {
     )
     expect is_everyones(group, "nothing")
   })
+}
+
+// The store reads older data as having no last actions.
+fn saved_by_an_older_release() -> State {
+  var db = State {}
+  truth = hidden_in(:murk, drifts("C2", "D2", "E2"), chart: :narrows)
+  seats = ["ann", "bo", "flo"].map(player_id => Seat { player_id })
+  db.names.insert("ann", "Ann")
+  db.names.insert("bo", "Bo")
+  db.names.insert("flo", "Flo")
+  db.rooms.insert("room", Room { name: "Friday", code: "CODE", host_id: "ann", seats })
+  db.games.insert(("room", 1), Game {
+    smugglers: ["bo"],
+    patrol: ["ann"],
+    started: Moment.epoch(),
+    play: truth.play,
+  })
+
+  db.tracks.insert(("room", 1), Private("room", Track { banks: truth.track }))
+  db
+}
+
+fn give_at(edit db: State, now: Now, player_id: Str, order: Order) {
+  user = fake_user(player_id)
+  game = games.show(user, db, "room", 1)
+  seen = Seen.of(Glimpse { revision: game.revision, boat: game.track?.last() })
+  orders.give(user, edit db, now, "room", 1, seen, order)
+}
+
+fn expect_shown(db: State, player_ids: [Str], action: ShownAction?) {
+  for id in player_ids {
+    expect games.show(fake_user(id), db, "room", 1).last_action == action
+    expect rooms.mine(fake_user(id), db)[0].last_action == action
+  }
+}
+
+test "a game that was saved under way has no last action until its next one" {
+  var db = saved_by_an_older_release()
+  expect_shown(db, ["ann", "bo", "flo"], none)
+  at = Moment.epoch() + 1h
+  give_at(edit db, at, "ann", :end_turn)
+  expect_shown(db, ["ann", "bo", "flo"], ShownAction { who: "Ann", at })
+}
+
+test "of two actions in the same instant, the one that was accepted later counts" {
+  var db = saved_by_an_older_release()
+  at = Moment.epoch() + 1h
+  give_at(edit db, at, "ann", :end_turn)
+  give_at(edit db, at, "bo", :slip(:haar))
+  expect_shown(db, ["bo"], ShownAction { who: "Bo", at })
+  expect_shown(db, ["ann", "flo"], ShownAction { who: "Ann", at })
+
+  for order in drifts("C3", "D3", "E3") { give_at(edit db, at, "bo", order) }
+  expect_shown(db, ["ann", "bo", "flo"], ShownAction { who: "Bo", at })
+  give_at(edit db, at, "ann", :end_turn)
+  expect_shown(db, ["ann", "bo", "flo"], ShownAction { who: "Ann", at })
 }
 
 // ## Sides that vote
