@@ -20,7 +20,7 @@ class Player:
     def __init__(self, name):
         cookies = urllib.request.HTTPCookieProcessor(http.cookiejar.CookieJar())
         self.browser = urllib.request.build_opener(cookies, urllib.request.ProxyHandler({}))
-        self.number = 1
+        self.name, self.number = name, 1
         self.call("account/join", name=name, password="a-password")
 
     def call(self, route, **arguments):
@@ -31,6 +31,11 @@ class Player:
 
     def game(self):
         return self.call("games/show", room_id=self.room_id, number=self.number)
+
+    def last_actor(self):
+        action = self.game().get("last_action")
+        assert self.call("rooms/mine")[0].get("last_action") == action
+        return action and action["who"]
 
     def give(self, order):
         game = self.game()
@@ -78,9 +83,9 @@ def agree_on(side, plan, detour):
 
     game = side[0].game()
     if game["play"]["stage"] == {"over": "dawn"}:
-        assert "huddle" not in game
+        assert "huddle" not in game and side[0].last_actor() is None
     else:
-        assert game["huddle"]["plans"] == []
+        assert game["huddle"]["plans"] == [] and side[0].last_actor() == side[3].name
 
 
 def vote_through_hour(hour, smugglers, patrol):
@@ -89,6 +94,7 @@ def vote_through_hour(hour, smugglers, patrol):
     drifts = [{"drift": [bank, {"column": column, "row": step}]} for bank, column in banks]
     sail = {"sail": {"column": 3, "row": 5 - step}}
     agree_on(smugglers, drifts + ["end_turn"], [drifts[0], "take_back"])
+    assert all(player.last_actor() == "the smugglers" for player in patrol)
     agree_on(patrol, [sail, "end_turn"], [sail, "take_back"])
 
 
@@ -103,6 +109,7 @@ try:
             server.kill()
             server.wait()
             server = start_server()
+            assert all(player.last_actor() == patrol[-1].name for player in smugglers + patrol)
         play_hour(hour, smugglers, patrol)
 
     game = patrol[0].game()
