@@ -6,7 +6,7 @@ A hidden-movement game for 2 to 12 friends. Smugglers steer three banks of fog i
     stet test           # runs the tests, which need Node 22.15 or later
     stet prove          # proves the claims
 
-Create an account, open a room, and send your friends its link. The host divides the sides, picks one of four charts, and can change the room's code to shut out an old link. The host also picks "Anyone moves" or "Sides vote". On a side that votes, each player drafts the turn in private and proposes it, and a plan is played once it has a majority or leads after 90 seconds. Each side has a private chat, a finished game can be replayed with the boat in view, and the room keeps standings. /rules explains the game, and anyone can practice either side against the computer. NOTES.md has the rules that must hold, and what was decided where the brief is silent.
+Create an account, open a room, and send your friends its link. The host divides the sides, picks one of four charts, and can change the room's code to shut out an old link. The host also picks "Anyone moves" or "Sides vote". On a side that votes, each player drafts the turn in private and proposes it, and a plan is played once it has a majority or leads after 90 seconds. A game that's under way says who last acted and when, as far as the reader's side may know. Each side has a private chat, a finished game can be replayed with the boat in view, and the room keeps standings. /rules explains the game, and anyone can practice either side against the computer. NOTES.md has the rules that must hold, and what was decided where the brief is silent.
 
 ## What's proved, and what's only tested
 The game itself, in share/:
@@ -26,7 +26,7 @@ The secret:
 |-|-|
 | The patrol and watchers aren't shown the boat before the end | Proved for all eight queries, and for whether an order is refused and why: each reply is the same wherever the boat is (src/secrecy.stet). A script fails the tests if a new query isn't added there. The other mutations' replies, and all that goes over the network, are tested by playing scenes in two worlds |
 | The patrol learns nothing from its own orders, except that a search missed | Proved for the referee: an order has the same outcome wherever the boat is, unless it's a search that finds the boat or the move that brings dawn |
-| Nobody else can tell that the boat has slipped | Proved that a slip changes nothing in the app's tables but the track, and that the smugglers' other orders look the same from any bank that they could be given from. That an open page is sent nothing is tested. How long a turn or a reply takes isn't hidden |
+| Nobody else can tell that the boat has slipped | Proved that a slip changes nothing in the app's tables but the track and the smugglers' own last action, and that the smugglers' other orders look the same from any bank that they could be given from. That an open page is sent nothing is tested. How long a turn or a reply takes isn't hidden |
 | A side's chat is its own | Proved that messages are only opened for the reader's own side or room, and that no mutation writes in another's. That no reply hints at them is tested in two worlds |
 | Unsent words are shown to nobody else | Only tested, for whoever signs in next in the same browser. They're kept under the account in the tab's session storage, and never go to the server |
 | Only a room's players can see it | Proved for the queries that send a room, a game, the results or a chat. The list of someone's rooms is tested. Whoever has a room's code can see its name, its host and how many are in it |
@@ -42,6 +42,15 @@ Sides that vote:
 | Nobody outside a side is sent its plans, votes, countdown or offers | Proved for all eight queries, and for whether a proposal, a vote or its withdrawal is refused and why: each reply is the same whatever that side has in hand. The other mutations' replies, and that open pages are sent nothing, are tested |
 | Drafting, proposing or looking at a plan tells the patrol nothing about the boat | Proved that its proposals and votes are taken or refused alike wherever the boat is, and, as above, that no query shows it. That a proposal saves the same either way, and what the page draws, are only tested |
 
+The "Last action" line:
+
+| Rule | How sure it is |
+|-|-|
+| It never names a player who didn't act, or gives a time at which nothing happened | Proved, for every mutation and the countdown's job, that an action is saved with the time of its own change, and under the player who made it or the side whose plan it played. Also proved for the function that reads it back. It's only tested that chat and the room's setup don't count, that each screen shows its own game's line, and how the time is worded |
+| Every action counts, and anything that's refused leaves the line as it was | Proved for direct orders. Only tested for starts, votes and offers, and after a restart |
+| It doesn't give away a slip, a vote or an offer | Proved, for every mutation and the countdown's job, that outside a player's own side the line only changes with the public play, and never names a voter. Proved for all eight queries that no reply depends on another side's line. It's only tested that a majority and a countdown look alike from outside |
+| A game that has ended has no line | Checked at every change |
+
 The saved data, in `State.rules` and `State.invariants`:
 
 | Rule | How sure it is |
@@ -55,11 +64,11 @@ The saved data, in `State.rules` and `State.invariants`:
 | An order from an out-of-date screen is refused. Unless their side votes, a player's fair order from an up-to-date one is taken, and saves just what the referee decided | Proved for the mutation that takes orders. Giving up and calling off don't go through it, and work from any screen of that game. That the page says what it showed is tested |
 | A saved game's moves, slips and ending are ones that the rules allow | Proved for the referee's games. Checked for every game as it's saved, and for all of them when a release changes that check |
 
-The proofs are about calls that return, so they don't rule out a panic, and they trust Stet's store and sign-in. The rest is only tested: the screens, the log, the standings, the computer player and what a practice game shows, lost replies, races and restarts. Whoever can read the server's data folder can see where a boat is, and each side's plans.
+The proofs are about calls that return, so they don't rule out a panic, and they trust Stet's store and sign-in. The rest is only tested: the screens, the log, the standings, the computer player and what a practice game shows, lost replies, races and restarts. Whoever can read the server's data folder can see where a boat is, and each side's plans and last action.
 
 ## Finding your way
 - share/ is the game itself, as plain functions. Start with board.stet, marks.stet and referee.stet. plans.stet says what makes a whole turn. The referee's longer proof is in share/proofs/.
-- src/ is the server. state.stet has the saved data and its rules, and access.stet says who may see and do what. A voting side's plans, countdown and offers are its *huddle*, which huddle.stet tallies and votes.stet acts on.
+- src/ is the server. state.stet has the saved data and its rules, and access.stet says who may see and do what. A voting side's plans, countdown and offers are its *huddle*, which huddle.stet tallies and votes.stet acts on. actions.stet keeps a game's last action three times over, for each side and for the watchers.
 - site/src/ is the page, which starts in app.stet.
 
 The page uses Stet's look, data_table, dialog, tabs, toasts, avatar, relative_time and icons. It leaves out extra/sortable for dividing the sides, since a side has no order and a button takes one tap. It leaves out extra/zoomable and extra/panes, since the whole sea fits on a phone, and widgets/shortcuts, since every move is a button that Tab reaches and the arrow keys are needed for the tabs and the replay. Unsent chat is kept by storage.slot and not by drafts.Autosave, which would leave it on the device after a sign-out.
