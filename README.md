@@ -9,11 +9,15 @@ A hidden-movement game for 2 to 12 friends. Smugglers steer three banks of fog i
 Create an account, open a room, and send your friends its link. The host divides the sides, picks one of four charts, and can change the room's code to shut out an old link. The host also picks "Anyone moves" or "Sides vote". On a side that votes, each player drafts the turn in private and proposes it, and a plan is played once it has a majority or leads after 90 seconds. A game that's under way says who last acted and when, as far as the reader's side may know. Each side has a private chat, a finished game can be replayed with the boat in view, and the room keeps standings. /rules explains the game, and anyone can practice either side against the computer. NOTES.md has the rules that must hold, and what was decided where the brief is silent.
 
 ## What's proved, and what's only tested
+The *board* says which public moves are allowed, and the *referee* takes or refuses each player's order. A *query* is a call that reads from the server, and a *change* is anything that the server saves, whether a player or a countdown caused it. A test *in two worlds* plays a scene twice, with different secrets, and compares what outsiders are sent.
+
+The proofs cover the game's rules and the server. What a page draws, including the marks and the wording of times, is only tested.
+
 The game itself, in share/:
 
 | Rule | How sure it is |
 |-|-|
-| A bank is marked exactly when the public moves and failed searches allow the boat to be in it | Proved for any series of moves, against marks.stet's definition of where a boat can go. That the referee would really let the boat reach each marked bank is tested, and so is drawing the marks |
+| A bank is marked exactly when the public moves and failed searches allow the boat to be in it | Proved for any series of moves, against marks.stet's definition of where a boat can go. It's only tested that the referee would really let the boat reach each marked bank |
 | The bank that the boat is really in is always marked | Proved for every game that the referee runs, whatever the players order |
 | The boat goes to the bank that the smugglers name, and only slips between banks that touch. A take-back returns it to where it was as that move was made, and no other order moves it | Proved for the referee |
 | A search tells the truth. No order wins for the smugglers unless the boat has lain in a cove through the patrol's turn. Only a landing, a find or dawn makes an order end the game | Proved for the referee. Which side an ending counts for is only tested |
@@ -24,10 +28,10 @@ The secret:
 
 | Rule | How sure it is |
 |-|-|
-| The patrol and watchers aren't shown the boat before the end | Proved for all eight queries, and for whether an order is refused and why: each reply is the same wherever the boat is (src/secrecy.stet). A script fails the tests if a new query isn't added there. The other mutations' replies, and all that goes over the network, are tested by playing scenes in two worlds |
+| The patrol and watchers aren't shown the boat before the end | Proved for all eight queries, and for whether an order is refused and why: each reply is the same wherever the boat is (src/secrecy.stet). A script fails the tests if a new query isn't added there. Other replies, and all that goes over the network, are tested in two worlds |
 | The patrol learns nothing from its own orders, except that a search missed | Proved for the referee: an order has the same outcome wherever the boat is, unless it's a search that finds the boat or the move that brings dawn |
-| Nobody else can tell that the boat has slipped | Proved that a slip changes nothing in the app's tables but the track and the smugglers' own last action, and that the smugglers' other orders look the same from any bank that they could be given from. That an open page is sent nothing is tested. How long a turn or a reply takes isn't hidden |
-| A side's chat is its own | Proved that messages are only opened for the reader's own side or room, and that no mutation writes in another's. That no reply hints at them is tested in two worlds |
+| Nobody else can tell that the boat has slipped | Proved that an order to slip only changes the boat's secret record and the smugglers' own last action, and that any other order of theirs looks the same from every bank that it could be given from. It's only tested that a side's plan looks the same from outside with a slip or without, and that an open page is sent nothing. How long a turn or a reply takes isn't hidden |
+| A side's chat is its own | Proved that messages are only opened for the reader's own side or room, and that nobody writes in another's. That no reply hints at them is tested in two worlds |
 | Unsent words are shown to nobody else | Only tested, for whoever signs in next in the same browser. They're kept under the account in the tab's session storage, and never go to the server |
 | Only a room's players can see it | Proved for the queries that send a room, a game, the results or a chat. The list of someone's rooms is tested. Whoever has a room's code can see its name, its host and how many are in it |
 
@@ -35,36 +39,38 @@ Sides that vote:
 
 | Rule | How sure it is |
 |-|-|
-| A voting side's turn is only ever one plan, played whole and once, that had a majority or led when its countdown ran out | Proved for every mutation, and for the countdown's job. It's only tested that playing a plan comes to the same as giving its orders one by one, that every fair plan is taken, and that a plan that has won does get played, even after a restart |
-| A player only changes their own vote or offer. Voting closes 90 seconds after the first plan. A voting side only gives up once more than half have offered | Proved for every mutation, and for the countdown's job |
+| A voting side's turn is only ever one plan, played whole and once, that had a majority or led when its countdown ran out | Proved for every change, apart from the deciding vote (see below). It's only tested that playing a plan comes to the same as giving its orders one by one, that every fair plan is taken, and that a plan that has won does get played, even after a restart |
+| A player only changes their own vote or offer. Voting closes 90 seconds after the first plan. A voting side only gives up once more than half have offered | Proved for every change, apart from the deciding offer (see below) |
 | A player backs one plan at most, and a plan with no backers is dropped | Proved for the function that records a vote. It's only tested that plans stay oldest first, and that a vote for an earlier decision is refused |
 | No waiting plan is played once a game has ended | Proved, since a game that has ended isn't edited. That its plans and offers are discarded is checked at every change |
-| Nobody outside a side is sent its plans, votes, countdown or offers | Proved for all eight queries, and for whether a proposal, a vote or its withdrawal is refused and why: each reply is the same whatever that side has in hand. The other mutations' replies, and that open pages are sent nothing, are tested |
-| Drafting, proposing or looking at a plan tells the patrol nothing about the boat | Proved that its proposals and votes are taken or refused alike wherever the boat is, and, as above, that no query shows it. That a proposal saves the same either way, and what the page draws, are only tested |
+| Nobody outside a side is sent its plans, votes, countdown or offers | Proved for all eight queries, and for whether a proposal, a vote or its withdrawal is refused and why: each reply is the same whatever that side has in hand. Other replies, and that open pages are sent nothing, are only tested |
+| Drafting, proposing or looking at a plan tells the patrol nothing about the boat | Proved that its proposals and votes are taken or refused alike wherever the boat is, and, as above, that no query shows it. It's only tested that a proposal saves the same either way |
+
+The vote or offer that completes a majority is acted on at once, and never saved. So the proofs take that last player to be in favor. It's only tested that they really asked for it, and weren't backing another plan or withdrawing.
 
 The "Last action" line:
 
 | Rule | How sure it is |
 |-|-|
-| It never names a player who didn't act, or gives a time at which nothing happened | Proved, for every mutation and the countdown's job, that an action is saved with the time of its own change, and under the player who made it or the side whose plan it played. Also proved for the function that reads it back. It's only tested that chat and the room's setup don't count, that each screen shows its own game's line, and how the time is worded |
-| Every action counts, and anything that's refused leaves the line as it was | Proved for direct orders. Only tested for starts, votes and offers, and after a restart |
-| It doesn't give away a slip, a vote or an offer | Proved, for every mutation and the countdown's job, that outside a player's own side the line only changes with the public play, and never names a voter. Proved for all eight queries that no reply depends on another side's line. It's only tested that a majority and a countdown look alike from outside |
+| It never names a player who didn't act, or gives a time at which nothing happened | Proved that an action is always saved with the time at which it happened, under the player who acted or the side whose plan was played, and is read back as it was saved. It's only tested that chat and the room's setup don't count, and that each game gets its own line |
+| Every action counts, and anything that's refused leaves the line as it was | Proved for the orders of a side that doesn't vote. Only tested for starts, votes and offers, and after a restart |
+| It doesn't give away a slip, a vote or an offer | Proved that outside a player's own side, the line only changes when the game does for all to see, and never names a voter. Proved for all eight queries that no reply depends on another side's line. It's only tested that a majority and a countdown look alike from outside |
 | A game that has ended has no line | Checked at every change |
 
 The saved data, in `State.rules` and `State.invariants`:
 
 | Rule | How sure it is |
 |-|-|
-| Only the side whose turn it is can move, one move at a time unless it votes. Nobody changes sides during a game, and a game that has ended isn't edited | Proved for every mutation |
-| A game's chart, finished turns and spent searches stay as they were. A hidden boat only moves by a slip or a take-back, and a game is only deleted with its room | Proved for every mutation. In a turn that's voted on, what's proved of the boat is that it goes where playing the plan puts it |
-| Only the host changes a room's setup or its code, removes a player, or starts or calls off a game. A player only gives up for their own side, and any other ending comes from the side whose turn it is, or its plan | Proved for every mutation. It's only tested that nobody loses their seat while they're playing, and that a room is only deleted when its last player leaves |
+| Only the side whose turn it is can move, one move at a time unless it votes. Nobody changes sides during a game, and a game that has ended isn't edited | Proved for every change |
+| A game's chart, finished turns and spent searches stay as they were. A hidden boat only moves by a slip or a take-back, and a game is only deleted with its room | Proved for every change. For a turn that's voted on, it's only proved that the boat ends up where the plan leaves it |
+| Only the host changes a room's setup or its code, removes a player, or starts or calls off a game. A player only gives up for their own side, and any other ending comes from the side whose turn it is, or its plan | Proved for every change. It's only tested that nobody loses their seat while they're playing, and that a room is only deleted when its last player leaves |
 | Only a room's present code lets anyone in. "New code" gives the room a different one, and changes nothing else | Proved for the calls that show an invitation, accept one and change the code. It's only tested that no other call seats a stranger, that the right code is accepted however it's typed, and that open pages show the new one |
-| A rematch never deals in a player who is set to watch, and never changes the room's chart | Proved for every mutation that starts a game. Who swaps sides is only tested |
-| Nobody writes in another's name | Proved, for every mutation, that a message is saved under the account that sent it. It's tested that case or blanks don't make a second name, and that a new name can't mix A to Z with Cyrillic or Greek letters. Other look-alikes remain possible, such as "BiII" beside "Bill", or a name that's all in Cyrillic |
-| An order from an out-of-date screen is refused. Unless their side votes, a player's fair order from an up-to-date one is taken, and saves just what the referee decided | Proved for the mutation that takes orders. Giving up and calling off don't go through it, and work from any screen of that game. That the page says what it showed is tested |
+| A rematch never deals in a player who is set to watch, and never changes the room's chart | Proved for every change that starts a game. Who swaps sides is only tested |
+| Nobody writes in another's name | Proved that a message is always saved under the account that sent it. It's only tested that the chat then gives that account's name, that case or blanks don't make a second name, and that a new name can't mix A to Z with Cyrillic or Greek letters. Other look-alikes remain possible, such as "BiII" beside "Bill", or a name that's all in Cyrillic |
+| An order from an out-of-date screen is refused. Unless their side votes, a player's fair order from an up-to-date one is taken, and saves just what the referee decided | Proved for the call that takes orders. It's only tested that the page tells the server truly what it was showing. Giving up and calling off work from any screen of that game, however old |
 | A saved game's moves, slips and ending are ones that the rules allow | Proved for the referee's games. Checked for every game as it's saved, and for all of them when a release changes that check |
 
-The proofs are about calls that return, so they don't rule out a panic, and they trust Stet's store and sign-in. The rest is only tested: the screens, the log, the standings, the computer player and what a practice game shows, lost replies, races and restarts. Whoever can read the server's data folder can see where a boat is, and each side's plans and last action.
+The proofs are about calls that return, so they don't rule out a panic, and they trust Stet's store and sign-in. The rest is only tested: the log, the standings, the computer player and what a practice game shows, lost replies, races and restarts. Whoever can read the server's data folder can see where a boat is, and each side's plans and last action.
 
 ## Finding your way
 - share/ is the game itself, as plain functions. Start with board.stet, marks.stet and referee.stet. plans.stet says what makes a whole turn. The referee's longer proof is in share/proofs/.
