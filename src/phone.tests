@@ -35,7 +35,7 @@ test "the sea and the turn's buttons are on the screen when two slips are on off
 }
 
 // A touch screen gets larger words and buttons than a narrow window does.
-fn open_phone(address: Str) -> BrowserTab {
+pub fn open_phone(address: Str) -> BrowserTab {
   tab = open_blank_tab()
   tab.add_touch_screen()
   tab.resize(390, 800)
@@ -43,7 +43,7 @@ fn open_phone(address: Str) -> BrowserTab {
   tab
 }
 
-fn is_playable(tab: BrowserTab) -> Bool {
+pub fn is_playable(tab: BrowserTab) -> Bool {
   is_on_screen(tab, css(".sea, .turn p, .turn button, .countdown"))
 }
 

@@ -1,0 +1,56 @@
+// A look at a plan shows the whole sea, wherever the page had been scrolled to.
+import test_tabs { BrowserTab, css }
+import server/scenarios { wait }
+import ./account { sign_in_by_form }
+import ./main { with_server }
+import ./party { voting }
+import ./phone { is_playable, open_phone }
+
+with scenarios, test_tabs
+
+// Cy's phone, when three others have each proposed a hiding place. The third is Wisp.
+fn with_three_plans() -> BrowserTab {
+  var party = voting(chart: :open_water)
+  party.start_again_with("Ed", :smugglers)
+  party.bo.send(party.proposing([:hide(:murk)]))
+  party.di.send(party.proposing([:hide(:haar)]))
+  party.ed.send(party.proposing([:hide(:wisp)]))
+  tab = open_phone("/rooms/{party.room_id}/games/{party.group.number}")
+  sign_in_by_form(tab, "Cy", "a-password")
+  tab
+}
+
+fn scroll_down(tab: BrowserTab, pixels: F64) {
+  tab.scroll_by(css(".shell > header"), 0.0, pixels)
+  wait(1s)
+}
+
+fn expect_clear_sea(tab: BrowserTab) {
+  (header, sea) = (tab.bounding_box(css(".shell > header")), tab.bounding_box(css(".sea")))
+  expect sea.y >= max(header.y + header.height, 0.0)
+}
+
+test "a look at a plan leaves the sea's top row clear of the header" {
+  set_time_limit(2m)
+  with_server(() => {
+    tab = with_three_plans()
+    scroll_down(tab, 300.0)
+    tab.tap("Look at plan 3")
+    wait(1s)
+    expect_clear_sea(tab)
+    expect tab.name_of(css(".boat")) == "The boat, in Wisp"
+    expect tab.is_visible("My draft") and tab.is_visible("Back this plan")
+    expect tab.count(css(".countdown")) == 1 and is_playable(tab)
+
+    tab.tap("My draft")
+    wait(1s)
+    expect_clear_sea(tab)
+    expect is_playable(tab)
+
+    tab.resize(1280, 800)
+    scroll_down(tab, 300.0)
+    tab.click("Look at plan 3")
+    wait(1s)
+    expect_clear_sea(tab)
+  })
+}
