@@ -22,7 +22,7 @@ fn with_three_plans() -> BrowserTab {
 
 fn scroll_down(tab: BrowserTab, pixels: F64) {
   tab.scroll_by(css(".shell > header"), 0.0, pixels)
-  wait(1s)
+  wait(500ms)
 }
 
 fn expect_clear_sea(tab: BrowserTab) {
@@ -52,5 +52,39 @@ test "a look at a plan leaves the sea's top row clear of the header" {
     tab.click("Look at plan 3")
     wait(1s)
     expect_clear_sea(tab)
+  })
+}
+
+test "however a window was scrolled, a look at a plan or back at the draft shows the whole sea" {
+  set_time_limit(2m)
+  (width, height) = each((390, 800), (360, 560), (768, 1024), (1280, 800), (1280, 600))
+  with_server(() => {
+    tab = with_three_plans()
+    tab.resize(width, height)
+    for pixels in [0.0, 30.0, 90.0, 300.0, 2000.0] {
+      // A second press on the same plan goes back to the draft.
+      for target in [
+        "Look at plan 1", "Look at plan 3", "My draft", "Look at plan 2", "Look at plan 2",
+      ] {
+        tab.focus(target)
+        scroll_down(tab, -2000.0)
+        scroll_down(tab, pixels)
+        tab.press("enter")
+        expect_clear_sea(tab)
+        sea = tab.bounding_box(css(".sea"))
+        expect sea.y + sea.height <= F64(height)
+      }
+    }
+  })
+}
+
+test "a sea that's taller than the window is shown from its top row" {
+  with_server(() => {
+    tab = with_three_plans()
+    tab.resize(844, 390)
+    scroll_down(tab, 300.0)
+    tab.tap("Look at plan 3")
+    expect_clear_sea(tab)
+    expect tab.bounding_box(css(".boat")).y < 150.0
   })
 }
