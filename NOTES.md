@@ -77,6 +77,7 @@ When sides vote:
 - Proposing a search asks first, with the usual warning. Backing one doesn't.
 - A player backs one plan at most, and may switch or withdraw. Proposing a plan backs it. A plan with no backers is dropped, a vote for it is then refused, and it's the newest if it's proposed again.
 - Looking at a plan doesn't back it or touch the draft. A planned search shows only which bank would be searched.
+- "Look" and "My draft" scroll the sea to the top of the window, clear of the site's header. If the window is too short for all of it, as on a phone that's on its side, it shows from the top row.
 - A plan is played as soon as more than half of the side back it.
 - The first plan starts a countdown of 90 seconds, by the server's clock. Only playing a plan, or everyone's withdrawing, cancels it. When it runs out, the plan with most backers is played, or the oldest of those that tie, even if no page is open or the server only comes back later.
 - From the 90th second on, a proposal, a vote or a withdrawal is refused as too late.

@@ -54,7 +54,7 @@ view GameScreen(room_id: Text, number: Int) at "/rooms/{room_id}/games/{number}"
 
   fn look_at(plan: List<Order>?) {
     @chosen = plan.map(steps => (@decision, steps))
-    Window.scroll_into_view("water")
+    Window.scroll_to("water")
   }
 
   fn vote(plan: ShownPlan) {

@@ -5,7 +5,9 @@
   gap: 1rem 1.75rem;
 }
 
-.water { grid-area: water; align-self: start }
+/* The site's header stays over the top of the window, so a scroll to the sea stops short of it. */
+.water { grid-area: water; align-self: start; scroll-margin-top: calc(var(--look-bars) + .75rem) }
+
 .panel { grid-area: panel; display: flex; flex-direction: column; gap: .75rem }
 .heading { grid-area: heading; display: flex; align-items: center; gap: .25rem }
 .heading :global(a) { align-self: center }
