@@ -11,7 +11,7 @@ import ./chat
 import ./friends { Friends, friends, started }
 import ./games
 import ./invitations
-import ./main { with_server }
+import ./main { with_server, with_steady_server }
 import ./orders
 import ./party { hidden_in_murk, slip_into_wisp }
 import ./rooms
@@ -160,7 +160,7 @@ test "a side sees its own proposal, while the others see the last plan that was 
 }
 
 test "the line goes by the server's clock, whichever way the device's is out" {
-  with_server(() => {
+  with_steady_server(() => {
     group = started()
     move_clock(each(10m, -10m))
     group.play_out([:hide(:murk)])

@@ -2,7 +2,7 @@
 import test_tabs { BrowserTab, css, open_tab }
 import server/scenarios { move_clock, wait }
 import ../share/referee { drifts }
-import ./main { with_server }
+import ./main { with_server, with_steady_server }
 import ./party { at_patrols_turn, before_a_search, hidden_in_murk, sail_to, slip_into_wisp, voting }
 import ./playing { game_tab, pieces }
 
@@ -128,7 +128,7 @@ test "a planned search only shows its bank, wherever the boat is, until it's pla
 }
 
 test "only the side sees its countdown, which goes by the server's clock" {
-  with_server(() => {
+  with_steady_server(() => {
     party = voting()
     (cy, ann) = (game_tab(party.group, party.cy), game_tab(party.group, party.ann))
     move_clock(each(0s, 5m))
