@@ -1,11 +1,15 @@
 // Times go by the server's clock, whatever the device's does.
+import random
+import random { Rng }
 import test_server
 import test_tabs { BrowserTab, css }
 import server/scenarios { move_clock, wait }
 import ./friends { Friends, started }
 import ./main { with_server, with_steady_server }
-import ./party { voting }
+import ./orders
+import ./party { Party, voting }
 import ./playing { game_tab }
+import ./votes
 
 with scenarios, test_tabs
 
@@ -80,4 +84,74 @@ test "the line is right after the page has slept while it waited to hear the ser
     wait(15s)
     expect_true_lines(group, tab)
   })
+}
+
+type Upset = clock_jumps | reload | hidden | outage | slow_reply | silence
+
+// The date jumps in the middle of each upset.
+fn go_through(upset: Upset, jump: Duration, tabs: [BrowserTab], edit rng: Rng) {
+  length = 1s * (1 + rng.below(30))
+  for tab in tabs {
+    match upset {
+      :clock_jumps => {}
+      :reload => tab.reload()
+      :hidden => tab.hide()
+      :outage => tab.set_network(:offline, optional: true)
+      :slow_reply => tab.set_network(:late_reply(length), only: asking_the_time, optional: true)
+      :silence =>
+        tab.set_network(:lost_reply(test_server.every_time), only: asking_the_time, optional: true)
+    }
+  }
+
+  move_clock(jump)
+  if upset is :clock_jumps | :reload { return }
+  wait(length)
+  for tab in tabs {
+    if upset is :hidden { tab.show() } else { tab.set_network(:ok) }
+  }
+}
+
+// How the time since `at` may be told, give or take two seconds.
+fn ways_to_tell(at: Moment, now: Moment) -> List<Text> {
+  [-2s, 2s].map(error => {
+    minutes = (now + error - at).ms() / 60_000
+    if minutes == 0 { "now" } else { "{minutes.with_noun("minute", "minutes")} ago" }
+  })
+}
+
+// Cy's game has a countdown. Ann's game and her list of rooms have the last action, and her room
+// has a past game. Both of those date from the start, since she isn't told of the smugglers' votes.
+fn expect_true_times(seed: Int, next_jump: fn(edit Rng) -> Duration) {
+  var party = voting(), rng = random.new(seed)
+  party.start_again_with("Flo", none)
+  began = party.ann.send(Server.votes.time())
+  (room, game) = (Text("/rooms/{party.room_id}"), Text("/rooms/{party.room_id}/games/2"))
+  tabs = [party.cy.open_tab(game)].list()
+    + [game, "/", room].map(address => party.ann.open_tab(address, browser: address))
+  for _ in 0..5 {
+    party.bo.send(party.withdrawing())
+    party.bo.send(party.proposing([:hide(:murk)]))
+    deadline = party.huddle_for(party.bo).deadline else never
+    wait(1s)
+    go_through(rng.choice(Upset.all) else never, next_jump(edit rng), tabs, edit rng)
+    wait(10s)
+
+    now = party.ann.send(Server.votes.time())
+    expect (seconds_shown(tabs[0]) * 1000 - (deadline - now).ms()).abs() <= 2000
+    for tab in tabs[1..] {
+      expect ways_to_tell(began, now).has(tab.texts(css("time"))[0])
+    }
+  }
+}
+
+test "ten seconds after any change to the device's clock, every time that's shown is right" (
+  seed: u32,
+) {
+  set_time_limit(2m)
+  with_steady_server(() => expect_true_times(seed, (edit rng) => 1s * (rng.below(7200) - 3600)))
+}
+
+test "so it is after any sleep" (seed: u32) {
+  set_time_limit(2m)
+  with_server(() => expect_true_times(seed, (edit rng) => 1s * rng.below(40)))
 }
