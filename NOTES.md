@@ -1,8 +1,7 @@
 # Notes
 
 ## Open questions
-- Is it right that the "Last action" line differs by side? The ticket counts everything that a player does, but naming a slip, a proposal, a vote or an offer to everyone would break the rules below that keep them secret. So those count only for the player's own side. A side that's busy voting can therefore look quiet to a host who isn't on it, until its plan is played.
-- Is "Last action: the smugglers, 2 minutes ago" the right wording for those outside a side, once its plan is played? Naming the last voter would give a vote away, and leaving the line alone would make a lively game look abandoned.
+None.
 
 ## Rules that must always hold
 The game:
@@ -29,6 +28,7 @@ Voting:
 The "Last action" line:
 - It never names a player who didn't act, or gives a time at which nothing happened in that game.
 - Anything that's refused leaves it as it was.
+- It and the countdown go by the server's clock, whatever the device's does, within the limit that README.md gives.
 
 The people:
 - A visitor can read how to play, practice against the computer, and create an account. Nobody is in charge of the site.
@@ -85,7 +85,7 @@ When sides vote:
 - However a game ends, its waiting plans and its offers are discarded.
 
 The last action:
-- A game that's under way has a line such as "Last action: Bo, 4 minutes ago", under the players' names and on its room's card in "Your rooms". It goes by the server's clock, and is only for information. A finished game and a practice game have none.
+- A game that's under way has a line such as "Last action: Bo, 4 minutes ago", under the players' names and on its room's card in "Your rooms". It's only for information. A finished game and a practice game have none.
 - Starting a game or a rematch is the host's action. After that, an action is whatever a player does in that game and the server accepts, including a take-back and what it takes back. Of two in the same instant, the one that was accepted later counts.
 - Chat, drafting, opening a page, changing the room's setup or code, and joining or leaving aren't actions. Nor is withdrawing an offer on a side that doesn't vote, which has no offers.
 - A slip, a proposal, a vote, an offer to give up, and withdrawing a vote or an offer only change the line for the player's own side.

@@ -57,6 +57,8 @@ The "Last action" line:
 | It doesn't give away a slip, a vote or an offer | Proved that outside a player's own side, the line only changes when the game does for all to see, and never names a voter. Proved for all eight queries that no reply depends on another side's line. It's only tested that a majority and a countdown look alike from outside |
 | A game that has ended has no line | Checked at every change |
 
+The line, the countdown and the age of a past game go by the server's clock. They may be out for up to ten seconds after the device wakes, after its clock is changed, or after the server answers again, and are then right to within two seconds, with no reload. They may stay out for as long as the server can't be reached, or takes over a second to answer. It's proved that the page reads the device's date in just one function, in site/src/server_clock.stet. That the times come right is only tested.
+
 The saved data, in `State.rules` and `State.invariants`:
 
 | Rule | How sure it is |
@@ -77,7 +79,7 @@ The proofs are about calls that return, so they don't rule out a panic, and they
 - src/ is the server. state.stet has the saved data and its rules, and access.stet says who may see and do what. A voting side's plans, countdown and offers are its *huddle*, which huddle.stet tallies and votes.stet acts on. actions.stet keeps a game's last action three times over, for each side and for the watchers.
 - site/src/ is the page, which starts in app.stet.
 
-The page uses Stet's look, data_table, dialog, tabs, toasts, avatar, relative_time and icons. It leaves out extra/sortable for dividing the sides, since a side has no order and a button takes one tap. It leaves out extra/zoomable and extra/panes, since the whole sea fits on a phone, and widgets/shortcuts, since every move is a button that Tab reaches and the arrow keys are needed for the tabs and the replay. Unsent chat is kept by storage.slot and not by drafts.Autosave, which would leave it on the device after a sign-out.
+The page uses Stet's look, data_table, dialog, tabs, toasts, avatar and icons. It leaves out widgets/relative_time, which goes by the device's clock. It leaves out extra/sortable for dividing the sides, since a side has no order and a button takes one tap. It leaves out extra/zoomable and extra/panes, since the whole sea fits on a phone, and widgets/shortcuts, since every move is a button that Tab reaches and the arrow keys are needed for the tabs and the replay. Unsent chat is kept by storage.slot and not by drafts.Autosave, which would leave it on the device after a sign-out.
 
 ## Putting it online
 The app is meant for friends. It doesn't limit games, calls or guesses at a room's code, and a plan can be as long as a request's 2 MB, so a server that's open to strangers needs such limits in front of it.

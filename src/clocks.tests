@@ -7,7 +7,7 @@ import server/scenarios { move_clock, wait }
 import ./friends { Friends, started }
 import ./main { with_server, with_steady_server }
 import ./orders
-import ./party { Party, voting }
+import ./party { voting }
 import ./playing { game_tab }
 import ./votes
 
@@ -86,6 +86,31 @@ test "the line is right after the page has slept while it waited to hear the ser
   })
 }
 
+test "a room's past games are timed by the server's clock too" {
+  with_steady_server(() => {
+    group = started()
+    group.ann.send(Server.orders.call_off(group.room_id, 1))
+    wait(130s)
+    move_clock(each(10m, -10m))
+    tab = group.cy.open_tab("/rooms/{group.room_id}")
+    expect tab.texts(css(".past-games time")) == ["2 minutes ago"]
+    move_clock(1h)
+    wait(10s)
+    expect tab.texts(css(".past-games time")) == ["2 minutes ago"]
+  })
+}
+
+test "a change to the device's clock does no harm while the server can't be reached" {
+  with_steady_server(() => {
+    group = started()
+    tab = game_tab(group, group.cy)
+    tab.set_network(:offline)
+    move_clock(each(10m, -10m))
+    wait(70s)
+    expect tab.texts(css(".last-action")) == ["Last action: Ann, 1 minute ago"]
+  })
+}
+
 type Upset = clock_jumps | reload | hidden | outage | slow_reply | silence
 
 // The date jumps in the middle of each upset.
@@ -119,15 +144,18 @@ fn ways_to_tell(at: Moment, now: Moment) -> List<Text> {
   })
 }
 
-// Cy's game has a countdown. Ann's game and her list of rooms have the last action, and her room
-// has a past game. Both of those date from the start, since she isn't told of the smugglers' votes.
+// Cy's game has a countdown. Ann's game and her list of rooms have the start as their last action,
+// since she isn't told of the smugglers' votes.
 fn expect_true_times(seed: Int, next_jump: fn(edit Rng) -> Duration) {
-  var party = voting(), rng = random.new(seed)
-  party.start_again_with("Flo", none)
+  var rng = random.new(seed)
+  party = voting()
   began = party.ann.send(Server.votes.time())
-  (room, game) = (Text("/rooms/{party.room_id}"), Text("/rooms/{party.room_id}/games/2"))
-  tabs = [party.cy.open_tab(game)].list()
-    + [game, "/", room].map(address => party.ann.open_tab(address, browser: address))
+  tabs = [
+    game_tab(party.group, party.cy),
+    game_tab(party.group, party.ann),
+    party.ann.open_tab("/", browser: "phone"),
+  ]
+
   for _ in 0..5 {
     party.bo.send(party.withdrawing())
     party.bo.send(party.proposing([:hide(:murk)]))
@@ -144,14 +172,17 @@ fn expect_true_times(seed: Int, next_jump: fn(edit Rng) -> Duration) {
   }
 }
 
+// Each run takes a few seconds.
+type Seed = u8 where it < 16
+
 test "ten seconds after any change to the device's clock, every time that's shown is right" (
-  seed: u32,
+  seed: Seed,
 ) {
   set_time_limit(2m)
   with_steady_server(() => expect_true_times(seed, (edit rng) => 1s * (rng.below(7200) - 3600)))
 }
 
-test "so it is after any sleep" (seed: u32) {
+test "so it is after any sleep" (seed: Seed) {
   set_time_limit(2m)
   with_server(() => expect_true_times(seed, (edit rng) => 1s * rng.below(40)))
 }

@@ -63,7 +63,7 @@ export mutation withdraw(
   actions.note_secret(edit db, (room_id, number), side, user.id, now)
 }
 
-// A page asks this as a countdown or a last action appears. It's not part of the game, since a
+// A page asks this when it's unsure of the server's clock. It's not part of the game, since a
 // followed query with the time in it would tell its reader whenever the other side saves anything.
 export query time(_user: User, now: Now) -> Moment { now }
 

@@ -12,7 +12,7 @@ import ./server_clock
 import ./welcome { Welcome }
 
 // The device's clock may be out, or be changed at any moment, so nothing that's shown goes by it.
-claim never uses Clock.now except [server_clock.compare]
+claim never uses Clock.now except [server_clock.read_device]
 
 // This takes a screen's place if there's no such address, or if a query that the screen awaits is
 // refused.

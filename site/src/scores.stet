@@ -1,7 +1,7 @@
 // A room's standings, and the games that can be replayed.
 import extra/data_table
-import widgets/relative_time { RelativeTime }
 import ../../src/results { PastGame, Results, Standing }
+import ./server_clock { TimeAgo }
 import ./words
 
 pub view Scores(room_id: Str, results: Results) {
@@ -39,7 +39,7 @@ view PastGameRow(room_id: Str, game: PastGame) {
       {words.ending(game.ending)}
       <small>
         "{words.listed(game.smugglers)} smuggling, {words.listed(game.patrol)} on patrol · {game.chart.title} · "
-        <RelativeTime at={game.started} is_past={true}/>
+        <TimeAgo at={game.started}/>
       </small>
     </div>
     <a class="button small" href="/rooms/{room_id}/games/{game.number}">
