@@ -125,6 +125,39 @@ test "a message that's slow to arrive clears its own field, and not the one that
   })
 }
 
+test "a slow reply clears the words that were sent, and leaves any that were typed since"
+    with test_tabs {
+  typed_since = each("Make for the west cove", "one", "")
+  with_server(() => {
+    group = started()
+    tab = game_tab(group, group.bo)
+    tab.click("Side chat")
+    tab.type("Message to your side", "one")
+    tab.set_network(:late_reply(5s))
+    for target in ["Send", "Log", "Side chat"] { tab.click(target) }
+    if not typed_since.is_empty() { tab.type("Message to your side", typed_since) }
+    wait(10s)
+    expect tab.texts(css(".message")) == ["Bo one"]
+    expect tab.value("Message to your side") == typed_since
+    tab.reload()
+    tab.click(css("[role=tab]:nth-child(2)"))
+    expect tab.value("Message to your side") == typed_since and tab.count(css("#notices *")) == 0
+  })
+}
+
+test "words that were typed in the room and sent from the game leave no notice" with test_tabs {
+  with_server(() => {
+    group = started()
+    tab = group.bo.open_tab("/rooms/{group.room_id}")
+    tab.type("Message to the room", "Wait for")
+    for target in ["Go to the game", "Room chat", "Send"] { tab.click(target) }
+    if each(true, false) { tab.click("Back to the room") } else { tab.back() }
+    wait(2s)
+    expect tab.texts(css(".message")) == ["Bo Wait for"] and tab.value("Message to the room") == ""
+    expect tab.texts(css("#notices *")) == []
+  })
+}
+
 test "a reload leaves unsent words in the room's field, and the next to sign in never sees them"
     with test_tabs {
   with_server(() => {
