@@ -40,6 +40,7 @@ The people:
 - Only a side's own players can read or write its chat, even after the game.
 - Nobody can write in someone else's name.
 - Words that a player hasn't sent are never shown to anyone else, even whoever signs in next in that browser.
+- Unsent words stay in their field until the player sends or changes them, signs out or closes the tab.
 
 ## Other rules that a player would notice
 - The sea is 7 squares by 7. Pieces move and touch along a square's sides, and never by a corner.
@@ -65,6 +66,7 @@ The people:
 - Nobody can reset a forgotten password. An account has a name and a password, and no email address.
 - A new name can't have two spaces in a row, or any of the letters A to Z, in either case, together with a Cyrillic or Greek letter. An account that already has such a name still signs in.
 - Unsent words stay in their chat's field as a player moves around the app, and after a reload, with no notice. Signing out or closing the browser's tab discards them.
+- A message stays in its field until it's answered, and sending it again meanwhile does nothing. The reply clears the field, unless it has been changed since, even to the same words. Enter selects the message, so that typing on replaces it.
 - If a reload comes before a message has been answered, its words are back in the field, and a notice says that it may not have been saved.
 - An order that's given before the player's own last one has been answered may be refused as out of date.
 - A practice game is played in the browser alone, and a reload starts it again.

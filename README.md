@@ -33,6 +33,7 @@ The secret:
 | Nobody else can tell that the boat has slipped | Proved that an order to slip only changes the boat's secret record and the smugglers' own last action, and that any other order of theirs looks the same from every bank that it could be given from. It's only tested that a side's plan looks the same from outside with a slip or without, and that an open page is sent nothing. How long a turn or a reply takes isn't hidden |
 | A side's chat is its own | Proved that messages are only opened for the reader's own side or room, and that nobody writes in another's. That no reply hints at them is tested in two worlds |
 | Unsent words are shown to nobody else | Only tested, for whoever signs in next in the same browser. They're kept under the account in the tab's session storage, and never go to the server |
+| Unsent words stay in their field, and a reply only clears the ones that were sent | Only tested, against a model, with slow replies, changes of screen and reloads |
 | Only a room's players can see it | Proved for the queries that send a room, a game, the results or a chat. The list of someone's rooms is tested. Whoever has a room's code can see its name, its host and how many are in it |
 
 Sides that vote:

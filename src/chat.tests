@@ -145,6 +145,60 @@ test "a slow reply clears the words that were sent, and leaves any that were typ
   })
 }
 
+test "a message that's typed straight after Enter takes the last one's place" with test_tabs {
+  with_server(() => {
+    group = started()
+    tab = game_tab(group, group.bo)
+    tab.click("Side chat")
+    tab.type("Message to your side", "one")
+    tab.set_network(:late_reply(5s))
+    for key in ["enter", "t", "w", "o"] { tab.press(key) }
+    for target in ["Log", "Side chat"] { tab.click(target) }
+    wait(10s)
+    expect tab.texts(css(".message")) == ["Bo one"] and tab.value("Message to your side") == "two"
+  })
+}
+
+test "words that are refused, or that never get through, stay to be sent again" with test_tabs {
+  with_server(() => {
+    group = started()
+    tab = game_tab(group, group.bo)
+    tab.click("Side chat")
+    for words in [Text("  "), "x".repeat(301)] {
+      tab.type("Message to your side", words)
+      tab.click("Send")
+      expect tab.is_visible("Write a message of up to 300 characters.")
+      expect tab.value("Message to your side") == words
+    }
+
+    longest = "x".repeat(300)
+    tab.type("Message to your side", longest)
+    expect tab.count(css(".field-error")) == 0
+    tab.set_network(:offline)
+    tab.click("Send")
+    wait(1m)
+    tab.set_network(:ok)
+    wait(30s)
+    expect tab.count(css(".message")) == 0 and tab.value("Message to your side") == longest
+    expect tab.count(css("#notices *")) > 0
+    tab.click("Send")
+    expect tab.texts(css(".message")) == ["Bo {longest}"]
+      and tab.value("Message to your side") == ""
+  })
+}
+
+test "a message that's unanswered at a reload is back in its field, with a notice" with test_tabs {
+  with_server(() => {
+    group = friends()
+    tab = group.bo.open_tab("/rooms/{group.room_id}")
+    tab.type("Message to the room", "Wait for")
+    tab.set_network(:lost_request(1))
+    tab.click("Send")
+    tab.reload()
+    expect tab.value("Message to the room") == "Wait for" and tab.has_text(css("#notices"), "saved")
+  })
+}
+
 test "words that were typed in the room and sent from the game leave no notice" with test_tabs {
   with_server(() => {
     group = started()

@@ -3,5 +3,6 @@
 .message { margin: 0 0 .3rem; overflow-wrap: anywhere }
 .message strong { color: var(--muted-foreground) }
 .mine strong { color: var(--primary-text) }
-form { flex-wrap: nowrap }
-form > div { flex: 1 }
+.writing { flex-wrap: nowrap }
+.writing > div { flex: 1 }
+.writing input { width: 100% }

@@ -1,8 +1,9 @@
 // One channel's messages, and the field for adding to them.
+import browser
 import icons { Icon }
 import json { Json }
 import storage
-import ../../src/chat { ShownMessage }
+import ../../src/chat { MessageText, ShownMessage }
 
 // What's been typed and not sent, by room and game.
 data Unsent { words: Map<Text, Text> = Map() }
@@ -18,11 +19,43 @@ fn set_unsent(channel: Str, text: Str) {
   })
 }
 
+// How many times each channel's field has been changed, which tells words that have been sent from
+// any that were typed since, even if they're the same.
+var edit_counts = Map<Text, Int>()
+
+// The field that the words came from may have gone, or been drawn again, by the time of the reply.
+action send(room_id: Text, game: Int?, text: MessageText, version: (Text, Int?)) {
+  skip if running for version
+
+  await Server.chat.send(room_id, game, text)
+  (channel, edit_count) = version
+  if @edit_counts.get(channel) == edit_count { set_unsent(channel, "") }
+}
+
 // With a `game`, this writes to the user's own side in it.
 pub view ChatBox(room_id: Str, game: Int?, messages: List<ShownMessage>) {
   var sent_count = 0
+  var is_refused = false
   live channel = "{room_id}/{game else 0}"
   live audience = if game is none { "the room" } else { "your side" }
+  live words = @unsent.value.words.get(@channel) else ""
+  live version = (@channel, @edit_counts.get(@channel))
+
+  fn write(text: Str) {
+    set_unsent(@channel, text)
+    @edit_counts.get_or_insert(@channel, 0) += 1
+    @is_refused = false
+  }
+
+  fn submit() {
+    text = MessageText.of(@words) else {
+      @is_refused = true
+      return
+    }
+
+    send(room_id, game, text, @version)
+    @sent_count += 1
+  }
 
   <div class="chat">
     <div class="messages" role="log" aria-label="Messages" tabindex="0" follow={@sent_count}>
@@ -42,31 +75,41 @@ pub view ChatBox(room_id: Str, game: Int?, messages: List<ShownMessage>) {
         </p>
       }
     </div>
-    <form
-      class="row"
-      key={game else 0}
-      on.submit={
-        // allow(unchecked-edit): the field only starts with the player's own unsent words.
-        await Server.chat.send(room_id, game, form)
-        set_unsent(@channel, "")
-        form.reset()
-        @sent_count += 1
-      }
-    >
+
+    // This isn't a form. Stet would keep its own copy of a form's text, and quote that in a notice
+    // once the words had been sent from another screen. Nor does a form take keys while it waits.
+    <div class="row writing" key={@channel}>
       <div>
-        // If the page stored its own copy too, it could quote that in a notice after a reload.
         <input
-          name="text"
-          value={@unsent.value.words.get(@channel) else ""}
-          on.input={set_unsent(@channel, value)}
+          value={@words}
+          on.input={write(value)}
+          on.keydown={
+            if event.key != "Enter" or event.repeat { return }
+            submit()
+
+            // So a quick typist's next message replaces this one, and isn't added to it.
+            field = browser.event_of(event.handle)?.target?.as<HTMLInputElement>() else return
+            if not @is_refused { field.select() }
+          }
           data-never-store=""
           aria-label="Message to {@audience}"
+          aria-invalid={@is_refused}
           placeholder="Message {@audience}"
           autocomplete="off"
-          required
+          enterkeyhint="send"
         />
+        if @is_refused {
+          <small class="field-error" role="alert">"Write a message of up to 300 characters."</small>
+        }
       </div>
-      <button class="icon" aria-label="Send"><Icon name={icons.send_horizontal}/></button>
-    </form>
+      <button
+        class="icon"
+        aria-label="Send"
+        aria-busy={send.running_for(@version)}
+        on.click={submit()}
+      >
+        <Icon name={icons.send_horizontal}/>
+      </button>
+    </div>
   </div>
 }
