@@ -1,10 +1,12 @@
 // The log and the replay, read back through the page.
 import test_tabs { css, open_tab }
-import server/scenarios { wait }
+import server/scenarios { kill, start, wait }
 import ../share/play { Order }
 import ../share/sea { at }
 import ./friends { started }
 import ./main { with_server }
+import ./orders
+import ./party { voting }
 import ./playing { game_tab, pieces }
 import ../share/referee { approach, drift, drifts }
 
@@ -47,6 +49,76 @@ test "a boat that crosses a bank between two moves is shown going through it" {
     tab = game_tab(group, group.bo)
     expect tab.texts(css(".line-secret"))[0] == "The boat slips from Haar through Murk into Wisp."
     expect tab.attribute(css(".wake polyline"), "points") == "2,0 2,1 3,1 3,0 4,0"
+  })
+}
+
+const slip_at_once = "10 pm The boat hides in Murk. The boat slips from Murk into Wisp. Haar to C2."
+
+test "a slip before the first drift is told after the hiding place, and to everyone at the end" {
+  with_server(() => {
+    group = started(chart: :narrows)
+    group.play_out([:hide(:murk), :slip(:wisp), drift(:haar, "C2")])
+    if each(false, true) {
+      kill()
+      start([])
+    }
+
+    (bo, ann, cy) =
+      (game_tab(group, group.bo), game_tab(group, group.ann), game_tab(group, group.cy))
+    expect bo.texts(css(".log li")) == [slip_at_once]
+    for tab in [ann, cy] { expect tab.texts(css(".log li")) == ["10 pm Haar to C2."] }
+
+    group.bo.send(Server.orders.give_up(group.room_id, 1))
+    wait(2s)
+    for tab in [bo, ann, cy] {
+      expect tab.texts(css(".log li")) == [slip_at_once]
+      expect tab.attribute(css(".wake polyline"), "points") == "3,0 4,0"
+      tab.click("Previous move")
+      expect tab.texts(css(".caption"))
+        == ["The boat hides in Murk. The boat slips from Murk into Wisp."]
+    }
+  })
+}
+
+test "so it is if a voted plan begins with that slip, which a look at the plan draws too" {
+  with_server(() => {
+    party = voting()
+    party.agree_on([:hide(:murk)])
+    plan = [Order.slip(:wisp)] + drifts("C2", "D2", "E2")
+    party.bo.send(party.proposing(plan))
+    tab = game_tab(party.group, party.cy)
+    tab.click("Look at plan 1")
+    expect tab.attribute(css(".wake polyline"), "points") == "3,0 4,0 4,1"
+    party.di.send(party.backing(plan))
+    wait(2s)
+    expect tab.texts(css(".log li")) == ["{slip_at_once} Murk to D2. Wisp to E2."]
+  })
+}
+
+test "so it is in a practice game" {
+  with_server(() => {
+    tab = open_tab("/practice/smugglers?chart=narrows")
+    for target in ["Hide in Murk", "Slip into Wisp", "Drift Haar to C2"] { tab.click(target) }
+    expect tab.texts(css(".log li")) == [slip_at_once]
+  })
+}
+
+test "slips before the first drift outlast its take-back, and are told by where they ended" {
+  (orders, boat, told): (List<Order>, Str, List<Text>) = each(
+    (
+      [:hide(:haar), :slip(:murk), :slip(:wisp), drift(:haar, "C2"), :take_back],
+      "Wisp",
+      ["The boat hides in Haar.", "The boat slips from Haar through Murk into Wisp."],
+    ),
+    ([:hide(:murk), :slip(:wisp), :slip(:murk)], "Murk", ["The boat hides in Murk."]),
+  )
+
+  with_server(() => {
+    group = started(chart: :narrows)
+    group.play_out(orders)
+    tab = game_tab(group, group.bo)
+    expect tab.name_of(css(".boat")) == "The boat, in {boat}"
+      and tab.texts(css(".lines > *")) == told
   })
 }
 
