@@ -1,5 +1,5 @@
 import random
-import ../../share/referee { after_any_order, hidden_in }
+import ../../share/referee { after_any_order, allowed_orders, hidden_in }
 
 // The banks that a line of the log names, in the order that it names them.
 fn banks_in(text: Str) -> List<Bank> {
@@ -28,5 +28,37 @@ test "the wake and the log only ever show the boat going to a square beside its 
       expect banks.first() == track[done - 1] and banks.last() == track[done]
       for i in 1..banks.size { expect board.are_touching(banks[i - 1], banks[i]) }
     }
+  }
+}
+
+// This follows the boat by the orders that were given, and not by what the referee records.
+test "the log and the wake start where the boat was hidden, and the log tells of each passage" (
+  first: Bank,
+  seed: u32,
+) {
+  var truth = hidden_in(first, [], chart: :narrows), rng = random.new(seed)
+
+  // Where the boat was hidden, where it was as each move was made, and where it is now.
+  var stops: List<Bank> = [first, first]
+  while not truth.play.is_over() and truth.play.moves.size < 12 {
+    order = rng.choice(allowed_orders(truth)) else panic("someone can always move")
+    truth = referee.decide(truth, truth.play.board().turn, order)
+    match order {
+      :slip(to) => stops[stops.size - 1] = to
+      :take_back => _ = stops.pop()
+      else => stops.push(stops[stops.size - 1])
+    }
+
+    var passages: List<(Bank?, Bank?)> = [(first, first)]
+    for i in 1..stops.size {
+      if stops[i] != stops[i - 1] { passages.push((stops[i - 1], stops[i])) }
+    }
+
+    told = story.turns(truth.play, truth.track)
+      .reversed()
+      .flat_map(report => report.lines.filter(line => line.kind is :secret))
+      .map(line => (banks_in(line.text).first(), banks_in(line.text).last()))
+    expect told == passages
+    expect wake(:narrows, truth.play.moves, truth.track)[0] == Board(:narrows).fog.of(first)
   }
 }
