@@ -6,7 +6,7 @@ None.
 ## Rules that must always hold
 The game:
 - The patrol is never shown where the boat is before the end. Nor is anyone who only watches, even the host.
-- Nobody but the smugglers can tell whether the boat has slipped.
+- Before the end, nobody but the smugglers can tell where the boat hid, or whether it has slipped.
 - A bank is marked exactly when the public moves and failed searches allow the boat to be in it, whatever the smugglers really did.
 - The boat only passes between banks that touch, and only in the smugglers' turn.
 - Each bank that can move goes one square a turn. The cutter moves one square at most.
@@ -14,7 +14,7 @@ The game:
 - The smugglers win only by bringing the boat ashore, or if the patrol gives up.
 - Only the side whose turn it is can move.
 - Nobody is on both sides of a game, or changes sides during it.
-- A game's chart, its finished turns and its spent searches stay as they were.
+- A game's chart, its boat's hiding place, its finished turns and its spent searches stay as they were.
 - A game's ending agrees with its board and its boat. A player only gives up for their own side.
 - A game that has ended never changes, and is only deleted with its room.
 - An order that was given on an out-of-date screen does nothing. Nor does a proposal or a vote that was meant for an earlier decision.

@@ -49,6 +49,13 @@ pub fn Board.allows_slip(self, from: Bank, to: Bank) -> Bool {
   @is_turn_of(:smugglers) and @are_touching(from, to)
 }
 
+// Whether any number of slips, or none, could take it there. With three banks, that's two at most.
+pub fn Board.allows_slips(self, from: Bank, to: Bank) -> Bool {
+  from == to
+    or @allows_slip(from, to)
+    or Bank.all.any(via => @allows_slip(from, via) and @allows_slip(via, to))
+}
+
 fn Board.is_free(self, square: Square) -> Bool {
   not @chart.is_rock(square) and square != @cutter and Bank.all.all(bank => @fog.of(bank) != square)
 }

@@ -55,14 +55,9 @@ pub fn fits(steps: [Step], track: [Bank]) -> Bool {
     and every i in 0..steps.size { allows_passage(steps[i], track[i], track[i + 1]) }
 }
 
-// Whether the boat can have been in `from` as a move was made, and in `to` by the next one. With
-// three banks, any number of slips comes to at most two.
+// Whether the boat can have been in `from` as a move was made, and in `to` by the next one.
 fn allows_passage(step: Step, from: Bank, to: Bank) -> Bool {
-  board = step.board
-  step.move != :miss(from)
-    and (from == to
-      or board.allows_slip(from, to)
-      or Bank.all.any(via => board.allows_slip(from, via) and board.allows_slip(via, to)))
+  step.move != :miss(from) and step.board.allows_slips(from, to)
 }
 
 // ## The marks

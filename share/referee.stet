@@ -24,8 +24,13 @@ pub table Refusal | message: Str {
   runs_on         | "A plan has to stop once the boat is hidden or the turn has ended."
 }
 
-// A game with its secret. The track is empty until the boat is hidden.
-pub data Truth { play: Play, track: List<Bank> = [] }
+// A game with its secret. The track is empty until the boat is hidden. It starts where the boat was
+// at the first move, so `early_slip_from` has the hiding place if the boat had left that by then.
+pub data Truth { play: Play, track: List<Bank> = [], early_slip_from: Bank? = none }
+
+pub fn Truth.hiding_place(self) -> Bank? {
+  if @early_slip_from is some(bank) { bank } else { @track.first() }
+}
 
 // Returns the game as the order leaves it.
 pub fn decide(truth: Truth, side: Side, order: Order) -> Truth fails Refusal {
@@ -59,6 +64,11 @@ pub fn decide(truth: Truth, side: Side, order: Order) -> Truth fails Refusal {
 
   // So a boat that's been hidden never jumps, and where it has been isn't rewritten.
   claim if succeeds { stays_on_course(truth.play, truth.track, result.track) }
+
+  // The hiding place is the bank that the smugglers named, whatever the boat does afterward.
+  claim if succeeds and truth.is_lawful() {
+    result.hiding_place() == if order is :hide(bank) { some(bank) } else { truth.hiding_place() }
+  }
 
   // A search tells the truth.
   claim if succeeds and order is :search(bank) {
@@ -125,6 +135,8 @@ fn slip(truth: Truth, to: Bank) -> Truth fails Refusal {
   if not truth.play.board().allows_slip(truth.boat(), to) { fail Refusal.bad_slip }
   var next = copy truth
   next.track[next.track.size - 1] = to
+  origin = truth.hiding_place()
+  next.early_slip_from = if next.track[0] == origin { none } else { origin }
   next
 }
 
@@ -167,12 +179,19 @@ fn take_back(truth: Truth) -> Truth fails Refusal {
 // Whether the game so far is one that the rules allow, both in public and in secret.
 pub fn Truth.is_lawful(self) -> Bool {
   Play { chart, moves, stage } = @play
+  if not @begins_fairly() { return false }
   if @track.is_empty() {
     return moves.is_empty() and stage is :hiding | :over(:gave_up(_) | :called_off)
   }
 
   steps = marks.replay(chart, moves)
   marks.are_allowed(chart, steps) and marks.fits(steps, @track) and @bears_out_its_stage()
+}
+
+// Whether any slips before the first move were between banks that start side by side.
+fn Truth.begins_fairly(self) -> Bool {
+  from = @early_slip_from else return true
+  @track.first() is some(to) and Board(@play.chart).allows_slips(from, to)
 }
 
 // Whether the board and the boat agree with how the game has ended, or with its going on.

@@ -72,6 +72,13 @@ test "taking a drift back also takes back the slip that it allowed" {
   expect hidden_in(:haar, [drift(:haar, "C1"), :slip(:murk), :take_back]) == hidden_in(:haar, [])
 }
 
+test "slips before the first drift leave the hiding place as it was" {
+  slipped = hidden_in(:haar, [:slip(:murk), :slip(:wisp)], chart: :narrows)
+  expect slipped.hiding_place() == :haar and slipped.boat() is :wisp
+  expect after(slipped, [drift(:haar, "C2"), :slip(:murk), :take_back]) == slipped
+  expect after(slipped, [:slip(:murk), :slip(:haar)]) == hidden_in(:haar, [], chart: :narrows)
+}
+
 test "neither a search nor the other side's move can be taken back" {
   expect hidden_in(:haar, approach + [:search(:murk), :take_back]) fails :nothing_moved
   expect hidden_in(:haar, approach + [:take_back, :take_back]) fails :nothing_moved

@@ -22,8 +22,8 @@ pub data HuddleView {
   has_offered: Bool,
 }
 
-// `track` is none unless the user may know where the boat is, and `huddle` unless their side is
-// voting.
+// `track` and `early_slip_from` are none unless the user may know where the boat is, and `huddle`
+// unless their side is voting.
 pub data GameView {
   room_id: Text,
   room_name: Text,
@@ -35,6 +35,7 @@ pub data GameView {
   my_side: Side?,
   is_host: Bool,
   track: List<Bank>?,
+  early_slip_from: Bank?,
   huddle: HuddleView?,
   last_action: ShownAction?,
   is_latest: Bool,
@@ -49,6 +50,7 @@ export query show(user: User, db: State, room_id: Text, number: Int) -> GameView
 
   room = access.room(db, user, room_id)
   game = access.game(db, user, room_id, number)
+  track = access.track(db, user, room_id, number)
   GameView {
     room_id,
     room_name: room.name,
@@ -59,7 +61,8 @@ export query show(user: User, db: State, room_id: Text, number: Int) -> GameView
     patrol: account.names_of(db, game.patrol),
     my_side: game.side_of(user.id),
     is_host: access.is_host(user, room),
-    track: access.track(db, user, room_id, number),
+    track: track?.banks,
+    early_slip_from: track?.early_slip_from,
     huddle: access.huddle(db, user, room_id, number).map(own => shown(db, user, own)),
     last_action: actions.last_shown_to(db, user, room_id, number),
     is_latest: number == db.latest_number(room_id),

@@ -9,7 +9,7 @@ import ./access
 import ./actions
 import ../share/referee { Truth }
 import ./huddle { is_majority }
-import ./state { Action, ActionKey, Game, GameKey, State, Track }
+import ./state { Action, ActionKey, Game, GameKey, State }
 
 // What a player's screen showed when they gave an order. A slip doesn't change the revision, which
 // the patrol sees, so `boat` is how a smuggler's order is stopped by a teammate's slip.
@@ -27,7 +27,7 @@ export mutation give(
   // An order that was given on an out-of-date screen is refused.
   claim if succeeds {
     (old db).games.row((room_id, number))?.revision == seen.value.revision
-      and access.track(old db, user, room_id, number)?.last() == seen.value.boat
+      and access.track(old db, user, room_id, number)?.banks.last() == seen.value.boat
   }
 
   // Unless their side votes, a player's order from an up-to-date screen is only refused if the
@@ -85,7 +85,7 @@ export mutation give(
   }
 
   // This is only what the user may see, or the patrol could test a guess at the boat.
-  boat = access.track(db, user, room_id, number)?.last()
+  boat = access.track(db, user, room_id, number)?.banks.last()
   seen.check_unchanged(
     Glimpse { revision: game.revision, boat },
     message: "The game had just changed, so that wasn't done. Have another look.",
@@ -106,11 +106,11 @@ pub fn carry_out(
 ) {
   stored = db.tracks.get(key) else panic("every game has a track")
   track = stored.read(private_rows.read_as(stored.owner)) else panic("that's its owner")
-  next = referee.decide(Truth { play: game.play, track: track.banks }, side, order) catch refusal {
+  next = referee.decide(track.with_play(game.play), side, order) catch refusal {
     fail calls.invalid(refusal.message)
   }
 
-  db.tracks.put(key, Private(stored.owner, Track { banks: next.track }))
+  db.tracks.put(key, Private(stored.owner, state.track_of(next)))
   if next.play == game.play {
     // Nobody else can tell that the boat has slipped.
     actions.note_secret(edit db, key, side, player_id, now)
@@ -167,7 +167,7 @@ pub fn save(edit db: State, key: GameKey, game: Game, play: Play) {
 
 spec fn saved_truth(db: State, key: GameKey) -> Truth? {
   (game, stored) = (try db.games.row(key), try db.tracks.row(key))
-  Truth { play: game.play, track: (try stored.read(private_rows.read_as(stored.owner))).banks }
+  (try stored.read(private_rows.read_as(stored.owner))).with_play(game.play)
 }
 
 // A smuggler's screen shows the boat, and the patrol's doesn't.

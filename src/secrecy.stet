@@ -3,7 +3,6 @@
 import calls { Seen }
 import server/backend { Now, User }
 import server/private_rows { Private }
-import ../share/banks { Bank }
 import ../share/board { Side }
 import ../share/play { Order }
 import ./account
@@ -91,7 +90,7 @@ pub fn no_refusal_gives_the_boat_away(
   user: User,
   db: State,
   key: GameKey,
-  tracks: (List<Bank>, List<Bank>),
+  tracks: (Track, Track),
   now: Now,
   seen: Seen<Glimpse>,
   order: Order,
@@ -109,7 +108,7 @@ fn try_order(
   user: User,
   db: State,
   key: GameKey,
-  banks: [Bank],
+  track: Track,
   now: Now,
   seen: Seen<Glimpse>,
   order: Order,
@@ -117,7 +116,7 @@ fn try_order(
   var world = copy db
 
   // allow(lost-edit): only the reply matters here.
-  world.tracks.put(key, Private(key.0, Track { banks }))
+  world.tracks.put(key, Private(key.0, track))
   orders.give(user, edit world, now, key.0, key.1, seen, order)
 }
 

@@ -3,7 +3,7 @@ import server/scenarios
 import server/scenarios { anonymous, wait }
 import server/two_worlds { Worlds }
 import ../share/marks
-import ../share/referee { approach, drift, haars_run, last_hours }
+import ../share/referee { approach, drift, drifts, haars_run, last_hours }
 import ../share/sea { at }
 import ./friends { Friends, started }
 import ./main { with_server }
@@ -38,6 +38,20 @@ test "nobody but the smugglers can tell whether the boat has slipped" with scena
       () => group.bo.post_call(group.order_from(group.bo, :slip(:murk))),
     )
     group.play_out([drift(:murk, "D2"), drift(:wisp, "F2"), :end_turn, :sail(at("D5"))])
+  })
+}
+
+test "nor whether it slipped out of its hiding place before the first drift" with scenarios {
+  set_time_limit(5m)
+  two_worlds.run(with_server, except: endings, scene: worlds => {
+    group = started(chart: :narrows)
+    group.play_out([:hide(:murk)])
+    _ = worlds.secretly(
+      owner: group.bo,
+      outsiders: [group.ann, group.cy, anonymous()],
+      () => group.bo.post_call(group.order_from(group.bo, :slip(:wisp))),
+    )
+    play_in_view(group, [drift(:haar, "C2"), :take_back] + drifts("C2", "D2", "E2"))
   })
 }
 

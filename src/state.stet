@@ -95,8 +95,16 @@ pub fn Game.is_turn_voted_on(self) -> Bool { not @play.is_over() and @votes(@pla
 // The room's id, and the game's number in that room.
 pub type GameKey = (Text, Int)
 
-// A game's secret, which share/marks.stet describes.
-pub data Track { banks: List<Bank> = [] }
+// A game's secret, which share/referee.stet's `Truth` describes.
+pub data Track { banks: List<Bank> = [], early_slip_from: Bank? = none }
+
+pub fn track_of(truth: Truth) -> Track {
+  Track { banks: truth.track, early_slip_from: truth.early_slip_from }
+}
+
+pub fn Track.with_play(self, play: Play) -> Truth {
+  Truth { play, track: @banks, early_slip_from: @early_slip_from }
+}
 
 // A game's key, and the name of one of its sides.
 pub type HuddleKey = (Text, Int, Text)
@@ -158,7 +166,7 @@ pub fn State.number_under_way(self, room_id: Str) -> Int? {
 // Tracks, huddles and actions are owned by their room, so that's whose reader these take.
 pub fn State.truth(self, key: GameKey, reader: private_rows.Reader) -> Truth? {
   (game, stored) = (try @games.get(key), try @tracks.get(key))
-  Truth { play: game.play, track: (try stored.read(reader)).banks }
+  (try stored.read(reader)).with_play(game.play)
 }
 
 pub fn State.huddle(self, key: GameKey, side: Side, reader: private_rows.Reader) -> Huddle {
@@ -305,6 +313,15 @@ pub State is saved_state.Stored {
     kept_on_course =
       tx.keeps_rule("a hidden boat only moves by a slip, or by undoing one", on_course)
     proved require kept_on_course
+
+    hiding_place_stays = tracks.all_changes(before.tracks, (key, _, _) => {
+      reader = private_rows.read_as(key.0)
+      (some(was), some(now)) =
+        (before.truth(key, reader), after.truth(key, reader)) else return true
+      was.hiding_place() is none or now.hiding_place() == was.hiding_place()
+    })
+
+    tx.guard_rule("where the boat was hidden is never rewritten", hiding_place_stays)
 
     // So nothing but the play can give the boat away, and an out-of-date order is always noticed.
     revised = games.all_changes(before.games, (_, old_game, new_game) => {
@@ -479,7 +496,7 @@ fn follows_the_vote(
   if not game.is_turn_voted_on() { return true }
   (some(was), some(now)) = (before.truth(key, reader), after.truth(key, reader)) else return true
   if now.play.stage is :over(:gave_up(_) | :called_off) {
-    return now.play.moves == was.play.moves and now.track == was.track
+    return now.play.moves == was.play.moves and track_of(now) == track_of(was)
   }
 
   side = game.play.board().turn
@@ -588,7 +605,7 @@ fn may_end(user_id: Str, ending: Ending, was: Game, now: Game, room: Room?) -> B
 fn is_lawful(game: Game?, stored: Private<Track>?, reader: private_rows.Reader) -> Bool {
   (some(Game { play, .. }), some(secret)) =
     (game, stored) else return game is none and stored is none
-  secret.read(reader) is some(track) and Truth { play, track: track.banks }.is_lawful()
+  secret.read(reader) is some(track) and track.with_play(play).is_lawful()
 }
 
 fn State.has_stray_huddle(self, key: HuddleKey) -> Bool {

@@ -20,9 +20,9 @@ fn new_game() -> Game {
   Game { smugglers: ["ann"], patrol: ["bo"], started: Moment.epoch(), play }
 }
 
-fn put_game(edit db: State, number: Int, game: Game, banks: List<Bank>) {
+fn put_game(edit db: State, number: Int, game: Game, track: Track) {
   db.games.put(("room", number), game)
-  db.tracks.put(("room", number), Private("room", Track { banks }))
+  db.tracks.put(("room", number), Private("room", track))
 }
 
 // Game 1 is over, and game 2 is under way.
@@ -38,7 +38,7 @@ fn saved_with(second: Truth = hidden_in(:haar, [])) -> State {
 fn put_truth(edit db: State, number: Int, truth: Truth) {
   was = db.games.get(("room", number)) else new_game()
   revision = was.revision + if truth.play == was.play { 0 } else { 1 }
-  put_game(edit db, number, Game { ..was, play: truth.play, revision }, truth.track)
+  put_game(edit db, number, Game { ..was, play: truth.play, revision }, track_of(truth))
 }
 
 // The first rule that stops `user_id` from making this edit.
@@ -205,6 +205,20 @@ test "a hidden boat only moves by a slip, or by undoing one" {
   expect objection("bo", waiting, with_boat_in(next, :murk)) == rule
 }
 
+test "where the boat was hidden is never rewritten, and it only leaves by fair slips" {
+  rule = "where the boat was hidden is never rewritten"
+  (begun, slipped) =
+    (hidden_in(:murk, [], chart: :narrows), hidden_in(:murk, [:slip(:wisp)], chart: :narrows))
+  expect objection("ann", begun, slipped) is none and objection("ann", slipped, begun) is none
+  expect objection("ann", begun, with_boat_in(begun, :wisp)) == rule
+  expect objection("ann", slipped, Truth { ..slipped, early_slip_from: :haar }) == rule
+
+  // On Open Water, the banks start apart.
+  fresh = Truth { play: Play { chart: :open_water } }
+  expect objection("ann", fresh, Truth { ..hidden_in(:haar, []), early_slip_from: :murk })
+    == unlawful
+}
+
 test "a game's row only changes with its play, and its revision" {
   rule = "a game's row only changes with its play, and its revision"
   touched = each(
@@ -216,7 +230,7 @@ test "a game's row only changes with its play, and its revision" {
 
   moved = hidden_in(:haar, [drift(:haar, "C1")])
   miscounted = Game { ..new_game(), play: moved.play, revision: each(0, 2) }
-  expect broken_rule(saved_with(), "ann", db => put_game(edit db, 2, miscounted, moved.track))
+  expect broken_rule(saved_with(), "ann", db => put_game(edit db, 2, miscounted, track_of(moved)))
     == rule
 }
 
@@ -240,9 +254,9 @@ test "only the host starts a game, as the room is set up" {
   busy.rooms.put("room", Room { ..anns_room(), seats })
 
   fresh = Game { ..new_game(), play: Play { chart: :open_water } }
-  expect broken_rule(idle, "ann", db => put_game(edit db, 3, fresh, [])) is none
-  expect broken_rule(idle, "bo", db => put_game(edit db, 3, fresh, [])) == rule
-  expect broken_rule(busy, "ann", db => put_game(edit db, 3, fresh, [])) == rule
+  expect broken_rule(idle, "ann", db => put_game(edit db, 3, fresh, Track {})) is none
+  expect broken_rule(idle, "bo", db => put_game(edit db, 3, fresh, Track {})) == rule
+  expect broken_rule(busy, "ann", db => put_game(edit db, 3, fresh, Track {})) == rule
 
   rigged = each(
     Game { ..fresh, smugglers: ["ann", "cy"] },
@@ -252,7 +266,7 @@ test "only the host starts a game, as the room is set up" {
     Game { ..fresh, play: Play { chart: :open_water, stage: :over(:gave_up(:patrol)) } },
   )
 
-  expect broken_rule(idle, "ann", db => put_game(edit db, 3, rigged, [])) == rule
+  expect broken_rule(idle, "ann", db => put_game(edit db, 3, rigged, Track {})) == rule
 }
 
 // The host changes the room's setup and starts a game to match, all in one change.
@@ -263,7 +277,7 @@ fn objection_to_start(was: Room, now: Room) -> Text? {
   game = Game { ..new_game(), smugglers, patrol, play: Play { chart: now.chart }, mode: now.mode }
   broken_rule(idle, "ann", db => {
     db.rooms.put("room", now)
-    put_game(edit db, 1, game, [])
+    put_game(edit db, 1, game, Track {})
   })
 }
 
@@ -376,7 +390,7 @@ test "only a chat's own players can write in it" {
 test "closing a room removes all that belongs to it, and nothing of another's" {
   var db = State {}
   db.rooms.insert("room", anns_room())
-  put_game(edit db, 1, new_game(), [:haar])
+  put_game(edit db, 1, new_game(), Track { banks: [:haar] })
   for room_id in ["room", "room2"] {
     db.messages.put((room_id, "room", 1), Private("", Message { author_id: "ann", text: "Ahoy" }))
   }
@@ -396,7 +410,7 @@ const west: List<Order> = drifts("A1", "C1", "E1")
 fn voting_on(huddle: Huddle) -> State {
   var db = saved_with()
   game = Game { ..new_game(), smugglers: ["ann", "cy", "di", "ed"], mode: :sides_vote }
-  put_game(edit db, 2, game, [:haar])
+  put_game(edit db, 2, game, Track { banks: [:haar] })
   db.put_huddle(("room", 2), :smugglers, huddle)
   db
 }

@@ -9,7 +9,7 @@ import ./access
 import ./actions
 import ./huddle { Huddle, is_majority }
 import ./orders { save, unfinished_game }
-import ./state { Game, GameKey, HuddleKey, State, Track }
+import ./state { Game, GameKey, HuddleKey, State }
 
 // What a vote was meant for. A game's revision goes up with each plan that's played.
 pub data Decision { revision: Int }
@@ -27,7 +27,7 @@ export mutation propose(
   (game, huddle) = open_vote(db, user, (room_id, number), seen, now)
 
   // This goes by what the user may see, so it can't tell the patrol anything of the boat.
-  known = plans.as_known(game.play, access.track(db, user, room_id, number) else [])
+  known = plans.as_known(game.play, access.track(db, user, room_id, number)?.banks else [])
   _ = plans.decide(known, game.play.board().turn, plan) catch refusal {
     fail calls.invalid(refusal.message)
   }
@@ -135,7 +135,7 @@ pub fn carry_out(edit db: State, key: GameKey, game: Game, plan: [Order], now: M
   prove next.play.stage == truth.play.stage
     or next.play.stage is not :over(:gave_up(_) | :called_off)
   db.put_huddle(key, side, Huddle { offers: db.huddle(key, side, reader).offers })
-  db.tracks.put(key, Private(key.0, Track { banks: next.track }))
+  db.tracks.put(key, Private(key.0, state.track_of(next)))
   actions.note_played_plan(edit db, key, side, now)
   save(edit db, key, game, next.play)
 
