@@ -46,6 +46,7 @@ The people:
 - The sea is 7 squares by 7. Pieces move and touch along a square's sides, and never by a corner.
 - Anyone on a side that doesn't vote can give its orders, or give up for it.
 - The boat may slip at any point of the smugglers' turn at which two banks touch: before, between or after the drifts, and as often as they like. So a bank that was just searched is marked again at once if it touches a marked one.
+- The log and the replay name the bank that the boat hid in. Slips between two moves, or before the first, are told as one, from where they began to where they ended, so a slip that's reversed isn't told. A game that was saved without its hiding place says that the boat hid where it was then, or at the first drift if there had been one.
 - A bank with no free square beside it stays where it is. Every other bank has to move.
 - A drift or a sail can be taken back until the turn ends. Taking back a drift also undoes any slip made since.
 - The cutter may stay where it is. A search ends the patrol's turn, and may be spent on a bank that's been ruled out.

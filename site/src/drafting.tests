@@ -1,6 +1,7 @@
 import random
 import ../../share/marks
 import ../../share/plans { any_plan }
+import ../../share/play { Play }
 import ../../share/sea { Chart }
 
 fn marks_of(play: Play) -> marks.Marks { marks.after(marks.replay(play.chart, play.moves)) }
@@ -16,10 +17,11 @@ test "a draft makes the turn that its presses would have, and is drawn as that l
     for press in presses { plan = with_order(plan, press) }
     expect not plan.has(:take_back) and plans.decide(truth, side, plan) == next
 
-    drawn = sketch(truth.play, if side is :smugglers { truth.track } else { [] }, plan)
+    drawn = sketch(if side is :smugglers { copy truth } else { Truth { play: truth.play } }, plan)
     (board, real) = (drawn.play.board(), next.play.board())
     expect board.fog == real.fog and board.cutter == real.cutter
     expect drawn.track.last() == if side is :smugglers { next.track.last() } else { none }
+    expect drawn.hiding_place() == if side is :smugglers { next.hiding_place() } else { none }
     expect not drawn.play.is_over() and board.searches_left == truth.play.board().searches_left
     expect marks_of(drawn.play)
       == marks_of(if plan.last() is some(:search(_)) { truth.play } else { next.play })

@@ -1,32 +1,30 @@
 // Draws a game as it stood after some moves: the fog and its marks, the cutter, and the boat if
 // it's known.
 import ../../share/banks { Bank }
-import ../../share/board { Board, Move }
+import ../../share/board { Board }
 import ../../share/marks
-import ../../share/sea { Chart, Square }
+import ../../share/referee { Truth }
+import ../../share/sea { Square }
 import ./sea_chart { Cutter, Fog, OnSquare, SeaChart }
 import ./story
 
-// The track is empty if the boat isn't known, and may go on past these moves. The children are laid
-// over the pieces.
-pub view GameBoard(
-  chart: Chart,
-  moves: List<Move>,
-  track: List<Bank>,
-  children: view() = view() {},
-) {
-  live board = marks.board_after(chart, moves)
-  live marked = marks.after(marks.replay(chart, moves))
+// `done` is how many moves have been made. The track is empty if the boat isn't known. The children
+// are laid over the pieces.
+pub view GameBoard(known: Truth, done: Int, children: view() = view() {}) {
+  live chart = known.play.chart
+  live moves = known.play.moves[..done]
+  live board = marks.board_after(@chart, @moves)
+  live marked = marks.after(marks.replay(@chart, @moves))
 
-  <SeaChart chart={chart} class="game-board" role="group" aria-label="The sea">
-    if not track.is_empty() { <Wake squares={wake(chart, moves, track)}/> }
+  <SeaChart chart={@chart} class="game-board" role="group" aria-label="The sea">
+    if not known.track.is_empty() { <Wake squares={wake(known, done)}/> }
     for bank in Bank.all {
       <BankPiece board={@board} bank={bank} is_marked={@marked.of(bank)}/>
     }
     <OnSquare square={@board.cutter} role="img" aria-label="The cutter, at {@board.cutter.label()}">
       <Cutter/>
     </OnSquare>
-    if track.get(moves.size) is some(bank) {
+    if known.track.get(done) is some(bank) {
       <OnSquare
         square={@board.fog.of(bank)}
         class="boat"
@@ -58,16 +56,22 @@ view BankPiece(board: Board, bank: Bank, is_marked: Bool) {
 }
 
 // The squares that the boat has been on, in order.
-fn wake(chart: Chart, moves: [Move], track: [Bank]) -> List<Square> {
-  var squares: List<Square> = [Board(chart).fog.of(track[0])]
-  for i, step in marks.replay(chart, moves) {
-    via = story.bank_between(step.board, track[i], track[i + 1])
-    for bank in [track[i], via else track[i], track[i + 1]] {
-      if squares.last() != step.board.fog.of(bank) { squares.push(step.board.fog.of(bank)) }
-    }
+fn wake(known: Truth, done: Int) -> List<Square> {
+  Truth { play, track, .. } = known
+  origin = known.hiding_place() else return []
+  var squares = List<Square>()
+  add_passage(edit squares, Board(play.chart), origin, track[0])
+  for i, step in marks.replay(play.chart, play.moves[..done]) {
+    add_passage(edit squares, step.board, track[i], track[i + 1])
   }
 
   squares
+}
+
+fn add_passage(edit squares: List<Square>, board: Board, from: Bank, to: Bank) {
+  for bank in [from, story.bank_between(board, from, to) else from, to] {
+    if squares.last() != board.fog.of(bank) { squares.push(board.fog.of(bank)) }
+  }
 }
 
 view Wake(squares: List<Square>) {

@@ -1,5 +1,5 @@
 import random
-import ../../share/referee { after_any_order, allowed_orders, hidden_in }
+import ../../share/referee { after_any_order, allowed_orders, drift, hidden_in }
 
 // The banks that a line of the log names, in the order that it names them.
 fn banks_in(text: Str) -> List<Bank> {
@@ -17,18 +17,26 @@ test "the wake and the log only ever show the boat going to a square beside its 
   while not truth.play.is_over() { truth = after_any_order(truth, edit rng) }
   (play, track) = (truth.play, truth.track)
 
-  squares = wake(play.chart, play.moves, track)
+  squares = wake(truth, play.moves.size)
   for i in 1..squares.size { expect squares[i - 1].touches(squares[i]) }
   expect squares.last() == play.board().fog.of(track[play.moves.size])
 
   for done in 1..=play.moves.size {
     board = marks.board_after(play.chart, play.moves[..done])
-    for line in story.lines_at(play, track, done).filter(it => it.kind is :secret) {
+    for line in story.lines_at(truth, done).filter(it => it.kind is :secret) {
       banks = banks_in(line.text)
       expect banks.first() == track[done - 1] and banks.last() == track[done]
       for i in 1..banks.size { expect board.are_touching(banks[i - 1], banks[i]) }
     }
   }
+}
+
+test "a game that was saved without its early slip is told from where its track starts" {
+  var saved = hidden_in(:murk, [:slip(:wisp), drift(:haar, "C2")], chart: :narrows)
+  saved.early_slip_from = none
+  expect saved.is_lawful()
+  expect story.turns(saved)[0].lines.map(line => line.text)
+    == ["The boat hides in Wisp.", "Haar to C2."]
 }
 
 // This follows the boat by the orders that were given, and not by what the referee records.
@@ -54,11 +62,11 @@ test "the log and the wake start where the boat was hidden, and the log tells of
       if stops[i] != stops[i - 1] { passages.push((stops[i - 1], stops[i])) }
     }
 
-    told = story.turns(truth.play, truth.track)
+    told = story.turns(truth)
       .reversed()
       .flat_map(report => report.lines.filter(line => line.kind is :secret))
       .map(line => (banks_in(line.text).first(), banks_in(line.text).last()))
     expect told == passages
-    expect wake(:narrows, truth.play.moves, truth.track)[0] == Board(:narrows).fog.of(first)
+    expect wake(truth, truth.play.moves.size)[0] == Board(:narrows).fog.of(first)
   }
 }

@@ -7,6 +7,7 @@ import widgets/dialog
 import ../../share/board { Side }
 import ../../share/plans
 import ../../share/play { Order }
+import ../../share/referee { Truth }
 import ../../src/chat
 import ../../src/games { GameView, ShownPlan }
 import ../../src/orders { Glimpse }
@@ -27,6 +28,12 @@ view GameScreen(room_id: Text, number: Int) at "/rooms/{room_id}/games/{number}"
   live game = await Server.games.show(room_id, number)
   live side_talk = await Server.chat.list(room_id, number)
   live room_talk = await Server.chat.list(room_id, none)
+  live known = Truth {
+    play: @game.play,
+    track: @game.track else [],
+    early_slip_from: @game.early_slip_from,
+  }
+
   live is_my_turn = @game.play.is_turn_of(@game.my_side)
   live is_drafting = @is_my_turn and @game.huddle is not none
   live decision = Decision { revision: @game.revision }
@@ -43,7 +50,7 @@ view GameScreen(room_id: Text, number: Int) at "/rooms/{room_id}/games/{number}"
   var chosen: (Decision, List<Order>)? = none
   live listed: List<ShownPlan> = @game.huddle?.plans else []
   live viewed = @listed.first_where(plan => @chosen == (@decision, plan.orders))
-  live shown = drafting.sketch(@game.play, @game.track else [], @viewed?.orders else @draft)
+  live shown = drafting.sketch(@known, @viewed?.orders else @draft)
 
   // Otherwise a dropped plan would take over the sea if it were proposed again.
   task forget_dropped_plan {
@@ -105,7 +112,7 @@ view GameScreen(room_id: Text, number: Int) at "/rooms/{room_id}/games/{number}"
   }
 
   <title>"{if @is_my_turn { "Your turn · " } else { "" }}{@game.room_name}"</title>
-  <GameTable play={@shown.play} track={@shown.track}>
+  <GameTable known={@shown}>
     view heading() { <Heading game={@game}/> }
     view on_sea() {
       if @viewed is some(plan) {
@@ -149,7 +156,7 @@ view GameScreen(room_id: Text, number: Int) at "/rooms/{room_id}/games/{number}"
       <Crew side={:smugglers} names={@game.smugglers} is_mine={@game.my_side == :smugglers}/>
       <Crew side={:patrol} names={@game.patrol} is_mine={@game.my_side == :patrol}/>
       if @game.last_action is some(action) { <LastAction action={action}/> }
-      <GameTabs game={@game} side_talk={@side_talk} room_talk={@room_talk}/>
+      <GameTabs game={@game} known={@known} side_talk={@side_talk} room_talk={@room_talk}/>
     }
   </GameTable>
 }

@@ -1,5 +1,6 @@
 // The log and the chats that go beside a game.
 import widgets/tabs
+import ../../share/referee { Truth }
 import ../../src/chat { ShownMessage }
 import ../../src/games { GameView }
 import ./chat_box { ChatBox }
@@ -11,7 +12,12 @@ table Tab | title: Str {
   room    | "Room chat"
 }
 
-pub view GameTabs(game: GameView, side_talk: List<ShownMessage>, room_talk: List<ShownMessage>) {
+pub view GameTabs(
+  game: GameView,
+  known: Truth,
+  side_talk: List<ShownMessage>,
+  room_talk: List<ShownMessage>,
+) {
   var selected = Tab.log
 
   // The last message that has been seen. The room's older talk was there in the lobby.
@@ -45,7 +51,7 @@ pub view GameTabs(game: GameView, side_talk: List<ShownMessage>, room_talk: List
     </tabs.Tabs>
     <tabs.Panel id="beside" class="tab-panel">
       match @selected {
-        :log => <ShipsLog play={game.play} track={game.track else []}/>
+        :log => <ShipsLog known={known}/>
         :side => <ChatBox room_id={game.room_id} game={game.number} messages={side_talk}/>
         :room => <ChatBox room_id={game.room_id} game={none} messages={room_talk}/>
       }

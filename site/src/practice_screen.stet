@@ -1,6 +1,5 @@
 // A game against the computer. It's played in this tab alone, and isn't saved.
 import random
-import ../../share/banks { Bank }
 import ../../share/board { Side }
 import ../../share/play { Order, Play }
 import ../../share/referee { Truth }
@@ -22,7 +21,7 @@ view PracticeScreen(side: Side, edit chart: Chart = :open_water) at "/practice/{
 view Practice(side: Side, edit chart: Chart, on.restart) {
   var truth = Truth { play: Play { chart: @chart } }
   live play = @truth.play
-  live track: List<Bank> = if side is :smugglers or @play.is_over() { @truth.track } else { [] }
+  live known = if side is :smugglers or @play.is_over() { @truth } else { Truth { play: @play } }
 
   fn give(order: Order) {
     if await helm.is_confirmed(copy @play, order) { @truth = referee.decide(@truth, side, order) }
@@ -38,7 +37,7 @@ view Practice(side: Side, edit chart: Chart, on.restart) {
     }
   }
 
-  <GameTable play={@play} track={@track}>
+  <GameTable known={@known}>
     view heading() {
       <hgroup>
         <h1>"Practice"</h1>
@@ -52,14 +51,14 @@ view Practice(side: Side, edit chart: Chart, on.restart) {
       if @play.is_turn_of(side) { <Helm play={@play} on.order={await give(value)}/> }
     }
     view turn() {
-      <TurnCard play={@play} my_side={side} track={@track} on.order={await give(value)}/>
+      <TurnCard play={@play} my_side={side} track={@known.track} on.order={await give(value)}/>
     }
     view what_next() {
       <button class="primary" on.click={on.restart()}>"Play again"</button>
       <a class="button ghost" href="/practice/{side.other().name}">"Try the other side"</a>
     }
     view beside() {
-      <div class="practice-log" tabindex="0"><ShipsLog play={@play} track={@track}/></div>
+      <div class="practice-log" tabindex="0"><ShipsLog known={@known}/></div>
     }
   </GameTable>
 }

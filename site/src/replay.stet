@@ -1,15 +1,14 @@
 // Steps through a game that has ended, with the boat in view.
 import icons { Icon }
-import ../../share/banks { Bank }
-import ../../share/play { Play }
+import ../../share/referee { Truth }
 import ./ships_log { Lines }
 import ./story
 import ./words
 
 // `shown` is how many moves are on the board, or none for all of them.
-pub view ReplayControls(play: Play, track: List<Bank>, edit shown: Int?) {
+pub view ReplayControls(known: Truth, edit shown: Int?) {
   var is_playing = false
-  live last = play.moves.size
+  live last = known.play.moves.size
   live done = @shown else @last
 
   fn show(moves: Int) {
@@ -26,7 +25,7 @@ pub view ReplayControls(play: Play, track: List<Bank>, edit shown: Int?) {
     run while @is_playing
 
     while @done < @last {
-      await sleep(pause_for(story.lines_at(play, track, @done)))
+      await sleep(pause_for(story.lines_at(known, @done)))
       @shown = @done + 1
     }
 
@@ -68,10 +67,10 @@ pub view ReplayControls(play: Play, track: List<Bank>, edit shown: Int?) {
       </button>
     </div>
     <div class="caption" aria-live="polite">
-      lines = story.lines_at(play, track, @done)
+      lines = story.lines_at(known, @done)
       if @shown is none {
         <p class="muted">"Step back through the night to see where the boat was."</p>
-      } else if @done == @last and play.stage is :over(ending) {
+      } else if @done == @last and known.play.stage is :over(ending) {
         <p>{words.ending(ending)}</p>
       } else if lines.is_empty() {
         <p class="muted">"The turn ends."</p>

@@ -102,11 +102,7 @@ view Sample() {
   var shown: Int? = 0
 
   <div class="stack sample">
-    <GameBoard
-      chart={sample_game.game.chart}
-      moves={sample_game.game.moves[..@shown else 0]}
-      track={sample_game.track}
-    />
-    <ReplayControls play={sample_game.game} track={sample_game.track} shown={edit @shown}/>
+    <GameBoard known={sample_game.truth} done={@shown else 0}/>
+    <ReplayControls known={sample_game.truth} shown={edit @shown}/>
   </div>
 }

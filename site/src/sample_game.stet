@@ -2,6 +2,7 @@
 import ../../share/banks { Bank }
 import ../../share/board { Move }
 import ../../share/play { Play }
+import ../../share/referee { Truth }
 import ../../share/sea { Square, all_squares }
 
 const moves: List<Move> = [
@@ -16,7 +17,9 @@ const moves: List<Move> = [
 pub const game = Play { chart: :open_water, moves, stage: :over(:landed) }
 
 // The boat starts in Haar. At midnight it crosses by way of Murk to Wisp, and stays there.
-pub const track: List<Bank> = List.filled(13, Bank.haar) + [:murk] + List.filled(23, Bank.wisp)
+const track: List<Bank> = List.filled(13, Bank.haar) + [:murk] + List.filled(23, Bank.wisp)
+
+pub const truth = Truth { play: game, track }
 
 fn drift(bank: Bank, label: Str) -> Move { :drift(bank, square(label)) }
 fn sail(label: Str) -> Move { :sail(square(label)) }

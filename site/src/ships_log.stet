@@ -1,13 +1,12 @@
 // Every turn so far, with the reason for each change to the marks.
 import icons { Icon }
-import ../../share/banks { Bank }
-import ../../share/play { Play }
+import ../../share/referee { Truth }
 import ./sides { SideIcon }
 import ./story { Line }
 import ./words
 
-pub view ShipsLog(play: Play, track: List<Bank>) {
-  live turns = story.turns(play, track)
+pub view ShipsLog(known: Truth) {
+  live turns = story.turns(known)
 
   if @turns.is_empty() {
     <p class="empty">"All is quiet so far."</p>

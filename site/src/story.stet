@@ -3,6 +3,7 @@ import ../../share/banks { Bank }
 import ../../share/board { Board, Move, Side }
 import ../../share/marks
 import ../../share/play { Play }
+import ../../share/referee { Truth }
 import ./words
 
 // A `clue` bears on the marks, and a `secret` comes from the track.
@@ -12,11 +13,12 @@ pub type Kind = move | clue | secret
 pub data Line { turn: Int, kind: Kind, text: Text }
 
 // What happened between the move before and the moment when `done` moves had been made.
-pub fn lines_at(play: Play, track: [Bank], done: Int) -> List<Line> {
+pub fn lines_at(known: Truth, done: Int) -> List<Line> {
+  Truth { play, track, .. } = known
   if done == 0 {
-    return track.first().map(
-      bank => [Line { turn: 0, kind: :secret, text: "The boat hides in {bank.title}." }].list()
-    ) else []
+    bank = known.hiding_place() else return []
+    hiding = Line { turn: 0, kind: :secret, text: "The boat hides in {bank.title}." }
+    return [hiding].list() + slip_lines(Board(play.chart), bank, track[0])
   }
 
   before = marks.board_after(play.chart, play.moves[..done - 1])
@@ -34,14 +36,18 @@ pub fn lines_at(play: Play, track: [Bank], done: Int) -> List<Line> {
     lines.push(Line { turn: turn_number(before), kind: :clue, text })
   }
 
-  if track.get(done) is some(bank) and bank != track[done - 1] {
-    (board, from) = (before.after(move), track[done - 1])
-    through = bank_between(board, from, bank).map(via => " through {via.title}") else ""
-    text = "The boat slips from {from.title}{through} into {bank.title}."
-    lines.push(Line { turn: turn_number(board), kind: :secret, text })
+  if track.get(done) is some(bank) {
+    lines += slip_lines(before.after(move), track[done - 1], bank)
   }
 
   lines
+}
+
+fn slip_lines(board: Board, from: Bank, to: Bank) -> List<Line> {
+  if from == to { return [] }
+  through = bank_between(board, from, to).map(via => " through {via.title}") else ""
+  text = "The boat slips from {from.title}{through} into {to.title}."
+  [Line { turn: turn_number(board), kind: :secret, text }]
 }
 
 // A track only has where the boat's slips ended. If that's not beside where they began, the boat
@@ -77,11 +83,11 @@ fn new_marks(play: Play, done: Int) -> Text? {
 
 pub data TurnReport { key turn: Int, hour: Int, side: Side, lines: List<Line> }
 
-// The newest turn comes first. Pass an empty track if the boat isn't known.
-pub fn turns(play: Play, track: [Bank]) -> List<TurnReport> {
+// The newest turn comes first. The track is empty if the boat isn't known.
+pub fn turns(known: Truth) -> List<TurnReport> {
   var by_turn = Map<Int, List<Line>>()
-  for done in 0..=play.moves.size {
-    for line in lines_at(play, track, done) { by_turn.get_or_insert(line.turn, []).push(line) }
+  for done in 0..=known.play.moves.size {
+    for line in lines_at(known, done) { by_turn.get_or_insert(line.turn, []).push(line) }
   }
 
   by_turn

@@ -1,5 +1,6 @@
 // What a visitor sees in place of any screen that needs an account.
 import router
+import ../../share/referee { Truth }
 import ./game_board { GameBoard }
 import ./sample_game
 import ./sign_in { SignInForm }
@@ -21,7 +22,7 @@ pub view Welcome() {
       </p>
     </div>
     <div class="scene">
-      <GameBoard chart={sample_game.game.chart} moves={sample_game.game.moves[..18]} track={[]}/>
+      <GameBoard known={Truth { play: sample_game.game }} done={18}/>
     </div>
   </div>
 }
