@@ -1,4 +1,5 @@
 // A name that's written from right to left leaves what's around it in order.
+import calls { Seen }
 import test_tabs { BrowserTab, css }
 import server/scenarios { wait }
 import ./account { joined }
@@ -7,8 +8,11 @@ import ./friends { Friends, friends }
 import ./games
 import ./invitations
 import ./main { with_server }
+import ./orders
 import ./playing { game_tab }
+import ./rooms
 import ./setup
+import ./votes { Decision }
 
 with scenarios, test_tabs
 
@@ -42,5 +46,68 @@ test "a last action and a message are drawn in order after a Hebrew or Arabic na
     wait(2s)
     expect game.texts(css(".message")) == ["{name} 3 more minutes, then go"]
     expect indent(game, ".message strong", ".message") < 1.0
+  })
+}
+
+// A browser orders what's in one of these by itself, so it can't affect what's outside.
+const set_apart = "bdi, td, th"
+
+const in_order: List<Text> = ["דני", "محمد", "Bo"]
+
+// Every name on the screen is set apart, and wherever they're listed, it's from left to right.
+fn expect_names_apart(tab: BrowserTab, lists: [Str]) {
+  shown = tab.texts(css("body"))[0]
+  for name in in_order[..2] {
+    expect tab.texts(css(set_apart)).count(text => text == name)
+      == shown.split_text(name).list().size - 1
+  }
+
+  for list in lists {
+    expect tab.texts(css("{list} bdi"))[..3] == in_order
+    boxes = tab.bounding_boxes(css("{list} bdi"))
+    for i in 1..3 { expect boxes[i - 1].x + boxes[i - 1].width < boxes[i].x }
+  }
+}
+
+test "no name on any screen can change the order of what's around it" {
+  set_time_limit(2m)
+  with_server(() => {
+    players = (in_order + ["Cy", "Di", "Ed", "Ann"]).map(name => joined(name))
+    host = players[0]
+    room_id = host.send(Server.rooms.open("Friday"))
+    room = host.send(Server.rooms.show(room_id))
+    expect_names_apart(players[1].open_tab("/join/{room.code}"), [])
+    for guest in players[1..] { _ = guest.send(Server.invitations.accept(room.code)) }
+    for player in host.send(Server.rooms.show(room_id)).players {
+      host.send(
+        Server.setup.set_side(
+          room_id,
+          player.id,
+          if player.name == "Ann" { :patrol } else { :smugglers },
+        )
+      )
+    }
+
+    host.send(Server.setup.set_mode(room_id, :sides_vote))
+    host.send(Server.orders.call_off(room_id, host.send(Server.games.start(room_id))))
+    _ = host.send(Server.games.start(room_id))
+
+    // Three of six are no majority.
+    for player in players[..3] {
+      player.send(Server.votes.propose(room_id, 2, Seen.of(Decision { revision: 0 }), [
+        :hide(:murk),
+      ]))
+      player.send(Server.orders.give_up(room_id, 2))
+      player.send(Server.chat.send(room_id, none, "3 more minutes, then go"))
+    }
+
+    host.send(Server.orders.give_up(room_id, 2))
+    tab = host.open_tab("/rooms/{room_id}/games/2")
+    tab.click(css("[role=tab]:nth-child(3)"))
+    expect_names_apart(tab, [".crew", ".backers", ".offers"])
+    tab.click("Back to the room")
+    expect_names_apart(tab, [".past-games"])
+    tab.click("Which Bank of Fog")
+    expect_names_apart(tab, [".room-card"])
   })
 }
