@@ -61,7 +61,7 @@ pub view ChatBox(room_id: Str, game: Int?, messages: List<ShownMessage>) {
     <div class="messages" role="log" aria-label="Messages" tabindex="0" follow={@sent_count}>
       for message in messages {
         <p class="message" class.mine={message.is_mine}>
-          <strong>"{message.author} "</strong>
+          <strong><bdi>{message.author}</bdi> " "</strong>
           {message.text}
         </p>
       }

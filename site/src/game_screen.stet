@@ -19,10 +19,10 @@ import ./giving_up { GiveUpButton, Offers }
 import ./helm { Helm }
 import ./last_action { LastAction }
 import ./layout { Shell }
+import ./names { Names }
 import ./plan_list { PlanList, PlannedSearch }
 import ./sides { SideIcon }
 import ./turn_card { PlanCard, TurnCard }
-import ./words
 
 view GameScreen(room_id: Text, number: Int) at "/rooms/{room_id}/games/{number}" in Shell {
   live game = await Server.games.show(room_id, number)
@@ -202,7 +202,7 @@ view CallOffButton(game: GameView) {
 view Crew(side: Side, names: List<Text>, is_mine: Bool) {
   <p class="crew side-{side.name}">
     <strong><SideIcon side={side}/>{side.title}</strong>
-    <span>{words.listed(names)}</span>
+    <span><Names names={names}/></span>
     if is_mine { <span class="badge">"Your side"</span> }
   </p>
 }

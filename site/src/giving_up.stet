@@ -2,6 +2,7 @@
 import widgets/dialog
 import ../../src/games { GameView }
 import ../../src/orders
+import ./names { Names }
 import ./words
 
 pub view GiveUpButton(game: GameView) {
@@ -36,7 +37,8 @@ pub view Offers(game: GameView, side_size: Int) {
   if not huddle.offers.is_empty() {
     <div class="card row offers">
       <p role="status">
-        "{words.listed(huddle.offers)} offered to give up. It takes {words.majority(side_size)}."
+        <Names names={huddle.offers}/>
+        " offered to give up. It takes {words.majority(side_size)}."
       </p>
       if huddle.has_offered {
         <button

@@ -5,6 +5,7 @@ import ../../src/rooms { ListedRoom }
 import ./chart_picker { Thumbnail }
 import ./last_action { LastAction }
 import ./layout { Field, Shell }
+import ./names { Names }
 import ./practice_screen { PracticeLinks }
 
 view Home() at "/" in Shell {
@@ -62,7 +63,7 @@ view RoomCard(room: ListedRoom) {
         } else if room.game_under_way is not none {
           <span class="badge">"Under way"</span>
         }
-        <p class="muted">{room.players.join(", ")}</p>
+        <p class="muted"><Names names={room.players} before_last=", "/></p>
         if room.last_action is some(action) { <LastAction action={action}/> }
       </div>
     </a>

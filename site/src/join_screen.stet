@@ -11,7 +11,8 @@ view JoinScreen(code: Text) at "/join/{code}" in Shell {
     <hgroup>
       <h1>{@invitation.room_name}</h1>
       <p>
-        "Hosted by {@invitation.host}, with {@invitation.player_count.with_noun("player", "players")}"
+        "Hosted by " <bdi>{@invitation.host}</bdi>
+        ", with {@invitation.player_count.with_noun("player", "players")}"
       </p>
     </hgroup>
     <button

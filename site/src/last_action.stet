@@ -3,5 +3,7 @@ import ../../src/actions { ShownAction }
 import ./server_clock { TimeAgo }
 
 pub view LastAction(action: ShownAction) {
-  <p class="last-action muted">"Last action: {action.who}, " <TimeAgo at={action.at}/></p>
+  <p class="last-action muted">
+    "Last action: " <bdi>{action.who}</bdi> ", " <TimeAgo at={action.at}/>
+  </p>
 }

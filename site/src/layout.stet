@@ -40,7 +40,7 @@ pub view Shell(children: view()) in Layout {
         if @my_name is some(name) {
           <a class="me" href="/account" aria-label="Your account">
             <Avatar name={name}/>
-            <span class="wide-only">{name}</span>
+            <bdi class="wide-only">{name}</bdi>
           </a>
           <button class="ghost icon" aria-label="Sign out" on.click={Server.sign_out("/")}>
             <Icon name={icons.log_out}/>

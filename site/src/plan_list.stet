@@ -1,6 +1,7 @@
 // The plans that a side is voting on.
 import ../../share/play { Order, Play }
 import ../../src/games { ShownPlan }
+import ./names { Names }
 import ./sea_chart { OnSquare }
 import ./words
 
@@ -20,7 +21,7 @@ pub view PlanList(
         <li>
           <p class="steps">{words.plan(plan.orders)}</p>
           <div class="row">
-            <small class="backers muted">"Backed by {words.listed(plan.backers)}"</small>
+            <small class="backers muted">"Backed by " <Names names={plan.backers}/></small>
             <button
               class="ghost small"
               aria-label="Look at plan {place + 1}"

@@ -1,6 +1,7 @@
 // A room's standings, and the games that can be replayed.
 import extra/data_table
 import ../../src/results { PastGame, Results, Standing }
+import ./names { Names }
 import ./server_clock { TimeAgo }
 import ./words
 
@@ -38,7 +39,10 @@ view PastGameRow(room_id: Str, game: PastGame) {
       <strong class="verdict">"{words.result_title(game.ending)}. "</strong>
       {words.ending(game.ending)}
       <small>
-        "{words.listed(game.smugglers)} smuggling, {words.listed(game.patrol)} on patrol · {game.chart.title} · "
+        <Names names={game.smugglers}/>
+        " smuggling, "
+        <Names names={game.patrol}/>
+        " on patrol · {game.chart.title} · "
         <TimeAgo at={game.started}/>
       </small>
     </div>

@@ -42,7 +42,7 @@ view PlayerRow(room: RoomView, player: Player) {
   <li>
     <Avatar name={player.name} aria-hidden="true"/>
     <div>
-      <span class="name">{player.name}</span>
+      <bdi class="name">{player.name}</bdi>
       if player.is_host { <small>"Host"</small> }
     </div>
     if room.is_mine {

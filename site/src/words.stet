@@ -14,13 +14,11 @@ pub fn clock_time(hour: Int) -> Text {
 }
 
 // Such as "Haar, Murk and Wisp".
-pub fn listed(names: [Text]) -> Text {
-  last = names.last() else return ""
-  rest = names[..names.size - 1]
-  if rest.is_empty() { last } else { "{rest.join(", ")} and {last}" }
+pub fn bank_names(banks: [Bank]) -> Text {
+  last = banks.last() else return ""
+  rest = banks[..banks.size - 1].map(bank => Text(bank.title))
+  if rest.is_empty() { last.title } else { "{rest.join(", ")} and {last.title}" }
 }
-
-pub fn bank_names(banks: [Bank]) -> Text { listed(banks.map(bank => Text(bank.title))) }
 
 pub fn turn_title(play: Play, my_side: Side?) -> Str {
   match (play.board().turn, play.turn() == my_side, play.stage is :hiding) {
