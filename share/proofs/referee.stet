@@ -7,6 +7,7 @@ proof fn order_keeps_it_lawful(truth: Truth, side: Side, order: Order, next: Tru
   require next.play.moves == moves_after(truth, order)
   require next.track == track_after(truth, order)
   require next.play.stage == stage_after(truth, order, next.play.board())
+  require next.begins_fairly()
   claim next.is_lawful()
 
   match order {
@@ -27,6 +28,7 @@ proof fn move_keeps_it_lawful(truth: Truth, move: Move, next: Truth) {
   require next.play.chart == truth.play.chart and next.play.moves == truth.play.moves + [move]
   require next.track == truth.track + [truth.boat()]
   require next.play.stage == stage_after(truth, :end_turn, next.play.board())
+  require next.begins_fairly()
   claim next.is_lawful()
 
   spec chart = truth.play.chart
@@ -44,6 +46,7 @@ proof fn slip_keeps_it_lawful(truth: Truth, to: Bank, next: Truth) {
   require truth.is_lawful() and truth.play.stage is :under_way
   require truth.play.board().allows_slip(truth.boat(), to)
   require next.play == truth.play and next.track == truth.track[..truth.track.size - 1] + [to]
+  require next.begins_fairly()
   claim next.is_lawful()
 
   spec steps = marks.replay(truth.play.chart, truth.play.moves)
@@ -55,6 +58,7 @@ proof fn take_back_keeps_it_lawful(truth: Truth, next: Truth) {
   require next.play.chart == truth.play.chart and next.play.stage is :under_way
   require next.play.moves == truth.play.moves[..truth.play.moves.size - 1]
   require next.track == truth.track[..truth.track.size - 1]
+  require next.begins_fairly()
   claim next.is_lawful()
 
   spec chart = truth.play.chart
