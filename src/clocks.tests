@@ -5,10 +5,11 @@ import test_server
 import test_tabs { BrowserTab, css }
 import server/scenarios { move_clock, wait }
 import ./friends { Friends, started }
-import ./main { with_server, with_steady_server }
+import ./main { with_server }
 import ./orders
 import ./party { voting }
 import ./playing { game_tab }
+import ./steady_server { with_steady_server }
 import ./votes
 
 with scenarios, test_tabs

@@ -11,11 +11,12 @@ import ./chat
 import ./friends { Friends, friends, started }
 import ./games
 import ./invitations
-import ./main { with_server, with_steady_server }
+import ./main { with_server }
 import ./orders
 import ./party { hidden_in_murk, slip_into_wisp }
 import ./rooms
 import ./setup
+import ./steady_server { with_steady_server }
 import ./votes { Decision }
 
 with scenarios, test_tabs

@@ -2,9 +2,10 @@
 import test_tabs { BrowserTab, css, open_tab }
 import server/scenarios { move_clock, wait }
 import ../share/referee { drifts }
-import ./main { with_server, with_steady_server }
+import ./main { with_server }
 import ./party { at_patrols_turn, before_a_search, hidden_in_murk, sail_to, slip_into_wisp, voting }
 import ./playing { game_tab, pieces }
+import ./steady_server { with_steady_server }
 
 with scenarios, test_tabs
 
