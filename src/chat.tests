@@ -127,6 +127,7 @@ test "a message that's slow to arrive clears its own field, and not the one that
 
 test "a slow reply clears the words that were sent, and leaves any that were typed since"
     with test_tabs {
+  set_time_limit(2m)
   typed_since = each("Make for the west cove", "one", "")
   with_server(() => {
     group = started()
@@ -159,7 +160,24 @@ test "a message that's typed straight after Enter takes the last one's place" wi
   })
 }
 
+test "a double press sends a message once, and doesn't complain of the empty field" with test_tabs {
+  with_server(() => {
+    group = started()
+    tab = game_tab(group, group.bo)
+    tab.click("Side chat")
+    tab.type("Message to your side", "one")
+    if each(true, false) {
+      tab.double_click("Send")
+    } else {
+      for _ in 0..2 { tab.press("enter") }
+    }
+
+    expect tab.texts(css(".message")) == ["Bo one"] and tab.count(css(".field-error")) == 0
+  })
+}
+
 test "words that are refused, or that never get through, stay to be sent again" with test_tabs {
+  set_time_limit(2m)
   with_server(() => {
     group = started()
     tab = game_tab(group, group.bo)

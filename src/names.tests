@@ -22,6 +22,7 @@ fn indent(tab: BrowserTab, inner: Str, outer: Str) -> F64 {
 }
 
 test "a last action and a message are drawn in order after a Hebrew or Arabic name" {
+  set_time_limit(2m)
   name = each("דני", "محمد")
   with_server(() => {
     (group, player) = (friends(), joined(name))

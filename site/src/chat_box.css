@@ -3,6 +3,6 @@
 .message { margin: 0 0 .3rem; overflow-wrap: anywhere }
 .message strong { color: var(--muted-foreground) }
 .mine strong { color: var(--primary-text) }
-.writing { flex-wrap: nowrap }
+.writing { flex-wrap: nowrap; align-items: start }
 .writing > div { flex: 1 }
 .writing input { width: 100% }

@@ -84,7 +84,7 @@ pub view ChatBox(room_id: Str, game: Int?, messages: List<ShownMessage>) {
           value={@words}
           on.input={write(value)}
           on.keydown={
-            if event.key != "Enter" or event.repeat { return }
+            if event.key != "Enter" or @words.is_empty() { return }
             submit()
 
             // So a quick typist's next message replaces this one, and isn't added to it.
@@ -99,7 +99,9 @@ pub view ChatBox(room_id: Str, game: Int?, messages: List<ShownMessage>) {
           enterkeyhint="send"
         />
         if @is_refused {
-          <small class="field-error" role="alert">"Write a message of up to 300 characters."</small>
+          <small class="field-error danger" role="alert">
+            "Write a message of up to 300 characters."
+          </small>
         }
       </div>
       <button
