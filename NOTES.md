@@ -68,7 +68,7 @@ The people:
 - A new name can't have two spaces in a row, or any of the letters A to Z, in either case, together with a Cyrillic or Greek letter. An account that already has such a name still signs in.
 - A name that's written from right to left, as in Hebrew or Arabic, doesn't change the order of the words or the names around it.
 - Unsent words stay in their chat's field as a player moves around the app, and after a reload, with no notice. Signing out or closing the browser's tab discards them.
-- A message stays in its field until it's answered, and sending it again meanwhile does nothing. The reply clears the field, unless it has been changed since, even to the same words. Enter selects the message, so that typing on replaces it.
+- A message stays in its field until it's answered, and sending it again meanwhile does nothing. The reply clears the field, unless it has been changed since, even to the same words. Enter selects the message, so that typing on replaces it, and does nothing in an empty field.
 - If a reload comes before a message has been answered, its words are back in the field, and a notice says that it may not have been saved.
 - An order that's given before the player's own last one has been answered may be refused as out of date.
 - A practice game is played in the browser alone, and a reload starts it again.

@@ -20,6 +20,7 @@ The game itself, in share/:
 | A bank is marked exactly when the public moves and failed searches allow the boat to be in it | Proved for any series of moves, against marks.stet's definition of where a boat can go. It's only tested that the referee would really let the boat reach each marked bank |
 | The bank that the boat is really in is always marked | Proved for every game that the referee runs, whatever the players order |
 | The boat goes to the bank that the smugglers name, and only slips between banks that touch. A take-back returns it to where it was as that move was made, and no other order moves it | Proved for the referee |
+| The hiding place stays the bank that the smugglers named, even if the boat slips before the first drift | Proved for the referee, and checked at every change. That the log and the replay tell of it, and of each slip, is only tested |
 | A search tells the truth. No order wins for the smugglers unless the boat has lain in a cove through the patrol's turn. Only a landing, a find or dawn makes an order end the game | Proved for the referee. Which side an ending counts for is only tested |
 | A piece moves one square, once in its side's turn, onto a free square. Every bank that can move has to. There are at most three searches, each of a bank beside the cutter | Proved for the moves that the board allows, and that the referee makes no others |
 | A fair order is accepted | Proved for the referee, which takes every slip and landing that's fair, and every move that the board allows. That the board allows every fair move is tested |
@@ -28,7 +29,7 @@ The secret:
 
 | Rule | How sure it is |
 |-|-|
-| The patrol and watchers aren't shown the boat before the end | Proved for all eight queries, and for whether an order is refused and why: each reply is the same wherever the boat is (src/secrecy.stet). A script fails the tests if a new query isn't added there. Other replies, and all that goes over the network, are tested in two worlds |
+| The patrol and watchers aren't shown the boat or its hiding place before the end | Proved for all eight queries, and for whether an order is refused and why: each reply is the same wherever the boat is (src/secrecy.stet). A script fails the tests if a new query isn't added there. Other replies, and all that goes over the network, are tested in two worlds |
 | The patrol learns nothing from its own orders, except that a search missed | Proved for the referee: an order has the same outcome wherever the boat is, unless it's a search that finds the boat or the move that brings dawn |
 | Nobody else can tell that the boat has slipped | Proved that an order to slip only changes the boat's secret record and the smugglers' own last action, and that any other order of theirs looks the same from every bank that it could be given from. It's only tested that a side's plan looks the same from outside with a slip or without, and that an open page is sent nothing. How long a turn or a reply takes isn't hidden |
 | A side's chat is its own | Proved that messages are only opened for the reader's own side or room, and that nobody writes in another's. That no reply hints at them is tested in two worlds |
@@ -58,7 +59,7 @@ The "Last action" line:
 | It doesn't give away a slip, a vote or an offer | Proved that outside a player's own side, the line only changes when the game does for all to see, and never names a voter. Proved for all eight queries that no reply depends on another side's line. It's only tested that a majority and a countdown look alike from outside |
 | A game that has ended has no line | Checked at every change |
 
-The line, the countdown and the age of a past game go by the server's clock. They may be out for up to ten seconds after the device wakes, after its clock is changed, or after the server answers again, and are then right to within two seconds, with no reload. They may stay out for as long as the server can't be reached, or takes over a second to answer. It's proved that the page reads the device's date in just one function, in site/src/server_clock.stet. That the times come right is only tested.
+The line, the countdown and the age of a past game go by the server's clock. They may be out for up to ten seconds after the device wakes, after its clock is changed, or after the server answers again, and are then right to within two seconds, with no reload. A page that has just opened or woken may be out for as long as it can't reach the server. On a slow connection it may be out by as long as a reply takes, and it doesn't use one that takes over eight seconds. The compiler checks that the page reads the device's date in just one function, in site/src/server_clock.stet. That the times come right is only tested.
 
 The saved data, in `State.rules` and `State.invariants`:
 
