@@ -47,6 +47,18 @@ pub fn is_playable(tab: BrowserTab) -> Bool {
   is_on_screen(tab, css(".sea, .turn p, .turn button, .countdown"))
 }
 
+test "two slips and the rest of the turn fit on a touch screen too" {
+  with_server(() => {
+    group = started(chart: :narrows)
+    group.play_out([Order.hide(:murk)] + drifts("C2", "D2", "E2")[..3])
+    tab = open_phone("/rooms/{group.room_id}/games/1")
+    sign_in_by_form(tab, "Bo", "a-password")
+    for target in [css(".sea"), "Slip into Haar", "Slip into Wisp", "Take back", "End turn"] {
+      expect is_on_screen(tab, target)
+    }
+  })
+}
+
 // Gives the orders, and looks at the host's phone after each one. The host's heading is the
 // fullest.
 fn play_on_phone(chart: Chart, side: Side, orders: [Order]) -> BrowserTab {

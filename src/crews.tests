@@ -1,0 +1,108 @@
+// The list of who's playing keeps its words whole, and its names in line.
+import test_tabs { BrowserTab, css, open_blank_tab }
+import server/scenarios { becomes_true }
+import ./account { joined, sign_in_by_form }
+import ./friends { started }
+import ./games
+import ./invitations
+import ./main { with_server }
+import ./orders
+import ./rooms
+import ./setup
+
+with scenarios, test_tabs
+
+table Device    | width: Int | height: Int | is_touch: Bool {
+  small_phone   | 360        | 740         | true
+  phone         | 390        | 800         | true
+  tablet        | 1024       | 768         | true
+  narrow_window | 390        | 800         | false
+  wide_window   | 1280       | 800         | false
+}
+
+fn open_game(room_id: Str, name: Str, device: Device) -> BrowserTab {
+  tab = open_blank_tab(browser: name)
+  if device.is_touch { tab.add_touch_screen() }
+  tab.resize(device.width, device.height)
+  tab.visit("/rooms/{room_id}/games/1")
+  sign_in_by_form(tab, name, "a-password")
+  tab
+}
+
+// Ann patrols against these smugglers. Returns the room's id.
+fn started_against(smugglers: [Text]) -> Text {
+  ann = joined("Ann")
+  room_id = ann.send(Server.rooms.open("Friday"))
+  code = ann.send(Server.rooms.show(room_id)).code
+  for name in smugglers { _ = joined(name).send(Server.invitations.accept(code)) }
+  for player in ann.send(Server.rooms.show(room_id)).players {
+    ann.send(
+      Server.setup.set_side(room_id, player.id, if player.is_host { :patrol } else { :smugglers })
+    )
+  }
+
+  _ = ann.send(Server.games.start(room_id))
+  room_id
+}
+
+// "Patrol" is short enough to be the measure of one line.
+fn line_height(tab: BrowserTab) -> F64 {
+  tab.bounding_box(css(".crew strong", text: "Patrol")).height
+}
+
+fn expect_tidy_crews(tab: BrowserTab) {
+  expect tab.bounding_box(css(".crew strong", text: "Smugglers")).height == line_height(tab)
+  expect tab.bounding_box(css(".crew.side-smugglers bdi:first-child")).x
+    == tab.bounding_box(css(".crew bdi", text: "Ann")).x
+  expect not tab.overflows_horizontally(css("html, .crew strong, .crew .badge"))
+}
+
+fn expect_whole_badge(tab: BrowserTab) {
+  expect tab.bounding_box(css(".crew .badge", text: "Your side")).height <= line_height(tab)
+}
+
+test "each side's name is on one line for everyone, during a game and after it" {
+  set_time_limit(2m)
+  device = each(Device.small_phone, :phone, :tablet, :narrow_window, :wide_window)
+  with_server(() => {
+    group = started()
+    tabs = ["Ann", "Bo", "Cy"].map(name => open_game(group.room_id, name, device))
+    for tab in tabs { expect_tidy_crews(tab) }
+
+    group.ann.send(Server.orders.call_off(group.room_id, 1))
+    for tab in tabs {
+      expect becomes_true(2s, () => tab.is_visible("See the standings"))
+      expect_tidy_crews(tab)
+    }
+  })
+}
+
+test "eleven smugglers' names take several lines on a small phone, and none is split" {
+  set_time_limit(2m)
+  names: List<Text> = [
+    "Bo", "Cy", "Di", "Ed", "Flo", "Gus", "Hal", "Alexander", "Konstantina", "Bartholomew",
+    "Christopher",
+  ]
+  with_server(() => {
+    tab = open_game(started_against(names), "Bo", :small_phone)
+    expect_tidy_crews(tab)
+    expect_whole_badge(tab)
+    expect tab.texts(css(".crew.side-smugglers bdi")) == names
+    boxes = tab.bounding_boxes(css(".crew.side-smugglers bdi"))
+    expect boxes.all(box => box.height <= line_height(tab))
+    expect boxes[10].y >= boxes[0].y + 2.0 * line_height(tab)
+  })
+}
+
+test "the widest name shows in full on a small phone, on as many lines as it needs" {
+  set_time_limit(2m)
+  name = "W".repeat(20)
+  with_server(() => {
+    tab = open_game(started_against([name]), name, :small_phone)
+    expect_tidy_crews(tab)
+    expect_whole_badge(tab)
+    box = tab.bounding_box(css(".crew bdi", text: name))
+    expect box.height > line_height(tab) and box.x + box.width <= 360.0
+    expect not tab.overflows_horizontally(css(".crew span"))
+  })
+}
