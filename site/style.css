@@ -30,7 +30,10 @@
 .bank-wisp { --bank: #f6e6c4 }
 
 /* A heading may have a room's or a player's name, which can be one long word. */
-h1, h2, hgroup { overflow-wrap: anywhere }
+h1, h2, hgroup bdi { overflow-wrap: anywhere }
+
+/* For text in a row that wraps. Its neighbors go to the next line before any of its words is split. */
+.whole-words { flex: 1 1 min-content; min-width: 0; max-width: max-content; overflow-wrap: break-word }
 
 .me { display: flex; align-items: center; gap: .5rem; color: inherit; text-decoration: none }
 

@@ -57,8 +57,12 @@ fn expect_tidy_crews(tab: BrowserTab) {
   expect not tab.overflows_horizontally(css("html, .crew strong, .crew .badge"))
 }
 
+// A badge is padded, so its measure of one line is its own height where there's room to spare.
 fn expect_whole_badge(tab: BrowserTab) {
-  expect tab.bounding_box(css(".crew .badge", text: "Your side")).height <= line_height(tab)
+  badge = css(".crew .badge", text: "Your side")
+  height = tab.bounding_box(badge).height
+  tab.resize(1280, 800)
+  expect tab.bounding_box(badge).height == height
 }
 
 test "each side's name is on one line for everyone, during a game and after it" {
@@ -86,11 +90,11 @@ test "eleven smugglers' names take several lines on a small phone, and none is s
   with_server(() => {
     tab = open_game(started_against(names), "Bo", :small_phone)
     expect_tidy_crews(tab)
-    expect_whole_badge(tab)
     expect tab.texts(css(".crew.side-smugglers bdi")) == names
     boxes = tab.bounding_boxes(css(".crew.side-smugglers bdi"))
     expect boxes.all(box => box.height <= line_height(tab))
     expect boxes[10].y >= boxes[0].y + 2.0 * line_height(tab)
+    expect_whole_badge(tab)
   })
 }
 
@@ -100,9 +104,9 @@ test "the widest name shows in full on a small phone, on as many lines as it nee
   with_server(() => {
     tab = open_game(started_against([name]), name, :small_phone)
     expect_tidy_crews(tab)
-    expect_whole_badge(tab)
     box = tab.bounding_box(css(".crew bdi", text: name))
     expect box.height > line_height(tab) and box.x + box.width <= 360.0
     expect not tab.overflows_horizontally(css(".crew span"))
+    expect_whole_badge(tab)
   })
 }

@@ -153,8 +153,10 @@ view GameScreen(room_id: Text, number: Int) at "/rooms/{room_id}/games/{number}"
     }
     view what_next() { <WhatNext game={@game}/> }
     view beside() {
-      <Crew side={:smugglers} names={@game.smugglers} is_mine={@game.my_side == :smugglers}/>
-      <Crew side={:patrol} names={@game.patrol} is_mine={@game.my_side == :patrol}/>
+      <div class="crews">
+        <Crew side={:smugglers} names={@game.smugglers} is_mine={@game.my_side == :smugglers}/>
+        <Crew side={:patrol} names={@game.patrol} is_mine={@game.my_side == :patrol}/>
+      </div>
       if @game.last_action is some(action) { <LastAction action={action}/> }
       <GameTabs game={@game} known={@known} side_talk={@side_talk} room_talk={@room_talk}/>
     }
@@ -202,8 +204,10 @@ view CallOffButton(game: GameView) {
 view Crew(side: Side, names: List<Text>, is_mine: Bool) {
   <p class="crew side-{side.name}">
     <strong><SideIcon side={side}/>{side.title}</strong>
-    <span><Names names={names}/></span>
-    if is_mine { <span class="badge">"Your side"</span> }
+    <span class="members">
+      <span class="whole-words"><Names names={names}/></span>
+      if is_mine { <span class="badge">"Your side"</span> }
+    </span>
   </p>
 }
 

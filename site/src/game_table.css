@@ -9,10 +9,12 @@
 .water { grid-area: water; align-self: start; scroll-margin-top: calc(var(--look-bars) + .75rem) }
 
 .panel { grid-area: panel; display: flex; flex-direction: column; gap: .75rem }
-.heading { grid-area: heading; display: flex; align-items: center; gap: .25rem }
+.heading { grid-area: heading; display: flex; flex-wrap: wrap; align-items: center; gap: .25rem }
 .heading :global(a) { align-self: center }
-.heading :global(hgroup) { flex: 1; min-width: 0; gap: 0 }
-.heading :global(h1) { overflow: hidden; font-size: 1.3rem; line-height: 1.4; text-overflow: ellipsis; white-space: nowrap }
+.heading :global(hgroup) { flex: 1; min-width: min-content; gap: 0 }
+
+/* A room's name can be cut short, so only the words under it set the heading's least width. */
+.heading :global(h1) { contain: inline-size; overflow: hidden; font-size: 1.3rem; line-height: 1.4; text-overflow: ellipsis; white-space: nowrap }
 
 @media (width < 50rem) {
   .game { grid-template: "heading" "water" "panel" / minmax(0, 1fr); gap: .75rem }

@@ -3,8 +3,6 @@
 ol { margin: 0; padding-inline-start: 1.5rem }
 li { margin: .5rem 0 0 }
 .steps { margin: 0 0 .25rem }
-.row { flex-wrap: nowrap }
-.backers { flex: 1; overflow-wrap: anywhere }
 
 .planned-search { width: 94%; height: 94%; border: 3px solid var(--patrol); border-radius: 50%; box-shadow: 0 0 2.5cqw var(--patrol) }
 

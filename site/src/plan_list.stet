@@ -21,22 +21,26 @@ pub view PlanList(
         <li>
           <p class="steps">{words.plan(plan.orders)}</p>
           <div class="row">
-            <small class="backers muted">"Backed by " <Names names={plan.backers}/></small>
-            <button
-              class="ghost small"
-              aria-label="Look at plan {place + 1}"
-              aria-pressed={is_viewed}
-              on.click={on.look(if is_viewed { none } else { plan.orders })}
-            >
-              "Look"
-            </button>
-            <button
-              class="small"
-              aria-label="{if plan.is_mine { "Withdraw from" } else { "Back" }} plan {place + 1}"
-              on.click={await on.vote(plan)}
-            >
-              if plan.is_mine { "Withdraw" } else { "Back plan" }
-            </button>
+            <small class="backers whole-words muted">
+              "Backed by " <Names names={plan.backers}/>
+            </small>
+            <div class="row end">
+              <button
+                class="ghost small"
+                aria-label="Look at plan {place + 1}"
+                aria-pressed={is_viewed}
+                on.click={on.look(if is_viewed { none } else { plan.orders })}
+              >
+                "Look"
+              </button>
+              <button
+                class="small"
+                aria-label="{if plan.is_mine { "Withdraw from" } else { "Back" }} plan {place + 1}"
+                on.click={await on.vote(plan)}
+              >
+                if plan.is_mine { "Withdraw" } else { "Back plan" }
+              </button>
+            </div>
           </div>
         </li>
       }

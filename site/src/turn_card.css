@@ -1,5 +1,5 @@
 .turn { display: grid; gap: .75rem; border-top: 3px solid var(--side) }
-.title { display: flex; align-items: center; gap: .5rem; margin-bottom: .25rem }
+.title { display: flex; flex-wrap: wrap; align-items: center; gap: 0 .5rem; margin-bottom: .25rem }
 .turn h2 { margin: 0; color: var(--side); font: 700 1.35rem var(--font-heading) }
 .mine { background: color-mix(in srgb, var(--side) 6%, var(--card)) }
 .orders > button:not(.primary) { box-shadow: inset 0 0 0 1px color-mix(in srgb, var(--side) 60%, transparent) }

@@ -22,7 +22,7 @@ pub view TurnCard(
   <div class="card turn side-{@turn.name}" class.mine={@is_mine} tabindex="-1">
     <div role="status">
       <div class="title">
-        <h2>{words.turn_title(play, my_side)}</h2>
+        <h2 class="whole-words">{words.turn_title(play, my_side)}</h2>
         if is_draft { <span class="badge">"Private draft"</span> }
         if deadline is some(end) { <Countdown deadline={end}/> }
       </div>
@@ -59,7 +59,7 @@ pub view PlanCard(side: Side, plan: ShownPlan, deadline: Moment?, on.vote, on.cl
   <div class="card turn side-{side.name}" tabindex="-1">
     <div role="status">
       <div class="title">
-        <h2>"Looking at a plan"</h2>
+        <h2 class="whole-words">"Looking at a plan"</h2>
         if deadline is some(end) { <Countdown deadline={end}/> }
       </div>
       <p>
