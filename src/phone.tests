@@ -96,6 +96,17 @@ test "the smugglers' turns fit on a phone, up to a landing and two slips at once
   })
 }
 
+test "a finished game's replay doesn't make a small phone scroll sideways" {
+  with_server(() => {
+    group = started(chart: :narrows)
+    group.play_out(to_a_landing() + [:land])
+    tab = open_phone("/rooms/{group.room_id}/games/1")
+    tab.resize(360, 740)
+    sign_in_by_form(tab, "Ann", "a-password")
+    expect tab.is_visible("Next move") and not tab.overflows_horizontally(css("html, .result"))
+  })
+}
+
 fn to_three_searches() -> List<Order> {
   var orders = [Order.hide(:murk)] + drifts("B2", "D2", "F2") + [:sail(at("E6")), :end_turn]
   orders += drifts("B3", "D3", "F3") + [:sail(at("E7")), :end_turn]
