@@ -137,6 +137,9 @@ def tour_a_vote(smugglers, host):
     host.call("orders/call_off", room_id=room_id, number=1)
     visit(smugglers[0], game, "See the standings")
     visit(host, f"/rooms/{room_id}", "Latest games")
+    host.call("games/rematch", room_id=room_id, number=1)
+    visit(host, game, "Game 2 has begun")
+    visit(host, f"/rooms/{room_id}", "Game 2 is under way")
 
 
 server = start_server()

@@ -1,4 +1,4 @@
-.replay { display: grid; gap: .5rem }
+.replay { display: grid; grid-template-columns: minmax(0, 1fr); gap: .5rem }
 .controls { display: flex; align-items: center; gap: .25rem }
 .controls input { flex: 1; min-width: 0 }
 
