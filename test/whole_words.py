@@ -13,8 +13,8 @@ from helpers.players import Player, start_server
 
 FIND_FAULTS = (pathlib.Path(__file__).parent / "helpers/layout_faults.js").read_text()
 
-# The layout gains columns at 704, 800 and 992, so that's where those are narrowest.
-SIZES = [(360, 740), (390, 800), (640, 360), (704, 800), (800, 1024), (992, 800), (1024, 768), (1280, 800)]
+# The layout gains columns at 600, 704, 800 and 992, so that's where those are narrowest.
+SIZES = [(360, 740), (390, 800), (600, 360), (704, 800), (800, 1024), (992, 800), (1024, 768), (1280, 800)]
 
 # Spacing the letters stands in for a wider typeface on a machine that has none of these.
 TYPEFACES = {
@@ -23,7 +23,8 @@ TYPEFACES = {
     "spaced": "* { letter-spacing: .08em }",
 }
 
-WIDEST_NAME, WIDEST_ROOM, WIDEST_MESSAGE = TOO_LONG = ["W" * 20, "W" * 40, "W" * 300]
+# Each is as long as it's allowed to be, and the letter Ǆ is wider even than W.
+WIDEST_NAME, WIDEST_ROOM, WIDEST_MESSAGE = TOO_LONG = ["Ǆ" * 20, "W" * 40, "W" * 300]
 
 faults = {}
 
