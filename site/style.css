@@ -36,6 +36,7 @@ h1, h2, hgroup bdi { overflow-wrap: anywhere }
 .whole-words { flex: 1 1 min-content; min-width: 0; max-width: max-content; overflow-wrap: break-word }
 
 .me { display: flex; align-items: center; gap: .5rem; color: inherit; text-decoration: none }
+.me bdi { max-width: 30vw; overflow: hidden; text-overflow: ellipsis; white-space: nowrap }
 
 .sign-in { width: 100%; max-width: 24rem; margin-inline: auto }
 .signed-out { visibility: hidden }
