@@ -42,6 +42,10 @@ The people:
 - Words that a player hasn't sent are never shown to anyone else, even whoever signs in next in that browser.
 - Unsent words stay in their field until the player sends or changes them, signs out or closes the tab.
 
+The screens:
+- None of the app's own words is split across two lines, on any screen that's at least 360 pixels wide, even in a somewhat wider typeface.
+- On a phone, no page scrolls sideways as a whole, however long the players' names are.
+
 ## Other rules that a player would notice
 - The sea is 7 squares by 7. Pieces move and touch along a square's sides, and never by a corner.
 - Anyone on a side that doesn't vote can give its orders, or give up for it.
@@ -55,6 +59,9 @@ The people:
 - The host may call a game off at any time, even while playing in it, since nothing else ends a game fairly when the other side has gone home. It has no winner and isn't counted in the standings, and the room's list of games shows that it was called off.
 - Turns have no time limit, apart from a voting side's countdown.
 - On a phone of 390 by 800, the whole sea, every button of the turn and any countdown show without scrolling, for either side. The plans, the offers, the hour, the searches left, the list of marked banks and the last action come below them.
+- In a game's list of who's playing, both sides' names start at the same distance from the left.
+- There, and among a plan's backers, a name is only split if it's too long for a line. "Your side", or the plan's buttons, go under the names if one of them wouldn't fit beside.
+- A very wide name is cut short with "…" in the site's header.
 - A room has one game at a time. Changes to the sides, the chart or whether sides vote apply to the next one, even if it's a rematch.
 - In a rematch, a player who is still on the side that they played on swaps. Everyone else stays where they now are, on a side or watching. If that leaves a side empty, it's refused as a start is, and the room doesn't change.
 - A newcomer watches until the host gives them a side. A shuffle deals everyone in, and gives the smugglers any odd player.

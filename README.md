@@ -11,7 +11,7 @@ Create an account, open a room, and send your friends its link. The host divides
 ## What's proved, and what's only tested
 The *board* says which public moves are allowed, and the *referee* takes or refuses each player's order. A *query* is a call that reads from the server, and a *change* is anything that the server saves, whether a player or a countdown caused it. A test *in two worlds* plays a scene twice, with different secrets, and compares what outsiders are sent.
 
-The proofs cover the game's rules and the server. What a page draws, including the marks and the wording of times, is only tested.
+The proofs cover the game's rules and the server. What a page draws, including the marks and the wording of times, is only tested. That includes keeping the app's words whole and its pages from scrolling sideways, which test/whole_words.py measures in Chromium for each screen, at eight sizes from 360 pixels wide, with touch and a mouse, and in wider typefaces too.
 
 The game itself, in share/:
 
