@@ -31,7 +31,7 @@ fn expect_rematch(group: Friends, chart: Str, smugglers: [Str], patrol: [Str], w
   tab = game_tab(group, group.ann)
   tab.click("Swap sides and play again")
   expect tab.is_visible("Game 2 · {chart}")
-  expect tab.texts(css(".crew > span:not(.badge)"))
+  expect tab.texts(css(".crew .members > span:not(.badge)"))
     == [smugglers.join(" and "), patrol.join(" and ")]
 
   tab.click("Back to the room")
