@@ -176,6 +176,30 @@ test "a double press sends a message once, and doesn't complain of the empty fie
   })
 }
 
+test "an empty field is refused until it's typed in, and the same words can be sent twice"
+    with test_tabs {
+  with_server(() => {
+    group = started()
+    tab = game_tab(group, group.bo)
+    for target in ["Side chat", "Send"] { tab.click(target) }
+    expect tab.texts(css(".field-error")) == ["Write a message of up to 300 characters."]
+    tab.type("Message to your side", "g")
+    expect tab.count(css(".field-error")) == 0
+    tab.type("Message to your side", "")
+    tab.press_in("Message to your side", "enter")
+    expect tab.count(css(".field-error, .message")) == 0
+
+    for _ in 0..2 {
+      tab.type("Message to your side", "go")
+      tab.click("Send")
+      wait(1s)
+    }
+
+    expect tab.texts(css(".message")) == ["Bo go", "Bo go"]
+    expect tab.value("Message to your side") == ""
+  })
+}
+
 test "words that are refused, or that never get through, stay to be sent again" with test_tabs {
   set_time_limit(2m)
   with_server(() => {

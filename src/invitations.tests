@@ -5,6 +5,7 @@ import ./account { join_by_form, joined }
 import ./rooms { RoomView }
 import ./main { with_server }
 import ./friends { friends, started }
+import ./setup
 
 with scenarios
 
@@ -65,6 +66,21 @@ test "only the host can remove someone, who then can't see the room or come back
     expect becomes_true(2s, () => cy.is_visible("You aren't in that room."))
     expect group.cy.send(Server.invitations.show(old_code)) fails e and e.kind is :not_found
     expect group.cy.send(Server.invitations.accept(old_code)) fails e and e.kind is :not_found
+  })
+}
+
+test "the host can't remove or deal in someone who has left, or remove herself" {
+  with_server(() => {
+    group = friends()
+    (id, code, cy) = (group.room_id, group.room().code, group.id_of("Cy"))
+    group.cy.send(Server.invitations.leave(id))
+    for call in [Server.invitations.remove(id, cy), Server.setup.set_side(id, cy, :patrol)] {
+      expect group.ann.send(call) fails e and e.message == "They've left the room."
+    }
+
+    expect group.ann.send(Server.invitations.remove(id, group.id_of("Ann"))) fails e
+      and e.message == "To give up your own seat, leave the room."
+    expect group.room().code == code
   })
 }
 

@@ -95,6 +95,28 @@ test "so it is if a voted plan begins with that slip, which a look at the plan d
   })
 }
 
+test "so it is if a countdown plays that plan, of which a watcher is sent nothing until the end" {
+  with_server(() => {
+    party = voting()
+    party.agree_on([:hide(:murk)])
+    tab = game_tab(party.group, party.flo)
+    party.bo.send(party.proposing([Order.slip(:haar)] + drifts("C2", "D2", "E2")))
+    wait(92s)
+    expect tab.is_visible("The patrol's turn") and tab.count(css(".boat, .wake")) == 0
+    expect tab.texts(css(".last-action")) == ["Last action: the smugglers, now"]
+    secret_fields = [`"track":[`, `"early_slip_from":"`]
+    expect not secret_fields.any(field => tab.received_text().contains(field))
+
+    party.ann.send(Server.orders.call_off(party.room_id, 1))
+    wait(2s)
+    expect secret_fields.all(field => tab.received_text().contains(field))
+    expect tab.texts(css(".log li")) == [
+      "10 pm The boat hides in Murk. The boat slips from Murk into Haar. Haar to C2. Murk to D2. Wisp to E2.",
+    ]
+    expect tab.name_of(css(".boat")) == "The boat, in Haar"
+  })
+}
+
 test "so it is in a practice game" {
   with_server(() => {
     tab = open_tab("/practice/smugglers?chart=narrows")

@@ -2,6 +2,7 @@
 import test_tabs { BrowserTab, css }
 import server/scenarios { TestClient, becomes_true, kill, start, wait }
 import ../share/play { Order }
+import ../share/sea { at }
 import ./friends { Friends, friends, started }
 import ./main { with_server }
 import ../share/referee { approach, drift, drifts, haars_run }
@@ -95,6 +96,50 @@ test "the patrol is warned of a bank in a cove, and the smugglers then land from
     take_turn(patrol, ["End turn"])
     take_turn(smuggler, ["Land the boat"])
     expect smuggler.is_visible("The smugglers win") and smuggler.is_visible("The boat came ashore.")
+  })
+}
+
+test "dawn catches a boat that's still at sea, and a watcher is then shown it" {
+  with_server(() => {
+    group = started()
+    group.play_out([:hide(:wisp)])
+    for hour in 0..8 {
+      if hour > 0 { group.play_out([:end_turn]) }
+      row = 2 - hour % 2
+      group.play_out(drifts("B{row}", "D{row}", "F{row}"))
+    }
+
+    (patrol, watcher) = (game_tab(group, group.ann), game_tab(group, group.cy))
+    take_turn(patrol, ["End turn"])
+    expect becomes_true(2s, () => watcher.is_visible("The patrol wins"))
+    expect watcher.is_visible("Dawn lifted the fog with the boat still at sea.")
+    expect watcher.texts(css(".gauges p")) == ["Dawn", "3 searches left"]
+    expect watcher.name_of(css(".boat")) == "The boat, in Wisp"
+    expect watcher.texts(css(".log li"))[0] == "5 am The cutter waits."
+  })
+}
+
+test "the patrol is warned of its last search, and is offered none after it" {
+  with_server(() => {
+    group = started()
+    group.play_out([Order.hide(:haar)] + approach + [:search(:murk)])
+    group.play_out(drifts("B2", "C3", "F2") + [:sail(at("D3")), :search(:murk)])
+    group.play_out(drifts("B1", "C2", "E2"))
+    tab = game_tab(group, group.ann)
+    take_turn(tab, ["Sail to E3", "Search Wisp"])
+    expect tab.is_visible("This ends your turn, and uses your last search.")
+    tab.click("Search")
+
+    group.play_out(drifts("A1", "C1", "E1"))
+    take_turn(tab, [])
+    expect tab.texts(css(".turn p"))
+      == ["You have no searches left, but you may sail one square to block the fog."]
+
+    // That's beside Wisp.
+    tab.click("Sail to E2")
+    expect tab.texts(css(".turn p")) == ["There's nothing that you can search, so end your turn."]
+    expect tab.texts(css(".turn button")) == ["Take back", "End turn"]
+    expect tab.count(css(".target")) == 0
   })
 }
 

@@ -64,3 +64,21 @@ test "the standings count each player's wins by side, and skip games with no win
     expect tab.texts(css(".crew")) == ["Smugglers Ann", "Patrol Bo"]
   })
 }
+
+test "the latest twenty games are listed, and the standings count them all" with test_tabs {
+  with_server(() => {
+    var group = started()
+    for _ in 0..21 {
+      group.bo.send(Server.orders.give_up(group.room_id, group.number))
+      group.rematch()
+    }
+
+    tab = group.cy.open_tab("/rooms/{group.room_id}")
+    expect tab.count(css(".past-games li")) == 20
+    for row in 1..=20 {
+      expect tab.name_of(css(".past-games li:nth-child({row}) a")) == "Replay game {22 - row}"
+    }
+
+    expect tab.texts(css("tbody tr")) == ["Ann 21 10 11 21", "Bo 0 0 0 21", "Cy 0 0 0 0"]
+  })
+}

@@ -45,6 +45,22 @@ test "the list of rooms says where it's someone's turn, and leads to that game"
   })
 }
 
+test "an address with no game or no screen says so, and leads to the rooms"
+    with scenarios, test_tabs {
+  with_server(() => {
+    group = started()
+    for (address, message) in [
+      (Text("/rooms/{group.room_id}/games/9"), "There's no such game."),
+      (Text("/nowhere"), "There's nothing at this address."),
+    ] {
+      tab = group.bo.open_tab(address)
+      expect tab.texts(css("h1")) == [message]
+      tab.click("Go to your rooms")
+      expect tab.texts(css("h1")) == ["Your rooms"]
+    }
+  })
+}
+
 test "the longest names fit on every screen of a phone" with scenarios, test_tabs {
   set_time_limit(2m)
   with_server(() => {

@@ -87,6 +87,28 @@ test "a look at a teammate's plan neither backs it nor disturbs the draft" {
   })
 }
 
+test "a reload clears a draft but not its plan, and withdrawing from that returns to the new draft" {
+  with_server(() => {
+    party = hidden_in_murk()
+    tab = game_tab(party.group, party.bo)
+    press(tab, [
+      "Drift Haar to C2", "Drift Murk to D2", "Drift Wisp to E2", "Slip into Wisp",
+      "Propose: end turn",
+    ])
+    tab.reload()
+    expect pieces(tab)[0] == "Haar, at C1, could hold the boat"
+    expect tab.name_of(css(".boat")) == "The boat, in Murk"
+    expect tab.texts(css(".backers")) == ["Backed by Bo"]
+
+    press(tab, ["Drift Haar to B1", "Look at plan 1"])
+    expect tab.name_of(css(".boat")) == "The boat, in Wisp"
+    press(tab, ["Withdraw my vote"])
+    expect pieces(tab)[0] == "Haar, at B1, could hold the boat"
+    expect tab.name_of(css(".boat")) == "The boat, in Murk"
+    expect tab.count(css(".plans, .countdown")) == 0
+  })
+}
+
 test "plans are listed oldest first, and one that's dropped leaves the sea for good" {
   with_server(() => {
     party = at_patrols_turn()
