@@ -60,6 +60,9 @@ fn rules_on_the_boat(before: State, after: State, edit tx: saved_state.Tx) {
   kept_on_course = tx.keeps_rule("a hidden boat only moves by a slip, or by undoing one", on_course)
   proved require kept_on_course
 
+  // This is guarded and not proved. The referee is only proved to keep the hiding place of a lawful
+  // game, and a rule's proof has to hold for any rows at all, including those that
+  // `invariants_of_play` keeps out of the store.
   hiding_place_stays = tracks.all_changes(before.tracks, (key, _, _) => {
     reader = private_rows.read_as(key.0)
     (some(was), some(now)) = (before.truth(key, reader), after.truth(key, reader)) else return true
