@@ -3,6 +3,7 @@ import ./banks { Bank }
 import ./board { Side }
 import ./play { Order, Play }
 import ./referee { Refusal, Truth }
+import ./secret { Secret }
 
 // Whether this order is the last of its plan. Hiding the boat is a plan by itself.
 pub fn finishes(order: Order) -> Bool { order is :end_turn | :search(_) | :land | :hide(_) }
@@ -64,6 +65,9 @@ spec fn goes_on_from(was: Play, now: Play) -> Bool {
 // The game for a side to try its orders on, where `track` is empty if it can't see the boat. The
 // referee refuses the patrol the same orders wherever the boat is, so a made-up one will do.
 pub fn as_known(play: Play, track: [Bank]) -> Truth {
-  if not track.is_empty() or play.stage is :hiding { return Truth { play, track } }
-  Truth { play, track: List.filled(play.moves.size + 1, Bank.haar) }
+  if not track.is_empty() or play.stage is :hiding {
+    return Truth { play, secret: Secret { track } }
+  }
+
+  Truth { play, secret: Secret { track: List.filled(play.moves.size + 1, Bank.haar) } }
 }

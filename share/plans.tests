@@ -56,7 +56,7 @@ test "any whole turn is a plan, and a side can judge one by what it knows" (
     expect decide(truth, side, orders[..rng.below(orders.size)]) fails :unfinished
     expect decide(truth, side, orders + [stray]) fails :runs_on
 
-    known = as_known(truth.play, if side is :smugglers { truth.track } else { [] })
+    known = as_known(truth.play, if side is :smugglers { truth.secret.track } else { [] })
     var altered = copy orders
     altered[rng.below(orders.size)] = stray
     for plan in [orders, altered] {

@@ -6,6 +6,7 @@ import ./board { Board, Move, Side }
 import ./marks
 import ./play { Order, Play, Stage }
 import ./sea { Chart }
+import ./secret { Secret }
 
 pub table Refusal | message: Str {
   game_is_over    | "This game is over."
@@ -24,13 +25,8 @@ pub table Refusal | message: Str {
   runs_on         | "A plan has to stop once the boat is hidden or the turn has ended."
 }
 
-// A game with its secret. The track is empty until the boat is hidden. It starts where the boat was
-// at the first move, so `early_slip_from` has the hiding place if the boat had left that by then.
-pub data Truth { play: Play, track: List<Bank> = [], early_slip_from: Bank? = none }
-
-pub fn Truth.hiding_place(self) -> Bank? {
-  if @early_slip_from is some(bank) { bank } else { @track.first() }
-}
+// A game with its secret.
+pub data Truth { play: Play, secret: Secret = Secret {} }
 
 // Returns the game as the order leaves it.
 pub fn decide(truth: Truth, side: Side, order: Order) -> Truth fails Refusal {
@@ -59,15 +55,18 @@ pub fn decide(truth: Truth, side: Side, order: Order) -> Truth fails Refusal {
   claim if succeeds {
     result.play.chart == truth.play.chart
       and result.play.moves == moves_after(truth, order)
-      and result.track == track_after(truth, order)
+      and result.secret.track == track_after(truth, order)
   }
 
   // So a boat that's been hidden never jumps, and where it has been isn't rewritten.
-  claim if succeeds { stays_on_course(truth.play, truth.track, result.track) }
+  claim if succeeds {
+    stays_on_course(truth.play, truth.secret.track, result.secret.track)
+  }
 
   // The hiding place is the bank that the smugglers named, whatever the boat does afterward.
   claim if succeeds and truth.is_lawful() {
-    result.hiding_place() == if order is :hide(bank) { some(bank) } else { truth.hiding_place() }
+    result.secret.hiding_place()
+      == if order is :hide(bank) { some(bank) } else { truth.secret.hiding_place() }
   }
 
   // A search tells the truth.
@@ -123,25 +122,25 @@ table may_give(side: Side, order: Order) -> Bool {
 }
 
 fn Truth.boat(self) -> Bank {
-  @track.last() else panic("a game that's under way has a boat")
+  @secret.boat() else panic("a game that's under way has a boat")
 }
 
 fn hide(truth: Truth, bank: Bank) -> Truth fails Refusal {
   if truth.play.stage is not :hiding { fail Refusal.is_hidden }
-  Truth { play: Play { ..copy truth.play, stage: :under_way }, track: [bank] }
+  Truth { play: Play { ..copy truth.play, stage: :under_way }, secret: Secret { track: [bank] } }
 }
 
 fn slip(truth: Truth, to: Bank) -> Truth fails Refusal {
   if not truth.play.board().allows_slip(truth.boat(), to) { fail Refusal.bad_slip }
-  var next = copy truth
-  next.track[next.track.size - 1] = to
-  origin = truth.hiding_place()
-  next.early_slip_from = if next.track[0] == origin { none } else { origin }
-  next
+  var track = copy truth.secret.track
+  track[track.size - 1] = to
+  origin = truth.secret.hiding_place()
+  early_slip_from = if track[0] == origin { none } else { origin }
+  Truth { ..copy truth, secret: Secret { track, early_slip_from } }
 }
 
 fn land(truth: Truth) -> Truth fails Refusal {
-  if not truth.play.can_land(truth.track) { fail Refusal.bad_landing }
+  if not truth.play.can_land(truth.secret.track) { fail Refusal.bad_landing }
   Truth { ..copy truth, play: Play { ..copy truth.play, stage: :over(:landed) } }
 }
 
@@ -156,7 +155,7 @@ fn make_move(truth: Truth, move: Move, refusal: Refusal) -> Truth fails Refusal 
   if not truth.play.board().allows(move) { fail refusal }
   var next = copy truth
   next.play.moves.push(move)
-  next.track.push(truth.boat())
+  next.secret.track.push(truth.boat())
 
   // A boat that's in a cove at dawn has lain there through the patrol's turn, so it lands.
   board = next.play.board()
@@ -172,7 +171,7 @@ fn take_back(truth: Truth) -> Truth fails Refusal {
   if not truth.play.can_take_back() { fail Refusal.nothing_moved }
   var next = copy truth
   _ = next.play.moves.pop()
-  _ = next.track.pop()
+  _ = next.secret.track.pop()
   next
 }
 
@@ -180,18 +179,18 @@ fn take_back(truth: Truth) -> Truth fails Refusal {
 pub fn Truth.is_lawful(self) -> Bool {
   Play { chart, moves, stage } = @play
   if not @begins_fairly() { return false }
-  if @track.is_empty() {
+  if @secret.track.is_empty() {
     return moves.is_empty() and stage is :hiding | :over(:gave_up(_) | :called_off)
   }
 
   steps = marks.replay(chart, moves)
-  marks.are_allowed(chart, steps) and marks.fits(steps, @track) and @bears_out_its_stage()
+  marks.are_allowed(chart, steps) and marks.fits(steps, @secret.track) and @bears_out_its_stage()
 }
 
 // Whether any slips before the first move were between banks that start side by side.
 fn Truth.begins_fairly(self) -> Bool {
-  from = @early_slip_from else return true
-  @track.first() is some(to) and Board(@play.chart).allows_slips(from, to)
+  from = @secret.early_slip_from else return true
+  @secret.track.first() is some(to) and Board(@play.chart).allows_slips(from, to)
 }
 
 // Whether the board and the boat agree with how the game has ended, or with its going on.
@@ -212,8 +211,8 @@ fn Truth.has_waited_in_cove(self) -> Bool {
   board = @play.board()
   board.turn is :smugglers
     and @play.moves.last() is some(:end_turn | :miss(_))
-    and @track.size >= 2
-    and @track[@track.size - 2] == @boat()
+    and @secret.track.size >= 2
+    and @secret.track[@secret.track.size - 2] == @boat()
     and board.is_in_cove(@boat())
 }
 
@@ -234,7 +233,7 @@ pub proof fn a_new_game_is_lawful(chart: Chart) { claim Truth { play: Play { cha
 
 // So the patrol is never told to rule out the bank that the boat is really in.
 pub proof fn the_boat_is_always_marked(truth: Truth) {
-  require truth.is_lawful() and not truth.track.is_empty()
+  require truth.is_lawful() and not truth.secret.track.is_empty()
   claim marks.after(marks.replay(truth.play.chart, truth.play.moves)).of(truth.boat())
 }
 
@@ -253,8 +252,8 @@ pub spec fn is_fair(truth: Truth, side: Side, order: Order) -> Bool {
     :drift(bank, to) => board.allows(:drift(bank, to))
     :land => side is :smugglers
       and play.moves.last() is not some(:drift(_, _) | :sail(_))
-      and truth.track.size >= 2
-      and truth.track[truth.track.size - 2] == truth.boat()
+      and truth.secret.track.size >= 2
+      and truth.secret.track[truth.secret.track.size - 2] == truth.boat()
       and board.is_in_cove(truth.boat())
     :sail(to) => board.allows(:sail(to))
     :search(bank) => board.allows(:miss(bank))
@@ -276,13 +275,13 @@ spec fn moves_after(truth: Truth, order: Order) -> [Move] {
 }
 
 spec fn track_after(truth: Truth, order: Order) -> [Bank] {
-  earlier = truth.track[..max(truth.track.size - 1, 0)]
+  earlier = truth.secret.track[..max(truth.secret.track.size - 1, 0)]
   match order {
     :hide(bank) => [bank]
     :slip(to) => earlier + [to]
-    :land => truth.track
-    :search(bank) if truth.boat() == bank => truth.track
-    :drift(_, _) | :sail(_) | :search(_) | :end_turn => truth.track + [truth.boat()]
+    :land => truth.secret.track
+    :search(bank) if truth.boat() == bank => truth.secret.track
+    :drift(_, _) | :sail(_) | :search(_) | :end_turn => truth.secret.track + [truth.boat()]
     :take_back => earlier
   }
 }
@@ -305,7 +304,8 @@ spec fn stage_after(truth: Truth, order: Order, board: Board) -> Stage {
 type Answer = accepted(Play) | refused(Refusal)
 
 fn answer(play: Play, track: [Bank], side: Side, order: Order) -> Answer {
-  next = decide(Truth { play, track }, side, order) catch refusal { return :refused(refusal) }
+  truth = Truth { play, secret: Secret { track } }
+  next = decide(truth, side, order) catch refusal { return :refused(refusal) }
   :accepted(next.play)
 }
 

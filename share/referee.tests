@@ -74,7 +74,7 @@ test "taking a drift back also takes back the slip that it allowed" {
 
 test "slips before the first drift leave the hiding place as it was" {
   slipped = hidden_in(:haar, [:slip(:murk), :slip(:wisp)], chart: :narrows)
-  expect slipped.hiding_place() == :haar and slipped.boat() is :wisp
+  expect slipped.secret.hiding_place() == :haar and slipped.boat() is :wisp
   expect after(slipped, [drift(:haar, "C2"), :slip(:murk), :take_back]) == slipped
   expect after(slipped, [:slip(:murk), :slip(:haar)]) == hidden_in(:haar, [], chart: :narrows)
 }

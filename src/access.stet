@@ -4,8 +4,9 @@ import calls
 import server/backend { User }
 import server/private_rows
 import ../share/board { Side }
+import ../share/secret { Secret }
 import ./huddle { Huddle }
-import ./state { Action, Game, Message, Room, State, Track }
+import ./state { Action, Game, Message, Room, State }
 
 // The rooms that the user has a seat in, with their ids.
 pub fn rooms(db: State, user: User) -> List<(Text, Room)> {
@@ -58,7 +59,7 @@ pub fn side(user: User, of_game: Game) -> Side {
 }
 
 // Where the boat has been. Until the game ends, this is none for all but its smugglers.
-pub fn track(db: State, user: User, room_id: Str, number: Int) -> Track? {
+pub fn secret(db: State, user: User, room_id: Str, number: Int) -> Secret? {
   claim if succeeds and result is not none {
     db.games.row((room_id, number)) is some(saved)
       and (saved.play.stage is :over(_)
@@ -67,7 +68,7 @@ pub fn track(db: State, user: User, room_id: Str, number: Int) -> Track? {
 
   found = game(db, user, room_id, number)
   if not found.play.is_over() and found.side_of(user.id) != :smugglers { return none }
-  stored = try db.tracks.get((room_id, number))
+  stored = try db.secrets.get((room_id, number))
   stored.read(private_rows.read_as(room_id))
 }
 

@@ -13,7 +13,7 @@ import ./orders { Glimpse }
 import ./party { Party, at_patrols_turn, before_a_search, hidden_in_murk, sail_to, slip_into_wisp }
 import ./rooms
 import ./setup
-import ./state { Game, Room, Seat, Track }
+import ./state { Game, Room, Seat }
 import ./votes
 
 with scenarios
@@ -139,7 +139,7 @@ fn saved_by_an_older_release() -> State {
     play: truth.play,
   })
 
-  db.tracks.insert(("room", 1), Private("room", Track { banks: truth.track }))
+  db.secrets.insert(("room", 1), Private("room", truth.secret))
   db
 }
 

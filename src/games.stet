@@ -5,11 +5,12 @@ import server/private_rows { Private }
 import ../share/banks { Bank }
 import ../share/board { Side }
 import ../share/play { Order, Play }
+import ../share/secret { Secret }
 import ./access
 import ./account
 import ./actions { ShownAction }
 import ./huddle { Huddle }
-import ./state { Game, Room, Seat, State, Track }
+import ./state { Game, Room, Seat, State }
 
 // `is_mine` says that the user backs it.
 pub data ShownPlan { orders: List<Order>, backers: List<Text>, is_mine: Bool }
@@ -50,7 +51,7 @@ export query show(user: User, db: State, room_id: Text, number: Int) -> GameView
 
   room = access.room(db, user, room_id)
   game = access.game(db, user, room_id, number)
-  track = access.track(db, user, room_id, number)
+  secret = access.secret(db, user, room_id, number)
   GameView {
     room_id,
     room_name: room.name,
@@ -61,8 +62,8 @@ export query show(user: User, db: State, room_id: Text, number: Int) -> GameView
     patrol: account.names_of(db, game.patrol),
     my_side: game.side_of(user.id),
     is_host: access.is_host(user, room),
-    track: track?.banks,
-    early_slip_from: track?.early_slip_from,
+    track: secret?.track,
+    early_slip_from: secret?.early_slip_from,
     huddle: access.huddle(db, user, room_id, number).map(own => shown(db, user, own)),
     last_action: actions.last_shown_to(db, user, room_id, number),
     is_latest: number == db.latest_number(room_id),
@@ -122,7 +123,7 @@ fn begin(edit db: State, room_id: Str, room: Room, now: Moment) -> Int {
     mode: room.mode,
   })
 
-  db.tracks.insert((room_id, number), Private(room_id, Track {}))
+  db.secrets.insert((room_id, number), Private(room_id, Secret {}))
   actions.note_public(edit db, (room_id, number), room.host_id, now)
   number
 }

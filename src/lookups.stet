@@ -13,10 +13,14 @@ pub fn State.number_under_way(self, room_id: Str) -> Int? {
   @game_under_way(room_id).map(_ => @latest_number(room_id))
 }
 
-// Tracks, huddles and actions are owned by their room, so that's whose reader these take.
+// Secrets, huddles and actions are owned by their room, so that's whose reader these take.
 pub fn State.truth(self, key: GameKey, reader: private_rows.Reader) -> Truth? {
-  (game, stored) = (try @games.get(key), try @tracks.get(key))
-  (try stored.read(reader)).with_play(game.play)
+  (game, stored) = (try @games.get(key), try @secrets.get(key))
+  Truth { play: game.play, secret: try stored.read(reader) }
+}
+
+pub fn State.put_secret(edit self, key: GameKey, secret: Secret) {
+  @secrets.put(key, Private(key.0, secret))
 }
 
 pub fn State.huddle(self, key: GameKey, side: Side, reader: private_rows.Reader) -> Huddle {
@@ -46,7 +50,7 @@ pub fn State.close_room(edit self, room_id: Str) {
     }
 
     @games.remove(key)
-    @tracks.remove(key)
+    @secrets.remove(key)
   }
 
   for key in @messages.all().under(room_id).keys() { @messages.remove(key) }

@@ -21,12 +21,12 @@ import ./votes
 
 // Only these can look inside a private row, and only the first four return what they find.
 claim never uses private_rows.read_as except [
-  access.track,
+  access.secret,
   access.messages,
   access.huddle,
   access.last_action,
-  orders.carry_out,
-  votes.carry_out,
+  orders.play_order,
+  votes.play_plan,
   votes.play_leader,
   state.State.rules,
   state.State.invariants,

@@ -1,7 +1,7 @@
 // How players change a game that's under way.
 import calls { Seen }
 import server/backend { Now, User }
-import server/private_rows { Private }
+import server/private_rows
 import ../share/banks { Bank }
 import ../share/board { Side }
 import ../share/play { Ending, Order, Play }
@@ -27,7 +27,7 @@ export mutation give(
   // An order that was given on an out-of-date screen is refused.
   claim if succeeds {
     (old db).games.row((room_id, number))?.revision == seen.value.revision
-      and access.track(old db, user, room_id, number)?.banks.last() == seen.value.boat
+      and access.secret(old db, user, room_id, number)?.track.last() == seen.value.boat
   }
 
   // Unless their side votes, a player's order from an up-to-date screen is only refused if the
@@ -41,12 +41,12 @@ export mutation give(
       and saved_truth(db, (room_id, number)) == referee.decide(truth, own, order)
   }
 
-  // An order changes nothing but its own game, track and last actions, and a slip nothing but the
-  // track and the smugglers' last action. Only one that ends the game clears any huddle.
+  // An order changes nothing but its own game, secret and last actions, and a slip nothing but the
+  // secret and the smugglers' last action. Only one that ends the game clears any huddle.
   claim identical(db, State {
     ..old db,
     games: db.games,
-    tracks: db.tracks,
+    secrets: db.secrets,
     huddles: db.huddles,
     last_actions: db.last_actions,
   })
@@ -54,8 +54,8 @@ export mutation give(
   claim identical(db.huddles, (old db).huddles)
     or (succeeds and db.games.row((room_id, number))?.play.is_over() == true)
   claim db.games.differs_only_at((old db).games, (room_id, number))
-  claim db.tracks.differs_only_at((old db).tracks, (room_id, number))
-  claim db.tracks.row((room_id, number))?.owner == (old db).tracks.row((room_id, number))?.owner
+  claim db.secrets.differs_only_at((old db).secrets, (room_id, number))
+  claim db.secrets.row((room_id, number))?.owner == (old db).secrets.row((room_id, number))?.owner
   claim every row: ActionKey {
     (row.0 == room_id and row.1 == number)
       or identical(db.last_actions.row(row), (old db).last_actions.row(row))
@@ -85,17 +85,17 @@ export mutation give(
   }
 
   // This is only what the user may see, or the patrol could test a guess at the boat.
-  boat = access.track(db, user, room_id, number)?.banks.last()
+  boat = access.secret(db, user, room_id, number)?.boat()
   seen.check_unchanged(
     Glimpse { revision: game.revision, boat },
     message: "The game had just changed, so that wasn't done. Have another look.",
   )
 
-  carry_out(edit db, (room_id, number), game, side, order, user.id, now)
+  play_order(edit db, (room_id, number), game, side, order, user.id, now)
 }
 
-// This opens the track for either side, so it returns nothing.
-pub fn carry_out(
+// This opens the secret for either side, so it returns nothing.
+pub fn play_order(
   edit db: State,
   key: GameKey,
   game: Game,
@@ -104,13 +104,9 @@ pub fn carry_out(
   player_id: Str,
   now: Moment,
 ) {
-  stored = db.tracks.get(key) else panic("every game has a track")
-  track = stored.read(private_rows.read_as(stored.owner)) else panic("that's its owner")
-  next = referee.decide(track.with_play(game.play), side, order) catch refusal {
-    fail calls.invalid(refusal.message)
-  }
-
-  db.tracks.put(key, Private(stored.owner, state.track_of(next)))
+  truth = db.truth(key, private_rows.read_as(key.0)) else panic("every game has a secret")
+  next = referee.decide(truth, side, order) catch refusal { fail calls.invalid(refusal.message) }
+  db.put_secret(key, next.secret)
   if next.play == game.play {
     // Nobody else can tell that the boat has slipped.
     actions.note_secret(edit db, key, side, player_id, now)
@@ -166,8 +162,8 @@ pub fn save(edit db: State, key: GameKey, game: Game, play: Play) {
 }
 
 spec fn saved_truth(db: State, key: GameKey) -> Truth? {
-  (game, stored) = (try db.games.row(key), try db.tracks.row(key))
-  (try stored.read(private_rows.read_as(stored.owner))).with_play(game.play)
+  (game, stored) = (try db.games.row(key), try db.secrets.row(key))
+  Truth { play: game.play, secret: try stored.read(private_rows.read_as(stored.owner)) }
 }
 
 // A smuggler's screen shows the boat, and the patrol's doesn't.
@@ -176,8 +172,8 @@ spec fn is_due(db: State, user: User, key: GameKey, seen: Glimpse, order: Order)
   side = game.side_of(user.id) else return false
   access.is_seated(db, user, key.0)
     and (game.mode is :anyone_moves or game.players_on(side).size == 1)
-    and db.tracks.row(key)?.owner == key.0
+    and db.secrets.row(key)?.owner == key.0
     and seen.revision == game.revision
-    and seen.boat == (if side is :smugglers { truth.track.last() } else { none })
+    and seen.boat == (if side is :smugglers { truth.secret.track.last() } else { none })
     and referee.is_fair(truth, side, order)
 }

@@ -5,6 +5,7 @@ import server/backend { Now, User }
 import server/private_rows { Private }
 import ../share/board { Side }
 import ../share/play { Order }
+import ../share/secret { Secret }
 import ./account
 import ./actions
 import ./chat
@@ -14,7 +15,7 @@ import ./invitations
 import ./orders { Glimpse }
 import ./results
 import ./rooms
-import ./state { Action, GameKey, State, Track }
+import ./state { Action, GameKey, State }
 import ./votes { Decision }
 
 type Reply<T, E> = sent(T) | refused(E)
@@ -29,7 +30,7 @@ pub fn the_boat_is_never_shown(
   user: User,
   edit db: State,
   key: GameKey,
-  other_track: Private<Track>,
+  other_secret: Private<Secret>,
   asked: GameKey,
 ) -> ProofOnly<Bool> fails nothing {
   claim result
@@ -37,7 +38,7 @@ pub fn the_boat_is_never_shown(
   game = db.games.get(key) else return proof_only(true)
   if game.play.stage is :over(_) or game.smugglers.has(user.id) { return proof_only(true) }
   before = reply(() => games.show(user, db, asked.0, asked.1))
-  db.tracks.put(key, other_track)
+  db.secrets.put(key, other_secret)
   after = reply(() => games.show(user, db, asked.0, asked.1))
   proof_only(identical(before, after))
 }
@@ -57,13 +58,13 @@ pub fn other_queries_ignore_the_boat(
   user: User,
   edit db: State,
   key: GameKey,
-  other_track: Private<Track>,
+  other_secret: Private<Secret>,
   query: Query,
 ) -> ProofOnly<Bool> fails nothing {
   claim result
 
   before = copy db
-  db.tracks.put(key, other_track)
+  db.secrets.put(key, other_secret)
   is_answered_alike(user, before, db, query)
 }
 
@@ -90,7 +91,7 @@ pub fn no_refusal_gives_the_boat_away(
   user: User,
   db: State,
   key: GameKey,
-  tracks: (Track, Track),
+  secrets: (Secret, Secret),
   now: Now,
   seen: Seen<Glimpse>,
   order: Order,
@@ -99,8 +100,8 @@ pub fn no_refusal_gives_the_boat_away(
 
   game = db.games.get(key) else return proof_only(true)
   if game.play.stage is :over(_) or game.smugglers.has(user.id) { return proof_only(true) }
-  first = reply(() => try_order(user, db, key, tracks.0, now, seen, order))
-  second = reply(() => try_order(user, db, key, tracks.1, now, seen, order))
+  first = reply(() => try_order(user, db, key, secrets.0, now, seen, order))
+  second = reply(() => try_order(user, db, key, secrets.1, now, seen, order))
   proof_only(identical(first, second))
 }
 
@@ -108,7 +109,7 @@ fn try_order(
   user: User,
   db: State,
   key: GameKey,
-  track: Track,
+  secret: Secret,
   now: Now,
   seen: Seen<Glimpse>,
   order: Order,
@@ -116,7 +117,7 @@ fn try_order(
   var world = copy db
 
   // allow(lost-edit): only the reply matters here.
-  world.tracks.put(key, Private(key.0, track))
+  world.secrets.put(key, Private(key.0, secret))
   orders.give(user, edit world, now, key.0, key.1, seen, order)
 }
 
@@ -201,7 +202,7 @@ pub fn no_refusal_gives_a_huddle_away(
 pub fn no_vote_gives_the_boat_away(
   user: User,
   edit db: State,
-  other_track: Private<Track>,
+  other_secret: Private<Secret>,
   vote: Vote,
 ) -> ProofOnly<Bool> fails nothing {
   claim result
@@ -209,7 +210,7 @@ pub fn no_vote_gives_the_boat_away(
   game = db.games.get(vote.key) else return proof_only(true)
   if game.smugglers.has(user.id) { return proof_only(true) }
   before = reply(() => try_vote(user, db, vote))
-  db.tracks.put(vote.key, other_track)
+  db.secrets.put(vote.key, other_secret)
   after = reply(() => try_vote(user, db, vote))
   proof_only(identical(before, after))
 }

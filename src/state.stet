@@ -7,13 +7,13 @@ import server/members
 import server/private_rows { Private }
 import server/saved_state
 import server/store
-import ../share/banks { Bank }
 import ../share/board { Side }
 import ../share/mode { Mode }
 import ../share/plans
 import ../share/play { Ending, Order, Play }
-import ../share/sea { Chart }
 import ../share/referee { Truth }
+import ../share/sea { Chart }
+import ../share/secret { Secret }
 import ./huddle { Huddle, Plan, keeps_others_votes }
 
 // A form shows the message that follows each `where`.
@@ -98,17 +98,6 @@ pub fn Game.is_turn_voted_on(self) -> Bool { not @play.is_over() and @votes(@pla
 // The room's id, and the game's number in that room.
 pub type GameKey = (Text, Int)
 
-// A game's secret, which share/referee.stet's `Truth` describes.
-pub data Track { banks: List<Bank> = [], early_slip_from: Bank? = none }
-
-pub fn track_of(truth: Truth) -> Track {
-  Track { banks: truth.track, early_slip_from: truth.early_slip_from }
-}
-
-pub fn Track.with_play(self, play: Play) -> Truth {
-  Truth { play, track: @banks, early_slip_from: @early_slip_from }
-}
-
 // A game's key, and the name of one of its sides.
 pub type HuddleKey = (Text, Int, Text)
 
@@ -141,7 +130,7 @@ pub type State {
   pub names: store.Table<Text, UserName> = store.Table(),                           // by user id
   pub rooms: store.Table<Text, Room, store.InMemory, RoomIndexes> = store.Table(),  // by id
   pub games: store.Table<GameKey, Game> = store.Table(),
-  pub tracks: store.Table<GameKey, Private<Track>> = store.Table(),
+  pub secrets: store.Table<GameKey, Private<Secret>> = store.Table(),
   pub huddles: store.Table<HuddleKey, Private<Huddle>, store.InMemory, HuddleIndexes> =
     store.Table(),
   pub last_actions: store.Table<ActionKey, Private<Action>> = store.Table(),
@@ -150,7 +139,7 @@ pub type State {
   pub messages: store.Table<(Text, Text, Int), Private<Message>> = store.Table(),
 }
 
-pub State is store.Tables
+pub State is store.Tables { secrets as "tracks" }
 
 pub const database = saved_state.Database<State>.new()
 
@@ -165,7 +154,8 @@ pub State is saved_state.Stored {
   // This runs after every change. If a rule is broken, nothing is saved.
   fn rules(before: State, after: State, edit tx: saved_state.Tx) {
     // A new table won't compile until it's listed here, so that its rules aren't forgotten.
-    State { names, rooms: _, games: _, tracks: _, huddles: _, last_actions: _, messages: _ } = after
+    State { names, rooms: _, games: _, secrets: _, huddles: _, last_actions: _, messages: _ } =
+      after
 
     // The one rule on names stays here. A function only passes its helpers' `proved require` lines
     // on to the routes, which is where they're proved, if it has such a line of its own.

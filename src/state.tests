@@ -3,6 +3,7 @@
 
 import ../share/board { Move }
 import ../share/referee { drifts, hidden_in }
+import ../share/banks { Bank }
 
 const out_of_turn = "only the side whose turn it is can move"
 
@@ -16,9 +17,9 @@ fn new_game() -> Game {
   Game { smugglers: ["ann"], patrol: ["bo"], started: Moment.epoch(), play }
 }
 
-fn put_game(edit db: State, number: Int, game: Game, track: Track) {
+fn put_game(edit db: State, number: Int, game: Game, secret: Secret) {
   db.games.put(("room", number), game)
-  db.tracks.put(("room", number), Private("room", track))
+  db.secrets.put(("room", number), Private("room", secret))
 }
 
 // Game 1 is over, and game 2 is under way.
@@ -34,7 +35,7 @@ fn saved_with(second: Truth = hidden_in(:haar, [])) -> State {
 fn put_truth(edit db: State, number: Int, truth: Truth) {
   was = db.games.get(("room", number)) else new_game()
   revision = was.revision + if truth.play == was.play { 0 } else { 1 }
-  put_game(edit db, number, Game { ..was, play: truth.play, revision }, track_of(truth))
+  put_game(edit db, number, Game { ..was, play: truth.play, revision }, truth.secret)
 }
 
 // The first rule that stops `user_id` from making this edit.
@@ -59,21 +60,23 @@ fn ended(truth: Truth, ending: Ending) -> Truth {
 }
 
 fn with_boat_in(truth: Truth, bank: Bank) -> Truth {
-  Truth { ..truth, track: truth.track[..truth.track.size - 1].list() + [bank] }
+  var next = copy truth
+  next.secret.track[next.secret.track.size - 1] = bank
+  next
 }
 
 // This makes a move behind the referee's back.
 fn with_move(truth: Truth, move: Move) -> Truth {
   var next = copy truth
   next.play.moves.push(move)
-  next.track.push(truth.track[truth.track.size - 1])
+  next.secret.track.push(truth.secret.track[truth.secret.track.size - 1])
   next
 }
 
 fn cut_to(truth: Truth, moves: Int) -> Truth {
   var next = copy truth
   next.play.moves.truncate(moves)
-  next.track.truncate(moves + 1)
+  next.secret.track.truncate(moves + 1)
   next
 }
 
@@ -86,7 +89,7 @@ const west: List<Order> = drifts("A1", "C1", "E1")
 fn voting_on(huddle: Huddle) -> State {
   var db = saved_with()
   game = Game { ..new_game(), smugglers: ["ann", "cy", "di", "ed"], mode: :sides_vote }
-  put_game(edit db, 2, game, Track { banks: [:haar] })
+  put_game(edit db, 2, game, Secret { track: [:haar] })
   db.put_huddle(("room", 2), :smugglers, huddle)
   db
 }
@@ -109,13 +112,13 @@ test "nobody can set someone else's name" {
 test "closing a room removes all that belongs to it, and nothing of another's" {
   var db = State {}
   db.rooms.insert("room", anns_room())
-  put_game(edit db, 1, new_game(), Track { banks: [:haar] })
+  put_game(edit db, 1, new_game(), Secret { track: [:haar] })
   for room_id in ["room", "room2"] {
     db.messages.put((room_id, "room", 1), Private("", Message { author_id: "ann", text: "Ahoy" }))
   }
 
   db.close_room("room")
-  expect (db.rooms.size(), db.games.size(), db.tracks.size(), db.messages.size()) == (0, 0, 0, 1)
+  expect (db.rooms.size(), db.games.size(), db.secrets.size(), db.messages.size()) == (0, 0, 0, 1)
 }
 
 // The store reads an older row with these defaults.

@@ -1,7 +1,7 @@
 // How a side that votes decides on its turn.
 import calls { Seen }
 import server/backend { Now, Tx, User }
-import server/private_rows { Private }
+import server/private_rows
 import ../share/plans
 import ../share/play { Order }
 import ../share/referee { Refusal }
@@ -27,7 +27,7 @@ export mutation propose(
   (game, huddle) = open_vote(db, user, (room_id, number), seen, now)
 
   // This goes by what the user may see, so it can't tell the patrol anything of the boat.
-  known = plans.as_known(game.play, access.track(db, user, room_id, number)?.banks else [])
+  known = plans.as_known(game.play, access.secret(db, user, room_id, number)?.track else [])
   _ = plans.decide(known, game.play.board().turn, plan) catch refusal {
     fail calls.invalid(refusal.message)
   }
@@ -109,7 +109,7 @@ fn cast(
   if huddle.plan_with(plan) is some(listed)
       and is_majority((copy listed.backers) + [player_id], game.players_on(side)) {
     prove state.completes_majority(player_id, listed.backers, game.players_on(side))
-    carry_out(edit db, key, game, listed.orders, now)
+    play_plan(edit db, key, game, listed.orders, now)
   } else {
     db.put_huddle(key, side, huddle.with_vote(player_id, plan, now))
   }
@@ -123,19 +123,19 @@ pub fn play_leader(edit db: State, edit tx: Tx, due: HuddleKey) {
   huddle = db.huddle(key, game.play.board().turn, private_rows.read_as(key.0))
   if not huddle.has_run_out(tx.now) { panic("only a huddle whose countdown has run out is due") }
   leader = huddle.leader() else panic("a countdown only runs while there's a plan")
-  carry_out(edit db, key, game, leader.orders, tx.now)
+  play_plan(edit db, key, game, leader.orders, tx.now)
 }
 
-// This opens the track for either side, so it returns nothing.
-pub fn carry_out(edit db: State, key: GameKey, game: Game, plan: [Order], now: Moment) {
+// This opens the secret for either side, so it returns nothing.
+pub fn play_plan(edit db: State, key: GameKey, game: Game, plan: [Order], now: Moment) {
   (side, reader) = (game.play.board().turn, private_rows.read_as(key.0))
-  truth = db.truth(key, reader) else panic("every game has a track")
+  truth = db.truth(key, reader) else panic("every game has a secret")
   next = plans.decide(truth, side, plan) catch _ { panic("only a fair plan is listed") }
   prove state.outcome(truth, side, plan) == next
   prove next.play.stage == truth.play.stage
     or next.play.stage is not :over(:gave_up(_) | :called_off)
   db.put_huddle(key, side, Huddle { offers: db.huddle(key, side, reader).offers })
-  db.tracks.put(key, Private(key.0, state.track_of(next)))
+  db.put_secret(key, next.secret)
   actions.note_played_plan(edit db, key, side, now)
   save(edit db, key, game, next.play)
 

@@ -74,7 +74,7 @@ test "a plan leaves the game as its orders would have, one by one, and clears th
     party.cy.send(party.proposing(drifts("B1", "D2", "E2")))
     party.agree_on(slip_into_wisp)
     (game, truth) = (party.game_for(party.cy), hidden_in(:murk, slip_into_wisp, chart: :narrows))
-    expect game.play == truth.play and game.track == truth.track
+    expect game.play == truth.play and game.track == truth.secret.track
     expect party.backers_for(party.cy).is_empty()
   })
 }

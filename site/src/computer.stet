@@ -19,7 +19,7 @@ pub fn move(truth: Truth, edit rng: Rng) -> Truth fails referee.Refusal {
     return referee.decide(truth, :smugglers, :hide(Bank.all[rng.below(3)]))
   }
 
-  if play.can_land(truth.track) { return referee.decide(truth, :smugglers, :land) }
+  if play.can_land(truth.secret.track) { return referee.decide(truth, :smugglers, :land) }
 
   slipped = slip_somewhere(truth, edit rng)
   referee.decide(slipped, :smugglers, fog_order(play.board(), edit rng))
@@ -41,7 +41,7 @@ fn fog_order(board: Board, edit rng: Rng) -> Order {
 // It likes a bank that's nearer to a cove and out of the cutter's reach, but not predictably.
 fn slip_somewhere(truth: Truth, edit rng: Rng) -> Truth fails referee.Refusal {
   board = truth.play.board()
-  boat = truth.track.last() else panic("the boat has been hidden")
+  boat = truth.secret.track.last() else panic("the boat has been hidden")
   options = Bank.all.filter(bank => bank == boat or board.allows_slip(boat, bank)).map(bank => {
     square = board.fog.of(bank)
     risk = if distance(square, board.cutter) <= 2 { 2 } else { 0 }

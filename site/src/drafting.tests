@@ -20,8 +20,10 @@ test "a draft makes the turn that its presses would have, and is drawn as that l
     drawn = sketch(if side is :smugglers { copy truth } else { Truth { play: truth.play } }, plan)
     (board, real) = (drawn.play.board(), next.play.board())
     expect board.fog == real.fog and board.cutter == real.cutter
-    expect drawn.track.last() == if side is :smugglers { next.track.last() } else { none }
-    expect drawn.hiding_place() == if side is :smugglers { next.hiding_place() } else { none }
+    expect drawn.secret.track.last()
+      == if side is :smugglers { next.secret.track.last() } else { none }
+    expect drawn.secret.hiding_place()
+      == if side is :smugglers { next.secret.hiding_place() } else { none }
     expect not drawn.play.is_over() and board.searches_left == truth.play.board().searches_left
     expect marks_of(drawn.play)
       == marks_of(if plan.last() is some(:search(_)) { truth.play } else { next.play })

@@ -17,14 +17,14 @@ pub view GameBoard(known: Truth, done: Int, children: view() = view() {}) {
   live marked = marks.after(marks.replay(@chart, @moves))
 
   <SeaChart chart={@chart} class="game-board" role="group" aria-label="The sea">
-    if not known.track.is_empty() { <Wake squares={wake(known, done)}/> }
+    if not known.secret.track.is_empty() { <Wake squares={wake(known, done)}/> }
     for bank in Bank.all {
       <BankPiece board={@board} bank={bank} is_marked={@marked.of(bank)}/>
     }
     <OnSquare square={@board.cutter} role="img" aria-label="The cutter, at {@board.cutter.label()}">
       <Cutter/>
     </OnSquare>
-    if known.track.get(done) is some(bank) {
+    if known.secret.track.get(done) is some(bank) {
       <OnSquare
         square={@board.fog.of(bank)}
         class="boat"
@@ -57,8 +57,8 @@ view BankPiece(board: Board, bank: Bank, is_marked: Bool) {
 
 // The squares that the boat has been on, in order.
 fn wake(known: Truth, done: Int) -> List<Square> {
-  Truth { play, track, .. } = known
-  origin = known.hiding_place() else return []
+  (play, track) = (known.play, known.secret.track)
+  origin = known.secret.hiding_place() else return []
   var squares = List<Square>()
   add_passage(edit squares, Board(play.chart), origin, track[0])
   for i, step in marks.replay(play.chart, play.moves[..done]) {

@@ -15,7 +15,7 @@ test "the wake and the log only ever show the boat going to a square beside its 
 ) {
   var truth = hidden_in(first, [], chart: :narrows), rng = random.new(seed)
   while not truth.play.is_over() { truth = after_any_order(truth, edit rng) }
-  (play, track) = (truth.play, truth.track)
+  (play, track) = (truth.play, truth.secret.track)
 
   squares = wake(truth, play.moves.size)
   for i in 1..squares.size { expect squares[i - 1].touches(squares[i]) }
@@ -33,7 +33,7 @@ test "the wake and the log only ever show the boat going to a square beside its 
 
 test "a game that was saved without its early slip is told from where its track starts" {
   var saved = hidden_in(:murk, [:slip(:wisp), drift(:haar, "C2")], chart: :narrows)
-  saved.early_slip_from = none
+  saved.secret.early_slip_from = none
   expect saved.is_lawful()
   expect story.turns(saved)[0].lines.map(line => line.text)
     == ["The boat hides in Wisp.", "Haar to C2."]

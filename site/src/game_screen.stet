@@ -8,6 +8,7 @@ import ../../share/board { Side }
 import ../../share/plans
 import ../../share/play { Order }
 import ../../share/referee { Truth }
+import ../../share/secret { Secret }
 import ../../src/chat
 import ../../src/games { GameView, ShownPlan }
 import ../../src/orders { Glimpse }
@@ -30,8 +31,7 @@ view GameScreen(room_id: Text, number: Int) at "/rooms/{room_id}/games/{number}"
   live room_talk = await Server.chat.list(room_id, none)
   live known = Truth {
     play: @game.play,
-    track: @game.track else [],
-    early_slip_from: @game.early_slip_from,
+    secret: Secret { track: @game.track else [], early_slip_from: @game.early_slip_from },
   }
 
   live is_my_turn = @game.play.is_turn_of(@game.my_side)
@@ -134,7 +134,7 @@ view GameScreen(room_id: Text, number: Int) at "/rooms/{room_id}/games/{number}"
         <TurnCard
           play={@shown.play}
           my_side={@game.my_side}
-          track={@shown.track}
+          track={@shown.secret.track}
           is_draft={@is_drafting}
           deadline={@game.huddle?.deadline}
           on.order={await press(value)}

@@ -51,7 +51,12 @@ view Practice(side: Side, edit chart: Chart, on.restart) {
       if @play.is_turn_of(side) { <Helm play={@play} on.order={await give(value)}/> }
     }
     view turn() {
-      <TurnCard play={@play} my_side={side} track={@known.track} on.order={await give(value)}/>
+      <TurnCard
+        play={@play}
+        my_side={side}
+        track={@known.secret.track}
+        on.order={await give(value)}
+      />
     }
     view what_next() {
       <button class="primary" on.click={on.restart()}>"Play again"</button>

@@ -14,9 +14,9 @@ pub data Line { turn: Int, kind: Kind, text: Text }
 
 // What happened between the move before and the moment when `done` moves had been made.
 pub fn lines_at(known: Truth, done: Int) -> List<Line> {
-  Truth { play, track, .. } = known
+  (play, track) = (known.play, known.secret.track)
   if done == 0 {
-    bank = known.hiding_place() else return []
+    bank = known.secret.hiding_place() else return []
     hiding = Line { turn: 0, kind: :secret, text: "The boat hides in {bank.title}." }
     return [hiding].list() + slip_lines(Board(play.chart), bank, track[0])
   }

@@ -8,9 +8,9 @@ test "only the host starts a game, as the room is set up" {
   busy.rooms.put("room", Room { ..anns_room(), seats })
 
   fresh = Game { ..new_game(), play: Play { chart: :open_water } }
-  expect broken_rule(idle, "ann", db => put_game(edit db, 3, fresh, Track {})) is none
-  expect broken_rule(idle, "bo", db => put_game(edit db, 3, fresh, Track {})) == rule
-  expect broken_rule(busy, "ann", db => put_game(edit db, 3, fresh, Track {})) == rule
+  expect broken_rule(idle, "ann", db => put_game(edit db, 3, fresh, Secret {})) is none
+  expect broken_rule(idle, "bo", db => put_game(edit db, 3, fresh, Secret {})) == rule
+  expect broken_rule(busy, "ann", db => put_game(edit db, 3, fresh, Secret {})) == rule
 
   rigged = each(
     Game { ..fresh, smugglers: ["ann", "cy"] },
@@ -20,7 +20,7 @@ test "only the host starts a game, as the room is set up" {
     Game { ..fresh, play: Play { chart: :open_water, stage: :over(:gave_up(:patrol)) } },
   )
 
-  expect broken_rule(idle, "ann", db => put_game(edit db, 3, rigged, Track {})) == rule
+  expect broken_rule(idle, "ann", db => put_game(edit db, 3, rigged, Secret {})) == rule
 }
 
 // The host changes the room's setup and starts a game to match, all in one change.
@@ -31,7 +31,7 @@ fn objection_to_start(was: Room, now: Room) -> Text? {
   game = Game { ..new_game(), smugglers, patrol, play: Play { chart: now.chart }, mode: now.mode }
   broken_rule(idle, "ann", db => {
     db.rooms.put("room", now)
-    put_game(edit db, 1, game, Track {})
+    put_game(edit db, 1, game, Secret {})
   })
 }
 
@@ -67,7 +67,7 @@ test "a game that has ended never changes" {
     play: Play { chart: :open_water },
   })) == "a game that has ended never changes"
 
-  // Nor does its track, which the replay shows.
+  // Nor does its secret, which the replay shows.
   over = ended(hidden_in(:haar, [drift(:haar, "C1")]), :called_off)
   expect objection("ann", over, with_boat_in(over, :murk)) == out_of_turn
 }
@@ -83,7 +83,7 @@ test "a game's row only changes with its play, and its revision" {
 
   moved = hidden_in(:haar, [drift(:haar, "C1")])
   miscounted = Game { ..new_game(), play: moved.play, revision: each(0, 2) }
-  expect broken_rule(saved_with(), "ann", db => put_game(edit db, 2, miscounted, track_of(moved)))
+  expect broken_rule(saved_with(), "ann", db => put_game(edit db, 2, miscounted, moved.secret))
     == rule
 }
 
@@ -92,6 +92,6 @@ test "a game is only deleted with its room" {
   key: GameKey = ("room", each(1, 2))
   expect broken_rule(saved_with(), "ann", db => {
     db.games.remove(key)
-    db.tracks.remove(key)
+    db.secrets.remove(key)
   }) == "a game is only deleted with its room"
 }

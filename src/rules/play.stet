@@ -4,7 +4,7 @@
 part of state
 
 fn rules_on_moves(before: State, after: State, edit tx: saved_state.Tx) {
-  State { games, tracks, .. } = after
+  State { games, secrets, .. } = after
 
   in_turn = games.all_changes(before.games, (_, old_game, new_game) => {
     (some(was), some(now)) = (old_game, new_game) else return true
@@ -12,9 +12,9 @@ fn rules_on_moves(before: State, after: State, edit tx: saved_state.Tx) {
       or was.is_turn_voted_on()
       or (was.is_turn_of(tx.user_id) and makes_one_move_at_most(was.play, now.play))
   })
-    and tracks.all_changes(before.tracks, (key, old_track, new_track) => {
-      old_track is none
-        or new_track is none
+    and secrets.all_changes(before.secrets, (key, old_secret, new_secret) => {
+      old_secret is none
+        or new_secret is none
         or before.games.get(key)?.is_turn_voted_on() == true
         or before.games.get(key)?.is_turn_of(tx.user_id) == true
     })
@@ -46,15 +46,15 @@ fn keeps_the_past(was: Play, now: Play) -> Bool {
 }
 
 fn rules_on_the_boat(before: State, after: State, edit tx: saved_state.Tx) {
-  State { tracks, .. } = after
+  State { secrets, .. } = after
 
-  on_course = tracks.all_changes(before.tracks, (key, old_track, new_track) => {
-    (some(was), some(now)) = (old_track, new_track) else return true
+  on_course = secrets.all_changes(before.secrets, (key, old_secret, new_secret) => {
+    (some(was), some(now)) = (old_secret, new_secret) else return true
     reader = private_rows.read_as(was.owner)
     (some(earlier), some(later)) = (was.read(reader), now.read(reader)) else return false
     before.games.get(key) is some(game)
       and (game.is_turn_voted_on()
-        or referee.stays_on_course(game.play, earlier.banks, later.banks))
+        or referee.stays_on_course(game.play, earlier.track, later.track))
   })
 
   kept_on_course = tx.keeps_rule("a hidden boat only moves by a slip, or by undoing one", on_course)
@@ -63,10 +63,10 @@ fn rules_on_the_boat(before: State, after: State, edit tx: saved_state.Tx) {
   // This is guarded and not proved. The referee is only proved to keep the hiding place of a lawful
   // game, and a rule's proof has to hold for any rows at all, including those that
   // `invariants_of_play` keeps out of the store.
-  hiding_place_stays = tracks.all_changes(before.tracks, (key, _, _) => {
+  hiding_place_stays = secrets.all_changes(before.secrets, (key, _, _) => {
     reader = private_rows.read_as(key.0)
     (some(was), some(now)) = (before.truth(key, reader), after.truth(key, reader)) else return true
-    was.hiding_place() is none or now.hiding_place() == was.hiding_place()
+    was.secret.hiding_place() is none or now.secret.hiding_place() == was.secret.hiding_place()
   })
 
   tx.guard_rule("where the boat was hidden is never rewritten", hiding_place_stays)
@@ -102,25 +102,24 @@ fn may_end(user_id: Str, ending: Ending, was: Game, now: Game, room: Room?) -> B
 }
 
 fn invariants_of_play(before: State, after: State, edit checks: saved_state.Checks) {
-  State { games, tracks, .. } = after
+  State { games, secrets, .. } = after
 
   games_are_lawful = games.all_changes(before.games, (key, _, game) => {
-    is_lawful(game, tracks.get(key), private_rows.read_as(key.0))
+    is_lawful(game, secrets.get(key), private_rows.read_as(key.0))
   })
 
-  tracks_are_lawful = tracks.all_changes(before.tracks, (key, _, track) => {
-    is_lawful(games.get(key), track, private_rows.read_as(key.0))
+  secrets_are_lawful = secrets.all_changes(before.secrets, (key, _, stored) => {
+    is_lawful(games.get(key), stored, private_rows.read_as(key.0))
   })
 
   checks.guard_rule(
     "every move, slip and ending is one that the rules allow",
-    games_are_lawful and tracks_are_lawful,
+    games_are_lawful and secrets_are_lawful,
   )
 }
 
-// A game and its track come and go together.
-fn is_lawful(game: Game?, stored: Private<Track>?, reader: private_rows.Reader) -> Bool {
-  (some(Game { play, .. }), some(secret)) =
-    (game, stored) else return game is none and stored is none
-  secret.read(reader) is some(track) and track.with_play(play).is_lawful()
+// A game and its secret come and go together.
+fn is_lawful(game: Game?, stored: Private<Secret>?, reader: private_rows.Reader) -> Bool {
+  (some(Game { play, .. }), some(row)) = (game, stored) else return game is none and stored is none
+  row.read(reader) is some(secret) and Truth { play, secret }.is_lawful()
 }

@@ -1,4 +1,5 @@
 import random
+import ../../share/banks { Bank }
 import ../../share/referee {
   after_any_order, approach, drift, drifts, haars_run, hidden_in, last_hours,
 }
@@ -77,18 +78,21 @@ test "a hidden boat only moves by a slip, or by undoing one" {
   expect objection("bo", waiting, with_boat_in(next, :murk)) == rule
 }
 
+fn with_early_slip(truth: Truth, from: Bank) -> Truth {
+  Truth { ..truth, secret: Secret { ..truth.secret, early_slip_from: from } }
+}
+
 test "where the boat was hidden is never rewritten, and it only leaves by fair slips" {
   rule = "where the boat was hidden is never rewritten"
   (begun, slipped) =
     (hidden_in(:murk, [], chart: :narrows), hidden_in(:murk, [:slip(:wisp)], chart: :narrows))
   expect objection("ann", begun, slipped) is none and objection("ann", slipped, begun) is none
   expect objection("ann", begun, with_boat_in(begun, :wisp)) == rule
-  expect objection("ann", slipped, Truth { ..slipped, early_slip_from: :haar }) == rule
+  expect objection("ann", slipped, with_early_slip(slipped, :haar)) == rule
 
   // On Open Water, the banks start apart.
   fresh = Truth { play: Play { chart: :open_water } }
-  expect objection("ann", fresh, Truth { ..hidden_in(:haar, []), early_slip_from: :murk })
-    == unlawful
+  expect objection("ann", fresh, with_early_slip(hidden_in(:haar, []), :murk)) == unlawful
 }
 
 test "each ending is brought about by the right player" {
@@ -118,9 +122,9 @@ test "each ending is brought about by the right player" {
 test "every move, slip and ending is one that the rules allow" {
   begun = hidden_in(:haar, [])
   expect objection("ann", begun, with_move(begun, board.drift(:haar, "B3"))) == unlawful
-  expect objection("ann", begun, Truth { ..hidden_in(:haar, [drift(:haar, "B2")]), track: [:haar] })
-    == unlawful
-  expect broken_rule(saved_with(), "ann", db => db.tracks.remove(("room", 2))) == unlawful
+  drifted = hidden_in(:haar, [drift(:haar, "B2")])
+  expect objection("ann", begun, Truth { ..drifted, secret: Secret { track: [:haar] } }) == unlawful
+  expect broken_rule(saved_with(), "ann", db => db.secrets.remove(("room", 2))) == unlawful
 
   // A search misses the boat in its own bank.
   cornered = hidden_in(:murk, approach)

@@ -2,12 +2,12 @@
 part of state
 
 fn rules_on_deciding(before: State, after: State, edit tx: saved_state.Tx) {
-  State { games, tracks, .. } = after
+  State { games, secrets, .. } = after
 
   by_vote = games.all_changes(before.games, (key, _, _) => {
     follows_the_vote(before, after, key, tx.user_id, tx.now, private_rows.read_as(key.0))
   })
-    and tracks.all_changes(before.tracks, (key, _, _) => {
+    and secrets.all_changes(before.secrets, (key, _, _) => {
       follows_the_vote(before, after, key, tx.user_id, tx.now, private_rows.read_as(key.0))
     })
 
@@ -38,7 +38,7 @@ fn follows_the_vote(
   if not game.is_turn_voted_on() { return true }
   (some(was), some(now)) = (before.truth(key, reader), after.truth(key, reader)) else return true
   if now.play.stage is :over(:gave_up(_) | :called_off) {
-    return now.play.moves == was.play.moves and track_of(now) == track_of(was)
+    return now.play.moves == was.play.moves and now.secret == was.secret
   }
 
   side = game.play.board().turn
