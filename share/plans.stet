@@ -1,9 +1,7 @@
 // A plan is the orders of one whole turn, which a side that votes gives all at once.
-import ./banks { Bank }
 import ./board { Side }
 import ./play { Order, Play }
 import ./referee { Refusal, Truth }
-import ./secret { Secret }
 
 // Whether this order is the last of its plan. Hiding the boat is a plan by itself.
 pub fn finishes(order: Order) -> Bool { order is :end_turn | :search(_) | :land | :hide(_) }
@@ -60,14 +58,4 @@ spec fn goes_on_from(was: Play, now: Play) -> Bool {
     and now.moves.size >= was.moves.size
     and now.moves[..was.moves.size] == was.moves
     and (now.stage == was.stage or now.stage is :under_way | :over(:landed | :found(_) | :dawn))
-}
-
-// The game for a side to try its orders on, where `track` is empty if it can't see the boat. The
-// referee refuses the patrol the same orders wherever the boat is, so a made-up one will do.
-pub fn as_known(play: Play, track: [Bank]) -> Truth {
-  if not track.is_empty() or play.stage is :hiding {
-    return Truth { play, secret: Secret { track } }
-  }
-
-  Truth { play, secret: Secret { track: List.filled(play.moves.size + 1, Bank.haar) } }
 }

@@ -1,4 +1,5 @@
 import random { Rng }
+import ./known { known_to }
 import ./referee { allowed_orders, approach, drift, drifts, haars_run, hidden_in }
 import ./sea { Chart, at }
 
@@ -56,11 +57,11 @@ test "any whole turn is a plan, and a side can judge one by what it knows" (
     expect decide(truth, side, orders[..rng.below(orders.size)]) fails :unfinished
     expect decide(truth, side, orders + [stray]) fails :runs_on
 
-    known = as_known(truth.play, if side is :smugglers { truth.secret.track } else { [] })
+    rehearsal = known_to(side, truth).for_rehearsal()
     var altered = copy orders
     altered[rng.below(orders.size)] = stray
     for plan in [orders, altered] {
-      expect refusal_of(known, side, plan) == refusal_of(truth, side, plan)
+      expect refusal_of(rehearsal, side, plan) == refusal_of(truth, side, plan)
     }
 
     truth = next

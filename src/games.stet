@@ -23,8 +23,8 @@ pub data HuddleView {
   has_offered: Bool,
 }
 
-// `track` and `early_slip_from` are none unless the user may know where the boat is, and `huddle`
-// unless their side is voting.
+// `track` and `early_slip_from` are the boat's Secret, and are none unless the user may know it.
+// `huddle` is none unless their side is voting.
 pub data GameView {
   room_id: Text,
   room_name: Text,

@@ -2,6 +2,7 @@
 import calls { Seen }
 import server/backend { Now, Tx, User }
 import server/private_rows
+import ../share/known { Known }
 import ../share/plans
 import ../share/play { Order }
 import ../share/referee { Refusal }
@@ -27,8 +28,8 @@ export mutation propose(
   (game, huddle) = open_vote(db, user, (room_id, number), seen, now)
 
   // This goes by what the user may see, so it can't tell the patrol anything of the boat.
-  known = plans.as_known(game.play, access.secret(db, user, room_id, number)?.track else [])
-  _ = plans.decide(known, game.play.board().turn, plan) catch refusal {
+  known = Known { play: game.play, secret: access.secret(db, user, room_id, number) }
+  _ = plans.decide(known.for_rehearsal(), game.play.board().turn, plan) catch refusal {
     fail calls.invalid(refusal.message)
   }
 

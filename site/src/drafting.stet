@@ -1,7 +1,7 @@
 // Tries out orders in the page alone, for a side that votes.
+import ../../share/known { Known }
 import ../../share/plans
 import ../../share/play { Order }
-import ../../share/referee { Truth }
 
 // What's taken back is left out, with any slip since, so that it can't make two plans differ.
 pub fn with_order(draft: [Order], order: Order) -> List<Order> {
@@ -11,16 +11,14 @@ pub fn with_order(draft: [Order], order: Order) -> List<Order> {
   draft[..last_move]
 }
 
-// What to draw for a draft or a plan, where the track is empty if the boat isn't known. It stops
-// short of the order that ends the turn, so it never shows how a search or dawn would come out.
-pub fn sketch(known: Truth, orders: [Order]) -> Truth {
+// What to draw for a draft or a plan. It stops short of the order that ends the turn, so it never
+// shows how a search or dawn would come out.
+pub fn sketch(known: Known, orders: [Order]) -> Known {
   if orders.is_empty() { return known }
-  side = known.play.board().turn
-  start = if side is :smugglers { copy known } else { plans.as_known(known.play, []) }
   drawn = orders.filter(order => order is :hide(_) or not plans.finishes(order))
-  next = plans.one_by_one(start, side, drawn) catch _ {
+  next = plans.one_by_one(known.for_rehearsal(), known.play.board().turn, drawn) catch _ {
     panic("only fair orders are drafted or listed")
   }
 
-  if side is :smugglers { next } else { Truth { play: next.play } }
+  Known { play: next.play, secret: if known.secret is none { none } else { next.secret } }
 }

@@ -1,7 +1,9 @@
 import random
+import ../../share/known { known_to }
 import ../../share/marks
 import ../../share/plans { any_plan }
 import ../../share/play { Play }
+import ../../share/referee { Truth }
 import ../../share/sea { Chart }
 
 fn marks_of(play: Play) -> marks.Marks { marks.after(marks.replay(play.chart, play.moves)) }
@@ -17,12 +19,12 @@ test "a draft makes the turn that its presses would have, and is drawn as that l
     for press in presses { plan = with_order(plan, press) }
     expect not plan.has(:take_back) and plans.decide(truth, side, plan) == next
 
-    drawn = sketch(if side is :smugglers { copy truth } else { Truth { play: truth.play } }, plan)
+    drawn = sketch(known_to(side, truth), plan)
     (board, real) = (drawn.play.board(), next.play.board())
     expect board.fog == real.fog and board.cutter == real.cutter
-    expect drawn.secret.track.last()
+    expect drawn.secret?.track.last()
       == if side is :smugglers { next.secret.track.last() } else { none }
-    expect drawn.secret.hiding_place()
+    expect drawn.secret?.hiding_place()
       == if side is :smugglers { next.secret.hiding_place() } else { none }
     expect not drawn.play.is_over() and board.searches_left == truth.play.board().searches_left
     expect marks_of(drawn.play)

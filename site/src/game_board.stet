@@ -3,28 +3,28 @@
 import ../../share/banks { Bank }
 import ../../share/board { Board }
 import ../../share/marks
-import ../../share/referee { Truth }
+import ../../share/known { Known }
 import ../../share/sea { Square }
 import ./sea_chart { Cutter, Fog, OnSquare, SeaChart }
 import ./story
 
-// `done` is how many moves have been made. The track is empty if the boat isn't known. The children
-// are laid over the pieces.
-pub view GameBoard(known: Truth, done: Int, children: view() = view() {}) {
+// `done` is how many moves have been made. The children are laid over the pieces.
+pub view GameBoard(known: Known, done: Int, children: view() = view() {}) {
   live chart = known.play.chart
   live moves = known.play.moves[..done]
   live board = marks.board_after(@chart, @moves)
   live marked = marks.after(marks.replay(@chart, @moves))
+  live boat = known.boat_after(done)
 
   <SeaChart chart={@chart} class="game-board" role="group" aria-label="The sea">
-    if not known.secret.track.is_empty() { <Wake squares={wake(known, done)}/> }
+    if @boat is not none { <Wake squares={wake(known, done)}/> }
     for bank in Bank.all {
       <BankPiece board={@board} bank={bank} is_marked={@marked.of(bank)}/>
     }
     <OnSquare square={@board.cutter} role="img" aria-label="The cutter, at {@board.cutter.label()}">
       <Cutter/>
     </OnSquare>
-    if known.secret.track.get(done) is some(bank) {
+    if @boat is some(bank) {
       <OnSquare
         square={@board.fog.of(bank)}
         class="boat"
@@ -56,19 +56,19 @@ view BankPiece(board: Board, bank: Bank, is_marked: Bool) {
 }
 
 // The squares that the boat has been on, in order.
-fn wake(known: Truth, done: Int) -> List<Square> {
-  (play, track) = (known.play, known.secret.track)
-  origin = known.secret.hiding_place() else return []
+fn wake(known: Known, done: Int) -> List<Square> {
+  chart = known.play.chart
   var squares = List<Square>()
-  add_passage(edit squares, Board(play.chart), origin, track[0])
-  for i, step in marks.replay(play.chart, play.moves[..done]) {
-    add_passage(edit squares, step.board, track[i], track[i + 1])
+  add_passage(edit squares, Board(chart), known.passage(0))
+  for i, step in marks.replay(chart, known.play.moves[..done]) {
+    add_passage(edit squares, step.board, known.passage(i + 1))
   }
 
   squares
 }
 
-fn add_passage(edit squares: List<Square>, board: Board, from: Bank, to: Bank) {
+fn add_passage(edit squares: List<Square>, board: Board, passage: (Bank, Bank)?) {
+  (from, to) = passage else return
   for bank in [from, story.bank_between(board, from, to) else from, to] {
     if squares.last() != board.fog.of(bank) { squares.push(board.fog.of(bank)) }
   }

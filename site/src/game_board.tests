@@ -1,4 +1,5 @@
 import random
+import ../../share/known { revealed }
 import ../../share/referee { after_any_order, allowed_orders, drift, hidden_in }
 
 // The banks that a line of the log names, in the order that it names them.
@@ -17,13 +18,13 @@ test "the wake and the log only ever show the boat going to a square beside its 
   while not truth.play.is_over() { truth = after_any_order(truth, edit rng) }
   (play, track) = (truth.play, truth.secret.track)
 
-  squares = wake(truth, play.moves.size)
+  squares = wake(revealed(truth), play.moves.size)
   for i in 1..squares.size { expect squares[i - 1].touches(squares[i]) }
   expect squares.last() == play.board().fog.of(track[play.moves.size])
 
   for done in 1..=play.moves.size {
     board = marks.board_after(play.chart, play.moves[..done])
-    for line in story.lines_at(truth, done).filter(it => it.kind is :secret) {
+    for line in story.lines_at(revealed(truth), done).filter(it => it.kind is :secret) {
       banks = banks_in(line.text)
       expect banks.first() == track[done - 1] and banks.last() == track[done]
       for i in 1..banks.size { expect board.are_touching(banks[i - 1], banks[i]) }
@@ -35,7 +36,7 @@ test "a game that was saved without its early slip is told from where its track 
   var saved = hidden_in(:murk, [:slip(:wisp), drift(:haar, "C2")], chart: :narrows)
   saved.secret.early_slip_from = none
   expect saved.is_lawful()
-  expect story.turns(saved)[0].lines.map(line => line.text)
+  expect story.turns(revealed(saved))[0].lines.map(line => line.text)
     == ["The boat hides in Wisp.", "Haar to C2."]
 }
 
@@ -62,11 +63,11 @@ test "the log and the wake start where the boat was hidden, and the log tells of
       if stops[i] != stops[i - 1] { passages.push((stops[i - 1], stops[i])) }
     }
 
-    told = story.turns(truth)
+    told = story.turns(revealed(truth))
       .reversed()
       .flat_map(report => report.lines.filter(line => line.kind is :secret))
       .map(line => (banks_in(line.text).first(), banks_in(line.text).last()))
     expect told == passages
-    expect wake(truth, truth.play.moves.size)[0] == Board(:narrows).fog.of(first)
+    expect wake(revealed(truth), truth.play.moves.size)[0] == Board(:narrows).fog.of(first)
   }
 }

@@ -7,8 +7,6 @@ import widgets/dialog
 import ../../share/board { Side }
 import ../../share/plans
 import ../../share/play { Order }
-import ../../share/referee { Truth }
-import ../../share/secret { Secret }
 import ../../src/chat
 import ../../src/games { GameView, ShownPlan }
 import ../../src/orders { Glimpse }
@@ -16,6 +14,7 @@ import ../../src/votes { Decision }
 import ./drafting
 import ./game_table { GameTable }
 import ./game_tabs { GameTabs }
+import ./game_view { side_size }
 import ./giving_up { GiveUpButton, Offers }
 import ./helm { Helm }
 import ./last_action { LastAction }
@@ -29,10 +28,7 @@ view GameScreen(room_id: Text, number: Int) at "/rooms/{room_id}/games/{number}"
   live game = await Server.games.show(room_id, number)
   live side_talk = await Server.chat.list(room_id, number)
   live room_talk = await Server.chat.list(room_id, none)
-  live known = Truth {
-    play: @game.play,
-    secret: Secret { track: @game.track else [], early_slip_from: @game.early_slip_from },
-  }
+  live known = game_view.known(@game)
 
   live is_my_turn = @game.play.is_turn_of(@game.my_side)
   live is_drafting = @is_my_turn and @game.huddle is not none
@@ -95,7 +91,7 @@ view GameScreen(room_id: Text, number: Int) at "/rooms/{room_id}/games/{number}"
   // The server refuses the order if the game has changed since it was given.
   fn give(order: Order) {
     // allow(unchecked-edit): a game is meant to keep changing as its players watch.
-    seen = Seen.of(Glimpse { revision: @game.revision, boat: @game.track?.last() })
+    seen = Seen.of(Glimpse { revision: @game.revision, boat: @known.secret?.boat() })
     if await helm.is_confirmed(copy @game.play, order) {
       await Server.orders.give(room_id, number, seen, order)
     }
@@ -132,9 +128,8 @@ view GameScreen(room_id: Text, number: Int) at "/rooms/{room_id}/games/{number}"
         />
       } else {
         <TurnCard
-          play={@shown.play}
+          known={@shown}
           my_side={@game.my_side}
-          track={@shown.secret.track}
           is_draft={@is_drafting}
           deadline={@game.huddle?.deadline}
           on.order={await press(value)}
@@ -161,11 +156,6 @@ view GameScreen(room_id: Text, number: Int) at "/rooms/{room_id}/games/{number}"
       <GameTabs game={@game} known={@known} side_talk={@side_talk} room_talk={@room_talk}/>
     }
   </GameTable>
-}
-
-// How many are on a player's own side.
-fn side_size(game: GameView) -> Int {
-  if game.my_side == :smugglers { game.smugglers.size } else { game.patrol.size }
 }
 
 view Heading(game: GameView) {

@@ -1,14 +1,14 @@
 // Lays out a game, whether it's with friends or against the computer.
-import ../../share/referee { Truth }
+import ../../share/known { Known }
 import ./game_board { GameBoard }
 import ./gauges { Gauges }
 import ./replay { ReplayControls }
 import ./result_card { ResultCard }
 
-// The track is empty if the boat isn't known. `on_sea` is laid over the pieces. `turn` is drawn
-// until there's a result, `what_next` under that, and `beside` at the foot of the panel.
+// `on_sea` is laid over the pieces. `turn` is drawn until there's a result, `what_next` under that,
+// and `beside` at the foot of the panel.
 pub view GameTable(
-  known: Truth,
+  known: Known,
   heading: view(),
   on_sea: view(),
   turn: view(),

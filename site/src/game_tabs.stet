@@ -1,6 +1,6 @@
 // The log and the chats that go beside a game.
 import widgets/tabs
-import ../../share/referee { Truth }
+import ../../share/known { Known }
 import ../../src/chat { ShownMessage }
 import ../../src/games { GameView }
 import ./chat_box { ChatBox }
@@ -14,7 +14,7 @@ table Tab | title: Str {
 
 pub view GameTabs(
   game: GameView,
-  known: Truth,
+  known: Known,
   side_talk: List<ShownMessage>,
   room_talk: List<ShownMessage>,
 ) {

@@ -1,6 +1,7 @@
 // A game against the computer. It's played in this tab alone, and isn't saved.
 import random
 import ../../share/board { Side }
+import ../../share/known { known_to }
 import ../../share/play { Order, Play }
 import ../../share/referee { Truth }
 import ../../share/sea { Chart }
@@ -21,7 +22,7 @@ view PracticeScreen(side: Side, edit chart: Chart = :open_water) at "/practice/{
 view Practice(side: Side, edit chart: Chart, on.restart) {
   var truth = Truth { play: Play { chart: @chart } }
   live play = @truth.play
-  live known = if side is :smugglers or @play.is_over() { @truth } else { Truth { play: @play } }
+  live known = known_to(side, @truth)
 
   fn give(order: Order) {
     if await helm.is_confirmed(copy @play, order) { @truth = referee.decide(@truth, side, order) }
@@ -51,12 +52,7 @@ view Practice(side: Side, edit chart: Chart, on.restart) {
       if @play.is_turn_of(side) { <Helm play={@play} on.order={await give(value)}/> }
     }
     view turn() {
-      <TurnCard
-        play={@play}
-        my_side={side}
-        track={@known.secret.track}
-        on.order={await give(value)}
-      />
+      <TurnCard known={@known} my_side={side} on.order={await give(value)}/>
     }
     view what_next() {
       <button class="primary" on.click={on.restart()}>"Play again"</button>

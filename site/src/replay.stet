@@ -1,12 +1,12 @@
 // Steps through a game that has ended, with the boat in view.
 import icons { Icon }
-import ../../share/referee { Truth }
+import ../../share/known { Known }
 import ./ships_log { Lines }
 import ./story
 import ./words
 
 // `shown` is how many moves are on the board, or none for all of them.
-pub view ReplayControls(known: Truth, edit shown: Int?) {
+pub view ReplayControls(known: Known, edit shown: Int?) {
   var is_playing = false
   live last = known.play.moves.size
   live done = @shown else @last

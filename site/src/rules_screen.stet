@@ -102,7 +102,7 @@ view Sample() {
   var shown: Int? = 0
 
   <div class="stack sample">
-    <GameBoard known={sample_game.truth} done={@shown else 0}/>
-    <ReplayControls known={sample_game.truth} shown={edit @shown}/>
+    <GameBoard known={sample_game.revealed} done={@shown else 0}/>
+    <ReplayControls known={sample_game.revealed} shown={edit @shown}/>
   </div>
 }

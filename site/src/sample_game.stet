@@ -1,8 +1,8 @@
 // A short game, which shows newcomers how it goes.
 import ../../share/banks { Bank }
 import ../../share/board { Move }
+import ../../share/known { Known }
 import ../../share/play { Play }
-import ../../share/referee { Truth }
 import ../../share/sea { Square, all_squares }
 import ../../share/secret { Secret }
 
@@ -20,7 +20,7 @@ pub const game = Play { chart: :open_water, moves, stage: :over(:landed) }
 // The boat starts in Haar. At midnight it crosses by way of Murk to Wisp, and stays there.
 const track: List<Bank> = List.filled(13, Bank.haar) + [:murk] + List.filled(23, Bank.wisp)
 
-pub const truth = Truth { play: game, secret: Secret { track } }
+pub const revealed = Known { play: game, secret: Secret { track } }
 
 fn drift(bank: Bank, label: Str) -> Move { :drift(bank, square(label)) }
 fn sail(label: Str) -> Move { :sail(square(label)) }

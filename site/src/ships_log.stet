@@ -1,11 +1,11 @@
 // Every turn so far, with the reason for each change to the marks.
 import icons { Icon }
-import ../../share/referee { Truth }
+import ../../share/known { Known }
 import ./sides { SideIcon }
 import ./story { Line }
 import ./words
 
-pub view ShipsLog(known: Truth) {
+pub view ShipsLog(known: Known) {
   live turns = story.turns(known)
 
   if @turns.is_empty() {

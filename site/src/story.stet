@@ -3,22 +3,22 @@ import ../../share/banks { Bank }
 import ../../share/board { Board, Move, Side }
 import ../../share/marks
 import ../../share/play { Play }
-import ../../share/referee { Truth }
+import ../../share/known { Known }
 import ./words
 
-// A `clue` bears on the marks, and a `secret` comes from the track.
+// A `clue` bears on the marks, and a `secret` tells of the boat.
 pub type Kind = move | clue | secret
 
 // `turn` counts both sides' turns from 0.
 pub data Line { turn: Int, kind: Kind, text: Text }
 
 // What happened between the move before and the moment when `done` moves had been made.
-pub fn lines_at(known: Truth, done: Int) -> List<Line> {
-  (play, track) = (known.play, known.secret.track)
+pub fn lines_at(known: Known, done: Int) -> List<Line> {
+  play = known.play
   if done == 0 {
-    bank = known.secret.hiding_place() else return []
-    hiding = Line { turn: 0, kind: :secret, text: "The boat hides in {bank.title}." }
-    return [hiding].list() + slip_lines(Board(play.chart), bank, track[0])
+    (from, to) = known.passage(0) else return []
+    hiding = Line { turn: 0, kind: :secret, text: "The boat hides in {from.title}." }
+    return [hiding].list() + slip_lines(Board(play.chart), from, to)
   }
 
   before = marks.board_after(play.chart, play.moves[..done - 1])
@@ -36,9 +36,7 @@ pub fn lines_at(known: Truth, done: Int) -> List<Line> {
     lines.push(Line { turn: turn_number(before), kind: :clue, text })
   }
 
-  if track.get(done) is some(bank) {
-    lines += slip_lines(before.after(move), track[done - 1], bank)
-  }
+  if known.passage(done) is some((from, to)) { lines += slip_lines(before.after(move), from, to) }
 
   lines
 }
@@ -83,8 +81,8 @@ fn new_marks(play: Play, done: Int) -> Text? {
 
 pub data TurnReport { key turn: Int, hour: Int, side: Side, lines: List<Line> }
 
-// The newest turn comes first. The track is empty if the boat isn't known.
-pub fn turns(known: Truth) -> List<TurnReport> {
+// The newest turn comes first.
+pub fn turns(known: Known) -> List<TurnReport> {
   var by_turn = Map<Int, List<Line>>()
   for done in 0..=known.play.moves.size {
     for line in lines_at(known, done) { by_turn.get_or_insert(line.turn, []).push(line) }

@@ -2,6 +2,7 @@
 import icons { Icon }
 import ../../share/banks { Bank }
 import ../../share/board { Side }
+import ../../share/known { Known }
 import ../../share/play { Order, Play }
 import ../../src/games { ShownPlan }
 import ./countdown { Countdown }
@@ -9,28 +10,28 @@ import ./words
 
 // In a draft, a button that would finish the turn proposes it instead.
 pub view TurnCard(
-  play: Play,
+  known: Known,
   my_side: Side?,
-  track: List<Bank>,
   is_draft: Bool = false,
   deadline: Moment? = none,
   on.order: Order,
 ) {
-  live turn = play.board().turn
+  live play = known.play
+  live turn = @play.board().turn
   live is_mine = my_side == @turn
 
   <div class="card turn side-{@turn.name}" class.mine={@is_mine} tabindex="-1">
     <div role="status">
       <div class="title">
-        <h2 class="whole-words">{words.turn_title(play, my_side)}</h2>
+        <h2 class="whole-words">{words.turn_title(@play, my_side)}</h2>
         if is_draft { <span class="badge">"Private draft"</span> }
         if deadline is some(end) { <Countdown deadline={end}/> }
       </div>
-      <p>{words.advice(play, my_side)}</p>
+      <p>{words.advice(@play, my_side)}</p>
     </div>
     if @is_mine {
       <div class="row orders">
-        if play.stage is :hiding {
+        if @play.stage is :hiding {
           for bank in Bank.all {
             <button on.click={await on.order(:hide(bank))}>
               if is_draft { "Propose: hide in {bank.title}" } else { "Hide in {bank.title}" }
@@ -38,16 +39,11 @@ pub view TurnCard(
           }
         } else {
           if @turn is :smugglers {
-            <BoatButtons
-              track={track}
-              play={play}
-              is_draft={is_draft}
-              on.order={await on.order(value)}
-            />
+            <BoatButtons known={known} is_draft={is_draft} on.order={await on.order(value)}/>
           } else {
-            <SearchButtons play={play} is_draft={is_draft} on.order={await on.order(value)}/>
+            <SearchButtons play={@play} is_draft={is_draft} on.order={await on.order(value)}/>
           }
-          <TurnButtons play={play} is_draft={is_draft} on.order={await on.order(value)}/>
+          <TurnButtons play={@play} is_draft={is_draft} on.order={await on.order(value)}/>
         }
       </div>
     }
@@ -82,10 +78,12 @@ pub view PlanCard(side: Side, plan: ShownPlan, deadline: Moment?, on.vote, on.cl
   </div>
 }
 
-view BoatButtons(play: Play, track: List<Bank>, is_draft: Bool, on.order: Order) {
-  boat = track.last() else return
+view BoatButtons(known: Known, is_draft: Bool, on.order: Order) {
+  play = known.play
+  secret = known.secret else return
+  boat = secret.boat() else return
 
-  if play.can_land(track) {
+  if play.can_land(secret.track) {
     <button class="primary" on.click={await on.order(:land)}>
       <Icon name={icons.anchor}/>
       if is_draft { "Propose: land" } else { "Land the boat" }

@@ -1,6 +1,6 @@
 // What a visitor sees in place of any screen that needs an account.
 import router
-import ../../share/referee { Truth }
+import ../../share/known { Known }
 import ./game_board { GameBoard }
 import ./sample_game
 import ./sign_in { SignInForm }
@@ -22,7 +22,7 @@ pub view Welcome() {
       </p>
     </div>
     <div class="scene">
-      <GameBoard known={Truth { play: sample_game.game }} done={18}/>
+      <GameBoard known={Known { play: sample_game.game }} done={18}/>
     </div>
   </div>
 }
