@@ -11,6 +11,7 @@ import ../../src/chat
 import ../../src/games { GameView, ShownPlan }
 import ../../src/orders { Glimpse }
 import ../../src/votes { Decision }
+import ./countdown { Countdown }
 import ./drafting
 import ./game_table { GameTable }
 import ./game_tabs { GameTabs }
@@ -20,9 +21,10 @@ import ./helm { Helm }
 import ./last_action { LastAction }
 import ./layout { Shell }
 import ./names { Names }
-import ./plan_list { PlanList, PlannedSearch }
+import ./proposing { DraftLabel }
+import ./plan_list { PlanCard, PlanList, PlannedSearch }
 import ./sides { SideIcon }
-import ./turn_card { PlanCard, TurnCard }
+import ./turn_card { TurnCard }
 
 view GameScreen(room_id: Text, number: Int) at "/rooms/{room_id}/games/{number}" in Shell {
   live game = await Server.games.show(room_id, number)
@@ -83,7 +85,7 @@ view GameScreen(room_id: Text, number: Int) at "/rooms/{room_id}/games/{number}"
   fn propose(last: Order) {
     // allow(unchecked-edit): a draft is discarded as soon as its decision changes.
     (seen, plan) = (Seen.of(@decision), @draft + [last])
-    if await helm.is_confirmed(copy @shown.play, last, is_draft: true) {
+    if await proposing.is_confirmed(copy @shown.play, last) {
       await Server.votes.propose(room_id, number, seen, plan)
     }
   }
@@ -113,8 +115,10 @@ view GameScreen(room_id: Text, number: Int) at "/rooms/{room_id}/games/{number}"
     view on_sea() {
       if @viewed is some(plan) {
         <PlannedSearch play={@shown.play} orders={plan.orders}/>
+      } else if @is_drafting {
+        <Helm play={@shown.play} name={proposing.target_name} on.order={await press(value)}/>
       } else if @is_my_turn {
-        <Helm play={@shown.play} is_draft={@is_drafting} on.order={await press(value)}/>
+        <Helm play={@shown.play} name={helm.target_name} on.order={await press(value)}/>
       }
     }
     view turn() {
@@ -122,18 +126,27 @@ view GameScreen(room_id: Text, number: Int) at "/rooms/{room_id}/games/{number}"
         <PlanCard
           side={@game.play.board().turn}
           plan={plan}
-          deadline={@game.huddle?.deadline}
           on.vote={await vote(plan)}
           on.close={look_at(none)}
-        />
-      } else {
+        >
+          view notes() {
+            if @game.huddle?.deadline is some(end) { <Countdown deadline={end}/> }
+          }
+        </PlanCard>
+      } else if @game.huddle is some(huddle) {
         <TurnCard
           known={@shown}
           my_side={@game.my_side}
-          is_draft={@is_drafting}
-          deadline={@game.huddle?.deadline}
+          label={DraftLabel}
           on.order={await press(value)}
-        />
+        >
+          view notes() {
+            if @is_drafting { <span class="badge">"Private draft"</span> }
+            if huddle.deadline is some(end) { <Countdown deadline={end}/> }
+          }
+        </TurnCard>
+      } else {
+        <TurnCard known={@shown} my_side={@game.my_side} on.order={await press(value)}/>
       }
       if not @listed.is_empty() {
         <PlanList

@@ -1,23 +1,20 @@
 // The controls on the sea itself, for the side whose turn it is.
 import widgets/dialog
 import ../../share/banks { Bank }
+import ../../share/board { Board }
 import ../../share/play { Order, Play }
 import ../../share/sea { Square, all_squares }
 import ./sea_chart { OnSquare }
 import ./words
 
 // A search can't be taken back, so it's only sent once it has been confirmed.
-pub fn is_confirmed(play: Play, order: Order, is_draft: Bool = false) -> Bool {
+pub fn is_confirmed(play: Play, order: Order) -> Bool {
   :search(bank) = order else return true
-  warning = words.search_warning(play, bank, is_draft)
-  if is_draft {
-    await dialog.confirm("Propose searching {bank.title}?", warning, accept: "Propose")
-  } else {
-    await dialog.confirm("Search {bank.title}?", warning, accept: "Search")
-  }
+  await dialog.confirm("Search {bank.title}?", words.search_warning(play, bank), accept: "Search")
 }
 
-pub view Helm(play: Play, is_draft: Bool = false, on.order: Order) {
+// `name` is what a screen reader calls the control that gives an order.
+pub view Helm(play: Play, name: fn(Board, Order) -> Text, on.order: Order) {
   live board = play.board()
 
   if play.stage is :hiding {
@@ -25,14 +22,37 @@ pub view Helm(play: Play, is_draft: Bool = false, on.order: Order) {
       <Target
         square={@board.fog.of(bank)}
         class="ring bank-{bank.name}"
-        aria-label="{if is_draft { "Propose hiding" } else { "Hide" }} the boat in {bank.title}"
+        aria-label={name(@board, :hide(bank))}
         on.click={await on.order(:hide(bank))}
       />
     }
   } else if @board.turn is :smugglers {
     <FogHelm play={play} on.order={await on.order(value)}/>
   } else {
-    <CutterHelm play={play} is_draft={is_draft} on.order={await on.order(value)}/>
+    for to in all_squares if @board.allows(:sail(to)) key to.label() {
+      <Target
+        square={to}
+        class="step {heading(@board.cutter, to)}"
+        aria-label={name(@board, :sail(to))}
+        on.click={await on.order(:sail(to))}
+      />
+    }
+    for bank in Bank.all if @board.allows(:miss(bank)) {
+      <Target
+        square={@board.fog.of(bank)}
+        class="ring"
+        aria-label={name(@board, :search(bank))}
+        on.click={await on.order(:search(bank))}
+      />
+    }
+  }
+}
+
+pub fn target_name(board: Board, order: Order) -> Text {
+  match order {
+    :hide(bank) => "Hide the boat in {bank.title}"
+    :search(bank) => "Search the fog at {board.fog.of(bank).label()}"
+    else => words.order_name(order)
   }
 }
 
@@ -64,28 +84,6 @@ view FogHelm(play: Play, on.order: Order) {
         }
       />
     }
-  }
-}
-
-view CutterHelm(play: Play, is_draft: Bool, on.order: Order) {
-  live board = play.board()
-  live search = if is_draft { "Propose searching" } else { "Search" }
-
-  for to in all_squares if @board.allows(:sail(to)) key to.label() {
-    <Target
-      square={to}
-      class="step {heading(@board.cutter, to)}"
-      aria-label="Sail to {to.label()}"
-      on.click={await on.order(:sail(to))}
-    />
-  }
-  for bank in Bank.all if @board.allows(:miss(bank)) {
-    <Target
-      square={@board.fog.of(bank)}
-      class="ring"
-      aria-label="{@search} the fog at {@board.fog.of(bank).label()}"
-      on.click={await on.order(:search(bank))}
-    />
   }
 }
 

@@ -1,8 +1,11 @@
 // The plans that a side is voting on.
+import icons { Icon }
+import ../../share/board { Side }
 import ../../share/play { Order, Play }
 import ../../src/games { ShownPlan }
 import ./names { Names }
 import ./sea_chart { OnSquare }
+import ./turn_card { Card }
 import ./words
 
 // `viewed` is the plan that's on the sea, and `side_size` how many may vote.
@@ -55,4 +58,25 @@ pub view PlannedSearch(play: Play, orders: List<Order>) {
   <OnSquare square={play.board().fog.of(bank)}>
     <span class="planned-search" role="img" aria-label="{bank.title} would be searched"></span>
   </OnSquare>
+}
+
+// This takes the turn card's place while a plan is on the sea.
+pub view PlanCard(side: Side, plan: ShownPlan, notes: view(), on.vote, on.close) {
+  live outcome: Text = match plan.orders.last() {
+    some(:search(bank)) => "It would search {bank.title}."
+    some(:land) => "It would land the boat."
+    else => "This is how it would leave the sea."
+  }
+
+  <Card side={side} title="Looking at a plan" text={@outcome} notes={notes}>
+    <div class="row">
+      <button class="ghost" on.click={on.close()}>
+        <Icon name={icons.arrow_left}/>
+        "My draft"
+      </button>
+      <button class="end" class.primary={not plan.is_mine} on.click={await on.vote()}>
+        if plan.is_mine { "Withdraw my vote" } else { "Back this plan" }
+      </button>
+    </div>
+  </Card>
 }

@@ -49,7 +49,9 @@ view Practice(side: Side, edit chart: Chart, on.restart) {
       </select>
     }
     view on_sea() {
-      if @play.is_turn_of(side) { <Helm play={@play} on.order={await give(value)}/> }
+      if @play.is_turn_of(side) {
+        <Helm play={@play} name={helm.target_name} on.order={await give(value)}/>
+      }
     }
     view turn() {
       <TurnCard known={@known} my_side={side} on.order={await give(value)}/>

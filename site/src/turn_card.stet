@@ -3,128 +3,102 @@ import icons { Icon }
 import ../../share/banks { Bank }
 import ../../share/board { Side }
 import ../../share/known { Known }
-import ../../share/play { Order, Play }
-import ../../src/games { ShownPlan }
-import ./countdown { Countdown }
+import ../../share/play { Order }
 import ./words
 
-// In a draft, a button that would finish the turn proposes it instead.
+// `label` is what an order's button shows, and `notes` go beside the title.
 pub view TurnCard(
   known: Known,
   my_side: Side?,
-  is_draft: Bool = false,
-  deadline: Moment? = none,
+  label: view(Order) = OrderLabel,
+  notes: view() = view() {},
   on.order: Order,
 ) {
   live play = known.play
-  live turn = @play.board().turn
-  live is_mine = my_side == @turn
+  live board = @play.board()
+  live is_mine = my_side == @board.turn
+  live may_end = @board.allows(:end_turn)
 
-  <div class="card turn side-{@turn.name}" class.mine={@is_mine} tabindex="-1">
-    <div role="status">
-      <div class="title">
-        <h2 class="whole-words">{words.turn_title(@play, my_side)}</h2>
-        if is_draft { <span class="badge">"Private draft"</span> }
-        if deadline is some(end) { <Countdown deadline={end}/> }
-      </div>
-      <p>{words.advice(@play, my_side)}</p>
-    </div>
+  <Card
+    side={@board.turn}
+    title={words.turn_title(@play, my_side)}
+    text={words.advice(@play, my_side)}
+    is_mine={@is_mine}
+    notes={notes}
+  >
     if @is_mine {
       <div class="row orders">
-        if @play.stage is :hiding {
-          for bank in Bank.all {
-            <button on.click={await on.order(:hide(bank))}>
-              if is_draft { "Propose: hide in {bank.title}" } else { "Hide in {bank.title}" }
+        for order in offered(known) key words.order_name(order) {
+          <button class.primary={order is :land} on.click={await on.order(order)}>
+            label(order)
+          </button>
+        }
+        if @play.stage is not :hiding {
+          <div class="row turn-end">
+            <button
+              class="ghost"
+              disabled={not @play.can_take_back()}
+              on.click={await on.order(:take_back)}
+            >
+              label(:take_back)
             </button>
-          }
-        } else {
-          if @turn is :smugglers {
-            <BoatButtons known={known} is_draft={is_draft} on.order={await on.order(value)}/>
-          } else {
-            <SearchButtons play={@play} is_draft={is_draft} on.order={await on.order(value)}/>
-          }
-          <TurnButtons play={@play} is_draft={is_draft} on.order={await on.order(value)}/>
+            <button
+              class="end"
+              class.primary={@may_end}
+              disabled={not @may_end}
+              on.click={await on.order(:end_turn)}
+            >
+              label(:end_turn)
+            </button>
+          </div>
         }
       </div>
     }
-  </div>
+  </Card>
 }
 
-// This takes the turn card's place while a plan is on the sea.
-pub view PlanCard(side: Side, plan: ShownPlan, deadline: Moment?, on.vote, on.close) {
-  <div class="card turn side-{side.name}" tabindex="-1">
+// The orders that have a button only while they can be given.
+fn offered(known: Known) -> List<Order> {
+  (play, board) = (known.play, known.play.board())
+  if play.stage is :hiding { return Bank.all.map(bank => Order.hide(bank)) }
+  if board.turn is :patrol {
+    return Bank.all.filter(bank => board.allows(:miss(bank))).map(bank => Order.search(bank))
+  }
+
+  secret = known.secret else return []
+  boat = secret.boat() else return []
+  slips = Bank.all.filter(bank => board.allows_slip(boat, bank)).map(bank => Order.slip(bank))
+  if play.can_land(secret.track) { [Order.land] + slips } else { slips }
+}
+
+pub view OrderLabel(order: Order) {
+  match order {
+    :land => <Icon name={icons.anchor}/>
+    :slip(_) => <Icon name={icons.eye_off}/>
+    :search(_) => <Icon name={icons.flashlight}/>
+    :take_back => <Icon name={icons.undo_2}/>
+    else => {}
+  }
+  {words.order_name(order)}
+}
+
+// The frame of the turn's card, or of one that takes its place. The children are its buttons.
+pub view Card(
+  side: Side,
+  title: Str,
+  text: Str,
+  is_mine: Bool = false,
+  notes: view(),
+  children: view(),
+) {
+  <div class="card turn side-{side.name}" class.mine={is_mine} tabindex="-1">
     <div role="status">
       <div class="title">
-        <h2 class="whole-words">"Looking at a plan"</h2>
-        if deadline is some(end) { <Countdown deadline={end}/> }
+        <h2 class="whole-words">{title}</h2>
+        notes()
       </div>
-      <p>
-        match plan.orders.last() {
-          some(:search(bank)) => "It would search {bank.title}."
-          some(:land) => "It would land the boat."
-          else => "This is how it would leave the sea."
-        }
-      </p>
+      <p>{text}</p>
     </div>
-    <div class="row">
-      <button class="ghost" on.click={on.close()}>
-        <Icon name={icons.arrow_left}/>
-        "My draft"
-      </button>
-      <button class="end" class.primary={not plan.is_mine} on.click={await on.vote()}>
-        if plan.is_mine { "Withdraw my vote" } else { "Back this plan" }
-      </button>
-    </div>
-  </div>
-}
-
-view BoatButtons(known: Known, is_draft: Bool, on.order: Order) {
-  play = known.play
-  secret = known.secret else return
-  boat = secret.boat() else return
-
-  if play.can_land(secret.track) {
-    <button class="primary" on.click={await on.order(:land)}>
-      <Icon name={icons.anchor}/>
-      if is_draft { "Propose: land" } else { "Land the boat" }
-    </button>
-  }
-  for bank in Bank.all if play.board().allows_slip(boat, bank) {
-    <button on.click={await on.order(:slip(bank))}>
-      <Icon name={icons.eye_off}/>
-      "Slip into {bank.title}"
-    </button>
-  }
-}
-
-view SearchButtons(play: Play, is_draft: Bool, on.order: Order) {
-  for bank in Bank.all if play.board().allows(:miss(bank)) {
-    <button on.click={await on.order(:search(bank))}>
-      // A phone has no room for both the icon and the longer words.
-      if is_draft {
-        "Propose: search {bank.title}"
-      } else {
-        <Icon name={icons.flashlight}/> "Search {bank.title}"
-      }
-    </button>
-  }
-}
-
-view TurnButtons(play: Play, is_draft: Bool, on.order: Order) {
-  live may_end = play.board().allows(:end_turn)
-
-  <div class="row turn-end">
-    <button class="ghost" disabled={not play.can_take_back()} on.click={await on.order(:take_back)}>
-      <Icon name={icons.undo_2}/>
-      "Take back"
-    </button>
-    <button
-      class="end"
-      class.primary={@may_end}
-      disabled={not @may_end}
-      on.click={await on.order(:end_turn)}
-    >
-      if is_draft { "Propose: end turn" } else { "End turn" }
-    </button>
+    children()
   </div>
 }

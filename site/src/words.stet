@@ -74,7 +74,7 @@ fn cove_warning(play: Play) -> Text {
   if threats.is_empty() { "" } else { " The boat could land next from {bank_names(threats)}!" }
 }
 
-pub fn search_warning(play: Play, bank: Bank, is_draft: Bool) -> Text {
+pub fn search_warning(play: Play, bank: Bank, subject: Str = "This") -> Text {
   left = play.board().searches_left
   cost: Text = if left == 1 { "your last search" } else { "one of your {left} searches" }
   doubt = if marks.after(marks.replay(play.chart, play.moves)).of(bank) {
@@ -83,12 +83,12 @@ pub fn search_warning(play: Play, bank: Bank, is_draft: Bool) -> Text {
     "The boat can't be in there. "
   }
 
-  "{doubt}{if is_draft { "If it's played, this" } else { "This" }} ends your turn, and uses {cost}."
+  "{doubt}{subject} ends your turn, and uses {cost}."
 }
 
 pub fn plan(orders: [Order]) -> Text { orders.map(order => "{order_name(order)}.").join(" ") }
 
-fn order_name(order: Order) -> Text {
+pub fn order_name(order: Order) -> Text {
   match order {
     :hide(bank) => "Hide in {bank.title}"
     :slip(bank) => "Slip into {bank.title}"
