@@ -1,49 +1,26 @@
 // One channel's messages, and the field for adding to them.
 import browser
 import icons { Icon }
-import json { Json }
-import storage
+import json
 import ../../src/chat { MessageText, ShownMessage }
+import ./unsent_words { Channel }
 
-// What's been typed and not sent, by room and game.
-data Unsent { words: Map<Text, Text> = Map() }
-Unsent is Json
+// The message in MessageText's `where`, which the build gets by having it refuse an empty text.
+const refusal: Text = reason_to_refuse("")
 
-// A field goes whenever its tab or its screen is left, which the host can cause by starting a game.
-// `:session` outlasts that and a reload. It's this account's alone, and signing out erases it.
-live unsent = storage.slot("unsent", Unsent {}, area: :session, shows_notice: false)
-
-fn set_unsent(channel: Str, text: Str) {
-  @unsent.change(it => {
-    if text.is_empty() { _ = it.words.swap_remove(channel) } else { it.words[channel] = text }
-  })
+fn reason_to_refuse(words: Str) -> Text {
+  _ = json.decode<MessageText>(json.quote(words)) catch error { return "{error.reason}" }
+  panic("those words make a message")
 }
 
-// How many times each channel's field has been changed, which tells words that have been sent from
-// any that were typed since, even if they're the same.
-var edit_counts = Map<Text, Int>()
-
-// The field that the words came from may have gone, or been drawn again, by the time of the reply.
-action send(room_id: Text, game: Int?, text: MessageText, version: (Text, Int?)) {
-  skip if running for version
-
-  await Server.chat.send(room_id, game, text)
-  (channel, edit_count) = version
-  if @edit_counts.get(channel) == edit_count { set_unsent(channel, "") }
-}
-
-// With a `game`, this writes to the user's own side in it.
-pub view ChatBox(room_id: Str, game: Int?, messages: List<ShownMessage>) {
+pub view ChatBox(channel: Channel, messages: List<ShownMessage>) {
   var sent_count = 0
   var is_refused = false
-  live channel = "{room_id}/{game else 0}"
-  live audience = if game is none { "the room" } else { "your side" }
-  live words = @unsent.value.words.get(@channel) else ""
-  live version = (@channel, @edit_counts.get(@channel))
+  live audience = if channel.game is none { "the room" } else { "your side" }
+  live words = unsent_words.words_for(channel)
 
   fn write(text: Str) {
-    set_unsent(@channel, text)
-    @edit_counts.get_or_insert(@channel, 0) += 1
+    unsent_words.write(channel, text)
     @is_refused = false
   }
 
@@ -53,7 +30,7 @@ pub view ChatBox(room_id: Str, game: Int?, messages: List<ShownMessage>) {
       return
     }
 
-    send(room_id, game, text, @version)
+    unsent_words.send(channel, text)
     @sent_count += 1
   }
 
@@ -67,7 +44,7 @@ pub view ChatBox(room_id: Str, game: Int?, messages: List<ShownMessage>) {
       }
       if messages.is_empty() {
         <p class="muted">
-          if game is none {
+          if channel.game is none {
             "Everyone in the room can read this."
           } else {
             "Only your side can read this."
@@ -78,7 +55,7 @@ pub view ChatBox(room_id: Str, game: Int?, messages: List<ShownMessage>) {
 
     // This isn't a form. Stet would keep its own copy of a form's text, and quote that in a notice
     // once the words had been sent from another screen. Nor does a form take keys while it waits.
-    <div class="row writing" key={@channel}>
+    <div class="row writing" key={channel}>
       <div>
         <input
           value={@words}
@@ -99,15 +76,13 @@ pub view ChatBox(room_id: Str, game: Int?, messages: List<ShownMessage>) {
           enterkeyhint="send"
         />
         if @is_refused {
-          <small class="field-error danger" role="alert">
-            "Write a message of up to 300 characters."
-          </small>
+          <small class="field-error danger" role="alert">{refusal}</small>
         }
       </div>
       <button
         class="icon"
         aria-label="Send"
-        aria-busy={send.running_for(@version)}
+        aria-busy={unsent_words.is_sending(channel)}
         on.click={submit()}
       >
         <Icon name={icons.send_horizontal}/>

@@ -5,6 +5,7 @@ import ../../src/chat { ShownMessage }
 import ../../src/games { GameView }
 import ./chat_box { ChatBox }
 import ./ships_log { ShipsLog }
+import ./unsent_words { Channel }
 
 table Tab | title: Str {
   log     | "Log"
@@ -52,8 +53,11 @@ pub view GameTabs(
     <tabs.Panel id="beside" class="tab-panel">
       match @selected {
         :log => <ShipsLog known={known}/>
-        :side => <ChatBox room_id={game.room_id} game={game.number} messages={side_talk}/>
-        :room => <ChatBox room_id={game.room_id} game={none} messages={room_talk}/>
+        :side => <ChatBox
+          channel={Channel { room_id: game.room_id, game: game.number }}
+          messages={side_talk}
+        />
+        :room => <ChatBox channel={Channel { room_id: game.room_id }} messages={room_talk}/>
       }
     </tabs.Panel>
   </div>

@@ -16,6 +16,7 @@ import ./mode_picker { ModePicker }
 import ./next_game { NextGame }
 import ./scores { Scores }
 import ./sides { Sides }
+import ./unsent_words { Channel }
 
 view RoomScreen(id: Text) at "/rooms/{id}" in Shell {
   live room = await Server.rooms.show(id)
@@ -46,7 +47,7 @@ view RoomScreen(id: Text) at "/rooms/{id}" in Shell {
     </div>
     <div class="card talk">
       <h2>"Room chat"</h2>
-      <ChatBox room_id={id} game={none} messages={@talk}/>
+      <ChatBox channel={Channel { room_id: id }} messages={@talk}/>
     </div>
   </div>
 }
