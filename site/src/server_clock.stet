@@ -3,6 +3,25 @@ import locale
 import runs { race }
 import ../../src/votes
 
+// README.md says that the times may be out for ten seconds, and are then right to within two. That
+// rests on these limits.
+
+// A time that's shown is looked at again within this, which is when a sleep or a jump is noticed.
+const longest_step = 4s
+
+// A comparison that gets no answer is given up after this, and one that does is followed by a rest.
+const patience = 8s
+const rest = 2s
+
+// A comparison only settles the doubt if its reply comes within this, and then not for ever.
+const prompt_reply = 1s
+const settled_for = 1m
+
+// The device's date and its monotonic clock may drift this far apart unnoticed.
+const tolerated_drift = 250ms
+
+expect max(longest_step, patience) + prompt_reply <= 10s and prompt_reply + tolerated_drift <= 2s
+
 // What a clock said, and when that was by the monotonic clock, which nobody can set.
 data Reading { time: Moment, taken: MonotonicTime }
 
@@ -20,7 +39,8 @@ var compared: Reading? = none
 // also drifts a little.
 fn is_in_doubt() -> Bool {
   (some(was), device) = (@compared, read_device()) else return true
-  (device.time - was.now()).ms().abs() > 250 or device.taken - was.taken > 1m
+  (device.time - was.now()).ms().abs() > tolerated_drift.ms()
+    or device.taken - was.taken > settled_for
 }
 
 // One comparison does for all the times on a screen. A call that gets no answer is tried less and
@@ -31,9 +51,9 @@ action compare() {
   await race(
     () => {
       await ask()
-      await sleep(2s)
+      await sleep(rest)
     },
-    () => await sleep(8s),
+    () => await sleep(patience),
   )
 }
 
@@ -47,11 +67,11 @@ fn ask() {
 
   // The server read its clock at some point of the round trip, so a guess within that stands.
   @server = Reading { time: max(time, min(@server.now(), time + round_trip)), taken }
-  if round_trip <= 1s { @compared = device }
+  if round_trip <= prompt_reply { @compared = device }
 }
 
 // The time since `at` by the server's clock, which is negative until then. It's brought up to date
-// at each whole step.
+// at each whole step, which should be no longer than `longest_step`.
 pub helper since(at: Moment, step: Duration) {
   var now = @server.now()
   pub live elapsed = @now - at
@@ -70,8 +90,7 @@ pub helper since(at: Moment, step: Duration) {
 
 // Such as "4 minutes ago", for something that happened at this time by the server's clock.
 pub view TimeAgo(at: Moment) {
-  // The words change by the minute, but a sleep has to be noticed well within ten seconds.
-  live clock = since(at, 4s)
+  live clock = since(at, longest_step)  // The words only change by the minute.
 
   <time datetime="{at}" title={locale.date_time(at)}>
     {locale.relative_time(at, at + max(@clock.elapsed, 0s))}
