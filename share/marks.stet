@@ -82,6 +82,8 @@ pub fn after(steps: [Step]) -> Marks {
   marked
 }
 
+pub fn after_moves(chart: Chart, moves: [Move]) -> Marks { after(replay(chart, moves)) }
+
 fn next_marks(before: Marks, step: Step) -> Marks {
   claim every to: Bank {
     result.of(to) == any from: Bank { before.of(from) and allows_passage(step, from, to) }

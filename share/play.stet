@@ -1,7 +1,7 @@
 // The course of one game, as everyone may see it, and the orders that players can give.
 import ./banks { Bank }
 import ./board { Board, Move, Side }
-import ./marks
+import ./marks { Marks }
 import ./sea { Chart, Square }
 
 pub type Ending = landed | found(Bank) | dawn | gave_up(Side) | called_off
@@ -28,6 +28,8 @@ pub type Order =
   | take_back
 
 pub fn Play.board(self) -> Board { marks.board_after(@chart, @moves) }
+
+pub fn Play.marked(self) -> Marks { marks.after_moves(@chart, @moves) }
 
 pub fn Play.is_over(self) -> Bool { @stage is :over(_) }
 

@@ -234,7 +234,7 @@ pub proof fn a_new_game_is_lawful(chart: Chart) { claim Truth { play: Play { cha
 // So the patrol is never told to rule out the bank that the boat is really in.
 pub proof fn the_boat_is_always_marked(truth: Truth) {
   require truth.is_lawful() and not truth.secret.track.is_empty()
-  claim marks.after(marks.replay(truth.play.chart, truth.play.moves)).of(truth.boat())
+  claim truth.play.marked().of(truth.boat())
 }
 
 // ## What each order should do

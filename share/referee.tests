@@ -185,7 +185,7 @@ test "in any game, someone can always move, and the boat's bank is always marked
     orders = allowed_orders(truth)
     expect orders.any(order => order is not :take_back | :slip(_))
     truth = after(truth, [orders[rng.below(orders.size)]])
-    expect marks.after(marks.replay(chart, truth.play.moves)).of(truth.boat())
+    expect truth.play.marked().of(truth.boat())
   }
 
   expect truth.is_lawful()
@@ -219,7 +219,7 @@ test "a bank is marked just when the referee would have let the boat be there" (
   var games = Bank.all.map(bank => hidden_in(bank, crowded))
   loop {
     games = with_any_slips(games)
-    marked = marks.after(marks.replay(:open_water, games[0].play.moves))
+    marked = games[0].play.marked()
     for bank in Bank.all {
       expect marked.of(bank) == games.any(game => game.boat() == bank)
     }

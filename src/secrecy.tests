@@ -2,7 +2,6 @@ import test_tabs
 import server/scenarios
 import server/scenarios { anonymous, wait }
 import server/two_worlds { Worlds }
-import ../share/marks
 import ../share/referee { approach, drift, drifts, haars_run, last_hours }
 import ../share/sea { at }
 import ./friends { Friends, started }
@@ -101,7 +100,7 @@ fn with_haar_in_a_cove(edit worlds: Worlds) -> Friends {
   group.play_out(approach + [:search(:murk)] + haars_run[1..])
 
   play = group.game_for(group.ann).play
-  expect play.board().is_in_cove(:haar) and marks.after(marks.replay(play.chart, play.moves)).haar
+  expect play.board().is_in_cove(:haar) and play.marked().haar
   group
 }
 

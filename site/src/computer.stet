@@ -2,7 +2,6 @@
 import random { Rng }
 import ../../share/banks { Bank }
 import ../../share/board { Board }
-import ../../share/marks
 import ../../share/play { Order, Play }
 import ../../share/referee { Truth }
 import ../../share/sea { Chart, Square, all_squares }
@@ -57,7 +56,7 @@ fn slip_somewhere(truth: Truth, edit rng: Rng) -> Truth fails referee.Refusal {
 // This is given only what's public, so it can't cheat.
 fn patrol_order(play: Play, edit rng: Rng) -> Order {
   board = play.board()
-  marked = marks.after(marks.replay(play.chart, play.moves))
+  marked = play.marked()
   suspects = Bank.all.filter(bank => marked.of(bank))
   quarry = suspects.min_by(bank => {
     square = board.fog.of(bank)

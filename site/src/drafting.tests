@@ -1,12 +1,9 @@
 import random
 import ../../share/known { known_to }
-import ../../share/marks
 import ../../share/plans { any_plan }
 import ../../share/play { Play }
 import ../../share/referee { Truth }
 import ../../share/sea { Chart }
-
-fn marks_of(play: Play) -> marks.Marks { marks.after(marks.replay(play.chart, play.moves)) }
 
 test "a draft makes the turn that its presses would have, and is drawn as that leaves the sea" (
   chart: Chart,
@@ -27,8 +24,8 @@ test "a draft makes the turn that its presses would have, and is drawn as that l
     expect drawn.secret?.hiding_place()
       == if side is :smugglers { next.secret.hiding_place() } else { none }
     expect not drawn.play.is_over() and board.searches_left == truth.play.board().searches_left
-    expect marks_of(drawn.play)
-      == marks_of(if plan.last() is some(:search(_)) { truth.play } else { next.play })
+    expect drawn.play.marked()
+      == if plan.last() is some(:search(_)) { truth.play.marked() } else { next.play.marked() }
     truth = next
   }
 }

@@ -13,7 +13,7 @@ pub view GameBoard(known: Known, done: Int, children: view() = view() {}) {
   live chart = known.play.chart
   live moves = known.play.moves[..done]
   live board = marks.board_after(@chart, @moves)
-  live marked = marks.after(marks.replay(@chart, @moves))
+  live marked = marks.after_moves(@chart, @moves)
   live boat = known.boat_after(done)
 
   <SeaChart chart={@chart} class="game-board" role="group" aria-label="The sea">

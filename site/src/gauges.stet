@@ -9,7 +9,7 @@ import ./words
 // These show the game as it stood after `done` moves.
 pub view Gauges(play: Play, done: Int) {
   live board = marks.board_after(play.chart, play.moves[..done])
-  live marked = marks.after(marks.replay(play.chart, play.moves[..done]))
+  live marked = marks.after_moves(play.chart, play.moves[..done])
 
   // A search that finds the boat isn't among the moves.
   live has_found = done == play.moves.size and play.stage is :over(:found(_))

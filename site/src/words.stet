@@ -1,7 +1,6 @@
 // What the game's screen says about the state of play.
 import ../../share/banks { Bank }
 import ../../share/board { Board, Side }
-import ../../share/marks
 import ../../share/play { Ending, Order, Play }
 
 // The night begins at ten.
@@ -69,7 +68,7 @@ fn sailing_advice(board: Board) -> Text {
 }
 
 fn cove_warning(play: Play) -> Text {
-  marked = marks.after(marks.replay(play.chart, play.moves))
+  marked = play.marked()
   threats = Bank.all.filter(bank => marked.of(bank) and play.board().is_in_cove(bank))
   if threats.is_empty() { "" } else { " The boat could land next from {bank_names(threats)}!" }
 }
@@ -77,12 +76,7 @@ fn cove_warning(play: Play) -> Text {
 pub fn search_warning(play: Play, bank: Bank, subject: Str = "This") -> Text {
   left = play.board().searches_left
   cost: Text = if left == 1 { "your last search" } else { "one of your {left} searches" }
-  doubt = if marks.after(marks.replay(play.chart, play.moves)).of(bank) {
-    ""
-  } else {
-    "The boat can't be in there. "
-  }
-
+  doubt = if play.marked().of(bank) { "" } else { "The boat can't be in there. " }
   "{doubt}{subject} ends your turn, and uses {cost}."
 }
 
