@@ -4,7 +4,7 @@ import server/request_search
 import server/scenarios { TestClient }
 import ../share/board { Side }
 import ./orders { Glimpse }
-import ./account { joined }
+import ./helpers/accounts { joined }
 import ./main { with_server }
 import ./rooms
 import ./invitations

@@ -1,25 +1,9 @@
-import test_tabs { BrowserTab, css, open_tab }
+import test_tabs { css, open_tab }
 import server/members
 import server/saved_state
-import server/scenarios { TestClient, anonymous, as_user }
+import server/scenarios { anonymous }
+import ./helpers/accounts { join_by_form, joined, sign_in_by_form }
 import ./main { with_server }
-
-pub fn joined(name: Str) -> TestClient {
-  as_user(name).with_login(anonymous().post_call(Server.account.join(name, "a-password")))
-}
-
-pub fn join_by_form(tab: BrowserTab, name: Str) {
-  tab.click("Create an account")
-  tab.type("Name", name)
-  tab.type("Password", "a-password")
-  tab.click("Join")
-}
-
-pub fn sign_in_by_form(tab: BrowserTab, name: Str, password: Str) {
-  tab.type("Name", name)
-  tab.type("Password", password)
-  tab.click("Sign in")
-}
 
 test "signing in takes the right password, which its owner can change" with scenarios, test_tabs {
   with_server(() => {

@@ -5,12 +5,14 @@ import server/backend { Now, fake_user }
 import server/scenarios { TestClient, kill, move_clock, start, wait }
 import ../share/play { Order }
 import ../share/referee { approach, drift, drifts, hidden_in }
-import ./friends { Friends, started }
+import ./helpers/friends { Friends, started }
 import ./games
 import ./invitations
 import ./main { with_server }
 import ./orders { Glimpse }
-import ./party { Party, at_patrols_turn, before_a_search, hidden_in_murk, sail_to, slip_into_wisp }
+import ./helpers/party {
+  Party, at_patrols_turn, before_a_search, hidden_in_murk, sail_to, slip_into_wisp,
+}
 import ./rooms
 import ./setup
 import ./state { Game, Room, Seat }

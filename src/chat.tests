@@ -1,9 +1,9 @@
 import test_tabs { TabStorageArea, css }
 import server/scenarios { becomes_true, wait }
-import ./account { sign_in_by_form }
-import ./friends { friends, started }
+import ./helpers/accounts { sign_in_by_form }
+import ./helpers/friends { friends, started }
 import ./main { with_server }
-import ./playing { game_tab }
+import ./helpers/pages { Audience, game_tab, open_chat }
 import ./orders
 import ./games
 import ./invitations
@@ -25,7 +25,7 @@ test "a side's talk reaches teammates only, and the room's reaches everyone" wit
 
     expect becomes_true(2s, () => cy.count(css(".unread"), showing: "1 new") == 2)
     expect becomes_true(2s, () => ann.count(css(".unread")) == 1)
-    cy.click(css("[role=tab]:nth-child(2)"))
+    open_chat(cy, :side)
     expect cy.texts(css(".message")) == ["Bo Hide in Wisp"]
     cy.click("Log")
     expect cy.count(css(".unread")) == 1
@@ -76,7 +76,6 @@ test "a half-written message follows a player into the game that the host starts
 test "each chat keeps its own unsent words wherever the player goes, until they're sent"
     with test_tabs {
   set_time_limit(2m)
-  chats = [("Side chat", "Message to your side"), ("Room chat", "Message to the room")]
   detour: List<Str> = each(
     ["Log"],
     ["Back to the room", "Go to the game"],
@@ -86,22 +85,22 @@ test "each chat keeps its own unsent words wherever the player goes, until they'
   with_server(() => {
     group = started()
     tab = game_tab(group, group.bo)
-    for (chat, field) in chats {
-      tab.click(chat)
-      tab.type(field, "Words for the {chat}")
+    for chat in Audience.all {
+      tab.click(chat.title)
+      tab.type(chat.field, "Words for the {chat.title}")
     }
 
     for target in detour { tab.click(target) }
-    for (chat, field) in chats {
-      tab.click(chat)
-      expect tab.value(field) == "Words for the {chat}"
+    for chat in Audience.all {
+      tab.click(chat.title)
+      expect tab.value(chat.field) == "Words for the {chat.title}"
       tab.click("Send")
-      expect tab.texts(css(".message")) == ["Bo Words for the {chat}"]
+      expect tab.texts(css(".message")) == ["Bo Words for the {chat.title}"]
     }
 
-    for (chat, field) in chats {
-      tab.click(chat)
-      expect tab.value(field) == ""
+    for chat in Audience.all {
+      tab.click(chat.title)
+      expect tab.value(chat.field) == ""
     }
   })
 }
@@ -141,7 +140,7 @@ test "a slow reply clears the words that were sent, and leaves any that were typ
     expect tab.texts(css(".message")) == ["Bo one"]
     expect tab.value("Message to your side") == typed_since
     tab.reload()
-    tab.click(css("[role=tab]:nth-child(2)"))
+    open_chat(tab, :side)
     expect tab.value("Message to your side") == typed_since and tab.count(css("#notices *")) == 0
   })
 }
@@ -305,26 +304,25 @@ test "whatever comes between the typing and a reload, the words are back until t
 
 test "after a reload in a game, each chat has its own unsent words and no other's" with test_tabs {
   set_time_limit(2m)
-  chats = [("Side chat", "Message to your side"), ("Room chat", "Message to the room")]
   with_server(() => {
     var group = started()
     tab = game_tab(group, group.bo)
-    for (chat, field) in chats {
-      tab.click(chat)
-      tab.type(field, "Words for the {chat}")
+    for chat in Audience.all {
+      tab.click(chat.title)
+      tab.type(chat.field, "Words for the {chat.title}")
     }
 
     tab.reload()
     expect tab.count(css("#notices *")) == 0
-    for (chat, field) in chats {
-      tab.click(chat)
-      expect tab.value(field) == "Words for the {chat}"
+    for chat in Audience.all {
+      tab.click(chat.title)
+      expect tab.value(chat.field) == "Words for the {chat.title}"
     }
 
     // Bo is on the other side in the next game.
     group.ann.send(Server.orders.call_off(group.room_id, 1))
     group.rematch()
-    tab.visit("/rooms/{group.room_id}/games/2")
+    tab.visit(group.game_address())
     tab.click("Side chat")
     expect tab.value("Message to your side") == ""
 

@@ -4,12 +4,12 @@ import random { Rng }
 import test_server
 import test_tabs { BrowserTab, css }
 import server/scenarios { move_clock, wait }
-import ./friends { Friends, started }
+import ./helpers/friends { Friends, started }
 import ./main { with_server }
 import ./orders
-import ./party { voting }
-import ./playing { game_tab }
-import ./steady_server { with_steady_server }
+import ./helpers/party { voting }
+import ./helpers/pages { game_tab }
+import ./helpers/steady_server { with_steady_server }
 import ./votes
 
 with scenarios, test_tabs
@@ -40,7 +40,7 @@ test "a countdown stays right when a fast clock is put right during the vote" {
 fn open_with(group: Friends, fault: test_server.NetworkMode) -> BrowserTab {
   tab = group.cy.open_tab("/rules")
   if fault is not :ok { tab.set_network(fault, only: asking_the_time) }
-  tab.visit(if each(true, false) { "/rooms/{group.room_id}/games/1" } else { "/" })
+  tab.visit(if each(true, false) { group.game_address() } else { "/" })
   tab
 }
 

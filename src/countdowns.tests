@@ -3,7 +3,7 @@ import server/scenarios { kill, move_clock, start, wait }
 import ../share/referee { hidden_in }
 import ./main { with_server }
 import ./orders
-import ./party { Party, at_patrols_turn, sail_to, slip_into_wisp, voting }
+import ./helpers/party { Party, at_patrols_turn, sail_to, slip_into_wisp, voting }
 
 with scenarios
 

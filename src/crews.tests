@@ -1,8 +1,9 @@
 // The list of who's playing keeps its words whole, and its names in line.
-import test_tabs { BrowserTab, css, open_blank_tab }
+import test_tabs { BrowserTab, css }
 import server/scenarios { becomes_true }
-import ./account { joined, sign_in_by_form }
-import ./friends { started }
+import ./helpers/accounts { joined }
+import ./helpers/devices { Device, game_on }
+import ./helpers/friends { Friends, started }
 import ./games
 import ./invitations
 import ./main { with_server }
@@ -12,25 +13,8 @@ import ./setup
 
 with scenarios, test_tabs
 
-table Device    | width: Int | height: Int | is_touch: Bool {
-  small_phone   | 360        | 740         | true
-  phone         | 390        | 800         | true
-  tablet        | 1024       | 768         | true
-  narrow_window | 390        | 800         | false
-  wide_window   | 1280       | 800         | false
-}
-
-fn open_game(room_id: Str, name: Str, device: Device) -> BrowserTab {
-  tab = open_blank_tab(browser: name)
-  if device.is_touch { tab.add_touch_screen() }
-  tab.resize(device.width, device.height)
-  tab.visit("/rooms/{room_id}/games/1")
-  sign_in_by_form(tab, name, "a-password")
-  tab
-}
-
-// Ann patrols against these smugglers. Returns the room's id.
-fn started_against(smugglers: [Text]) -> Text {
+// Ann patrols against these smugglers.
+fn started_against(smugglers: [Text]) -> Friends {
   ann = joined("Ann")
   room_id = ann.send(Server.rooms.open("Friday"))
   code = ann.send(Server.rooms.show(room_id)).code
@@ -42,7 +26,7 @@ fn started_against(smugglers: [Text]) -> Text {
   }
 
   _ = ann.send(Server.games.start(room_id))
-  room_id
+  Friends { ann, bo: ann, cy: ann, room_id }
 }
 
 // "Patrol" is short enough to be the measure of one line.
@@ -70,7 +54,7 @@ test "each side's name is on one line for everyone, during a game and after it" 
   device = each(Device.small_phone, :phone, :tablet, :narrow_window, :wide_window)
   with_server(() => {
     group = started()
-    tabs = ["Ann", "Bo", "Cy"].map(name => open_game(group.room_id, name, device))
+    tabs = ["Ann", "Bo", "Cy"].map(name => game_on(device, group, name))
     for tab in tabs { expect_tidy_crews(tab) }
 
     group.ann.send(Server.orders.call_off(group.room_id, 1))
@@ -88,7 +72,7 @@ test "eleven smugglers' names take several lines on a small phone, and none is s
     "Christopher",
   ]
   with_server(() => {
-    tab = open_game(started_against(names), "Bo", :small_phone)
+    tab = game_on(:small_phone, started_against(names), "Bo")
     expect_tidy_crews(tab)
     expect tab.texts(css(".crew.side-smugglers bdi")) == names
     boxes = tab.bounding_boxes(css(".crew.side-smugglers bdi"))
@@ -102,7 +86,7 @@ test "the widest name shows in full on a small phone, on as many lines as it nee
   set_time_limit(2m)
   name = "W".repeat(20)
   with_server(() => {
-    tab = open_game(started_against([name]), name, :small_phone)
+    tab = game_on(:small_phone, started_against([name]), name)
     expect_tidy_crews(tab)
     box = tab.bounding_box(css(".crew bdi", text: name))
     expect box.height > line_height(tab) and box.x + box.width <= 360.0

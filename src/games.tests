@@ -1,6 +1,6 @@
 import server/scenarios
-import ./account { joined }
-import ./friends { friends, started }
+import ./helpers/accounts { joined }
+import ./helpers/friends { friends, started }
 import ./invitations
 import ./main { with_server }
 import ./orders

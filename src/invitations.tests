@@ -1,10 +1,10 @@
 import tasks
 import test_tabs { css, open_tab }
 import server/scenarios { becomes_true }
-import ./account { join_by_form, joined }
+import ./helpers/accounts { join_by_form, joined }
 import ./rooms { RoomView }
 import ./main { with_server }
-import ./friends { friends, started }
+import ./helpers/friends { friends, started }
 import ./setup
 
 with scenarios

@@ -6,33 +6,21 @@ import ../share/board { Side }
 import ../share/play { Order }
 import ../share/referee { drift, drifts }
 import ../share/sea { at }
-import ./account { joined }
+import ./helpers/accounts { joined }
 import ./chat
-import ./friends { Friends, friends, started }
+import ./helpers/friends { Friends, friends, started }
 import ./games
 import ./invitations
+import ./helpers/pages { expect_line, game_and_rooms_tabs }
 import ./main { with_server }
 import ./orders
-import ./party { hidden_in_murk, slip_into_wisp }
+import ./helpers/party { hidden_in_murk, slip_into_wisp }
 import ./rooms
 import ./setup
-import ./steady_server { with_steady_server }
+import ./helpers/steady_server { with_steady_server }
 import ./votes { Decision }
 
 with scenarios, test_tabs
-
-// Each player's page of the game, and then their page of "Your rooms".
-fn open_pages(group: Friends, players: [TestClient]) -> List<BrowserTab> {
-  players.flat_map(player => {
-    [player.open_tab("/rooms/{group.room_id}/games/{group.number}"), player.open_tab("/")]
-  })
-}
-
-fn expect_line(pages: [BrowserTab], line: Str) {
-  for page in pages {
-    expect page.texts(css(".last-action")) == ["Last action: {line}"]
-  }
-}
 
 fn expect_no_line(pages: [BrowserTab]) {
   for page in pages { expect not page.screen().contains("Last action") }
@@ -64,7 +52,7 @@ test "the line follows a game through moves, refusals, a restart and a rematch" 
     var group = copy ready
     Friends { ann, bo, cy, room_id, .. } = ready
     _ = ann.send(Server.games.start(room_id))
-    pages = open_pages(group, [ann, bo, cy, flo])
+    pages = game_and_rooms_tabs(group, [ann, bo, cy, flo])
     wait_minutes(2)
     expect_line(pages, "Ann, 2 minutes ago")
     wait(1m)
@@ -99,7 +87,7 @@ test "the line follows a game through moves, refusals, a restart and a rematch" 
     wait(7m)
     start([])
     wait_minutes(2)
-    expect_line(pages + open_pages(group, [flo]), "Ann, 10 minutes ago")
+    expect_line(pages + game_and_rooms_tabs(group, [flo]), "Ann, 10 minutes ago")
 
     wait(3m)
     ann.send(Server.orders.call_off(room_id, 1))
@@ -108,7 +96,7 @@ test "the line follows a game through moves, refusals, a restart and a rematch" 
     wait(5m)
     group.rematch()
     wait_minutes(2)
-    expect_line(open_pages(group, [ann, bo, cy, flo]), "Ann, 2 minutes ago")
+    expect_line(game_and_rooms_tabs(group, [ann, bo, cy, flo]), "Ann, 2 minutes ago")
     for place in 0..pages.size by 2 {
       expect_no_line([pages[place]])
       expect_line([pages[place + 1]], "Ann, 2 minutes ago")
@@ -137,7 +125,8 @@ test "a side of one acts in public though sides vote, and another room's game do
     }
 
     _ = di.send(Server.games.start(elsewhere.room_id))
-    (pages, bos_pages) = (open_pages(group, [ann, cy, flo]), open_pages(group, [bo]))
+    (pages, bos_pages) =
+      (game_and_rooms_tabs(group, [ann, cy, flo]), game_and_rooms_tabs(group, [bo]))
     group.give(ann, [:sail(at("D5"))])
     wait(2m)
     elsewhere.give(bo, [:hide(:haar)])
@@ -151,7 +140,7 @@ test "a side of one acts in public though sides vote, and another room's game do
 test "a side sees its own proposal, while the others see the last plan that was played" {
   with_server(() => {
     party = hidden_in_murk()
-    pages = open_pages(party.group, [party.cy, party.ann, party.flo])
+    pages = game_and_rooms_tabs(party.group, [party.cy, party.ann, party.flo])
     wait(5m)
     party.bo.send(party.proposing(slip_into_wisp))
     wait(2s)
@@ -165,7 +154,7 @@ test "the line goes by the server's clock, whichever way the device's is out" {
     group = started()
     move_clock(each(10m, -10m))
     group.play_out([:hide(:murk)])
-    pages = open_pages(group, [group.cy])
+    pages = game_and_rooms_tabs(group, [group.cy])
     wait_minutes(3)
     expect_line(pages, "Bo, 3 minutes ago")
   })

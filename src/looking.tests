@@ -1,10 +1,9 @@
 // A look at a plan shows the whole sea, wherever the page had been scrolled to.
 import test_tabs { BrowserTab, css }
 import server/scenarios { wait }
-import ./account { sign_in_by_form }
 import ./main { with_server }
-import ./party { voting }
-import ./phone { is_playable, open_phone }
+import ./helpers/party { voting }
+import ./helpers/devices { game_on, is_playable }
 
 with scenarios, test_tabs
 
@@ -15,9 +14,7 @@ fn with_three_plans() -> BrowserTab {
   party.bo.send(party.proposing([:hide(:murk)]))
   party.di.send(party.proposing([:hide(:haar)]))
   party.ed.send(party.proposing([:hide(:wisp)]))
-  tab = open_phone("/rooms/{party.room_id}/games/{party.group.number}")
-  sign_in_by_form(tab, "Cy", "a-password")
-  tab
+  game_on(:phone, party.group, "Cy")
 }
 
 fn scroll_down(tab: BrowserTab, pixels: F64) {

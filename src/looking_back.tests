@@ -3,11 +3,11 @@ import test_tabs { css, open_tab }
 import server/scenarios { kill, start, wait }
 import ../share/play { Order }
 import ../share/sea { at }
-import ./friends { started }
+import ./helpers/friends { started }
 import ./main { with_server }
 import ./orders
-import ./party { voting }
-import ./playing { game_tab, pieces }
+import ./helpers/party { voting }
+import ./helpers/pages { game_tab, pieces }
 import ../share/referee { approach, drift, drifts }
 
 with scenarios, test_tabs

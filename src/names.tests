@@ -2,14 +2,14 @@
 import calls { Seen }
 import test_tabs { BrowserTab, css }
 import server/scenarios { wait }
-import ./account { joined }
+import ./helpers/accounts { joined }
 import ./chat
-import ./friends { Friends, friends }
+import ./helpers/friends { Friends, friends }
 import ./games
 import ./invitations
 import ./main { with_server }
 import ./orders
-import ./playing { game_tab }
+import ./helpers/pages { game_tab, open_chat }
 import ./rooms
 import ./setup
 import ./votes { Decision }
@@ -104,7 +104,7 @@ test "no name on any screen can change the order of what's around it" {
 
     host.send(Server.orders.give_up(room_id, 2))
     tab = host.open_tab("/rooms/{room_id}/games/2")
-    tab.click(css("[role=tab]:nth-child(3)"))
+    open_chat(tab, :room)
     expect_names_apart(tab, [".crew", ".backers", ".offers"])
     tab.click("Back to the room")
     expect_names_apart(tab, [".past-games"])

@@ -3,7 +3,7 @@ import tasks
 import server/scenarios { wait }
 import ./main { with_server }
 import ./orders
-import ./party { at_patrols_turn, sail_to }
+import ./helpers/party { at_patrols_turn, sail_to }
 import ./results
 
 with scenarios

@@ -1,7 +1,7 @@
 import tasks
 import server/scenarios { kill, start }
-import ./account { joined }
-import ./friends { started }
+import ./helpers/accounts { joined }
+import ./helpers/friends { started }
 import ./main { with_server }
 import ../share/referee { approach, drift }
 

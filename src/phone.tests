@@ -1,58 +1,26 @@
 // A turn can be played on a phone without scrolling.
 import random
-import test_tabs { BrowserTab, css, open_blank_tab }
+import test_tabs { BrowserTab, css }
 import server/scenarios { wait }
 import ../share/board { Side }
 import ../share/plans
 import ../share/play { Order, Play }
 import ../share/referee { Truth, allowed_orders, drifts }
 import ../share/sea { Chart, at }
-import ./account { sign_in_by_form }
-import ./friends { started }
+import ./helpers/devices { Device, game_on, is_on_screen, is_playable, open_on }
+import ./helpers/friends { started }
 import ./main { with_server }
-import ./party { voting }
-import ./playing { game_tab }
+import ./helpers/party { voting }
 import ./orders
 
 with scenarios, test_tabs
 
-fn is_on_screen(tab: BrowserTab, target: Str) -> Bool {
-  tab.bounding_boxes(target).all(box => {
-    box.x >= 0.0 and box.y >= 0.0 and box.x + box.width <= 390.0 and box.y + box.height <= 800.0
-  })
-}
-
 test "the sea and the turn's buttons are on the screen when two slips are on offer" {
+  device = each(Device.narrow_window, :phone)
   with_server(() => {
     group = started(chart: :narrows)
     group.play_out([Order.hide(:murk)] + drifts("C2", "D2", "E2")[..3])
-    tab = game_tab(group, group.bo)
-    tab.resize(390, 800)
-    for target in [css(".sea"), "Slip into Haar", "Slip into Wisp", "Take back", "End turn"] {
-      expect is_on_screen(tab, target)
-    }
-  })
-}
-
-// A touch screen gets larger words and buttons than a narrow window does.
-pub fn open_phone(address: Str) -> BrowserTab {
-  tab = open_blank_tab()
-  tab.add_touch_screen()
-  tab.resize(390, 800)
-  tab.visit(address)
-  tab
-}
-
-pub fn is_playable(tab: BrowserTab) -> Bool {
-  is_on_screen(tab, css(".sea, .turn p, .turn button, .countdown"))
-}
-
-test "two slips and the rest of the turn fit on a touch screen too" {
-  with_server(() => {
-    group = started(chart: :narrows)
-    group.play_out([Order.hide(:murk)] + drifts("C2", "D2", "E2")[..3])
-    tab = open_phone("/rooms/{group.room_id}/games/1")
-    sign_in_by_form(tab, "Bo", "a-password")
+    tab = game_on(device, group, "Bo")
     for target in [css(".sea"), "Slip into Haar", "Slip into Wisp", "Take back", "End turn"] {
       expect is_on_screen(tab, target)
     }
@@ -68,8 +36,7 @@ fn play_on_phone(chart: Chart, side: Side, orders: [Order]) -> BrowserTab {
     group.rematch()
   }
 
-  tab = open_phone("/rooms/{group.room_id}/games/{group.number}")
-  sign_in_by_form(tab, "Ann", "a-password")
+  tab = game_on(:phone, group, "Ann")
   expect is_playable(tab)
   for order in orders {
     group.play_out([order])
@@ -100,9 +67,7 @@ test "a finished game's replay doesn't make a small phone scroll sideways" {
   with_server(() => {
     group = started(chart: :narrows)
     group.play_out(to_a_landing() + [:land])
-    tab = open_phone("/rooms/{group.room_id}/games/1")
-    tab.resize(360, 740)
-    sign_in_by_form(tab, "Ann", "a-password")
+    tab = game_on(:small_phone, group, "Ann")
     expect tab.is_visible("Next move") and not tab.overflows_horizontally(css("html, .result"))
   })
 }
@@ -148,7 +113,7 @@ test "any turn fits on a phone" (chart: Chart, side: Side, seed: Seed) {
 
 test "a practice game's turn fits on a phone" {
   with_server(() => {
-    tab = open_phone("/practice/smugglers?chart=narrows")
+    tab = open_on(:phone, "/practice/smugglers?chart=narrows")
     tab.click("Hide in Murk")
     expect tab.is_visible("Slip into Wisp") and is_playable(tab)
   })
@@ -173,8 +138,7 @@ test "a voting side's fullest turns fit on a phone with the countdown, and so do
     }
 
     (if side is :patrol { copy party.ed } else { copy party.bo }).send(party.proposing(plan))
-    tab = open_phone("/rooms/{party.room_id}/games/{party.group.number}")
-    sign_in_by_form(tab, "Ann", "a-password")
+    tab = game_on(:phone, party.group, "Ann")
     expect tab.is_visible(button) and tab.count(css(".countdown")) == 1 and is_playable(tab)
     expect tab.count(css(".last-action")) == 1
     tab.click("Look at plan 1")

@@ -1,31 +1,14 @@
 // Whole games, played through the page.
 import test_tabs { BrowserTab, css }
-import server/scenarios { TestClient, becomes_true, kill, start, wait }
+import server/scenarios { becomes_true, kill, start, wait }
 import ../share/play { Order }
 import ../share/sea { at }
-import ./friends { Friends, friends, started }
+import ./helpers/friends { friends, started }
+import ./helpers/pages { game_tab, pieces, take_turn }
 import ./main { with_server }
 import ../share/referee { approach, drift, drifts, haars_run }
 
 with scenarios, test_tabs
-
-pub fn game_tab(group: Friends, player: TestClient) -> BrowserTab {
-  player.open_tab("/rooms/{group.room_id}/games/1")
-}
-
-// What the drawing says of each bank, and then the cutter.
-pub fn pieces(tab: BrowserTab) -> List<Text> {
-  [".bank.bank-haar", ".bank.bank-murk", ".bank.bank-wisp", ".square:has(.cutter)"].map(piece => {
-    tab.name_of(css(piece))
-  })
-}
-
-// The page ignores a click on what another player's move has only just drawn.
-fn take_turn(tab: BrowserTab, clicks: [Str]) {
-  expect becomes_true(2s, () => tab.title().starts_with("Your turn"))
-  wait(1s)
-  for target in clicks { tab.click(target) }
-}
 
 test "the host starts the game, which takes everyone in the room to it" {
   with_server(() => {

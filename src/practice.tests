@@ -2,7 +2,7 @@
 import test_tabs { css, open_tab }
 import server/scenarios { becomes_true, wait }
 import ./main { with_server }
-import ./playing { pieces }
+import ./helpers/pages { pieces }
 
 with scenarios, test_tabs
 

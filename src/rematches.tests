@@ -2,11 +2,11 @@
 import test_tabs { css }
 import server/scenarios
 import ../share/board { Side }
-import ./account { joined }
-import ./friends { Friends, started }
+import ./helpers/accounts { joined }
+import ./helpers/friends { Friends, started }
 import ./main { with_server }
-import ./playing { game_tab }
-import ./setup { teams }
+import ./helpers/pages { game_tab, teams }
+import ./setup
 import ./invitations
 import ./orders
 

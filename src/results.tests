@@ -1,10 +1,10 @@
 import test_tabs { css }
 import server/scenarios { becomes_true, wait }
-import ./friends { started }
+import ./helpers/friends { started }
 import ./games
 import ./main { with_server }
 import ./orders
-import ./playing { game_tab }
+import ./helpers/pages { game_tab }
 import ./setup
 
 with scenarios
@@ -74,11 +74,7 @@ test "the latest twenty games are listed, and the standings count them all" with
     }
 
     tab = group.cy.open_tab("/rooms/{group.room_id}")
-    expect tab.count(css(".past-games li")) == 20
-    for row in 1..=20 {
-      expect tab.name_of(css(".past-games li:nth-child({row}) a")) == "Replay game {22 - row}"
-    }
-
+    expect tab.texts(css(".past-games a")) == List.filled_by(20, row => "Replay game {21 - row}")
     expect tab.texts(css("tbody tr")) == ["Ann 21 10 11 21", "Bo 0 0 0 21", "Cy 0 0 0 0"]
   })
 }

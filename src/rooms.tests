@@ -1,7 +1,7 @@
 import test_tabs { css, open_tab }
 import server/scenarios
-import ./account { join_by_form, joined }
-import ./friends { started }
+import ./helpers/accounts { join_by_form, joined }
+import ./helpers/friends { started }
 import ./main { with_server }
 import ./chat
 import ./setup

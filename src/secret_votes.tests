@@ -7,8 +7,10 @@ import ../share/referee { drifts }
 import ../share/sea { at }
 import ./main { with_server }
 import ./orders
-import ./party { Party, at_patrols_turn, hidden_in_murk, sail_to, second_drifts, slip_into_wisp }
-import ./playing { game_tab }
+import ./helpers/party {
+  Party, at_patrols_turn, hidden_in_murk, sail_to, second_drifts, slip_into_wisp,
+}
+import ./helpers/pages { game_and_rooms_tabs }
 
 with scenarios
 
@@ -105,15 +107,10 @@ fn are_sent_nothing(tabs: [BrowserTab], during: fn()) -> Bool {
   tabs.map(tab => tab.received_text()) == before
 }
 
-// The game and the list of rooms, for each of those who aren't smugglers.
-fn outsiders_tabs(party: Party) -> List<BrowserTab> {
-  [party.ann, party.ed, party.flo].flat_map(it => [game_tab(party.group, it), it.open_tab("/")])
-}
-
 test "other open pages are sent nothing of a side's votes until a plan is played" with test_tabs {
   with_server(() => {
     party = hidden_in_murk()
-    tabs = outsiders_tabs(party)
+    tabs = game_and_rooms_tabs(party.group, [party.ann, party.ed, party.flo])
     expect are_sent_nothing(tabs, () => {
       party.bo.send(party.proposing(slip_into_wisp))
       party.cy.send(party.proposing(drifts("B1", "D2", "E2")))
@@ -129,7 +126,7 @@ test "they're sent nothing of an offer, even while their own countdown runs" wit
   with_server(() => {
     party = at_patrols_turn()
     party.ann.send(party.proposing(sail_to("D5")))
-    tabs = outsiders_tabs(party)
+    tabs = game_and_rooms_tabs(party.group, [party.ann, party.ed, party.flo])
     expect are_sent_nothing(tabs, () => party.bo.send(Server.orders.give_up(party.room_id, 1)))
   })
 }

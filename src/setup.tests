@@ -1,13 +1,10 @@
-import test_tabs { BrowserTab, css }
+import test_tabs { css }
 import server/scenarios { becomes_true }
+import ./helpers/pages { teams }
 import ./main { with_server }
-import ./friends { friends }
+import ./helpers/friends { friends }
 
 with scenarios
-
-pub fn teams(tab: BrowserTab) -> List<Text> {
-  ["smugglers", "patrol", "watching"].map(side => tab.texts(css(".side-{side} .name")).join(" "))
-}
 
 test "the host divides the sides and picks the chart, and everyone sees it" with test_tabs {
   with_server(() => {

@@ -4,16 +4,11 @@ import random
 import test_server
 import test_tabs { BrowserTab, css }
 import server/scenarios { wait }
-import ./friends { started }
+import ./helpers/friends { started }
 import ./main { with_server }
-import ./playing { game_tab }
+import ./helpers/pages { Audience, game_tab, open_chat }
 
 with scenarios, test_tabs
-
-table Audience | tab: Str                  | field: Str {
-  side         | "[role=tab]:nth-child(2)" | "Message to your side"
-  room         | "[role=tab]:nth-child(3)" | "Message to the room"
-}
 
 // `is_on_its_way` says that the words in the field have been sent, and haven't been touched since.
 data Chat { words: Text = "", is_on_its_way: Bool = false, messages: List<Text> = [] }
@@ -28,7 +23,7 @@ type Player {
 
 fn Player.show(edit self, audience: Audience) {
   @showing = if @is_in_game { audience } else { :room }
-  if @is_in_game { @tab.click(css(audience.tab)) }
+  if @is_in_game { open_chat(@tab, audience) }
 }
 
 fn Player.write(edit self, words: Str) {

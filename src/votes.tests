@@ -1,9 +1,9 @@
 import tasks
 import server/scenarios { kill, start }
 import ../share/referee { drift, drifts, hidden_in }
-import ./account { joined }
+import ./helpers/accounts { joined }
 import ./main { with_server }
-import ./party { at_patrols_turn, hidden_in_murk, sail_to, slip_into_wisp, voting }
+import ./helpers/party { at_patrols_turn, hidden_in_murk, sail_to, slip_into_wisp, voting }
 import ./setup
 
 with scenarios

@@ -1,20 +1,15 @@
 // Sides that vote, through the page.
-import test_tabs { BrowserTab, css, open_tab }
+import test_tabs { css, open_tab }
 import server/scenarios { move_clock, wait }
 import ../share/referee { drifts }
 import ./main { with_server }
-import ./party { at_patrols_turn, before_a_search, hidden_in_murk, sail_to, slip_into_wisp, voting }
-import ./playing { game_tab, pieces }
-import ./steady_server { with_steady_server }
+import ./helpers/party {
+  at_patrols_turn, before_a_search, hidden_in_murk, sail_to, slip_into_wisp, voting,
+}
+import ./helpers/pages { game_tab, pieces, press }
+import ./helpers/steady_server { with_steady_server }
 
 with scenarios, test_tabs
-
-// The page ignores a click on what a teammate's vote has only just moved.
-pub fn press(tab: BrowserTab, targets: [Str]) {
-  wait(2s)
-  for target in targets { tab.click(target) }
-  wait(1s)
-}
 
 test "a draft stays in its own page, and what's taken back is left out of the plan" {
   with_server(() => {

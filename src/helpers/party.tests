@@ -1,17 +1,17 @@
 // Six friends whose sides vote, and the calls that their pages would make.
 import calls { ExportCall, Seen }
 import server/scenarios { TestClient }
-import ../share/board { Side }
-import ../share/play { Order, Play }
-import ../share/referee { drifts }
-import ../share/sea { Chart, at }
-import ./account { joined }
+import ../../share/board { Side }
+import ../../share/play { Order, Play }
+import ../../share/referee { drifts }
+import ../../share/sea { Chart, at }
+import ./accounts { joined }
 import ./friends { Friends, friends }
-import ./games { GameView, HuddleView }
-import ./invitations
-import ./orders
-import ./setup
-import ./votes { Decision }
+import ../games { GameView, HuddleView }
+import ../invitations
+import ../orders
+import ../setup
+import ../votes { Decision }
 
 pub type Party {
   pub group: Friends,

@@ -1,6 +1,6 @@
 // A server for scenes in which only the devices' clocks change.
 import server/scenarios
-import ./main { serve }
+import ../main { serve }
 
 // A scene's pages and its server share one clock, which `move_clock` changes for them all. This
 // server's keeps its own time instead, so that `move_clock` only changes the devices'.

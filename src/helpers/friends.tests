@@ -1,15 +1,15 @@
 // Three friends for scenes to use, and the calls that their pages would make.
 import calls { ExportCall, Seen }
 import server/scenarios { TestClient }
-import ../share/board { Side }
-import ../share/play { Order }
-import ../share/sea { Chart }
-import ./account { joined }
-import ./games { GameView }
-import ./invitations
-import ./orders { Glimpse }
-import ./rooms { RoomView }
-import ./setup
+import ../../share/board { Side }
+import ../../share/play { Order }
+import ../../share/sea { Chart }
+import ./accounts { joined }
+import ../games { GameView }
+import ../invitations
+import ../orders { Glimpse }
+import ../rooms { RoomView }
+import ../setup
 
 // Ann hosts a room, which Bo and Cy have joined. `number` is that of the game that they're on.
 pub type Friends {
@@ -48,6 +48,8 @@ pub fn started(cys_side: Side? = none, chart: Chart = :open_water) -> Friends {
   _ = group.ann.send(Server.games.start(group.room_id))
   group
 }
+
+pub fn Friends.game_address(self) -> Text { "/rooms/{@room_id}/games/{@number}" }
 
 pub fn Friends.rematch(edit self) { @number = @ann.send(Server.games.rematch(@room_id, @number)) }
 
