@@ -1,15 +1,11 @@
 import calls { Seen }
 import server/access_test { Customer }
 import server/request_search
-import server/scenarios { TestClient }
-import ../share/board { Side }
-import ./orders { Glimpse }
+import server/scenarios
 import ./helpers/accounts { joined }
+import ./helpers/friends { friends }
 import ./main { with_server }
-import ./rooms
 import ./invitations
-import ./setup
-import ./games
 import ./chat
 import ./votes { Decision }
 
@@ -38,45 +34,29 @@ test "no request breaks a rule or gets a 500" (seed: request_search.Seed) with s
 // This is called for each of two users, on one server. Each hosts a game with a friend, and has a
 // watcher to remove.
 fn set_up_users(name: Str) -> Customer {
-  (host, signed_out) = (joined(name), joined("old-{name}"))
+  (friend, watcher, foe) = ("pal-{name}", "left-{name}", "foe-{name}")
+  signed_out = joined("old-{name}")
   expect signed_out.post("/_calls/sign_out", "").status() == 204
 
-  room_id = host.send(Server.rooms.open("{name}'s room"))
-  accepting = Server.invitations.accept(host.send(Server.rooms.show(room_id)).code)
-  (friend, watcher) = (joined("pal-{name}"), joined("left-{name}"))
-  _ = (friend.send(accepting), watcher.send(accepting))
-  players = host.send(Server.rooms.show(room_id)).players
-  for place, side in Side.all {
-    host.send(Server.setup.set_side(room_id, players[place].id, side))
-  }
-
-  _ = host.send(Server.games.start(room_id))
-  seen = Seen.of(Glimpse { revision: 0, boat: none })
-  host.send(Server.orders.give(room_id, 1, seen, :hide(:haar)))
+  group = friends(names: [name, friend, watcher], room: "{name}'s room")
+  (host, room_id) = (group.player(name), group.room_id)
+  group.start(smugglers: [name], patrol: [friend])
+  group.give(host, [:hide(:haar)])
   host.send(Server.chat.send(room_id, 1, "{name} says hide"))
   _ = host.send(Server.chat.list(room_id, 1))
-  set_up_a_vote(name, host, friend)
-  Customer {
-    people: [copy host, friend],
-    refused: [(signed_out, "/_calls/rooms/*")],
-    leavers: [(watcher, host.new_call(Server.invitations.remove(room_id, players[2].id)))],
-  }
-}
 
-// In a second room, the host and the friend smuggle together, and have a plan to vote on.
-fn set_up_a_vote(name: Str, host: TestClient, friend: TestClient) {
-  room_id = host.send(Server.rooms.open("{name}'s vote"))
-  accepting = Server.invitations.accept(host.send(Server.rooms.show(room_id)).code)
-  _ = (friend.send(accepting), joined("foe-{name}").send(accepting))
-  players = host.send(Server.rooms.show(room_id)).players
-  for place, side in [Side.smugglers, :smugglers, :patrol] {
-    host.send(Server.setup.set_side(room_id, players[place].id, side))
-  }
-
-  host.send(Server.setup.set_mode(room_id, :sides_vote))
-  _ = host.send(Server.games.start(room_id))
+  // In a second room, the host and the friend smuggle together, and have a plan to vote on.
+  voters = group.in_another_room([name, friend, foe], "{name}'s vote")
+  voters.start(smugglers: [name, friend], patrol: [foe], mode: :sides_vote)
   seen = Seen.of(Decision { revision: 0 })
-  host.send(Server.votes.withdraw(room_id, 1, seen))
-  host.send(Server.votes.propose(room_id, 1, seen, [:hide(:murk)]))
-  host.send(Server.votes.back(room_id, 1, seen, [:hide(:murk)]))
+  host.send(Server.votes.withdraw(voters.room_id, 1, seen))
+  host.send(Server.votes.propose(voters.room_id, 1, seen, [:hide(:murk)]))
+  host.send(Server.votes.back(voters.room_id, 1, seen, [:hide(:murk)]))
+
+  removal = host.new_call(Server.invitations.remove(room_id, group.id_of(watcher)))
+  Customer {
+    people: [copy host, group.player(friend)],
+    refused: [(signed_out, "/_calls/rooms/*")],
+    leavers: [(group.player(watcher), removal)],
+  }
 }

@@ -10,9 +10,7 @@ import ./games
 import ./invitations
 import ./main { with_server }
 import ./orders { Glimpse }
-import ./helpers/party {
-  Party, at_patrols_turn, before_a_search, hidden_in_murk, sail_to, slip_into_wisp,
-}
+import ./helpers/party { at_patrols_turn, before_a_search, hidden_in_murk, sail_to, slip_into_wisp }
 import ./rooms
 import ./setup
 import ./state { Game, Room, Seat }
@@ -32,7 +30,7 @@ pub fn sent_to(group: Friends, players: [TestClient]) -> List<Text> {
 }
 
 // What Ann, Bo and Cy are sent.
-fn lines(group: Friends) -> List<Text> { sent_to(group, [group.ann, group.bo, group.cy]) }
+fn lines(group: Friends) -> List<Text> { sent_to(group, [group.ann(), group.bo(), group.cy()]) }
 
 fn is_everyones(group: Friends, line: Str) -> Bool { lines(group).all(sent => sent == line) }
 
@@ -44,7 +42,7 @@ test "starting is the host's action, and each order is its player's" {
     for order in [Order.hide(:haar)]
         + approach
         + [:take_back, approach[approach.size - 1], :search(:murk)] {
-      who = if group.game_for(group.ann).play.turn() == :patrol { "Ann" } else { "Bo" }
+      who = if group.game_for(group.ann()).play.turn() == :patrol { "Ann" } else { "Bo" }
       group.play_out([order])
       wait(1m)
       expect is_everyones(group, "{who} 1")
@@ -71,8 +69,8 @@ test "the action that was accepted later counts, even if the clock has gone back
     group = started(cys_side: :smugglers)
     group.play_out([:hide(:haar), drift(:haar, "C1")])
     move_clock(-10m)
-    group.cy.send(group.order_from(group.cy, :slip(:murk)))
-    expect sent_to(group, [group.bo]) == ["Cy 0"]
+    group.cy().send(group.order_from(group.cy(), :slip(:murk)))
+    expect sent_to(group, [group.bo()]) == ["Cy 0"]
     move_clock(-10m)
     group.play_out([drift(:murk, "D2")])
     expect is_everyones(group, "Bo 0")
@@ -83,18 +81,18 @@ test "an order on an out-of-date screen, the room's setup, and coming or going a
   with_server(() => {
     group = started()
     group.play_out([:hide(:haar)])
-    stale = group.order_from(group.bo, drift(:murk, "D2"))
+    stale = group.order_from(group.bo(), drift(:murk, "D2"))
     group.play_out([drift(:haar, "C1")])
     wait(3m)
-    expect group.bo.send(stale) fails e and e.message.starts_with("The game had just changed")
-    expect group.cy.post_call(Server.orders.give_up(group.room_id, 1)).status() == 403
-    expect group.ann.post_call(Server.games.start(group.room_id)).status() == 400
-    group.ann.send(Server.orders.withdraw_offer(group.room_id, 1))
-    group.ann.send(Server.setup.set_chart(group.room_id, :narrows))
-    group.ann.send(Server.setup.set_mode(group.room_id, :sides_vote))
-    group.ann.send(Server.setup.shuffle_sides(group.room_id))
-    group.cy.send(Server.invitations.leave(group.room_id))
-    _ = group.cy.send(Server.invitations.accept(group.room().code))
+    expect group.bo().send(stale) fails e and e.message.starts_with("The game had just changed")
+    expect group.cy().post_call(Server.orders.give_up(group.room_id, 1)).status() == 403
+    expect group.ann().post_call(Server.games.start(group.room_id)).status() == 400
+    group.ann().send(Server.orders.withdraw_offer(group.room_id, 1))
+    group.ann().send(Server.setup.set_chart(group.room_id, :narrows))
+    group.ann().send(Server.setup.set_mode(group.room_id, :sides_vote))
+    group.ann().send(Server.setup.shuffle_sides(group.room_id))
+    group.cy().send(Server.invitations.leave(group.room_id))
+    _ = group.cy().send(Server.invitations.accept(group.room().code))
     expect is_everyones(group, "Bo 3")
   })
 }
@@ -102,11 +100,11 @@ test "an order on an out-of-date screen, the room's setup, and coming or going a
 test "a host who only watched the start is still named after leaving" {
   with_server(() => {
     var group = started(cys_side: :patrol)
-    group.ann.send(Server.orders.call_off(group.room_id, 1))
-    group.ann.send(Server.setup.set_side(group.room_id, group.id_of("Ann"), none))
+    group.ann().send(Server.orders.call_off(group.room_id, 1))
+    group.set_side("Ann", none)
     group.rematch()
-    group.ann.send(Server.invitations.leave(group.room_id))
-    expect sent_to(group, [group.bo, group.cy]) == ["Ann 0", "Ann 0"]
+    group.ann().send(Server.invitations.leave(group.room_id))
+    expect sent_to(group, [group.bo(), group.cy()]) == ["Ann 0", "Ann 0"]
   })
 }
 
@@ -114,9 +112,9 @@ test "a game that has ended has no last action, however it ended" {
   with_server(() => {
     group = started()
     group.play_out([Order.hide(:murk)] + approach)
-    group.ann.send(
+    group.ann().send(
       each(
-        group.order_from(group.ann, :search(:murk)),
+        group.order_from(group.ann(), :search(:murk)),
         Server.orders.give_up(group.room_id, 1),
         Server.orders.call_off(group.room_id, 1),
       )
@@ -184,10 +182,10 @@ test "of two actions in the same instant, the one that was accepted later counts
 // ## Sides that vote
 
 // What the smugglers, the patrol and the watcher are sent. Teammates have to agree.
-fn by_audience(party: Party) -> List<Text> {
-  expect sent_to(party.group, [party.cy, party.di, party.ed])
-    == sent_to(party.group, [party.bo, party.bo, party.ann])
-  sent_to(party.group, [party.bo, party.ann, party.flo])
+fn by_audience(party: Friends) -> List<Text> {
+  expect sent_to(party, [party.cy(), party.di(), party.ed()])
+    == sent_to(party, [party.bo(), party.bo(), party.ann()])
+  sent_to(party, [party.bo(), party.ann(), party.flo()])
 }
 
 test "a proposal, a vote, an offer and their withdrawals are only actions to their own side" {
@@ -196,18 +194,18 @@ test "a proposal, a vote, an offer and their withdrawals are only actions to the
     wait(5m)
     expect by_audience(party) == ["Di 5", "the smugglers 5", "the smugglers 5"]
     for (who, player, call) in [
-      ("Bo", party.bo, party.proposing(slip_into_wisp)),
-      ("Cy", party.cy, Server.orders.give_up(party.room_id, 1)),
-      ("Bo", party.bo, party.backing(slip_into_wisp)),
-      ("Cy", party.cy, Server.orders.withdraw_offer(party.room_id, 1)),
-      ("Bo", party.bo, party.withdrawing()),
+      ("Bo", party.bo(), party.proposing(slip_into_wisp)),
+      ("Cy", party.cy(), Server.orders.give_up(party.room_id, 1)),
+      ("Bo", party.bo(), party.backing(slip_into_wisp)),
+      ("Cy", party.cy(), Server.orders.withdraw_offer(party.room_id, 1)),
+      ("Bo", party.bo(), party.withdrawing()),
     ] {
       player.send(call)
       expect by_audience(party) == ["{who} 0", "the smugglers 5", "the smugglers 5"]
     }
 
     wait(1m)
-    party.ed.send(Server.orders.give_up(party.room_id, 1))
+    party.ed().send(Server.orders.give_up(party.room_id, 1))
     expect by_audience(party) == ["Bo 1", "Ed 0", "the smugglers 6"]
   })
 }
@@ -216,10 +214,10 @@ test "from outside, a plan that's played is its side's action, by a majority or 
   has_majority = each(true, false)
   with_server(() => {
     party = at_patrols_turn()
-    party.ann.send(party.proposing(sail_to("D5")))
+    party.ann().send(party.proposing(sail_to("D5")))
     wait(80s)
-    party.bo.send(Server.orders.give_up(party.room_id, 1))
-    if has_majority { party.ed.send(party.backing(sail_to("D5"))) }
+    party.bo().send(Server.orders.give_up(party.room_id, 1))
+    if has_majority { party.ed().send(party.backing(sail_to("D5"))) }
     wait(80s)
     expect by_audience(party)
       == ["the patrol 1", if has_majority { "Ed 1" } else { "Ann 2" }, "the patrol 1"]
@@ -229,7 +227,7 @@ test "from outside, a plan that's played is its side's action, by a majority or 
 test "a plan that's played after a restart doesn't show when its countdown ran out" {
   with_server(() => {
     party = at_patrols_turn()
-    party.ann.send(party.proposing(sail_to("D5")))
+    party.ann().send(party.proposing(sail_to("D5")))
     kill()
     wait(10m)
     start([])
@@ -243,10 +241,10 @@ test "a proposal, a vote or an order that's refused isn't an action, even to its
     party = at_patrols_turn()
     wait(5m)
     for (player, call) in [
-      (party.ann, party.proposing(sail_to("A1"))),
-      (party.ann, party.backing(sail_to("D5"))),
-      (party.ann, party.group.order_from(party.ann, :end_turn)),
-      (party.cy, party.withdrawing()),
+      (party.ann(), party.proposing(sail_to("A1"))),
+      (party.ann(), party.backing(sail_to("D5"))),
+      (party.ann(), party.order_from(party.ann(), :end_turn)),
+      (party.cy(), party.withdrawing()),
     ] {
       expect player.post_call(call).status() == 400
     }
@@ -258,7 +256,7 @@ test "a proposal, a vote or an order that's refused isn't an action, even to its
 test "a game that a plan ends has no last action" {
   with_server(() => {
     party = before_a_search(is_in_murk: true)
-    party.ann.send(party.proposing([sail_to("D4")[0], :search(:murk)]))
+    party.ann().send(party.proposing([sail_to("D4")[0], :search(:murk)]))
     wait(91s)
     expect by_audience(party) == ["nothing", "nothing", "nothing"]
   })
@@ -267,9 +265,9 @@ test "a game that a plan ends has no last action" {
 test "of two deciding votes that come at once, only the one that's taken is an action" {
   with_server(() => {
     party = hidden_in_murk()
-    party.bo.send(party.proposing(slip_into_wisp))
+    party.bo().send(party.proposing(slip_into_wisp))
     wait(1m)
-    (voters, backing) = ([copy party.cy, copy party.di], party.backing(slip_into_wisp))
+    (voters, backing) = ([party.cy(), party.di()], party.backing(slip_into_wisp))
     replies = simulate(only: [], () => tasks.map_index(2, i => voters[i].post_call(backing)))
     expect replies.count(reply => reply.status() == 200) == 1
     taken = if replies[0].status() == 200 { "Cy 0" } else { "Di 0" }

@@ -15,7 +15,7 @@ test "a side's talk reaches teammates only, and the room's reaches everyone" wit
   with_server(() => {
     group = started(cys_side: :smugglers)
     (bo, cy, ann) =
-      (game_tab(group, group.bo), game_tab(group, group.cy), game_tab(group, group.ann))
+      (game_tab(group, group.bo()), game_tab(group, group.cy()), game_tab(group, group.ann()))
     bo.click("Side chat")
     bo.type("Message to your side", "Hide in Wisp")
     bo.click("Send")
@@ -39,7 +39,7 @@ test "a side's talk reaches teammates only, and the room's reaches everyone" wit
 test "words that were typed for a side don't move to the room's field" with test_tabs {
   with_server(() => {
     group = started()
-    tab = game_tab(group, group.bo)
+    tab = game_tab(group, group.bo())
     tab.click("Side chat")
     tab.type("Message to your side", "We're in Wisp")
     tab.click("Room chat")
@@ -50,7 +50,7 @@ test "words that were typed for a side don't move to the room's field" with test
 test "a half-written message is still there after a look at the log" with test_tabs {
   with_server(() => {
     group = started()
-    tab = game_tab(group, group.bo)
+    tab = game_tab(group, group.bo())
     tab.click("Side chat")
     tab.type("Message to your side", "Make for the")
     tab.click("Log")
@@ -62,10 +62,10 @@ test "a half-written message is still there after a look at the log" with test_t
 test "a half-written message follows a player into the game that the host starts" with test_tabs {
   with_server(() => {
     group = started()
-    group.bo.send(Server.orders.give_up(group.room_id, 1))
-    tab = group.cy.open_tab("/rooms/{group.room_id}")
+    group.bo().send(Server.orders.give_up(group.room_id, 1))
+    tab = group.cy().open_tab("/rooms/{group.room_id}")
     tab.type("Message to the room", "Wait for")
-    _ = group.ann.send(Server.games.start(group.room_id))
+    _ = group.ann().send(Server.games.start(group.room_id))
     expect becomes_true(2s, () => tab.is_visible("Game 2 · Open Water"))
     wait(1s)
     tab.click("Room chat")
@@ -84,7 +84,7 @@ test "each chat keeps its own unsent words wherever the player goes, until they'
 
   with_server(() => {
     group = started()
-    tab = game_tab(group, group.bo)
+    tab = game_tab(group, group.bo())
     for chat in Audience.all {
       tab.click(chat.title)
       tab.type(chat.field, "Words for the {chat.title}")
@@ -109,7 +109,7 @@ test "a message that's slow to arrive clears its own field, and not the one that
     with test_tabs {
   with_server(() => {
     group = started()
-    tab = game_tab(group, group.bo)
+    tab = game_tab(group, group.bo())
     tab.click("Side chat")
     tab.type("Message to your side", "We're in Wisp")
     tab.set_network(:late_request(3s))
@@ -130,7 +130,7 @@ test "a slow reply clears the words that were sent, and leaves any that were typ
   typed_since = each("Make for the west cove", "one", "")
   with_server(() => {
     group = started()
-    tab = game_tab(group, group.bo)
+    tab = game_tab(group, group.bo())
     tab.click("Side chat")
     tab.type("Message to your side", "one")
     tab.set_network(:late_reply(5s))
@@ -148,7 +148,7 @@ test "a slow reply clears the words that were sent, and leaves any that were typ
 test "a message that's typed straight after Enter takes the last one's place" with test_tabs {
   with_server(() => {
     group = started()
-    tab = game_tab(group, group.bo)
+    tab = game_tab(group, group.bo())
     tab.click("Side chat")
     tab.type("Message to your side", "one")
     tab.set_network(:late_reply(5s))
@@ -162,7 +162,7 @@ test "a message that's typed straight after Enter takes the last one's place" wi
 test "a double press sends a message once, and doesn't complain of the empty field" with test_tabs {
   with_server(() => {
     group = started()
-    tab = game_tab(group, group.bo)
+    tab = game_tab(group, group.bo())
     tab.click("Side chat")
     tab.type("Message to your side", "one")
     if each(true, false) {
@@ -179,7 +179,7 @@ test "an empty field is refused until it's typed in, and the same words can be s
     with test_tabs {
   with_server(() => {
     group = started()
-    tab = game_tab(group, group.bo)
+    tab = game_tab(group, group.bo())
     for target in ["Side chat", "Send"] { tab.click(target) }
     expect tab.texts(css(".field-error")) == ["Write a message of up to 300 characters."]
     tab.type("Message to your side", "g")
@@ -203,7 +203,7 @@ test "words that are refused, or that never get through, stay to be sent again" 
   set_time_limit(2m)
   with_server(() => {
     group = started()
-    tab = game_tab(group, group.bo)
+    tab = game_tab(group, group.bo())
     tab.click("Side chat")
     for words in [Text("  "), "x".repeat(301)] {
       tab.type("Message to your side", words)
@@ -231,7 +231,7 @@ test "words that are refused, or that never get through, stay to be sent again" 
 test "a message that's unanswered at a reload is back in its field, with a notice" with test_tabs {
   with_server(() => {
     group = friends()
-    tab = group.bo.open_tab("/rooms/{group.room_id}")
+    tab = group.bo().open_tab("/rooms/{group.room_id}")
     tab.type("Message to the room", "Wait for")
     tab.set_network(:lost_request(1))
     tab.click("Send")
@@ -243,7 +243,7 @@ test "a message that's unanswered at a reload is back in its field, with a notic
 test "words that were typed in the room and sent from the game leave no notice" with test_tabs {
   with_server(() => {
     group = started()
-    tab = group.bo.open_tab("/rooms/{group.room_id}")
+    tab = group.bo().open_tab("/rooms/{group.room_id}")
     tab.type("Message to the room", "Wait for")
     for target in ["Go to the game", "Room chat", "Send"] { tab.click(target) }
     if each(true, false) { tab.click("Back to the room") } else { tab.back() }
@@ -257,7 +257,7 @@ test "a reload leaves unsent words in the room's field, and the next to sign in 
     with test_tabs {
   with_server(() => {
     group = friends()
-    tab = group.bo.open_tab("/rooms/{group.room_id}")
+    tab = group.bo().open_tab("/rooms/{group.room_id}")
     tab.type("Message to the room", "Wait for")
     tab.reload()
     expect tab.value("Message to the room") == "Wait for"
@@ -278,15 +278,15 @@ test "whatever comes between the typing and a reload, the words are back until t
   interruption = Interruption.all[each(0..Interruption.all.size)]
   with_server(() => {
     group = friends()
-    tab = group.bo.open_tab("/rooms/{group.room_id}")
+    tab = group.bo().open_tab("/rooms/{group.room_id}")
     tab.type("Message to the room", "Wait for")
     match interruption {
       :nothing => {}
       :toast => tab.click("Copy link")
       :dialog => for target in ["Leave room", "Cancel"] { tab.click(target) }
       :news => {
-        group.ann.send(Server.chat.send(group.room_id, none, "Ready?"))
-        group.ann.send(Server.invitations.change_code(group.room_id))
+        group.ann().send(Server.chat.send(group.room_id, none, "Ready?"))
+        group.ann().send(Server.invitations.change_code(group.room_id))
       }
       :detour => for target in ["Which Bank of Fog", css(".room-card")] { tab.click(target) }
       :reload => tab.reload()
@@ -306,7 +306,7 @@ test "after a reload in a game, each chat has its own unsent words and no other'
   set_time_limit(2m)
   with_server(() => {
     var group = started()
-    tab = game_tab(group, group.bo)
+    tab = game_tab(group, group.bo())
     for chat in Audience.all {
       tab.click(chat.title)
       tab.type(chat.field, "Words for the {chat.title}")
@@ -320,13 +320,13 @@ test "after a reload in a game, each chat has its own unsent words and no other'
     }
 
     // Bo is on the other side in the next game.
-    group.ann.send(Server.orders.call_off(group.room_id, 1))
+    group.ann().send(Server.orders.call_off(group.room_id, 1))
     group.rematch()
     tab.visit(group.game_address())
     tab.click("Side chat")
     expect tab.value("Message to your side") == ""
 
-    tab.visit("/rooms/{group.bo.send(Server.rooms.open("Another"))}")
+    tab.visit("/rooms/{group.bo().send(Server.rooms.open("Another"))}")
     expect tab.value("Message to the room") == ""
   })
 }
@@ -334,7 +334,7 @@ test "after a reload in a game, each chat has its own unsent words and no other'
 test "a browser that can't store unsent words still keeps them until a reload" with test_tabs {
   with_server(() => {
     group = started()
-    tab = group.bo.open_tab("/rooms/{group.room_id}")
+    tab = group.bo().open_tab("/rooms/{group.room_id}")
     tab.set_storage_full(true)
     tab.type("Message to the room", "Wait for")
     for target in ["Go to the game", "Room chat"] { tab.click(target) }
@@ -351,13 +351,13 @@ test "however a player leaves a browser, the next one isn't shown their unsent w
   with_server(() => {
     group = friends()
     address = "/rooms/{group.room_id}"
-    tab = group.bo.open_tab(address)
+    tab = group.bo().open_tab(address)
     tab.type("Message to the room", "Wait for")
     if each(false, true) { tab.reload() }
     match parting {
       :signs_out => tab.click("Sign out")
-      :signs_out_in_another_tab => group.bo.open_tab("/").click("Sign out")
-      :session_ends | :session_ends_and_reloads => _ = group.bo.post("/_calls/sign_out", "")
+      :signs_out_in_another_tab => group.bo().open_tab("/").click("Sign out")
+      :session_ends | :session_ends_and_reloads => _ = group.bo().post("/_calls/sign_out", "")
     }
 
     if parting is :session_ends_and_reloads { tab.reload() }
@@ -379,8 +379,8 @@ test "however a player leaves a browser, the next one isn't shown their unsent w
 test "a watcher has no side to talk to" with test_tabs {
   with_server(() => {
     group = started()
-    expect game_tab(group, group.cy).texts(css("[role=tab]")) == ["Log", "Room chat"]
-    expect group.cy.send(Server.chat.send(group.room_id, 1, "Psst")) fails e
+    expect game_tab(group, group.cy()).texts(css("[role=tab]")) == ["Log", "Room chat"]
+    expect group.cy().send(Server.chat.send(group.room_id, 1, "Psst")) fails e
       and e.message == "You're only watching this game."
   })
 }
@@ -389,10 +389,10 @@ test "a chat keeps its last two hundred messages" {
   with_server(() => {
     group = friends()
     for number in 1..=202 {
-      group.bo.send(Server.chat.send(group.room_id, none, "{number}"))
+      group.bo().send(Server.chat.send(group.room_id, none, "{number}"))
     }
 
-    kept = group.ann.send(Server.chat.list(group.room_id, none))
+    kept = group.ann().send(Server.chat.list(group.room_id, none))
     expect kept.size == 200 and kept[0].text == "3" and kept[199].text == "202"
   })
 }

@@ -24,8 +24,8 @@ test "a countdown stays right when a fast clock is put right during the vote" {
   with_steady_server(() => {
     party = voting()
     move_clock(10m)
-    tab = game_tab(party.group, party.cy)
-    party.bo.send(party.proposing([:hide(:murk)]))
+    tab = game_tab(party, party.cy())
+    party.bo().send(party.proposing([:hide(:murk)]))
     wait(5s)
     move_clock(-10m)
     wait(20s)
@@ -38,7 +38,7 @@ test "a countdown stays right when a fast clock is put right during the vote" {
 
 // Cy opens the game, or else "Your rooms", with this fault on the call that asks the time.
 fn open_with(group: Friends, fault: test_server.NetworkMode) -> BrowserTab {
-  tab = group.cy.open_tab("/rules")
+  tab = group.cy().open_tab("/rules")
   if fault is not :ok { tab.set_network(fault, only: asking_the_time) }
   tab.visit(if each(true, false) { group.game_address() } else { "/" })
   tab
@@ -90,10 +90,10 @@ test "the line is right after the page has slept while it waited to hear the ser
 test "a room's past games are timed by the server's clock too" {
   with_steady_server(() => {
     group = started()
-    group.ann.send(Server.orders.call_off(group.room_id, 1))
+    group.ann().send(Server.orders.call_off(group.room_id, 1))
     wait(130s)
     move_clock(each(10m, -10m))
-    tab = group.cy.open_tab("/rooms/{group.room_id}")
+    tab = group.cy().open_tab("/rooms/{group.room_id}")
     expect tab.texts(css(".past-games time")) == ["2 minutes ago"]
     move_clock(1h)
     wait(10s)
@@ -104,7 +104,7 @@ test "a room's past games are timed by the server's clock too" {
 test "a change to the device's clock does no harm while the server can't be reached" {
   with_steady_server(() => {
     group = started()
-    tab = game_tab(group, group.cy)
+    tab = game_tab(group, group.cy())
     tab.set_network(:offline)
     move_clock(each(10m, -10m))
     wait(70s)
@@ -150,22 +150,22 @@ fn ways_to_tell(at: Moment, now: Moment) -> List<Text> {
 fn expect_true_times(seed: Int, next_jump: fn(edit Rng) -> Duration) {
   var rng = random.new(seed)
   party = voting()
-  began = party.ann.send(Server.votes.time())
+  began = party.ann().send(Server.votes.time())
   tabs = [
-    game_tab(party.group, party.cy),
-    game_tab(party.group, party.ann),
-    party.ann.open_tab("/", browser: "phone"),
+    game_tab(party, party.cy()),
+    game_tab(party, party.ann()),
+    party.ann().open_tab("/", browser: "phone"),
   ]
 
   for _ in 0..5 {
-    party.bo.send(party.withdrawing())
-    party.bo.send(party.proposing([:hide(:murk)]))
-    deadline = party.huddle_for(party.bo).deadline else never
+    party.bo().send(party.withdrawing())
+    party.bo().send(party.proposing([:hide(:murk)]))
+    deadline = party.huddle_for(party.bo()).deadline else never
     wait(1s)
     go_through(rng.choice(Upset.all) else never, next_jump(edit rng), tabs, edit rng)
     wait(10s)
 
-    now = party.ann.send(Server.votes.time())
+    now = party.ann().send(Server.votes.time())
     expect (seconds_shown(tabs[0]) * 1000 - (deadline - now).ms()).abs() <= 2000
     for tab in tabs[1..] {
       expect ways_to_tell(began, now).has(tab.texts(css("time"))[0])

@@ -1,32 +1,18 @@
 // The list of who's playing keeps its words whole, and its names in line.
 import test_tabs { BrowserTab, css }
 import server/scenarios { becomes_true }
-import ./helpers/accounts { joined }
 import ./helpers/devices { Device, game_on }
-import ./helpers/friends { Friends, started }
-import ./games
-import ./invitations
+import ./helpers/friends { Friends, friends, started }
 import ./main { with_server }
 import ./orders
-import ./rooms
-import ./setup
 
 with scenarios, test_tabs
 
 // Ann patrols against these smugglers.
-fn started_against(smugglers: [Text]) -> Friends {
-  ann = joined("Ann")
-  room_id = ann.send(Server.rooms.open("Friday"))
-  code = ann.send(Server.rooms.show(room_id)).code
-  for name in smugglers { _ = joined(name).send(Server.invitations.accept(code)) }
-  for player in ann.send(Server.rooms.show(room_id)).players {
-    ann.send(
-      Server.setup.set_side(room_id, player.id, if player.is_host { :patrol } else { :smugglers })
-    )
-  }
-
-  _ = ann.send(Server.games.start(room_id))
-  Friends { ann, bo: ann, cy: ann, room_id }
+fn started_against(smugglers: List<Text>) -> Friends {
+  group = friends(names: [Text("Ann")] + smugglers)
+  group.start(smugglers: smugglers, patrol: ["Ann"])
+  group
 }
 
 // "Patrol" is short enough to be the measure of one line.
@@ -57,7 +43,7 @@ test "each side's name is on one line for everyone, during a game and after it" 
     tabs = ["Ann", "Bo", "Cy"].map(name => game_on(device, group, name))
     for tab in tabs { expect_tidy_crews(tab) }
 
-    group.ann.send(Server.orders.call_off(group.room_id, 1))
+    group.ann().send(Server.orders.call_off(group.room_id, 1))
     for tab in tabs {
       expect becomes_true(2s, () => tab.is_visible("See the standings"))
       expect_tidy_crews(tab)

@@ -12,14 +12,15 @@ test "only the host starts a game, with someone on each side, and one at a time"
   with_server(() => {
     group = friends()
     (id, starting) = (group.room_id, Server.games.start(group.room_id))
-    group.ann.send(Server.setup.set_side(id, group.id_of("Bo"), each(:smugglers, :patrol)))
-    expect group.ann.send(starting) fails e and e.message == "Each side needs at least one player."
+    group.ann().send(Server.setup.set_side(id, group.id_of("Bo"), each(:smugglers, :patrol)))
+    expect group.ann().send(starting) fails e
+      and e.message == "Each side needs at least one player."
 
-    group.ann.send(Server.setup.shuffle_sides(id))
-    group.ann.send(Server.setup.set_chart(id, :narrows))
-    expect group.bo.send(starting) fails e and e.kind is :forbidden
-    expect group.ann.send(starting) == 1 and group.game_for(group.cy).play.chart is :narrows
-    expect group.ann.send(starting) fails e and e.message == "A game is already under way."
+    group.ann().send(Server.setup.shuffle_sides(id))
+    group.ann().send(Server.setup.set_chart(id, :narrows))
+    expect group.bo().send(starting) fails e and e.kind is :forbidden
+    expect group.ann().send(starting) == 1 and group.game_for(group.cy()).play.chart is :narrows
+    expect group.ann().send(starting) fails e and e.message == "A game is already under way."
   })
 }
 
@@ -27,11 +28,12 @@ test "the boat is shown to its smugglers, and to the rest of the room at the end
   with_server(() => {
     group = started()
     group.play_out([:hide(:wisp)])
-    expect group.game_for(group.bo).track == [:wisp]
-    expect group.game_for(group.ann).track is none and group.game_for(group.cy).track is none
+    expect group.game_for(group.bo()).track == [:wisp]
+    expect group.game_for(group.ann()).track is none and group.game_for(group.cy()).track is none
 
-    group.ann.send(Server.orders.give_up(group.room_id, 1))
-    expect group.game_for(group.ann).track == [:wisp] and group.game_for(group.cy).track == [:wisp]
+    group.ann().send(Server.orders.give_up(group.room_id, 1))
+    expect group.game_for(group.ann()).track == [:wisp]
+      and group.game_for(group.cy()).track == [:wisp]
     expect group.game_for(joined("Mal")) fails e and e.kind is :not_found
   })
 }
@@ -40,8 +42,9 @@ test "a host who moves to the smugglers during a game stays on its patrol" {
   with_server(() => {
     group = started()
     group.play_out([:hide(:wisp)])
-    group.ann.send(Server.setup.set_side(group.room_id, group.id_of("Ann"), :smugglers))
-    expect group.game_for(group.ann).my_side == :patrol and group.game_for(group.ann).track is none
+    group.set_side("Ann", :smugglers)
+    expect group.game_for(group.ann()).my_side == :patrol
+      and group.game_for(group.ann()).track is none
   })
 }
 
@@ -49,13 +52,13 @@ test "a player can't leave or be removed until the game ends, but a watcher can"
   with_server(() => {
     group = started()
     id = group.room_id
-    expect group.bo.send(Server.invitations.leave(id)) fails e and e.message.contains("under way")
-    expect group.ann.send(Server.invitations.remove(id, group.id_of("Bo"))) fails e
+    expect group.bo().send(Server.invitations.leave(id)) fails e and e.message.contains("under way")
+    expect group.ann().send(Server.invitations.remove(id, group.id_of("Bo"))) fails e
       and e.message.contains("under way")
-    group.cy.send(Server.invitations.leave(id))
+    group.cy().send(Server.invitations.leave(id))
 
-    group.ann.send(Server.orders.call_off(id, 1))
-    group.bo.send(Server.invitations.leave(id))
-    group.ann.send(Server.invitations.leave(id))
+    group.ann().send(Server.orders.call_off(id, 1))
+    group.bo().send(Server.invitations.leave(id))
+    group.ann().send(Server.invitations.leave(id))
   })
 }

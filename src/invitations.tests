@@ -12,7 +12,7 @@ with scenarios
 test "a link takes a newcomer through making an account and into the room" with test_tabs {
   with_server(() => {
     group = friends()
-    host = group.ann.open_tab("/rooms/{group.room_id}")
+    host = group.ann().open_tab("/rooms/{group.room_id}")
     host.click("Copy link")
     path = "/join/{group.room().code}"
     expect host.copied() is some(link) and link.starts_with("http") and link.ends_with(path)
@@ -29,7 +29,7 @@ test "a link takes a newcomer through making an account and into the room" with 
 test "a code works as it's shown or in lower case, and a wrong one is explained" with test_tabs {
   with_server(() => {
     group = friends()
-    shown = group.ann.open_tab("/rooms/{group.room_id}").texts(css(".room-code"))[0].lower_ascii()
+    shown = group.ann().open_tab("/rooms/{group.room_id}").texts(css(".room-code"))[0].lower_ascii()
     tab = joined("Di").open_tab("/")
     tab.type("Room code", "AAAA-AAAA")
     tab.click("Join the room")
@@ -44,7 +44,7 @@ test "joining twice takes one seat, and a rush for the last seats doesn't overfi
   with_server(() => {
     group = friends()
     accepting = Server.invitations.accept(group.room().code)
-    _ = group.bo.send(accepting)
+    _ = group.bo().send(accepting)
     guests = List.filled_by(11, i => joined("Guest {i}"))
     replies = tasks.map_index(guests.size, i => guests[i].post_call(accepting))
     expect replies.count(reply => reply.contains("That room is full. It seats 12.")) == 2
@@ -56,16 +56,16 @@ test "only the host can remove someone, who then can't see the room or come back
   with_server(() => {
     group = friends()
     (id, old_code) = (group.room_id, group.room().code)
-    expect not group.bo.open_tab("/rooms/{id}").is_visible("Remove Cy")
-    expect group.bo.send(Server.invitations.remove(id, group.id_of("Cy"))) fails e
+    expect not group.bo().open_tab("/rooms/{id}").is_visible("Remove Cy")
+    expect group.bo().send(Server.invitations.remove(id, group.id_of("Cy"))) fails e
       and e.message == "Only the host can do that."
 
-    (host, cy) = (group.ann.open_tab("/rooms/{id}"), group.cy.open_tab("/rooms/{id}"))
+    (host, cy) = (group.ann().open_tab("/rooms/{id}"), group.cy().open_tab("/rooms/{id}"))
     host.click("Remove Cy")
     host.click("Remove")
     expect becomes_true(2s, () => cy.is_visible("You aren't in that room."))
-    expect group.cy.send(Server.invitations.show(old_code)) fails e and e.kind is :not_found
-    expect group.cy.send(Server.invitations.accept(old_code)) fails e and e.kind is :not_found
+    expect group.cy().send(Server.invitations.show(old_code)) fails e and e.kind is :not_found
+    expect group.cy().send(Server.invitations.accept(old_code)) fails e and e.kind is :not_found
   })
 }
 
@@ -73,12 +73,12 @@ test "the host can't remove or deal in someone who has left, or remove herself" 
   with_server(() => {
     group = friends()
     (id, code, cy) = (group.room_id, group.room().code, group.id_of("Cy"))
-    group.cy.send(Server.invitations.leave(id))
+    group.cy().send(Server.invitations.leave(id))
     for call in [Server.invitations.remove(id, cy), Server.setup.set_side(id, cy, :patrol)] {
-      expect group.ann.send(call) fails e and e.message == "They've left the room."
+      expect group.ann().send(call) fails e and e.message == "They've left the room."
     }
 
-    expect group.ann.send(Server.invitations.remove(id, group.id_of("Ann"))) fails e
+    expect group.ann().send(Server.invitations.remove(id, group.id_of("Ann"))) fails e
       and e.message == "To give up your own seat, leave the room."
     expect group.room().code == code
   })
@@ -89,13 +89,13 @@ test "the host shuts out someone who has left, without disturbing the game" with
     (group, di) = (started(cys_side: :smugglers), joined("Di"))
     (id, before) = (group.room_id, group.room())
     group.play_out([:hide(:murk)])
-    game = group.game_for(group.bo)
+    game = group.game_for(group.bo())
     _ = di.send(Server.invitations.accept(before.code))
     di.send(Server.invitations.leave(id))
 
-    (host, guest) = (group.ann.open_tab("/rooms/{id}"), group.bo.open_tab("/rooms/{id}"))
+    (host, guest) = (group.ann().open_tab("/rooms/{id}"), group.bo().open_tab("/rooms/{id}"))
     expect not guest.is_visible("New code")
-    expect group.bo.send(Server.invitations.change_code(id)) fails e
+    expect group.bo().send(Server.invitations.change_code(id)) fails e
       and e.message == "Only the host can do that."
     expect di.send(Server.invitations.change_code(id)) fails e and e.kind is :not_found
 
@@ -108,7 +108,7 @@ test "the host shuts out someone who has left, without disturbing the game" with
     code = group.room().code
     expect code != before.code and group.room() == RoomView { ..before, code }
     expect becomes_true(2s, () => guest.is_visible("{code[..4]}-{code[4..]}"))
-    expect group.game_for(group.bo) == game
+    expect group.game_for(group.bo()) == game
     guest.click("Copy link")
     expect guest.copied() is some(link) and link.ends_with("/join/{code}")
 
@@ -129,7 +129,7 @@ test "those who join as the code changes are seated or refused, and don't bring 
     hosts_place = each(0, 2, 4)
     statuses = tasks.map_index(guests.size, i => {
       if i == hosts_place {
-        group.ann.send(Server.invitations.change_code(group.room_id))
+        group.ann().send(Server.invitations.change_code(group.room_id))
       }
 
       guests[i].post_call(Server.invitations.accept(old_code)).status()
@@ -148,15 +148,15 @@ test "when the host leaves the next player takes over, and the last one closes t
   with_server(() => {
     group = friends()
     (id, code) = (group.room_id, group.room().code)
-    tab = group.ann.open_tab("/rooms/{id}")
+    tab = group.ann().open_tab("/rooms/{id}")
     tab.click("Leave room")
     tab.click("Leave")
     expect tab.address() == "/" and not tab.has_text(css("main"), "Bo")
-    expect group.bo.send(Server.rooms.show(id)).is_mine
+    expect group.bo().send(Server.rooms.show(id)).is_mine
 
-    group.cy.send(Server.invitations.leave(id))
-    group.bo.send(Server.invitations.leave(id))
-    expect group.ann.send(Server.invitations.accept(code)) fails e and e.kind is :not_found
+    group.cy().send(Server.invitations.leave(id))
+    group.bo().send(Server.invitations.leave(id))
+    expect group.ann().send(Server.invitations.accept(code)) fails e and e.kind is :not_found
   })
 }
 

@@ -1,24 +1,19 @@
 // The "Last action" line, on pages that stay open.
-import calls { Seen }
 import test_tabs { BrowserTab, css }
 import server/scenarios { TestClient, kill, move_clock, start, wait }
-import ../share/board { Side }
+import ../share/mode { Mode }
 import ../share/play { Order }
 import ../share/referee { drift, drifts }
 import ../share/sea { at }
 import ./helpers/accounts { joined }
 import ./chat
 import ./helpers/friends { Friends, friends, started }
-import ./games
 import ./invitations
 import ./helpers/pages { expect_line, game_and_rooms_tabs }
 import ./main { with_server }
 import ./orders
 import ./helpers/party { hidden_in_murk, slip_into_wisp }
-import ./rooms
-import ./setup
 import ./helpers/steady_server { with_steady_server }
-import ./votes { Decision }
 
 with scenarios, test_tabs
 
@@ -26,20 +21,11 @@ fn expect_no_line(pages: [BrowserTab]) {
   for page in pages { expect not page.screen().contains("Last action") }
 }
 
-fn Friends.give(self, player: TestClient, orders: [Order]) {
-  for order in orders { player.send(@order_from(player, order)) }
-}
-
-// Bo and Cy are to smuggle on The Narrows, and Ann to patrol. This also returns Flo, who watches.
-fn ready_to_start() -> (Friends, TestClient) {
-  (group, flo) = (friends(), joined("Flo"))
-  _ = flo.send(Server.invitations.accept(group.room().code))
-  for (name, side) in [("Ann", Side.patrol), ("Bo", :smugglers), ("Cy", :smugglers)] {
-    group.ann.send(Server.setup.set_side(group.room_id, group.id_of(name), side))
-  }
-
-  group.ann.send(Server.setup.set_chart(group.room_id, :narrows))
-  (group, flo)
+// Bo and Cy smuggle on The Narrows, Ann patrols, and Flo watches.
+fn two_against_one(mode: Mode) -> Friends {
+  group = friends(names: ["Ann", "Bo", "Cy", "Flo"])
+  group.start(smugglers: ["Bo", "Cy"], patrol: ["Ann"], chart: :narrows, mode: mode)
+  group
 }
 
 // This leaves a moment for the pages to catch up.
@@ -48,10 +34,9 @@ fn wait_minutes(count: Int) { wait(1m * count + 2s) }
 test "the line follows a game through moves, refusals, a restart and a rematch" {
   set_time_limit(5m)
   with_server(() => {
-    (ready, flo) = ready_to_start()
-    var group = copy ready
-    Friends { ann, bo, cy, room_id, .. } = ready
-    _ = ann.send(Server.games.start(room_id))
+    var group = two_against_one(:anyone_moves)
+    (ann, bo, cy, flo) = (group.ann(), group.bo(), group.cy(), group.flo())
+    room_id = copy group.room_id
     pages = game_and_rooms_tabs(group, [ann, bo, cy, flo])
     wait_minutes(2)
     expect_line(pages, "Ann, 2 minutes ago")
@@ -106,25 +91,14 @@ test "the line follows a game through moves, refusals, a restart and a rematch" 
 
 test "a side of one acts in public though sides vote, and another room's game doesn't count" {
   with_server(() => {
-    (group, flo) = ready_to_start()
-    Friends { ann, bo, cy, room_id, .. } = group
-    ann.send(Server.setup.set_mode(room_id, :sides_vote))
-    _ = ann.send(Server.games.start(room_id))
+    group = two_against_one(:sides_vote)
+    (ann, bo, cy, flo) = (group.ann(), group.bo(), group.cy(), group.flo())
     for plan in [[Order.hide(:murk)].list(), drifts("C2", "D2", "E2")] {
-      seen = Seen.of(Decision { revision: group.game_for(bo).revision })
-      for smuggler in [copy bo, copy cy] {
-        smuggler.send(Server.votes.propose(room_id, 1, seen, plan))
-      }
+      for smuggler in [copy bo, copy cy] { smuggler.send(group.proposing(plan)) }
     }
 
-    di = joined("Di")
-    elsewhere = Friends { ..group, ann: di, room_id: di.send(Server.rooms.open("Saturday")) }
-    _ = bo.send(Server.invitations.accept(elsewhere.room().code))
-    for (name, side) in [("Di", Side.patrol), ("Bo", :smugglers)] {
-      di.send(Server.setup.set_side(elsewhere.room_id, elsewhere.id_of(name), side))
-    }
-
-    _ = di.send(Server.games.start(elsewhere.room_id))
+    elsewhere = group.in_another_room(["Di", "Bo"], "Saturday")
+    elsewhere.start(smugglers: ["Bo"], patrol: ["Di"])
     (pages, bos_pages) =
       (game_and_rooms_tabs(group, [ann, cy, flo]), game_and_rooms_tabs(group, [bo]))
     group.give(ann, [:sail(at("D5"))])
@@ -140,9 +114,9 @@ test "a side of one acts in public though sides vote, and another room's game do
 test "a side sees its own proposal, while the others see the last plan that was played" {
   with_server(() => {
     party = hidden_in_murk()
-    pages = game_and_rooms_tabs(party.group, [party.cy, party.ann, party.flo])
+    pages = game_and_rooms_tabs(party, [party.cy(), party.ann(), party.flo()])
     wait(5m)
-    party.bo.send(party.proposing(slip_into_wisp))
+    party.bo().send(party.proposing(slip_into_wisp))
     wait(2s)
     expect_line(pages[..2], "Bo, now")
     expect_line(pages[2..], "the smugglers, 5 minutes ago")
@@ -154,7 +128,7 @@ test "the line goes by the server's clock, whichever way the device's is out" {
     group = started()
     move_clock(each(10m, -10m))
     group.play_out([:hide(:murk)])
-    pages = game_and_rooms_tabs(group, [group.cy])
+    pages = game_and_rooms_tabs(group, [group.cy()])
     wait_minutes(3)
     expect_line(pages, "Bo, 3 minutes ago")
   })

@@ -11,10 +11,10 @@ with scenarios, test_tabs
 fn with_three_plans() -> BrowserTab {
   var party = voting(chart: :open_water)
   party.start_again_with("Ed", :smugglers)
-  party.bo.send(party.proposing([:hide(:murk)]))
-  party.di.send(party.proposing([:hide(:haar)]))
-  party.ed.send(party.proposing([:hide(:wisp)]))
-  game_on(:phone, party.group, "Cy")
+  party.bo().send(party.proposing([:hide(:murk)]))
+  party.di().send(party.proposing([:hide(:haar)]))
+  party.ed().send(party.proposing([:hide(:wisp)]))
+  game_on(:phone, party, "Cy")
 }
 
 fn scroll_down(tab: BrowserTab, pixels: F64) {

@@ -22,7 +22,7 @@ test "the log explains the marks to everyone, and tells of the boat only to the 
   with_server(() => {
     group = started()
     group.play_out(slip_after_a_search + [:end_turn])
-    expect game_tab(group, group.ann).texts(css(".log li")) == [
+    expect game_tab(group, group.ann()).texts(css(".log li")) == [
       "12 am The cutter waits.",
       "12 am Haar to C3. Murk could hold the boat again. Murk to E3. Wisp to F2.",
       "11 pm Cutter to D4. A search of Murk finds nothing.",
@@ -31,8 +31,8 @@ test "the log explains the marks to everyone, and tells of the boat only to the 
       "10 pm Haar to B2. Murk to D2. Wisp to F2.",
     ]
 
-    expect game_tab(group, group.ann).count(css(".wake")) == 0
-    smuggler = game_tab(group, group.bo)
+    expect game_tab(group, group.ann()).count(css(".wake")) == 0
+    smuggler = game_tab(group, group.bo())
     expect smuggler.texts(css(".line-secret"))
       == ["The boat slips from Haar into Murk.", "The boat hides in Haar."]
     expect smuggler.attribute(css(".wake polyline"), "points") == "1,0 1,1 1,2 2,2 3,2 4,2"
@@ -46,7 +46,7 @@ test "a boat that crosses a bank between two moves is shown going through it" {
     group.play_out([Order.hide(:haar)] + drifts("C2", "D2", "E2") + [:end_turn])
     group.play_out([drift(:murk, "D1"), drift(:wisp, "E1"), drift(:haar, "D2")])
     group.play_out([:slip(:murk), :slip(:wisp)])
-    tab = game_tab(group, group.bo)
+    tab = game_tab(group, group.bo())
     expect tab.texts(css(".line-secret"))[0] == "The boat slips from Haar through Murk into Wisp."
     expect tab.attribute(css(".wake polyline"), "points") == "2,0 2,1 3,1 3,0 4,0"
   })
@@ -64,11 +64,11 @@ test "a slip before the first drift is told after the hiding place, and to every
     }
 
     (bo, ann, cy) =
-      (game_tab(group, group.bo), game_tab(group, group.ann), game_tab(group, group.cy))
+      (game_tab(group, group.bo()), game_tab(group, group.ann()), game_tab(group, group.cy()))
     expect bo.texts(css(".log li")) == [slip_at_once]
     for tab in [ann, cy] { expect tab.texts(css(".log li")) == ["10 pm Haar to C2."] }
 
-    group.bo.send(Server.orders.give_up(group.room_id, 1))
+    group.bo().send(Server.orders.give_up(group.room_id, 1))
     wait(2s)
     for tab in [bo, ann, cy] {
       expect tab.texts(css(".log li")) == [slip_at_once]
@@ -85,11 +85,11 @@ test "so it is if a voted plan begins with that slip, which a look at the plan d
     party = voting()
     party.agree_on([:hide(:murk)])
     plan = [Order.slip(:wisp)] + drifts("C2", "D2", "E2")
-    party.bo.send(party.proposing(plan))
-    tab = game_tab(party.group, party.cy)
+    party.bo().send(party.proposing(plan))
+    tab = game_tab(party, party.cy())
     tab.click("Look at plan 1")
     expect tab.attribute(css(".wake polyline"), "points") == "3,0 4,0 4,1"
-    party.di.send(party.backing(plan))
+    party.di().send(party.backing(plan))
     wait(2s)
     expect tab.texts(css(".log li")) == ["{slip_at_once} Murk to D2. Wisp to E2."]
   })
@@ -99,15 +99,15 @@ test "so it is if a countdown plays that plan, of which a watcher is sent nothin
   with_server(() => {
     party = voting()
     party.agree_on([:hide(:murk)])
-    tab = game_tab(party.group, party.flo)
-    party.bo.send(party.proposing([Order.slip(:haar)] + drifts("C2", "D2", "E2")))
+    tab = game_tab(party, party.flo())
+    party.bo().send(party.proposing([Order.slip(:haar)] + drifts("C2", "D2", "E2")))
     wait(92s)
     expect tab.is_visible("The patrol's turn") and tab.count(css(".boat, .wake")) == 0
     expect tab.texts(css(".last-action")) == ["Last action: the smugglers, now"]
     secret_fields = [`"track":[`, `"early_slip_from":"`]
     expect not secret_fields.any(field => tab.received_text().contains(field))
 
-    party.ann.send(Server.orders.call_off(party.room_id, 1))
+    party.ann().send(Server.orders.call_off(party.room_id, 1))
     wait(2s)
     expect secret_fields.all(field => tab.received_text().contains(field))
     expect tab.texts(css(".log li")) == [
@@ -138,7 +138,7 @@ test "slips before the first drift outlast its take-back, and are told by where 
   with_server(() => {
     group = started(chart: :narrows)
     group.play_out(orders)
-    tab = game_tab(group, group.bo)
+    tab = game_tab(group, group.bo())
     expect tab.name_of(css(".boat")) == "The boat, in {boat}"
       and tab.texts(css(".lines > *")) == told
   })
@@ -149,7 +149,7 @@ test "the log says why a search hasn't cleared a bank that touches a marked one"
     group = started(chart: :narrows)
     group.play_out([Order.hide(:wisp)] + drifts("C2", "D2", "E2") + [:sail(at("D5")), :end_turn])
     group.play_out(drifts("C3", "D3", "E3") + [:sail(at("D4")), :search(:murk)])
-    tab = game_tab(group, group.ann)
+    tab = game_tab(group, group.ann())
     expect tab.count(css(".mark")) == 3
     expect tab.texts(css(".line-clue")) == [
       "A search of Murk finds nothing.",
@@ -162,7 +162,7 @@ test "a replay shows the patrol where the boat was at each move, with the marks 
   with_server(() => {
     group = started()
     group.play_out(slip_after_a_search + [:sail(at("E4")), :search(:murk)])
-    tab = game_tab(group, group.ann)
+    tab = game_tab(group, group.ann())
     tab.type("Moves shown", "12")
     expect tab.name_of(css(".boat")) == "The boat, in Haar"
     expect pieces(tab)[1] == "Murk, at D3, can't hold the boat"

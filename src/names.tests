@@ -1,18 +1,11 @@
 // A name that's written from right to left leaves what's around it in order.
-import calls { Seen }
 import test_tabs { BrowserTab, css }
 import server/scenarios { wait }
-import ./helpers/accounts { joined }
 import ./chat
-import ./helpers/friends { Friends, friends }
-import ./games
-import ./invitations
+import ./helpers/friends { friends }
 import ./main { with_server }
 import ./orders
 import ./helpers/pages { game_tab, open_chat }
-import ./rooms
-import ./setup
-import ./votes { Decision }
 
 with scenarios, test_tabs
 
@@ -25,17 +18,15 @@ test "a last action and a message are drawn in order after a Hebrew or Arabic na
   set_time_limit(2m)
   name = each("דני", "محمد")
   with_server(() => {
-    (group, player) = (friends(), joined(name))
-    _ = player.send(Server.invitations.accept(group.room().code))
-    group.ann.send(Server.setup.set_side(group.room_id, group.id_of(name), :smugglers))
-    group.ann.send(Server.setup.set_side(group.room_id, group.id_of("Ann"), :patrol))
-    _ = group.ann.send(Server.games.start(group.room_id))
-    (game, home) = (game_tab(group, group.ann), group.ann.open_tab("/"))
+    group = friends(names: ["Ann", "Bo", "Cy", name])
+    player = group.player(name)
+    group.start(smugglers: [name], patrol: ["Ann"])
+    (game, home) = (game_tab(group, group.ann()), group.ann().open_tab("/"))
     wait(242s)
     after_ann = [game, home].map(tab => tab.bounding_box(css("time")).width)
 
     // If the "4" were drawn before the name, the time would be wider by that name.
-    player.send(group.order_from(player, :hide(:murk)))
+    group.give(player, [:hide(:murk)])
     wait(242s)
     for i, tab in [game, home] {
       expect tab.texts(css(".last-action")) == ["Last action: {name}, 4 minutes ago"]
@@ -73,37 +64,22 @@ fn expect_names_apart(tab: BrowserTab, lists: [Str]) {
 test "no name on any screen can change the order of what's around it" {
   set_time_limit(2m)
   with_server(() => {
-    players = (in_order + ["Cy", "Di", "Ed", "Ann"]).map(name => joined(name))
-    host = players[0]
-    room_id = host.send(Server.rooms.open("Friday"))
-    room = host.send(Server.rooms.show(room_id))
-    expect_names_apart(players[1].open_tab("/join/{room.code}"), [])
-    for guest in players[1..] { _ = guest.send(Server.invitations.accept(room.code)) }
-    for player in host.send(Server.rooms.show(room_id)).players {
-      host.send(
-        Server.setup.set_side(
-          room_id,
-          player.id,
-          if player.name == "Ann" { :patrol } else { :smugglers },
-        )
-      )
-    }
-
-    host.send(Server.setup.set_mode(room_id, :sides_vote))
-    host.send(Server.orders.call_off(room_id, host.send(Server.games.start(room_id))))
-    _ = host.send(Server.games.start(room_id))
+    smugglers = in_order + ["Cy", "Di", "Ed"]
+    var group = friends(names: smugglers + ["Ann"])
+    (host, room_id) = (group.player(in_order[0]), copy group.room_id)
+    expect_names_apart(group.player(in_order[1]).open_tab("/join/{group.room().code}"), [])
+    group.start(smugglers: smugglers, patrol: ["Ann"], mode: :sides_vote)
+    group.start_again_with("Ann", :patrol)
 
     // Three of six are no majority.
-    for player in players[..3] {
-      player.send(Server.votes.propose(room_id, 2, Seen.of(Decision { revision: 0 }), [
-        :hide(:murk),
-      ]))
-      player.send(Server.orders.give_up(room_id, 2))
+    for player in in_order.map(name => group.player(name)) {
+      player.send(group.proposing([:hide(:murk)]))
+      player.send(Server.orders.give_up(room_id, group.number))
       player.send(Server.chat.send(room_id, none, "3 more minutes, then go"))
     }
 
-    host.send(Server.orders.give_up(room_id, 2))
-    tab = host.open_tab("/rooms/{room_id}/games/2")
+    host.send(Server.orders.give_up(room_id, group.number))
+    tab = game_tab(group, host)
     open_chat(tab, :room)
     expect_names_apart(tab, [".crew", ".backers", ".offers"])
     tab.click("Back to the room")

@@ -32,7 +32,7 @@ test "the sea and the turn's buttons are on the screen when two slips are on off
 fn play_on_phone(chart: Chart, side: Side, orders: [Order]) -> BrowserTab {
   var group = started(chart: chart)
   if side is :smugglers {
-    group.ann.send(Server.orders.call_off(group.room_id, group.number))
+    group.ann().send(Server.orders.call_off(group.room_id, group.number))
     group.rematch()
   }
 
@@ -137,8 +137,8 @@ test "a voting side's fullest turns fit on a phone with the countdown, and so do
       if plans.finishes(order) { party.agree_on(replace(edit turn, [])) }
     }
 
-    (if side is :patrol { copy party.ed } else { copy party.bo }).send(party.proposing(plan))
-    tab = game_on(:phone, party.group, "Ann")
+    (if side is :patrol { party.ed() } else { party.bo() }).send(party.proposing(plan))
+    tab = game_on(:phone, party, "Ann")
     expect tab.is_visible(button) and tab.count(css(".countdown")) == 1 and is_playable(tab)
     expect tab.count(css(".last-action")) == 1
     tab.click("Look at plan 1")

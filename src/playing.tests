@@ -14,7 +14,7 @@ test "the host starts the game, which takes everyone in the room to it" {
   with_server(() => {
     group = friends()
     address = "/rooms/{group.room_id}"
-    (host, guest) = (group.ann.open_tab(address), group.bo.open_tab(address))
+    (host, guest) = (group.ann().open_tab(address), group.bo().open_tab(address))
     expect host.is_disabled("Start the game") and not guest.is_visible("Start the game")
     host.click("Move Bo to the smugglers")
     host.click("Move Ann to the patrol")
@@ -32,7 +32,7 @@ test "the host starts the game, which takes everyone in the room to it" {
 test "the patrol clears a bank, the boat slips into it, and a second search finds it" {
   with_server(() => {
     group = started()
-    (smuggler, patrol) = (game_tab(group, group.bo), game_tab(group, group.ann))
+    (smuggler, patrol) = (game_tab(group, group.bo()), game_tab(group, group.ann()))
     take_turn(smuggler, [
       "Hide in Haar", "Drift Haar to B2", "Drift Murk to D2", "Drift Wisp to F2", "End turn",
     ])
@@ -73,7 +73,7 @@ test "the patrol is warned of a bank in a cove, and the smugglers then land from
   with_server(() => {
     group = started()
     group.play_out([Order.hide(:haar)] + approach + haars_run)
-    (smuggler, patrol) = (game_tab(group, group.bo), game_tab(group, group.ann))
+    (smuggler, patrol) = (game_tab(group, group.bo()), game_tab(group, group.ann()))
     expect patrol.has_text(css(".turn"), "The boat could land next from Haar!")
     expect not smuggler.is_visible("Land the boat")
     take_turn(patrol, ["End turn"])
@@ -92,7 +92,7 @@ test "dawn catches a boat that's still at sea, and a watcher is then shown it" {
       group.play_out(drifts("B{row}", "D{row}", "F{row}"))
     }
 
-    (patrol, watcher) = (game_tab(group, group.ann), game_tab(group, group.cy))
+    (patrol, watcher) = (game_tab(group, group.ann()), game_tab(group, group.cy()))
     take_turn(patrol, ["End turn"])
     expect becomes_true(2s, () => watcher.is_visible("The patrol wins"))
     expect watcher.is_visible("Dawn lifted the fog with the boat still at sea.")
@@ -108,7 +108,7 @@ test "the patrol is warned of its last search, and is offered none after it" {
     group.play_out([Order.hide(:haar)] + approach + [:search(:murk)])
     group.play_out(drifts("B2", "C3", "F2") + [:sail(at("D3")), :search(:murk)])
     group.play_out(drifts("B1", "C2", "E2"))
-    tab = game_tab(group, group.ann)
+    tab = game_tab(group, group.ann())
     take_turn(tab, ["Sail to E3", "Search Wisp"])
     expect tab.is_visible("This ends your turn, and uses your last search.")
     tab.click("Search")
@@ -140,7 +140,7 @@ test "each piece, rock, cove and arrow is drawn on its own square" {
   with_server(() => {
     group = started(chart: :skerries)
     group.play_out([:hide(:wisp)])
-    smuggler = game_tab(group, group.bo)
+    smuggler = game_tab(group, group.bo())
     expect drawn_on(smuggler, ".bank") == ["A1", "D1", "G1"]
     expect drawn_on(smuggler, ".boat") == ["G1"] and drawn_on(smuggler, ".cutter") == ["D5"]
     expect drawn_on(smuggler, ".stone") == ["C3", "E3", "B6", "F6"]
@@ -148,7 +148,7 @@ test "each piece, rock, cove and arrow is drawn on its own square" {
     expect drawn_on(smuggler, ".step") == ["B1", "A2"]
 
     group.play_out(drifts("A2", "D2", "G2"))
-    patrol = game_tab(group, group.ann)
+    patrol = game_tab(group, group.ann())
     expect [".north", ".east", ".south", ".west"].flat_map(arrow => drawn_on(patrol, arrow))
       == ["D4", "E5", "D6", "C5"]
   })
@@ -164,7 +164,7 @@ test "the patrol isn't warned of a bank in a cove that's been ruled out" {
       group.play_out(drifts("B{row}", square, "F{row}"))
     }
 
-    tab = game_tab(group, group.ann)
+    tab = game_tab(group, group.ann())
     expect pieces(tab)[1] == "Murk, at B7, can't hold the boat"
     expect not tab.has_text(css(".turn"), "could land")
   })
@@ -173,7 +173,7 @@ test "the patrol isn't warned of a bank in a cove that's been ruled out" {
 test "a smuggler can take a drift back, and can't end the turn until all three have moved" {
   with_server(() => {
     group = started()
-    tab = game_tab(group, group.bo)
+    tab = game_tab(group, group.bo())
     take_turn(tab, ["Hide the boat in Wisp", "Drift Haar to A1", "Drift Murk to D2"])
     expect tab.is_disabled("End turn") and tab.has_text(css(".turn"), "Drift Wisp one square.")
     expect not tab.has_text(css(".turn"), "Slip into")
@@ -187,7 +187,7 @@ test "a watcher has no controls and no boat" {
   with_server(() => {
     group = started()
     group.play_out([:hide(:haar)])
-    tab = game_tab(group, group.cy)
+    tab = game_tab(group, group.cy())
     expect tab.is_visible("The smugglers' turn") and tab.count(css(".target, .boat, .orders")) == 0
     expect not tab.is_visible("Give up") and not tab.is_visible("Call off")
   })
@@ -197,11 +197,11 @@ test "a drift is made once, whatever the network does" {
   with_server(() => {
     group = started()
     group.play_out([:hide(:haar)])
-    tab = game_tab(group, group.bo)
+    tab = game_tab(group, group.bo())
     tab.set_network(each(:lost_request(1), :lost_reply(1), :repeat(5s)))
     tab.click("Drift Haar to B2")
     wait(45s)
-    expect group.game_for(group.bo).play.moves.size == 1
+    expect group.game_for(group.bo()).play.moves.size == 1
     expect tab.is_visible("Drift Murk to D2") and not tab.has_text(css("body"), "wasn't done")
   })
 }
@@ -210,13 +210,13 @@ test "a search isn't made if a teammate moves the cutter while it's being confir
   with_server(() => {
     group = started(cys_side: :patrol)
     group.play_out([Order.hide(:haar)] + approach)
-    tab = game_tab(group, group.cy)
+    tab = game_tab(group, group.cy())
     tab.click("Search Murk")
     group.play_out([:take_back, approach[approach.size - 1]])
     wait(2s)
     tab.click("Search")
     expect tab.has_text(css("body"), "The game had just changed")
-    expect group.game_for(group.cy).play.board().searches_left == 3
+    expect group.game_for(group.cy()).play.board().searches_left == 3
   })
 }
 
@@ -224,7 +224,7 @@ test "an order that outruns the player's own last one is refused, without blamin
   with_server(() => {
     group = started(chart: :narrows)
     group.play_out([Order.hide(:haar)] + drifts("C2", "D2", "E2")[..3])
-    tab = game_tab(group, group.bo)
+    tab = game_tab(group, group.bo())
     tab.set_network(:late_request(1s))
     tab.click("Slip into Murk")
     tab.set_network(:ok)
@@ -238,7 +238,7 @@ test "an order that outruns the player's own last one is refused, without blamin
 test "giving up and calling off each end the game, once they're confirmed" {
   with_server(() => {
     group = started()
-    tab = game_tab(group, group.ann)
+    tab = game_tab(group, group.ann())
     (button, confirmation, result) = each(
       ("Give up", "Concede the game", "The smugglers win The patrol gave up."),
       ("Call off", "End the game", "Nobody wins The host called the game off."),
@@ -252,7 +252,7 @@ test "giving up and calling off each end the game, once they're confirmed" {
 test "a hidden tab's title says when it's that player's turn" {
   with_server(() => {
     group = started()
-    tab = game_tab(group, group.ann)
+    tab = game_tab(group, group.ann())
     tab.hide()
     expect tab.title() == "Friday"
     group.play_out([Order.hide(:haar)] + approach)
@@ -264,7 +264,7 @@ test "the patrol is warned before it searches a bank that's been ruled out" {
   with_server(() => {
     group = started()
     group.play_out([Order.hide(:haar)] + approach + [:search(:murk)] + drifts("B4", "C3", "F2"))
-    tab = game_tab(group, group.ann)
+    tab = game_tab(group, group.ann())
     tab.click("Sail to D3")
     tab.click("Search Murk")
     expect tab.is_visible(
@@ -278,7 +278,7 @@ test "a game waits through a week and a restart, and an open screen carries on w
     group = started()
     group.play_out([Order.hide(:murk)] + approach)
     wait(168h)
-    tab = game_tab(group, group.ann)
+    tab = game_tab(group, group.ann())
     kill()
     start([])
     wait(10s)

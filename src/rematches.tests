@@ -16,19 +16,13 @@ with scenarios
 fn after_a_game() -> Friends {
   group = started(cys_side: :smugglers)
   _ = joined("Di").send(Server.invitations.accept(group.room().code))
-  group.bo.send(Server.orders.give_up(group.room_id, 1))
+  group.bo().send(Server.orders.give_up(group.room_id, 1))
   group
-}
-
-fn set_sides(group: Friends, sides: [(Str, Side?)]) {
-  for (name, side) in sides {
-    group.ann.send(Server.setup.set_side(group.room_id, group.id_of(name), side))
-  }
 }
 
 // Ann asks for a rematch. The new game and the room both have to show this chart and these players.
 fn expect_rematch(group: Friends, chart: Str, smugglers: [Str], patrol: [Str], watching: [Str]) {
-  tab = game_tab(group, group.ann)
+  tab = game_tab(group, group.ann())
   tab.click("Swap sides and play again")
   expect tab.is_visible("Game 2 · {chart}")
   expect tab.texts(css(".crew .members > span:not(.badge)"))
@@ -46,8 +40,9 @@ test "if the host has changed nothing, a rematch swaps the sides" with test_tabs
 test "a rematch keeps the host's new chart, new watcher and new player" with test_tabs {
   with_server(() => {
     group = after_a_game()
-    group.ann.send(Server.setup.set_chart(group.room_id, :narrows))
-    set_sides(group, [("Cy", none), ("Di", :patrol)])
+    group.ann().send(Server.setup.set_chart(group.room_id, :narrows))
+    group.set_side("Cy", none)
+    group.set_side("Di", :patrol)
     expect_rematch(group, "The Narrows", ["Ann"], ["Bo", "Di"], ["Cy"])
   })
 }
@@ -55,7 +50,8 @@ test "a rematch keeps the host's new chart, new watcher and new player" with tes
 test "a rematch doesn't swap back a player whom the host has moved" with test_tabs {
   with_server(() => {
     group = after_a_game()
-    set_sides(group, [("Cy", :patrol), ("Bo", none)])
+    group.set_side("Cy", :patrol)
+    group.set_side("Bo", none)
     expect_rematch(group, "Open Water", ["Ann"], ["Cy"], ["Bo", "Di"])
   })
 }
@@ -63,11 +59,11 @@ test "a rematch doesn't swap back a player whom the host has moved" with test_ta
 test "a rematch that would leave a side empty is refused, and changes nothing" with test_tabs {
   with_server(() => {
     group = after_a_game()
-    set_sides(group, [("Bo", none), ("Cy", none)])
-    tab = game_tab(group, group.ann)
+    for name in ["Bo", "Cy"] { group.set_side(name, none) }
+    tab = game_tab(group, group.ann())
     tab.click("Swap sides and play again")
     expect tab.has_text(css("body"), "Each side needs at least one player.")
-    expect group.game_for(group.ann).is_latest
+    expect group.game_for(group.ann()).is_latest
 
     tab.click("Back to the room")
     expect teams(tab) == ["", "Ann", "Bo Cy Di"]
@@ -91,10 +87,10 @@ test "wherever a player was and now is, a rematch only moves one who hasn't chan
     var group = started(cys_side: played)
 
     // The host can set up the next game while this one is under way.
-    set_sides(group, [("Cy", now)])
-    group.bo.send(Server.orders.give_up(group.room_id, 1))
+    group.set_side("Cy", now)
+    group.bo().send(Server.orders.give_up(group.room_id, 1))
     group.rematch()
-    expect group.game_for(group.cy).my_side == next
+    expect group.game_for(group.cy()).my_side == next
     expect group.room().players.map(player => player.side) == [:smugglers, :patrol, next]
   })
 }
@@ -102,9 +98,9 @@ test "wherever a player was and now is, a rematch only moves one who hasn't chan
 test "a player who has left and come back watches the rematch" {
   with_server(() => {
     var group = after_a_game()
-    group.cy.send(Server.invitations.leave(group.room_id))
-    _ = group.cy.send(Server.invitations.accept(group.room().code))
+    group.cy().send(Server.invitations.leave(group.room_id))
+    _ = group.cy().send(Server.invitations.accept(group.room().code))
     group.rematch()
-    expect group.game_for(group.cy).my_side is none
+    expect group.game_for(group.cy()).my_side is none
   })
 }

@@ -5,15 +5,14 @@ import ./games
 import ./main { with_server }
 import ./orders
 import ./helpers/pages { game_tab }
-import ./setup
 
 with scenarios
 
 test "a rematch swaps the sides, and the other players are shown the way to it" with test_tabs {
   with_server(() => {
     group = started(chart: :narrows)
-    group.bo.send(Server.orders.give_up(group.room_id, 1))
-    (host, guest) = (game_tab(group, group.ann), game_tab(group, group.bo))
+    group.bo().send(Server.orders.give_up(group.room_id, 1))
+    (host, guest) = (game_tab(group, group.ann()), game_tab(group, group.bo()))
     expect not guest.is_visible("Swap sides and play again")
     host.click("Swap sides and play again")
     expect host.is_visible("Hide your boat") and host.is_visible("Game 2 · The Narrows")
@@ -28,13 +27,13 @@ test "only the host has a rematch, and only of the latest game once it's over" {
   with_server(() => {
     group = started()
     (id, rematch) = (group.room_id, Server.games.rematch(group.room_id, 1))
-    expect group.ann.send(rematch) fails e and e.message == "A game is already under way."
-    group.ann.send(Server.orders.call_off(id, 1))
-    expect group.bo.send(rematch) fails e and e.kind is :forbidden
-    expect group.ann.send(rematch) == 2
+    expect group.ann().send(rematch) fails e and e.message == "A game is already under way."
+    group.ann().send(Server.orders.call_off(id, 1))
+    expect group.bo().send(rematch) fails e and e.kind is :forbidden
+    expect group.ann().send(rematch) == 2
 
-    group.ann.send(Server.orders.call_off(id, 2))
-    expect group.ann.send(rematch) fails e and e.message == "There's been another game since."
+    group.ann().send(Server.orders.call_off(id, 2))
+    expect group.ann().send(rematch) fails e and e.message == "There's been another game since."
   })
 }
 
@@ -42,14 +41,14 @@ test "the standings count each player's wins by side, and skip games with no win
     with test_tabs {
   with_server(() => {
     group = started()
-    (id, ann, bo) = (group.room_id, copy group.ann, copy group.bo)
-    tab = group.cy.open_tab("/rooms/{id}")
+    (id, ann, bo) = (group.room_id, group.ann(), group.bo())
+    tab = group.cy().open_tab("/rooms/{id}")
     expect not tab.is_visible("Standings")
 
     // Bo wins by smuggling, and then on patrol. Cy joins him for a loss, and for one called off.
     ann.send(Server.orders.give_up(id, 1))
     ann.send(Server.orders.give_up(id, ann.send(Server.games.rematch(id, 1))))
-    ann.send(Server.setup.set_side(id, group.id_of("Cy"), :smugglers))
+    group.set_side("Cy", :smugglers)
     bo.send(Server.orders.give_up(id, ann.send(Server.games.rematch(id, 2))))
     ann.send(Server.orders.call_off(id, ann.send(Server.games.rematch(id, 3))))
     _ = ann.send(Server.games.rematch(id, 4))
@@ -69,11 +68,11 @@ test "the latest twenty games are listed, and the standings count them all" with
   with_server(() => {
     var group = started()
     for _ in 0..21 {
-      group.bo.send(Server.orders.give_up(group.room_id, group.number))
+      group.bo().send(Server.orders.give_up(group.room_id, group.number))
       group.rematch()
     }
 
-    tab = group.cy.open_tab("/rooms/{group.room_id}")
+    tab = group.cy().open_tab("/rooms/{group.room_id}")
     expect tab.texts(css(".past-games a")) == List.filled_by(20, row => "Replay game {21 - row}")
     expect tab.texts(css("tbody tr")) == ["Ann 21 10 11 21", "Bo 0 0 0 21", "Cy 0 0 0 0"]
   })

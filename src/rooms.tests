@@ -34,10 +34,10 @@ test "the list of rooms says where it's someone's turn, and leads to that game"
     with scenarios, test_tabs {
   with_server(() => {
     group = started()
-    _ = group.bo.send(Server.rooms.open("Another"))
-    expect group.ann.open_tab("/").texts(css(".rooms .about"))
+    _ = group.bo().send(Server.rooms.open("Another"))
+    expect group.ann().open_tab("/").texts(css(".rooms .about"))
       == ["Friday Under way Ann, Bo, Cy Last action: Ann, now"]
-    tab = group.bo.open_tab("/")
+    tab = group.bo().open_tab("/")
     expect tab.texts(css(".rooms .about"))
       == ["Friday Your turn Ann, Bo, Cy Last action: Ann, now", "Another Bo"]
     tab.click(css(".room-card", showing: "Friday"))
@@ -53,7 +53,7 @@ test "an address with no game or no screen says so, and leads to the rooms"
       (Text("/rooms/{group.room_id}/games/9"), "There's no such game."),
       (Text("/nowhere"), "There's nothing at this address."),
     ] {
-      tab = group.bo.open_tab(address)
+      tab = group.bo().open_tab(address)
       expect tab.texts(css("h1")) == [message]
       tab.click("Go to your rooms")
       expect tab.texts(css("h1")) == ["Your rooms"]

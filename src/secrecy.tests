@@ -17,10 +17,10 @@ test "nobody but the smugglers can tell where the boat was hidden" with scenario
   two_worlds.run(with_server, except: endings, scene: worlds => {
     group = started()
     _ = worlds.secretly_either(
-      owner: group.bo,
-      outsiders: [group.ann, group.cy, anonymous()],
-      () => group.bo.post_call(group.order_from(group.bo, :hide(:haar))),
-      () => group.bo.post_call(group.order_from(group.bo, :hide(:wisp))),
+      owner: group.bo(),
+      outsiders: [group.ann(), group.cy(), anonymous()],
+      () => group.bo().post_call(group.order_from(group.bo(), :hide(:haar))),
+      () => group.bo().post_call(group.order_from(group.bo(), :hide(:wisp))),
     )
     group.play_out(approach + [:search(:murk)])
   })
@@ -32,9 +32,9 @@ test "nobody but the smugglers can tell whether the boat has slipped" with scena
     group = started()
     group.play_out([:hide(:haar), drift(:haar, "C1")])
     _ = worlds.secretly(
-      owner: group.bo,
-      outsiders: [group.ann, group.cy, anonymous()],
-      () => group.bo.post_call(group.order_from(group.bo, :slip(:murk))),
+      owner: group.bo(),
+      outsiders: [group.ann(), group.cy(), anonymous()],
+      () => group.bo().post_call(group.order_from(group.bo(), :slip(:murk))),
     )
     group.play_out([drift(:murk, "D2"), drift(:wisp, "F2"), :end_turn, :sail(at("D5"))])
   })
@@ -46,9 +46,9 @@ test "nor whether it slipped out of its hiding place before the first drift" wit
     group = started(chart: :narrows)
     group.play_out([:hide(:murk)])
     _ = worlds.secretly(
-      owner: group.bo,
-      outsiders: [group.ann, group.cy, anonymous()],
-      () => group.bo.post_call(group.order_from(group.bo, :slip(:wisp))),
+      owner: group.bo(),
+      outsiders: [group.ann(), group.cy(), anonymous()],
+      () => group.bo().post_call(group.order_from(group.bo(), :slip(:wisp))),
     )
     play_in_view(group, [drift(:haar, "C2"), :take_back] + drifts("C2", "D2", "E2"))
   })
@@ -58,7 +58,7 @@ test "nor whether it slipped out of its hiding place before the first drift" wit
 fn play_in_view(group: Friends, orders: [Order]) {
   for order in orders {
     group.play_out([order])
-    for player in [copy group.ann, copy group.bo, copy group.cy] {
+    for player in [group.ann(), group.bo(), group.cy()] {
       _ = (group.game_for(player), player.send(Server.rooms.mine()))
       _ = player.send(Server.rooms.show(group.room_id))
       _ = player.send(Server.results.of_room(group.room_id))
@@ -78,9 +78,9 @@ test "a take-back doesn't show whether the boat had slipped" with scenarios {
     group = started()
     group.play_out([:hide(:haar), drift(:haar, "C1")])
     _ = worlds.secretly(
-      owner: group.bo,
-      outsiders: [group.ann, group.cy, anonymous()],
-      () => group.bo.post_call(group.order_from(group.bo, :slip(:murk))),
+      owner: group.bo(),
+      outsiders: [group.ann(), group.cy(), anonymous()],
+      () => group.bo().post_call(group.order_from(group.bo(), :slip(:murk))),
     )
     play_in_view(group, afterward + [drift(:murk, "D2"), drift(:wisp, "F2"), :end_turn])
     play_in_view(group, [:sail(at("D5")), :take_back])
@@ -92,14 +92,14 @@ test "a take-back doesn't show whether the boat had slipped" with scenarios {
 fn with_haar_in_a_cove(edit worlds: Worlds) -> Friends {
   group = started()
   _ = worlds.secretly_either(
-    owner: group.bo,
-    outsiders: [group.ann, group.cy, anonymous()],
-    () => group.bo.post_call(group.order_from(group.bo, :hide(:haar))),
-    () => group.bo.post_call(group.order_from(group.bo, :hide(:wisp))),
+    owner: group.bo(),
+    outsiders: [group.ann(), group.cy(), anonymous()],
+    () => group.bo().post_call(group.order_from(group.bo(), :hide(:haar))),
+    () => group.bo().post_call(group.order_from(group.bo(), :hide(:wisp))),
   )
   group.play_out(approach + [:search(:murk)] + haars_run[1..])
 
-  play = group.game_for(group.ann).play
+  play = group.game_for(group.ann()).play
   expect play.board().is_in_cove(:haar) and play.marked().haar
   group
 }
@@ -119,7 +119,7 @@ test "the boat stays hidden when it could land, and up to the move that brings d
   two_worlds.run(with_server, except: endings + ["POST /_calls/orders/give"], scene: worlds => {
     group = with_haar_in_a_cove(edit worlds)
     play_in_view(group, last_hours + [:sail(at("D5")), :take_back])
-    play = group.game_for(group.ann).play
+    play = group.game_for(group.ann()).play
     expect play.turn() == :patrol and play.board().hour == 7
   })
 }
@@ -143,10 +143,10 @@ test "the last game's smuggler can't tell where a rematch's boat is" with scenar
     group = rematched()
     group.play_out(before)
     _ = worlds.secretly_either(
-      owner: group.ann,
-      outsiders: [group.bo, group.cy, anonymous()],
-      () => group.ann.post_call(group.order_from(group.ann, one)),
-      () => group.ann.post_call(group.order_from(group.ann, other)),
+      owner: group.ann(),
+      outsiders: [group.bo(), group.cy(), anonymous()],
+      () => group.ann().post_call(group.order_from(group.ann(), one)),
+      () => group.ann().post_call(group.order_from(group.ann(), other)),
     )
     drifting = if before.is_empty() {
       approach + [:search(:murk)]
@@ -155,7 +155,7 @@ test "the last game's smuggler can't tell where a rematch's boat is" with scenar
     }
 
     play_in_view(group, drifting)
-    expect group.game_for(group.bo).my_side == :patrol
+    expect group.game_for(group.bo()).my_side == :patrol
   })
 }
 
@@ -165,7 +165,7 @@ test "a slip sends nothing to the patrol's open screen, or to its list of rooms"
   with_server(() => {
     group = started()
     group.play_out([:hide(:haar), drift(:haar, "C1")])
-    outsider = each(group.ann, group.cy)
+    outsider = each(group.ann(), group.cy())
     tab = if each(true, false) { game_tab(group, outsider) } else { outsider.open_tab("/") }
     wait(2s)
     before = tab.received_text()
@@ -184,12 +184,12 @@ test "nobody else can tell that a side has said anything, even after the game" w
   two_worlds.run(with_server, worlds => {
     group = started()
     _ = worlds.secretly(
-      owner: group.bo,
-      outsiders: [group.ann, group.cy, anonymous()],
-      () => group.bo.post_call(Server.chat.send(group.room_id, 1, "Make for the west cove")),
+      owner: group.bo(),
+      outsiders: [group.ann(), group.cy(), anonymous()],
+      () => group.bo().post_call(Server.chat.send(group.room_id, 1, "Make for the west cove")),
     )
-    group.ann.send(Server.chat.send(group.room_id, 1, "Watch the west cove"))
-    group.ann.send(Server.orders.call_off(group.room_id, 1))
+    group.ann().send(Server.chat.send(group.room_id, 1, "Watch the west cove"))
+    group.ann().send(Server.orders.call_off(group.room_id, 1))
   })
 }
 
@@ -199,14 +199,14 @@ test "changing sides in a rematch opens neither game's other chat" with scenario
   two_worlds.run(with_server, worlds => {
     group = rematched()
     (smuggler, patrol) = if number == 1 {
-      (copy group.bo, copy group.ann)
+      (group.bo(), group.ann())
     } else {
-      (copy group.ann, copy group.bo)
+      (group.ann(), group.bo())
     }
 
     _ = worlds.secretly(
       owner: smuggler,
-      outsiders: [patrol, group.cy, anonymous()],
+      outsiders: [patrol, group.cy(), anonymous()],
       () => smuggler.post_call(Server.chat.send(group.room_id, number, "Make for the west cove")),
     )
     for game in [1, 2] { _ = patrol.send(Server.chat.list(group.room_id, game)) }

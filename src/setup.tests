@@ -10,7 +10,7 @@ test "the host divides the sides and picks the chart, and everyone sees it" with
   with_server(() => {
     group = friends()
     address = "/rooms/{group.room_id}"
-    (host, guest) = (group.ann.open_tab(address), group.bo.open_tab(address))
+    (host, guest) = (group.ann().open_tab(address), group.bo().open_tab(address))
     host.click("Move Cy to the smugglers")
     host.click("Move Bo to the smugglers")
     host.click("Move Bo to the patrol")
@@ -27,7 +27,7 @@ test "anyone moves in a new room, until the host has the sides vote" with test_t
   with_server(() => {
     group = friends()
     address = "/rooms/{group.room_id}"
-    (host, guest) = (group.ann.open_tab(address), group.bo.open_tab(address))
+    (host, guest) = (group.ann().open_tab(address), group.bo().open_tab(address))
     chosen = css(".mode[aria-pressed=true] strong")
     expect guest.texts(chosen) == ["Anyone moves"]
     host.click("Sides vote")
@@ -38,7 +38,7 @@ test "anyone moves in a new room, until the host has the sides vote" with test_t
 test "a shuffle gives everyone a side, and the odd player to the smugglers" {
   with_server(() => {
     group = friends()
-    group.ann.send(Server.setup.shuffle_sides(group.room_id))
+    group.ann().send(Server.setup.shuffle_sides(group.room_id))
     players = group.room().players
     expect players.count(it => it.side == :smugglers) == 2
     expect players.count(it => it.side == :patrol) == 1
@@ -49,7 +49,7 @@ test "a guest isn't offered the host's choices, and is refused them" with test_t
   with_server(() => {
     group = friends()
     id = group.room_id
-    tab = group.bo.open_tab("/rooms/{id}")
+    tab = group.bo().open_tab("/rooms/{id}")
     expect not tab.is_visible("Shuffle") and not tab.is_visible("Move Bo to the patrol")
     expect tab.is_disabled("The Narrows") and tab.is_disabled("Sides vote")
 
@@ -59,7 +59,7 @@ test "a guest isn't offered the host's choices, and is refused them" with test_t
       Server.setup.set_chart(id, :narrows),
       Server.setup.set_mode(id, :sides_vote),
     ] {
-      expect group.bo.send(call) fails e and e.message == "Only the host can do that."
+      expect group.bo().send(call) fails e and e.message == "Only the host can do that."
     }
   })
 }

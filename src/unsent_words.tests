@@ -75,7 +75,7 @@ test "words stay in their field until they're sent or changed, and there's never
   var rng = random.new(seed)
   with_server(() => {
     group = started()
-    var bo = Player { tab: game_tab(group, group.bo) }
+    var bo = Player { tab: game_tab(group, group.bo()) }
     bo.show(:side)
     for _ in 0..12 {
       for _ in 0..rng.below(7) {

@@ -13,20 +13,21 @@ const must_propose = "Your side votes on its turns, so propose a plan."
 test "the boat is hidden once two of the three smugglers have proposed it" {
   with_server(() => {
     party = voting()
-    expect party.bo.send(party.group.order_from(party.bo, :hide(:murk))) fails e
+    expect party.bo().send(party.order_from(party.bo(), :hide(:murk))) fails e
       and e.message == must_propose
 
-    for _ in 0..2 { party.bo.send(party.proposing([:hide(:murk)])) }
+    for _ in 0..2 { party.bo().send(party.proposing([:hide(:murk)])) }
     expect party.play().stage is :hiding
-    for teammate in [copy party.cy, copy party.di] {
+    for teammate in [party.cy(), party.di()] {
       expect party.backers_for(teammate) == ["Bo"]
       expect party.huddle_for(teammate).plans[0].orders == [:hide(:murk)]
       expect party.huddle_for(teammate).deadline is not none
     }
 
-    party.cy.send(party.proposing([:hide(:murk)]))
-    expect party.game_for(party.di).track == [:murk] and party.play().turn() == :smugglers
-    expect party.backers_for(party.di).is_empty() and party.huddle_for(party.di).deadline is none
+    party.cy().send(party.proposing([:hide(:murk)]))
+    expect party.game_for(party.di()).track == [:murk] and party.play().turn() == :smugglers
+    expect party.backers_for(party.di()).is_empty()
+      and party.huddle_for(party.di()).deadline is none
   })
 }
 
@@ -34,13 +35,13 @@ test "the other side, a watcher and a stranger are refused just as if there were
   with_server(() => {
     party = voting()
     outsiders = [
-      (copy party.ann, "It isn't your side's turn."),
-      (copy party.flo, "You're only watching this game."),
+      (party.ann(), "It isn't your side's turn."),
+      (party.flo(), "You're only watching this game."),
       (joined("Mal"), "You aren't in that room."),
     ]
 
     plan: List<Order> = [:hide(:murk)]
-    if each(false, true) { party.bo.send(party.proposing(plan)) }
+    if each(false, true) { party.bo().send(party.proposing(plan)) }
     for (outsider, message) in outsiders {
       for call in [party.backing(plan), party.proposing(plan), party.withdrawing()] {
         expect outsider.send(call) fails e and e.message == message
@@ -60,10 +61,10 @@ test "a bad plan is refused whole, with the reason, and starts no countdown" {
 
   with_server(() => {
     party = hidden_in_murk()
-    before = party.game_for(party.bo)
+    before = party.game_for(party.bo())
     for (plan, refusal) in bad_plans {
-      expect party.bo.send(party.proposing(plan)) fails e and e.message == refusal.message
-      expect party.game_for(party.bo) == before
+      expect party.bo().send(party.proposing(plan)) fails e and e.message == refusal.message
+      expect party.game_for(party.bo()) == before
     }
   })
 }
@@ -71,27 +72,27 @@ test "a bad plan is refused whole, with the reason, and starts no countdown" {
 test "a plan leaves the game as its orders would have, one by one, and clears the others" {
   with_server(() => {
     party = hidden_in_murk()
-    party.cy.send(party.proposing(drifts("B1", "D2", "E2")))
+    party.cy().send(party.proposing(drifts("B1", "D2", "E2")))
     party.agree_on(slip_into_wisp)
-    (game, truth) = (party.game_for(party.cy), hidden_in(:murk, slip_into_wisp, chart: :narrows))
+    (game, truth) = (party.game_for(party.cy()), hidden_in(:murk, slip_into_wisp, chart: :narrows))
     expect game.play == truth.play and game.track == truth.secret.track
-    expect party.backers_for(party.cy).is_empty()
+    expect party.backers_for(party.cy()).is_empty()
   })
 }
 
 test "a player can switch or withdraw, and can't back a plan that's been dropped" {
   with_server(() => {
     party = at_patrols_turn()
-    party.ann.send(party.proposing(sail_to("D5")))
-    party.ed.send(party.proposing(sail_to("C6")))
-    party.ann.send(party.proposing(sail_to("E6")))
-    expect party.backers_for(party.ed) == ["Ed", "Ann"]
-    expect party.ed.send(party.backing(sail_to("D5"))) fails e
+    party.ann().send(party.proposing(sail_to("D5")))
+    party.ed().send(party.proposing(sail_to("C6")))
+    party.ann().send(party.proposing(sail_to("E6")))
+    expect party.backers_for(party.ed()) == ["Ed", "Ann"]
+    expect party.ed().send(party.backing(sail_to("D5"))) fails e
       and e.message == "That plan has been dropped."
 
-    party.ed.send(party.withdrawing())
-    expect party.backers_for(party.ed) == ["Ann"] and party.cutter() == "D6"
-    party.ed.send(party.backing(sail_to("E6")))
+    party.ed().send(party.withdrawing())
+    expect party.backers_for(party.ed()) == ["Ann"] and party.cutter() == "D6"
+    party.ed().send(party.backing(sail_to("E6")))
     expect party.cutter() == "E6"
   })
 }
@@ -102,15 +103,15 @@ test "a call that was meant for the side's last turn does nothing, though the sa
     late = [party.proposing([:end_turn]), party.backing([:end_turn]), party.withdrawing()]
     party.agree_on([:end_turn])
     party.agree_on(drifts("C3", "D3", "E3"))
-    party.ann.send(party.proposing([:end_turn]))
-    before = party.game_for(party.ed)
+    party.ann().send(party.proposing([:end_turn]))
+    before = party.game_for(party.ed())
     for call in late {
-      for player in [copy party.ann, copy party.ed] {
+      for player in [party.ann(), party.ed()] {
         expect player.send(call) fails e and e.message.starts_with("That had already been decided.")
       }
     }
 
-    expect party.game_for(party.ed) == before
+    expect party.game_for(party.ed()) == before
   })
 }
 
@@ -118,9 +119,9 @@ test "of deciding votes that come at once, one plays its plan and the others do 
   with_server(() => {
     party = hidden_in_murk()
     (one, other) = (slip_into_wisp, drifts("B1", "D2", "E2"))
-    party.bo.send(party.proposing(one))
-    party.cy.send(party.proposing(other))
-    votes = [(copy party.bo, other), (copy party.cy, one), (copy party.di, one)]
+    party.bo().send(party.proposing(one))
+    party.cy().send(party.proposing(other))
+    votes = [(party.bo(), other), (party.cy(), one), (party.di(), one)]
     sent = votes.map(vote => party.backing(vote.1))
     replies = simulate(only: [], () => tasks.map_index(3, i => votes[i].0.post_call(sent[i])))
     expect replies.count(reply => reply.status() == 200) == 1
@@ -132,30 +133,30 @@ test "of deciding votes that come at once, one plays its plan and the others do 
 test "a plan is played whole and once, even if the server crashes" {
   with_server(() => {
     party = hidden_in_murk()
-    party.bo.send(party.proposing(slip_into_wisp))
-    (di, call) = (party.di.with_header("idempotency-key", "k1"), party.backing(slip_into_wisp))
+    party.bo().send(party.proposing(slip_into_wisp))
+    (di, call) = (party.di().with_header("idempotency-key", "k1"), party.backing(slip_into_wisp))
     _ = simulate(() => di.post_call(call))
     di.send(call)
     kill()
     start([])
-    expect party.game_for(party.bo).track == [:murk, :murk, :murk, :wisp, :wisp]
+    expect party.game_for(party.bo()).track == [:murk, :murk, :murk, :wisp, :wisp]
   })
 }
 
 test "a change of mode applies to the rematch, and not to the game that's under way" {
   with_server(() => {
     var party = voting()
-    party.ann.send(Server.setup.set_mode(party.room_id, :anyone_moves))
-    expect party.bo.send(party.group.order_from(party.bo, :hide(:murk))) fails e
+    party.ann().send(Server.setup.set_mode(party.room_id, :anyone_moves))
+    expect party.bo().send(party.order_from(party.bo(), :hide(:murk))) fails e
       and e.message == must_propose
 
-    party.ann.send(Server.orders.call_off(party.room_id, 1))
-    party.group.rematch()
-    party.ann.send(Server.setup.set_mode(party.room_id, :sides_vote))
-    expect party.ed.send(party.proposing([:hide(:murk)])) fails e
+    party.ann().send(Server.orders.call_off(party.room_id, 1))
+    party.rematch()
+    party.ann().send(Server.setup.set_mode(party.room_id, :sides_vote))
+    expect party.ed().send(party.proposing([:hide(:murk)])) fails e
       and e.message == "Your side doesn't vote in this game."
-    party.ed.send(party.group.order_from(party.ed, :hide(:murk)))
-    expect party.game_for(party.ann).track == [:murk]
+    party.ed().send(party.order_from(party.ed(), :hide(:murk)))
+    expect party.game_for(party.ann()).track == [:murk]
   })
 }
 
@@ -165,12 +166,12 @@ test "a side of one moves and gives up at once, while the other votes" {
     party.start_again_with("Ed", none)
     party.agree_on([:hide(:murk)])
     party.agree_on(slip_into_wisp)
-    party.group.play_out(sail_to("D5"))
-    expect party.cutter() == "D5" and party.game_for(party.ann).huddle is none
-    expect party.group.play_out([drift(:haar, "C3")]) fails e and e.message == must_propose
+    party.play_out(sail_to("D5"))
+    expect party.cutter() == "D5" and party.game_for(party.ann()).huddle is none
+    expect party.play_out([drift(:haar, "C3")]) fails e and e.message == must_propose
 
-    party.bo.send(party.proposing(drifts("C3", "D3", "E3")))
-    party.ann.send(Server.orders.give_up(party.room_id, 2))
+    party.bo().send(party.proposing(drifts("C3", "D3", "E3")))
+    party.ann().send(Server.orders.give_up(party.room_id, 2))
     expect party.play().stage == :over(:gave_up(:patrol))
   })
 }

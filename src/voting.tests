@@ -14,7 +14,7 @@ with scenarios, test_tabs
 test "a draft stays in its own page, and what's taken back is left out of the plan" {
   with_server(() => {
     party = hidden_in_murk()
-    (tab, before) = (game_tab(party.group, party.bo), party.game_for(party.cy))
+    (tab, before) = (game_tab(party, party.bo()), party.game_for(party.cy()))
     press(tab, ["Drift Haar to B1", "Slip into Wisp"])
     expect tab.is_visible("Private draft") and tab.is_disabled("Propose: end turn")
     expect pieces(tab)[0] == "Haar, at B1, could hold the boat"
@@ -22,16 +22,16 @@ test "a draft stays in its own page, and what's taken back is left out of the pl
     expect tab.texts(css(".log li")) == ["10 pm The boat hides in Murk."]
 
     press(tab, ["Take back", "Drift Haar to C2", "Drift Murk to D2", "Drift Wisp to E2"])
-    expect tab.name_of(css(".boat")) == "The boat, in Murk" and party.game_for(party.cy) == before
+    expect tab.name_of(css(".boat")) == "The boat, in Murk" and party.game_for(party.cy()) == before
     press(tab, ["Slip into Wisp", "Propose: end turn"])
-    expect party.huddle_for(party.cy).plans.map(plan => plan.orders) == [slip_into_wisp]
+    expect party.huddle_for(party.cy()).plans.map(plan => plan.orders) == [slip_into_wisp]
   })
 }
 
 test "a smuggler proposes where to hide, by a button or on the sea" {
   with_server(() => {
     party = voting()
-    (bo, cy) = (game_tab(party.group, party.bo), game_tab(party.group, party.cy))
+    (bo, cy) = (game_tab(party, party.bo()), game_tab(party, party.cy()))
     press(bo, ["Propose: hide in Murk"])
     expect bo.count(css(".boat")) == 0
     press(cy, ["Propose hiding the boat in Murk"])
@@ -42,21 +42,21 @@ test "a smuggler proposes where to hide, by a button or on the sea" {
 test "a search isn't proposed if the turn is decided while it's being confirmed" {
   with_server(() => {
     party = before_a_search()
-    tab = game_tab(party.group, party.ann)
+    tab = game_tab(party, party.ann())
     press(tab, ["Sail to D4", "Propose searching the fog at D3"])
     expect tab.is_visible("If it's played, this ends your turn, and uses one of your 3 searches.")
     party.agree_on([:end_turn])
     party.agree_on(drifts("C2", "D2", "E2"))
     wait(1s)
     expect tab.has_text(css("#notices"), "This page changed before you could answer")
-    expect party.backers_for(party.ed).is_empty() and pieces(tab)[3] == "The cutter, at D5"
+    expect party.backers_for(party.ed()).is_empty() and pieces(tab)[3] == "The cutter, at D5"
   })
 }
 
 test "a look at a teammate's plan neither backs it nor disturbs the draft" {
   with_server(() => {
     party = hidden_in_murk()
-    [bo, cy, di] = [party.bo, party.cy, party.di].map(it => game_tab(party.group, it)) else never
+    [bo, cy, di] = [party.bo(), party.cy(), party.di()].map(it => game_tab(party, it)) else never
     press(cy, ["Drift Haar to B1"])
     press(bo, [
       "Drift Haar to C2", "Drift Murk to D2", "Drift Wisp to E2", "Slip into Wisp",
@@ -85,7 +85,7 @@ test "a look at a teammate's plan neither backs it nor disturbs the draft" {
 test "a reload clears a draft but not its plan, and withdrawing from that returns to the new draft" {
   with_server(() => {
     party = hidden_in_murk()
-    tab = game_tab(party.group, party.bo)
+    tab = game_tab(party, party.bo())
     press(tab, [
       "Drift Haar to C2", "Drift Murk to D2", "Drift Wisp to E2", "Slip into Wisp",
       "Propose: end turn",
@@ -107,17 +107,17 @@ test "a reload clears a draft but not its plan, and withdrawing from that return
 test "plans are listed oldest first, and one that's dropped leaves the sea for good" {
   with_server(() => {
     party = at_patrols_turn()
-    tab = game_tab(party.group, party.ed)
-    party.ann.send(party.proposing(sail_to("D5")))
+    tab = game_tab(party, party.ed())
+    party.ann().send(party.proposing(sail_to("D5")))
     press(tab, ["Sail to C6", "Propose: end turn"])
     expect tab.texts(css(".steps, .backers"))
       == ["Sail to D5. End turn.", "Backed by Ann", "Sail to C6. End turn.", "Backed by Ed"]
 
     press(tab, ["Look at plan 1"])
     expect pieces(tab)[3] == "The cutter, at D5"
-    party.ann.send(party.withdrawing())
+    party.ann().send(party.withdrawing())
     wait(1s)
-    party.ann.send(party.proposing(sail_to("D5")))
+    party.ann().send(party.proposing(sail_to("D5")))
     press(tab, ["Withdraw from plan 1"])
     expect pieces(tab)[3] == "The cutter, at C6" and tab.texts(css(".backers")) == ["Backed by Ann"]
   })
@@ -127,7 +127,7 @@ test "a planned search only shows its bank, wherever the boat is, until it's pla
   with_server(() => {
     is_in_murk = each(false, true)
     party = before_a_search(is_in_murk: is_in_murk)
-    (ann, ed) = (game_tab(party.group, party.ann), game_tab(party.group, party.ed))
+    (ann, ed) = (game_tab(party, party.ann()), game_tab(party, party.ed()))
     press(ann, ["Sail to D4", "Propose: search Murk", "Propose"])
     press(ed, ["Look at plan 1"])
     expect ed.name_of(css(".planned-search")) == "Murk would be searched"
@@ -148,10 +148,10 @@ test "a planned search only shows its bank, wherever the boat is, until it's pla
 test "only the side sees its countdown, which goes by the server's clock" {
   with_steady_server(() => {
     party = voting()
-    (cy, ann) = (game_tab(party.group, party.cy), game_tab(party.group, party.ann))
+    (cy, ann) = (game_tab(party, party.cy()), game_tab(party, party.ann()))
     move_clock(each(0s, 5m))
     expect cy.count(css(".countdown")) == 0
-    party.bo.send(party.proposing([:hide(:murk)]))
+    party.bo().send(party.proposing([:hide(:murk)]))
     wait(500ms)
     expect cy.texts(css(".countdown, .steps, .backers"))
       == ["90 s", "Hide in Murk.", "Backed by Bo"]
@@ -170,7 +170,7 @@ test "only the side sees its countdown, which goes by the server's clock" {
 test "teammates see an offer to give up, until it's withdrawn or a second one ends the game" {
   with_server(() => {
     party = at_patrols_turn()
-    [bo, cy, di] = [party.bo, party.cy, party.di].map(it => game_tab(party.group, it)) else never
+    [bo, cy, di] = [party.bo(), party.cy(), party.di()].map(it => game_tab(party, it)) else never
     press(bo, ["Give up", "Make the offer"])
     for tab in [cy, di] {
       expect tab.texts(css(".offers")) == ["Bo offered to give up. It takes 2 of 3."]
