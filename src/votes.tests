@@ -1,3 +1,4 @@
+// What the server does with proposals and votes.
 import tasks
 import server/scenarios { kill, start }
 import ../share/referee { drift, drifts, hidden_in }

@@ -1,19 +1,19 @@
 // The "Last action" line, on pages that stay open.
 import test_tabs { BrowserTab, css }
 import server/scenarios { TestClient, kill, move_clock, start, wait }
-import ../share/mode { Mode }
-import ../share/play { Order }
-import ../share/referee { drift, drifts }
-import ../share/sea { at }
-import ./helpers/accounts { joined }
-import ./chat
-import ./helpers/friends { Friends, friends, started }
-import ./invitations
-import ./helpers/pages { expect_line, game_and_rooms_tabs }
-import ./main { with_server }
-import ./orders
-import ./helpers/party { hidden_in_murk, slip_into_wisp }
-import ./helpers/steady_server { with_steady_server }
+import ../../share/mode { Mode }
+import ../../share/play { Order }
+import ../../share/referee { drift, drifts }
+import ../../share/sea { at }
+import ../helpers/accounts { joined }
+import ../chat
+import ../helpers/friends { Friends, friends, started }
+import ../invitations
+import ../helpers/pages { expect_line, game_and_rooms_tabs }
+import ../main { with_server }
+import ../orders
+import ../helpers/party { hidden_in_murk, slip_into_wisp }
+import ../helpers/steady_server { with_steady_server }
 
 with scenarios, test_tabs
 

@@ -4,9 +4,9 @@ import random
 import test_server
 import test_tabs { BrowserTab, css }
 import server/scenarios { wait }
-import ./helpers/friends { started }
-import ./main { with_server }
-import ./helpers/pages { Audience, game_tab, open_chat }
+import ../helpers/friends { started }
+import ../main { with_server }
+import ../helpers/pages { Audience, game_tab, open_chat }
 
 with scenarios, test_tabs
 

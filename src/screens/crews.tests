@@ -1,10 +1,10 @@
 // The list of who's playing keeps its words whole, and its names in line.
 import test_tabs { BrowserTab, css }
 import server/scenarios { becomes_true }
-import ./helpers/devices { Device, game_on }
-import ./helpers/friends { Friends, friends, started }
-import ./main { with_server }
-import ./orders
+import ../helpers/devices { Device, game_on }
+import ../helpers/friends { Friends, friends, started }
+import ../main { with_server }
+import ../orders
 
 with scenarios, test_tabs
 

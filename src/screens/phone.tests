@@ -2,16 +2,16 @@
 import random
 import test_tabs { BrowserTab, css }
 import server/scenarios { wait }
-import ../share/board { Side }
-import ../share/plans
-import ../share/play { Order, Play }
-import ../share/referee { Truth, allowed_orders, drifts }
-import ../share/sea { Chart, at }
-import ./helpers/devices { Device, game_on, is_on_screen, is_playable, open_on }
-import ./helpers/friends { started }
-import ./main { with_server }
-import ./helpers/party { voting }
-import ./orders
+import ../../share/board { Side }
+import ../../share/plans
+import ../../share/play { Order, Play }
+import ../../share/referee { Truth, allowed_orders, drifts }
+import ../../share/sea { Chart, at }
+import ../helpers/devices { Device, game_on, is_on_screen, is_playable, open_on }
+import ../helpers/friends { started }
+import ../main { with_server }
+import ../helpers/party { voting }
+import ../orders
 
 with scenarios, test_tabs
 

@@ -4,13 +4,13 @@ import random { Rng }
 import test_server
 import test_tabs { BrowserTab, css }
 import server/scenarios { move_clock, wait }
-import ./helpers/friends { Friends, started }
-import ./main { with_server }
-import ./orders
-import ./helpers/party { voting }
-import ./helpers/pages { game_tab }
-import ./helpers/steady_server { with_steady_server }
-import ./votes
+import ../helpers/friends { Friends, started }
+import ../main { with_server }
+import ../orders
+import ../helpers/party { voting }
+import ../helpers/pages { game_tab }
+import ../helpers/steady_server { with_steady_server }
+import ../votes
 
 with scenarios, test_tabs
 

@@ -1,14 +1,14 @@
 // The log and the replay, read back through the page.
 import test_tabs { css, open_tab }
 import server/scenarios { kill, start, wait }
-import ../share/play { Order }
-import ../share/sea { at }
-import ./helpers/friends { started }
-import ./main { with_server }
-import ./orders
-import ./helpers/party { voting }
-import ./helpers/pages { game_tab, pieces }
-import ../share/referee { approach, drift, drifts }
+import ../../share/play { Order }
+import ../../share/sea { at }
+import ../helpers/friends { started }
+import ../main { with_server }
+import ../orders
+import ../helpers/party { voting }
+import ../helpers/pages { game_tab, pieces }
+import ../../share/referee { approach, drift, drifts }
 
 with scenarios, test_tabs
 

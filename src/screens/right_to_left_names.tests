@@ -1,11 +1,11 @@
 // A name that's written from right to left leaves what's around it in order.
 import test_tabs { BrowserTab, css }
 import server/scenarios { wait }
-import ./chat
-import ./helpers/friends { friends }
-import ./main { with_server }
-import ./orders
-import ./helpers/pages { game_tab, open_chat }
+import ../chat
+import ../helpers/friends { friends }
+import ../main { with_server }
+import ../orders
+import ../helpers/pages { game_tab, open_chat }
 
 with scenarios, test_tabs
 

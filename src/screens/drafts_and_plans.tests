@@ -1,13 +1,13 @@
-// Sides that vote, through the page.
+// Drafting a turn, and proposing, looking at and backing plans, through the page.
 import test_tabs { css, open_tab }
 import server/scenarios { move_clock, wait }
-import ../share/referee { drifts }
-import ./main { with_server }
-import ./helpers/party {
+import ../../share/referee { drifts }
+import ../main { with_server }
+import ../helpers/party {
   at_patrols_turn, before_a_search, hidden_in_murk, sail_to, slip_into_wisp, voting,
 }
-import ./helpers/pages { game_tab, pieces, press }
-import ./helpers/steady_server { with_steady_server }
+import ../helpers/pages { game_tab, pieces, press }
+import ../helpers/steady_server { with_steady_server }
 
 with scenarios, test_tabs
 
