@@ -2,11 +2,11 @@ import calls { Seen }
 import server/access_test { Customer }
 import server/request_search
 import server/scenarios
+import ./chat
 import ./helpers/accounts { joined }
 import ./helpers/friends { friends }
-import ./main { with_server }
 import ./invitations
-import ./chat
+import ./main { with_server }
 import ./votes { Decision }
 
 // This fails if a user can see or change what's another's. It finds each export by itself.

@@ -5,12 +5,12 @@ import server/backend { Now, fake_user }
 import server/scenarios { TestClient, kill, move_clock, start, wait }
 import ../share/play { Order }
 import ../share/referee { approach, drift, drifts, hidden_in }
-import ./helpers/friends { Friends, started }
 import ./games
+import ./helpers/friends { Friends, started }
+import ./helpers/party { at_patrols_turn, before_a_search, hidden_in_murk, sail_to, slip_into_wisp }
 import ./invitations
 import ./main { with_server }
 import ./orders { Glimpse }
-import ./helpers/party { at_patrols_turn, before_a_search, hidden_in_murk, sail_to, slip_into_wisp }
 import ./rooms
 import ./setup
 import ./state { Game, Room, Seat }
@@ -19,7 +19,7 @@ import ./votes
 with scenarios
 
 // Such as "Bo 4", for four whole minutes ago. The game and its room's card have to agree.
-pub fn sent_to(group: Friends, players: [TestClient]) -> List<Text> {
+fn sent_to(group: Friends, players: [TestClient]) -> List<Text> {
   players.map(player => {
     card = player.send(Server.rooms.mine()).first_where(room => room.id == group.room_id)
     in_game = group.game_for(player).last_action

@@ -1,10 +1,10 @@
 // What happens when a side doesn't reach a majority.
 import server/scenarios { kill, move_clock, start, wait }
 import ../share/referee { hidden_in }
-import ./main { with_server }
-import ./orders
 import ./helpers/friends { Friends }
 import ./helpers/party { at_patrols_turn, sail_to, slip_into_wisp, voting }
+import ./main { with_server }
+import ./orders
 
 with scenarios
 

@@ -2,9 +2,9 @@ import tasks
 import test_tabs { css, open_tab }
 import server/scenarios { becomes_true }
 import ./helpers/accounts { join_by_form, joined }
-import ./rooms { RoomView }
-import ./main { with_server }
 import ./helpers/friends { friends, started }
+import ./main { with_server }
+import ./rooms { RoomView }
 import ./setup
 
 with scenarios
@@ -157,15 +157,5 @@ test "when the host leaves the next player takes over, and the last one closes t
     group.cy().send(Server.invitations.leave(id))
     group.bo().send(Server.invitations.leave(id))
     expect group.ann().send(Server.invitations.accept(code)) fails e and e.kind is :not_found
-  })
-}
-
-test "an invitation to a room with a long name fits on a phone" with test_tabs {
-  with_server(() => {
-    host = joined("Ann")
-    id = host.send(Server.rooms.open("Donaudampfschifffahrtsgesellschaft"))
-    tab = joined("Bo").open_tab("/join/{host.send(Server.rooms.show(id)).code}")
-    tab.resize(360, 740)
-    expect not tab.overflows_horizontally(css("html"))
   })
 }

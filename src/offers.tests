@@ -1,9 +1,9 @@
 // How a side that votes gives up.
 import tasks
 import server/scenarios { wait }
+import ./helpers/party { at_patrols_turn, sail_to }
 import ./main { with_server }
 import ./orders
-import ./helpers/party { at_patrols_turn, sail_to }
 import ./results
 
 with scenarios

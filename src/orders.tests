@@ -1,9 +1,9 @@
 import tasks
 import server/scenarios { kill, start }
+import ../share/referee { approach, drift }
 import ./helpers/accounts { joined }
 import ./helpers/friends { started }
 import ./main { with_server }
-import ../share/referee { approach, drift }
 
 with scenarios
 

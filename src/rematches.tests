@@ -1,16 +1,46 @@
-// Who plays in a rematch, and on which chart.
+// Who may ask for a rematch, who plays in it, and on which chart.
 import test_tabs { css }
-import server/scenarios
+import server/scenarios { wait }
 import ../share/board { Side }
+import ./games
 import ./helpers/accounts { joined }
 import ./helpers/friends { Friends, started }
-import ./main { with_server }
 import ./helpers/pages { game_tab, teams }
-import ./setup
 import ./invitations
+import ./main { with_server }
 import ./orders
+import ./setup
 
 with scenarios
+
+test "a rematch swaps the sides, and the other players are shown the way to it" with test_tabs {
+  with_server(() => {
+    group = started(chart: :narrows)
+    group.bo().send(Server.orders.give_up(group.room_id, 1))
+    (host, guest) = (game_tab(group, group.ann()), game_tab(group, group.bo()))
+    expect not guest.is_visible("Swap sides and play again")
+    host.click("Swap sides and play again")
+    expect host.is_visible("Hide your boat") and host.is_visible("Game 2 · The Narrows")
+
+    wait(2s)
+    guest.click("Game 2 has begun. Go to it")
+    expect guest.texts(css(".crew")) == ["Smugglers Ann", "Patrol Bo Your side"]
+  })
+}
+
+test "only the host has a rematch, and only of the latest game once it's over" {
+  with_server(() => {
+    group = started()
+    (id, rematch) = (group.room_id, Server.games.rematch(group.room_id, 1))
+    expect group.ann().send(rematch) fails e and e.message == "A game is already under way."
+    group.ann().send(Server.orders.call_off(id, 1))
+    expect group.bo().send(rematch) fails e and e.kind is :forbidden
+    expect group.ann().send(rematch) == 2
+
+    group.ann().send(Server.orders.call_off(id, 2))
+    expect group.ann().send(rematch) fails e and e.message == "There's been another game since."
+  })
+}
 
 // Game 1 was on Open Water. Ann patrolled, Bo and Cy smuggled, and Di watched.
 fn after_a_game() -> Friends {

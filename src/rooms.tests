@@ -3,10 +3,6 @@ import server/scenarios
 import ./helpers/accounts { join_by_form, joined }
 import ./helpers/friends { started }
 import ./main { with_server }
-import ./chat
-import ./setup
-import ./orders
-import ./games
 
 test "a newcomer opens a room, and only they see it listed" with scenarios, test_tabs {
   with_server(() => {
@@ -58,31 +54,5 @@ test "an address with no game or no screen says so, and leads to the rooms"
       tab.click("Go to your rooms")
       expect tab.texts(css("h1")) == ["Your rooms"]
     }
-  })
-}
-
-test "the longest names fit on every screen of a phone" with scenarios, test_tabs {
-  set_time_limit(2m)
-  with_server(() => {
-    (host, guest) = (joined("W".repeat(20)), joined("M".repeat(20)))
-    id = host.send(Server.rooms.open("W".repeat(40)))
-    code = host.send(Server.rooms.show(id)).code
-    _ = guest.send(Server.invitations.accept(code))
-    guest.send(Server.chat.send(id, none, "W".repeat(300)))
-    host.send(Server.setup.shuffle_sides(id))
-    host.send(Server.orders.give_up(id, host.send(Server.games.start(id))))
-    _ = host.send(Server.games.start(id))
-
-    tab = host.open_tab("/")
-    tab.resize(360, 740)
-    room = "/rooms/{id}"
-    for address in ["/", "/account", "/join/{code}", "{room}/games/1", "{room}/games/2", room] {
-      tab.visit(address)
-      expect not tab.overflows_horizontally(css("html"))
-    }
-
-    // A dialog has a scroll bar of its own.
-    tab.click("Leave room")
-    expect not tab.overflows_horizontally(css("dialog"))
   })
 }

@@ -1,12 +1,11 @@
 import test_tabs
-import server/scenarios
 import server/scenarios { anonymous, wait }
 import server/two_worlds { Worlds }
 import ../share/referee { approach, drift, drifts, haars_run, last_hours }
 import ../share/sea { at }
 import ./helpers/friends { Friends, started }
-import ./main { with_server }
 import ./helpers/pages { game_tab }
+import ./main { with_server }
 
 // Each of these plays a scene twice, changing only a secret, and fails if any route then sends an
 // outsider something different. Giving up or calling off ends the game, and so reveals the boat.

@@ -5,10 +5,10 @@ import server/two_worlds
 import ../share/play { Order }
 import ../share/referee { drifts }
 import ../share/sea { at }
+import ./helpers/pages { game_and_rooms_tabs }
+import ./helpers/party { at_patrols_turn, hidden_in_murk, sail_to, second_drifts, slip_into_wisp }
 import ./main { with_server }
 import ./orders
-import ./helpers/party { at_patrols_turn, hidden_in_murk, sail_to, second_drifts, slip_into_wisp }
-import ./helpers/pages { game_and_rooms_tabs }
 
 with scenarios
 

@@ -1,8 +1,8 @@
 import test_tabs { css }
 import server/scenarios { becomes_true }
+import ./helpers/friends { friends }
 import ./helpers/pages { teams }
 import ./main { with_server }
-import ./helpers/friends { friends }
 
 with scenarios
 

@@ -1,9 +1,9 @@
 // The tests in rules/ break each rule on purpose, with these helpers. The mutations never do, so
 // nothing else would notice if one were weakened. Each change is made at the epoch.
 
+import ../share/banks { Bank }
 import ../share/board { Move }
 import ../share/referee { drifts, hidden_in }
-import ../share/banks { Bank }
 
 const out_of_turn = "only the side whose turn it is can move"
 

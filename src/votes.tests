@@ -3,8 +3,8 @@ import tasks
 import server/scenarios { kill, start }
 import ../share/referee { drift, drifts, hidden_in }
 import ./helpers/accounts { joined }
-import ./main { with_server }
 import ./helpers/party { at_patrols_turn, hidden_in_murk, sail_to, slip_into_wisp, voting }
+import ./main { with_server }
 import ./setup
 
 with scenarios

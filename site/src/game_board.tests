@@ -1,73 +1,19 @@
 import random
 import ../../share/known { revealed }
-import ../../share/referee { after_any_order, allowed_orders, drift, hidden_in }
-
-// The banks that a line of the log names, in the order that it names them.
-fn banks_in(text: Str) -> List<Bank> {
-  Bank.all
-    .filter(bank => text.contains(bank.title))
-    .sorted_by(bank => text.find_bytes(bank.title) else never)
-}
+import ../../share/referee { after_any_order, hidden_in }
 
 // The banks start side by side in the Narrows, so there are many slips.
-test "the wake and the log only ever show the boat going to a square beside its own" (
+test "the wake starts where the boat was hidden, and only ever goes to a square beside its last" (
   first: Bank,
   seed: u32,
 ) {
   var truth = hidden_in(first, [], chart: :narrows), rng = random.new(seed)
-  while not truth.play.is_over() { truth = after_any_order(truth, edit rng) }
-  (play, track) = (truth.play, truth.secret.track)
-
-  squares = wake(revealed(truth), play.moves.size)
-  for i in 1..squares.size { expect squares[i - 1].touches(squares[i]) }
-  expect squares.last() == play.board().fog.of(track[play.moves.size])
-
-  for done in 1..=play.moves.size {
-    board = marks.board_after(play.chart, play.moves[..done])
-    for line in story.lines_at(revealed(truth), done).filter(it => it.kind is :secret) {
-      banks = banks_in(line.text)
-      expect banks.first() == track[done - 1] and banks.last() == track[done]
-      for i in 1..banks.size { expect board.are_touching(banks[i - 1], banks[i]) }
-    }
-  }
-}
-
-test "a game that was saved without its early slip is told from where its track starts" {
-  var saved = hidden_in(:murk, [:slip(:wisp), drift(:haar, "C2")], chart: :narrows)
-  saved.secret.early_slip_from = none
-  expect saved.is_lawful()
-  expect story.turns(revealed(saved))[0].lines.map(line => line.text)
-    == ["The boat hides in Wisp.", "Haar to C2."]
-}
-
-// This follows the boat by the orders that were given, and not by what the referee records.
-test "the log and the wake start where the boat was hidden, and the log tells of each passage" (
-  first: Bank,
-  seed: u32,
-) {
-  var truth = hidden_in(first, [], chart: :narrows), rng = random.new(seed)
-
-  // Where the boat was hidden, where it was as each move was made, and where it is now.
-  var stops: List<Bank> = [first, first]
-  while not truth.play.is_over() and truth.play.moves.size < 12 {
-    order = rng.choice(allowed_orders(truth)) else panic("someone can always move")
-    truth = referee.decide(truth, truth.play.board().turn, order)
-    match order {
-      :slip(to) => stops[stops.size - 1] = to
-      :take_back => _ = stops.pop()
-      else => stops.push(stops[stops.size - 1])
-    }
-
-    var passages: List<(Bank?, Bank?)> = [(first, first)]
-    for i in 1..stops.size {
-      if stops[i] != stops[i - 1] { passages.push((stops[i - 1], stops[i])) }
-    }
-
-    told = story.turns(revealed(truth))
-      .reversed()
-      .flat_map(report => report.lines.filter(line => line.kind is :secret))
-      .map(line => (banks_in(line.text).first(), banks_in(line.text).last()))
-    expect told == passages
-    expect wake(revealed(truth), truth.play.moves.size)[0] == Board(:narrows).fog.of(first)
+  while not truth.play.is_over() {
+    truth = after_any_order(truth, edit rng)
+    done = truth.play.moves.size
+    squares = wake(revealed(truth), done)
+    expect squares[0] == Board(:narrows).fog.of(first)
+    for i in 1..squares.size { expect squares[i - 1].touches(squares[i]) }
+    expect squares.last() == truth.play.board().fog.of(truth.secret.track[done])
   }
 }

@@ -5,11 +5,11 @@ import test_server
 import test_tabs { BrowserTab, css }
 import server/scenarios { move_clock, wait }
 import ../helpers/friends { Friends, started }
+import ../helpers/pages { expect_line, game_and_rooms_tabs, game_tab }
+import ../helpers/party { voting }
+import ../helpers/steady_server { with_steady_server }
 import ../main { with_server }
 import ../orders
-import ../helpers/party { voting }
-import ../helpers/pages { game_tab }
-import ../helpers/steady_server { with_steady_server }
 import ../votes
 
 with scenarios, test_tabs
@@ -18,6 +18,28 @@ const asking_the_time = "/_calls/votes/time"
 
 fn seconds_shown(tab: BrowserTab) -> Int {
   tab.texts(css(".countdown"))[0].strip_suffix(" s")?.to_int() else panic("that's no countdown")
+}
+
+test "only the side sees its countdown, which goes by the server's clock" {
+  with_steady_server(() => {
+    party = voting()
+    (cy, ann) = (game_tab(party, party.cy()), game_tab(party, party.ann()))
+    move_clock(each(0s, 5m))
+    expect cy.count(css(".countdown")) == 0
+    party.bo().send(party.proposing([:hide(:murk)]))
+    wait(500ms)
+    expect cy.texts(css(".countdown, .steps, .backers"))
+      == ["90 s", "Hide in Murk.", "Backed by Bo"]
+    expect ann.count(css(".countdown, .plans")) == 0
+
+    wait(30s)
+    expect cy.texts(css(".countdown")) == ["60 s"]
+    cy.click("Look at plan 1")
+    expect cy.texts(css(".countdown")) == ["60 s"]
+      and cy.name_of(css(".boat")) == "The boat, in Murk"
+    wait(60s)
+    expect cy.count(css(".countdown, .plans")) == 0 and cy.is_visible("Your turn")
+  })
 }
 
 test "a countdown stays right when a fast clock is put right during the vote" {
@@ -33,6 +55,17 @@ test "a countdown stays right when a fast clock is put right during the vote" {
     wait(45s)
     expect 18 <= seconds_shown(tab) <= 22
     expect tab.texts(css(".last-action")) == ["Last action: Bo, 1 minute ago"]
+  })
+}
+
+test "the line goes by the server's clock, whichever way the device's is out" {
+  with_steady_server(() => {
+    group = started()
+    move_clock(each(10m, -10m))
+    group.play_out([:hide(:murk)])
+    pages = game_and_rooms_tabs(group, [group.cy()])
+    wait(3m + 2s)
+    expect_line(pages, "Bo, 3 minutes ago")
   })
 }
 

@@ -1,13 +1,12 @@
 // Drafting a turn, and proposing, looking at and backing plans, through the page.
 import test_tabs { css, open_tab }
-import server/scenarios { move_clock, wait }
+import server/scenarios { wait }
 import ../../share/referee { drifts }
-import ../main { with_server }
+import ../helpers/pages { game_tab, pieces, press }
 import ../helpers/party {
   at_patrols_turn, before_a_search, hidden_in_murk, sail_to, slip_into_wisp, voting,
 }
-import ../helpers/pages { game_tab, pieces, press }
-import ../helpers/steady_server { with_steady_server }
+import ../main { with_server }
 
 with scenarios, test_tabs
 
@@ -142,28 +141,6 @@ test "a planned search only shows its bank, wherever the boat is, until it's pla
     if not is_in_murk {
       expect ann.count(css(".mark")) == 3 and ann.is_visible("The smugglers' turn")
     }
-  })
-}
-
-test "only the side sees its countdown, which goes by the server's clock" {
-  with_steady_server(() => {
-    party = voting()
-    (cy, ann) = (game_tab(party, party.cy()), game_tab(party, party.ann()))
-    move_clock(each(0s, 5m))
-    expect cy.count(css(".countdown")) == 0
-    party.bo().send(party.proposing([:hide(:murk)]))
-    wait(500ms)
-    expect cy.texts(css(".countdown, .steps, .backers"))
-      == ["90 s", "Hide in Murk.", "Backed by Bo"]
-    expect ann.count(css(".countdown, .plans")) == 0
-
-    wait(30s)
-    expect cy.texts(css(".countdown")) == ["60 s"]
-    cy.click("Look at plan 1")
-    expect cy.texts(css(".countdown")) == ["60 s"]
-      and cy.name_of(css(".boat")) == "The boat, in Murk"
-    wait(60s)
-    expect cy.count(css(".countdown, .plans")) == 0 and cy.is_visible("Your turn")
   })
 }
 

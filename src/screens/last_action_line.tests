@@ -1,19 +1,18 @@
 // The "Last action" line, on pages that stay open.
 import test_tabs { BrowserTab, css }
-import server/scenarios { TestClient, kill, move_clock, start, wait }
+import server/scenarios { kill, start, wait }
 import ../../share/mode { Mode }
 import ../../share/play { Order }
 import ../../share/referee { drift, drifts }
 import ../../share/sea { at }
-import ../helpers/accounts { joined }
 import ../chat
-import ../helpers/friends { Friends, friends, started }
-import ../invitations
+import ../helpers/accounts { joined }
+import ../helpers/friends { Friends, friends }
 import ../helpers/pages { expect_line, game_and_rooms_tabs }
+import ../helpers/party { hidden_in_murk, slip_into_wisp }
+import ../invitations
 import ../main { with_server }
 import ../orders
-import ../helpers/party { hidden_in_murk, slip_into_wisp }
-import ../helpers/steady_server { with_steady_server }
 
 with scenarios, test_tabs
 
@@ -120,17 +119,6 @@ test "a side sees its own proposal, while the others see the last plan that was 
     wait(2s)
     expect_line(pages[..2], "Bo, now")
     expect_line(pages[2..], "the smugglers, 5 minutes ago")
-  })
-}
-
-test "the line goes by the server's clock, whichever way the device's is out" {
-  with_steady_server(() => {
-    group = started()
-    move_clock(each(10m, -10m))
-    group.play_out([:hide(:murk)])
-    pages = game_and_rooms_tabs(group, [group.cy()])
-    wait_minutes(3)
-    expect_line(pages, "Bo, 3 minutes ago")
   })
 }
 

@@ -2,13 +2,13 @@
 import test_tabs { css, open_tab }
 import server/scenarios { kill, start, wait }
 import ../../share/play { Order }
+import ../../share/referee { approach, drift, drifts }
 import ../../share/sea { at }
 import ../helpers/friends { started }
+import ../helpers/pages { game_tab, pieces }
+import ../helpers/party { voting }
 import ../main { with_server }
 import ../orders
-import ../helpers/party { voting }
-import ../helpers/pages { game_tab, pieces }
-import ../../share/referee { approach, drift, drifts }
 
 with scenarios, test_tabs
 

@@ -1,4 +1,4 @@
-// A turn can be played on a phone without scrolling.
+// A turn can be played on a phone without scrolling, and no screen scrolls sideways.
 import random
 import test_tabs { BrowserTab, css }
 import server/scenarios { wait }
@@ -7,11 +7,17 @@ import ../../share/plans
 import ../../share/play { Order, Play }
 import ../../share/referee { Truth, allowed_orders, drifts }
 import ../../share/sea { Chart, at }
+import ../chat
+import ../games
+import ../helpers/accounts { joined }
 import ../helpers/devices { Device, game_on, is_on_screen, is_playable, open_on }
 import ../helpers/friends { started }
-import ../main { with_server }
 import ../helpers/party { voting }
+import ../invitations
+import ../main { with_server }
 import ../orders
+import ../rooms
+import ../setup
 
 with scenarios, test_tabs
 
@@ -144,5 +150,41 @@ test "a voting side's fullest turns fit on a phone with the countdown, and so do
     tab.click("Look at plan 1")
     wait(1s)
     expect tab.is_visible("Back this plan") and is_playable(tab)
+  })
+}
+
+test "the longest names fit on every screen of a phone" {
+  set_time_limit(2m)
+  with_server(() => {
+    (host, guest) = (joined("W".repeat(20)), joined("M".repeat(20)))
+    id = host.send(Server.rooms.open("W".repeat(40)))
+    code = host.send(Server.rooms.show(id)).code
+    _ = guest.send(Server.invitations.accept(code))
+    guest.send(Server.chat.send(id, none, "W".repeat(300)))
+    host.send(Server.setup.shuffle_sides(id))
+    host.send(Server.orders.give_up(id, host.send(Server.games.start(id))))
+    _ = host.send(Server.games.start(id))
+
+    tab = host.open_tab("/")
+    tab.resize(360, 740)
+    room = "/rooms/{id}"
+    for address in ["/", "/account", "/join/{code}", "{room}/games/1", "{room}/games/2", room] {
+      tab.visit(address)
+      expect not tab.overflows_horizontally(css("html"))
+    }
+
+    // A dialog has a scroll bar of its own.
+    tab.click("Leave room")
+    expect not tab.overflows_horizontally(css("dialog"))
+  })
+}
+
+test "an invitation to a room with a long name fits on a phone" {
+  with_server(() => {
+    host = joined("Ann")
+    id = host.send(Server.rooms.open("Donaudampfschifffahrtsgesellschaft"))
+    tab = joined("Bo").open_tab("/join/{host.send(Server.rooms.show(id)).code}")
+    tab.resize(360, 740)
+    expect not tab.overflows_horizontally(css("html"))
   })
 }

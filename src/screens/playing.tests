@@ -2,11 +2,11 @@
 import test_tabs { BrowserTab, css }
 import server/scenarios { becomes_true, kill, start, wait }
 import ../../share/play { Order }
+import ../../share/referee { approach, drift, drifts, haars_run }
 import ../../share/sea { at }
 import ../helpers/friends { friends, started }
 import ../helpers/pages { game_tab, pieces, take_turn }
 import ../main { with_server }
-import ../../share/referee { approach, drift, drifts, haars_run }
 
 with scenarios, test_tabs
 

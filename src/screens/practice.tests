@@ -1,8 +1,8 @@
 // Games against the computer, which a visitor can play.
 import test_tabs { css, open_tab }
 import server/scenarios { becomes_true, wait }
-import ../main { with_server }
 import ../helpers/pages { pieces }
+import ../main { with_server }
 
 with scenarios, test_tabs
 

@@ -3,9 +3,9 @@ import test_tabs { BrowserTab, css }
 import server/scenarios { wait }
 import ../chat
 import ../helpers/friends { friends }
+import ../helpers/pages { game_tab, open_chat }
 import ../main { with_server }
 import ../orders
-import ../helpers/pages { game_tab, open_chat }
 
 with scenarios, test_tabs
 

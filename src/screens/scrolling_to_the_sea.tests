@@ -1,9 +1,9 @@
 // A look at a plan shows the whole sea, wherever the page had been scrolled to.
 import test_tabs { BrowserTab, css }
 import server/scenarios { wait }
-import ../main { with_server }
-import ../helpers/party { voting }
 import ../helpers/devices { game_on, is_playable }
+import ../helpers/party { voting }
+import ../main { with_server }
 
 with scenarios, test_tabs
 
