@@ -72,7 +72,6 @@ When sides vote:
 - Proposing a plan backs it, and proposing a search asks first, with the usual warning. Backing one doesn't ask.
 - A player may switch or withdraw their vote. A vote for a plan that's been dropped is refused, and that plan is the newest if it's proposed again.
 - Looking at a plan doesn't back it or touch the draft. A planned search shows only which bank would be searched.
-- A plan is played as soon as more than half of the side back it.
 - Only playing a plan, or everyone's withdrawing, cancels the countdown. From its 90th second on, a proposal, a vote or a withdrawal is refused as too late. The plan with most backers is then played, or the oldest of those that tie, even if no page is open or the server only comes back later.
 - "Give up" is an offer, in either side's turn. It stands from turn to turn until it's withdrawn.
 
