@@ -132,11 +132,12 @@ fn hide(truth: Truth, bank: Bank) -> Truth fails Refusal {
 
 fn slip(truth: Truth, to: Bank) -> Truth fails Refusal {
   if not truth.play.board().allows_slip(truth.boat(), to) { fail Refusal.bad_slip }
-  var track = copy truth.secret.track
-  track[track.size - 1] = to
+  var next = copy truth
+  edit secret = next.secret
+  secret.track[secret.track.size - 1] = to
   origin = truth.secret.hiding_place()
-  early_slip_from = if track[0] == origin { none } else { origin }
-  Truth { ..copy truth, secret: Secret { track, early_slip_from } }
+  secret.early_slip_from = if secret.track[0] == origin { none } else { origin }
+  next
 }
 
 fn land(truth: Truth) -> Truth fails Refusal {
